@@ -1,0 +1,51 @@
+// ramadan-hours APPOINTMENTS
+//
+// Reads the appointments, and runs the wizard on the terminal.
+import cli
+import io
+import screen_io { ScreenIo }
+import terminal
+import extra/term_ui as ui
+import ./app { App }
+import ./appointments
+import ./view
+
+// Plans an office's Ramadan hours, and the appointment changes that they need.
+data Options {
+  appointments: cli.File,  // a CSV file with the columns id, name, date, time and minutes
+}
+
+Options is cli.Cli { appointments as "APPOINTMENTS" }
+
+// How long the program has to finish after a signal such as SIGTERM.
+const time_to_stop = 5s
+
+// Takes over the terminal, runs the view until it ends, and then puts the terminal back.
+fn run_on_screen(edit app: App) -> ui.Ending {
+  (ending, received) = terminal.full_screen(time_to_stop, screen => with ScreenIo = screen.io() {
+    ui.run(edit app, (edit draft, edit provider) => with ui.View = edit provider {
+      view.show(edit draft)
+    })
+  })
+
+  // If a signal stopped the program, it exits by that signal once main has returned.
+  if received is some(signal) { Signals.exit_with_signal(signal) }
+  ending
+}
+
+fn main() -> u8 {
+  options = cli.read<Options>("ramadan-hours") catch e { return cli.report(e) }
+  booked = appointments.parse(io.read_text(options.appointments.path())) catch e {
+    return io.report(1, "ramadan-hours: can't read the appointments: {e}")
+  }
+
+  var app = App.new(booked)
+  ending = run_on_screen(edit app) catch e {
+    return io.report(1, "ramadan-hours: can't use the terminal: {e}")
+  }
+
+  match ending {
+    :quit => 0
+    :interrupted => 130  // as a shell reports Ctrl-C
+  }
+}

@@ -1,0 +1,56 @@
+// These tests run the real main on a fake terminal. Time is simulated, so waiting takes no time.
+import sockets { FakeSignals }
+import system { FakeDisk, FakeEnv, FakeLog, FakeStdin, FakeStdout }
+import unix { FakeTerminal }
+
+const bookings = """
+  id,name,contact,date,time,minutes
+  A1,Noura,0500000001,2027-02-15,08:00,30
+  A2,Omar,0500000002,2027-02-15,11:00,30
+  """
+
+fn disk_with_bookings() -> FakeDisk {
+  var disk = FakeDisk.new()
+  disk.write_file("bookings.csv", bookings)
+  disk
+}
+
+with Env = FakeEnv { vars: Map(), arguments: ["bookings.csv"] },
+  Fs, Disk, FileInfo, FileControl = disk_with_bookings(),
+  Log = FakeLog.new(),
+  Signals = FakeSignals.new(),
+  Stdin = FakeStdin { input: [], stays_open: true },
+  Stdout, Console = FakeStdout.new(),
+  Terminal = FakeTerminal.new()
+
+test "q quits, and the terminal is put back" {
+  // If the q were lost, the program would rightly keep running.
+  run_as_written()
+  Stdin.after(2s, "q")
+  expect main() == 0 and Terminal.mode is :normal
+  expect Stdout.out.contains("Ramadan Office Hours")
+}
+
+test "Ctrl-C isn't a success" {
+  run_as_written()
+  Stdin.after(1s, "\x03")
+  expect main() == 130
+}
+
+test "the terminal is put back after SIGTERM" {
+  run_as_written()  // If the signal were lost, the program would rightly keep running.
+  Signals.after(1s, :term)
+  _ = main()
+  expect Terminal.mode is :normal and Signals.exit_signal == :term
+}
+
+test "it says so if there's no terminal" {
+  Terminal.attached = false
+  expect main() == 1 and Log.lines.any(line => line.contains("can't use the terminal"))
+}
+
+test "a bad row stops it before the screen opens" {
+  run_as_written()
+  Fs.write_file("bookings.csv", bookings.replace("11:00", "11"))
+  expect main() == 1 and Log.lines.any(line => line.contains("line 3: the time isn't like 14:30"))
+}

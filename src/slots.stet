@@ -1,0 +1,42 @@
+// Times of day, stretches of a day, and the slots that appointments take up.
+import time { Date }
+import zone
+
+pub const minutes_per_day = 1440
+
+// Minutes since midnight. The last value is 24:00, at which something may end.
+pub type Minute = Int where 0 <= it <= minutes_per_day
+
+// A stretch of one day. It includes `start` but not `end`, so two spans can meet without
+// overlapping.
+pub data Span { start: Minute, end: Minute } where start < end
+
+pub data Slot { date: Date, span: Span }
+
+// Reads a 24-hour time, such as 9:30 or 14:05.
+pub fn parse_time(text: Str) -> Minute? {
+  (hours, some(minutes)) = text.trim().cut(':') else return none
+  if hours.size > 2 or minutes.size != 2 { return none }
+
+  hour = try hours.parse_digits(10)
+  minute = try minutes.parse_digits(10)
+  if hour > 24 or minute > 59 { return none }
+  Minute.of(hour * 60 + minute)
+}
+
+pub fn time_text(minute: Minute) -> Text {
+  "{(minute / 60).zero_pad(2)}:{(minute % 60).zero_pad(2)}"
+}
+
+// Returns none if it would be empty or run past midnight.
+pub fn Span.lasting(start: Minute, minutes: Int) -> Span? {
+  if 0 < minutes <= minutes_per_day - start { Span { start, end: start + minutes } } else { none }
+}
+
+pub fn Span.minutes(self) -> Int { @end - @start }
+
+// Such as "Mon 8 Feb".
+pub fn short_date(date: Date) -> Text { zone.format("%a %-d %b", date.start_of_day()) }
+
+// Such as "Mon 8 Feb 09:30".
+pub fn Slot.label(self) -> Text { "{short_date(@date)} {time_text(@span.start)}" }
