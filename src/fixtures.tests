@@ -1,6 +1,8 @@
 // Short ways to write the values that tests need.
 import time { Date }
 import ./appointments { Appointment }
+import ./dates { Month }
+import ./office { Office, Timetable }
 import ./slots { Slot, Span }
 
 // A day of 2027, such as "02-08".
@@ -20,4 +22,32 @@ pub fn booked(times: [Str]) -> List<Appointment> {
     contact: "",
     booked: slot(times[i]),
   })
+}
+
+// Such as span("10:00", "15:00").
+pub fn span(start: Str, end: Str) -> Span {
+  Span {
+    start: slots.parse_time(start) else panic("that's no time"),
+    end: slots.parse_time(end) else panic("that's no time"),
+  }
+}
+
+pub fn month(first: Str, last: Str) -> Month { Month { first: day(first), last: day(last) } }
+
+// Open from Sunday to Thursday. 8 February 2027 is a Monday, and so is 8 March.
+pub fn ministry(counters: Size = 1) -> Office {
+  ordinary = Timetable {
+    days: [:sun, :mon, :tue, :wed, :thu],
+    hours: [span("07:30", "14:30")],
+    breaks: [span("12:00", "12:20")],
+    counters,
+  }
+
+  ramadan = Timetable {
+    ..ordinary,
+    hours: [span("10:00", "15:00")],
+    breaks: [span("12:00", "12:30")],
+  }
+
+  Office { ordinary, ramadan, eid_days: 4 }
 }

@@ -35,6 +35,10 @@ pub fn Span.lasting(start: Minute, minutes: Int) -> Span? {
 
 pub fn Span.minutes(self) -> Int { @end - @start }
 
+pub fn Span.has(self, minute: Int) -> Bool { @start <= minute < @end }
+
+pub fn Slot.covers(self, date: Date, minute: Int) -> Bool { @date == date and @span.has(minute) }
+
 // Such as "Mon 8 Feb".
 pub fn short_date(date: Date) -> Text { zone.format("%a %-d %b", date.start_of_day()) }
 

@@ -1,0 +1,55 @@
+// When the office is open, and how many counters it staffs.
+import time { Date }
+import ./dates { Month }
+import ./slots { Span }
+
+pub table Weekday | title: Str {
+  sun             | "Sun"
+  mon             | "Mon"
+  tue             | "Tue"
+  wed             | "Wed"
+  thu             | "Thu"
+  fri             | "Fri"
+  sat             | "Sat"
+}
+
+pub fn Weekday.of(date: Date) -> Weekday { Weekday.all[date.weekday() % 7] }
+
+pub data Timetable { days: List<Weekday>, hours: List<Span>, breaks: List<Span>, counters: Size }
+
+// The office is closed for `eid_days` days, from the day after Ramadan's last.
+pub data Office { ordinary: Timetable, ramadan: Timetable, eid_days: Size }
+
+// Why an appointment can't be held at its time.
+pub table Obstacle | words: Str {
+  eid              | "closed for Eid"
+  day_off          | "not a working day"
+  outside_hours    | "outside opening hours"
+  prayer_break     | "during a prayer break"
+  counters_full    | "every counter is taken"
+}
+
+// The timetable that applies on this date if Ramadan is `month`. There's none during Eid.
+pub fn Office.timetable(self, month: Month, date: Date) -> read Timetable? {
+  days_after = time.days_between(month.last, date)
+  if 1 <= days_after <= @eid_days { return none }
+  if month.first <= date <= month.last { @ramadan } else { @ordinary }
+}
+
+// Why nobody can be served in this minute, if that's so.
+pub fn Office.closure(self, month: Month, date: Date, minute: Int) -> Obstacle? {
+  timetable = @timetable(month, date) else return :eid
+  if not timetable.days.has(Weekday.of(date)) { return :day_off }
+  if not timetable.hours.any(open => open.has(minute)) { return :outside_hours }
+  if timetable.breaks.any(prayer => prayer.has(minute)) { return :prayer_break }
+  none
+}
+
+// How many visitors can be served in this minute.
+pub fn Office.staffed(self, month: Month, date: Date, minute: Int) -> Size {
+  if @closure(month, date, minute) is none and @timetable(month, date) is some(timetable) {
+    timetable.counters
+  } else {
+    0
+  }
+}
