@@ -47,9 +47,26 @@ pub fn Office.closure(self, month: Month, date: Date, minute: Int) -> Obstacle? 
 
 // How many visitors can be served in this minute.
 pub fn Office.staffed(self, month: Month, date: Date, minute: Int) -> Size {
+  claim result == @capacity(month, date, minute)
+
   if @closure(month, date, minute) is none and @timetable(month, date) is some(timetable) {
     timetable.counters
   } else {
     0
   }
+}
+
+// What `staffed` has to return, for claims.
+pub spec fn Office.capacity(self, month: Month, date: Date, minute: Int) -> Int {
+  opaque
+
+  claim result >= 0
+
+  timetable = if month.first <= date and date <= month.last { @ramadan } else { @ordinary }
+  is_eid = 1 <= time.days_between(month.last, date) <= @eid_days
+  is_open = not is_eid
+    and timetable.days.has(Weekday.of(date))
+    and (any open in timetable.hours { open.start <= minute < open.end })
+    and (every prayer in timetable.breaks { minute < prayer.start or prayer.end <= minute })
+  if is_open { timetable.counters } else { 0 }
 }

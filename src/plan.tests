@@ -1,0 +1,42 @@
+import ./fixtures { booked, ministry, month }
+
+fn tested(times: [Str], counters: Size = 1) -> Plan {
+  months = [month("02-08", "03-08"), month("02-08", "03-09"), month("02-09", "03-09")]
+  Plan.new(ministry(counters), months, booked(times))
+}
+
+fn verdicts(plan: Plan) -> List<Verdict> { plan.entries.map(entry => entry.verdict()) }
+
+fn obstacles(plan: Plan, index: Size) -> List<Obstacle?> {
+  List.filled_by(plan.months.size, possibility => plan.obstacle(plan.entries[index], possibility))
+}
+
+test "those that must move are told apart from those that might" {
+  plan = tested(["02-07 08:00", "02-08 08:00", "02-08 11:00", "02-09 08:00", "03-09 11:00"])
+  expect verdicts(plan) == [:keep, :might_move, :keep, :must_move, :might_move]
+  expect obstacles(plan, 1) == [:outside_hours, :outside_hours, none]
+  expect obstacles(plan, 4) == [:eid, none, none]
+}
+
+test "one that fails for a different reason under each possibility must move" {
+  plan = tested(["03-09 08:00"])
+  expect verdicts(plan) == [:must_move]
+    and obstacles(plan, 0) == [:eid, :outside_hours, :outside_hours]
+}
+
+test "an appointment may touch a break or closing time, but not overlap it by a minute" {
+  expect verdicts(tested([each("02-15 11:30", "02-15 12:30", "02-15 14:30")])) == [:keep]
+  expect obstacles(tested([each("02-15 11:31", "02-15 12:29")]), 0)[0] == :prayer_break
+  expect obstacles(tested(["02-15 14:31"]), 0)[0] == :outside_hours
+}
+
+test "the first in the file keep the counters, and one that has to move takes none" {
+  plan =
+    tested(["02-15 09:45", "02-15 10:00", "02-15 10:10", "02-15 10:29", "02-15 10:30"], counters: 2)
+  expect verdicts(plan) == [:must_move, :keep, :keep, :must_move, :keep]
+  expect obstacles(plan, 3)[0] == :counters_full
+}
+
+test "with no counters, everything must move" {
+  expect verdicts(tested(["02-15 11:00"], counters: 0)) == [:must_move]
+}
