@@ -1,7 +1,7 @@
 // When the office is open, and how many counters it staffs.
 import time { Date }
 import ./dates { Month }
-import ./slots { Span }
+import ./slots { Slot, Span }
 
 pub table Weekday | title: Str {
   sun             | "Sun"
@@ -69,4 +69,40 @@ pub spec fn Office.capacity(self, month: Month, date: Date, minute: Int) -> Int 
     and (any open in timetable.hours { open.start <= minute < open.end })
     and (every prayer in timetable.breaks { minute < prayer.start or prayer.end <= minute })
   if is_open { timetable.counters } else { 0 }
+}
+
+// What a visitor needs of a time: it's outside Eid, on a working day, within opening hours, and
+// clear of every prayer break.
+pub spec fn Office.is_open_for(self, month: Month, slot: Slot) -> Bool {
+  opaque
+
+  timetable = if slot.date < month.first or month.last < slot.date { @ordinary } else { @ramadan }
+  days_after = time.days_between(month.last, slot.date)
+  (days_after < 1 or days_after > @eid_days)
+    and timetable.days.has(Weekday.of(slot.date))
+    and (every minute in slot.span.start..slot.span.end {
+      any open in timetable.hours { open.has(minute) }
+    })
+    and (every prayer in timetable.breaks {
+      slot.span.end <= prayer.start or prayer.end <= slot.span.start
+    })
+}
+
+pub proof fn staffed_means_open(office: Office, month: Month, slot: Slot) {
+  require every minute in slot.span.start..slot.span.end {
+    office.capacity(month, slot.date, minute) > 0
+  }
+
+  claim office.is_open_for(month, slot)
+
+  prove office.capacity(month, slot.date, slot.span.start) > 0
+
+  // If a break overlapped the slot, the later of their starts would be in both.
+  prove every prayer in office.ordinary.breaks {
+    if slot.span.has(prayer.start) { office.capacity(month, slot.date, prayer.start) > 0 }
+  }
+
+  prove every prayer in office.ramadan.breaks {
+    if slot.span.has(prayer.start) { office.capacity(month, slot.date, prayer.start) > 0 }
+  }
 }

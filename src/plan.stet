@@ -4,12 +4,12 @@ import time { Date }
 import ./appointments { Appointment }
 import ./dates { Month }
 import ./diary { Diary }
-import ./office { Obstacle, Office }
+import ./office { Obstacle, Office, staffed_means_open }
 import ./slots { Slot }
 
 // A possibility is known by its position in the plan's `months`. For each one, `stays` says whether
-// the appointment keeps its booked time.
-pub data Entry { appointment: Appointment, stays: List<Bool> }
+// the appointment keeps its booked time. There's one `replacement` for all those where it doesn't.
+pub data Entry { appointment: Appointment, stays: List<Bool>, replacement: Slot? = none }
 
 pub type Verdict = keep | might_move | must_move
 
@@ -18,6 +18,26 @@ pub fn Entry.verdict(self) -> Verdict {
   claim (result is :must_move) == (@stays.size > 0 and every stays in @stays { not stays })
 
   if not @stays.has(false) { :keep } else if @stays.has(true) { :might_move } else { :must_move }
+}
+
+pub type Outcome = kept | moved(Slot) | unplaced
+
+pub fn Entry.outcome(self, possibility: Size) -> Outcome {
+  if @stays[possibility] { return :kept }
+  if @replacement is some(slot) { :moved(slot) } else { :unplaced }
+}
+
+// When the visitor comes under this possibility, or none if they're unplaced.
+pub fn Entry.visit(self, possibility: Size) -> Slot? {
+  match @outcome(possibility) {
+    :kept => @appointment.booked
+    :moved(slot) => slot
+    :unplaced => none
+  }
+}
+
+pub spec fn Entry.is_offered_at(self, date: Date, minute: Int) -> Bool {
+  @replacement is some(slot) and slot.covers(date, minute)
 }
 
 pub spec fn Entry.stays_at(self, possibility: Int, date: Date, minute: Int) -> Bool {
@@ -35,10 +55,17 @@ pub type Plan {
   claim every possibility, diary in @diaries {
     diary.office == @office and diary.month == @months[possibility]
   }
+  // A replacement takes a counter under every possibility, even those where it isn't needed.
   claim every possibility, diary in @diaries {
     every date: Date, minute: Int {
       diary.taken(date, minute)
         == @entries.count(entry => entry.stays_at(possibility, date, minute))
+          + @entries.count(entry => entry.is_offered_at(date, minute))
+    }
+  }
+  claim every entry in @entries {
+    if entry.replacement is some(slot) {
+      slot.span.minutes() == entry.appointment.booked.span.minutes()
     }
   }
 
@@ -63,7 +90,9 @@ pub fn Plan.new(office: Office, months: [Month], appointments: [Appointment]) ->
 
   // No appointment disappears.
   claim result.entries.size == appointments.size
-  claim every i, entry in result.entries { entry.appointment == appointments[i] }
+  claim every i, entry in result.entries {
+    entry.appointment == appointments[i] and entry.replacement is none
+  }
 
   // An appointment loses its time only if the office is closed, or the counters are all taken.
   claim every i, entry in result.entries {
@@ -77,7 +106,10 @@ pub fn Plan.new(office: Office, months: [Month], appointments: [Appointment]) ->
   var plan = Plan { office, months: copy months, entries: [], diaries }
   for done, appointment in appointments {
     invariant plan.office == office and plan.months == months and plan.entries.size == done
-    invariant every i, entry in plan.entries { entry.appointment == appointments[i] }
+    invariant every i, entry in plan.entries {
+      entry.appointment == appointments[i] and entry.replacement is none
+    }
+
     invariant every i, entry in plan.entries {
       every possibility, month in months {
         entry.stays[possibility]
@@ -92,9 +124,11 @@ pub fn Plan.new(office: Office, months: [Month], appointments: [Appointment]) ->
 }
 
 fn Plan.add(edit self, appointment: Appointment) {
+  proved require every entry in @entries { entry.replacement is none }
   claim @office == old @office and @months == old @months
   claim @entries.size == old @entries.size + 1 and @entries[..old @entries.size] == old @entries
   claim @entries[old @entries.size].appointment == appointment
+    and @entries[old @entries.size].replacement is none
   claim every possibility, month in @months {
     @entries[old @entries.size].stays[possibility]
       == has_counter(@office, month, possibility, old @entries, appointment.booked)
@@ -108,6 +142,35 @@ fn Plan.add(edit self, appointment: Appointment) {
   @entries.push(Entry { appointment, stays })
 }
 
+// Whether a counter is free all through `slot`, under every possibility.
+pub fn Plan.has_room(self, slot: Slot) -> Bool { @diaries.all(diary => diary.has_room(slot)) }
+
+// Gives an appointment a replacement time, if it has none yet, and that time has room for all of
+// it.
+pub fn Plan.try_replacement(edit self, index: Size, slot: Slot) -> Bool {
+  require index < @entries.size
+  claim @office == old @office and @months == old @months
+  claim @entries
+    == if result {
+      (old @entries).with_item_at(index, Entry { ..old @entries[index], replacement: slot })
+    } else {
+      old @entries
+    }
+
+  claim result
+    == (old @entries[index].replacement is none
+      and slot.span.minutes() == old @entries[index].appointment.booked.span.minutes()
+      and (old self).has_room(slot))
+
+  if @entries[index].replacement is not none { return false }
+  if slot.span.minutes() != @entries[index].appointment.booked.span.minutes() { return false }
+  if not @has_room(slot) { return false }
+
+  for possibility in 0..@diaries.size { @diaries[possibility].book(slot) }
+  @entries[index].replacement = slot
+  true
+}
+
 // Why the appointment can't keep its time under this possibility, or none if it can.
 pub fn Plan.obstacle(self, entry: Entry, possibility: Size) -> Obstacle? {
   if entry.stays[possibility] { return none }
@@ -118,4 +181,61 @@ pub fn Plan.obstacle(self, entry: Entry, possibility: Size) -> Obstacle? {
   }
 
   :counters_full
+}
+
+// The rules that visitors rely on. They hold for every plan, under each of its possibilities.
+
+pub proof fn counters_are_never_exceeded(plan: Plan, possibility: Size, date: Date, minute: Int) {
+  require possibility < plan.months.size
+  claim plan.entries.count(
+    entry => entry.visit(possibility) is some(slot) and slot.covers(date, minute)
+  ) <= plan.office.capacity(plan.months[possibility], date, minute)
+}
+
+pub proof fn nobody_finds_the_office_closed(plan: Plan, index: Size, possibility: Size) {
+  require index < plan.entries.size, possibility < plan.months.size
+  claim if plan.entries[index].visit(possibility) is some(slot) {
+    plan.office.is_open_for(plan.months[possibility], slot)
+  }
+
+  if plan.entries[index].visit(possibility) is some(slot) {
+    held_means_open(plan, index, possibility, slot)
+  }
+}
+
+// This includes the possibilities under which the visitor could also have stayed.
+pub proof fn a_replacement_works_whatever_is_announced(plan: Plan, index: Size, possibility: Size) {
+  require index < plan.entries.size, possibility < plan.months.size
+  claim if plan.entries[index].replacement is some(slot) {
+    plan.office.is_open_for(plan.months[possibility], slot)
+  }
+
+  claim every date: Date, minute: Int {
+    plan.entries.count(
+      entry => entry.stays_at(possibility, date, minute) or entry.is_offered_at(date, minute)
+    ) <= plan.office.capacity(plan.months[possibility], date, minute)
+  }
+
+  if plan.entries[index].replacement is some(slot) {
+    held_means_open(plan, index, possibility, slot)
+  }
+}
+
+proof fn held_means_open(plan: Plan, index: Size, possibility: Size, slot: Slot) {
+  require index < plan.entries.size, possibility < plan.months.size
+  require plan.entries[index].replacement == slot
+    or (plan.entries[index].stays[possibility] and plan.entries[index].appointment.booked == slot)
+  claim plan.office.is_open_for(plan.months[possibility], slot)
+
+  prove every minute in slot.span.start..slot.span.end {
+    plan.office.capacity(plan.months[possibility], slot.date, minute) > 0
+  } by {
+    prove plan.entries[index].stays_at(possibility, slot.date, minute)
+      or plan.entries[index].is_offered_at(slot.date, minute)
+    count_range(plan.entries, entry => entry.stays_at(possibility, slot.date, minute))
+    count_range(plan.entries, entry => entry.is_offered_at(slot.date, minute))
+    prove plan.diaries[possibility].taken(slot.date, minute) > 0
+  }
+
+  staffed_means_open(plan.office, plan.months[possibility], slot)
 }

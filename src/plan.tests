@@ -1,4 +1,4 @@
-import ./fixtures { booked, ministry, month }
+import ./fixtures { booked, ministry, month, slot }
 
 fn tested(times: [Str], counters: Size = 1) -> Plan {
   months = [month("02-08", "03-08"), month("02-08", "03-09"), month("02-09", "03-09")]
@@ -39,4 +39,36 @@ test "the first in the file keep the counters, and one that has to move takes no
 
 test "with no counters, everything must move" {
   expect verdicts(tested(["02-15 11:00"], counters: 0)) == [:must_move]
+}
+
+test "a replacement has to work under every possibility" {
+  var plan = tested(["02-09 08:00"])
+  expect not plan.try_replacement(0, slot("02-08 08:00"))  // only if Ramadan begins on the 9th
+  expect not plan.try_replacement(0, slot("02-08 14:30"))  // only if it begins on the 8th
+  expect not plan.try_replacement(0, slot("03-09 11:00"))  // Eid, if it ends on the 8th
+  expect plan.entries[0].outcome(0) == :unplaced
+
+  expect plan.try_replacement(0, slot("02-08 11:00"))
+  expect plan.entries[0].outcome(each(0..3)) == :moved(slot("02-08 11:00"))
+}
+
+test "a replacement can't take a counter that someone might keep, or has been offered" {
+  var plan = tested(["02-08 11:00", "02-09 08:00", "02-09 08:30"])
+  expect not plan.try_replacement(1, slot("02-08 11:29"))
+  expect plan.try_replacement(1, slot("02-08 11:30"))
+  expect not plan.try_replacement(2, slot("02-08 11:30"))
+}
+
+test "a replacement is as long as the booking, and is given once" {
+  var plan = tested(["02-09 08:00"])
+  expect not plan.try_replacement(0, slot("02-09 10:00", minutes: 20))
+  expect plan.try_replacement(0, slot("02-09 10:00"))
+  expect not plan.try_replacement(0, slot("02-09 11:00"))
+}
+
+test "one that might move goes to its replacement only where it can't stay" {
+  var plan = tested(["02-08 08:00"])
+  expect plan.try_replacement(0, slot("02-08 10:00"))
+  expect plan.entries[0].visit(0) == slot("02-08 10:00")
+    and plan.entries[0].visit(2) == slot("02-08 08:00")
 }
