@@ -9,3 +9,17 @@
 6. A replacement time that has been given out doesn't change when the dates are announced.
 7. There's no final schedule and no notice until both dates are confirmed. Then every visitor who is
    moved or unplaced gets a notice.
+
+## Other rules
+- Ramadan has 29 or 30 days. The possibilities are all such pairs of a marked first day and a marked
+  last day, and every marked day has to be in one.
+- Eid begins the day after the last day, and the office is closed for it.
+- Where there are too few counters, those earlier in the appointments file keep their time.
+- A replacement is as long as the booking, starts on a multiple of five minutes, and is tomorrow or
+  later.
+- Those who must move are placed before those who might. Within each group everyone tries their own
+  day, then the day after, the day before, two days after and so on, in the order of the file. On a
+  day they get the time closest to the one that they booked, and the later one in a tie. So this
+  doesn't always find the arrangement that places the most visitors.
+- Someone who only might move is never offered an earlier day, since the news may come the night
+  before. Their standby time takes a counter as well as their booked time, until it's settled.

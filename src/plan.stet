@@ -142,6 +142,16 @@ fn Plan.add(edit self, appointment: Appointment) {
   @entries.push(Entry { appointment, stays })
 }
 
+// Whether two plans differ only in their replacement times.
+pub spec fn Plan.has_verdicts_of(self, other: Plan) -> Bool {
+  @office == other.office
+    and @months == other.months
+    and @entries.size == other.entries.size
+    and every i, entry in @entries {
+      entry.appointment == other.entries[i].appointment and entry.stays == other.entries[i].stays
+    }
+}
+
 // Whether a counter is free all through `slot`, under every possibility.
 pub fn Plan.has_room(self, slot: Slot) -> Bool { @diaries.all(diary => diary.has_room(slot)) }
 

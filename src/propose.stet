@@ -1,0 +1,103 @@
+// Chooses nearby times for the appointments that must or might move.
+import time { Date }
+import ./appointments { Appointment }
+import ./dates { Month }
+import ./office { Office }
+import ./plan { Plan, Verdict }
+import ./slots { Slot, Span }
+
+// Proposed times are round ones, such as 10:05.
+const grid_minutes = 5
+
+// How many days away a replacement may be. More than a year isn't nearby.
+pub type Reach = Int where 0 <= it <= 365
+
+pub data Search { today: Date, reach: Reach }
+
+// For each day and length of appointment, the times that haven't been found full. A plan only ever
+// gets fuller, so a time that had no room once needn't be tried again.
+type Openings { untried: Map<(Date, Int), List<Span>> = Map() }
+
+pub fn make_plan(
+  office: Office,
+  months: [Month],
+  appointments: [Appointment],
+  search: Search,
+) -> Plan {
+  claim result.office == office and result.months == months
+
+  // No appointment disappears.
+  claim result.entries.size == appointments.size
+  claim every i, entry in result.entries { entry.appointment == appointments[i] }
+
+  // Making room for one visitor never costs another their booked time.
+  claim result.has_verdicts_of(Plan.new(office, months, appointments))
+
+  var draft = Plan.new(office, months, appointments), openings = Openings {}
+  place_all(edit draft, edit openings, :must_move, search)
+  place_all(edit draft, edit openings, :might_move, search)
+  draft
+}
+
+// Everyone tries their own day before anyone tries the next, so that one crowded day doesn't push
+// every later visitor off theirs.
+fn place_all(edit draft: Plan, edit openings: Openings, verdict: Verdict, search: Search) {
+  claim draft.has_verdicts_of(old draft)
+
+  var waiting = List<Size>()
+  for index, entry in draft.entries {
+    if entry.verdict() == verdict and entry.replacement is none { waiting.push(index) }
+  }
+
+  for offset in day_offsets(verdict, search.reach) {
+    invariant draft.has_verdicts_of(old draft)
+
+    for index in replace(edit waiting, []) {
+      invariant draft.has_verdicts_of(old draft)
+
+      date = draft.entries[index].appointment.booked.date.plus_days(offset)
+      is_placed =
+        date is some(day) and day > search.today and place_on(edit draft, edit openings, index, day)
+      if not is_placed { waiting.push(index) }
+    }
+  }
+}
+
+// The days to try, nearest first. Someone who only might move may not know until the night before,
+// when an earlier day would already have gone.
+fn day_offsets(verdict: Verdict, reach: Reach) -> List<Int> {
+  var offsets: List<Int> = [0]
+  for distance in 1..=reach {
+    offsets.push(distance)
+    if verdict is :must_move { offsets.push(-distance) }
+  }
+
+  offsets
+}
+
+// Gives an appointment the free time on `date` that's closest to its booked time of day.
+fn place_on(edit draft: Plan, edit openings: Openings, index: Size, date: Date) -> Bool {
+  claim draft.has_verdicts_of(old draft)
+
+  wanted = draft.entries[index].appointment.booked.span
+  edit spans =
+    openings.untried.get_or_insert_by((date, wanted.minutes()), () => round_spans(wanted.minutes()))
+  while spans.find_min_by(span => ((span.start - wanted.start).abs(), -span.start))
+      is some(nearest) {
+    invariant draft.has_verdicts_of(old draft)
+
+    if draft.try_replacement(index, Slot { date, span: spans[nearest] }) { return true }
+    _ = spans.swap_remove(nearest)
+  }
+
+  false
+}
+
+fn round_spans(minutes: Int) -> List<Span> {
+  var spans = List<Span>()
+  for start in 0..slots.minutes_per_day by grid_minutes {
+    if Span.lasting(start, minutes) is some(span) { spans.push(span) }
+  }
+
+  spans
+}

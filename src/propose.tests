@@ -1,0 +1,70 @@
+import ./fixtures { booked, day, ministry, month, span }
+
+fn three_months() -> List<Month> {
+  [month("02-08", "03-08"), month("02-08", "03-09"), month("02-09", "03-09")]
+}
+
+fn proposals(
+  times: [Str],
+  office: Office = ministry(),
+  today: Str = "01-07",
+  reach: Reach = 7,
+) -> List<Text> {
+  made = make_plan(office, three_months(), booked(times), Search { today: day(today), reach })
+  made.entries.map(entry => if entry.replacement is some(slot) { slot.label() } else { "none" })
+}
+
+// In Ramadan it has room for one visitor a day.
+fn tiny_office() -> Office {
+  var office = ministry()
+  office.ramadan.hours = [span("10:00", "10:30")]
+  office
+}
+
+test "the nearest free time that day is proposed, and the later one in a tie" {
+  expect proposals(["02-15 08:00", "02-15 10:00", "02-15 08:30"])
+    == ["Mon 15 Feb 10:30", "none", "Mon 15 Feb 11:00"]
+  expect proposals(["02-15 11:55"]) == ["Mon 15 Feb 11:30"]
+  expect proposals(["02-15 12:00"]) == ["Mon 15 Feb 12:30"]
+}
+
+test "a full day spills into the next, and then the one before" {
+  expect proposals(["02-16 08:00", "02-16 08:30", "02-16 09:00"], tiny_office())
+    == ["Tue 16 Feb 10:00", "Wed 17 Feb 10:00", "Mon 15 Feb 10:00"]
+}
+
+test "a day's own visitors come before another day's overflow" {
+  expect proposals(["02-16 08:00", "02-16 08:30", "02-17 08:00"], tiny_office())
+    == ["Tue 16 Feb 10:00", "Mon 15 Feb 10:00", "Wed 17 Feb 10:00"]
+}
+
+test "one who might move is never offered an earlier day" {
+  expect proposals(["03-09 11:00"]) == ["Sun 14 Mar 11:00"]
+  expect proposals(["03-09 08:00"]) == ["Mon 8 Mar 10:00"]
+}
+
+test "those who must move come before those who might" {
+  expect proposals(
+    ["02-08 08:00", "02-09 10:00", "02-10 10:00", "02-09 08:00"],
+    tiny_office(),
+    reach: 1,
+  ) == ["none", "none", "none", "Mon 8 Feb 10:00"]
+}
+
+test "nothing is proposed beyond the reach, or before tomorrow" {
+  expect proposals(["03-09 11:00"], reach: 4) == ["none"]
+  expect proposals(["02-15 08:00"], today: "02-15") == ["Tue 16 Feb 10:00"]
+  expect proposals(["02-15 08:00"], today: "02-22") == ["none"]
+}
+
+test "the ends of the calendar are no trouble" {
+  date = Date.parse(each("0000-01-01", "9999-12-31")) else panic("that's a date")
+  var far = booked(["02-15 23:30"])
+  far[0].booked.date = date
+  made = make_plan(ministry(counters: 0), three_months(), far, Search {
+    today: day("01-07"),
+    reach: 365,
+  })
+
+  expect made.entries[0].outcome(0) == :unplaced
+}
