@@ -23,3 +23,6 @@
   doesn't always find the arrangement that places the most visitors.
 - Someone who only might move is never offered an earlier day, since the news may come the night
   before. Their standby time takes a counter as well as their booked time, until it's settled.
+- A replacement time counts as given out once it has been written to a file. From then on it's held,
+  even after its day has passed, unless the hours, the possible dates or the bookings change so that
+  it no longer works. A new booking that fits comes before a held time.

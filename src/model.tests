@@ -4,7 +4,9 @@ import time { Date }
 import ./appointments { Appointment }
 import ./dates { Month }
 import ./fixtures
+import ./offers { Offers }
 import ./office { Office, Timetable, Weekday }
+import ./plan { Plan }
 import ./propose { Search }
 import ./slots { Slot, Span }
 
@@ -121,28 +123,47 @@ fn Hours.timetable(self) -> Timetable {
   }
 }
 
-test "the planner agrees with the plain one" (case: Case) {
-  visits = case.bookings.first_items(30).map(booking => booking.visit())
-  made = propose.make_plan(
-    Office {
-      ordinary: case.ordinary.timetable(),
-      ramadan: case.ramadan.timetable(),
-      eid_days: case.eid_days,
-    },
-    case.possibilities()
-      .map(((first, last)) => Month { first: date_of(first), last: date_of(last) }),
+fn Case.visits(self) -> List<Visit> { @bookings.first_items(30).map(booking => booking.visit()) }
+
+fn Case.real_plan(self, possibilities: [(Int, Int)], today: Int, given: Offers) -> Plan {
+  visits = @visits()
+  propose.make_plan(
+    Office { ordinary: @ordinary.timetable(), ramadan: @ramadan.timetable(), eid_days: @eid_days },
+    possibilities.map(((first, last)) => Month { first: date_of(first), last: date_of(last) }),
     List.filled_by(visits.size, i => Appointment {
       id: "{i}",
       name: "",
       contact: "",
       booked: visits[i].slot(),
     }),
-    Search { today: date_of(case.today - 2), reach: case.reach },
+    Search { today: date_of(today), reach: @reach },
+    given,
   )
+}
 
-  expect made.entries.size == visits.size
-  for i, (stays, replacement) in case.answer(visits) {
+test "the planner agrees with the plain one" (case: Case) {
+  made = case.real_plan(case.possibilities(), case.today - 2, Offers.new())
+  expect made.entries.size == case.visits().size
+  for i, (stays, replacement) in case.answer(case.visits()) {
     expect made.entries[i].stays == stays
     expect made.entries[i].replacement == replacement.map(visit => visit.slot())
+  }
+}
+
+test "whatever is announced, and whenever, a plan that was given out comes true" (
+  case: Case,
+  later: Tens,
+) {
+  draft = case.real_plan(case.possibilities(), -2, Offers.new())
+  var given = Offers.new()
+  given.record(draft)
+  for possibility, month in case.possibilities() {
+    final = case.real_plan([month], 3 * later, given)
+    for i, entry in draft.entries {
+      expect not given.is_broken(final.entries[i])
+      if entry.outcome(possibility) is not :unplaced {
+        expect final.entries[i].outcome(0) == entry.outcome(possibility)
+      }
+    }
   }
 }

@@ -2,6 +2,7 @@
 import time { Date }
 import ./appointments { Appointment }
 import ./dates { Month }
+import ./offers { Offers }
 import ./office { Office }
 import ./plan { Plan, Verdict }
 import ./slots { Slot, Span }
@@ -23,6 +24,7 @@ pub fn make_plan(
   months: [Month],
   appointments: [Appointment],
   search: Search,
+  given: Offers = Offers.new(),
 ) -> Plan {
   claim result.office == office and result.months == months
 
@@ -34,9 +36,25 @@ pub fn make_plan(
   claim result.has_verdicts_of(Plan.new(office, months, appointments))
 
   var draft = Plan.new(office, months, appointments), openings = Openings {}
+  honor_offers(edit draft, given)
   place_all(edit draft, edit openings, :must_move, search)
   place_all(edit draft, edit openings, :might_move, search)
   draft
+}
+
+// A time that has been given out comes before any new proposal, even if its day has passed. It's
+// lost only if it no longer works.
+fn honor_offers(edit draft: Plan, given: Offers) {
+  claim draft.has_verdicts_of(old draft)
+
+  for index in 0..draft.entries.size {
+    invariant draft.has_verdicts_of(old draft)
+
+    if draft.entries[index].verdict() is :keep { continue }
+    if given.given_to(draft.entries[index].appointment) is some(slot) {
+      _ = draft.try_replacement(index, slot)
+    }
+  }
 }
 
 // Everyone tries their own day before anyone tries the next, so that one crowded day doesn't push

@@ -1,0 +1,51 @@
+import ./dates { Month }
+import ./fixtures { booked, day, ministry, month, slot, span }
+import ./office { Office }
+import ./propose { Search }
+
+fn planned(times: [Str], months: [Month], given: Offers, office: Office = ministry()) -> Plan {
+  propose.make_plan(office, months, booked(times), Search { today: day("01-07"), reach: 7 }, given)
+}
+
+fn early() -> Month { month("02-08", "03-08") }
+
+fn late() -> Month { month("02-09", "03-09") }
+
+fn given_out(times: [Str]) -> Offers {
+  var given = Offers.new()
+  given.record(planned(times, [early(), late()], Offers.new()))
+  given
+}
+
+test "a time that was given out stays, even when a nearer one comes free" {
+  given = given_out(["03-09 08:00"])
+  expect planned(["03-09 08:00"], [late()], given).entries[0].replacement == slot("03-08 10:00")
+  expect planned(["03-09 08:00"], [late()], Offers.new()).entries[0].replacement
+    == slot("03-09 10:00")
+}
+
+test "a standby time is released once it isn't needed" {
+  given = given_out(["03-09 11:00"])
+  final = planned(["03-09 11:00", "03-13 11:00"], [late()], given)
+  expect final.entries[0].replacement is none and not given.is_broken(final.entries[0])
+  expect final.entries[1].replacement == slot("03-14 11:00")
+}
+
+test "a time that no longer works is replaced, and reported" {
+  given = given_out(["02-15 08:00"])
+  var later_opening = ministry()
+  later_opening.ramadan.hours = [span("10:30", "15:00")]
+  for final in [
+    planned(["02-15 08:00"], [late()], given, later_opening),
+    planned(["02-15 08:00", "02-15 10:00"], [late()], given),
+  ] {
+    expect final.entries[0].replacement == slot("02-15 10:30") and given.is_broken(final.entries[0])
+  }
+}
+
+test "an offer lapses when its appointment is rebooked" {
+  given = given_out(["02-15 08:00"])
+  final = planned(["02-22 08:00"], [late()], given)
+  expect final.entries[0].replacement == slot("02-22 10:00")
+    and not given.is_broken(final.entries[0])
+}
