@@ -26,3 +26,5 @@
 - A replacement time counts as given out once it has been written to a file. From then on it's held,
   even after its day has passed, unless the hours, the possible dates or the bookings change so that
   it no longer works. A new booking that fits comes before a held time.
+- Appointments with the same name and the same contact, if it isn't blank, are one visitor's. No time
+  is proposed that overlaps another of theirs.

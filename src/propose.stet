@@ -6,6 +6,7 @@ import ./offers { Offers }
 import ./office { Office }
 import ./plan { Plan, Verdict }
 import ./slots { Slot, Span }
+import ./visitors { Visitors }
 
 // Proposed times are round ones, such as 10:05.
 const grid_minutes = 5
@@ -15,9 +16,12 @@ pub type Reach = Int where 0 <= it <= 365
 
 pub data Search { today: Date, reach: Reach }
 
-// For each day and length of appointment, the times that haven't been found full. A plan only ever
-// gets fuller, so a time that had no room once needn't be tried again.
-type Openings { untried: Map<(Date, Int), List<Span>> = Map() }
+type Openings {
+  // For each day and length of appointment, the times that haven't been found full. A plan only
+  // ever gets fuller, so a time that had no room once needn't be tried again.
+  untried: Map<(Date, Int), List<Span>> = Map(),
+  visitors: Visitors,
+}
 
 pub fn make_plan(
   office: Office,
@@ -35,8 +39,10 @@ pub fn make_plan(
   // Making room for one visitor never costs another their booked time.
   claim result.has_verdicts_of(Plan.new(office, months, appointments))
 
-  var draft = Plan.new(office, months, appointments), openings = Openings {}
+  var draft = Plan.new(office, months, appointments)
   honor_offers(edit draft, given)
+
+  var openings = Openings { visitors: Visitors.of(draft.entries) }
   place_all(edit draft, edit openings, :must_move, search)
   place_all(edit draft, edit openings, :might_move, search)
   draft
@@ -100,15 +106,35 @@ fn place_on(edit draft: Plan, edit openings: Openings, index: Size, date: Date) 
   wanted = draft.entries[index].appointment.booked.span
   edit spans =
     openings.untried.get_or_insert_by((date, wanted.minutes()), () => round_spans(wanted.minutes()))
-  while spans.find_min_by(span => ((span.start - wanted.start).abs(), -span.start))
-      is some(nearest) {
+  if spans.is_empty() { return false }
+
+  busy = openings.visitors.busy_on(draft.entries[index].appointment, date)
+  while find_nearest(spans, wanted, busy) is some(nearest) {
     invariant draft.has_verdicts_of(old draft)
 
-    if draft.try_replacement(index, Slot { date, span: spans[nearest] }) { return true }
-    _ = spans.swap_remove(nearest)
+    slot = Slot { date, span: spans[nearest] }
+    if draft.try_replacement(index, slot) {
+      openings.visitors.add(draft.entries[index].appointment, slot)
+      return true
+    }
+
+    _ = spans.remove(nearest)
   }
 
   false
+}
+
+// `spans` is in order, so the later of two that are as near wins.
+fn find_nearest(spans: [Span], wanted: Span, busy: [Span]) -> Size? {
+  var nearest: Size? = none, least = slots.minutes_per_day
+  for at, span in spans {
+    distance = (span.start - wanted.start).abs()
+    if distance <= least and not busy.any(other => other.overlaps(span)) {
+      (nearest, least) = (at, distance)
+    }
+  }
+
+  nearest
 }
 
 fn round_spans(minutes: Int) -> List<Span> {

@@ -68,3 +68,19 @@ test "the ends of the calendar are no trouble" {
 
   expect made.entries[0].outcome(0) == :unplaced
 }
+
+test "a visitor with several appointments isn't sent to two counters at once" {
+  var several = booked(["02-15 08:00", "02-15 08:30", "02-15 10:30", "02-15 08:00"])
+  for edit appointment in several {
+    (appointment.name, appointment.contact) = ("Noura", "0500000001")
+  }
+
+  several[3].contact = "0500000002"
+
+  made = make_plan(ministry(counters: 3), three_months(), several, Search {
+    today: day("01-07"),
+    reach: 7,
+  })
+
+  expect made.entries.map(entry => entry.visit(0)?.span.start) == [600, 660, 630, 600]
+}

@@ -37,6 +37,8 @@ pub fn Span.minutes(self) -> Int { @end - @start }
 
 pub fn Span.has(self, minute: Int) -> Bool { @start <= minute < @end }
 
+pub fn Span.overlaps(self, other: Span) -> Bool { @start < other.end and other.start < @end }
+
 pub fn Slot.covers(self, date: Date, minute: Int) -> Bool { @date == date and @span.has(minute) }
 
 // Such as "Mon 8 Feb".
