@@ -108,3 +108,11 @@ pub fn Dates.announce(edit self, edge: Edge, day: Date?) -> Bool {
   @at(edge).announced = before
   false
 }
+
+// Roughly when the next Ramadan begins, or the present one began, going by the mean lunar year of
+// 10,631 days in 30 years. It only chooses where the calendar opens.
+pub fn estimate_next_first_day(today: Date) -> Date? {
+  ramadan_1448 = Date { year: 2027, month: 2, day: 8 }
+  years = ((time.days_between(ramadan_1448, today) - 30) * 30).ceil_div(10_631)
+  ramadan_1448.plus_days((years * 10_631).floor_div(30))
+}

@@ -45,3 +45,9 @@ test "unmarking an announced day withdraws the announcements" {
   dates.toggle(:first, day("02-08"))
   expect dates.first == Candidates {}
 }
+
+test "the estimate is of the coming Ramadan, until that has ended" {
+  expect estimate_next_first_day(day(each("01-07", "03-01"))) == day("02-08")
+  expect estimate_next_first_day(day("04-01")) == Date.of(2028, 1, 28)
+  expect estimate_next_first_day(Date { year: 2025, month: 12, day: 1 }) == Date.of(2026, 2, 18)
+}

@@ -5,20 +5,26 @@ import cli
 import io
 import screen_io { ScreenIo }
 import terminal
+import time { Date }
 import extra/term_ui as ui
 import ./app { App }
 import ./appointments
+import ./setup { Setup }
 import ./view
 
 // Plans an office's Ramadan hours, and the appointment changes that they need.
 data Options {
   appointments: cli.File,  // a CSV file with the columns id, name, date, time and minutes
+  today: Date?,            // rehearse as if it were this day, such as 2027-01-07
 }
 
-Options is cli.Cli { appointments as "APPOINTMENTS" }
+Options is cli.Cli { appointments as "APPOINTMENTS", today as "--today DATE" }
 
 // How long the program has to finish after a signal such as SIGTERM.
 const time_to_stop = 5s
+
+// Saudi Arabia is three hours ahead of UTC all year.
+fn Options.current_day(self) -> Date { @today else time.date(Clock.now() + 3h) }
 
 // Takes over the terminal, runs the view until it ends, and then puts the terminal back.
 fn run_on_screen(edit app: App) -> ui.Ending {
@@ -39,7 +45,7 @@ fn main() -> u8 {
     return io.report(1, "ramadan-hours: can't read the appointments: {e}")
   }
 
-  var app = App.new(booked)
+  var app = App.new(booked, Setup.new(), options.current_day())
   ending = run_on_screen(edit app) catch e {
     return io.report(1, "ramadan-hours: can't use the terminal: {e}")
   }

@@ -1,0 +1,25 @@
+import ./fixtures { day }
+import ./wizard { Wizard, down, mark_dates, up }
+
+test "marking days on the calendar lists the possibilities" {
+  var wizard = Wizard.new()
+  expect wizard.shows("0 possibilities")
+
+  wizard.press(mark_dates)
+  expect wizard.shows("Jan-Feb 31 1 2 3 4 5 6")
+    and wizard.shows("7 8F 9F 10")
+    and wizard.shows("7 8L 9L 10")
+  expect wizard.shows("3 possibilities") and wizard.shows("Mon 8 Feb to Tue 9 Mar, 30 days")
+
+  wizard.press("l")
+  expect wizard.shows("7 8 9L 10") and wizard.shows("2 possibilities")
+}
+
+test "the calendar scrolls to keep the cursor in view" {
+  var wizard = Wizard.new()
+  wizard.press("{down.repeat(12)}f")
+  expect wizard.app.cursor == day("05-03") and wizard.shows("May 2 3F 4")
+
+  wizard.press("{up.repeat(17)}l")
+  expect wizard.shows("Jan 3 4L 5")
+}

@@ -1,0 +1,32 @@
+// Runs the wizard with no terminal, for the tests of its screens.
+import extra/term_ui as ui
+import ./app { App }
+import ./fixtures { booked, day, ministry }
+import ./setup { Setup }
+import ./view
+
+pub const up = "\x1b[A"
+pub const down = "\x1b[B"
+pub const right = "\x1b[C"
+pub const left = "\x1b[D"
+
+// From where the calendar opens, marks 8 and 9 February as first days, and 8 and 9 March as last.
+pub const mark_dates = "f{right}f{down}{down}{down}{down}l{left}l"
+
+pub data Wizard { app: App, session: ui.Session, screen: Text = "" }
+
+pub fn Wizard.new(times: [Str] = []) -> Wizard {
+  app = App.new(booked(times), Setup { ..Setup.new(), office: ministry() }, day("01-07"))
+  var wizard = Wizard { app, session: ui.Session.new((80, 24)) }
+  wizard.press("")
+  wizard
+}
+
+pub fn Wizard.press(edit self, keys: Str) {
+  @session.send_keys(keys, uses_alt: false)
+  frame = @session.render((edit provider) => with ui.View = edit provider { view.show(edit @app) })
+  @screen = frame.text()
+}
+
+// Whether the screen has this text, however many spaces are between its words.
+pub fn Wizard.shows(self, text: Str) -> Bool { @screen.words().list().join(" ").contains(text) }
