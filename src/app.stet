@@ -3,23 +3,103 @@
 import time { Date }
 import ./appointments { Appointment }
 import ./dates { Edge }
+import ./fields { Field, Season }
 import ./office { Weekday }
 import ./setup { Setup }
+import ./slots
 
 pub const calendar_weeks = 9
+
+pub table Step | title: Str       | season: Season? {
+  dates        | "Dates"          | none
+  ramadan      | "Ramadan hours"  | :ramadan
+  ordinary     | "Ordinary hours" | :ordinary
+}
+
+pub data Draft { field: Field, text: Text }
+
+// What the status line says, until the next key.
+pub type Message = problem(Text) | news(Text)
 
 // The state is copied at each key, so its large parts are Frozen.
 pub data App {
   appointments: Frozen<List<Appointment>>,
   setup: Setup,
   today: Date,
+  step: Step = :dates,
+  message: Message? = none,
+  // The calendar's cursor, and the week of the screen that it's in.
   cursor: Date,
   cursor_row: Int = 1,
+  // The text in each field of the open form, and the field that has the focus.
+  drafts: List<Draft> = [],
+  field: Size = 0,
 }
 
 pub fn App.new(take appointments: List<Appointment>, take setup: Setup, today: Date) -> App {
   cursor = setup.dates.first.days.first() else dates.estimate_next_first_day(today) else today
   App { appointments: Frozen.of(appointments), setup, today, cursor }
+}
+
+pub fn App.go_forward(edit self) { @go_to(Step.all.get(Int(@step) + 1) else return) }
+
+pub fn App.go_back(edit self) { @go_to(Step.all.get(Int(@step) - 1) else return) }
+
+// Going back is always allowed, and keeps what could be read of a form.
+pub fn App.go_to(edit self, step: Step) {
+  if Int(step) > Int(@step) and @unfinished() is some(problem) {
+    @message = :problem(problem)
+    return
+  }
+
+  if @step.season is some(season) { @setup = @setup_with_drafts(season) }
+  @step = step
+  if step.season is some(season) {
+    @drafts = season.fields().map(field => Draft { field, text: field.written(@setup, season) })
+    @field = 0
+  }
+}
+
+// What has to be put right before the wizard can go on.
+fn App.unfinished(self) -> Text? {
+  if @setup.dates.unpaired() is some((edge, day)) {
+    other = if edge is :first { "last" } else { "first" }
+    return "No {other} day makes a month of 29 or 30 days with {slots.short_date(day)}."
+  }
+
+  if @setup.dates.months().is_empty() { return "Mark a first day with f, and a last day with l." }
+  if @step.season is some(season) {
+    for index, draft in @drafts {
+      if not @is_valid(season, index) { return draft.complaint() }
+    }
+  }
+
+  none
+}
+
+fn Draft.complaint(self) -> Text { "Correct the {@field.title.lower_ascii()} to go on." }
+
+pub fn App.is_valid(self, season: Season, index: Size) -> Bool {
+  var scratch = Setup.new()
+  @drafts[index].field.store(edit scratch, season, @drafts[index].text)
+}
+
+// The setup as it would be with each field of the form that can be read.
+pub fn App.setup_with_drafts(self, season: Season) -> Setup {
+  var typed = @setup
+  for draft in @drafts { _ = draft.field.store(edit typed, season, draft.text) }
+  typed
+}
+
+// Goes on to the next field, or after the last one to the next step.
+pub fn App.enter_field(edit self, season: Season) {
+  if not @is_valid(season, @field) {
+    @message = :problem(@drafts[@field].complaint())
+    return
+  }
+
+  @setup = @setup_with_drafts(season)
+  if @field + 1 < @drafts.size { @field += 1 } else { @go_forward() }
 }
 
 // The calendar scrolls when the cursor would leave it.

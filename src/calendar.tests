@@ -23,3 +23,17 @@ test "the calendar scrolls to keep the cursor in view" {
   wizard.press("{up.repeat(17)}l")
   expect wizard.shows("Jan 3 4L 5")
 }
+
+test "the wizard goes on only when every marked day is part of a month" {
+  var wizard = Wizard.new()
+  wizard.press("\r")
+  expect wizard.shows("Mark a first day with f")
+
+  wizard.press("{mark_dates}{up}l\r")
+  expect wizard.shows("No first day makes a month of 29 or 30 days with Mon 1 Mar.")
+
+  wizard.press("l")
+  expect not wizard.shows("No first day") and wizard.app.step is :dates
+  wizard.press("\r")
+  expect wizard.app.step is :ramadan
+}

@@ -1,16 +1,68 @@
 // The frame around the wizard's steps, and the keys that they share.
 import extra/term_ui as ui
-import extra/tui { Style }
-import ./app { App }
+import extra/tui { Run, Style }
+import ./app { App, Step }
 import ./calendar
+import ./form
 import ./slots
 
 pub fn show(edit app: App) {
+  ui.intercept_keys(_ => {
+    app.message = none
+    false
+  })
+
   title_bar(app)
+  step_bar(app)
   ui.separator()
-  ui.column(height: :fill, gap: 1, padding: (1, 0), () => calendar.show(edit app))
-  if ui.is_pressed(:char('q'), help: "quit") { ui.quit() }
-  ui.key_help()
+  ui.column(height: :fill, gap: 1, padding: (1, 0), () => match app.step {
+    :dates => calendar.show(edit app)
+    :ramadan => form.show(edit app, :ramadan)
+    :ordinary => form.show(edit app, :ordinary)
+  })
+
+  shared_keys(edit app)
+  status_line(app)
+  ui.row(padding: (1, 0), () => ui.key_help())
+}
+
+fn shared_keys(edit app: App) {
+  if app.step != Step.all[Step.all.size - 1] and ui.is_pressed(:enter, help: "next") {
+    app.go_forward()
+  }
+
+  if app.step is not :dates and ui.is_pressed(:escape, help: "back") { app.go_back() }
+
+  // In a form, letters are text.
+  if app.step.season is none and ui.is_pressed(:char('q'), help: "quit") { ui.quit() }
+  if ui.is_pressed(
+    :char('q'),
+    mods: :ctrl,
+    help: if app.step.season is none { "" } else { "quit" },
+  ) {
+    ui.quit()
+  }
+}
+
+fn step_bar(app: App) {
+  runs = Step.all.map(step => Run {
+    text: " {Int(step) + 1} {step.title} ",
+    style: if step == app.step {
+      Style { color: :cyan, bold: true, underline: true }
+    } else {
+      Style { dim: true }
+    },
+  })
+
+  ui.styled_text(runs, wraps: false)
+}
+
+fn status_line(app: App) {
+  ui.column(padding: (1, 0), () => match app.message {
+    some(:problem(words)) => ui.text(words, style: Style { color: :red, bold: true })
+    some(:news(words)) => ui.text(words, style: Style { color: :green, bold: true })
+    none => ui.label("")
+  })
 }
 
 fn title_bar(app: App) {

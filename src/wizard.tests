@@ -5,6 +5,8 @@ import ./fixtures { booked, day, ministry }
 import ./setup { Setup }
 import ./view
 
+pub const escape = "\x1b"
+pub const clear = "\x15"  // Ctrl-U
 pub const up = "\x1b[A"
 pub const down = "\x1b[B"
 pub const right = "\x1b[C"

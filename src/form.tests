@@ -1,0 +1,50 @@
+import ./fixtures { ministry, span }
+import ./wizard { Wizard, clear, down, escape, mark_dates, up }
+
+fn at_ramadan_hours() -> Wizard {
+  var wizard = Wizard.new()
+  wizard.press("{mark_dates}\r")
+  wizard
+}
+
+test "Enter goes through the fields, and on to the next step" {
+  var wizard = at_ramadan_hours()
+  expect wizard.shows("> Working days Sun-Thu")
+
+  wizard.press("\r{clear}9:00-14:00\r, 15:20-15:40\r{clear}5\r{clear}3\r{clear}10\r")
+  expect wizard.app.step is :ordinary
+    and wizard.shows("> Working days Sun-Thu Opening hours 07:30-14:30")
+
+  entered = wizard.app.setup
+  expect entered.office.ramadan.hours == [span("09:00", "14:00")]
+  expect entered.office.ramadan.breaks == [span("12:00", "12:30"), span("15:20", "15:40")]
+  expect (entered.office.ramadan.counters, entered.office.eid_days, entered.reach) == (5, 3, 10)
+  expect entered.office.ordinary == ministry().ordinary
+}
+
+test "a field that can't be read stops the wizard, even from another field" {
+  var wizard = at_ramadan_hours()
+  wizard.press("{down}q\r")
+  expect wizard.shows("> Opening hours 10:00-15:00q") and wizard.shows("Correct the opening hours")
+  expect not wizard.session.has_quit()
+
+  wizard.press("{down.repeat(9)}\r")
+  expect wizard.app.step is :ramadan and wizard.shows("Correct the opening hours")
+}
+
+test "going back keeps the fields that can be read" {
+  var wizard = at_ramadan_hours()
+  wizard.press("\t\t\t0{up}x{escape}")
+  expect wizard.app.step is :dates
+
+  wizard.press("\r")
+  expect wizard.shows("Prayer breaks 12:00-12:30 Staffed counters 10")
+}
+
+test "the picture of the day follows what's typed" {
+  var wizard = at_ramadan_hours()
+  expect wizard.shows("·██████▒▒███████·")
+
+  wizard.press("{down}{down}{clear}")
+  expect wizard.shows("·███████████████·")
+}
