@@ -4,9 +4,12 @@ import time { Date }
 import ./appointments { Appointment }
 import ./dates { Edge }
 import ./fields { Field, Season }
+import ./offers { Offers }
 import ./office { Weekday }
+import ./propose { Search }
 import ./setup { Setup }
 import ./slots
+import ./summary { Group, Summary }
 
 pub const calendar_weeks = 9
 
@@ -14,7 +17,10 @@ pub table Step | title: Str       | season: Season? {
   dates        | "Dates"          | none
   ramadan      | "Ramadan hours"  | :ramadan
   ordinary     | "Ordinary hours" | :ordinary
+  review       | "Review"         | none
 }
+
+fn Step.has_plan(self) -> Bool { Int(self) >= Int(Step.review) }
 
 pub data Draft { field: Field, text: Text }
 
@@ -25,7 +31,10 @@ pub type Message = problem(Text) | news(Text)
 pub data App {
   appointments: Frozen<List<Appointment>>,
   setup: Setup,
+  given: Frozen<Offers> = Frozen.of(Offers.new()),
   today: Date,
+  // There's a plan in the steps after the forms.
+  summary: Frozen<Summary>? = none,
   step: Step = :dates,
   message: Message? = none,
   // The calendar's cursor, and the week of the screen that it's in.
@@ -34,6 +43,9 @@ pub data App {
   // The text in each field of the open form, and the field that has the focus.
   drafts: List<Draft> = [],
   field: Size = 0,
+  // The list that's being reviewed, and the selected row of any list.
+  group: Group = :must_move,
+  row: Size = 0,
 }
 
 pub fn App.new(take appointments: List<Appointment>, take setup: Setup, today: Date) -> App {
@@ -53,11 +65,25 @@ pub fn App.go_to(edit self, step: Step) {
   }
 
   if @step.season is some(season) { @setup = @setup_with_drafts(season) }
-  @step = step
+  (@step, @row) = (step, 0)
+  if not step.has_plan() { @summary = none } else if @summary is none { @make_plan() }
   if step.season is some(season) {
     @drafts = season.fields().map(field => Draft { field, text: field.written(@setup, season) })
     @field = 0
   }
+}
+
+fn App.make_plan(edit self) {
+  search = Search { today: @today, reach: @setup.reach }
+  made = propose.make_plan(@setup.office, @setup.dates.months(), @appointments, search, @given)
+  @summary = Frozen.of(Summary.new(made, @given))
+}
+
+// The wizard may be left open overnight, and yesterday's proposals may be too soon by now.
+pub fn App.set_today(edit self, today: Date) {
+  if today == @today { return }
+  @today = today
+  if @step.has_plan() { @make_plan() }
 }
 
 // What has to be put right before the wizard can go on.

@@ -27,9 +27,10 @@ const time_to_stop = 5s
 fn Options.current_day(self) -> Date { @today else time.date(Clock.now() + 3h) }
 
 // Takes over the terminal, runs the view until it ends, and then puts the terminal back.
-fn run_on_screen(edit app: App) -> ui.Ending {
+fn run_on_screen(edit app: App, options: Options) -> ui.Ending {
   (ending, received) = terminal.full_screen(time_to_stop, screen => with ScreenIo = screen.io() {
     ui.run(edit app, (edit draft, edit provider) => with ui.View = edit provider {
+      if ui.every("clock", 1m) { draft.set_today(options.current_day()) }
       view.show(edit draft)
     })
   })
@@ -46,7 +47,7 @@ fn main() -> u8 {
   }
 
   var app = App.new(booked, Setup.new(), options.current_day())
-  ending = run_on_screen(edit app) catch e {
+  ending = run_on_screen(edit app, options) catch e {
     return io.report(1, "ramadan-hours: can't use the terminal: {e}")
   }
 

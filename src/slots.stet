@@ -41,6 +41,8 @@ pub fn Span.overlaps(self, other: Span) -> Bool { @start < other.end and other.s
 
 pub fn Slot.covers(self, date: Date, minute: Int) -> Bool { @date == date and @span.has(minute) }
 
+pub fn Slot.minutes_since_1970(self) -> Int { @date.day_number() * minutes_per_day + @span.start }
+
 // Such as "Mon 8 Feb".
 pub fn short_date(date: Date) -> Text { zone.format("%a %-d %b", date.start_of_day()) }
 

@@ -4,6 +4,7 @@ import extra/tui { Run, Style }
 import ./app { App, Step }
 import ./calendar
 import ./form
+import ./review
 import ./slots
 
 pub fn show(edit app: App) {
@@ -19,6 +20,7 @@ pub fn show(edit app: App) {
     :dates => calendar.show(edit app)
     :ramadan => form.show(edit app, :ramadan)
     :ordinary => form.show(edit app, :ordinary)
+    :review => review.show(edit app)
   })
 
   shared_keys(edit app)

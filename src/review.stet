@@ -1,0 +1,95 @@
+// The step that shows who must move, who might, and where to.
+import extra/term_ui as ui
+import extra/tui { Style }
+import ./app { App }
+import ./plan { Entry }
+import ./summary { Group, Summary }
+
+const columns = [
+  ui.TableColumn { title: "ID", width: :at_most(14) },
+  ui.TableColumn { title: "Visitor" },
+  ui.TableColumn { title: "Booked", width: :fixed(17) },
+  ui.TableColumn { title: "Proposed", width: :fixed(22) },
+]
+
+// More possibilities than this would crowd out the rest of the screen.
+const max_totals_rows = 6
+
+pub fn show(edit app: App) {
+  current = app.summary else panic("a plan is made before it's reviewed")
+  var tab: Size = Int(app.group)
+  ui.column(() => {
+    titles = Group.all.map(group => "{group.title} {current.members(group).size.with_commas()}")
+    ui.tabs("groups", titles.map(title => title[..]), edit tab, takes_focus: false)
+    if ui.is_pressed(:left) { tab = (tab + Group.all.size - 1) % Group.all.size }
+    if ui.is_pressed(:right, help: "next list") { tab = (tab + 1) % Group.all.size }
+    if Group.all[tab] != app.group { (app.group, app.row) = (Group.all[tab], 0) }
+
+    members = current.members(app.group)
+    app.row = ui.table_list("entries", columns, members.size, app.row, (row, column) => {
+      cell(app, current.plan.entries[members[row]], column)
+    })
+  })
+
+  selected = current.members(app.group).get(app.row).map(index => current.plan.entries[index])
+  show_totals(current, selected)
+}
+
+fn cell(app: App, entry: Entry, column: Size) {
+  match column {
+    0 => ui.label(entry.appointment.id)
+    1 => ui.label(entry.appointment.name)
+    2 => ui.label(entry.appointment.booked.label())
+    _ if entry.verdict() is :keep => ui.label("as booked", style: Style { dim: true })
+    _ if entry.replacement is some(slot) => {
+      is_held = app.given.given_to(entry.appointment) == slot
+      ui.label("{slot.label()}{if is_held { " held" } else { "" }}")
+    }
+    else => ui.label("no time found", style: Style { color: :red })
+  }
+}
+
+// The outcome of each possibility, for everyone and for the selected appointment.
+pub fn show_totals(current: Summary, selected: Entry?) {
+  ui.column(() => {
+    ui.row(style: Style { bold: true }, () => {
+      totals_cells("If Ramadan is", "Kept", "Moved", "Unplaced")
+      if selected is some(entry) { ui.label("For {entry.appointment.id}") }
+    })
+
+    for possibility, totals in current.totals.first_items(max_totals_rows) {
+      ui.row(() => {
+        month = current.plan.months[possibility]
+        totals_cells(
+          month.label(),
+          totals.kept.with_commas(),
+          totals.moved.with_commas(),
+          totals.unplaced.with_commas(),
+        )
+        if selected is some(entry) { outcome_cell(current, entry, possibility) }
+      })
+    }
+
+    hidden = current.totals.size - max_totals_rows
+    if hidden > 0 { ui.label("and {hidden} more", style: Style { dim: true }) }
+    if current.broken_offers > 0 {
+      ui.label("Times given out that no longer work: {current.broken_offers}", style: Style {
+        color: :red,
+      })
+    }
+  })
+}
+
+fn totals_cells(month: Str, kept: Str, moved: Str, unplaced: Str) {
+  ui.label(
+    "{month.pad_end(24)}{kept.pad_start(8)}{moved.pad_start(8)}{unplaced.pad_start(10)}",
+    width: :fixed(52),
+  )
+}
+
+fn outcome_cell(current: Summary, entry: Entry, possibility: Size) {
+  match current.plan.obstacle(entry, possibility) {
+    some(obstacle) => ui.label(obstacle.words, style: Style { color: :yellow })
+    none => ui.label("stays as booked", style: Style { color: :green })
+  }
+}

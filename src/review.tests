@@ -1,0 +1,50 @@
+import ./fixtures { day }
+import ./wizard { Wizard, clear, down, escape, left, right, to_review }
+
+fn reviewing() -> Wizard {
+  var wizard = Wizard.new(["02-16 12:15", "02-15 08:00", "02-08 08:00", "02-15 11:00"])
+  wizard.press(to_review)
+  wizard
+}
+
+test "the review opens on those who must move, by booked time, with the reason" {
+  var wizard = reviewing()
+  expect wizard.shows("Must move 2 Might move 1 Keep 1 No time found 0")
+  expect wizard.shows(
+    "A2 Visitor 2 Mon 15 Feb 08:00 Mon 15 Feb 10:00 A1 Visitor 1 Tue 16 Feb 12:15 Tue 16 Feb 12:30"
+  )
+  expect wizard.shows("For A2 Mon 8 Feb to Mon 8 Mar 1 3 0 outside opening hours")
+
+  wizard.press(down)
+  expect wizard.shows("For A1 Mon 8 Feb to Mon 8 Mar 1 3 0 during a prayer break")
+}
+
+test "one who might move is shown under each possibility" {
+  var wizard = reviewing()
+  wizard.press(right)
+  expect wizard.shows("A3 Visitor 3 Mon 8 Feb 08:00 Mon 8 Feb 10:00")
+  expect wizard.shows("Mon 8 Feb to Tue 9 Mar 1 3 0 outside opening hours")
+  expect wizard.shows("Tue 9 Feb to Tue 9 Mar 2 2 0 stays as booked")
+}
+
+test "changing the hours makes a new plan, and those with no time are listed" {
+  var wizard = reviewing()
+  wizard.press("{escape}{escape}\r\r\r{clear}0{"\r".repeat(7)}")
+  expect wizard.shows("Must move 3 Might move 1 Keep 0 No time found 4")
+
+  wizard.press(left)
+  expect wizard.shows("A4 Visitor 4 Mon 15 Feb 11:00 no time found")
+}
+
+test "a new day makes a new plan" {
+  var wizard = reviewing()
+  wizard.app.set_today(day("02-15"))
+  wizard.press("")
+  expect wizard.shows("Mon 15 Feb 08:00 Tue 16 Feb 10:00")
+}
+
+test "there may be no appointments at all" {
+  var wizard = Wizard.new()
+  wizard.press("{to_review}{down}")
+  expect wizard.shows("Must move 0") and wizard.shows("Mon 8 Feb to Mon 8 Mar 0 0 0")
+}

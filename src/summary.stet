@@ -1,0 +1,66 @@
+// A plan, with the lists and counts that the screens show. They're worked out once for each plan.
+import ./offers { Offers }
+import ./plan { Entry, Plan }
+
+// The first three divide the appointments between them. The last is drawn from the first two.
+pub table Group | title: Str {
+  must_move     | "Must move"
+  might_move    | "Might move"
+  keep          | "Keep"
+  no_time       | "No time found"
+}
+
+table belongs(group: Group, verdict: plan.Verdict, has_replacement: Bool) -> Bool {
+  :must_move  | :must_move                | _     => true
+  :might_move | :might_move               | _     => true
+  :keep       | :keep                     | _     => true
+  :no_time    | :must_move or :might_move | false => true
+  _           | _                         | _     => false
+}
+
+pub data Totals { kept: Size, moved: Size, unplaced: Size }
+
+pub type Summary {
+  pub readonly plan: Plan,
+  // For each possibility.
+  pub readonly totals: List<Totals>,
+  // How many times that were given out no longer work.
+  pub readonly broken_offers: Size,
+  groups: List<List<Size>>,
+}
+
+pub fn Summary.new(take made: Plan, given: Offers) -> Summary {
+  order = by_booked_time(made.entries)
+  groups = Group.all.map(group => order.filter(index => {
+    belongs(group, made.entries[index].verdict(), made.entries[index].replacement is not none)
+  }))
+
+  totals =
+    List.filled_by(made.months.size, possibility => count_outcomes(made.entries, possibility))
+  broken_offers = made.entries.count(entry => given.is_broken(entry))
+  Summary { plan: made, totals, broken_offers, groups }
+}
+
+// The positions in the plan of a group's entries, in order of their booked times.
+pub fn Summary.members(self, group: Group) -> [Size] { @groups[Int(group)] }
+
+fn by_booked_time(entries: [Entry]) -> List<Size> {
+  var order: List<Size> = List.filled_by(entries.size, index => index)
+  order.sort_by_int(index => entries[index].appointment.booked.minutes_since_1970())
+  order
+}
+
+fn count_outcomes(entries: [Entry], possibility: Size) -> Totals {
+  claim result.kept + result.moved + result.unplaced == entries.size
+
+  var totals = Totals { kept: 0, moved: 0, unplaced: 0 }
+  for entry in entries {
+    match entry.outcome(possibility) {
+      :kept => totals.kept += 1
+      :moved(_) => totals.moved += 1
+      :unplaced => totals.unplaced += 1
+    }
+  }
+
+  totals
+}
