@@ -18,6 +18,7 @@ pub table Step | title: Str       | season: Season? {
   ramadan      | "Ramadan hours"  | :ramadan
   ordinary     | "Ordinary hours" | :ordinary
   review       | "Review"         | none
+  confirm      | "Confirm"        | none
 }
 
 fn Step.has_plan(self) -> Bool { Int(self) >= Int(Step.review) }
@@ -79,6 +80,8 @@ fn App.make_plan(edit self) {
   @summary = Frozen.of(Summary.new(made, @given))
 }
 
+pub fn App.current(self) -> Frozen<Summary> { @summary else panic("this step has no plan") }
+
 // The wizard may be left open overnight, and yesterday's proposals may be too soon by now.
 pub fn App.set_today(edit self, today: Date) {
   if today == @today { return }
@@ -136,3 +139,15 @@ pub fn App.move_cursor(edit self, days: Int) {
 }
 
 pub fn App.toggle_day(edit self, edge: Edge) { @setup.dates.toggle(edge, @cursor) }
+
+// Records that a day has been announced, or withdraws that if it's already recorded.
+pub fn App.toggle_announced(edit self, edge: Edge, day: Date) {
+  is_withdrawal = @setup.dates.at(edge).announced == day
+  if not @setup.dates.announce(edge, if is_withdrawal { none } else { day }) {
+    @message = :problem("With the other announced day, that isn't a month of 29 or 30 days.")
+    return
+  }
+
+  @make_plan()
+  if @setup.dates.confirmed() is not none { @message = :news("Both dates are confirmed.") }
+}

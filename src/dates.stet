@@ -15,6 +15,13 @@ pub fn Month.label(self) -> Text { "{slots.short_date(@first)} to {slots.short_d
 
 pub type Edge = first | last
 
+pub fn Month.at(self, edge: Edge) -> Date {
+  match edge {
+    :first => @first
+    :last => @last
+  }
+}
+
 // The days on which one edge of the month may fall.
 pub data Candidates { days: List<Date> = [], announced: Date? = none }
 
@@ -67,6 +74,10 @@ pub fn Dates.months(self) -> List<Month> {
 
 // The month, once both of its days have been announced.
 pub fn Dates.confirmed(self) -> Month? {
+  claim if result is some(month) {
+    @first.announced == month.first and @last.announced == month.last
+  }
+
   if @first.announced is none or @last.announced is none { return none }
   @months().first()
 }

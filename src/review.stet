@@ -16,7 +16,7 @@ const columns = [
 const max_totals_rows = 6
 
 pub fn show(edit app: App) {
-  current = app.summary else panic("a plan is made before it's reviewed")
+  current = app.current()
   var tab: Size = Int(app.group)
   ui.column(() => {
     titles = Group.all.map(group => "{group.title} {current.members(group).size.with_commas()}")

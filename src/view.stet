@@ -3,6 +3,7 @@ import extra/term_ui as ui
 import extra/tui { Run, Style }
 import ./app { App, Step }
 import ./calendar
+import ./confirm
 import ./form
 import ./review
 import ./slots
@@ -21,6 +22,7 @@ pub fn show(edit app: App) {
     :ramadan => form.show(edit app, :ramadan)
     :ordinary => form.show(edit app, :ordinary)
     :review => review.show(edit app)
+    :confirm => confirm.show(edit app)
   })
 
   shared_keys(edit app)
