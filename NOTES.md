@@ -28,3 +28,5 @@
   it no longer works. A new booking that fits comes before a held time.
 - Appointments with the same name and the same contact, if it isn't blank, are one visitor's. No time
   is proposed that overlaps another of theirs.
+- A visitor who was listed in a written file as having to move, or perhaps having to, and who keeps
+  their time in the end, gets a notice that says so.

@@ -3,23 +3,34 @@ import ./appointments { Appointment }
 import ./plan { Entry, Plan }
 import ./slots { Slot }
 
-data Offer { booked: Slot, replacement: Slot }
+data Offer { booked: Slot, replacement: Slot? }
 
 pub type Offers { by_id: Map<Text, Offer> }
 
 pub fn Offers.new() -> Offers { Offers { by_id: Map() } }
 
 // An offer lapses if the appointment has since been booked for another time.
-pub fn Offers.given_to(self, appointment: Appointment) -> Slot? {
+fn Offers.find(self, appointment: Appointment) -> Offer? {
   offer = try @by_id.get(appointment.id)
-  if offer.booked == appointment.booked { offer.replacement } else { none }
+  if offer.booked == appointment.booked { offer } else { none }
 }
 
-// An earlier offer that the plan no longer needs is remembered, since its visitor has to be told.
+pub fn Offers.given_to(self, appointment: Appointment) -> Slot? {
+  (try @find(appointment)).replacement
+}
+
+// Whether any plan that was given out said that this appointment must or might move.
+pub fn Offers.was_warned(self, appointment: Appointment) -> Bool { @find(appointment) is not none }
+
+// A time that this plan has withdrawn is forgotten, or it could come back and displace one of the
+// plan's own.
 pub fn Offers.record(edit self, given_out: Plan) {
   for entry in given_out.entries {
-    if entry.replacement is some(replacement) {
-      @by_id[entry.appointment.id] = Offer { booked: entry.appointment.booked, replacement }
+    if entry.verdict() is not :keep or @was_warned(entry.appointment) {
+      @by_id[entry.appointment.id] = Offer {
+        booked: entry.appointment.booked,
+        replacement: entry.replacement,
+      }
     }
   }
 }

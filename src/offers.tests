@@ -49,3 +49,10 @@ test "an offer lapses when its appointment is rebooked" {
   expect final.entries[0].replacement == slot("02-22 10:00")
     and not given.is_broken(final.entries[0])
 }
+
+test "a time that a later plan withdrew is forgotten, but not that its visitor was warned" {
+  var given = given_out(["03-09 11:00"])
+  given.record(planned(["03-09 11:00"], [late()], given))
+  appointment = booked(["03-09 11:00"])[0]
+  expect given.given_to(appointment) is none and given.was_warned(appointment)
+}

@@ -1,0 +1,89 @@
+// The notices for the affected visitors, in Arabic and in English.
+import time
+import zone
+import ./appointments { Appointment }
+import ./offers { Offers }
+import ./office { Weekday }
+import ./plan { Outcome, Plan }
+import ./slots { Slot }
+
+pub data Notice { appointment: Appointment, outcome: Outcome }
+
+// A visitor who was warned of a move that isn't needed after all is told so.
+pub fn for_affected(final: Plan, possibility: Size, given: Offers) -> List<Notice> {
+  // Everyone who is moved or unplaced gets a notice that says so.
+  claim every entry in final.entries {
+    if entry.outcome(possibility) is not :kept {
+      result.has(Notice { appointment: entry.appointment, outcome: entry.outcome(possibility) })
+    }
+  }
+
+  final.entries
+    .filter(entry => entry.outcome(possibility) is not :kept or given.was_warned(entry.appointment))
+    .map(entry => Notice { appointment: entry.appointment, outcome: entry.outcome(possibility) })
+}
+
+pub fn Notice.english(self) -> Text {
+  yours = "Your appointment {@appointment.id} on {in_english(@appointment.booked)}"
+  match @outcome {
+    :kept => "{yours} stands as booked. Please disregard any earlier word of a change."
+    :moved(slot) => "{yours} has moved to {in_english(slot)}. We apologize for the change."
+    :unplaced => "{yours} can't go ahead, and we have no other time for you yet. "
+      + "Please contact us to book one. We apologize for the change."
+  }
+}
+
+fn Notice.arabic(self) -> Text {
+  yours = "موعدكم رقم {@appointment.id} يوم {in_arabic(@appointment.booked)}"
+  match @outcome {
+    :kept => "{yours} قائم دون تغيير. نرجو تجاهل أي إشعار سابق بتغييره."
+    :moved(slot) => "تم نقل {yours} إلى يوم {in_arabic(slot)}. نعتذر عن هذا التغيير."
+    :unplaced => "تعذّر الإبقاء على {yours}، ولا يتوفر موعد بديل حاليًا. "
+      + "نرجو التواصل معنا لحجز موعد جديد. نعتذر عن هذا التغيير."
+  }
+}
+
+// The notices as one document, with a rule below each.
+pub fn document(notices: [Notice]) -> Text {
+  var text = ""
+  for notice in notices {
+    address = "{notice.appointment.name}  {notice.appointment.contact}"
+    text.add("{address.trim()}\n\n{notice.arabic()}\n\n{notice.english()}\n\n{"-".repeat(40)}\n")
+  }
+
+  text
+}
+
+fn in_english(slot: Slot) -> Text {
+  "{zone.format("%A %-d %B %Y", slot.date.start_of_day())} at {slots.time_text(slot.span.start)}"
+}
+
+table arabic_weekday(weekday: Weekday) -> Str {
+  :sun => "الأحد"
+  :mon => "الاثنين"
+  :tue => "الثلاثاء"
+  :wed => "الأربعاء"
+  :thu => "الخميس"
+  :fri => "الجمعة"
+  :sat => "السبت"
+}
+
+table arabic_month(month: time.Month) -> Str {
+  1  => "يناير"
+  2  => "فبراير"
+  3  => "مارس"
+  4  => "أبريل"
+  5  => "مايو"
+  6  => "يونيو"
+  7  => "يوليو"
+  8  => "أغسطس"
+  9  => "سبتمبر"
+  10 => "أكتوبر"
+  11 => "نوفمبر"
+  12 => "ديسمبر"
+}
+
+fn in_arabic(slot: Slot) -> Text {
+  date = "{arabic_weekday(Weekday.of(slot.date))} {slot.date.day} {arabic_month(slot.date.month)} {slot.date.year}"
+  "{date} الساعة {slots.time_text(slot.span.start)}"
+}
