@@ -32,7 +32,7 @@ pub type Message = problem(Text) | news(Text)
 pub data App {
   appointments: Frozen<List<Appointment>>,
   setup: Setup,
-  given: Frozen<Offers> = Frozen.of(Offers.new()),
+  given: Frozen<Offers>,
   today: Date,
   // There's a plan in the steps after the forms.
   summary: Frozen<Summary>? = none,
@@ -49,9 +49,17 @@ pub data App {
   row: Size = 0,
 }
 
-pub fn App.new(take appointments: List<Appointment>, take setup: Setup, today: Date) -> App {
+// Work that's resumed opens at the review.
+pub fn App.new(
+  take appointments: List<Appointment>,
+  take setup: Setup,
+  take given: Frozen<Offers>,
+  today: Date,
+) -> App {
   cursor = setup.dates.first.days.first() else dates.estimate_next_first_day(today) else today
-  App { appointments: Frozen.of(appointments), setup, today, cursor }
+  var app = App { appointments: Frozen.of(appointments), setup, given, today, cursor }
+  if app.setup.has_own_hours { app.go_to(:review) }
+  app
 }
 
 pub fn App.go_forward(edit self) { @go_to(Step.all.get(Int(@step) + 1) else return) }
@@ -60,12 +68,13 @@ pub fn App.go_back(edit self) { @go_to(Step.all.get(Int(@step) - 1) else return)
 
 // Going back is always allowed, and keeps what could be read of a form.
 pub fn App.go_to(edit self, step: Step) {
-  if Int(step) > Int(@step) and @unfinished() is some(problem) {
+  if Int(step) > Int(@step) and @unfinished_before(step) is some(problem) {
     @message = :problem(problem)
     return
   }
 
   if @step.season is some(season) { @setup = @setup_with_drafts(season) }
+  if step.has_plan() { @setup.has_own_hours = true }
   (@step, @row) = (step, 0)
   if not step.has_plan() { @summary = none } else if @summary is none { @make_plan() }
   if step.season is some(season) {
@@ -90,7 +99,7 @@ pub fn App.set_today(edit self, today: Date) {
 }
 
 // What has to be put right before the wizard can go on.
-fn App.unfinished(self) -> Text? {
+fn App.unfinished_before(self, step: Step) -> Text? {
   if @setup.dates.unpaired() is some((edge, day)) {
     other = if edge is :first { "last" } else { "first" }
     return "No {other} day makes a month of 29 or 30 days with {slots.short_date(day)}."
@@ -101,6 +110,10 @@ fn App.unfinished(self) -> Text? {
     for index, draft in @drafts {
       if not @is_valid(season, index) { return draft.complaint() }
     }
+  }
+
+  if step.has_plan() and not @setup.has_own_hours and @step is not :ordinary {
+    return "Go through the hours in steps 2 and 3 first."
   }
 
   none

@@ -1,6 +1,7 @@
-// ramadan-hours APPOINTMENTS
+// ramadan-hours APPOINTMENTS FOLDER
 //
-// Reads the appointments, and runs the wizard on the terminal.
+// Reads the appointments and the saved work, runs the wizard on the terminal, and saves what
+// changes.
 import cli
 import io
 import screen_io { ScreenIo }
@@ -9,48 +10,84 @@ import time { Date }
 import extra/term_ui as ui
 import ./app { App }
 import ./appointments
+import ./folder { Saved }
 import ./setup { Setup }
 import ./view
 
 // Plans an office's Ramadan hours, and the appointment changes that they need.
 data Options {
-  appointments: cli.File,  // a CSV file with the columns id, name, date, time and minutes
-  today: Date?,            // rehearse as if it were this day, such as 2027-01-07
+  // a CSV file with the columns id, name, date, time, minutes and perhaps contact
+  appointments: cli.File,
+  folder: cli.File,  // where the plan is kept, and the schedule and notices are written
+  today: Date?,      // rehearse as if it were this day, such as 2027-01-07
 }
 
-Options is cli.Cli { appointments as "APPOINTMENTS", today as "--today DATE" }
-
-// How long the program has to finish after a signal such as SIGTERM.
-const time_to_stop = 5s
+Options is cli.Cli {
+  appointments as "APPOINTMENTS", folder as "FOLDER", today as "--today DATE"
+}
 
 // Saudi Arabia is three hours ahead of UTC all year.
 fn Options.current_day(self) -> Date { @today else time.date(Clock.now() + 3h) }
 
-// Takes over the terminal, runs the view until it ends, and then puts the terminal back.
-fn run_on_screen(edit app: App, options: Options) -> ui.Ending {
+// How long the program has to finish after a signal such as SIGTERM.
+const time_to_stop = 5s
+const save_interval = 1s
+
+type Failure { message: LogLine }
+
+// `saved` is the setup that the folder holds.
+type State { app: App, saved: Setup }
+
+fn State.save_changes(edit self, path: Path) {
+  if @app.setup == @saved { return }
+  folder.save(path, Saved { setup: @app.setup, given: @app.given })
+  @saved = @app.setup
+}
+
+fn State.show(edit self, options: Options) {
+  if ui.every("clock", 1m) { @app.set_today(options.current_day()) }
+  view.show(edit @app)
+  if ui.every("save", save_interval) {
+    @save_changes(options.folder.path()) catch e { @app.message = :problem("Not saved: {e}") }
+  }
+}
+
+fn run(options: Options) -> ui.Ending {
+  booked = appointments.parse(io.read_text(options.appointments.path())) catch e {
+    fail Failure { message: "can't read the appointments: {e}" }
+  }
+
+  path = options.folder.path()
+  _lock = folder.lock(path) catch e { fail Failure { message: "can't use the folder: {e}" } }
+  saved = folder.load(path) catch e { fail Failure { message: "can't use the folder: {e}" } }
+  var state = State {
+    app: App.new(booked, saved.setup, saved.given, options.current_day()),
+    saved: saved.setup,
+  }
+
   (ending, received) = terminal.full_screen(time_to_stop, screen => with ScreenIo = screen.io() {
-    ui.run(edit app, (edit draft, edit provider) => with ui.View = edit provider {
-      if ui.every("clock", 1m) { draft.set_today(options.current_day()) }
-      view.show(edit draft)
-    })
-  })
+    // The mouse is left to the terminal, so that an id or a name can be copied.
+    ui.run(
+      edit state,
+      ui.Options { uses_mouse: false, uses_alt: false },
+      (edit draft, edit provider) => with ui.View = edit provider { draft.show(options) },
+    )
+  }) catch e {
+    fail Failure { message: "can't use the terminal: {e}" }
+  }
 
   // If a signal stopped the program, it exits by that signal once main has returned.
   if received is some(signal) { Signals.exit_with_signal(signal) }
+  state.save_changes(path) catch e {
+    fail Failure { message: "the last changes aren't saved: {e}" }
+  }
+
   ending
 }
 
 fn main() -> u8 {
   options = cli.read<Options>("ramadan-hours") catch e { return cli.report(e) }
-  booked = appointments.parse(io.read_text(options.appointments.path())) catch e {
-    return io.report(1, "ramadan-hours: can't read the appointments: {e}")
-  }
-
-  var app = App.new(booked, Setup.new(), options.current_day())
-  ending = run_on_screen(edit app, options) catch e {
-    return io.report(1, "ramadan-hours: can't use the terminal: {e}")
-  }
-
+  ending = run(options) catch failure { return io.report(1, "ramadan-hours: {failure.message}") }
   match ending {
     :quit => 0
     :interrupted => 130  // as a shell reports Ctrl-C

@@ -1,4 +1,5 @@
 // The replacement times that have been given out, and that visitors may be counting on.
+import json { Json }
 import ./appointments { Appointment }
 import ./plan { Entry, Plan }
 import ./slots { Slot }
@@ -6,6 +7,8 @@ import ./slots { Slot }
 data Offer { booked: Slot, replacement: Slot? }
 
 pub type Offers { by_id: Map<Text, Offer> }
+
+pub Offers is Json
 
 pub fn Offers.new() -> Offers { Offers { by_id: Map() } }
 

@@ -1,5 +1,5 @@
 import ./fixtures { day }
-import ./wizard { Wizard, clear, down, escape, left, right, to_review }
+import ./wizard { Wizard, clear, down, escape, left, mark_dates, right, to_review }
 
 fn reviewing() -> Wizard {
   var wizard = Wizard.new(["02-16 12:15", "02-15 08:00", "02-08 08:00", "02-15 11:00"])
@@ -47,4 +47,15 @@ test "there may be no appointments at all" {
   var wizard = Wizard.new()
   wizard.press("{to_review}{down}")
   expect wizard.shows("Must move 0") and wizard.shows("Mon 8 Feb to Mon 8 Mar 0 0 0")
+}
+
+test "a digit jumps to its step, but not past hours that nobody has looked at" {
+  var wizard = Wizard.new()
+  wizard.press("{mark_dates}4")
+  expect wizard.shows("Go through the hours in steps 2 and 3 first.")
+
+  wizard.press("2{"\r".repeat(10)}1")
+  expect wizard.app.step is :dates
+  wizard.press("904")
+  expect wizard.app.step is :review
 }

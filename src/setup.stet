@@ -4,7 +4,13 @@ import ./office { Office, Timetable }
 import ./propose { Reach }
 import ./slots { Span }
 
-pub data Setup { dates: Dates, office: Office, reach: Reach }
+pub data Setup {
+  dates: Dates,
+  office: Office,
+  reach: Reach,
+  // False until the administrator has been through both forms.
+  has_own_hours: Bool = false,
+}
 
 // The hours start as those of a typical ministry in Riyadh, for the administrator to correct.
 pub fn Setup.new() -> Setup {

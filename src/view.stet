@@ -37,7 +37,13 @@ fn shared_keys(edit app: App) {
 
   if app.step is not :dates and ui.is_pressed(:escape, help: "back") { app.go_back() }
 
-  // In a form, letters are text.
+  // In a form, digits and letters are text.
+  ui.on_event(event => {
+    :key(:char(digit), :plain) = event else return false
+    app.go_to(Step.all.get(Int(digit) - Int('1')) else return false)
+    true
+  })
+
   if app.step.season is none and ui.is_pressed(:char('q'), help: "quit") { ui.quit() }
   if ui.is_pressed(
     :char('q'),

@@ -2,6 +2,7 @@
 import extra/term_ui as ui
 import ./app { App }
 import ./fixtures { booked, day, ministry }
+import ./offers { Offers }
 import ./setup { Setup }
 import ./view
 
@@ -21,7 +22,12 @@ pub const to_review = "{mark_dates}\r{"\r".repeat(10)}"
 pub data Wizard { app: App, session: ui.Session, screen: Text = "" }
 
 pub fn Wizard.new(times: [Str] = []) -> Wizard {
-  app = App.new(booked(times), Setup { ..Setup.new(), office: ministry() }, day("01-07"))
+  app = App.new(
+    booked(times),
+    Setup { ..Setup.new(), office: ministry() },
+    Frozen.of(Offers.new()),
+    day("01-07"),
+  )
   var wizard = Wizard { app, session: ui.Session.new((80, 24)) }
   wizard.press("")
   wizard
