@@ -4,6 +4,7 @@ import time { Date }
 import ./appointments { Appointment }
 import ./dates { Edge }
 import ./fields { Field, Season }
+import ./notices { Notice }
 import ./offers { Offers }
 import ./office { Weekday }
 import ./propose { Search }
@@ -19,6 +20,7 @@ pub table Step | title: Str       | season: Season? {
   ordinary     | "Ordinary hours" | :ordinary
   review       | "Review"         | none
   confirm      | "Confirm"        | none
+  notices      | "Notices"        | none
 }
 
 fn Step.has_plan(self) -> Bool { Int(self) >= Int(Step.review) }
@@ -36,6 +38,8 @@ pub data App {
   today: Date,
   // There's a plan in the steps after the forms.
   summary: Frozen<Summary>? = none,
+  // Once the dates are confirmed, what the affected visitors will be told.
+  notices: Frozen<List<Notice>> = Frozen.of([]),
   step: Step = :dates,
   message: Message? = none,
   // The calendar's cursor, and the week of the screen that it's in.
@@ -86,6 +90,8 @@ pub fn App.go_to(edit self, step: Step) {
 fn App.make_plan(edit self) {
   search = Search { today: @today, reach: @setup.reach }
   made = propose.make_plan(@setup.office, @setup.dates.months(), @appointments, search, @given)
+  is_final = @setup.dates.confirmed() is not none
+  @notices = Frozen.of(if is_final { notices.for_affected(made, 0, @given) } else { [] })
   @summary = Frozen.of(Summary.new(made, @given))
 }
 
@@ -114,6 +120,10 @@ fn App.unfinished_before(self, step: Step) -> Text? {
 
   if step.has_plan() and not @setup.has_own_hours and @step is not :ordinary {
     return "Go through the hours in steps 2 and 3 first."
+  }
+
+  if step is :notices and @setup.dates.confirmed() is none {
+    return "Notices have to wait until both days are announced, in step 5."
   }
 
   none

@@ -5,6 +5,7 @@ import ./app { App, Step }
 import ./calendar
 import ./confirm
 import ./form
+import ./outbox
 import ./review
 import ./slots
 
@@ -23,6 +24,7 @@ pub fn show(edit app: App) {
     :ordinary => form.show(edit app, :ordinary)
     :review => review.show(edit app)
     :confirm => confirm.show(edit app)
+    :notices => outbox.show(edit app)
   })
 
   shared_keys(edit app)
@@ -31,9 +33,7 @@ pub fn show(edit app: App) {
 }
 
 fn shared_keys(edit app: App) {
-  if app.step != Step.all[Step.all.size - 1] and ui.is_pressed(:enter, help: "next") {
-    app.go_forward()
-  }
+  if app.step is not :notices and ui.is_pressed(:enter, help: "next") { app.go_forward() }
 
   if app.step is not :dates and ui.is_pressed(:escape, help: "back") { app.go_back() }
 
