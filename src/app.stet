@@ -3,6 +3,7 @@
 import time { Date }
 import ./appointments { Appointment }
 import ./dates { Edge }
+import ./documents { Documents }
 import ./fields { Field, Season }
 import ./notices { Notice }
 import ./offers { Offers }
@@ -23,7 +24,7 @@ pub table Step | title: Str       | season: Season? {
   notices      | "Notices"        | none
 }
 
-fn Step.has_plan(self) -> Bool { Int(self) >= Int(Step.review) }
+pub fn Step.has_plan(self) -> Bool { Int(self) >= Int(Step.review) }
 
 pub data Draft { field: Field, text: Text }
 
@@ -173,4 +174,13 @@ pub fn App.toggle_announced(edit self, edge: Edge, day: Date) {
 
   @make_plan()
   if @setup.dates.confirmed() is not none { @message = :news("Both dates are confirmed.") }
+}
+
+// Returns the documents for the plan on the screen, and from now on holds the times that they give.
+pub fn App.give_out(edit self) -> Documents {
+  shown = @current()
+  written = documents.prepare(shown.plan, @setup.dates, @given)
+  @given.edit_value(given => given.record(shown.plan))
+  @make_plan()
+  written
 }

@@ -2,10 +2,14 @@
 // announcements.
 import io
 import json { Json }
+import ./documents { Documents }
 import ./offers { Offers }
 import ./setup { Setup }
 
 const plan_file = "plan.json"
+pub const changes_file = "changes.csv"
+pub const schedule_file = "schedule.csv"
+pub const notices_file = "notices.txt"
 
 pub data Saved { setup: Setup, given: Frozen<Offers> }
 
@@ -17,11 +21,28 @@ Unusable is Shown {
   fn text(self) -> LogLine { @message }
 }
 
-// Creates the folder if it's new, and keeps a second wizard out of it until the result is dropped.
-pub fn lock(folder: Path) -> io.Lock {
+// Creates the folder if it's new. The lock keeps a second wizard out until it's dropped.
+pub fn open(folder: Path, appointments: Path) -> (io.Lock, Saved) {
   io.make_folders(folder)
-  io.lock("{folder}/", 0s) catch io.Error { reason: :busy, .. } {
+  lock = io.lock("{folder}/", 0s) catch io.Error { reason: :busy, .. } {
     fail Unusable { message: "another wizard has it open" }
+  }
+
+  check_is_safe(folder, appointments)
+  (lock, load(folder))
+}
+
+// The wizard replaces and removes its own files, so it mustn't take anything else for one of them.
+fn check_is_safe(folder: Path, appointments: Path) {
+  is_new = not io.exists("{folder}/{plan_file}")
+  for name in [changes_file, schedule_file, notices_file] {
+    if io.is_same_file(appointments, "{folder}/{name}") {
+      fail Unusable { message: "the appointments file would be overwritten" }
+    }
+
+    if is_new and io.exists("{folder}/{name}") {
+      fail Unusable { message: "it has a file {name} that isn't from this plan" }
+    }
   }
 }
 
@@ -34,3 +55,23 @@ pub fn load(folder: Path) -> Saved {
 }
 
 pub fn save(folder: Path, saved: Saved) { io.save("{folder}/{plan_file}", json.encode(saved)) }
+
+// `saved` has to hold the times that the documents give.
+pub fn publish(folder: Path, saved: Saved, written: Documents) {
+  // Otherwise a crash could leave a time in a file that the next run would give to someone else.
+  claim before replace_documents(_, _) { save(folder, saved) returned _ }
+
+  save(folder, saved)
+  replace_documents(folder, written)
+}
+
+// The earlier final files go first, so that none is left to contradict the new ones.
+fn replace_documents(folder: Path, written: Documents) {
+  io.remove("{folder}/{notices_file}")
+  io.remove("{folder}/{schedule_file}")
+  io.save("{folder}/{changes_file}", written.changes)
+  if written.final is some(final) {
+    io.save("{folder}/{schedule_file}", final.schedule)
+    io.save("{folder}/{notices_file}", final.notices)
+  }
+}

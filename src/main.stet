@@ -10,7 +10,7 @@ import time { Date }
 import extra/term_ui as ui
 import ./app { App }
 import ./appointments
-import ./folder { Saved }
+import ./folder { Saved, changes_file, notices_file, schedule_file }
 import ./setup { Setup }
 import ./view
 
@@ -44,9 +44,27 @@ fn State.save_changes(edit self, path: Path) {
   @saved = @app.setup
 }
 
+// The times stay held after a failure, since some of the files may have been written.
+fn State.write_files(edit self, path: Path) {
+  written = @app.give_out()
+  folder.publish(path, Saved { setup: @app.setup, given: @app.given }, written) catch e {
+    @app.message = :problem("Not written: {e}")
+    return
+  }
+
+  @saved = @app.setup
+  @app.message = :news(
+    if written.final is none {
+      "Wrote {changes_file}. Its times are now held, whichever dates are announced."
+    } else {
+      "Wrote {schedule_file}, {notices_file} and {changes_file}."
+    }
+  )
+}
+
 fn State.show(edit self, options: Options) {
   if ui.every("clock", 1m) { @app.set_today(options.current_day()) }
-  view.show(edit @app)
+  if view.show(edit @app) { @write_files(options.folder.path()) }
   if ui.every("save", save_interval) {
     @save_changes(options.folder.path()) catch e { @app.message = :problem("Not saved: {e}") }
   }
@@ -58,8 +76,10 @@ fn run(options: Options) -> ui.Ending {
   }
 
   path = options.folder.path()
-  _lock = folder.lock(path) catch e { fail Failure { message: "can't use the folder: {e}" } }
-  saved = folder.load(path) catch e { fail Failure { message: "can't use the folder: {e}" } }
+  (_lock, saved) = folder.open(path, options.appointments.path()) catch e {
+    fail Failure { message: "can't use the folder: {e}" }
+  }
+
   var state = State {
     app: App.new(booked, saved.setup, saved.given, options.current_day()),
     saved: saved.setup,

@@ -1,8 +1,9 @@
 // These tests run the real main on a fake terminal. Time is simulated, so waiting takes no time.
+import csv
 import sockets { FakeSignals }
 import system { FakeDisk, FakeEnv, FakeLog, FakeStdin, FakeStdout }
 import unix { FakeTerminal }
-import ./wizard { mark_dates, to_review }
+import ./wizard { down, mark_dates, to_review }
 
 const bookings = """
   id,name,contact,date,time,minutes
@@ -81,7 +82,7 @@ test "a damaged plan is reported, and left alone" {
 
 test "a second wizard can't open the same folder" {
   run_as_written()
-  _first = folder.lock("work")
+  _first = folder.open("work", "bookings.csv")
   expect session("") == 1 and Log.lines.any(line => line.contains("another wizard has it open"))
 }
 
@@ -90,4 +91,64 @@ test "work that can't be saved is reported on the screen, and at the end" {
   Fs.free_bytes = 0
   expect session(mark_dates) == 1 and Stdout.out.contains("Not saved")
   expect Log.lines.any(line => line.contains("the last changes aren't saved"))
+}
+
+fn file(name: Str) -> Text? { Fs.files.get("work/{name}").map(bytes => bytes.utf8_lossy()) }
+
+fn has_in_file(name: Str, text: Str) -> Bool { file(name) is some(held) and held.contains(text) }
+
+// A sheet may quote any of its cells, so its rows are read back before they're compared.
+fn has_row(name: Str, cells: Str) -> Bool {
+  csv.rows(file(name) else "", ',').any(row => row.join(",").ends_with(cells))
+}
+
+test "before the announcements, only the changes are written" {
+  run_as_written()
+  expect session("{to_review}w") == 0 and Stdout.out.contains("Wrote changes.csv.")
+  expect has_row("changes.csv", "2027-02-15,08:00,must move,2027-02-15,10:00,moved,moved,moved")
+  expect file("schedule.csv") is none and file("notices.txt") is none
+}
+
+test "a time that was written weeks ago is the one in the notice" {
+  run_as_written()
+  expect session("{to_review}w") == 0
+
+  // These bookings come first in the file, and would otherwise take both counters at 10:00.
+  earlier = "B1,Sara,,2027-02-15,09:00,30\nB2,Huda,,2027-02-15,09:00,30\n"
+  Fs.write_file("bookings.csv", bookings.replace("A1,", "{earlier}A1,"))
+  expect session("\r {down}{down} \rw") == 0 and Stdout.out.contains("Wrote schedule.csv")
+  expect has_in_file(
+    "notices.txt",
+    "A1 on Monday 15 February 2027 at 08:00 has moved to Monday 15 February 2027 at 10:00",
+  )
+  expect has_row("schedule.csv", "2027-02-15,09:00,moved,2027-02-15,10:30")
+}
+
+test "writing after an announcement is withdrawn removes the final files" {
+  run_as_written()
+  expect session("{to_review}\r {down}{down} w") == 0 and file("notices.txt") is not none
+  expect session("\r w") == 0 and file("schedule.csv") is none and file("notices.txt") is none
+}
+
+test "no file is written if its times can't be saved first" {
+  run_as_written()
+  expect session(to_review) == 0
+  Fs.free_bytes = 0
+  _ = session("w")
+  expect Stdout.out.contains("Not written") and file("changes.csv") is none
+}
+
+test "somebody else's file is never replaced" {
+  run_as_written()
+  Fs.write_file("work/schedule.csv", "the cleaners' rota")
+  expect session("{to_review}w") == 1 and file("schedule.csv") == "the cleaners' rota"
+  expect Log.lines.any(line => line.contains("isn't from this plan"))
+}
+
+test "nor is the appointments file" {
+  run_as_written()
+  expect session(to_review) == 0
+  Fs.write_file("work/schedule.csv", bookings)
+  Env.arguments = ["work/schedule.csv", "work"]
+  expect session("w") == 1 and Log.lines.any(line => line.contains("would be overwritten"))
 }

@@ -59,3 +59,15 @@ test "a digit jumps to its step, but not past hours that nobody has looked at" {
   wizard.press("904")
   expect wizard.app.step is :review
 }
+
+test "written times are marked as held, and one that stops working is reported" {
+  var wizard = reviewing()
+  wizard.press("w")
+  expect wizard.shows("Mon 15 Feb 08:00 Mon 15 Feb 10:00 held")
+    and not wizard.shows("no longer work")
+
+  wizard.press("2\r{clear}10:15-15:00{"\r".repeat(9)}")
+  expect wizard.shows("Mon 15 Feb 08:00 Mon 15 Feb 10:15 A1")
+    and wizard.shows("Tue 16 Feb 12:30 held")
+  expect wizard.shows("Times given out that no longer work: 2")
+}

@@ -9,7 +9,8 @@ import ./outbox
 import ./review
 import ./slots
 
-pub fn show(edit app: App) {
+// Returns true if the administrator has asked for the files to be written.
+pub fn show(edit app: App) -> Bool {
   ui.intercept_keys(_ => {
     app.message = none
     false
@@ -27,9 +28,11 @@ pub fn show(edit app: App) {
     :notices => outbox.show(edit app)
   })
 
+  wants_files = app.step.has_plan() and ui.is_pressed(:char('w'), help: "write files")
   shared_keys(edit app)
   status_line(app)
   ui.row(padding: (1, 0), () => ui.key_help())
+  wants_files
 }
 
 fn shared_keys(edit app: App) {

@@ -35,7 +35,10 @@ pub fn Wizard.new(times: [Str] = []) -> Wizard {
 
 pub fn Wizard.press(edit self, keys: Str) {
   @session.send_keys(keys, uses_alt: false)
-  frame = @session.render((edit provider) => with ui.View = edit provider { view.show(edit @app) })
+  frame = @session.render((edit provider) => with ui.View = edit provider {
+    if view.show(edit @app) { _ = @app.give_out() }
+  })
+
   @screen = frame.text()
 }
 
