@@ -16,7 +16,8 @@ const eid_style = Style { color: :magenta }
 
 pub fn show(edit app: App) {
   ui.text(
-    "Mark each day on which Ramadan may begin, and each on which it may end. The last day is the last of the fast, the day before Eid."
+    "Move with the arrows, and mark each day on which Ramadan may begin or end. "
+      + "Its last day is the last of the fast, the day before Eid."
   )
 
   months = app.setup.dates.months()

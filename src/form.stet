@@ -13,11 +13,12 @@ const break_style = Style { color: :yellow }
 const closed_style = Style { dim: true }
 
 pub fn show(edit app: App, season: Season) {
-  ui.text(match season {
+  question = match season {
     :ramadan => "How does the office work during Ramadan?"
-    :ordinary =>
-      "How does it work before Ramadan and after Eid? An uncertain day may follow either timetable."
-  })
+    :ordinary => "How does it work before Ramadan and after Eid?"
+  }
+
+  ui.text("{question} Enter goes to the next line.")
 
   ui.component(season.name, () => ui.column(() => inputs(edit app, season)))
   ui.label(app.drafts[app.field].field.hint, style: Style { dim: true })

@@ -26,7 +26,7 @@ pub fn show(edit app: App) {
   // Most terminals can't lay out Arabic, so only the English is shown.
   ui.panel(
     "Notice {app.row + 1} of {sent.size}",
-    height: :fixed(6),
+    height: :fixed(5),
     padding: (1, 0),
     () => ui.text(sent[app.row].english()),
   )

@@ -20,9 +20,14 @@ pub fn show(edit app: App) {
   var tab: Size = Int(app.group)
   ui.column(() => {
     titles = Group.all.map(group => "{group.title} {current.members(group).size.with_commas()}")
-    ui.tabs("groups", titles.map(title => title[..]), edit tab, takes_focus: false)
+    ui.row(() => {
+      ui.tabs("groups", titles.map(title => title[..]), edit tab, takes_focus: false)
+      ui.spacer()
+      ui.label("← →", style: Style { dim: true })
+    })
+
     if ui.is_pressed(:left) { tab = (tab + Group.all.size - 1) % Group.all.size }
-    if ui.is_pressed(:right, help: "next list") { tab = (tab + 1) % Group.all.size }
+    if ui.is_pressed(:right) { tab = (tab + 1) % Group.all.size }
     if Group.all[tab] != app.group { (app.group, app.row) = (Group.all[tab], 0) }
 
     members = current.members(app.group)
