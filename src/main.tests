@@ -2,7 +2,10 @@
 import csv
 import sockets { FakeSignals }
 import system { FakeDisk, FakeEnv, FakeLog, FakeStdin, FakeStdout }
+import tasks
 import unix { FakeTerminal }
+import ./offers { Offers }
+import ./office
 import ./wizard { down, mark_dates, to_review }
 
 const bookings = """
@@ -151,4 +154,24 @@ test "nor is the appointments file" {
   Fs.write_file("work/schedule.csv", bookings)
   Env.arguments = ["work/schedule.csv", "work"]
   expect session("w") == 1 and Log.lines.any(line => line.contains("would be overwritten"))
+}
+
+test "left open overnight, it goes by the date in Saudi Arabia" {
+  run_as_written()
+  Env.arguments = ["bookings.csv", "work"]
+  midnight = time.date(Clock.now()).start_of_day() + 45h
+  _ = tasks.sleep(midnight - 5m - Clock.now())
+
+  tomorrow = time.date(midnight + 24h)
+  Fs.write_file("bookings.csv", "id,name,date,time,minutes\nA1,Noura,{tomorrow},03:00,30")
+  var every_day = Setup { ..Setup.new(), has_own_hours: true }
+  every_day.office.ordinary.days = office.Weekday.all
+  every_day.dates.toggle(:first, Date { year: 2040, month: 9, day: 7 })
+  every_day.dates.toggle(:last, Date { year: 2040, month: 10, day: 6 })
+  io.make_folders("work")
+  folder.save("work", Saved { setup: every_day, given: Frozen.of(Offers.new()) })
+
+  // By now the appointment's own day has begun, so it goes to the day after.
+  Stdin.after(10m, "wq")
+  expect main() == 0 and has_row("changes.csv", "{time.date(midnight + 48h)},07:30,moved")
 }

@@ -1,0 +1,43 @@
+import sim
+import system { FakeDisk }
+import ./documents { Final }
+import ./propose { Reach }
+
+with Fs, Disk, FileInfo, FileControl = FakeDisk.new()
+
+// Each edition's number is in all four of its files. In the plan, it's the reach.
+fn publish_edition(edition: Reach) {
+  publish(
+    "work",
+    Saved { setup: Setup { ..Setup.new(), reach: edition }, given: Frozen.of(Offers.new()) },
+    Documents {
+      changes: "{edition}",
+      final: Final { schedule: "{edition}", notices: "{edition}" },
+    },
+  )
+}
+
+fn edition_of(name: Str) -> Int? { (try Fs.files.get("work/{name}")).to_int() }
+
+test "after any crash, no file is newer than the saved plan, and the files agree" {
+  io.make_folders("work")
+  publish_edition(1)
+  simulate(() => sim.with_crashes(() => {
+    publish_edition(2) catch _ {}
+  }))
+
+  Disk.restart(Sim.below(9))
+
+  changes = edition_of(changes_file) else panic("the changes are always there")
+  expect changes <= load("work").setup.reach
+  for name in [schedule_file, notices_file] {
+    expect not Fs.files.has("work/{name}") or edition_of(name) == changes
+  }
+}
+
+test "what's saved reads back" (setup: Setup, given: Offers) {
+  io.make_folders("work")
+  saved = Saved { setup, given: Frozen.of(given) }
+  save("work", saved)
+  expect load("work") == saved
+}
