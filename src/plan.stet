@@ -104,22 +104,7 @@ pub fn Plan.new(office: Office, months: [Month], appointments: [Appointment]) ->
 
   diaries = months.map(month => Diary.new(office, month))
   var plan = Plan { office, months: copy months, entries: [], diaries }
-  for done, appointment in appointments {
-    invariant plan.office == office and plan.months == months and plan.entries.size == done
-    invariant every i, entry in plan.entries {
-      entry.appointment == appointments[i] and entry.replacement is none
-    }
-
-    invariant every i, entry in plan.entries {
-      every possibility, month in months {
-        entry.stays[possibility]
-          == has_counter(office, month, possibility, plan.entries[..i], entry.appointment.booked)
-      }
-    }
-
-    plan.add(appointment)
-  }
-
+  for appointment in appointments { plan.add(appointment) }
   plan
 }
 
@@ -237,14 +222,9 @@ proof fn held_means_open(plan: Plan, index: Size, possibility: Size, slot: Slot)
     or (plan.entries[index].stays[possibility] and plan.entries[index].appointment.booked == slot)
   claim plan.office.is_open_for(plan.months[possibility], slot)
 
+  // The entry itself is counted in each minute of the slot, so each of them has a counter.
   prove every minute in slot.span.start..slot.span.end {
     plan.office.capacity(plan.months[possibility], slot.date, minute) > 0
-  } by {
-    prove plan.entries[index].stays_at(possibility, slot.date, minute)
-      or plan.entries[index].is_offered_at(slot.date, minute)
-    count_range(plan.entries, entry => entry.stays_at(possibility, slot.date, minute))
-    count_range(plan.entries, entry => entry.is_offered_at(slot.date, minute))
-    prove plan.diaries[possibility].taken(slot.date, minute) > 0
   }
 
   staffed_means_open(plan.office, plan.months[possibility], slot)

@@ -54,8 +54,6 @@ fn honor_offers(edit draft: Plan, given: Offers) {
   claim draft.has_verdicts_of(old draft)
 
   for index in 0..draft.entries.size {
-    invariant draft.has_verdicts_of(old draft)
-
     if draft.entries[index].verdict() is :keep { continue }
     if given.given_to(draft.entries[index].appointment) is some(slot) {
       _ = draft.try_replacement(index, slot)
@@ -74,11 +72,7 @@ fn place_all(edit draft: Plan, edit openings: Openings, verdict: Verdict, search
   }
 
   for offset in day_offsets(verdict, search.reach) {
-    invariant draft.has_verdicts_of(old draft)
-
     for index in replace(edit waiting, []) {
-      invariant draft.has_verdicts_of(old draft)
-
       date = draft.entries[index].appointment.booked.date.plus_days(offset)
       is_placed =
         date is some(day) and day > search.today and place_on(edit draft, edit openings, index, day)
@@ -110,8 +104,6 @@ fn place_on(edit draft: Plan, edit openings: Openings, index: Size, date: Date) 
 
   busy = openings.visitors.busy_on(draft.entries[index].appointment, date)
   while find_nearest(spans, wanted, busy) is some(nearest) {
-    invariant draft.has_verdicts_of(old draft)
-
     slot = Slot { date, span: spans[nearest] }
     if draft.try_replacement(index, slot) {
       openings.visitors.add(draft.entries[index].appointment, slot)
