@@ -1,12 +1,25 @@
 # Notes
 
+## Open questions
+- **Should notices go out sooner?** The spec has them follow the confirmed dates, but the last day is
+  announced only as Ramadan ends, after most of the moved appointments. We follow the spec, and write
+  changes.csv at any time so that staff can tell visitors earlier. The final notices cover every
+  affected appointment, even those that are past by then.
+- **Is Eid part of the plan?** The spec doesn't name it, but without it visitors would be moved to a
+  holiday. The administrator enters its length, which may be 0. A holiday that starts before
+  Ramadan ends can't be entered.
+- **Is one timetable enough for the whole month?** Prayer times drift by a few minutes, so a break has
+  to be entered wide enough for every day. The number of counters is the same all day.
+- **Does the ministry have its own wording for notices?** Ours hasn't been read by its staff, and gives
+  Gregorian dates only.
+
 ## Rules that must always hold
 1. No appointment disappears. Each one is kept, moved or listed as unplaced.
 2. Nobody is asked to come during a prayer break, or while the office is closed.
 3. There are never more visitors at once than staffed counters.
 4. Until the dates are confirmed, a replacement time works whichever dates are announced.
 5. Nobody is moved from a time that still works.
-6. A replacement time that has been given out doesn't change when the dates are announced.
+6. A replacement time that has been given out doesn't change when one of the possibilities is announced.
 7. There's no final schedule and no notice until both dates are confirmed. Then every visitor who is
    moved or unplaced gets a notice.
 
@@ -30,3 +43,13 @@
   is proposed that overlaps another of theirs.
 - A visitor who was listed in a written file as having to move, or perhaps having to, and who keeps
   their time in the end, gets a notice that says so.
+- One row that can't be read, or an id that's used twice, refuses the whole appointments file. Control
+  characters in its cells become spaces.
+- The file is read afresh at each start. Every appointment in it is tested, even one that's past or far
+  from Ramadan. One that's no longer in it counts as canceled, and one with a new time as a new booking.
+- Opening hours and appointments end by midnight. Today is the date in Saudi Arabia, whatever the
+  computer's time zone.
+- Unmarking a day so that the announcements fit no month withdraws both of them.
+- Writing while the dates aren't confirmed removes any earlier schedule.csv and notices.txt.
+- The wizard won't start on a folder that another wizard has open, whose plan.json is damaged, or that
+  has files with its names but no plan.json. Nor will it if it would overwrite the appointments file.
