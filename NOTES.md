@@ -39,6 +39,10 @@
 - A replacement time counts as given out once it has been written to a file. From then on it's held,
   even after its day has passed, unless the hours, the possible dates or the bookings change so that
   it no longer works. A new booking that fits comes before a held time.
+- A standby time that an announcement has made needless is free for others, but it's remembered. If
+  the announcement is corrected or withdrawn, the visitor has it back. Of two held times that no
+  longer both fit, the one that was written first stays, and then the one earlier in the file.
+- Once a file has replaced a held time, or listed its visitor as unplaced, that time is forgotten.
 - Appointments with the same name and the same contact, if it isn't blank, are one visitor's. No time
   is proposed that overlaps another of theirs.
 - A visitor who was listed in a written file as having to move, or perhaps having to, and who keeps

@@ -1,6 +1,7 @@
 import sim
 import system { FakeDisk }
 import ./documents { Final }
+import ./fixtures { booked, slot }
 import ./propose { Reach }
 
 with Fs, Disk, FileInfo, FileControl = FakeDisk.new()
@@ -40,4 +41,14 @@ test "what's saved reads back" (setup: Setup, given: Offers) {
   saved = Saved { setup, given: Frozen.of(given) }
   save("work", saved)
   expect load("work") == saved
+}
+
+test "times that were saved before they had editions are still held" {
+  given = json.decode_saved<Offers>("""
+    \{"by_id": \{"A1": \{
+      "booked": \{"date": "2027-02-08", "span": \{"start": 480, "end": 510}},
+      "replacement": \{"date": "2027-02-08", "span": \{"start": 600, "end": 630}}
+    }}}
+    """)
+  expect given.given_to(booked(["02-08 08:00"])[0]) == slot("02-08 10:00")
 }

@@ -127,6 +127,22 @@ test "a time that was written weeks ago is the one in the notice" {
   expect has_row("schedule.csv", "2027-02-15,09:00,moved,2027-02-15,10:30")
 }
 
+fn session_on(today: Str, keys: Str) -> u8 {
+  Env.arguments = ["bookings.csv", "work", "--today", "2027-{today}"]
+  session(keys)
+}
+
+test "a standby time is still held after a mistaken announcement has been written" {
+  run_as_written()
+  Fs.write_file("bookings.csv", "id,name,date,time,minutes\nA1,Noura,2027-02-08,08:00,30")
+  expect session_on("01-07", "{to_review}w") == 0
+  expect has_row("changes.csv", "might move,2027-02-08,10:00,moved,moved,kept")
+
+  expect session_on("02-07", "5{down} w") == 0 and has_row("changes.csv", "keep,,,kept")
+  expect session_on("02-08", "5 w") == 0
+  expect has_row("changes.csv", "must move,2027-02-08,10:00,moved,moved")
+}
+
 test "writing after an announcement is withdrawn removes the final files" {
   run_as_written()
   expect session("{to_review}\r {down}{down} w") == 0 and file("notices.txt") is not none

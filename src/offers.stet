@@ -4,7 +4,8 @@ import ./appointments { Appointment }
 import ./plan { Entry, Plan }
 import ./slots { Slot }
 
-data Offer { booked: Slot, replacement: Slot? }
+// Each writing of the files is an edition. An offer has the number of the one that first gave it.
+data Offer { booked: Slot, replacement: Slot?, edition: Int = 0 }
 
 pub type Offers { by_id: Map<Text, Offer> }
 
@@ -25,17 +26,31 @@ pub fn Offers.given_to(self, appointment: Appointment) -> Slot? {
 // Whether any plan that was given out said that this appointment must or might move.
 pub fn Offers.was_warned(self, appointment: Appointment) -> Bool { @find(appointment) is not none }
 
-// A time that this plan has withdrawn is forgotten, or it could come back and displace one of the
-// plan's own.
+// Of two times that can't both be held, the one from the earlier edition is.
+pub fn Offers.edition_of(self, appointment: Appointment) -> Int {
+  @find(appointment)?.edition else 0
+}
+
+// A visitor who keeps their booking in this plan keeps any standby time too, in case the
+// announcement that settled it was a slip. A time that this plan has withdrawn from someone who
+// needs it is forgotten, or it could come back and displace one of the plan's own.
 pub fn Offers.record(edit self, given_out: Plan) {
+  edition = @last_edition() + 1
   for entry in given_out.entries {
-    if entry.verdict() is not :keep or @was_warned(entry.appointment) {
-      @by_id[entry.appointment.id] = Offer {
-        booked: entry.appointment.booked,
-        replacement: entry.replacement,
-      }
+    is_known = @find(entry.appointment) is some(offer) and offer.replacement == entry.replacement
+    if entry.verdict() is :keep or is_known { continue }
+    @by_id[entry.appointment.id] = Offer {
+      booked: entry.appointment.booked,
+      replacement: entry.replacement,
+      edition,
     }
   }
+}
+
+fn Offers.last_edition(self) -> Int {
+  var last = 0
+  for _, offer in @by_id { last = max(last, offer.edition) }
+  last
 }
 
 // Whether this visitor may have to move, and can't have the time that they were given.

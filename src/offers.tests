@@ -51,8 +51,25 @@ test "an offer lapses when its appointment is rebooked" {
 }
 
 test "a time that a later plan withdrew is forgotten, but not that its visitor was warned" {
-  var given = given_out(["03-09 11:00"])
-  given.record(planned(["03-09 11:00"], [late()], given))
-  appointment = booked(["03-09 11:00"])[0]
+  var given = given_out(["02-15 08:00"])
+  given.record(planned(["02-15 08:00"], [late()], given, ministry(counters: 0)))
+  appointment = booked(["02-15 08:00"])[0]
   expect given.given_to(appointment) is none and given.was_warned(appointment)
+}
+
+test "a standby time that a slip released goes back to whoever was given it first" {
+  // The other visitor comes first in the file, and has just booked a time in Eid.
+  visits = booked(["03-12 11:00", "03-09 11:00"])
+  search = Search { today: day("01-07"), reach: 7 }
+  var given = Offers.new()
+  given.record(propose.make_plan(ministry(), [early(), late()], visits[1..], search, given))
+  expect given.given_to(visits[1]) == slot("03-14 11:00")
+
+  given.record(propose.make_plan(ministry(), [late()], visits, search, given))
+  expect given.given_to(visits[0]) == slot("03-14 11:00")
+
+  corrected = propose.make_plan(ministry(), [early()], visits, search, given)
+  expect corrected.entries[1].replacement == slot("03-14 11:00")
+  expect corrected.entries[0].replacement == slot("03-14 11:30")
+    and given.is_broken(corrected.entries[0])
 }

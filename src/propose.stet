@@ -49,16 +49,27 @@ pub fn make_plan(
 }
 
 // A time that has been given out comes before any new proposal, even if its day has passed. It's
-// lost only if it no longer works.
+// lost only if it no longer works. The oldest go first, since a standby time that a mistaken
+// announcement released may have been given to someone else.
 fn honor_offers(edit draft: Plan, given: Offers) {
   claim draft.has_verdicts_of(old draft)
 
-  for index in 0..draft.entries.size {
-    if draft.entries[index].verdict() is :keep { continue }
-    if given.given_to(draft.entries[index].appointment) is some(slot) {
-      _ = draft.try_replacement(index, slot)
+  for held in held_times(draft, given) { _ = draft.try_replacement(held.index, held.slot) }
+}
+
+data Held { index: Size, slot: Slot, edition: Int }
+
+// The times that were given to those who must or might move, oldest first.
+fn held_times(draft: Plan, given: Offers) -> List<Held> {
+  var times = List<Held>()
+  for index, entry in draft.entries {
+    if entry.verdict() is not :keep and given.given_to(entry.appointment) is some(slot) {
+      times.push(Held { index, slot, edition: given.edition_of(entry.appointment) })
     }
   }
+
+  times.sort_by_int(held => held.edition)
+  times
 }
 
 // Everyone tries their own day before anyone tries the next, so that one crowded day doesn't push
