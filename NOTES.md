@@ -44,7 +44,7 @@
   longer both fit, the one that was written first stays, and then the one earlier in the file.
 - Once a file has replaced a held time, or listed its visitor as unplaced, that time is forgotten.
 - Appointments with the same name and the same contact, if it isn't blank, are one visitor's. No time
-  is proposed that overlaps another of theirs.
+  is proposed that overlaps another of their appointments. A standby time may overlap its own booking.
 - A visitor who was listed in a written file as having to move, or perhaps having to, and who keeps
   their time in the end, gets a notice that says so.
 - One row that can't be read, or an id that's used twice, refuses the whole appointments file. Control

@@ -13,8 +13,36 @@ import ./slots { Slot, Span }
 // Few days and hours, so that appointments compete.
 type Small = Int where 0 <= it <= 3
 type Tens = Int where 0 <= it <= 12
-type Hours { opens: Tens, length: Tens, break_at: Tens, counters: Small, day_off: Small }
-type Booking { is_near_eid: Bool, day: Small, start: Tens, is_off_grid: Bool, length: Small }
+
+// A second opening period may meet the first, overlap it, or run until midnight.
+type Second = no_second | meets | overlaps | evening(Tens)
+
+type Hours {
+  opens: Tens,
+  length: Tens,
+  second: Second,
+  breaks: List<(Tens, Bool)>,
+  counters: Small,
+  day_off: Small,
+}
+
+// The first two are told apart by their contacts, and the third by name. The last has no contact.
+table Person | full_name: Str | contact: Str {
+  noura      | "Noura"        | "0500000001"
+  namesake   | "Noura"        | "0500000002"
+  relative   | "Omar"         | "0500000001"
+  unknown    | "Noura"        | ""
+}
+
+type Booking {
+  person: Person,
+  is_near_eid: Bool,
+  day: Small,
+  is_evening: Bool,
+  start: Tens,
+  is_off_grid: Bool,
+  length: Small,
+}
 
 type Case {
   ordinary: Hours,
@@ -28,13 +56,36 @@ type Case {
 
 type Visit { day: Int, start: Int, end: Int }
 
-fn Hours.span(self) -> (Int, Int) { (540 + 10 * @opens, 570 + 10 * (@opens + @length)) }
+// What happens to one booking: whether it stays under each possibility, and its replacement.
+type Answer { person: Person, booked: Visit, stays: List<Bool> = [], replacement: Visit? = none }
 
-fn Hours.prayer(self) -> (Int, Int) { (560 + 10 * @break_at, 577 + 10 * @break_at) }
+const evening_starts = 1270
 
+fn Hours.periods(self) -> List<(Int, Int)> {
+  (opens, closes) = (540 + 10 * @opens, 570 + 10 * (@opens + @length))
+  match @second {
+    :no_second => [(opens, closes)]
+    :meets => [(opens, closes), (closes, closes + 40)]
+    :overlaps => [(closes - 15, closes + 40), (opens, closes)]
+    :evening(later) => [(opens, closes), (evening_starts + 10 * later, 1440)]
+  }
+}
+
+fn Hours.prayers(self) -> List<(Int, Int)> {
+  @breaks.first_items(3).map(((at, is_evening)) => {
+    start = 10 * at + if is_evening { evening_starts } else { 560 }
+    (start, start + 17)
+  })
+}
+
+// The latest ends at midnight.
 fn Booking.visit(self) -> Visit {
-  start = 560 + 10 * @start + if @is_off_grid { 3 } else { 0 }
+  start = 10 * @start + 3 * Int(@is_off_grid) + if @is_evening { evening_starts + 10 } else { 560 }
   Visit { day: @day + if @is_near_eid { 29 } else { 0 }, start, end: start + 10 + 9 * @length }
+}
+
+fn Visit.meets(self, other: Visit) -> Bool {
+  @day == other.day and max(@start, other.start) < min(@end, other.end)
 }
 
 // The first and last day of each possibility. There's always at least one.
@@ -47,10 +98,11 @@ fn Case.fits(self, month: (Int, Int), others: [Visit], visit: Visit) -> Bool {
   if month.1 < visit.day <= month.1 + @eid_days { return false }
   hours = if month.0 <= visit.day <= month.1 { @ramadan } else { @ordinary }
   if visit.day.floor_mod(7) == hours.day_off { return false }
-  if visit.start < hours.span().0 or visit.end > hours.span().1 { return false }
-  if visit.start < hours.prayer().1 and hours.prayer().0 < visit.end { return false }
 
+  (periods, prayers) = (hours.periods(), hours.prayers())
   for minute in visit.start..visit.end {
+    if not periods.any(((opens, closes)) => opens <= minute < closes) { return false }
+    if prayers.any(((start, end)) => start <= minute < end) { return false }
     busy = others.count(other => other.day == visit.day and other.start <= minute < other.end)
     if busy >= hours.counters { return false }
   }
@@ -58,50 +110,72 @@ fn Case.fits(self, month: (Int, Int), others: [Visit], visit: Visit) -> Bool {
   true
 }
 
-fn Case.nearest(self, held: [List<Visit>], wanted: Visit, day: Int) -> Visit? {
-  var best: Visit? = none
-  for start in 500..900 by 5 {
-    visit = Visit { day, start, end: start + wanted.end - wanted.start }
-    is_nearer =
-      best is not some(found) or (start - wanted.start).abs() <= (found.start - wanted.start).abs()
-    var works = is_nearer
-    for i, month in @possibilities() { works = works and @fits(month, held[i], visit) }
-    if works { best = visit }
-  }
-
-  best
+// Those who have a counter under this possibility, counting everyone who is on standby.
+fn at_counters(answers: [Answer], possibility: Size) -> List<Visit> {
+  answers.filter(one => one.stays.get(possibility) == true).map(one => one.booked)
+    + answers.filter_map(one => one.replacement)
 }
 
-// For each visit, whether it stays under each possibility, and its replacement.
-fn Case.answer(self, visits: [Visit]) -> List<(List<Bool>, Visit?)> {
-  var answer: List<(List<Bool>, Visit?)> = visits.map(_ => ([], none))
-  var held = List<List<Visit>>()
-  for month in @possibilities() {
-    var staying = List<Visit>()
-    for i, visit in visits {
-      stays = @fits(month, staying, visit)
-      answer[i].0.push(stays)
-      if stays { staying.push(visit) }
-    }
+// When the visitor with this booking may be expected for their other ones.
+fn other_visits(answers: [Answer], index: Size) -> List<Visit> {
+  var visits = List<Visit>()
+  for i, one in answers {
+    if i == index or one.person != answers[index].person or one.person is :unknown { continue }
+    if one.stays.has(true) { visits.push(one.booked) }
+    if one.replacement is some(visit) { visits.push(visit) }
+  }
 
-    held.push(staying)
+  visits
+}
+
+// Those of these times that would work as a booking's replacement.
+fn Case.working(self, answers: [Answer], index: Size, times: [Visit]) -> List<Visit> {
+  own = other_visits(answers, index)
+  var left = times.filter(visit => not own.any(other => other.meets(visit)))
+  for possibility, month in @possibilities() {
+    others = at_counters(answers, possibility)
+    left.retain(visit => @fits(month, others, visit))
+  }
+
+  left
+}
+
+fn Case.nearest(self, answers: [Answer], index: Size, day: Int) -> Visit? {
+  wanted = answers[index].booked
+  var times = List<Visit>()
+  for start in 0..1440 by 5 {
+    times.push(Visit { day, start, end: start + wanted.end - wanted.start })
+  }
+
+  @working(answers, index, times)
+    .min_by(visit => ((visit.start - wanted.start).abs(), -visit.start))
+}
+
+fn Case.listed(self) -> [Booking] { @bookings.first_items(30) }
+
+fn Case.answers(self) -> List<Answer> {
+  var answers = @listed().map(booking => Answer { person: booking.person, booked: booking.visit() })
+  for possibility, month in @possibilities() {
+    for i in 0..answers.size {
+      stays = @fits(month, at_counters(answers, possibility), answers[i].booked)
+      answers[i].stays.push(stays)
+    }
   }
 
   for might in [false, true] {
     for offset in [0, 1, -1, 2, -2, 3, -3] {
       if offset.abs() > @reach or (might and offset < 0) { continue }
-      for i, visit in visits {
-        needs_time =
-          answer[i].0.has(false) and answer[i].0.has(true) == might and answer[i].1 is none
-        if not needs_time or visit.day + offset <= @today - 2 { continue }
-        found = @nearest(held, visit, visit.day + offset) else continue
-        answer[i].1 = found
-        for edit one in held { one.push(found) }
+      for i in 0..answers.size {
+        is_in_group = answers[i].stays.has(false) and answers[i].stays.has(true) == might
+        day = answers[i].booked.day + offset
+        if is_in_group and answers[i].replacement is none and day > @today - 2 {
+          answers[i].replacement = @nearest(answers, i, day)
+        }
       }
     }
   }
 
-  answer
+  answers
 }
 
 // The same case, in the program's own types.
@@ -117,24 +191,22 @@ fn Visit.slot(self) -> Slot {
 fn Hours.timetable(self) -> Timetable {
   Timetable {
     days: Weekday.all.filter(day => Int(day) != @day_off),
-    hours: [Span { start: @span().0, end: @span().1 }],
-    breaks: [Span { start: @prayer().0, end: @prayer().1 }],
+    hours: @periods().map(((start, end)) => Span { start, end }),
+    breaks: @prayers().map(((start, end)) => Span { start, end }),
     counters: @counters,
   }
 }
 
-fn Case.visits(self) -> List<Visit> { @bookings.first_items(30).map(booking => booking.visit()) }
-
 fn Case.real_plan(self, possibilities: [(Int, Int)], today: Int, given: Offers) -> Plan {
-  visits = @visits()
+  listed = @listed()
   propose.make_plan(
     Office { ordinary: @ordinary.timetable(), ramadan: @ramadan.timetable(), eid_days: @eid_days },
     possibilities.map(((first, last)) => Month { first: date_of(first), last: date_of(last) }),
-    List.filled_by(visits.size, i => Appointment {
+    List.filled_by(listed.size, i => Appointment {
       id: "{i}",
-      name: "",
-      contact: "",
-      booked: visits[i].slot(),
+      name: listed[i].person.full_name,
+      contact: listed[i].person.contact,
+      booked: listed[i].visit().slot(),
     }),
     Search { today: date_of(today), reach: @reach },
     given,
@@ -143,10 +215,10 @@ fn Case.real_plan(self, possibilities: [(Int, Int)], today: Int, given: Offers) 
 
 test "the planner agrees with the plain one" (case: Case) {
   made = case.real_plan(case.possibilities(), case.today - 2, Offers.new())
-  expect made.entries.size == case.visits().size
-  for i, (stays, replacement) in case.answer(case.visits()) {
-    expect made.entries[i].stays == stays
-    expect made.entries[i].replacement == replacement.map(visit => visit.slot())
+  expect made.entries.size == case.listed().size
+  for i, answer in case.answers() {
+    expect made.entries[i].stays == answer.stays
+    expect made.entries[i].replacement == answer.replacement.map(visit => visit.slot())
   }
 }
 

@@ -113,11 +113,11 @@ fn place_on(edit draft: Plan, edit openings: Openings, index: Size, date: Date) 
     openings.untried.get_or_insert_by((date, wanted.minutes()), () => round_spans(wanted.minutes()))
   if spans.is_empty() { return false }
 
-  busy = openings.visitors.busy_on(draft.entries[index].appointment, date)
+  busy = openings.visitors.busy_on(draft.entries[index].appointment, index, date)
   while find_nearest(spans, wanted, busy) is some(nearest) {
     slot = Slot { date, span: spans[nearest] }
     if draft.try_replacement(index, slot) {
-      openings.visitors.add(draft.entries[index].appointment, slot)
+      openings.visitors.add(draft.entries[index].appointment, index, slot)
       return true
     }
 

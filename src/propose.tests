@@ -84,3 +84,26 @@ test "a visitor with several appointments isn't sent to two counters at once" {
 
   expect made.entries.map(entry => entry.visit(0)?.span.start) == [600, 660, 630, 600]
 }
+
+test "a standby time may overlap the booking that it stands in for, but not a twin of that" {
+  // Ordinary hours end at 14:30, so these can stay only if Ramadan has begun.
+  var twins = booked(["02-08 14:15", "02-08 14:15"])
+  for edit appointment in twins {
+    (appointment.name, appointment.contact) = ("Noura", "0500000001")
+  }
+
+  search = Search { today: day("01-07"), reach: 0 }
+
+  alone = make_plan(ministry(counters: 3), three_months(), twins[..1], search)
+  expect alone.entries[0].replacement == fixtures.slot("02-08 14:00")
+  both = make_plan(ministry(counters: 3), three_months(), twins, search)
+  expect both.entries.map(entry => entry.replacement?.span)
+    == [span("13:45", "14:15"), span("13:15", "13:45")]
+}
+
+test "evening hours are offered, up to midnight" {
+  var office = ministry()
+  office.ramadan.hours.push(span("23:00", "24:00"))
+  expect proposals(["02-15 19:30", "02-15 19:30", "02-15 19:30"], office)
+    == ["Mon 15 Feb 23:00", "Mon 15 Feb 23:30", "Mon 15 Feb 14:30"]
+}
