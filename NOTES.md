@@ -38,7 +38,8 @@
   before. Their standby time takes a counter as well as their booked time, until it's settled.
 - A replacement time counts as given out once it has been written to a file. From then on it's held,
   even after its day has passed, unless the hours, the possible dates or the bookings change so that
-  it no longer works. A new booking that fits comes before a held time.
+  it no longer works. A new booking that fits comes before a held time, and so does one of the same
+  visitor's that overlaps it.
 - A standby time that an announcement has made needless is free for others, but it's remembered. If
   the announcement is corrected or withdrawn, the visitor has it back. Of two held times that no
   longer both fit, the one that was written first stays, and then the one earlier in the file.

@@ -1,14 +1,19 @@
 // A slow, plain planner, written from NOTES.md, to compare the real one with on generated offices.
 // It counts days from Sunday 7 February 2027, and shares no code with the real one.
+import json
 import time { Date }
+import ./app { App }
 import ./appointments { Appointment }
-import ./dates { Month }
+import ./dates { Candidates, Dates, Month }
 import ./fixtures
+import ./folder { Saved }
 import ./offers { Offers }
 import ./office { Office, Timetable, Weekday }
 import ./plan { Plan }
 import ./propose { Search }
+import ./setup { Setup }
 import ./slots { Slot, Span }
+import ./summary { Summary }
 
 // Few days and hours, so that appointments compete.
 type Small = Int where 0 <= it <= 3
@@ -57,7 +62,29 @@ type Case {
 type Visit { day: Int, start: Int, end: Int }
 
 // What happens to one booking: whether it stays under each possibility, and its replacement.
-type Answer { person: Person, booked: Visit, stays: List<Bool> = [], replacement: Visit? = none }
+type Answer {
+  id: Int,
+  person: Person,
+  booked: Visit,
+  stays: List<Bool> = [],
+  replacement: Visit? = none,
+}
+
+// What a written file has said of a booking, and which writing first said so.
+type Promise { booked: Visit, replacement: Visit?, writing: Int }
+
+// All that a plan is made from. A booking's key is its id.
+type Desk {
+  ordinary: Hours,
+  ramadan: Hours,
+  eid_days: Small,
+  reach: Small,
+  today: Int,
+  months: List<(Int, Int)>,
+  bookings: List<(Int, Booking)>,
+  promises: Map<Int, Promise> = Map(),
+  writings: Int = 0,
+}
 
 const evening_starts = 1270
 
@@ -88,13 +115,21 @@ fn Visit.meets(self, other: Visit) -> Bool {
   @day == other.day and max(@start, other.start) < min(@end, other.end)
 }
 
-// The first and last day of each possibility. There's always at least one.
-fn Case.possibilities(self) -> List<(Int, Int)> {
-  [(1, 29)]
-    + @months.first_items(3).map(((first, is_long)) => (Int(first), first + 28 + Int(is_long)))
+// A possibility is its first and last day. There's always at least one.
+fn Case.desk(self) -> Desk {
+  more = @months.first_items(3).map(((first, is_long)) => (Int(first), first + 28 + Int(is_long)))
+  Desk {
+    ordinary: @ordinary,
+    ramadan: @ramadan,
+    eid_days: @eid_days,
+    reach: @reach,
+    today: @today - 2,
+    months: [(1, 29)] + more,
+    bookings: List.filled_by(min(@bookings.size, 30), i => (Int(i), @bookings[i])),
+  }
 }
 
-fn Case.fits(self, month: (Int, Int), others: [Visit], visit: Visit) -> Bool {
+fn Desk.fits(self, month: (Int, Int), others: [Visit], visit: Visit) -> Bool {
   if month.1 < visit.day <= month.1 + @eid_days { return false }
   hours = if month.0 <= visit.day <= month.1 { @ramadan } else { @ordinary }
   if visit.day.floor_mod(7) == hours.day_off { return false }
@@ -129,10 +164,10 @@ fn other_visits(answers: [Answer], index: Size) -> List<Visit> {
 }
 
 // Those of these times that would work as a booking's replacement.
-fn Case.working(self, answers: [Answer], index: Size, times: [Visit]) -> List<Visit> {
+fn Desk.working(self, answers: [Answer], index: Size, times: [Visit]) -> List<Visit> {
   own = other_visits(answers, index)
   var left = times.filter(visit => not own.any(other => other.meets(visit)))
-  for possibility, month in @possibilities() {
+  for possibility, month in @months {
     others = at_counters(answers, possibility)
     left.retain(visit => @fits(month, others, visit))
   }
@@ -140,7 +175,7 @@ fn Case.working(self, answers: [Answer], index: Size, times: [Visit]) -> List<Vi
   left
 }
 
-fn Case.nearest(self, answers: [Answer], index: Size, day: Int) -> Visit? {
+fn Desk.nearest(self, answers: [Answer], index: Size, day: Int) -> Visit? {
   wanted = answers[index].booked
   var times = List<Visit>()
   for start in 0..1440 by 5 {
@@ -151,14 +186,43 @@ fn Case.nearest(self, answers: [Answer], index: Size, day: Int) -> Visit? {
     .min_by(visit => ((visit.start - wanted.start).abs(), -visit.start))
 }
 
-fn Case.listed(self) -> [Booking] { @bookings.first_items(30) }
+fn Desk.promise(self, answer: Answer) -> Promise? {
+  promise = try @promises.get(answer.id)
+  if promise.booked == answer.booked { promise } else { none }
+}
 
-fn Case.answers(self) -> List<Answer> {
-  var answers = @listed().map(booking => Answer { person: booking.person, booked: booking.visit() })
-  for possibility, month in @possibilities() {
+fn Desk.write(edit self) {
+  for answer in @answers() {
+    is_news = @promise(answer) is not some(promise) or promise.replacement != answer.replacement
+    if answer.stays.has(false) and is_news {
+      @promises[answer.id] = Promise {
+        booked: answer.booked,
+        replacement: answer.replacement,
+        writing: @writings,
+      }
+    }
+  }
+
+  @writings += 1
+}
+
+fn Desk.answers(self) -> List<Answer> {
+  var answers =
+    @bookings.map(((id, booking)) => Answer { id, person: booking.person, booked: booking.visit() })
+  for possibility, month in @months {
     for i in 0..answers.size {
       stays = @fits(month, at_counters(answers, possibility), answers[i].booked)
       answers[i].stays.push(stays)
+    }
+  }
+
+  for writing in 0..@writings {
+    for i in 0..answers.size {
+      promise = @promise(answers[i]) else continue
+      visit = promise.replacement else continue
+      if promise.writing == writing and answers[i].stays.has(false) {
+        answers[i].replacement = @working(answers, i, [visit]).first()
+      }
     }
   }
 
@@ -168,7 +232,7 @@ fn Case.answers(self) -> List<Answer> {
       for i in 0..answers.size {
         is_in_group = answers[i].stays.has(false) and answers[i].stays.has(true) == might
         day = answers[i].booked.day + offset
-        if is_in_group and answers[i].replacement is none and day > @today - 2 {
+        if is_in_group and answers[i].replacement is none and day > @today {
           answers[i].replacement = @nearest(answers, i, day)
         }
       }
@@ -197,40 +261,52 @@ fn Hours.timetable(self) -> Timetable {
   }
 }
 
-fn Case.real_plan(self, possibilities: [(Int, Int)], today: Int, given: Offers) -> Plan {
-  listed = @listed()
-  propose.make_plan(
-    Office { ordinary: @ordinary.timetable(), ramadan: @ramadan.timetable(), eid_days: @eid_days },
-    possibilities.map(((first, last)) => Month { first: date_of(first), last: date_of(last) }),
-    List.filled_by(listed.size, i => Appointment {
-      id: "{i}",
-      name: listed[i].person.full_name,
-      contact: listed[i].person.contact,
-      booked: listed[i].visit().slot(),
-    }),
-    Search { today: date_of(today), reach: @reach },
-    given,
-  )
+fn Desk.office(self) -> Office {
+  Office { ordinary: @ordinary.timetable(), ramadan: @ramadan.timetable(), eid_days: @eid_days }
 }
 
-test "the planner agrees with the plain one" (case: Case) {
-  made = case.real_plan(case.possibilities(), case.today - 2, Offers.new())
-  expect made.entries.size == case.listed().size
-  for i, answer in case.answers() {
+fn Desk.real_months(self) -> List<Month> {
+  @months.map(((first, last)) => Month { first: date_of(first), last: date_of(last) })
+}
+
+fn Desk.appointments(self) -> List<Appointment> {
+  @bookings.map(((id, booking)) => Appointment {
+    id: "{id}",
+    name: booking.person.full_name,
+    contact: booking.person.contact,
+    booked: booking.visit().slot(),
+  })
+}
+
+fn Desk.real_plan(self, given: Offers) -> Plan {
+  search = Search { today: date_of(@today), reach: @reach }
+  propose.make_plan(@office(), @real_months(), @appointments(), search, given)
+}
+
+fn Desk.expect_plan(self, made: Plan) {
+  expect made.months == @real_months()
+  expect made.entries.map(entry => entry.appointment) == @appointments()
+  for i, answer in @answers() {
     expect made.entries[i].stays == answer.stays
     expect made.entries[i].replacement == answer.replacement.map(visit => visit.slot())
   }
+}
+
+test "the planner agrees with the plain one" (case: Case) {
+  desk = case.desk()
+  desk.expect_plan(desk.real_plan(Offers.new()))
 }
 
 test "whatever is announced, and whenever, a plan that was given out comes true" (
   case: Case,
   later: Tens,
 ) {
-  draft = case.real_plan(case.possibilities(), -2, Offers.new())
+  desk = Desk { ..case.desk(), today: -2 }
+  draft = desk.real_plan(Offers.new())
   var given = Offers.new()
   given.record(draft)
-  for possibility, month in case.possibilities() {
-    final = case.real_plan([month], 3 * later, given)
+  for possibility, month in desk.months {
+    final = Desk { ..desk, months: [month], today: 3 * later }.real_plan(given)
     for i, entry in draft.entries {
       expect not given.is_broken(final.entries[i])
       if entry.outcome(possibility) is not :unplaced {
@@ -238,4 +314,131 @@ test "whatever is announced, and whenever, a plan that was given out comes true"
       }
     }
   }
+}
+
+// Whole seasons in the wizard, with the README's dates.
+
+const marked_months: List<(Int, Int)> = [(1, 29), (1, 30), (2, 30), (2, 31)]
+
+table Announcement | edge: dates.Edge | day: Int {
+  first_early      | :first           | 1
+  first_late       | :first           | 2
+  last_early       | :last            | 29
+  last_usual       | :last            | 30
+  last_late        | :last            | 31
+}
+
+// Some days pass, an announcement is recorded, corrected or withdrawn, and the files may be
+// written.
+type Turn { days_later: Small, toggled: Announcement, skips_writing: Bool }
+
+// What may change between two runs of the wizard.
+type Change =
+  | no_change
+  | ramadan_hours(Hours)
+  | rebook(Small, Booking)
+  | book_first(Booking)
+  | cancel(Small)
+
+type Season { desk: Desk, app: App, announced: List<Announcement> = [] }
+
+fn Season.new(case: Case) -> Season {
+  desk = Desk { ..case.desk(), months: marked_months }
+  marked = Dates {
+    first: Candidates { days: [date_of(1), date_of(2)] },
+    last: Candidates { days: [date_of(29), date_of(30), date_of(31)] },
+  }
+
+  setup = Setup { dates: marked, office: desk.office(), reach: desk.reach, has_own_hours: true }
+  app = App.new(desk.appointments(), setup, Frozen.of(Offers.new()), date_of(desk.today))
+  Season { desk, app }
+}
+
+fn Season.play(edit self, turn: Turn) {
+  @desk.today += turn.days_later
+  @app.set_today(date_of(@desk.today))
+
+  var announced = @announced.filter(earlier => earlier.edge != turn.toggled.edge)
+  if not @announced.has(turn.toggled) { announced.push(turn.toggled) }
+  left = marked_months.filter(((first, last)) => {
+    announced.all(one => one.day == if one.edge is :first { first } else { last })
+  })
+
+  if not left.is_empty() { (@announced, @desk.months) = (announced, left) }
+  @app.toggle_announced(turn.toggled.edge, date_of(turn.toggled.day))
+}
+
+// The wizard's work goes through its saved form.
+fn Season.restart(edit self, change: Change, new_id: Int) {
+  edit bookings = @desk.bookings
+  match change {
+    :no_change => {}
+    :ramadan_hours(hours) => @desk.ramadan = hours
+    :rebook(at, booking) => if at < bookings.size { bookings[at].1 = booking }
+    :book_first(booking) => bookings.insert(0, (new_id, booking))
+    :cancel(at) => if at < bookings.size { _ = bookings.remove(at) }
+  }
+
+  written =
+    json.encode(Saved { setup: Setup { ..@app.setup, office: @desk.office() }, given: @app.given })
+  saved = json.decode<Saved>(written) catch _ { panic("it was just saved") }
+  @app = App.new(@desk.appointments(), saved.setup, saved.given, date_of(@desk.today))
+}
+
+fn Season.write(edit self) {
+  @desk.write()
+  _ = @app.give_out()
+}
+
+test "all through a season, the wizard agrees with the plain planner" (
+  case: Case,
+  turns: List<(Change, Turn)>,
+) {
+  var season = Season.new(case)
+  season.write()
+  for i, (change, turn) in turns.first_items(6) {
+    season.restart(change, new_id: 100 + i)
+    season.play(turn)
+    season.desk.expect_plan(season.app.current().plan)
+    if turn.skips_writing { continue }
+
+    // Writing changes nothing on the screen.
+    shown = season.app.current()
+    season.write()
+    expect season.app.current().plan.entries == shown.plan.entries
+  }
+}
+
+// This doesn't use the plain planner, so it can't share a mistake in the rule about held times.
+test "no announcements, slips or writings take away a time that a file has given" (
+  case: Case,
+  turns: List<Turn>,
+) {
+  var app = Season.new(case).app
+  var written: List<Frozen<Summary>> = [app.current()]
+  _ = app.give_out()
+  for turn in turns.first_items(12) {
+    app.set_today(app.today.plus_days(turn.days_later) else panic("it's in 2027"))
+    app.toggle_announced(turn.toggled.edge, date_of(turn.toggled.day))
+    now = app.current()
+    for earlier in written {
+      if not is_narrower(now.plan, earlier.plan) { continue }
+      for i, entry in now.plan.entries {
+        if earlier.plan.entries[i].replacement is some(slot) and entry.verdict() is not :keep {
+          expect entry.replacement == slot
+        }
+      }
+    }
+
+    if turn.skips_writing { continue }
+
+    // A file answers only for the possibilities that were left, so one for others supersedes it.
+    written.retain(earlier => is_narrower(now.plan, earlier.plan))
+    written.push(now)
+    _ = app.give_out()
+  }
+}
+
+fn is_narrower(later: Plan, earlier: Plan) -> Bool {
+  later.months.all(month => earlier.months.has(month))
 }

@@ -73,3 +73,12 @@ test "a standby time that a slip released goes back to whoever was given it firs
   expect corrected.entries[0].replacement == slot("03-14 11:30")
     and given.is_broken(corrected.entries[0])
 }
+
+test "a held time gives way to a booking that the same visitor has made over it" {
+  var visits = booked(["02-15 08:00", "02-15 10:00"])
+  for edit visit in visits { (visit.name, visit.contact) = ("Noura", "0500000001") }
+  given = given_out(["02-15 08:00"])
+  search = Search { today: day("01-07"), reach: 7 }
+  final = propose.make_plan(ministry(counters: 2), [late()], visits, search, given)
+  expect final.entries[0].replacement == slot("02-15 10:30") and given.is_broken(final.entries[0])
+}

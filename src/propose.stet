@@ -40,9 +40,8 @@ pub fn make_plan(
   claim result.has_verdicts_of(Plan.new(office, months, appointments))
 
   var draft = Plan.new(office, months, appointments)
-  honor_offers(edit draft, given)
-
   var openings = Openings { visitors: Visitors.of(draft.entries) }
+  honor_offers(edit draft, edit openings.visitors, given)
   place_all(edit draft, edit openings, :must_move, search)
   place_all(edit draft, edit openings, :might_move, search)
   draft
@@ -51,10 +50,22 @@ pub fn make_plan(
 // A time that has been given out comes before any new proposal, even if its day has passed. It's
 // lost only if it no longer works. The oldest go first, since a standby time that a mistaken
 // announcement released may have been given to someone else.
-fn honor_offers(edit draft: Plan, given: Offers) {
+fn honor_offers(edit draft: Plan, edit visitors: Visitors, given: Offers) {
   claim draft.has_verdicts_of(old draft)
 
-  for held in held_times(draft, given) { _ = draft.try_replacement(held.index, held.slot) }
+  for held in held_times(draft, given) {
+    if not visitors.is_busy(draft.entries[held.index].appointment, held.index, held.slot) {
+      _ = try_giving(edit draft, edit visitors, held.index, held.slot)
+    }
+  }
+}
+
+fn try_giving(edit draft: Plan, edit visitors: Visitors, index: Size, slot: Slot) -> Bool {
+  claim draft.has_verdicts_of(old draft)
+
+  if not draft.try_replacement(index, slot) { return false }
+  visitors.add(draft.entries[index].appointment, index, slot)
+  true
 }
 
 data Held { index: Size, slot: Slot, edition: Int }
@@ -116,11 +127,7 @@ fn place_on(edit draft: Plan, edit openings: Openings, index: Size, date: Date) 
   busy = openings.visitors.busy_on(draft.entries[index].appointment, index, date)
   while find_nearest(spans, wanted, busy) is some(nearest) {
     slot = Slot { date, span: spans[nearest] }
-    if draft.try_replacement(index, slot) {
-      openings.visitors.add(draft.entries[index].appointment, index, slot)
-      return true
-    }
-
+    if try_giving(edit draft, edit openings.visitors, index, slot) { return true }
     _ = spans.remove(nearest)
   }
 

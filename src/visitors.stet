@@ -41,3 +41,9 @@ pub fn Visitors.busy_on(self, visitor: Appointment, index: Size, date: Date) -> 
   times = @busy.get((visitor.name, visitor.contact, date)) else return []
   times.filter(expected => expected.only_for != index).map(expected => expected.span)
 }
+
+// Whether this time overlaps one of those.
+pub fn Visitors.is_busy(self, visitor: Appointment, index: Size, slot: Slot) -> Bool {
+  @busy.get((visitor.name, visitor.contact, slot.date)) is some(times)
+    and times.any(expected => expected.only_for != index and expected.span.overlaps(slot.span))
+}
