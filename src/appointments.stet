@@ -14,8 +14,15 @@ BadRow is Shown {
 
 const required_columns = ["id", "name", "date", "time", "minutes"]
 
+pub spec fn has_unique_ids(booked: [Appointment]) -> Bool {
+  every i in 0..booked.size, j in 0..i { booked[i].id != booked[j].id }
+}
+
 // One bad row refuses the whole file, since skipping it would lose an appointment.
 pub fn parse(text: Str) -> List<Appointment> {
+  // Notices and held times go by the id.
+  claim if succeeds { has_unique_ids(result) }
+
   var rows = csv.named_reader(text, ',')
   rows.rename_columns(name => name.trim().lower_ascii())
   for column in required_columns {
@@ -26,6 +33,9 @@ pub fn parse(text: Str) -> List<Appointment> {
 
   var appointments = List<Appointment>(), ids = Set<Text>()
   while rows.next() {
+    invariant has_unique_ids(appointments)
+    invariant every earlier in appointments { ids.has(earlier.id) }
+
     // This is how a spreadsheet saves an empty row.
     if rows.row.all(value => value.is_blank()) { continue }
 

@@ -78,6 +78,15 @@ pub fn Dates.confirmed(self) -> Month? {
     @first.announced == month.first and @last.announced == month.last
   }
 
+  // Any two marked days that make a month do confirm it, and leave no other possibility.
+  claim every month: Month {
+    if @first.announced == month.first and @last.announced == month.last {
+      (result == month) == (@first.days.has(month.first) and @last.days.has(month.last))
+    }
+  }
+
+  claim if result is some(month) { @months().first() == month }
+
   if @first.announced is none or @last.announced is none { return none }
   @months().first()
 }

@@ -18,6 +18,27 @@ pub fn for_affected(final: Plan, possibility: Size, given: Offers) -> List<Notic
     }
   }
 
+  // A notice is true, and goes only to someone who is affected or was warned.
+  claim every notice in result {
+    any entry in final.entries {
+      notice.appointment == entry.appointment
+        and notice.outcome == entry.outcome(possibility)
+        and (notice.outcome is not :kept or given.was_warned(entry.appointment))
+    }
+  }
+
+  // Nobody who was warned is left wondering.
+  claim every entry in final.entries {
+    if given.was_warned(entry.appointment) {
+      result.has(Notice { appointment: entry.appointment, outcome: entry.outcome(possibility) })
+    }
+  }
+
+  // No appointment gets two notices, whether they agree or not.
+  claim if final.has_unique_ids() {
+    every i in 0..result.size, j in 0..i { result[i].appointment.id != result[j].appointment.id }
+  }
+
   final.entries
     .filter(entry => entry.outcome(possibility) is not :kept or given.was_warned(entry.appointment))
     .map(entry => Notice { appointment: entry.appointment, outcome: entry.outcome(possibility) })

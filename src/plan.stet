@@ -127,6 +127,12 @@ fn Plan.add(edit self, appointment: Appointment) {
   @entries.push(Entry { appointment, stays })
 }
 
+pub spec fn Plan.has_unique_ids(self) -> Bool {
+  every i in 0..@entries.size, j in 0..i {
+    @entries[i].appointment.id != @entries[j].appointment.id
+  }
+}
+
 // Whether two plans differ only in their replacement times.
 pub spec fn Plan.has_verdicts_of(self, other: Plan) -> Bool {
   @office == other.office
