@@ -5,7 +5,7 @@ import ./appointments { Appointment }
 import ./dates { Edge }
 import ./documents { Documents }
 import ./fields { Field, Season }
-import ./notices { Notice }
+import ./notices
 import ./offers { Offers }
 import ./office { Weekday }
 import ./propose { Search }
@@ -31,27 +31,60 @@ pub data Draft { field: Field, text: Text }
 // What the status line says, until the next key.
 pub type Message = problem(Text) | news(Text)
 
-// The state is copied at each key, so its large parts are Frozen.
-pub data App {
-  appointments: Frozen<List<Appointment>>,
-  setup: Setup,
-  given: Frozen<Offers>,
-  today: Date,
-  // There's a plan in the steps after the forms.
-  summary: Frozen<Summary>? = none,
-  // Once the dates are confirmed, what the affected visitors will be told.
-  notices: Frozen<List<Notice>> = Frozen.of([]),
-  step: Step = :dates,
-  message: Message? = none,
+// The state is copied at each key, so its large parts are Frozen. Only this module can change what
+// a plan is made from.
+pub type App {
+  pub readonly appointments: Frozen<List<Appointment>>,
+  pub readonly setup: Setup,
+  pub readonly given: Frozen<Offers>,
+  pub readonly today: Date,
+  pub readonly summary: Frozen<Summary>? = none,
+  pub readonly step: Step = :dates,
+  pub message: Message? = none,
   // The calendar's cursor, and the week of the screen that it's in.
-  cursor: Date,
-  cursor_row: Int = 1,
+  pub cursor: Date,
+  pub cursor_row: Int = 1,
   // The text in each field of the open form, and the field that has the focus.
-  drafts: List<Draft> = [],
-  field: Size = 0,
+  pub drafts: List<Draft> = [],
+  pub field: Size = 0,
   // The list that's being reviewed, and the selected row of any list.
-  group: Group = :must_move,
-  row: Size = 0,
+  pub group: Group = :must_move,
+  pub row: Size = 0,
+}
+  // There's a plan in the steps after the forms.
+  claim (@summary is not none) == @step.has_plan()
+  // It's for the hours, dates and appointments that are entered now.
+  claim if @summary is some(shown) {
+    shown.plan.office == @setup.office
+      and shown.plan.months == @setup.dates.months()
+      and shown.plan.entries.map(entry => entry.appointment) == @appointments.value
+  }
+  // Its times are those for today, the present reach and all that has been given out.
+  claim if @summary is some(shown) {
+    identical(
+      shown.plan,
+      propose.make_plan(
+        @setup.office,
+        @setup.dates.months(),
+        @appointments,
+        Search { today: @today, reach: @setup.reach },
+        @given,
+      ),
+    )
+  }
+  claim if @summary is some(shown) {
+    shown.notices
+      == if @setup.dates.confirmed() is none {
+        []
+      } else {
+        notices.for_affected(shown.plan, 0, @given)
+      }
+  }
+
+fn summarize(booked: [Appointment], entered: Setup, given: Offers, today: Date) -> Frozen<Summary> {
+  search = Search { today, reach: entered.reach }
+  made = propose.make_plan(entered.office, entered.dates.months(), booked, search, given)
+  Frozen.of(Summary.new(made, given, is_final: entered.dates.confirmed() is not none))
 }
 
 // Work that's resumed opens at the review.
@@ -81,19 +114,16 @@ pub fn App.go_to(edit self, step: Step) {
   if @step.season is some(season) { @setup = @setup_with_drafts(season) }
   if step.has_plan() { @setup.has_own_hours = true }
   (@step, @row) = (step, 0)
-  if not step.has_plan() { @summary = none } else if @summary is none { @make_plan() }
+  if not step.has_plan() {
+    @summary = none
+  } else if @summary is none {
+    @summary = summarize(@appointments, @setup, @given, @today)
+  }
+
   if step.season is some(season) {
     @drafts = season.fields().map(field => Draft { field, text: field.written(@setup, season) })
     @field = 0
   }
-}
-
-fn App.make_plan(edit self) {
-  search = Search { today: @today, reach: @setup.reach }
-  made = propose.make_plan(@setup.office, @setup.dates.months(), @appointments, search, @given)
-  is_final = @setup.dates.confirmed() is not none
-  @notices = Frozen.of(if is_final { notices.for_affected(made, 0, @given) } else { [] })
-  @summary = Frozen.of(Summary.new(made, @given))
 }
 
 pub fn App.current(self) -> Frozen<Summary> { @summary else panic("this step has no plan") }
@@ -102,7 +132,7 @@ pub fn App.current(self) -> Frozen<Summary> { @summary else panic("this step has
 pub fn App.set_today(edit self, today: Date) {
   if today == @today { return }
   @today = today
-  if @step.has_plan() { @make_plan() }
+  if @step.has_plan() { @summary = summarize(@appointments, @setup, @given, @today) }
 }
 
 // What has to be put right before the wizard can go on.
@@ -146,6 +176,8 @@ pub fn App.setup_with_drafts(self, season: Season) -> Setup {
 
 // Goes on to the next field, or after the last one to the next step.
 pub fn App.enter_field(edit self, season: Season) {
+  require not @step.has_plan()
+
   if not @is_valid(season, @field) {
     @message = :problem(@drafts[@field].complaint())
     return
@@ -162,25 +194,38 @@ pub fn App.move_cursor(edit self, days: Int) {
   @cursor_row = (@cursor_row + weeks).clamp(0, calendar_weeks - 1)
 }
 
-pub fn App.toggle_day(edit self, edge: Edge) { @setup.dates.toggle(edge, @cursor) }
+pub fn App.toggle_day(edit self, edge: Edge) {
+  require not @step.has_plan()
+
+  @setup.dates.toggle(edge, @cursor)
+}
 
 // Records that a day has been announced, or withdraws that if it's already recorded.
 pub fn App.toggle_announced(edit self, edge: Edge, day: Date) {
+  require @step.has_plan()
+
   is_withdrawal = @setup.dates.at(edge).announced == day
   if not @setup.dates.announce(edge, if is_withdrawal { none } else { day }) {
     @message = :problem("With the other announced day, that isn't a month of 29 or 30 days.")
     return
   }
 
-  @make_plan()
+  @summary = summarize(@appointments, @setup, @given, @today)
   if @setup.dates.confirmed() is not none { @message = :news("Both dates are confirmed.") }
 }
 
 // Returns the documents for the plan on the screen, and from now on holds the times that they give.
 pub fn App.give_out(edit self) -> Documents {
+  claim result == documents.prepare((old self).current().plan, @setup.dates, old @given)
+  claim if result.final is some(final) {
+    final.notices == notices.document((old self).current().notices)
+  }
+
+  claim @setup == old @setup and @today == old @today
+
   shown = @current()
   written = documents.prepare(shown.plan, @setup.dates, @given)
   @given.edit_value(given => given.record(shown.plan))
-  @make_plan()
+  @summary = summarize(@appointments, @setup, @given, @today)
   written
 }

@@ -122,6 +122,9 @@ pub fn Dates.unpaired(self) -> (Edge, Date)? {
 // Records an announcement, or withdraws it if `day` is none. Returns false, and changes nothing, if
 // no possibility would be left.
 pub fn Dates.announce(edit self, edge: Edge, day: Date?) -> Bool {
+  claim @first.days == old @first.days and @last.days == old @last.days
+  claim if result { @at(edge).announced == day } else { self == old self }
+
   before = replace(edit @at(edge).announced, day)
   if not @months().is_empty() { return true }
 

@@ -11,14 +11,19 @@ pub data Final { schedule: Text, notices: Text }
 
 pub data Documents { changes: Text, final: Final? }
 
-// `made` has to be a plan for these dates.
 pub fn prepare(made: Plan, calendar: Dates, given: Offers) -> Documents {
+  proved require made.months == calendar.months()
+
   // There's a final schedule, and there are notices, only once both days have been announced.
   claim if result.final is not none {
     calendar.first.announced is not none and calendar.last.announced is not none
   }
 
   claim if calendar.confirmed() is not none { result.final is not none }
+  claim if result.final is some(final) {
+    final.schedule == schedule(made, 0)
+      and final.notices == notices.document(notices.for_affected(made, 0, given))
+  }
 
   month = calendar.confirmed() else return Documents { changes: changes(made), final: none }
   possibility = made.months.find(month) else panic("the plan is for other dates")

@@ -10,6 +10,7 @@ import time { Date }
 import extra/term_ui as ui
 import ./app { App }
 import ./appointments
+import ./documents
 import ./folder { Saved, changes_file, notices_file, schedule_file }
 import ./setup { Setup }
 import ./view
@@ -29,6 +30,10 @@ Options is cli.Cli {
 // Saudi Arabia is three hours ahead of UTC all year.
 fn Options.current_day(self) -> Date { @today else time.date(Clock.now() + 3h) }
 
+// There's no other way to write a plan.
+claim never uses folder.publish except [State.write_files]
+claim never uses files except [files.read, folder.open, folder.save, folder.publish]
+
 // How long the program has to finish after a signal such as SIGTERM.
 const time_to_stop = 5s
 const save_interval = 1s
@@ -46,6 +51,11 @@ fn State.save_changes(edit self, path: Path) {
 
 // The times stay held after a failure, since some of the files may have been written.
 fn State.write_files(edit self, path: Path) {
+  // What's written is the plan on the screen.
+  claim before folder.publish(_, _, published) {
+    published == documents.prepare((old @app).current().plan, old @app.setup.dates, old @app.given)
+  }
+
   written = @app.give_out()
   folder.publish(path, Saved { setup: @app.setup, given: @app.given }, written) catch e {
     @app.message = :problem("Not written: {e}")

@@ -13,9 +13,10 @@ const columns = [
 ]
 
 pub fn show(edit app: App) {
-  review.show_totals(app.current(), none)
+  current = app.current()
+  review.show_totals(current, none)
 
-  sent = app.notices
+  sent = current.notices
   if sent.is_empty() {
     return ui.text("Every appointment stands, so nobody needs a notice.")
   }

@@ -1,4 +1,5 @@
 // A plan, with the lists and counts that the screens show. They're worked out once for each plan.
+import ./notices { Notice }
 import ./offers { Offers }
 import ./plan { Entry, Plan }
 
@@ -26,10 +27,24 @@ pub type Summary {
   pub readonly totals: List<Totals>,
   // How many times that were given out no longer work.
   pub readonly broken_offers: Size,
+  // Once the dates are confirmed, what the affected visitors will be told.
+  pub readonly notices: List<Notice>,
   groups: List<List<Size>>,
 }
 
-pub fn Summary.new(take made: Plan, given: Offers) -> Summary {
+// A final plan has just the one possibility.
+pub fn Summary.new(take made: Plan, given: Offers, is_final: Bool) -> Summary {
+  claim identical(result.plan, old made)
+  claim result.notices == if is_final { notices.for_affected(old made, 0, given) } else { [] }
+
+  // Each list on the screen has those that belong in it, and no others.
+  claim every group: Group {
+    every index, entry in result.plan.entries {
+      result.members(group).has(index)
+        == belongs(group, entry.verdict(), entry.replacement is not none)
+    }
+  }
+
   order = by_booked_time(made.entries)
   groups = Group.all.map(group => order.filter(index => {
     belongs(group, made.entries[index].verdict(), made.entries[index].replacement is not none)
@@ -38,7 +53,8 @@ pub fn Summary.new(take made: Plan, given: Offers) -> Summary {
   totals =
     List.filled_by(made.months.size, possibility => count_outcomes(made.entries, possibility))
   broken_offers = made.entries.count(entry => given.is_broken(entry))
-  Summary { plan: made, totals, broken_offers, groups }
+  sent = if is_final { notices.for_affected(made, 0, given) } else { [] }
+  Summary { plan: made, totals, broken_offers, notices: sent, groups }
 }
 
 // The positions in the plan of a group's entries, in order of their booked times.
@@ -52,6 +68,8 @@ fn by_booked_time(entries: [Entry]) -> List<Size> {
 
 fn count_outcomes(entries: [Entry], possibility: Size) -> Totals {
   claim result.kept + result.moved + result.unplaced == entries.size
+  claim result.kept == entries.count(entry => entry.outcome(possibility) is :kept)
+  claim result.unplaced == entries.count(entry => entry.outcome(possibility) is :unplaced)
 
   var totals = Totals { kept: 0, moved: 0, unplaced: 0 }
   for entry in entries {
