@@ -143,6 +143,13 @@ pub spec fn Plan.has_verdicts_of(self, other: Plan) -> Bool {
     }
 }
 
+// Whether this plan is `earlier`, with perhaps some more replacement times.
+pub spec fn Plan.adds_to(self, earlier: Plan) -> Bool {
+  @has_verdicts_of(earlier) and every i, entry in earlier.entries {
+    entry.replacement is none or @entries[i].replacement == entry.replacement
+  }
+}
+
 // Whether a counter is free all through `slot`, under every possibility.
 pub fn Plan.has_room(self, slot: Slot) -> Bool { @diaries.all(diary => diary.has_room(slot)) }
 

@@ -4,7 +4,7 @@ import ./appointments { Appointment }
 import ./dates { Month }
 import ./offers { Offers }
 import ./office { Office }
-import ./plan { Plan, Verdict }
+import ./plan { Entry, Plan, Verdict }
 import ./slots { Slot, Span }
 import ./visitors { Visitors }
 
@@ -16,11 +16,34 @@ pub type Reach = Int where 0 <= it <= 365
 
 pub data Search { today: Date, reach: Reach }
 
+// The days on which a new time may be: after today, within the reach, and not before the booked
+// day unless the visitor is sure to move.
+pub spec fn Search.allows(self, entry: Entry, date: Date) -> Bool {
+  days_later = time.days_between(entry.appointment.booked.date, date)
+  date > @today
+    and -@reach <= days_later <= @reach
+    and (days_later >= 0 or entry.verdict() is :must_move)
+}
+
+pub spec fn is_round(span: Span, minutes: Int) -> Bool {
+  span.start % 5 == 0 and span.minutes() == minutes
+}
+
+spec fn Search.may_propose(self, entry: Entry, slot: Slot) -> Bool {
+  @allows(entry, slot.date) and is_round(slot.span, entry.appointment.booked.span.minutes())
+}
+
 type Openings {
   // For each day and length of appointment, the times that haven't been found full. A plan only
   // ever gets fuller, so a time that had no room once needn't be tried again.
   untried: Map<(Date, Int), List<Span>> = Map(),
   visitors: Visitors,
+}
+
+spec fn lists_round_times(untried: Map<(Date, Int), List<Span>>) -> Bool {
+  every key, spans in untried {
+    every span in spans { is_round(span, key.1) }
+  }
 }
 
 pub fn make_plan(
@@ -39,6 +62,15 @@ pub fn make_plan(
   // Making room for one visitor never costs another their booked time.
   claim result.has_verdicts_of(Plan.new(office, months, appointments))
 
+  // Only those who must or might move get a time. Unless it was given out before, it's a nearby
+  // one.
+  claim every entry in result.entries {
+    if entry.replacement is some(slot) {
+      entry.verdict() is not :keep
+        and (given.given_to(entry.appointment) == slot or search.may_propose(entry, slot))
+    }
+  }
+
   var draft = Plan.new(office, months, appointments)
   var openings = Openings { visitors: Visitors.of(draft.entries) }
   honor_offers(edit draft, edit openings.visitors, given)
@@ -51,7 +83,11 @@ pub fn make_plan(
 // lost only if it no longer works. The oldest go first, since a standby time that a mistaken
 // announcement released may have been given to someone else.
 fn honor_offers(edit draft: Plan, edit visitors: Visitors, given: Offers) {
-  claim draft.has_verdicts_of(old draft)
+  claim draft.adds_to(old draft)
+  claim every i, entry in draft.entries {
+    entry.replacement == (old draft).entries[i].replacement
+      or (entry.verdict() is not :keep and entry.replacement == given.given_to(entry.appointment))
+  }
 
   for held in held_times(draft, given) {
     if not visitors.is_busy(draft.entries[held.index].appointment, held.index, held.slot) {
@@ -61,7 +97,16 @@ fn honor_offers(edit draft: Plan, edit visitors: Visitors, given: Offers) {
 }
 
 fn try_giving(edit draft: Plan, edit visitors: Visitors, index: Size, slot: Slot) -> Bool {
-  claim draft.has_verdicts_of(old draft)
+  claim draft.adds_to(old draft)
+  claim draft.entries
+    == if result {
+      (old draft.entries).with_item_at(index, Entry {
+        ..old draft.entries[index],
+        replacement: slot,
+      })
+    } else {
+      old draft.entries
+    }
 
   if not draft.try_replacement(index, slot) { return false }
   visitors.add(draft.entries[index].appointment, index, slot)
@@ -72,6 +117,12 @@ data Held { index: Size, slot: Slot, edition: Int }
 
 // The times that were given to those who must or might move, oldest first.
 fn held_times(draft: Plan, given: Offers) -> List<Held> {
+  claim every held in result {
+    held.index < draft.entries.size
+      and draft.entries[held.index].verdict() is not :keep
+      and given.given_to(draft.entries[held.index].appointment) == held.slot
+  }
+
   var times = List<Held>()
   for index, entry in draft.entries {
     if entry.verdict() is not :keep and given.given_to(entry.appointment) is some(slot) {
@@ -83,10 +134,22 @@ fn held_times(draft: Plan, given: Offers) -> List<Held> {
   times
 }
 
+// Whether the only new times in `draft` are nearby ones, for those who have this verdict.
+spec fn adds_nearby(draft: Plan, earlier: Plan, verdict: Verdict, search: Search) -> Bool {
+  draft.adds_to(earlier) and every i, entry in draft.entries {
+    entry.replacement == earlier.entries[i].replacement
+      or (entry.verdict() == verdict
+        and entry.replacement is some(slot)
+        and search.may_propose(entry, slot))
+  }
+}
+
 // Everyone tries their own day before anyone tries the next, so that one crowded day doesn't push
 // every later visitor off theirs.
 fn place_all(edit draft: Plan, edit openings: Openings, verdict: Verdict, search: Search) {
-  claim draft.has_verdicts_of(old draft)
+  proved require lists_round_times(openings.untried)
+  claim lists_round_times(openings.untried)
+  claim adds_nearby(draft, old draft, verdict, search)
 
   var waiting = List<Size>()
   for index, entry in draft.entries {
@@ -94,18 +157,65 @@ fn place_all(edit draft: Plan, edit openings: Openings, verdict: Verdict, search
   }
 
   for offset in day_offsets(verdict, search.reach) {
-    for index in replace(edit waiting, []) {
-      date = draft.entries[index].appointment.booked.date.plus_days(offset)
-      is_placed =
-        date is some(day) and day > search.today and place_on(edit draft, edit openings, index, day)
-      if not is_placed { waiting.push(index) }
+    invariant adds_nearby(draft, old draft, verdict, search)
+    invariant lists_round_times(openings.untried)
+    invariant every index in waiting {
+      index < draft.entries.size and draft.entries[index].verdict() == verdict
     }
+
+    waiting = place_at_offset(edit draft, edit openings, waiting, offset, search.today)
   }
+}
+
+// Tries each of those who are waiting on the day that's `offset` days from their booking. Returns
+// those who still have no time.
+fn place_at_offset(
+  edit draft: Plan,
+  edit openings: Openings,
+  waiting: [Size],
+  offset: Int,
+  today: Date,
+) -> List<Size> {
+  proved require lists_round_times(openings.untried)
+  claim lists_round_times(openings.untried)
+  claim draft.adds_to(old draft)
+  claim every index in result { waiting.has(index) }
+  claim every i, entry in draft.entries {
+    entry.replacement == (old draft).entries[i].replacement
+      or (waiting.has(i) and is_moved_by(entry, offset, today))
+  }
+
+  var left = List<Size>()
+  for index in waiting {
+    invariant draft.adds_to(old draft) and lists_round_times(openings.untried)
+    invariant every i, entry in draft.entries {
+      entry.replacement == (old draft).entries[i].replacement
+        or (waiting.has(i) and is_moved_by(entry, offset, today))
+    }
+
+    date = draft.entries[index].appointment.booked.date.plus_days(offset)
+    is_placed =
+      date is some(day) and day > today and place_on(edit draft, edit openings, index, day)
+    if not is_placed { left.push(index) }
+  }
+
+  left
+}
+
+spec fn is_moved_by(entry: Entry, offset: Int, today: Date) -> Bool {
+  entry.replacement is some(slot)
+    and slot.date > today
+    and time.days_between(entry.appointment.booked.date, slot.date) == offset
+    and is_round(slot.span, entry.appointment.booked.span.minutes())
 }
 
 // The days to try, nearest first. Someone who only might move may not know until the night before,
 // when an earlier day would already have gone.
 fn day_offsets(verdict: Verdict, reach: Reach) -> List<Int> {
+  claim every days: Int {
+    result.has(days) == (-reach <= days <= reach and (days >= 0 or verdict is :must_move))
+  }
+
   var offsets: List<Int> = [0]
   for distance in 1..=reach {
     offsets.push(distance)
@@ -117,7 +227,16 @@ fn day_offsets(verdict: Verdict, reach: Reach) -> List<Int> {
 
 // Gives an appointment the free time on `date` that's closest to its booked time of day.
 fn place_on(edit draft: Plan, edit openings: Openings, index: Size, date: Date) -> Bool {
-  claim draft.has_verdicts_of(old draft)
+  proved require lists_round_times(openings.untried)
+  claim lists_round_times(openings.untried)
+  claim draft.adds_to(old draft)
+  claim every i, entry in draft.entries {
+    entry.replacement == (old draft).entries[i].replacement
+      or (i == index
+        and entry.replacement is some(slot)
+        and slot.date == date
+        and is_round(slot.span, entry.appointment.booked.span.minutes()))
+  }
 
   wanted = draft.entries[index].appointment.booked.span
   edit spans =
@@ -148,9 +267,15 @@ fn find_nearest(spans: [Span], wanted: Span, busy: [Span]) -> Size? {
 }
 
 fn round_spans(minutes: Int) -> List<Span> {
+  claim every span: Span { result.has(span) == is_round(span, minutes) }
+
   var spans = List<Span>()
-  for start in 0..slots.minutes_per_day by grid_minutes {
-    if Span.lasting(start, minutes) is some(span) { spans.push(span) }
+  for step in 0..slots.minutes_per_day / grid_minutes {
+    invariant every span: Span {
+      spans.has(span) == (is_round(span, minutes) and span.start < step * grid_minutes)
+    }
+
+    if Span.lasting(step * grid_minutes, minutes) is some(span) { spans.push(span) }
   }
 
   spans
