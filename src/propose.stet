@@ -6,7 +6,7 @@ import ./offers { Offers }
 import ./office { Office }
 import ./plan { Entry, Plan, Verdict }
 import ./slots { Slot, Span }
-import ./visitors { Visitors }
+import ./visitors { Visitors, clashes, has_no_clashes }
 
 // Proposed times are round ones, such as 10:05.
 const grid_minutes = 5
@@ -40,6 +40,17 @@ type Openings {
   visitors: Visitors,
 }
 
+// No visitor is expected in two places at once, and `visitors` knows when each is expected.
+spec fn keeps_apart(draft: Plan, visitors: Visitors) -> Bool {
+  opaque
+
+  visitors.matches(draft.entries) and has_no_clashes(draft.entries)
+}
+
+spec fn Openings.describes(self, draft: Plan) -> Bool {
+  keeps_apart(draft, @visitors) and lists_round_times(@untried)
+}
+
 spec fn lists_round_times(untried: Map<(Date, Int), List<Span>>) -> Bool {
   every key, spans in untried {
     every span in spans { is_round(span, key.1) }
@@ -71,6 +82,9 @@ pub fn make_plan(
     }
   }
 
+  // No replacement overlaps another appointment of the same visitor's.
+  claim has_no_clashes(result.entries)
+
   var draft = Plan.new(office, months, appointments)
   var openings = Openings { visitors: Visitors.of(draft.entries) }
   honor_offers(edit draft, edit openings.visitors, given)
@@ -83,6 +97,8 @@ pub fn make_plan(
 // lost only if it no longer works. The oldest go first, since a standby time that a mistaken
 // announcement released may have been given to someone else.
 fn honor_offers(edit draft: Plan, edit visitors: Visitors, given: Offers) {
+  proved require keeps_apart(draft, visitors)
+  claim keeps_apart(draft, visitors)
   claim draft.adds_to(old draft)
   claim every i, entry in draft.entries {
     entry.replacement == (old draft).entries[i].replacement
@@ -97,6 +113,11 @@ fn honor_offers(edit draft: Plan, edit visitors: Visitors, given: Offers) {
 }
 
 fn try_giving(edit draft: Plan, edit visitors: Visitors, index: Size, slot: Slot) -> Bool {
+  require index < draft.entries.size
+  proved require keeps_apart(draft, visitors)
+  proved require not visitors.is_busy(draft.entries[index].appointment, index, slot)
+  claim keeps_apart(draft, visitors)
+  claim result or (identical(draft, old draft) and identical(visitors, old visitors))
   claim draft.adds_to(old draft)
   claim draft.entries
     == if result {
@@ -147,8 +168,8 @@ spec fn adds_nearby(draft: Plan, earlier: Plan, verdict: Verdict, search: Search
 // Everyone tries their own day before anyone tries the next, so that one crowded day doesn't push
 // every later visitor off theirs.
 fn place_all(edit draft: Plan, edit openings: Openings, verdict: Verdict, search: Search) {
-  proved require lists_round_times(openings.untried)
-  claim lists_round_times(openings.untried)
+  proved require openings.describes(draft)
+  claim openings.describes(draft)
   claim adds_nearby(draft, old draft, verdict, search)
 
   var waiting = List<Size>()
@@ -158,7 +179,7 @@ fn place_all(edit draft: Plan, edit openings: Openings, verdict: Verdict, search
 
   for offset in day_offsets(verdict, search.reach) {
     invariant adds_nearby(draft, old draft, verdict, search)
-    invariant lists_round_times(openings.untried)
+    invariant openings.describes(draft)
     invariant every index in waiting {
       index < draft.entries.size and draft.entries[index].verdict() == verdict
     }
@@ -176,8 +197,8 @@ fn place_at_offset(
   offset: Int,
   today: Date,
 ) -> List<Size> {
-  proved require lists_round_times(openings.untried)
-  claim lists_round_times(openings.untried)
+  proved require openings.describes(draft)
+  claim openings.describes(draft)
   claim draft.adds_to(old draft)
   claim every index in result { waiting.has(index) }
   claim every i, entry in draft.entries {
@@ -187,7 +208,7 @@ fn place_at_offset(
 
   var left = List<Size>()
   for index in waiting {
-    invariant draft.adds_to(old draft) and lists_round_times(openings.untried)
+    invariant draft.adds_to(old draft) and openings.describes(draft)
     invariant every i, entry in draft.entries {
       entry.replacement == (old draft).entries[i].replacement
         or (waiting.has(i) and is_moved_by(entry, offset, today))
@@ -227,8 +248,8 @@ fn day_offsets(verdict: Verdict, reach: Reach) -> List<Int> {
 
 // Gives an appointment the free time on `date` that's closest to its booked time of day.
 fn place_on(edit draft: Plan, edit openings: Openings, index: Size, date: Date) -> Bool {
-  proved require lists_round_times(openings.untried)
-  claim lists_round_times(openings.untried)
+  proved require openings.describes(draft)
+  claim openings.describes(draft)
   claim draft.adds_to(old draft)
   claim every i, entry in draft.entries {
     entry.replacement == (old draft).entries[i].replacement
@@ -255,6 +276,10 @@ fn place_on(edit draft: Plan, edit openings: Openings, index: Size, date: Date) 
 
 // `spans` is in order, so the later of two that are as near wins.
 fn find_nearest(spans: [Span], wanted: Span, busy: [Span]) -> Size? {
+  claim if result is some(at) {
+    at < spans.size and not busy.any(other => other.overlaps(spans[at]))
+  }
+
   var nearest: Size? = none, least = slots.minutes_per_day
   for at, span in spans {
     distance = (span.start - wanted.start).abs()

@@ -41,6 +41,10 @@ pub fn Span.overlaps(self, other: Span) -> Bool { @start < other.end and other.s
 
 pub fn Slot.covers(self, date: Date, minute: Int) -> Bool { @date == date and @span.has(minute) }
 
+pub spec fn Slot.overlaps(self, other: Slot) -> Bool {
+  @date == other.date and max(@span.start, other.span.start) < min(@span.end, other.span.end)
+}
+
 pub fn Slot.minutes_since_1970(self) -> Int { @date.day_number() * minutes_per_day + @span.start }
 
 // Such as "Mon 8 Feb".
