@@ -151,7 +151,23 @@ pub spec fn Plan.adds_to(self, earlier: Plan) -> Bool {
 }
 
 // Whether a counter is free all through `slot`, under every possibility.
-pub fn Plan.has_room(self, slot: Slot) -> Bool { @diaries.all(diary => diary.has_room(slot)) }
+pub spec fn Plan.is_free(self, slot: Slot) -> Bool {
+  opaque
+
+  every possibility, month in @months {
+    every minute in slot.span.start..slot.span.end {
+      @entries.count(entry => entry.stays_at(possibility, slot.date, minute))
+          + @entries.count(entry => entry.is_offered_at(slot.date, minute))
+        < @office.capacity(month, slot.date, minute)
+    }
+  }
+}
+
+pub fn Plan.has_room(self, slot: Slot) -> Bool {
+  claim result == @is_free(slot)
+
+  @diaries.all(diary => diary.has_room(slot))
+}
 
 // Gives an appointment a replacement time, if it has none yet, and that time has room for all of
 // it.
@@ -168,7 +184,7 @@ pub fn Plan.try_replacement(edit self, index: Size, slot: Slot) -> Bool {
   claim result
     == (old @entries[index].replacement is none
       and slot.span.minutes() == old @entries[index].appointment.booked.span.minutes()
-      and (old self).has_room(slot))
+      and (old self).is_free(slot))
 
   if @entries[index].replacement is not none { return false }
   if slot.span.minutes() != @entries[index].appointment.booked.span.minutes() { return false }
@@ -227,6 +243,47 @@ pub proof fn a_replacement_works_whatever_is_announced(plan: Plan, index: Size, 
   if plan.entries[index].replacement is some(slot) {
     held_means_open(plan, index, possibility, slot)
   }
+}
+
+// Giving out more times never frees a counter.
+pub proof fn full_stays_full(later: Plan, earlier: Plan, slot: Slot) {
+  require later.adds_to(earlier), later.is_free(slot)
+  claim earlier.is_free(slot)
+
+  prove every possibility, month in earlier.months {
+    every minute in slot.span.start..slot.span.end {
+      earlier.entries.count(entry => entry.stays_at(possibility, slot.date, minute))
+          + earlier.entries.count(entry => entry.is_offered_at(slot.date, minute))
+        < earlier.office.capacity(month, slot.date, minute)
+    }
+  } by {
+    count_at_most(
+      earlier.entries,
+      later.entries,
+      entry => entry.stays_at(possibility, slot.date, minute),
+      entry => entry.stays_at(possibility, slot.date, minute),
+    )
+    count_at_most(
+      earlier.entries,
+      later.entries,
+      entry => entry.is_offered_at(slot.date, minute),
+      entry => entry.is_offered_at(slot.date, minute),
+    )
+  }
+}
+
+pub proof fn count_at_most(
+  fewer: [Entry],
+  more: [Entry],
+  is_in_fewer: fn(Entry) -> Bool,
+  is_in_more: fn(Entry) -> Bool,
+) {
+  require fewer.size == more.size
+  require every i, entry in fewer {
+    if is_in_fewer(entry) { is_in_more(more[i]) }
+  }
+
+  claim fewer.count(is_in_fewer) <= more.count(is_in_more)
 }
 
 proof fn held_means_open(plan: Plan, index: Size, possibility: Size, slot: Slot) {

@@ -1,10 +1,12 @@
 // Chooses nearby times for the appointments that must or might move.
+part proofs/propose
+
 import time { Date }
 import ./appointments { Appointment }
 import ./dates { Month }
 import ./offers { Offers }
 import ./office { Office }
-import ./plan { Entry, Plan, Verdict }
+import ./plan { Entry, Plan, Verdict, full_stays_full }
 import ./slots { Slot, Span }
 import ./visitors { Visitors, clashes, has_no_clashes }
 
@@ -33,28 +35,30 @@ spec fn Search.may_propose(self, entry: Entry, slot: Slot) -> Bool {
   @allows(entry, slot.date) and is_round(slot.span, entry.appointment.booked.span.minutes())
 }
 
+// Whether each round time on this day lacks a counter under some possibility, or overlaps another
+// of the visitor's appointments.
+pub spec fn has_no_time_on(draft: Plan, index: Int, date: Date) -> Bool {
+  opaque
+
+  0 <= index < draft.entries.size and every span: Span {
+    if is_round(span, draft.entries[index].appointment.booked.span.minutes()) {
+      not draft.is_free(Slot { date, span }) or clashes(draft.entries, index, Slot { date, span })
+    }
+  }
+}
+
+// Whether there's no time on any of the days that an appointment may be moved to.
+pub spec fn has_no_time(draft: Plan, index: Int, search: Search) -> Bool {
+  0 <= index < draft.entries.size and every date: Date {
+    if search.allows(draft.entries[index], date) { has_no_time_on(draft, index, date) }
+  }
+}
+
 type Openings {
   // For each day and length of appointment, the times that haven't been found full. A plan only
   // ever gets fuller, so a time that had no room once needn't be tried again.
   untried: Map<(Date, Int), List<Span>> = Map(),
   visitors: Visitors,
-}
-
-// No visitor is expected in two places at once, and `visitors` knows when each is expected.
-spec fn keeps_apart(draft: Plan, visitors: Visitors) -> Bool {
-  opaque
-
-  visitors.matches(draft.entries) and has_no_clashes(draft.entries)
-}
-
-spec fn Openings.describes(self, draft: Plan) -> Bool {
-  keeps_apart(draft, @visitors) and lists_round_times(@untried)
-}
-
-spec fn lists_round_times(untried: Map<(Date, Int), List<Span>>) -> Bool {
-  every key, spans in untried {
-    every span in spans { is_round(span, key.1) }
-  }
 }
 
 pub fn make_plan(
@@ -84,6 +88,13 @@ pub fn make_plan(
 
   // No replacement overlaps another appointment of the same visitor's.
   claim has_no_clashes(result.entries)
+
+  // "No time found" is true.
+  claim every index, entry in result.entries {
+    if entry.verdict() is not :keep and entry.replacement is none {
+      has_no_time(result, index, search)
+    }
+  }
 
   var draft = Plan.new(office, months, appointments)
   var openings = Openings { visitors: Visitors.of(draft.entries) }
@@ -117,6 +128,10 @@ fn try_giving(edit draft: Plan, edit visitors: Visitors, index: Size, slot: Slot
   proved require keeps_apart(draft, visitors)
   proved require not visitors.is_busy(draft.entries[index].appointment, index, slot)
   claim keeps_apart(draft, visitors)
+  claim result
+    == (old draft.entries[index].replacement is none
+      and slot.span.minutes() == old draft.entries[index].appointment.booked.span.minutes()
+      and (old draft).is_free(slot))
   claim result or (identical(draft, old draft) and identical(visitors, old visitors))
   claim draft.adds_to(old draft)
   claim draft.entries
@@ -155,29 +170,34 @@ fn held_times(draft: Plan, given: Offers) -> List<Held> {
   times
 }
 
-// Whether the only new times in `draft` are nearby ones, for those who have this verdict.
-spec fn adds_nearby(draft: Plan, earlier: Plan, verdict: Verdict, search: Search) -> Bool {
-  draft.adds_to(earlier) and every i, entry in draft.entries {
-    entry.replacement == earlier.entries[i].replacement
-      or (entry.verdict() == verdict
-        and entry.replacement is some(slot)
-        and search.may_propose(entry, slot))
-  }
-}
-
 // Everyone tries their own day before anyone tries the next, so that one crowded day doesn't push
 // every later visitor off theirs.
 fn place_all(edit draft: Plan, edit openings: Openings, verdict: Verdict, search: Search) {
   proved require openings.describes(draft)
   claim openings.describes(draft)
   claim adds_nearby(draft, old draft, verdict, search)
+  claim every index, entry in draft.entries {
+    if entry.verdict() == verdict and entry.replacement is none {
+      has_no_time(draft, index, search)
+    }
+  }
 
   var waiting = List<Size>()
   for index, entry in draft.entries {
     if entry.verdict() == verdict and entry.replacement is none { waiting.push(index) }
   }
 
-  for offset in day_offsets(verdict, search.reach) {
+  offsets = day_offsets(verdict, search.reach)
+  for tried, offset in offsets {
+    invariant is_waiting_list(waiting, draft)
+    invariant every index, entry in draft.entries {
+      if entry.verdict() == verdict and entry.replacement is none {
+        waiting.has(index) and every earlier in offsets[..tried] {
+          has_no_time_at(draft, index, earlier, search.today)
+        }
+      }
+    }
+
     invariant adds_nearby(draft, old draft, verdict, search)
     invariant openings.describes(draft)
     invariant every index in waiting {
@@ -185,6 +205,15 @@ fn place_all(edit draft: Plan, edit openings: Openings, verdict: Verdict, search
     }
 
     waiting = place_at_offset(edit draft, edit openings, waiting, offset, search.today)
+  }
+
+  prove every index, entry in draft.entries {
+    every date: Date {
+      if entry.verdict() == verdict and entry.replacement is none and search.allows(entry, date) {
+        offset = time.days_between(entry.appointment.booked.date, date)
+        offsets.has(offset) and has_no_time_at(draft, index, offset, search.today)
+      }
+    }
   }
 }
 
@@ -197,17 +226,38 @@ fn place_at_offset(
   offset: Int,
   today: Date,
 ) -> List<Size> {
+  proved require is_waiting_list(waiting, draft)
   proved require openings.describes(draft)
   claim openings.describes(draft)
   claim draft.adds_to(old draft)
+  claim is_waiting_list(result, draft)
   claim every index in result { waiting.has(index) }
+  claim every index in waiting {
+    if draft.entries[index].replacement is none {
+      result.has(index) and has_no_time_at(draft, index, offset, today)
+    }
+  }
+
   claim every i, entry in draft.entries {
     entry.replacement == (old draft).entries[i].replacement
       or (waiting.has(i) and is_moved_by(entry, offset, today))
   }
 
   var left = List<Size>()
-  for index in waiting {
+  for done, index in waiting {
+    invariant is_waiting_list(left, draft)
+      and every earlier in left { waiting[..done].has(earlier) }
+    invariant every later in done..waiting.size {
+      draft.entries[waiting[later]].replacement is none
+    }
+
+    invariant every earlier in waiting[..done] {
+      earlier < draft.entries.size
+        and if draft.entries[earlier].replacement is none {
+          left.has(earlier) and has_no_time_at(draft, earlier, offset, today)
+        }
+    }
+
     invariant draft.adds_to(old draft) and openings.describes(draft)
     invariant every i, entry in draft.entries {
       entry.replacement == (old draft).entries[i].replacement
@@ -221,13 +271,6 @@ fn place_at_offset(
   }
 
   left
-}
-
-spec fn is_moved_by(entry: Entry, offset: Int, today: Date) -> Bool {
-  entry.replacement is some(slot)
-    and slot.date > today
-    and time.days_between(entry.appointment.booked.date, slot.date) == offset
-    and is_round(slot.span, entry.appointment.booked.span.minutes())
 }
 
 // The days to try, nearest first. Someone who only might move may not know until the night before,
@@ -248,6 +291,7 @@ fn day_offsets(verdict: Verdict, reach: Reach) -> List<Int> {
 
 // Gives an appointment the free time on `date` that's closest to its booked time of day.
 fn place_on(edit draft: Plan, edit openings: Openings, index: Size, date: Date) -> Bool {
+  proved require index < draft.entries.size and draft.entries[index].replacement is none
   proved require openings.describes(draft)
   claim openings.describes(draft)
   claim draft.adds_to(old draft)
@@ -259,18 +303,70 @@ fn place_on(edit draft: Plan, edit openings: Openings, index: Size, date: Date) 
         and is_round(slot.span, entry.appointment.booked.span.minutes()))
   }
 
-  wanted = draft.entries[index].appointment.booked.span
-  edit spans =
-    openings.untried.get_or_insert_by((date, wanted.minutes()), () => round_spans(wanted.minutes()))
+  claim result == (draft.entries[index].replacement is not none)
+  claim if draft.entries[index].replacement is none { has_no_time_on(draft, index, date) }
+
+  minutes = draft.entries[index].appointment.booked.span.minutes()
+  edit spans = openings.untried.get_or_insert_by((date, minutes), () => round_spans(minutes))
+  is_placed = place_among(edit draft, edit openings.visitors, edit spans, index, date)
+  prove every slot: Slot {
+    if draft.is_free(slot) { (old draft).is_free(slot) }
+  } by {
+    full_stays_full(draft, old draft, slot)
+  }
+
+  is_placed
+}
+
+// The same, given that day's untried times. It drops each one that it finds full.
+fn place_among(
+  edit draft: Plan,
+  edit visitors: Visitors,
+  edit spans: List<Span>,
+  index: Size,
+  date: Date,
+) -> Bool {
+  require index < draft.entries.size
+  spec minutes = old draft.entries[index].appointment.booked.span.minutes()
+  proved require draft.entries[index].replacement is none
+  proved require keeps_apart(draft, visitors) and has_free_times(spans, draft, date, minutes)
+  claim keeps_apart(draft, visitors) and has_free_times(spans, draft, date, minutes)
+  claim draft.adds_to(old draft)
+  claim every i, entry in draft.entries {
+    i == index or entry.replacement == (old draft).entries[i].replacement
+  }
+
+  claim if result {
+    draft.entries[index].replacement is some(slot)
+      and slot.date == date
+      and is_round(slot.span, minutes)
+  } else {
+    identical(draft, old draft) and has_no_time_on(draft, index, date)
+  }
+
   if spans.is_empty() { return false }
 
-  busy = openings.visitors.busy_on(draft.entries[index].appointment, index, date)
+  wanted = draft.entries[index].appointment.booked.span
+  busy = visitors.busy_on(draft.entries[index].appointment, index, date)
   while find_nearest(spans, wanted, busy) is some(nearest) {
+    invariant identical(draft, old draft) and identical(visitors, old visitors)
+    invariant has_free_times(spans, draft, date, minutes)
+
     slot = Slot { date, span: spans[nearest] }
-    if try_giving(edit draft, edit openings.visitors, index, slot) { return true }
+    if try_giving(edit draft, edit visitors, index, slot) {
+      prove every other: Slot {
+        if draft.is_free(other) { (old draft).is_free(other) }
+      } by {
+        full_stays_full(draft, old draft, other)
+      }
+
+      return true
+    }
+
     _ = spans.remove(nearest)
   }
 
+  prove every span in spans { clashes(draft.entries, index, Slot { date, span }) }
   false
 }
 
@@ -278,6 +374,10 @@ fn place_on(edit draft: Plan, edit openings: Openings, index: Size, date: Date) 
 fn find_nearest(spans: [Span], wanted: Span, busy: [Span]) -> Size? {
   claim if result is some(at) {
     at < spans.size and not busy.any(other => other.overlaps(spans[at]))
+  }
+
+  claim if result is none {
+    every span in spans { busy.any(other => other.overlaps(span)) }
   }
 
   var nearest: Size? = none, least = slots.minutes_per_day

@@ -1,0 +1,74 @@
+// What the search keeps true as it goes.
+part of propose
+
+// No visitor is expected in two places at once, and `visitors` knows when each is expected.
+spec fn keeps_apart(draft: Plan, visitors: Visitors) -> Bool {
+  opaque
+
+  visitors.matches(draft.entries) and has_no_clashes(draft.entries)
+}
+
+spec fn Openings.describes(self, draft: Plan) -> Bool {
+  keeps_apart(draft, @visitors)
+    and every key, spans in @untried { has_free_times(spans, draft, key.0, key.1) }
+}
+
+// Whether these are round times of one length, and include all those that are free on this day.
+spec fn has_free_times(spans: [Span], draft: Plan, date: Date, minutes: Int) -> Bool {
+  (every span in spans { is_round(span, minutes) }) and every span: Span {
+    if is_round(span, minutes) and draft.is_free(Slot { date, span }) { spans.has(span) }
+  }
+}
+
+proof fn no_time_appears(later: Plan, earlier: Plan, index: Int, date: Date) {
+  about later.adds_to(earlier), has_no_time_on(earlier, index, date)
+  claim if later.adds_to(earlier) and has_no_time_on(earlier, index, date) {
+    has_no_time_on(later, index, date)
+  }
+
+  if later.adds_to(earlier) {
+    prove every slot: Slot {
+      if later.is_free(slot) { earlier.is_free(slot) }
+    } by {
+      full_stays_full(later, earlier, slot)
+    }
+
+    prove every slot: Slot {
+      if clashes(earlier.entries, index, slot) { clashes(later.entries, index, slot) }
+    }
+  }
+}
+
+// Whether there's no time on the day, if it's after today, that's `offset` days from the booking.
+spec fn has_no_time_at(draft: Plan, index: Int, offset: Int, today: Date) -> Bool {
+  0 <= index < draft.entries.size and every date: Date {
+    if date > today
+        and time.days_between(draft.entries[index].appointment.booked.date, date) == offset {
+      has_no_time_on(draft, index, date)
+    }
+  }
+}
+
+// Whether the only new times in `draft` are nearby ones, for those who have this verdict.
+spec fn adds_nearby(draft: Plan, earlier: Plan, verdict: Verdict, search: Search) -> Bool {
+  draft.adds_to(earlier) and every i, entry in draft.entries {
+    entry.replacement == earlier.entries[i].replacement
+      or (entry.verdict() == verdict
+        and entry.replacement is some(slot)
+        and search.may_propose(entry, slot))
+  }
+}
+
+// Nobody is listed twice, or has a time already.
+spec fn is_waiting_list(waiting: [Size], draft: Plan) -> Bool {
+  (every i in 0..waiting.size, j in 0..i { waiting[j] < waiting[i] }) and every index in waiting {
+    index < draft.entries.size and draft.entries[index].replacement is none
+  }
+}
+
+spec fn is_moved_by(entry: Entry, offset: Int, today: Date) -> Bool {
+  entry.replacement is some(slot)
+    and slot.date > today
+    and time.days_between(entry.appointment.booked.date, slot.date) == offset
+    and is_round(slot.span, entry.appointment.booked.span.minutes())
+}
