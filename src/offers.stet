@@ -31,6 +31,13 @@ pub fn Offers.edition_of(self, appointment: Appointment) -> Int {
   @find(appointment)?.edition else 0
 }
 
+// Whether this entry has the time that it was given, in this edition or an earlier one.
+pub spec fn Offers.holds_since(self, entry: Entry, edition: Int) -> Bool {
+  entry.replacement is not none
+    and entry.replacement == @given_to(entry.appointment)
+    and @edition_of(entry.appointment) <= edition
+}
+
 // A visitor who keeps their booking in this plan keeps any standby time too, in case the
 // announcement that settled it was a slip. A time that this plan has withdrawn from someone who
 // needs it is forgotten, or it could come back and displace one of the plan's own.

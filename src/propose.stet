@@ -6,9 +6,11 @@ import ./appointments { Appointment }
 import ./dates { Month }
 import ./offers { Offers }
 import ./office { Office }
-import ./plan { Entry, Plan, Verdict, full_stays_full }
+import ./plan { Entry, Plan, Verdict, count_at_most, full_stays_full }
 import ./slots { Slot, Span }
-import ./visitors { Visitors, clashes, has_no_clashes }
+import ./visitors {
+  Visitors, clashes, has_no_clashes, is_offered_during, is_same_visitor, may_be_booked_during,
+}
 
 // Proposed times are round ones, such as 10:05.
 const grid_minutes = 5
@@ -54,6 +56,42 @@ pub spec fn has_no_time(draft: Plan, index: Int, search: Search) -> Bool {
   }
 }
 
+// Whether a time that was given out still works. All that can be in its way are the hours, the
+// bookings that stay, and the times that were given out no later than it was.
+pub spec fn still_works(draft: Plan, given: Offers, index: Int, slot: Slot) -> Bool {
+  opaque
+
+  if index < 0 or index >= draft.entries.size { return false }
+
+  appointment = draft.entries[index].appointment
+  edition = given.edition_of(appointment)
+  slot.span.minutes() == appointment.booked.span.minutes()
+    and (every possibility, month in draft.months {
+      every minute in slot.span.start..slot.span.end {
+        draft.entries.count(entry => entry.stays_at(possibility, slot.date, minute))
+            + draft.entries.count(
+              entry => given.holds_since(entry, edition) and entry.is_offered_at(slot.date, minute)
+            )
+          < draft.office.capacity(month, slot.date, minute)
+      }
+    })
+    and every i, entry in draft.entries {
+      if i != index and is_same_visitor(entry.appointment, appointment) {
+        not may_be_booked_during(entry, slot)
+          and not (given.holds_since(entry, edition) and is_offered_during(entry, slot))
+      }
+    }
+}
+
+// Whether everyone who needs the time that they were given has it, unless it no longer works.
+pub spec fn honors(draft: Plan, given: Offers) -> Bool {
+  every index, entry in draft.entries {
+    if entry.verdict() is not :keep and given.given_to(entry.appointment) is some(slot) {
+      entry.replacement == slot or not still_works(draft, given, index, slot)
+    }
+  }
+}
+
 type Openings {
   // For each day and length of appointment, the times that haven't been found full. A plan only
   // ever gets fuller, so a time that had no room once needn't be tried again.
@@ -96,11 +134,15 @@ pub fn make_plan(
     }
   }
 
+  claim honors(result, given)
+
   var draft = Plan.new(office, months, appointments)
   var openings = Openings { visitors: Visitors.of(draft.entries) }
   honor_offers(edit draft, edit openings.visitors, given)
+  spec honored = draft
   place_all(edit draft, edit openings, :must_move, search)
   place_all(edit draft, edit openings, :might_move, search)
+  proof stays_honored(draft, honored, given)
   draft
 }
 
@@ -108,6 +150,7 @@ pub fn make_plan(
 // lost only if it no longer works. The oldest go first, since a standby time that a mistaken
 // announcement released may have been given to someone else.
 fn honor_offers(edit draft: Plan, edit visitors: Visitors, given: Offers) {
+  proved require every entry in draft.entries { entry.replacement is none }
   proved require keeps_apart(draft, visitors)
   claim keeps_apart(draft, visitors)
   claim draft.adds_to(old draft)
@@ -116,7 +159,26 @@ fn honor_offers(edit draft: Plan, edit visitors: Visitors, given: Offers) {
       or (entry.verdict() is not :keep and entry.replacement == given.given_to(entry.appointment))
   }
 
-  for held in held_times(draft, given) {
+  claim honors(draft, given)
+
+  times = held_times(draft, given)
+  for done, held in times {
+    invariant keeps_apart(draft, visitors) and draft.adds_to(old draft)
+    invariant every i, entry in draft.entries {
+      entry.replacement is none
+        or any earlier in times[..done] { earlier.index == i and entry.replacement == earlier.slot }
+    }
+
+    invariant every earlier in times[..done] {
+      draft.entries[earlier.index].replacement == earlier.slot
+        or not still_works(draft, given, earlier.index, earlier.slot)
+    }
+
+    prove every entry in draft.entries {
+      entry.replacement is none or given.holds_since(entry, held.edition)
+    }
+
+    proof working_is_free(draft, given, held.index, held.slot)
     if not visitors.is_busy(draft.entries[held.index].appointment, held.index, held.slot) {
       _ = try_giving(edit draft, edit visitors, held.index, held.slot)
     }
@@ -157,7 +219,16 @@ fn held_times(draft: Plan, given: Offers) -> List<Held> {
     held.index < draft.entries.size
       and draft.entries[held.index].verdict() is not :keep
       and given.given_to(draft.entries[held.index].appointment) == held.slot
+      and given.edition_of(draft.entries[held.index].appointment) == held.edition
   }
+
+  claim every index, entry in draft.entries {
+    if entry.verdict() is not :keep and given.given_to(entry.appointment) is not none {
+      any held in result { held.index == index }
+    }
+  }
+
+  claim every i in 0..result.size, j in 0..i { result[j].edition <= result[i].edition }
 
   var times = List<Held>()
   for index, entry in draft.entries {

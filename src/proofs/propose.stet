@@ -72,3 +72,65 @@ spec fn is_moved_by(entry: Entry, offset: Int, today: Date) -> Bool {
     and time.days_between(entry.appointment.booked.date, slot.date) == offset
     and is_round(slot.span, entry.appointment.booked.span.minutes())
 }
+
+// While no later time has been placed, a time that still works can be had.
+proof fn working_is_free(draft: Plan, given: Offers, index: Size, slot: Slot) {
+  require index < draft.entries.size
+
+  spec edition = given.edition_of(draft.entries[index].appointment)
+
+  require every entry in draft.entries {
+    entry.replacement is none or given.holds_since(entry, edition)
+  }
+
+  claim if still_works(draft, given, index, slot) {
+    slot.span.minutes() == draft.entries[index].appointment.booked.span.minutes()
+      and draft.is_free(slot)
+      and not clashes(draft.entries, index, slot)
+  }
+
+  prove every minute: Int {
+    draft.entries.count(
+      entry => given.holds_since(entry, edition) and entry.is_offered_at(slot.date, minute)
+    ) == draft.entries.count(entry => entry.is_offered_at(slot.date, minute))
+  }
+}
+
+// Giving out more times never makes one work that didn't.
+proof fn stays_unworkable(later: Plan, earlier: Plan, given: Offers, index: Int, slot: Slot) {
+  about later.adds_to(earlier), still_works(earlier, given, index, slot)
+  claim if later.adds_to(earlier) and still_works(later, given, index, slot) {
+    still_works(earlier, given, index, slot)
+  }
+
+  if later.adds_to(earlier) and still_works(later, given, index, slot) {
+    edition = given.edition_of(earlier.entries[index].appointment)
+    prove every possibility, month in earlier.months {
+      every minute in slot.span.start..slot.span.end {
+        earlier.entries.count(entry => entry.stays_at(possibility, slot.date, minute))
+            + earlier.entries.count(
+              entry => given.holds_since(entry, edition) and entry.is_offered_at(slot.date, minute)
+            )
+          < earlier.office.capacity(month, slot.date, minute)
+      }
+    } by {
+      count_at_most(
+        earlier.entries,
+        later.entries,
+        entry => entry.stays_at(possibility, slot.date, minute),
+        entry => entry.stays_at(possibility, slot.date, minute),
+      )
+      count_at_most(
+        earlier.entries,
+        later.entries,
+        entry => given.holds_since(entry, edition) and entry.is_offered_at(slot.date, minute),
+        entry => given.holds_since(entry, edition) and entry.is_offered_at(slot.date, minute),
+      )
+    }
+  }
+}
+
+proof fn stays_honored(later: Plan, earlier: Plan, given: Offers) {
+  require later.adds_to(earlier), honors(earlier, given)
+  claim honors(later, given)
+}
