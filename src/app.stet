@@ -1,7 +1,7 @@
 // The state of the wizard, and what the administrator can do to it. There are no ports here, so the
 // caller says what day it is.
 import time { Date }
-import ./appointments { Appointment }
+import ./appointments { Appointment, has_unique_ids }
 import ./dates { Edge }
 import ./documents { Documents }
 import ./fields { Field, Season }
@@ -51,6 +51,7 @@ pub type App {
   pub group: Group = :must_move,
   pub row: Size = 0,
 }
+  claim has_unique_ids(@appointments)
   // There's a plan in the steps after the forms.
   claim (@summary is not none) == @step.has_plan()
   // It's for the hours, dates and appointments that are entered now.
@@ -59,6 +60,7 @@ pub type App {
       and shown.plan.months == @setup.dates.months()
       and shown.plan.entries.map(entry => entry.appointment) == @appointments.value
   }
+  claim if @summary is some(shown) { propose.keeps_the_rules(shown.plan, @given) }
   // Its times are those for today, the present reach and all that has been given out.
   claim if @summary is some(shown) {
     identical(
@@ -94,6 +96,10 @@ pub fn App.new(
   take given: Frozen<Offers>,
   today: Date,
 ) -> App {
+  proved require has_unique_ids(appointments)
+  claim result.appointments.value == old appointments and identical(result.given, old given)
+  claim result.setup == old setup and result.today == today
+
   cursor = setup.dates.first.days.first() else dates.estimate_next_first_day(today) else today
   var app = App { appointments: Frozen.of(appointments), setup, given, today, cursor }
   if app.setup.has_own_hours { app.go_to(:review) }
@@ -130,6 +136,9 @@ pub fn App.current(self) -> Frozen<Summary> { @summary else panic("this step has
 
 // The wizard may be left open overnight, and yesterday's proposals may be too soon by now.
 pub fn App.set_today(edit self, today: Date) {
+  claim @today == today and @step == old @step and @setup == old @setup
+  claim @appointments == old @appointments and identical(@given, old @given)
+
   if today == @today { return }
   @today = today
   if @step.has_plan() { @summary = summarize(@appointments, @setup, @given, @today) }
@@ -203,6 +212,10 @@ pub fn App.toggle_day(edit self, edge: Edge) {
 // Records that a day has been announced, or withdraws that if it's already recorded.
 pub fn App.toggle_announced(edit self, edge: Edge, day: Date) {
   require @step.has_plan()
+  claim @step == old @step and @setup.office == old @setup.office
+  claim @setup.dates.first.days == old @setup.dates.first.days
+  claim @setup.dates.last.days == old @setup.dates.last.days
+  claim @appointments == old @appointments and identical(@given, old @given)
 
   is_withdrawal = @setup.dates.at(edge).announced == day
   if not @setup.dates.announce(edge, if is_withdrawal { none } else { day }) {
@@ -222,6 +235,9 @@ pub fn App.give_out(edit self) -> Documents {
   }
 
   claim @setup == old @setup and @today == old @today
+  claim @step == old @step and @appointments == old @appointments
+  claim @given.has_recorded((old self).current().plan)
+  claim every entry in (old self).current().plan.entries { @given.follows(old @given, entry) }
 
   shown = @current()
   written = documents.prepare(shown.plan, @setup.dates, @given)

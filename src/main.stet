@@ -51,9 +51,12 @@ fn State.save_changes(edit self, path: Path) {
 
 // The times stay held after a failure, since some of the files may have been written.
 fn State.write_files(edit self, path: Path) {
-  // What's written is the plan on the screen.
-  claim before folder.publish(_, _, published) {
-    published == documents.prepare((old @app).current().plan, old @app.setup.dates, old @app.given)
+  // What's written is the plan on the screen, and what's saved with it holds its times.
+  claim before folder.publish(_, saved, published) {
+    shown = (old @app).current()
+    published == documents.prepare(shown.plan, old @app.setup.dates, old @app.given)
+      and saved.given.has_recorded(shown.plan)
+      and saved.setup == old @app.setup
   }
 
   written = @app.give_out()

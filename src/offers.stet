@@ -38,12 +38,51 @@ pub spec fn Offers.holds_since(self, entry: Entry, edition: Int) -> Bool {
     and @edition_of(entry.appointment) <= edition
 }
 
+// Whether these offers say just what this plan does of everyone who must or might move.
+pub spec fn Offers.has_recorded(self, made: Plan) -> Bool {
+  every entry in made.entries {
+    if entry.verdict() is not :keep {
+      @was_warned(entry.appointment) and @given_to(entry.appointment) == entry.replacement
+    }
+  }
+}
+
+// Whether an offer is as it was in `earlier`, if this entry has no news for its visitor, and is
+// otherwise newer than all of those.
+pub spec fn Offers.follows(self, earlier: Offers, entry: Entry) -> Bool {
+  is_known = earlier.was_warned(entry.appointment)
+    and earlier.given_to(entry.appointment) == entry.replacement
+  if entry.verdict() is :keep or is_known {
+    @find(entry.appointment) == earlier.find(entry.appointment)
+  } else {
+    every other: Appointment { earlier.edition_of(other) < @edition_of(entry.appointment) }
+  }
+}
+
 // A visitor who keeps their booking in this plan keeps any standby time too, in case the
 // announcement that settled it was a slip. A time that this plan has withdrawn from someone who
 // needs it is forgotten, or it could come back and displace one of the plan's own.
 pub fn Offers.record(edit self, given_out: Plan) {
+  claim if given_out.has_unique_ids() {
+    @has_recorded(given_out) and every entry in given_out.entries { @follows(old self, entry) }
+  }
+
   edition = @last_edition() + 1
-  for entry in given_out.entries {
+  for done, entry in given_out.entries {
+    invariant if given_out.has_unique_ids() {
+      every i, other in given_out.entries {
+        if i >= done
+            or other.verdict() is :keep
+            or ((old self).find(other.appointment) is some(offer)
+              and offer.replacement == other.replacement) {
+          @find(other.appointment) == (old self).find(other.appointment)
+        } else {
+          @find(other.appointment)
+            == Offer { booked: other.appointment.booked, replacement: other.replacement, edition }
+        }
+      }
+    }
+
     is_known = @find(entry.appointment) is some(offer) and offer.replacement == entry.replacement
     if entry.verdict() is :keep or is_known { continue }
     @by_id[entry.appointment.id] = Offer {
@@ -55,8 +94,15 @@ pub fn Offers.record(edit self, given_out: Plan) {
 }
 
 fn Offers.last_edition(self) -> Int {
+  claim every appointment: Appointment { @edition_of(appointment) <= result }
+
   var last = 0
-  for _, offer in @by_id { last = max(last, offer.edition) }
+  for _, offer in @by_id {
+    invariant last >= 0 and every id, seen in @by_id { _rest.has(id) or seen.edition <= last }
+
+    last = max(last, offer.edition)
+  }
+
   last
 }
 

@@ -1,5 +1,7 @@
 // Which appointments can stay under each possibility, and where the others go. Only this module can
 // change a plan, so whatever proposes the new times can't break its rules.
+part proofs/plan
+
 import time { Date }
 import ./appointments { Appointment }
 import ./dates { Month }
@@ -83,6 +85,19 @@ spec fn has_counter(
   }
 }
 
+// Whether each appointment keeps its time just where the office is open for it, and those earlier
+// in the list have left it a counter.
+pub spec fn Plan.is_first_come(self) -> Bool {
+  opaque
+
+  every i, entry in @entries {
+    every possibility, month in @months {
+      entry.stays[possibility]
+        == has_counter(@office, month, possibility, @entries[..i], entry.appointment.booked)
+    }
+  }
+}
+
 // Tests each appointment against each possibility. Where there are too few counters, those that
 // come first in the list keep their time.
 pub fn Plan.new(office: Office, months: [Month], appointments: [Appointment]) -> Plan {
@@ -101,6 +116,8 @@ pub fn Plan.new(office: Office, months: [Month], appointments: [Appointment]) ->
         == has_counter(office, month, possibility, result.entries[..i], entry.appointment.booked)
     }
   }
+
+  claim result.is_first_come()
 
   diaries = months.map(month => Diary.new(office, month))
   var plan = Plan { office, months: copy months, entries: [], diaries }
@@ -243,59 +260,4 @@ pub proof fn a_replacement_works_whatever_is_announced(plan: Plan, index: Size, 
   if plan.entries[index].replacement is some(slot) {
     held_means_open(plan, index, possibility, slot)
   }
-}
-
-// Giving out more times never frees a counter.
-pub proof fn full_stays_full(later: Plan, earlier: Plan, slot: Slot) {
-  require later.adds_to(earlier), later.is_free(slot)
-  claim earlier.is_free(slot)
-
-  prove every possibility, month in earlier.months {
-    every minute in slot.span.start..slot.span.end {
-      earlier.entries.count(entry => entry.stays_at(possibility, slot.date, minute))
-          + earlier.entries.count(entry => entry.is_offered_at(slot.date, minute))
-        < earlier.office.capacity(month, slot.date, minute)
-    }
-  } by {
-    count_at_most(
-      earlier.entries,
-      later.entries,
-      entry => entry.stays_at(possibility, slot.date, minute),
-      entry => entry.stays_at(possibility, slot.date, minute),
-    )
-    count_at_most(
-      earlier.entries,
-      later.entries,
-      entry => entry.is_offered_at(slot.date, minute),
-      entry => entry.is_offered_at(slot.date, minute),
-    )
-  }
-}
-
-pub proof fn count_at_most(
-  fewer: [Entry],
-  more: [Entry],
-  is_in_fewer: fn(Entry) -> Bool,
-  is_in_more: fn(Entry) -> Bool,
-) {
-  require fewer.size == more.size
-  require every i, entry in fewer {
-    if is_in_fewer(entry) { is_in_more(more[i]) }
-  }
-
-  claim fewer.count(is_in_fewer) <= more.count(is_in_more)
-}
-
-proof fn held_means_open(plan: Plan, index: Size, possibility: Size, slot: Slot) {
-  require index < plan.entries.size, possibility < plan.months.size
-  require plan.entries[index].replacement == slot
-    or (plan.entries[index].stays[possibility] and plan.entries[index].appointment.booked == slot)
-  claim plan.office.is_open_for(plan.months[possibility], slot)
-
-  // The entry itself is counted in each minute of the slot, so each of them has a counter.
-  prove every minute in slot.span.start..slot.span.end {
-    plan.office.capacity(plan.months[possibility], slot.date, minute) > 0
-  }
-
-  staffed_means_open(plan.office, plan.months[possibility], slot)
 }

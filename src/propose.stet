@@ -92,6 +92,16 @@ pub spec fn honors(draft: Plan, given: Offers) -> Bool {
   }
 }
 
+// What a later plan relies on in this one, to hold its times.
+pub spec fn keeps_the_rules(made: Plan, given: Offers) -> Bool {
+  opaque
+
+  made.is_first_come()
+    and has_no_clashes(made.entries)
+    and honors(made, given)
+    and every entry in made.entries { entry.replacement is none or entry.verdict() is not :keep }
+}
+
 type Openings {
   // For each day and length of appointment, the times that haven't been found full. A plan only
   // ever gets fuller, so a time that had no room once needn't be tried again.
@@ -114,6 +124,7 @@ pub fn make_plan(
 
   // Making room for one visitor never costs another their booked time.
   claim result.has_verdicts_of(Plan.new(office, months, appointments))
+  claim result.is_first_come()
 
   // Only those who must or might move get a time. Unless it was given out before, it's a nearby
   // one.
@@ -134,14 +145,18 @@ pub fn make_plan(
     }
   }
 
+  // A time that was given out is held.
   claim honors(result, given)
+  claim keeps_the_rules(result, given)
 
   var draft = Plan.new(office, months, appointments)
+  spec tested_only = draft
   var openings = Openings { visitors: Visitors.of(draft.entries) }
   honor_offers(edit draft, edit openings.visitors, given)
   spec honored = draft
   place_all(edit draft, edit openings, :must_move, search)
   place_all(edit draft, edit openings, :might_move, search)
+  proof plan.stays_first_come(draft, tested_only)
   proof stays_honored(draft, honored, given)
   draft
 }

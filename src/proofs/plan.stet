@@ -1,0 +1,167 @@
+// Lemmas about plans.
+part of plan
+
+pub proof fn standbys_have_counters(plan: Plan, possibility: Size, date: Date, minute: Int) {
+  require possibility < plan.months.size
+  claim plan.entries.count(entry => entry.stays_at(possibility, date, minute))
+      + plan.entries.count(entry => entry.is_offered_at(date, minute))
+    <= plan.office.capacity(plan.months[possibility], date, minute)
+}
+
+pub proof fn stays_first_come(later: Plan, earlier: Plan) {
+  require later.has_verdicts_of(earlier), earlier.is_first_come()
+  claim later.is_first_come()
+
+  prove every i, entry in later.entries {
+    every possibility, month in later.months {
+      entry.stays[possibility] == has_counter(
+        later.office,
+        month,
+        possibility,
+        later.entries[..i],
+        entry.appointment.booked,
+      )
+    }
+  } by {
+    same_stays_same_counter(
+      later.office,
+      month,
+      later.entries[..i],
+      possibility,
+      earlier.entries[..i],
+      possibility,
+      entry.appointment.booked,
+    )
+  }
+}
+
+// Who can stay under a possibility doesn't depend on which others are left.
+pub proof fn same_month_same_stays(one: Plan, in_one: Size, other: Plan, in_other: Size) {
+  require one.is_first_come(), other.is_first_come(), one.office == other.office
+  require in_one < one.months.size,
+    in_other < other.months.size,
+    one.months[in_one] == other.months[in_other]
+  require one.entries.size == other.entries.size
+  require every i, entry in one.entries { entry.appointment == other.entries[i].appointment }
+  claim every i, entry in one.entries { entry.stays[in_one] == other.entries[i].stays[in_other] }
+
+  same_stays_up_to(one, in_one, other, in_other, one.entries.size)
+}
+
+proof fn same_stays_up_to(one: Plan, in_one: Size, other: Plan, in_other: Size, end: Size) {
+  require one.is_first_come(), other.is_first_come(), one.office == other.office
+  require in_one < one.months.size,
+    in_other < other.months.size,
+    one.months[in_one] == other.months[in_other]
+  require one.entries.size == other.entries.size, end <= one.entries.size
+  require every i, entry in one.entries { entry.appointment == other.entries[i].appointment }
+  claim every i in 0..end {
+    one.entries[i].stays[in_one] == other.entries[i].stays[in_other]
+  }
+
+  if end > 0 {
+    last = end - 1
+    same_stays_up_to(one, in_one, other, in_other, last)
+    same_stays_same_counter(
+      one.office,
+      one.months[in_one],
+      one.entries[..last],
+      in_one,
+      other.entries[..last],
+      in_other,
+      one.entries[last].appointment.booked,
+    )
+  }
+}
+
+proof fn same_stays_same_counter(
+  office: Office,
+  month: Month,
+  one: [Entry],
+  in_one: Int,
+  other: [Entry],
+  in_other: Int,
+  slot: Slot,
+) {
+  require one.size == other.size
+  require every i, entry in one {
+    entry.appointment == other[i].appointment
+      and entry.stays.get(in_one) == other[i].stays.get(in_other)
+  }
+
+  claim has_counter(office, month, in_one, one, slot)
+    == has_counter(office, month, in_other, other, slot)
+
+  prove every minute: Int {
+    one.count(entry => entry.stays_at(in_one, slot.date, minute))
+      == other.count(entry => entry.stays_at(in_other, slot.date, minute))
+  } by {
+    count_at_most(
+      one,
+      other,
+      entry => entry.stays_at(in_one, slot.date, minute),
+      entry => entry.stays_at(in_other, slot.date, minute),
+    )
+    count_at_most(
+      other,
+      one,
+      entry => entry.stays_at(in_other, slot.date, minute),
+      entry => entry.stays_at(in_one, slot.date, minute),
+    )
+  }
+}
+
+// Giving out more times never frees a counter.
+pub proof fn full_stays_full(later: Plan, earlier: Plan, slot: Slot) {
+  require later.adds_to(earlier), later.is_free(slot)
+  claim earlier.is_free(slot)
+
+  prove every possibility, month in earlier.months {
+    every minute in slot.span.start..slot.span.end {
+      earlier.entries.count(entry => entry.stays_at(possibility, slot.date, minute))
+          + earlier.entries.count(entry => entry.is_offered_at(slot.date, minute))
+        < earlier.office.capacity(month, slot.date, minute)
+    }
+  } by {
+    count_at_most(
+      earlier.entries,
+      later.entries,
+      entry => entry.stays_at(possibility, slot.date, minute),
+      entry => entry.stays_at(possibility, slot.date, minute),
+    )
+    count_at_most(
+      earlier.entries,
+      later.entries,
+      entry => entry.is_offered_at(slot.date, minute),
+      entry => entry.is_offered_at(slot.date, minute),
+    )
+  }
+}
+
+pub proof fn count_at_most(
+  fewer: [Entry],
+  more: [Entry],
+  is_in_fewer: fn(Entry) -> Bool,
+  is_in_more: fn(Entry) -> Bool,
+) {
+  require fewer.size == more.size
+  require every i, entry in fewer {
+    if is_in_fewer(entry) { is_in_more(more[i]) }
+  }
+
+  claim fewer.count(is_in_fewer) <= more.count(is_in_more)
+}
+
+proof fn held_means_open(plan: Plan, index: Size, possibility: Size, slot: Slot) {
+  require index < plan.entries.size, possibility < plan.months.size
+  require plan.entries[index].replacement == slot
+    or (plan.entries[index].stays[possibility] and plan.entries[index].appointment.booked == slot)
+  claim plan.office.is_open_for(plan.months[possibility], slot)
+
+  // The entry itself is counted in each minute of the slot, so each of them has a counter.
+  prove every minute in slot.span.start..slot.span.end {
+    plan.office.capacity(plan.months[possibility], slot.date, minute) > 0
+  }
+
+  staffed_means_open(plan.office, plan.months[possibility], slot)
+}
