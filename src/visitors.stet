@@ -94,7 +94,7 @@ pub fn Visitors.busy_on(self, visitor: Appointment, index: Size, date: Date) -> 
   }
 
   times = @busy.get((visitor.name, visitor.contact, date)) else return []
-  times.filter(expected => expected.only_for != index).map(expected => expected.span)
+  times.filter_map(expected => if expected.only_for == index { none } else { expected.span })
 }
 
 // Whether this time overlaps one of those.
