@@ -41,3 +41,15 @@ test "a missing column is named" {
 test "a name can't bring escapes or line breaks with it" {
   expect parse("{header}A1,\"Omar\x1b[2J\nAli\",2027-02-08,09:30,20")[0].name == "Omar [2J Ali"
 }
+
+test "every row becomes an appointment, in order" (rows: List<(Slot, Bool)>) {
+  var text = copy header, expected = List<Appointment>()
+  for i, (booked, follows_empty_row) in rows {
+    if follows_empty_row { text.add(",,,,\n") }
+    start = "{booked.span.start / 60}:{(booked.span.start % 60).zero_pad(2)}"
+    text.add("A{i},Noura,{booked.date},{start},{booked.span.end - booked.span.start}\n")
+    expected.push(Appointment { id: "A{i}", name: "Noura", contact: "", booked })
+  }
+
+  expect parse(text) == expected
+}

@@ -1,5 +1,6 @@
 // A slow, plain planner, written from NOTES.md, to compare the real one with on generated offices.
 // It counts days from Sunday 7 February 2027, and shares no code with the real one.
+import csv
 import json
 import time { Date }
 import ./app { App }
@@ -386,8 +387,90 @@ fn Season.restart(edit self, change: Change, new_id: Int) {
 }
 
 fn Season.write(edit self) {
+  written = @app.give_out()
+  @desk.expect_changes(written.changes)
+  expect (written.final is not none) == (@announced.size == 2)
+  if written.final is some(final) {
+    @desk.expect_schedule(final.schedule)
+    @desk.expect_notices(final.notices)
+  }
+
   @desk.write()
-  _ = @app.give_out()
+}
+
+// The proofs stop at the plan, so the files are read back.
+
+fn Visit.time(self) -> Text { "{(@start / 60).zero_pad(2)}:{(@start % 60).zero_pad(2)}" }
+
+fn cells(visit: Visit?) -> Text {
+  if visit is some(at) { "{date_of(at.day)},{at.time()}" } else { "," }
+}
+
+fn Answer.status(self, possibility: Size) -> Str {
+  if @stays[possibility] { "kept" } else if @replacement is none { "unplaced" } else { "moved" }
+}
+
+fn Answer.final_visit(self) -> Visit? {
+  if @stays[0] { @booked } else { @replacement }
+}
+
+fn Answer.booking_cells(self) -> Text {
+  "{@id},{@person.full_name},{@person.contact},{@booked.end - @booked.start},{cells(@booked)}"
+}
+
+// An apostrophe tells a spreadsheet that a cell of digits is text.
+fn rows_of(sheet: Str) -> List<Text> {
+  csv.rows(sheet, ',')[1..].map(row => row.join(",").replace("'", ""))
+}
+
+fn Desk.expect_changes(self, sheet: Str) {
+  expect csv.rows(sheet, ',')[0][9..]
+    == @months.map(((first, last)) => "if {date_of(first)} to {date_of(last)}")
+  expect rows_of(sheet) == @answers().map(answer => {
+    verdict = match (answer.stays.has(true), answer.stays.has(false)) {
+      (_, false) => "keep"
+      (true, true) => "might move"
+      (false, true) => "must move"
+    }
+
+    statuses = List.filled_by(@months.size, possibility => answer.status(possibility))
+    "{answer.booking_cells()},{verdict},{cells(answer.replacement)},{statuses.join(",")}"
+  })
+}
+
+fn Desk.expect_schedule(self, sheet: Str) {
+  in_order = @answers().sorted_by(answer => {
+    visit = answer.final_visit() else answer.booked
+    (answer.final_visit() is none, visit.day, visit.start)
+  })
+
+  expect rows_of(sheet) == in_order.map(answer => {
+    "{answer.booking_cells()},{answer.status(0)},{cells(answer.final_visit())}"
+  })
+}
+
+fn Desk.expect_notices(self, text: Str) {
+  affected = @answers().filter(answer => not answer.stays[0] or @promise(answer) is not none)
+  english = text.lines().filter(line => line.starts_with("Your appointment"))
+  arabic = text.lines().filter(line => line.contains("موعدكم"))
+  expect english.size == affected.size and arabic.size == affected.size
+  for i, answer in affected {
+    expect english[i].starts_with("Your appointment {answer.id} on ")
+    expect arabic[i].contains("رقم {answer.id} ")
+    expect english[i].contains("stands as booked") == answer.stays[0]
+    expect arabic[i].contains("قائم دون تغيير") == answer.stays[0]
+
+    // Each gives the booked time, and then the new one if there is one.
+    var visits: List<Visit> = [answer.booked]
+    if answer.replacement is some(visit) { visits.push(visit) }
+    numbers = visits.map(visit => "{date_of(visit.day).day} 2027 {visit.time()}").join(" ")
+    expect numbers_in(english[i]) == "{answer.id} {numbers}"
+    expect numbers_in(arabic[i]) == "{answer.id} {numbers}"
+  }
+}
+
+fn numbers_in(line: Str) -> Text {
+  line.replace(".", " ").replace("،", " ").words().filter(word => word[0].is_digit()).join(" ")
 }
 
 test "all through a season, the wizard agrees with the plain planner" (

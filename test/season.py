@@ -1,6 +1,7 @@
 #!/usr/bin/env python3
 # Takes the built program through a season of 100,000 appointments on a real terminal: plan, the first
-# day's announcement, and the last day's. Then checks its files against the rules, by its own reckoning.
+# day's announcement, mistaken and then corrected, and the last day's. Then checks its files against
+# the rules, by its own reckoning.
 import collections
 import csv
 import datetime
@@ -111,7 +112,9 @@ for date, minutes in wanted:
             for month, present in crowds.items() for minute in range(start, start + minutes)
         )
 
-run_wizard("2027-02-07", "5 w")
+run_wizard("2027-02-07", f"5{DOWN} w")
+assert "if 2027-02-08 to 2027-03-09" not in read_sheet("changes.csv")["R0"]
+run_wizard("2027-02-08", "5 w")
 assert not os.path.exists("work/notices.txt")
 run_wizard("2027-03-08", f"5{DOWN * 3} \rw")
 
