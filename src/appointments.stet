@@ -33,7 +33,6 @@ pub fn parse(text: Str) -> List<Appointment> {
 
   var appointments = List<Appointment>(), ids = Set<Text>()
   while rows.next() {
-    invariant has_unique_ids(appointments)
     invariant every earlier in appointments { ids.has(earlier.id) }
 
     // This is how a spreadsheet saves an empty row.

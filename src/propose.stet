@@ -153,11 +153,9 @@ pub fn make_plan(
   spec tested_only = draft
   var openings = Openings { visitors: Visitors.of(draft.entries) }
   honor_offers(edit draft, edit openings.visitors, given)
-  spec honored = draft
   place_all(edit draft, edit openings, :must_move, search)
   place_all(edit draft, edit openings, :might_move, search)
   proof plan.stays_first_come(draft, tested_only)
-  proof stays_honored(draft, honored, given)
   draft
 }
 
@@ -189,6 +187,7 @@ fn honor_offers(edit draft: Plan, edit visitors: Visitors, given: Offers) {
         or not still_works(draft, given, earlier.index, earlier.slot)
     }
 
+    // The oldest go first, so nothing that has been placed is newer than this one.
     prove every entry in draft.entries {
       entry.replacement is none or given.holds_since(entry, held.edition)
     }
@@ -284,8 +283,6 @@ fn place_all(edit draft: Plan, edit openings: Openings, verdict: Verdict, search
       }
     }
 
-    invariant adds_nearby(draft, old draft, verdict, search)
-    invariant openings.describes(draft)
     invariant every index in waiting {
       index < draft.entries.size and draft.entries[index].verdict() == verdict
     }
@@ -436,7 +433,6 @@ fn place_among(
   busy = visitors.busy_on(draft.entries[index].appointment, index, date)
   while find_nearest(spans, wanted, busy) is some(nearest) {
     invariant identical(draft, old draft) and identical(visitors, old visitors)
-    invariant has_free_times(spans, draft, date, minutes)
 
     slot = Slot { date, span: spans[nearest] }
     if try_giving(edit draft, edit visitors, index, slot) {
@@ -452,7 +448,6 @@ fn place_among(
     _ = spans.remove(nearest)
   }
 
-  prove every span in spans { clashes(draft.entries, index, Slot { date, span }) }
   false
 }
 

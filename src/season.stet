@@ -46,13 +46,8 @@ pub fn plan_after(start: App, events: [Event]) -> Plan? {
   first = start.current()
   var wizard = copy start
   _ = wizard.give_out()
-  proof writing_protects(first.plan, wizard.given)
   for event in events {
     invariant wizard.step.has_plan() and protects(wizard.given, first.plan)
-    invariant wizard.setup.office == start.setup.office
-      and wizard.appointments == start.appointments
-    invariant wizard.setup.dates.first.days == start.setup.dates.first.days
-    invariant wizard.setup.dates.last.days == start.setup.dates.last.days
 
     match event {
       :toggle(edge, day) => wizard.toggle_announced(edge, day)

@@ -91,51 +91,12 @@ proof fn same_stays_same_counter(
 
   claim has_counter(office, month, in_one, one, slot)
     == has_counter(office, month, in_other, other, slot)
-
-  prove every minute: Int {
-    one.count(entry => entry.stays_at(in_one, slot.date, minute))
-      == other.count(entry => entry.stays_at(in_other, slot.date, minute))
-  } by {
-    count_at_most(
-      one,
-      other,
-      entry => entry.stays_at(in_one, slot.date, minute),
-      entry => entry.stays_at(in_other, slot.date, minute),
-    )
-    count_at_most(
-      other,
-      one,
-      entry => entry.stays_at(in_other, slot.date, minute),
-      entry => entry.stays_at(in_one, slot.date, minute),
-    )
-  }
 }
 
 // Giving out more times never frees a counter.
 pub proof fn full_stays_full(later: Plan, earlier: Plan, slot: Slot) {
   require later.adds_to(earlier), later.is_free(slot)
   claim earlier.is_free(slot)
-
-  prove every possibility, month in earlier.months {
-    every minute in slot.span.start..slot.span.end {
-      earlier.entries.count(entry => entry.stays_at(possibility, slot.date, minute))
-          + earlier.entries.count(entry => entry.is_offered_at(slot.date, minute))
-        < earlier.office.capacity(month, slot.date, minute)
-    }
-  } by {
-    count_at_most(
-      earlier.entries,
-      later.entries,
-      entry => entry.stays_at(possibility, slot.date, minute),
-      entry => entry.stays_at(possibility, slot.date, minute),
-    )
-    count_at_most(
-      earlier.entries,
-      later.entries,
-      entry => entry.is_offered_at(slot.date, minute),
-      entry => entry.is_offered_at(slot.date, minute),
-    )
-  }
 }
 
 pub proof fn count_at_most(

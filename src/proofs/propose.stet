@@ -32,10 +32,6 @@ proof fn no_time_appears(later: Plan, earlier: Plan, index: Int, date: Date) {
     } by {
       full_stays_full(later, earlier, slot)
     }
-
-    prove every slot: Slot {
-      if clashes(earlier.entries, index, slot) { clashes(later.entries, index, slot) }
-    }
   }
 }
 
@@ -117,20 +113,9 @@ proof fn stays_unworkable(later: Plan, earlier: Plan, given: Offers, index: Int,
       count_at_most(
         earlier.entries,
         later.entries,
-        entry => entry.stays_at(possibility, slot.date, minute),
-        entry => entry.stays_at(possibility, slot.date, minute),
-      )
-      count_at_most(
-        earlier.entries,
-        later.entries,
         entry => given.holds_since(entry, edition) and entry.is_offered_at(slot.date, minute),
         entry => given.holds_since(entry, edition) and entry.is_offered_at(slot.date, minute),
       )
     }
   }
-}
-
-proof fn stays_honored(later: Plan, earlier: Plan, given: Offers) {
-  require later.adds_to(earlier), honors(earlier, given)
-  claim honors(later, given)
 }

@@ -23,21 +23,10 @@ spec fn is_same_season(later: Plan, written: Plan) -> Bool {
     and every i, entry in later.entries { entry.appointment == written.entries[i].appointment }
 }
 
-proof fn writing_protects(written: Plan, given: Offers) {
-  require given.has_recorded(written)
-  require every entry in written.entries {
-    entry.replacement is none or entry.verdict() is not :keep
-  }
-
-  claim protects(given, written)
-}
-
 proof fn rewriting_protects(later: Plan, written: Plan, before: Offers, after: Offers) {
   require is_same_season(later, written), has_times_of(later, written), protects(before, written)
   require every entry in later.entries { after.follows(before, entry) }
   claim protects(after, written)
-
-  prove every i in 0..written.entries.size { after.follows(before, later.entries[i]) }
 }
 
 proof fn protected_times_are_held(later: Plan, written: Plan, given: Offers) {
@@ -102,7 +91,6 @@ proof fn protected_time_works(later: Plan, written: Plan, given: Offers, index: 
     }
   }
 
-  prove not clashes(written.entries, index, slot)
   prove every possibility, month in later.months {
     every minute in slot.span.start..slot.span.end {
       later.entries.count(entry => entry.stays_at(possibility, slot.date, minute))
