@@ -5,6 +5,10 @@
   announced only as Ramadan ends, after most of the moved appointments. We follow the spec, and write
   changes.csv at any time so that staff can tell visitors earlier. The final notices cover every
   affected appointment, even those that are past by then.
+- **Who keeps a time that a mistaken announcement gave to two visitors?** An announcement frees the
+  standby times that it makes needless, and a file may then give one to someone else. If it was a
+  slip, we give the time back to whoever had it first. The other gets a new one if there is one, and
+  the review counts theirs among the times that no longer work.
 - **Is Eid part of the plan?** The spec doesn't name it, but without it visitors would be moved to a
   holiday. The administrator enters its length, which may be 0. A holiday that starts before
   Ramadan ends can't be entered.
@@ -19,9 +23,11 @@
 3. There are never more visitors at once than staffed counters.
 4. Until the dates are confirmed, a replacement time works whichever dates are announced.
 5. Nobody is moved from a time that still works.
-6. A replacement time that has been given out doesn't change when one of the possibilities is announced.
+6. A replacement time that has been given out doesn't change when one of the possibilities is announced,
+   even if a mistaken announcement was recorded and written before it.
 7. There's no final schedule and no notice until both dates are confirmed. Then every visitor who is
-   moved or unplaced gets a notice.
+   moved or unplaced gets a notice, and only one.
+8. The plan that's shown or written is for the hours and dates that are entered now.
 
 ## Other rules
 - Ramadan has 29 or 30 days. The possibilities are all such pairs of a marked first day and a marked
@@ -53,7 +59,7 @@
 - The file is read afresh at each start. Every appointment in it is tested, even one that's past or far
   from Ramadan. One that's no longer in it counts as canceled, and one with a new time as a new booking.
 - Opening hours and appointments end by midnight. Today is the date in Saudi Arabia, whatever the
-  computer's time zone.
+  computer's time zone, and is read again each minute.
 - Unmarking a day so that the announcements fit no month withdraws both of them.
 - Writing while the dates aren't confirmed removes any earlier schedule.csv and notices.txt.
 - The wizard won't start on a folder that another wizard has open, whose plan.json is damaged, or that
