@@ -23,8 +23,8 @@
 3. There are never more visitors at once than staffed counters.
 4. Until the dates are confirmed, a replacement time works whichever dates are announced.
 5. Nobody is moved from a time that still works.
-6. A replacement time that has been given out doesn't change when one of the possibilities is announced,
-   even if a mistaken announcement was recorded and written before it.
+6. A replacement time that has been given out doesn't change when one of the possibilities is announced.
+   Nor does it if the wrong one of them is recorded and written first.
 7. There's no final schedule and no notice until both dates are confirmed. Then every visitor who is
    moved or unplaced gets a notice, and only one.
 8. The plan that's shown or written is for the hours and dates that are entered now.
@@ -47,8 +47,9 @@
   it no longer works. A new booking that fits comes before a held time, and so does one of the same
   visitor's that overlaps it.
 - A standby time that an announcement has made needless is free for others, but it's remembered. If
-  the announcement is corrected or withdrawn, the visitor has it back. Of two held times that no
-  longer both fit, the one that was written first stays, and then the one earlier in the file.
+  the announcement is corrected or withdrawn, the visitor has it back if it works. Of two held times
+  that no longer both fit, the one that was written first stays, and then the one earlier in the
+  file.
 - Once a file has replaced a held time, or listed its visitor as unplaced, that time is forgotten.
 - Appointments with the same name and the same contact, if it isn't blank, are one visitor's. No time
   is proposed that overlaps another of their appointments. A standby time may overlap its own booking.

@@ -45,7 +45,7 @@ For any appointments, hours and dates, a plan keeps these rules under each remai
 - The possibilities are exactly the months that the marked and announced days allow.
 - The plan and the notices behind the screens are always those for the hours and dates that are entered now, the appointments that were read at the start, and the day in the title bar.
 - The files are made from that same plan, and are written only after its times have been saved as held.
-- A final schedule and notices are prepared when both days are announced, and only then.
+- A final schedule and notices are prepared when both days of one of those months are announced, and only then.
 - The list of notices has exactly one for each appointment that is moved or unplaced, or whose visitor was warned of a move, and no others. Each has that appointment's real outcome.
 
 The proofs start from the appointments and hours as they've been read, and end at the plan and the list of notices. They're about calls that return, so they don't rule out a panic. The season's proof is about one run of the wizard, so carrying held times from one run to the next is only tested.
