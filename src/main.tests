@@ -191,3 +191,14 @@ test "left open overnight, it goes by the date in Saudi Arabia" {
   Stdin.after(10m, "wq")
   expect main() == 0 and has_row("changes.csv", "{time.date(midnight + 48h)},07:30,moved")
 }
+
+test "the review warns when a cancellation calls off a move that was given out" {
+  run_as_written()
+  rows = ["A1", "A2", "A3"].map(id => "{id},Noura,2027-02-15,11:00,30\n")
+  Fs.write_file("bookings.csv", "id,name,date,time,minutes\n{rows.join("")}")
+  expect session("{to_review}w") == 0
+  expect has_row("changes.csv", "must move,2027-02-15,11:30,moved,moved,moved")
+
+  Fs.write_file("bookings.csv", "id,name,date,time,minutes\n{rows[1..].join("")}")
+  expect session("") == 0 and Stdout.out.contains("Moves given out that are now off: 1")
+}
