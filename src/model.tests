@@ -3,6 +3,7 @@
 import csv
 import json
 import time { Date }
+import extra/term_ui as ui
 import ./app { App }
 import ./appointments { Appointment }
 import ./dates { Candidates, Dates, Month }
@@ -10,11 +11,12 @@ import ./fixtures
 import ./folder { Saved }
 import ./offers { Offers }
 import ./office { Office, Timetable, Weekday }
-import ./plan { Plan }
+import ./plan { Entry, Plan }
 import ./propose { Search }
 import ./setup { Setup }
 import ./slots { Slot, Span }
 import ./summary { Summary }
+import ./wizard { Wizard }
 
 // Few days and hours, so that appointments compete.
 type Small = Int where 0 <= it <= 3
@@ -114,6 +116,20 @@ fn Booking.visit(self) -> Visit {
 
 fn Visit.meets(self, other: Visit) -> Bool {
   @day == other.day and max(@start, other.start) < min(@end, other.end)
+}
+
+// The same visitors on two mornings, with one counter in Ramadan, so that most of them compete.
+fn Case.crowded(self) -> Case {
+  morning = Hours { opens: 0, length: 12, second: :meets, breaks: [], counters: 2, day_off: 0 }
+  bookings = @bookings.map(booking => Booking {
+    ..booking,
+    is_near_eid: false,
+    day: 1 + booking.day % 2,
+    is_evening: false,
+    start: booking.start % 3,
+  })
+
+  Case { ..self, ordinary: morning, ramadan: Hours { ..morning, counters: 1 }, bookings }
 }
 
 // A possibility is its first and last day. There's always at least one.
@@ -340,6 +356,7 @@ type Change =
   | rebook(Small, Booking)
   | book_first(Booking)
   | cancel(Small)
+  | reverse_file
 
 type Season { desk: Desk, app: App, announced: List<Announcement> = [] }
 
@@ -378,6 +395,7 @@ fn Season.restart(edit self, change: Change, new_id: Int) {
     :rebook(at, booking) => if at < bookings.size { bookings[at].1 = booking }
     :book_first(booking) => bookings.insert(0, (new_id, booking))
     :cancel(at) => if at < bookings.size { _ = bookings.remove(at) }
+    :reverse_file => bookings.reverse()
   }
 
   written =
@@ -524,4 +542,61 @@ test "no announcements, slips or writings take away a time that a file has given
 
 fn is_narrower(later: Plan, earlier: Plan) -> Bool {
   later.months.all(month => earlier.months.has(month))
+}
+
+// How many visitors would come at the wrong time, or not at all, if they went by the written plan.
+// Those who have booked another time know better.
+fn count_misled(written: Plan, now: Plan) -> Int {
+  now.entries.count(entry => {
+    told =
+      written.entries.first_where(old_entry => is_same_booking(old_entry, entry)) else return false
+    for possibility, month in now.months {
+      said = told.outcome(written.months.find(month) else continue)
+      outcome = entry.outcome(possibility)
+      if said is :moved(slot) {
+        if outcome is not :moved(held) or not starts_together(held, slot) { return true }
+      }
+
+      if said is :unplaced and outcome is :kept { return true }
+    }
+
+    false
+  })
+}
+
+fn is_same_booking(one: Entry, other: Entry) -> Bool {
+  one.appointment.id == other.appointment.id and one.appointment.booked == other.appointment.booked
+}
+
+fn starts_together(one: Slot, other: Slot) -> Bool {
+  one.date == other.date and one.span.start == other.span.start
+}
+
+// The sum of the review's warnings about what was given out.
+fn count_warned(app: App) -> Int {
+  var screens = Wizard { app, session: ui.Session.new((80, 24)) }
+  screens.press("")
+  screens.screen.lines()
+    .filter(line => line.contains("given out"))
+    .sum(line => (line.cut_last(':').1 else "").trim().to_int() else panic("it ends in a count"))
+}
+
+// This doesn't use the plain planner either.
+test "whatever changes, the review warns of every visitor whom the last file would mislead" (
+  case: Case,
+  turns: List<(Change, Turn)>,
+) {
+  var season = Season.new(each(case, case.crowded()))
+  var written = season.app.current()
+  _ = season.app.give_out()
+  for i, (change, turn) in turns.first_items(6) {
+    season.restart(change, new_id: 100 + i)
+    season.play(turn)
+    expect count_warned(season.app) >= count_misled(written.plan, season.app.current().plan)
+    if turn.skips_writing { continue }
+
+    written = season.app.current()
+    _ = season.app.give_out()
+    expect count_warned(season.app) == 0
+  }
 }
