@@ -9,6 +9,9 @@
   standby times that it makes needless, and a file may then give one to someone else. If it was a
   slip, we give the time back to whoever had it first. The other gets a new one if there is one, and
   the review counts theirs among the times that no longer work.
+- **Should a visitor who was told to move stay moved?** A cancellation, new hours or a reordered
+  export can make their booked time work again. We put them back, by rule 5, and the review warns
+  that they have to be told.
 - **Is Eid part of the plan?** The spec doesn't name it, but without it visitors would be moved to a
   holiday. The administrator enters its length, which may be 0. A holiday that starts before
   Ramadan ends can't be entered.
@@ -44,8 +47,10 @@
   before. Their standby time takes a counter as well as their booked time, until it's settled.
 - A replacement time counts as given out once it has been written to a file. From then on it's held,
   even after its day has passed, unless the hours, the possible dates or the bookings change so that
-  it no longer works. A new booking that fits comes before a held time, and so does one of the same
-  visitor's that overlaps it.
+  it no longer works or isn't needed. A new booking that fits comes before a held time, and so does
+  one of the same visitor's that overlaps it.
+- Until the next writing, the review counts the given times that no longer work. It also counts the
+  visitors who can keep a time that the last file said they couldn't, and lists those first.
 - A standby time that an announcement has made needless is free for others, but it's remembered. If
   the announcement is corrected or withdrawn, the visitor has it back if it works. Of two held times
   that no longer both fit, the one that was written first stays, and then the one earlier in the

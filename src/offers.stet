@@ -1,13 +1,18 @@
 // The replacement times that have been given out, and that visitors may be counting on.
 import json { Json }
 import ./appointments { Appointment }
+import ./dates { Month }
 import ./plan { Entry, Plan }
 import ./slots { Slot }
 
 // Each writing of the files is an edition. An offer has the number of the one that first gave it.
 data Offer { booked: Slot, replacement: Slot?, edition: Int = 0 }
 
-pub type Offers { by_id: Map<Text, Offer> }
+// What an edition said: its possibilities, and under which of them each appointment that must or
+// might move keeps its booked time.
+data Verdicts { months: List<Month> = [], stays_by_id: Map<Text, List<Bool>> = Map() }
+
+pub type Offers { by_id: Map<Text, Offer>, latest: Verdicts = Verdicts {} }
 
 pub Offers is Json
 
@@ -91,6 +96,17 @@ pub fn Offers.record(edit self, given_out: Plan) {
       edition,
     }
   }
+
+  @latest = Verdicts.of(given_out)
+}
+
+fn Verdicts.of(made: Plan) -> Verdicts {
+  var stays_by_id = Map<Text, List<Bool>>()
+  for entry in made.entries {
+    if entry.verdict() is not :keep { stays_by_id[entry.appointment.id] = entry.stays }
+  }
+
+  Verdicts { months: made.months, stays_by_id }
 }
 
 fn Offers.last_edition(self) -> Int {
@@ -111,4 +127,23 @@ pub fn Offers.is_broken(self, entry: Entry) -> Bool {
   entry.verdict() is not :keep
     and @given_to(entry.appointment) is some(given)
     and entry.replacement != given
+}
+
+// Whether this visitor keeps their booked time where the latest edition said that they couldn't, as
+// when someone else has canceled. `months` are the entry's possibilities.
+pub fn Offers.is_called_off(self, entry: Entry, months: [Month]) -> Bool {
+  if not @was_warned(entry.appointment) { return false }
+  said = @latest.stays_by_id.get(entry.appointment.id) else return false
+
+  // "Must move" was said without conditions, so it counts even after a slip has been corrected.
+  if entry.verdict() is :keep and not said.has(true) { return true }
+  for possibility, month in months {
+    if entry.stays[possibility]
+        and @latest.months.find(month) is some(at)
+        and said.get(at) == false {
+      return true
+    }
+  }
+
+  false
 }

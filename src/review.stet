@@ -15,6 +15,8 @@ const columns = [
 // More possibilities than this would crowd out the rest of the screen.
 const max_totals_rows = 6
 
+const alarm = Style { color: :red }
+
 pub fn show(edit app: App) {
   current = app.current()
   var tab: Size = Int(app.group)
@@ -41,16 +43,18 @@ pub fn show(edit app: App) {
 }
 
 fn cell(app: App, entry: Entry, column: Size) {
+  is_called_off = app.given.is_called_off(entry, app.current().plan.months)
   match column {
-    0 => ui.label(entry.appointment.id)
+    0 => ui.label(entry.appointment.id, style: if is_called_off { alarm } else { Style {} })
     1 => ui.label(entry.appointment.name)
     2 => ui.label(entry.appointment.booked.label())
+    _ if entry.verdict() is :keep and is_called_off => ui.label("as booked after all", style: alarm)
     _ if entry.verdict() is :keep => ui.label("as booked", style: Style { dim: true })
     _ if entry.replacement is some(slot) => {
       is_held = app.given.given_to(entry.appointment) == slot
       ui.label("{slot.label()}{if is_held { " held" } else { "" }}")
     }
-    else => ui.label("no time found", style: Style { color: :red })
+    else => ui.label("no time found", style: alarm)
   }
 }
 
@@ -78,9 +82,11 @@ pub fn show_totals(current: Summary, selected: Entry?) {
     hidden = current.totals.size - max_totals_rows
     if hidden > 0 { ui.label("and {hidden} more", style: Style { dim: true }) }
     if current.broken_offers > 0 {
-      ui.label("Times given out that no longer work: {current.broken_offers}", style: Style {
-        color: :red,
-      })
+      ui.label("Times given out that no longer work: {current.broken_offers}", style: alarm)
+    }
+
+    if current.called_off > 0 {
+      ui.label("Moves given out that are now off: {current.called_off}", style: alarm)
     }
   })
 }

@@ -1,5 +1,5 @@
 import ./fixtures { day }
-import ./wizard { Wizard, clear, down, escape, left, mark_dates, right, to_review }
+import ./wizard { Wizard, clear, down, escape, left, mark_dates, right, to_review, up }
 
 fn reviewing() -> Wizard {
   var wizard = Wizard.new(["02-16 12:15", "02-15 08:00", "02-08 08:00", "02-15 11:00"])
@@ -70,4 +70,23 @@ test "written times are marked as held, and one that stops working is reported" 
   expect wizard.shows("Mon 15 Feb 08:00 Mon 15 Feb 10:15 A1")
     and wizard.shows("Tue 16 Feb 12:30 held")
   expect wizard.shows("Times given out that no longer work: 2")
+}
+
+test "a move that's called off is reported, and listed first, until the files say so" {
+  var wizard = reviewing()
+  wizard.press("w2\r\r{clear}{"\r".repeat(8)}{right}{right}")
+  expect wizard.shows("Moves given out that are now off: 1")
+  expect wizard.shows("A1 Visitor 1 Tue 16 Feb 12:15 as booked after all A4")
+
+  wizard.press("w")
+  expect not wizard.shows("now off") and wizard.shows("as booked A1")
+}
+
+test "an announcement calls no move off, but correcting a slip that was written does" {
+  var wizard = reviewing()
+  wizard.press("w5{down} ")
+  expect wizard.shows("[x] The first day is Tue 9 Feb") and not wizard.shows("given out")
+
+  wizard.press("{up} w{down} ")
+  expect wizard.shows("Moves given out that are now off: 1")
 }

@@ -27,6 +27,8 @@ pub type Summary {
   pub readonly totals: List<Totals>,
   // How many times that were given out no longer work.
   pub readonly broken_offers: Size,
+  // How many visitors keep a time that the last file said they couldn't.
+  pub readonly called_off: Size,
   // Once the dates are confirmed, what the affected visitors will be told.
   pub readonly notices: List<Notice>,
   groups: List<List<Size>>,
@@ -45,7 +47,7 @@ pub fn Summary.new(take made: Plan, given: Offers, is_final: Bool) -> Summary {
     }
   }
 
-  order = by_booked_time(made.entries)
+  order = review_order(made, given)
   groups = Group.all.map(group => order.filter(index => {
     belongs(group, made.entries[index].verdict(), made.entries[index].replacement is not none)
   }))
@@ -53,16 +55,19 @@ pub fn Summary.new(take made: Plan, given: Offers, is_final: Bool) -> Summary {
   totals =
     List.filled_by(made.months.size, possibility => count_outcomes(made.entries, possibility))
   broken_offers = made.entries.count(entry => given.is_broken(entry))
+  called_off = made.entries.count(entry => given.is_called_off(entry, made.months))
   sent = if is_final { notices.for_affected(made, 0, given) } else { [] }
-  Summary { plan: made, totals, broken_offers, notices: sent, groups }
+  Summary { plan: made, totals, broken_offers, called_off, notices: sent, groups }
 }
 
-// The positions in the plan of a group's entries, in order of their booked times.
+// The positions in the plan of a group's entries, in the order that they're shown.
 pub fn Summary.members(self, group: Group) -> [Size] { @groups[Int(group)] }
 
-fn by_booked_time(entries: [Entry]) -> List<Size> {
-  var order: List<Size> = List.filled_by(entries.size, index => index)
-  order.sort_by_int(index => entries[index].appointment.booked.minutes_since_1970())
+// By booked time, but those whose move is off come first, since they have to be found and told.
+fn review_order(made: Plan, given: Offers) -> List<Size> {
+  var order: List<Size> = List.filled_by(made.entries.size, index => index)
+  order.sort_by_int(index => made.entries[index].appointment.booked.minutes_since_1970())
+  order.sort_by_int(index => Int(not given.is_called_off(made.entries[index], made.months)))
   order
 }
 
