@@ -28,8 +28,6 @@ pub fn show(edit app: App) {
       ui.label("← →", style: Style { dim: true })
     })
 
-    if ui.is_pressed(:left) { tab = (tab + Group.all.size - 1) % Group.all.size }
-    if ui.is_pressed(:right) { tab = (tab + 1) % Group.all.size }
     if Group.all[tab] != app.group { (app.group, app.row) = (Group.all[tab], 0) }
 
     members = current.members(app.group)

@@ -1,5 +1,5 @@
 import ./fixtures { day }
-import ./wizard { Wizard, clear, down, escape, left, mark_dates, right, to_review, up }
+import ./wizard { Wizard, clear, down, escape, mark_dates, right, to_review, up }
 
 fn reviewing() -> Wizard {
   var wizard = Wizard.new(["02-16 12:15", "02-15 08:00", "02-08 08:00", "02-15 11:00"])
@@ -32,8 +32,9 @@ test "changing the hours makes a new plan, and those with no time are listed" {
   wizard.press("{escape}{escape}\r\r\r{clear}0{"\r".repeat(7)}")
   expect wizard.shows("Must move 3 Might move 1 Keep 0 No time found 4")
 
-  wizard.press(left)
-  expect wizard.shows("A4 Visitor 4 Mon 15 Feb 11:00 no time found")
+  wizard.press(right.repeat(3))
+  expect wizard.app.group is :no_time
+    and wizard.shows("A4 Visitor 4 Mon 15 Feb 11:00 no time found")
 }
 
 test "a new day makes a new plan" {
