@@ -6,7 +6,7 @@ import tasks
 import unix { FakeTerminal }
 import ./offers { Offers }
 import ./office
-import ./wizard { down, mark_dates, to_review }
+import ./wizard { clear, down, mark_dates, to_review }
 
 const bookings = """
   id,name,contact,date,time,minutes
@@ -201,4 +201,19 @@ test "the review warns when a cancellation calls off a move that was given out" 
 
   Fs.write_file("bookings.csv", "id,name,date,time,minutes\n{rows[1..].join("")}")
   expect session("") == 0 and Stdout.out.contains("Moves given out that are now off: 1")
+}
+
+// From the review, changes the Ramadan hours and goes back there.
+fn open_at(time: Str) -> Text { "2\r{clear}{time}-15:00{"\r".repeat(9)}" }
+
+test "a writing that fails takes no time away that an earlier one gave" {
+  run_as_written()
+  expect session("{to_review}w") == 0 and has_row("changes.csv", "10:00,moved,moved,moved")
+
+  io.remove("work/changes.csv")
+  io.make_folders("work/changes.csv")
+  expect session("{open_at("11:00")}w") == 0 and Stdout.out.contains("Not written")
+
+  expect session("") == 0 and Stdout.out.contains("Times given out that no longer work: 1")
+  expect session(open_at("10:00")) == 0 and Stdout.out.contains("Mon 15 Feb 10:00 held")
 }
