@@ -6,6 +6,7 @@ import tasks
 import unix { FakeTerminal }
 import ./offers { Offers }
 import ./office
+import ./slots
 import ./wizard { clear, down, mark_dates, to_review }
 
 const bookings = """
@@ -216,4 +217,20 @@ test "a writing that fails takes no time away that an earlier one gave" {
 
   expect session("") == 0 and Stdout.out.contains("Times given out that no longer work: 1")
   expect session(open_at("10:00")) == 0 and Stdout.out.contains("Mon 15 Feb 10:00 held")
+}
+
+test "whichever call to the disk fails, the times that are held are those in changes.csv" {
+  run_as_written()
+  expect session("{to_review}\r {down}{down} w") == 0 and session(open_at("11:00")) == 0
+
+  // The last of these comes after all of the run's calls.
+  calls_before_failure = each(0..=90)
+  Fs.failing_calls = [calls_before_failure]
+  _ = session("w")
+  expect calls_before_failure < 90 or not Fs.failing_calls.is_empty()
+  Fs.failing_calls = []
+
+  held = folder.load("work").given.given_to(appointments.parse(bookings)[0])
+    else panic("both plans have a time for A1")
+  expect has_row("changes.csv", "must move,2027-02-15,{slots.time_text(held.span.start)},moved")
 }
