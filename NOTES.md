@@ -67,6 +67,9 @@
 - Opening hours and appointments end by midnight. Today is the date in Saudi Arabia, whatever the
   computer's time zone, and is read again each minute.
 - Unmarking a day so that the announcements fit no month withdraws both of them.
-- Writing while the dates aren't confirmed removes any earlier schedule.csv and notices.txt.
+- Writing while the dates aren't confirmed removes any earlier schedule.csv and notices.txt. So may a
+  writing that fails.
+- A writing that fails before it has replaced changes.csv gives no times out. If the wizard is killed
+  as it writes, or can't tell whether the file was replaced, the new times are held, so write again.
 - The wizard won't start on a folder that another wizard has open, whose plan.json is damaged, or that
   has files with its names but no plan.json. Nor will it if it would overwrite the appointments file.

@@ -56,13 +56,29 @@ pub fn load(folder: Path) -> Saved {
 
 pub fn save(folder: Path, saved: Saved) { io.save("{folder}/{plan_file}", json.encode(saved)) }
 
-// `saved` has to hold the times that the documents give.
+// A failure after which no file gives the new times. plan.json may have been replaced.
+pub data NothingWritten { cause: io.Error }
+
+// `saved` has to hold the times that the documents give. After a plain io.Error, some of them may
+// have been written.
 pub fn publish(folder: Path, saved: Saved, written: Documents) {
   // Otherwise a crash could leave a time in a file that the next run would give to someone else.
   claim before replace_documents(_, _) { save(folder, saved) returned _ }
 
-  save(folder, saved)
-  replace_documents(folder, written)
+  save(folder, saved) catch cause { fail NothingWritten { cause } }
+  replace_documents(folder, written) catch cause {
+    if not may_have_changes(folder, written.changes) { fail NothingWritten { cause } }
+    fail cause
+  }
+}
+
+// A save can fail after it has replaced its file, so only the file itself can tell.
+fn may_have_changes(folder: Path, changes: Str) -> Bool {
+  found = io.read("{folder}/{changes_file}") catch e {
+    return e.reason is not :missing | :is_folder
+  }
+
+  found == changes.bytes
 }
 
 // The earlier final files go first, so that none is left to contradict the new ones.

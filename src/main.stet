@@ -11,7 +11,7 @@ import extra/term_ui as ui
 import ./app { App }
 import ./appointments
 import ./documents
-import ./folder { Saved, changes_file, notices_file, schedule_file }
+import ./folder { NothingWritten, Saved, changes_file, notices_file, schedule_file }
 import ./setup { Setup }
 import ./view
 
@@ -40,8 +40,8 @@ const save_interval = 1s
 
 type Failure { message: LogLine }
 
-// `saved` is the setup that the folder holds.
-type State { app: App, saved: Setup }
+// `saved` is the setup that the folder holds. It's none if plan.json has to be saved again anyway.
+type State { app: App, saved: Setup? }
 
 fn State.save_changes(edit self, path: Path) {
   if @app.setup == @saved { return }
@@ -49,7 +49,7 @@ fn State.save_changes(edit self, path: Path) {
   @saved = @app.setup
 }
 
-// The times stay held after a failure, since some of the files may have been written.
+// After a failure, the new times stay held only if a file may give them.
 fn State.write_files(edit self, path: Path) {
   // What's written is the plan on the screen, and what's saved with it holds its times.
   claim before folder.publish(_, saved, published) {
@@ -59,9 +59,18 @@ fn State.write_files(edit self, path: Path) {
       and saved.setup == old @app.setup
   }
 
+  unwritten = copy @app
   written = @app.give_out()
   folder.publish(path, Saved { setup: @app.setup, given: @app.given }, written) catch e {
-    @app.message = :problem("Not written: {e}")
+    @saved = none
+    match e {
+      NothingWritten(failure) => {
+        @app = unwritten
+        @app.message = :problem("Not written: {failure.cause}")
+      }
+      io.Error(cause) => @app.message = :problem("Not all written: {cause}")
+    }
+
     return
   }
 

@@ -216,7 +216,8 @@ test "a writing that fails takes no time away that an earlier one gave" {
   expect session("{open_at("11:00")}w") == 0 and Stdout.out.contains("Not written")
 
   expect session("") == 0 and Stdout.out.contains("Times given out that no longer work: 1")
-  expect session(open_at("10:00")) == 0 and Stdout.out.contains("Mon 15 Feb 10:00 held")
+  expect session(open_at("10:00")) == 0
+  expect session("") == 0 and Stdout.out.contains("Mon 15 Feb 10:00 held")
 }
 
 test "whichever call to the disk fails, the times that are held are those in changes.csv" {
