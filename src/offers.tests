@@ -50,6 +50,37 @@ test "an offer lapses when its appointment is rebooked" {
     and not given.is_broken(final.entries[0])
 }
 
+test "a held time outlasts a change to the appointment's length, if it still works" {
+  given = given_out(["02-15 08:00", "02-15 08:00"])
+  search = Search { today: day("01-07"), reach: 7 }
+  var visits = booked(["02-15 08:00", "02-15 08:00"])
+
+  for edit visit in visits { visit.booked = slot("02-15 08:00", 20) }
+  shorter = propose.make_plan(ministry(), [late()], visits, search, given)
+  expect shorter.entries.map(entry => entry.replacement)
+    == [slot("02-15 10:00", 20), slot("02-15 10:30", 20)]
+  expect not shorter.entries.any(entry => given.is_broken(entry))
+
+  for edit visit in visits { visit.booked = slot("02-15 08:00", 40) }
+  longer = propose.make_plan(ministry(), [late()], visits, search, given)
+  expect longer.entries[0].replacement == slot("02-15 10:00", 40)
+  expect longer.entries.map(entry => given.is_broken(entry)) == [false, true]
+}
+
+test "a held time that would now run past midnight is reported" {
+  var office = ministry()
+  office.ramadan.hours = [span("23:00", "24:00")]
+  var given = Offers.new()
+  given.record(planned(["02-15 19:00", "02-15 19:00"], [late()], Offers.new(), office))
+
+  var visits = booked(["02-15 19:00", "02-15 19:00"])
+  visits[1].booked = slot("02-15 19:00", 40)
+  search = Search { today: day("01-07"), reach: 7 }
+  longer = propose.make_plan(office, [late()], visits, search, given)
+  expect longer.entries[1].replacement == slot("02-16 23:00", 40)
+    and given.is_broken(longer.entries[1])
+}
+
 test "a time that a later plan withdrew is forgotten, but not that its visitor was warned" {
   var given = given_out(["02-15 08:00"])
   given.record(planned(["02-15 08:00"], [late()], given, ministry(counters: 0)))
