@@ -205,7 +205,16 @@ fn Desk.nearest(self, answers: [Answer], index: Size, day: Int) -> Visit? {
 
 fn Desk.promise(self, answer: Answer) -> Promise? {
   promise = try @promises.get(answer.id)
-  if promise.booked == answer.booked { promise } else { none }
+  if (promise.booked.day, promise.booked.start) != (answer.booked.day, answer.booked.start) {
+    return none
+  }
+
+  // A visitor is told when to come, and takes as long as they're booked for now.
+  minutes = answer.booked.end - answer.booked.start
+  Promise {
+    ..promise,
+    replacement: promise.replacement.map(visit => Visit { ..visit, end: visit.start + minutes }),
+  }
 }
 
 fn Desk.write(edit self) {
@@ -354,6 +363,7 @@ type Change =
   | no_change
   | ramadan_hours(Hours)
   | rebook(Small, Booking)
+  | set_lengths(Small)
   | book_first(Booking)
   | cancel(Small)
   | reverse_file
@@ -393,6 +403,7 @@ fn Season.restart(edit self, change: Change, new_id: Int) {
     :no_change => {}
     :ramadan_hours(hours) => @desk.ramadan = hours
     :rebook(at, booking) => if at < bookings.size { bookings[at].1 = booking }
+    :set_lengths(length) => for edit booking in bookings { booking.1.length = length }
     :book_first(booking) => bookings.insert(0, (new_id, booking))
     :cancel(at) => if at < bookings.size { _ = bookings.remove(at) }
     :reverse_file => bookings.reverse()
@@ -495,7 +506,7 @@ test "all through a season, the wizard agrees with the plain planner" (
   case: Case,
   turns: List<(Change, Turn)>,
 ) {
-  var season = Season.new(case)
+  var season = Season.new(each(case, case.crowded()))
   season.write()
   for i, (change, turn) in turns.first_items(6) {
     season.restart(change, new_id: 100 + i)
@@ -565,7 +576,8 @@ fn count_misled(written: Plan, now: Plan) -> Int {
 }
 
 fn is_same_booking(one: Entry, other: Entry) -> Bool {
-  one.appointment.id == other.appointment.id and one.appointment.booked == other.appointment.booked
+  one.appointment.id == other.appointment.id
+    and starts_together(one.appointment.booked, other.appointment.booked)
 }
 
 fn starts_together(one: Slot, other: Slot) -> Bool {
