@@ -63,7 +63,8 @@
 - One row that can't be read, or an id that's used twice, refuses the whole appointments file. Control
   characters in its cells become spaces.
 - The file is read afresh at each start. Every appointment in it is tested, even one that's past or far
-  from Ramadan. One that's no longer in it counts as canceled, and one with a new time as a new booking.
+  from Ramadan. One that's no longer in it counts as canceled, and one with a new start as a new booking.
+  One whose length alone has changed keeps its held time, if that still works.
 - Opening hours and appointments end by midnight. Today is the date in Saudi Arabia, whatever the
   computer's time zone, and is read again each minute.
 - Unmarking a day so that the announcements fit no month withdraws both of them.

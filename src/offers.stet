@@ -3,7 +3,7 @@ import json { Json }
 import ./appointments { Appointment }
 import ./dates { Month }
 import ./plan { Entry, Plan }
-import ./slots { Slot }
+import ./slots { Slot, Span }
 
 // Each writing of the files is an edition. An offer has the number of the one that first gave it.
 data Offer { booked: Slot, replacement: Slot?, edition: Int = 0 }
@@ -18,10 +18,22 @@ pub Offers is Json
 
 pub fn Offers.new() -> Offers { Offers { by_id: Map() } }
 
-// An offer lapses if the appointment has since been booked for another time.
+// An offer lapses if the appointment has since been booked for another time. If only its length has
+// changed, the visitor still comes when they were told to.
 fn Offers.find(self, appointment: Appointment) -> Offer? {
   offer = try @by_id.get(appointment.id)
-  if offer.booked == appointment.booked { offer } else { none }
+  booked = appointment.booked
+  if offer.booked.date != booked.date or offer.booked.span.start != booked.span.start {
+    return none
+  }
+
+  replacement = offer.replacement.map(slot => with_length(slot, booked.span.minutes()))
+  Offer { ..offer, booked, replacement }
+}
+
+// A time that would run past midnight keeps its old length, for which no plan will hold it.
+fn with_length(slot: Slot, minutes: Int) -> Slot {
+  Slot { ..slot, span: Span.lasting(slot.span.start, minutes) else slot.span }
 }
 
 pub fn Offers.given_to(self, appointment: Appointment) -> Slot? {
