@@ -4,6 +4,7 @@ import sockets { FakeSignals }
 import system { FakeDisk, FakeEnv, FakeLog, FakeStdin, FakeStdout }
 import tasks
 import unix { FakeTerminal }
+import ./fixtures { span }
 import ./offers { Offers }
 import ./office
 import ./slots
@@ -75,6 +76,14 @@ test "the next run carries on at the review" {
   expect session("") == 0
     and Stdout.out.contains("Must move 1")
     and not Stdout.out.contains("Tue 9 Feb to")
+}
+
+test "hours that were typed without Enter are there in the next run" {
+  run_as_written()
+  expect session("{to_review}2{down}{clear}09:00-13:00{down}{down}{clear}5") == 0
+
+  saved = folder.load("work").setup.office.ramadan
+  expect saved.hours == [span("09:00", "13:00")] and saved.counters == 5
 }
 
 test "a damaged plan is reported, and left alone" {
