@@ -1,4 +1,6 @@
+import ./fields { Field }
 import ./fixtures { ministry, span }
+import ./office { Weekday }
 import ./wizard { Wizard, clear, down, escape, mark_dates, up }
 
 fn at_ramadan_hours() -> Wizard {
@@ -47,4 +49,39 @@ test "the picture of the day follows what's typed" {
 
   wizard.press("{down}{down}{clear}")
   expect wizard.shows("·███████████████·")
+}
+
+table Move   | keys: Str {
+  arrow_up   | up
+  arrow_down | down
+  tab        | "\t"
+  back_tab   | "\x1b[Z"
+  enter      | "\r"
+  back       | escape
+  quit       | "\x11"
+}
+
+// A value for the field, as the form would write it.
+fn typed(field: Field, n: u8) -> Text {
+  match field {
+    :days => "Sun-{Weekday.all[1 + n % 6].title}"
+    :hours | :breaks => "10:00-{11 + n % 12}:00"
+    :counters | :eid_days | :reach => "{n}"
+  }
+}
+
+test "however a field is left, what was typed in it is kept" (edits: List<(u8, Move)>) {
+  var wizard = at_ramadan_hours()
+  for (n, move) in edits.first_items(12) {
+    season = wizard.app.step.season else break
+    field = wizard.app.drafts[wizard.app.field].field
+    wizard.press("{clear}{typed(field, n)}")
+    wizard.press(move.keys)
+
+    is_still_there = wizard.app.step.season == season
+      and wizard.app.drafts[wizard.app.field].field == field
+      and not wizard.session.has_quit()
+    expect is_still_there or field.written(wizard.app.setup, season) == typed(field, n)
+    if wizard.session.has_quit() { break }
+  }
 }
