@@ -117,7 +117,7 @@ pub fn App.go_to(edit self, step: Step) {
     return
   }
 
-  if @step.season is some(season) { @setup = @setup_with_drafts(season) }
+  @keep_drafts()
   if step.has_plan() { @setup.has_own_hours = true }
   (@step, @row) = (step, 0)
   if not step.has_plan() {
@@ -183,6 +183,12 @@ pub fn App.setup_with_drafts(self, season: Season) -> Setup {
   typed
 }
 
+// Keeps each field of the open form that can be read. A field is kept only when it's left, since
+// half of one may be readable too.
+pub fn App.keep_drafts(edit self) {
+  if @step.season is some(season) { @setup = @setup_with_drafts(season) }
+}
+
 // Goes on to the next field, or after the last one to the next step.
 pub fn App.enter_field(edit self, season: Season) {
   require not @step.has_plan()
@@ -192,7 +198,7 @@ pub fn App.enter_field(edit self, season: Season) {
     return
   }
 
-  @setup = @setup_with_drafts(season)
+  @keep_drafts()
   if @field + 1 < @drafts.size { @field += 1 } else { @go_forward() }
 }
 

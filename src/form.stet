@@ -36,6 +36,7 @@ pub fn show(edit app: App, season: Season) {
 }
 
 fn inputs(edit app: App, season: Season) {
+  field_at_start = app.field
   var is_entered = false
   for index in 0..app.drafts.size {
     field = app.drafts[index].field
@@ -63,6 +64,7 @@ fn inputs(edit app: App, season: Season) {
   if ui.is_pressed(:down) { app.field = min(app.field + 1, app.drafts.size - 1) }
   if is_entered { app.enter_field(season) }
   if app.field != before { ui.focus(app.drafts[app.field].field.name) }
+  if app.field != field_at_start { app.keep_drafts() }
 }
 
 // A cell is 20 minutes, so that a day fits in 80 columns.

@@ -53,6 +53,7 @@ fn shared_keys(edit app: App) {
     mods: :ctrl,
     help: if app.step.season is none { "" } else { "quit" },
   ) {
+    app.keep_drafts()
     ui.quit()
   }
 }
