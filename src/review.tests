@@ -61,6 +61,12 @@ test "a digit jumps to its step, but not past hours that nobody has looked at" {
   expect wizard.app.step is :review
 }
 
+test "nor past just the Ramadan hours" {
+  var wizard = Wizard.new()
+  wizard.press("{mark_dates}3")
+  expect wizard.app.step is :dates and wizard.shows("Go through the hours in steps 2 and 3 first.")
+}
+
 test "written times are marked as held, and one that stops working is reported" {
   var wizard = reviewing()
   wizard.press("w")
