@@ -112,6 +112,9 @@ pub fn App.go_back(edit self) { @go_to(Step.all.get(Int(@step) - 1) else return)
 
 // Going back is always allowed, and keeps what could be read of a form.
 pub fn App.go_to(edit self, step: Step) {
+  // The hours start as guesses, so the only way to a first plan is through each form.
+  claim if not old @setup.has_own_hours { Int(@step) <= Int(old @step) + 1 }
+
   if Int(step) > Int(@step) and @unfinished_before(step) is some(problem) {
     @message = :problem(problem)
     return
