@@ -149,6 +149,8 @@ pub fn App.set_today(edit self, today: Date) {
 
 // What has to be put right before the wizard can go on.
 fn App.unfinished_before(self, step: Step) -> Text? {
+  claim if result is none { @setup.has_own_hours or Int(step) <= Int(@step) + 1 }
+
   if @setup.dates.unpaired() is some((edge, day)) {
     other = if edge is :first { "last" } else { "first" }
     return "No {other} day makes a month of 29 or 30 days with {slots.short_date(day)}."
@@ -161,7 +163,7 @@ fn App.unfinished_before(self, step: Step) -> Text? {
     }
   }
 
-  if step.has_plan() and not @setup.has_own_hours and @step is not :ordinary {
+  if not @setup.has_own_hours and Int(step) > Int(@step) + 1 {
     return "Go through the hours in steps 2 and 3 first."
   }
 
