@@ -184,9 +184,10 @@ test "nor is the appointments file" {
 
 test "left open overnight, it goes by the date in Saudi Arabia" {
   run_as_written()
+  margin = each(5m, 10s)  // It starts this long before midnight, and writes as long after.
   Env.arguments = ["bookings.csv", "work"]
   midnight = time.date(Clock.now()).start_of_day() + 45h
-  _ = tasks.sleep(midnight - 5m - Clock.now())
+  _ = tasks.sleep(midnight - margin - Clock.now())
 
   tomorrow = time.date(midnight + 24h)
   Fs.write_file("bookings.csv", "id,name,date,time,minutes\nA1,Noura,{tomorrow},03:00,30")
@@ -198,7 +199,7 @@ test "left open overnight, it goes by the date in Saudi Arabia" {
   folder.save("work", Saved { setup: every_day, given: Frozen.of(Offers.new()) })
 
   // By now the appointment's own day has begun, so it goes to the day after.
-  Stdin.after(10m, "wq")
+  Stdin.after(margin * 2, "wq")
   expect main() == 0 and has_row("changes.csv", "{time.date(midnight + 48h)},07:30,moved")
 }
 
