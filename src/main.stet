@@ -85,6 +85,9 @@ fn State.write_files(edit self, path: Path) {
 }
 
 fn State.show(edit self, options: Options) {
+  // Times that are given out go by the clock, and not by when it was last looked at.
+  claim before State.write_files(state, _) { last Options.current_day returned state.app.today }
+
   if ui.every("clock", 1m) { @app.set_today(options.current_day()) }
   if view.show(edit @app) { @write_files(options.folder.path()) }
   if ui.every("save", save_interval) {
