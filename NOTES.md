@@ -66,7 +66,7 @@
   from Ramadan. One that's no longer in it counts as canceled, and one with a new start as a new booking.
   One whose length alone has changed keeps its held time, if that still works.
 - Opening hours and appointments end by midnight. Today is the date in Saudi Arabia, whatever the
-  computer's time zone, and is read again each minute.
+  computer's time zone, and is read again each minute and before each writing.
 - Until the first plan has been made, no step can be jumped over.
 - A field of a form is saved when it's left, even by Esc or Ctrl-Q, if it can be read. Ctrl-C or a
   closed terminal drops the one that's being typed.

@@ -89,7 +89,11 @@ fn State.show(edit self, options: Options) {
   claim before State.write_files(state, _) { last Options.current_day returned state.app.today }
 
   if ui.every("clock", 1m) { @app.set_today(options.current_day()) }
-  if view.show(edit @app) { @write_files(options.folder.path()) }
+  if view.show(edit @app) {
+    @app.set_today(options.current_day())
+    @write_files(options.folder.path())
+  }
+
   if ui.every("save", save_interval) {
     @save_changes(options.folder.path()) catch e { @app.message = :problem("Not saved: {e}") }
   }
