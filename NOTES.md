@@ -19,6 +19,8 @@
   to be entered wide enough for every day. The number of counters is the same all day.
 - **Does the ministry have its own wording for notices?** Ours hasn't been read by its staff, and gives
   Gregorian dates only.
+- REVIEWS.md has more for the owner to decide, such as other holidays, past appointments and Hijri
+  dates in the export.
 
 ## Rules that must always hold
 1. No appointment disappears. Each one is kept, moved or listed as unplaced.

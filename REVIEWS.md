@@ -11,6 +11,7 @@ took 8.
 The cases use the README's dates and the hours that the wizard starts with.
 
 ### Bugs, worst first
+All six have been fixed since.
 1. **A move that was given out is called off with no warning.** Book A1, A2 and A3 for 30 minutes on
    15 February at 11:00, and write. A3 is moved to 11:30. Cancel A1, book two others at 11:30 and
    start again. The administrator should be warned, since README.md says that the time can be given
@@ -38,6 +39,8 @@ The cases use the README's dates and the hours that the wizard starts with.
 - **Should a visitor who was told to move stay moved?** When their booked time works again, as in
   bug 1, the wizard puts them back, even if they've already come at the new time. It could leave
   them at the time that they were told, at the cost of moving someone from a time that works.
+- **A wizard that's killed as it writes holds the new times,** though changes.csv may still have the
+  old ones. Writing again puts that right. Undoing it would take a record of unfinished writings.
 - **Nothing lists the visitors whose time no longer works.** The review counts them, and the count
   goes at the next `w`. Staff have to compare changes.csv with a copy of the earlier one.
 - **The notices come after most of the appointments.** If the sample is planned in January but first
