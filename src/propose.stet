@@ -246,6 +246,13 @@ fn held_times(draft: Plan, given: Offers) -> List<Held> {
 
   var times = List<Held>()
   for index, entry in draft.entries {
+    invariant every i in 0..index {
+      if draft.entries[i].verdict() is not :keep
+          and given.given_to(draft.entries[i].appointment) is not none {
+        any held in times { held.index == i }
+      }
+    }
+
     if entry.verdict() is not :keep and given.given_to(entry.appointment) is some(slot) {
       times.push(Held { index, slot, edition: given.edition_of(entry.appointment) })
     }
