@@ -177,6 +177,8 @@ fn honor_offers(edit draft: Plan, edit visitors: Visitors, given: Offers) {
   times = held_times(draft, given)
   for done, held in times {
     invariant keeps_apart(draft, visitors) and draft.adds_to(old draft)
+
+    // The only times so far are the held ones that came before this one.
     invariant every i, entry in draft.entries {
       entry.replacement is none
         or any earlier in times[..done] { earlier.index == i and entry.replacement == earlier.slot }

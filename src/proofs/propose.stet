@@ -110,6 +110,7 @@ proof fn stays_unworkable(later: Plan, earlier: Plan, given: Offers, index: Int,
           < earlier.office.capacity(month, slot.date, minute)
       }
     } by {
+      // Each held time in the earlier plan is in the later one too.
       count_at_most(
         earlier.entries,
         later.entries,
