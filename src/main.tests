@@ -86,6 +86,16 @@ test "hours that were typed without Enter are there in the next run" {
   expect saved.hours == [span("09:00", "13:00")] and saved.counters == 5
 }
 
+test "a Hijri date refuses the export, and nothing in the folder changes" {
+  run_as_written()
+  expect session("{to_review}w") == 0
+
+  Fs.write_file("bookings.csv", "{bookings}\nA3,Sara,,1448-09-10,08:00,30")
+  before = copy Fs.files
+  expect session("w") == 1 and Fs.files == before
+  expect Log.lines.any(line => line.contains("line 4: dates have to be Gregorian"))
+}
+
 test "a damaged plan is reported, and left alone" {
   run_as_written()
   Fs.write_file("work/plan.json", "\{\}")
