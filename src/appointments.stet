@@ -23,6 +23,11 @@ pub fn parse(text: Str) -> List<Appointment> {
   // Notices and held times go by the id.
   claim if succeeds { has_unique_ids(result) }
 
+  // No Hijri date gets into a plan.
+  claim if succeeds {
+    every appointment in result { appointment.booked.date.year >= 1900 }
+  }
+
   var rows = csv.named_reader(text, ',')
   rows.rename_columns(name => name.trim().lower_ascii())
   for column in required_columns {
