@@ -62,8 +62,8 @@
   is proposed that overlaps another of their appointments. A standby time may overlap its own booking.
 - A visitor who was listed in a written file as having to move, or perhaps having to, and who keeps
   their time in the end, gets a notice that says so.
-- One row that can't be read, or an id that's used twice, refuses the whole appointments file. Control
-  characters in its cells become spaces.
+- One row that can't be read, or an id that's used twice, refuses the whole appointments file. So does
+  a year before 1900, which is taken for a Hijri one. Control characters in its cells become spaces.
 - The file is read afresh at each start. Every appointment in it is tested, even one that's past or far
   from Ramadan. One that's no longer in it counts as canceled, and one with a new start as a new booking.
   One whose length alone has changed keeps its held time, if that still works.

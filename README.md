@@ -5,7 +5,7 @@ A full-screen terminal program that plans an office's Ramadan hours before the m
     stet build
     tmp/main sample.csv tmp/ramadan-1448 --today 2027-01-07
 
-The first argument is a UTF-8 CSV file of appointments, which is only read. It has the columns `id`, `name`, `date` (2027-02-08), `time` (14:30) and `minutes`, and may have `contact`. The second is a folder for the wizard's work. Run the same command again to carry on. `--today` is for rehearsals, so leave it out in earnest. The screens are made for 80 by 24 or more.
+The first argument is a UTF-8 CSV file of appointments, which is only read. It has the columns `id`, `name`, `date` (Gregorian, as in 2027-02-08), `time` (14:30) and `minutes`, and may have `contact`. The second is a folder for the wizard's work. Run the same command again to carry on. `--today` is for rehearsals, so leave it out in earnest. The screens are made for 80 by 24 or more.
 
 | Step | What you do |
 |-|-|

@@ -1,6 +1,5 @@
 // The existing appointments, as the booking system exports them.
 import csv
-import time { Date }
 import unicode
 import ./slots { Slot, Span }
 
@@ -56,7 +55,7 @@ fn parse_row(row: csv.Reader) -> Appointment {
   id = cell(row, "id")
   if id.is_empty() { fail bad_row(row, "the id is blank") }
 
-  date = Date.parse(cell(row, "date")) else fail bad_row(row, "the date isn't like 2027-02-08")
+  date = slots.parse_date(cell(row, "date")) catch e { fail bad_row(row, e.problem) }
   start = slots.parse_time(cell(row, "time")) else fail bad_row(row, "the time isn't like 14:30")
   minutes = cell(row, "minutes").to_int() else fail bad_row(row, "minutes isn't a whole number")
   span = Span.lasting(start, minutes)

@@ -33,6 +33,13 @@ test "a row that can't be read refuses the file, and is named" {
   expect refusal("{good}A2,Omar").contains("line 3")
 }
 
+test "a year before 1900 is refused as Hijri, even on a day that no Gregorian month has" {
+  date = each("1448-09-10", "1448-02-30", "1448/09/10", "1899-12-31")
+  expect refusal("{header}A1,Noura,{date},08:00,30")
+    == "line 2: dates have to be Gregorian, like 2027-02-08"
+  expect refusal("{header}A1,Noura,1900-01-01,08:00,30") == "accepted"
+}
+
 test "a missing column is named" {
   expect refusal("id,name,date,time\n") == "line 1: there's no column called minutes"
   expect refusal("") == "line 1: there's no column called id"
@@ -42,12 +49,18 @@ test "a name can't bring escapes or line breaks with it" {
   expect parse("{header}A1,\"Omar\x1b[2J\nAli\",2027-02-08,09:30,20")[0].name == "Omar [2J Ali"
 }
 
-test "every row becomes an appointment, in order" (rows: List<(Slot, Bool)>) {
+test "every Gregorian row becomes an appointment, in order" (rows: List<(Slot, Bool)>) {
   var text = copy header, expected = List<Appointment>()
   for i, (booked, follows_empty_row) in rows {
     if follows_empty_row { text.add(",,,,\n") }
     start = "{booked.span.start / 60}:{(booked.span.start % 60).zero_pad(2)}"
-    text.add("A{i},Noura,{booked.date},{start},{booked.span.end - booked.span.start}\n")
+    row = "A{i},Noura,{booked.date},{start},{booked.span.end - booked.span.start}\n"
+    if booked.date.year < 1900 {
+      expect refusal(text + row).contains("dates have to be Gregorian")
+      continue
+    }
+
+    text.add(row)
     expected.push(Appointment { id: "A{i}", name: "Noura", contact: "", booked })
   }
 

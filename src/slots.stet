@@ -13,6 +13,24 @@ pub data Span { start: Minute, end: Minute } where start < end
 
 pub data Slot { date: Date, span: Span }
 
+// A year before this one is taken for a Hijri year.
+const earliest_year = 1900
+
+pub table BadDate | problem: LogLine {
+  unreadable      | "the date isn't like 2027-02-08"
+  not_gregorian   | "dates have to be Gregorian, like 2027-02-08"
+}
+
+// The year is looked at first, since a Hijri date such as 1448-02-30 may be no Gregorian one at
+// all.
+pub fn parse_date(text: Str) -> Date {
+  if text.first_bytes(4).parse_digits(10) is some(year) and year < earliest_year {
+    fail BadDate.not_gregorian
+  }
+
+  Date.parse(text) else fail BadDate.unreadable
+}
+
 // Reads a 24-hour time, such as 9:30 or 14:05.
 pub fn parse_time(text: Str) -> Minute? {
   (hours, some(minutes)) = text.trim().cut(':') else return none
