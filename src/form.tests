@@ -85,3 +85,14 @@ test "however a field is left, what was typed in it is kept" (edits: List<(u8, M
     if wizard.session.has_quit() { break }
   }
 }
+
+test "a break that's outside the opening hours stops the wizard, and is named" {
+  var wizard = at_ramadan_hours()
+  wizard.press("\r\r{clear}12:05-12:35, 1:00-1:30{"\r".repeat(12)}")
+  expect wizard.app.step is :ramadan
+  expect wizard.shows("The break 01:00-01:30 is outside the opening hours. Use the 24-hour clock.")
+
+  // One that's partly within them is fine.
+  wizard.press("{up.repeat(9)}{down}{down}{clear}12:05-12:35, 14:50-15:20{"\r".repeat(12)}")
+  expect wizard.app.step.has_plan()
+}

@@ -8,7 +8,7 @@ import ./fixtures { span }
 import ./offers { Offers }
 import ./office
 import ./slots
-import ./wizard { clear, down, mark_dates, to_review }
+import ./wizard { clear, down, escape, mark_dates, to_review }
 
 const bookings = """
   id,name,contact,date,time,minutes
@@ -84,6 +84,16 @@ test "hours that were typed without Enter are there in the next run" {
 
   saved = folder.load("work").setup.office.ramadan
   expect saved.hours == [span("09:00", "13:00")] and saved.counters == 5
+}
+
+test "starting again doesn't get past a break that's outside the opening hours" {
+  run_as_written()
+  to_form = each("{mark_dates}\r", "{to_review}2")
+  expect session("{to_form}\r\r{clear}12:05-12:35, 1:00-1:30") == 0
+
+  expect session("") == 0 and Stdout.out.contains("How does the office work during Ramadan?")
+  expect Stdout.out.contains("The break 01:00-01:30") and Stdout.out.contains("24-hour clock")
+  expect session("{"\r".repeat(12)}{escape}4w") == 0 and file("changes.csv") is none
 }
 
 test "a Hijri date refuses the export, and nothing in the folder changes" {
