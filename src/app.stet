@@ -54,7 +54,11 @@ pub type App {
   claim has_unique_ids(@appointments)
   // There's a plan in the steps after the forms.
   claim (@summary is not none) == @step.has_plan()
-  // It's for the hours, dates and appointments that are entered now.
+  // A break that closes nothing is a slip, so no plan is made with one.
+  claim if @step.has_plan() {
+    @setup.office.ramadan.has_breaks_in_hours() and @setup.office.ordinary.has_breaks_in_hours()
+  }
+  // The plan is for the hours, dates and appointments that are entered now.
   claim if @summary is some(shown) {
     shown.plan.office == @setup.office
       and shown.plan.months == @setup.dates.months()

@@ -17,6 +17,13 @@ pub fn Weekday.of(date: Date) -> Weekday { Weekday.all[date.weekday() % 7] }
 
 pub data Timetable { days: List<Weekday>, hours: List<Span>, breaks: List<Span>, counters: Size }
 
+// Whether each break overlaps some of the opening hours.
+pub spec fn Timetable.has_breaks_in_hours(self) -> Bool {
+  every prayer in @breaks {
+    any open in @hours { max(open.start, prayer.start) < min(open.end, prayer.end) }
+  }
+}
+
 // The office is closed for `eid_days` days, from the day after Ramadan's last.
 pub data Office { ordinary: Timetable, ramadan: Timetable, eid_days: Size }
 
