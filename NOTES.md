@@ -69,6 +69,8 @@
   One whose length alone has changed keeps its held time, if that still works.
 - Opening hours and appointments end by midnight. Today is the date in Saudi Arabia, whatever the
   computer's time zone, and is read again each minute and before each writing.
+- No plan is made while a break overlaps none of its timetable's opening hours. The break is saved, and
+  going back is allowed, but a restart or a move past its form ends at that form, which names it.
 - Until the first plan has been made, no step can be jumped over.
 - A field of a form is saved when it's left, even by Esc or Ctrl-Q, if it can be read. Ctrl-C or a
   closed terminal drops the one that's being typed.

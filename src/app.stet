@@ -10,7 +10,7 @@ import ./offers { Offers }
 import ./office { Weekday }
 import ./propose { Search }
 import ./setup { Setup }
-import ./slots
+import ./slots { Span }
 import ./summary { Group, Summary }
 
 pub const calendar_weeks = 9
@@ -93,7 +93,7 @@ fn summarize(booked: [Appointment], entered: Setup, given: Offers, today: Date) 
   Frozen.of(Summary.new(made, given, is_final: entered.dates.confirmed() is not none))
 }
 
-// Work that's resumed opens at the review.
+// Work that's resumed opens at the review, unless a break has to be corrected first.
 pub fn App.new(
   take appointments: List<Appointment>,
   take setup: Setup,
@@ -106,7 +106,7 @@ pub fn App.new(
 
   cursor = setup.dates.first.days.first() else dates.estimate_next_first_day(today) else today
   var app = App { appointments: Frozen.of(appointments), setup, given, today, cursor }
-  if app.setup.has_own_hours { app.go_to(:review) }
+  if not app.stop_at_stray_break(:review) and app.setup.has_own_hours { app.go_to(:review) }
   app
 }
 
@@ -125,6 +125,27 @@ pub fn App.go_to(edit self, step: Step) {
   }
 
   @keep_drafts()
+  if not @stop_at_stray_break(step) { @open(step) }
+}
+
+// If a form before `step` has a break outside its opening hours, goes to that form and returns
+// true.
+fn App.stop_at_stray_break(edit self, step: Step) -> Bool {
+  (form, prayer) = @find_stray_break() else return false
+  if Int(step) <= Int(form) { return false }
+
+  if form != @step { @open(form) }
+  @message =
+    :problem("The break {prayer.label()} is outside the opening hours. Use the 24-hour clock.")
+  true
+}
+
+fn App.find_stray_break(self) -> (Step, Span)? {
+  if @setup.office.ramadan.stray_break() is some(prayer) { return (:ramadan, prayer) }
+  (:ordinary, try @setup.office.ordinary.stray_break())
+}
+
+fn App.open(edit self, step: Step) {
   if step.has_plan() { @setup.has_own_hours = true }
   (@step, @row) = (step, 0)
   if not step.has_plan() {

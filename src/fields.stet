@@ -75,9 +75,7 @@ fn parse_spans(text: Str) -> List<Span>? {
   spans
 }
 
-fn spans_text(spans: [Span]) -> Text {
-  spans.map(span => "{slots.time_text(span.start)}-{slots.time_text(span.end)}").join(", ")
-}
+fn spans_text(spans: [Span]) -> Text { spans.map(span => span.label()).join(", ") }
 
 // A range may wrap around the week, as Sat-Wed does.
 fn parse_days(text: Str) -> List<Weekday>? {

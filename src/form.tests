@@ -1,7 +1,8 @@
+import ./app { Step }
 import ./fields { Field }
 import ./fixtures { ministry, span }
 import ./office { Weekday }
-import ./wizard { Wizard, clear, down, escape, mark_dates, up }
+import ./wizard { Wizard, clear, down, escape, mark_dates, to_review, up }
 
 fn at_ramadan_hours() -> Wizard {
   var wizard = Wizard.new()
@@ -13,13 +14,13 @@ test "Enter goes through the fields, and on to the next step" {
   var wizard = at_ramadan_hours()
   expect wizard.shows("> Working days Sun-Thu")
 
-  wizard.press("\r{clear}9:00-14:00\r, 15:20-15:40\r{clear}5\r{clear}3\r{clear}10\r")
+  wizard.press("\r{clear}9:00-14:00\r, 13:20-13:40\r{clear}5\r{clear}3\r{clear}10\r")
   expect wizard.app.step is :ordinary
     and wizard.shows("> Working days Sun-Thu Opening hours 07:30-14:30")
 
   entered = wizard.app.setup
   expect entered.office.ramadan.hours == [span("09:00", "14:00")]
-  expect entered.office.ramadan.breaks == [span("12:00", "12:30"), span("15:20", "15:40")]
+  expect entered.office.ramadan.breaks == [span("12:00", "12:30"), span("13:20", "13:40")]
   expect (entered.office.ramadan.counters, entered.office.eid_days, entered.reach) == (5, 3, 10)
   expect entered.office.ordinary == ministry().ordinary
 }
@@ -94,5 +95,19 @@ test "a break that's outside the opening hours stops the wizard, and is named" {
 
   // One that's partly within them is fine.
   wizard.press("{up.repeat(9)}{down}{down}{clear}12:05-12:35, 14:50-15:20{"\r".repeat(12)}")
+  expect wizard.app.step.has_plan()
+}
+
+test "a jump over such a break ends at its form, whichever timetable and field made it" {
+  (key, form) = each(("2", Step.ramadan), ("3", Step.ordinary))
+  var wizard = Wizard.new()
+  wizard.press("{to_review}{key}{down}{clear}09:00-12:00{escape}")
+  if form is :ordinary { wizard.press(escape) }
+  expect wizard.app.step is :dates
+
+  wizard.press(each("4", "5"))
+  expect wizard.app.step == form and wizard.shows("The break 12:00-12:")
+
+  wizard.press("{down}{clear}09:00-12:01{"\r".repeat(12)}")
   expect wizard.app.step.has_plan()
 }

@@ -91,7 +91,7 @@ test "starting again doesn't get past a break that's outside the opening hours" 
   to_form = each("{mark_dates}\r", "{to_review}2")
   expect session("{to_form}\r\r{clear}12:05-12:35, 1:00-1:30") == 0
 
-  expect session("") == 0 and Stdout.out.contains("How does the office work during Ramadan?")
+  expect session("") == 0 and Stdout.out.contains("> Working days")
   expect Stdout.out.contains("The break 01:00-01:30") and Stdout.out.contains("24-hour clock")
   expect session("{"\r".repeat(12)}{escape}4w") == 0 and file("changes.csv") is none
 }

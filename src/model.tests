@@ -291,6 +291,20 @@ fn Desk.office(self) -> Office {
   Office { ordinary: @ordinary.timetable(), ramadan: @ramadan.timetable(), eid_days: @eid_days }
 }
 
+// The wizard refuses a break outside the opening hours, which makes no difference to a plan.
+fn Desk.typed_office(self) -> Office {
+  var typed = @office()
+  (typed.ordinary.breaks, typed.ramadan.breaks) =
+    (@ordinary.breaks_in_hours(), @ramadan.breaks_in_hours())
+  typed
+}
+
+fn Hours.breaks_in_hours(self) -> List<Span> {
+  @prayers()
+    .filter(((start, end)) => @periods().any(((opens, closes)) => start < closes and opens < end))
+    .map(((start, end)) => Span { start, end })
+}
+
 fn Desk.real_months(self) -> List<Month> {
   @months.map(((first, last)) => Month { first: date_of(first), last: date_of(last) })
 }
@@ -377,7 +391,13 @@ fn Season.new(case: Case) -> Season {
     last: Candidates { days: [date_of(29), date_of(30), date_of(31)] },
   }
 
-  setup = Setup { dates: marked, office: desk.office(), reach: desk.reach, has_own_hours: true }
+  setup = Setup {
+    dates: marked,
+    office: desk.typed_office(),
+    reach: desk.reach,
+    has_own_hours: true,
+  }
+
   app = App.new(desk.appointments(), setup, Frozen.of(Offers.new()), date_of(desk.today))
   Season { desk, app }
 }
@@ -409,8 +429,11 @@ fn Season.restart(edit self, change: Change, new_id: Int) {
     :reverse_file => bookings.reverse()
   }
 
-  written =
-    json.encode(Saved { setup: Setup { ..@app.setup, office: @desk.office() }, given: @app.given })
+  written = json.encode(Saved {
+    setup: Setup { ..@app.setup, office: @desk.typed_office() },
+    given: @app.given,
+  })
+
   saved = json.decode<Saved>(written) catch _ { panic("it was just saved") }
   @app = App.new(@desk.appointments(), saved.setup, saved.given, date_of(@desk.today))
 }

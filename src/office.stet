@@ -24,6 +24,13 @@ pub spec fn Timetable.has_breaks_in_hours(self) -> Bool {
   }
 }
 
+// The first break that doesn't, such as one that was typed by the 12-hour clock.
+pub fn Timetable.stray_break(self) -> Span? {
+  claim (result is none) == @has_breaks_in_hours()
+
+  @breaks.first_where(prayer => not @hours.any(open => open.overlaps(prayer)))
+}
+
 // The office is closed for `eid_days` days, from the day after Ramadan's last.
 pub data Office { ordinary: Timetable, ramadan: Timetable, eid_days: Size }
 

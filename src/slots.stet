@@ -53,6 +53,9 @@ pub fn Span.lasting(start: Minute, minutes: Int) -> Span? {
 
 pub fn Span.minutes(self) -> Int { @end - @start }
 
+// Such as "12:05-12:35".
+pub fn Span.label(self) -> Text { "{time_text(@start)}-{time_text(@end)}" }
+
 pub fn Span.has(self, minute: Int) -> Bool { @start <= minute < @end }
 
 pub fn Span.overlaps(self, other: Span) -> Bool { @start < other.end and other.start < @end }
