@@ -97,3 +97,26 @@ test "an announcement calls no move off, but correcting a slip that was written 
   wizard.press("{up} w{down} ")
   expect wizard.shows("Moves given out that are now off: 1")
 }
+
+// From the review, enters these closed days and goes back there.
+fn closing(days: Str) -> Text { "2{down.repeat(6)}{clear}{days}{"\r".repeat(5)}" }
+
+test "those who were to come on a closed day move, even once it's past" {
+  (today, new_day) = each(("01-07", "Tue 23 Feb"), ("02-23", "Wed 24 Feb"))
+  var wizard = Wizard.new(["02-22 08:00", "02-22 11:00"])
+  wizard.press("{to_review}w")
+  expect wizard.shows("A1 Visitor 1 Mon 22 Feb 08:00 Mon 22 Feb 10:00 held")
+
+  wizard.app.set_today(day(today))
+  wizard.press(closing("2027-02-22"))
+  expect wizard.shows("Must move 2 Might move 0 Keep 0")
+  expect wizard.shows("08:00 {new_day} 10:00 A2 Visitor 2 Mon 22 Feb 11:00 {new_day} 11:00")
+  expect wizard.shows("Times given out that no longer work: 1")
+  expect wizard.screen.count("on a closed day") == 3
+}
+
+test "a range of closed days includes both ends" {
+  var wizard = Wizard.new(["03-08 11:00"])
+  wizard.press("{to_review}{closing("2027-03-07 to 2027-03-08")}")
+  expect wizard.shows("Must move 1") and wizard.shows("Mon 8 Mar 11:00 Thu 4 Mar 11:00")
+}
