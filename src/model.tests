@@ -14,7 +14,7 @@ import ./office { Office, Timetable, Weekday }
 import ./plan { Entry, Plan }
 import ./propose { Search }
 import ./setup { Setup }
-import ./slots { Slot, Span }
+import ./slots { DateRange, Slot, Span }
 import ./summary { Summary }
 import ./wizard { Wizard }
 
@@ -52,10 +52,14 @@ type Booking {
   length: Small,
 }
 
+// One closed day, or two in a row.
+type Holiday { is_near_eid: Bool, day: Small, is_long: Bool }
+
 type Case {
   ordinary: Hours,
   ramadan: Hours,
   eid_days: Small,
+  holidays: List<Holiday>,
   reach: Small,
   today: Small,
   months: List<(Small, Bool)>,
@@ -81,6 +85,7 @@ type Desk {
   ordinary: Hours,
   ramadan: Hours,
   eid_days: Small,
+  holidays: List<Holiday>,
   reach: Small,
   today: Int,
   months: List<(Int, Int)>,
@@ -114,6 +119,11 @@ fn Booking.visit(self) -> Visit {
   Visit { day: @day + if @is_near_eid { 29 } else { 0 }, start, end: start + 10 + 9 * @length }
 }
 
+fn Holiday.days(self) -> List<Int> {
+  first: Int = @day + if @is_near_eid { 29 } else { 0 }
+  if @is_long { [first, first + 1] } else { [first] }
+}
+
 fn Visit.meets(self, other: Visit) -> Bool {
   @day == other.day and max(@start, other.start) < min(@end, other.end)
 }
@@ -129,7 +139,13 @@ fn Case.crowded(self) -> Case {
     start: booking.start % 3,
   })
 
-  Case { ..self, ordinary: morning, ramadan: Hours { ..morning, counters: 1 }, bookings }
+  Case {
+    ..self,
+    ordinary: morning,
+    ramadan: Hours { ..morning, counters: 1 },
+    holidays: [],
+    bookings,
+  }
 }
 
 // A possibility is its first and last day. There's always at least one.
@@ -139,6 +155,7 @@ fn Case.desk(self) -> Desk {
     ordinary: @ordinary,
     ramadan: @ramadan,
     eid_days: @eid_days,
+    holidays: @holidays.first_items(2),
     reach: @reach,
     today: @today - 2,
     months: [(1, 29)] + more,
@@ -147,6 +164,7 @@ fn Case.desk(self) -> Desk {
 }
 
 fn Desk.fits(self, month: (Int, Int), others: [Visit], visit: Visit) -> Bool {
+  if @holidays.any(holiday => holiday.days().has(visit.day)) { return false }
   if month.1 < visit.day <= month.1 + @eid_days { return false }
   hours = if month.0 <= visit.day <= month.1 { @ramadan } else { @ordinary }
   if visit.day.floor_mod(7) == hours.day_off { return false }
@@ -288,7 +306,17 @@ fn Hours.timetable(self) -> Timetable {
 }
 
 fn Desk.office(self) -> Office {
-  Office { ordinary: @ordinary.timetable(), ramadan: @ramadan.timetable(), eid_days: @eid_days }
+  closed_days = @holidays.map(holiday => DateRange {
+    first: date_of(holiday.days()[0]),
+    last: date_of(holiday.days()[Int(holiday.is_long)]),
+  })
+
+  Office {
+    ordinary: @ordinary.timetable(),
+    ramadan: @ramadan.timetable(),
+    eid_days: @eid_days,
+    closed_days,
+  }
 }
 
 // The wizard refuses a break outside the opening hours, which makes no difference to a plan.
@@ -376,6 +404,7 @@ type Turn { days_later: Small, toggled: Announcement, skips_writing: Bool }
 type Change =
   | no_change
   | ramadan_hours(Hours)
+  | close_only(Holiday?)
   | rebook(Small, Booking)
   | set_lengths(Small)
   | book_first(Booking)
@@ -422,6 +451,7 @@ fn Season.restart(edit self, change: Change, new_id: Int) {
   match change {
     :no_change => {}
     :ramadan_hours(hours) => @desk.ramadan = hours
+    :close_only(holiday) => @desk.holidays = if holiday is some(days) { [days] } else { [] }
     :rebook(at, booking) => if at < bookings.size { bookings[at].1 = booking }
     :set_lengths(length) => for edit booking in bookings { booking.1.length = length }
     :book_first(booking) => bookings.insert(0, (new_id, booking))

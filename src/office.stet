@@ -1,7 +1,7 @@
 // When the office is open, and how many counters it staffs.
 import time { Date }
 import ./dates { Month }
-import ./slots { Slot, Span }
+import ./slots { DateRange, Slot, Span }
 
 pub table Weekday | title: Str {
   sun             | "Sun"
@@ -31,8 +31,14 @@ pub fn Timetable.stray_break(self) -> Span? {
   @breaks.first_where(prayer => not @hours.any(open => open.overlaps(prayer)))
 }
 
-// The office is closed for `eid_days` days, from the day after Ramadan's last.
-pub data Office { ordinary: Timetable, ramadan: Timetable, eid_days: Size }
+// The office is closed for `eid_days` days, from the day after Ramadan's last, and on
+// `closed_days` whenever Ramadan is.
+pub data Office {
+  ordinary: Timetable,
+  ramadan: Timetable,
+  eid_days: Size,
+  closed_days: List<DateRange> = [],
+}
 
 // Why an appointment can't be held at its time.
 pub table Obstacle | words: Str {
@@ -85,7 +91,7 @@ pub spec fn Office.capacity(self, month: Month, date: Date, minute: Int) -> Int 
   if is_open { timetable.counters } else { 0 }
 }
 
-// What a visitor needs of a time: it's outside Eid, on a working day, within opening hours, and
+// What a visitor needs of a time: it's outside Eid, on a working day that isn't closed, within opening hours, and
 // clear of every prayer break.
 pub spec fn Office.is_open_for(self, month: Month, slot: Slot) -> Bool {
   opaque
@@ -94,6 +100,7 @@ pub spec fn Office.is_open_for(self, month: Month, slot: Slot) -> Bool {
   days_after = time.days_between(month.last, slot.date)
   (days_after < 1 or days_after > @eid_days)
     and timetable.days.has(Weekday.of(slot.date))
+    and (every closed in @closed_days { slot.date < closed.first or closed.last < slot.date })
     and (every minute in slot.span.start..slot.span.end {
       any open in timetable.hours { open.has(minute) }
     })

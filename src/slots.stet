@@ -13,6 +13,9 @@ pub data Span { start: Minute, end: Minute } where start < end
 
 pub data Slot { date: Date, span: Span }
 
+// It includes both days.
+pub data DateRange { first: Date, last: Date } where first <= last
+
 // A year before this one is taken for a Hijri year.
 const earliest_year = 1900
 
