@@ -24,7 +24,8 @@
 
 ## Rules that must always hold
 1. No appointment disappears. Each one is kept, moved or listed as unplaced.
-2. Nobody is asked to come during a prayer break, or while the office is closed.
+2. Nobody is asked to come during a prayer break, or while the office is closed. Nobody is kept on a
+   closed day or given a time on one, whichever dates are announced.
 3. There are never more visitors at once than staffed counters.
 4. Until the dates are confirmed, a replacement time works whichever dates are announced.
 5. Nobody is moved from a time that still works.
@@ -38,6 +39,9 @@
 - Ramadan has 29 or 30 days. The possibilities are all such pairs of a marked first day and a marked
   last day, and every marked day has to be in one.
 - Eid begins the day after the last day, and the office is closed for it.
+- The other closed days are closed all day, in Ramadan or out of it, even if they're today or past. The
+  review gives that reason before any other. They don't change how Eid's days are counted. A year before
+  1900 is refused there too, as a Hijri one.
 - Where there are too few counters, those earlier in the appointments file keep their time.
 - A replacement is as long as the booking, starts on a multiple of five minutes, and is tomorrow or
   later.

@@ -10,7 +10,7 @@ The first argument is a UTF-8 CSV file of appointments, which is only read. It h
 | Step | What you do |
 |-|-|
 | 1 Dates | Move with the arrows or Page Up and Page Down. `f` marks a possible first day, and `l` a possible last day. For the sample, try 8 and 9 February, and 8, 9 and 10 March. |
-| 2 Ramadan hours | Type the working days, opening hours, prayer breaks, staffed counters, days closed for Eid, and how many days away a replacement may be. |
+| 2 Ramadan hours | Type the working days, opening hours, prayer breaks, staffed counters, days closed for Eid, how many days away a replacement may be, and any other closed days, such as `2027-02-22, 2027-03-07 to 2027-03-08`. |
 | 3 Ordinary hours | Type the same timetable for the rest of the year. |
 | 4 Review | Left and Right choose a list. Up and Down choose an appointment, and show what each possibility means for it. |
 | 5 Confirm | Space records an announced day, or withdraws it. The two days can be weeks apart. |

@@ -2,7 +2,7 @@
 import ./office { Timetable, Weekday }
 import ./propose { Reach }
 import ./setup { Setup }
-import ./slots { Span }
+import ./slots { DateRange, Span }
 
 pub type Season = ramadan | ordinary
 
@@ -13,6 +13,7 @@ pub table Field | title: Str            | hint: Str {
   counters      | "Staffed counters"    | "A whole number: how many visitors can be served at once"
   eid_days      | "Days closed for Eid" | "A whole number of days, from the day after the last day of Ramadan"
   reach         | "Days to look around" | "From 0 to 365: how many days away a replacement time may be"
+  closed_days   | "Other closed days"   | "Gregorian dates such as 2027-02-22, 2027-03-07 to 2027-03-08, or blank"
 }
 
 pub fn Season.fields(self) -> List<Field> {
@@ -38,6 +39,7 @@ pub fn Field.written(self, settings: Setup, season: Season) -> Text {
     :counters => "{current.counters}"
     :eid_days => "{settings.office.eid_days}"
     :reach => "{settings.reach}"
+    :closed_days => ranges_text(settings.office.closed_days)
   }
 }
 
@@ -51,6 +53,7 @@ pub fn Field.store(self, edit settings: Setup, season: Season, text: Str) -> Boo
     :counters => current.counters = parse_count(text) else return false
     :eid_days => settings.office.eid_days = parse_count(text) else return false
     :reach => settings.reach = Reach.of(parse_count(text) else return false) else return false
+    :closed_days => settings.office.closed_days = parse_ranges(text) else return false
   }
 
   true
@@ -76,6 +79,31 @@ fn parse_spans(text: Str) -> List<Span>? {
 }
 
 fn spans_text(spans: [Span]) -> Text { spans.map(span => span.label()).join(", ") }
+
+fn parse_ranges(text: Str) -> List<DateRange>? {
+  var ranges = List<DateRange>()
+  if text.is_blank() { return ranges }
+
+  for part in text.lower_ascii().split(',') {
+    (from, to) = part.cut_text("to")
+    first = slots.parse_date(from.trim()) catch _ { return none }
+    last = slots.parse_date((to else from).trim()) catch _ { return none }
+    if last < first { return none }
+    ranges.push(DateRange { first, last })
+  }
+
+  ranges
+}
+
+fn ranges_text(ranges: [DateRange]) -> Text {
+  ranges
+    .map(days => if days.first == days.last {
+      "{days.first}"
+    } else {
+      "{days.first} to {days.last}"
+    })
+    .join(", ")
+}
 
 // A range may wrap around the week, as Sat-Wed does.
 fn parse_days(text: Str) -> List<Weekday>? {

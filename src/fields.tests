@@ -28,6 +28,17 @@ test "numbers are whole, and in range" {
   expect tidied(:reach, "365") == "365" and tidied(:reach, "366") is none
 }
 
+test "closed days are dates and ranges, and start blank" {
+  expect Field.closed_days.written(Setup.new(), :ramadan) == "" and tidied(:closed_days, " ") == ""
+  expect tidied(:closed_days, " 2027-02-22,2027-03-07  TO 2027-03-08 , 2027-03-01 to 2027-03-01")
+    == "2027-02-22, 2027-03-07 to 2027-03-08, 2027-03-01"
+}
+
+test "a closed day that doesn't exist, is Hijri or ends before it starts is refused" {
+  expect tidied(:closed_days, each("2027-03-08 to 2027-03-07", "2027-02-30", "1448-09-15")) is none
+  expect tidied(:closed_days, each("2027-02-22,", "2027-02-22 to", "2027-02-22 2027-02-23")) is none
+}
+
 test "each season has its own timetable" {
   var settings = Setup.new()
   expect Field.counters.store(edit settings, :ordinary, "9")
@@ -42,4 +53,9 @@ test "periods read back as they're written" (spans: List<Span>) {
 test "days read back as they're written" (first: Weekday, others: List<Weekday>) {
   days = Weekday.all.filter(day => day == first or others.has(day))
   expect parse_days(days_text(days)) == days
+}
+
+test "Gregorian closed days read back as they're written" (ranges: List<DateRange>) {
+  gregorian = ranges.filter(days => days.first.year >= 1900)
+  expect parse_ranges(ranges_text(gregorian)) == gregorian
 }

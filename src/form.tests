@@ -14,7 +14,7 @@ test "Enter goes through the fields, and on to the next step" {
   var wizard = at_ramadan_hours()
   expect wizard.shows("> Working days Sun-Thu")
 
-  wizard.press("\r{clear}9:00-14:00\r, 13:20-13:40\r{clear}5\r{clear}3\r{clear}10\r")
+  wizard.press("\r{clear}9:00-14:00\r, 13:20-13:40\r{clear}5\r{clear}3\r{clear}10\r\r")
   expect wizard.app.step is :ordinary
     and wizard.shows("> Working days Sun-Thu Opening hours 07:30-14:30")
 
@@ -67,6 +67,7 @@ fn typed(field: Field, n: u8) -> Text {
   match field {
     :days => "Sun-{Weekday.all[1 + n % 6].title}"
     :hours | :breaks => "10:00-{11 + n % 12}:00"
+    :closed_days => "2027-02-{10 + n % 19}"
     :counters | :eid_days | :reach => "{n}"
   }
 }

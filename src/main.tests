@@ -235,7 +235,7 @@ test "the review warns when a cancellation calls off a move that was given out" 
 }
 
 // From the review, changes the Ramadan hours and goes back there.
-fn open_at(time: Str) -> Text { "2\r{clear}{time}-15:00{"\r".repeat(9)}" }
+fn open_at(time: Str) -> Text { "2\r{clear}{time}-15:00{"\r".repeat(10)}" }
 
 test "a writing that fails takes no time away that an earlier one gave" {
   run_as_written()

@@ -42,6 +42,7 @@ pub data Office {
 
 // Why an appointment can't be held at its time.
 pub table Obstacle | words: Str {
+  closed_day       | "on a closed day"
   eid              | "closed for Eid"
   day_off          | "not a working day"
   outside_hours    | "outside opening hours"
@@ -58,6 +59,8 @@ pub fn Office.timetable(self, month: Month, date: Date) -> read Timetable? {
 
 // Why nobody can be served in this minute, if that's so.
 pub fn Office.closure(self, month: Month, date: Date, minute: Int) -> Obstacle? {
+  if @closed_days.any(closed => closed.has(date)) { return :closed_day }
+
   timetable = @timetable(month, date) else return :eid
   if not timetable.days.has(Weekday.of(date)) { return :day_off }
   if not timetable.hours.any(open => open.has(minute)) { return :outside_hours }
@@ -85,14 +88,15 @@ pub spec fn Office.capacity(self, month: Month, date: Date, minute: Int) -> Int 
   timetable = if month.first <= date and date <= month.last { @ramadan } else { @ordinary }
   is_eid = 1 <= time.days_between(month.last, date) <= @eid_days
   is_open = not is_eid
+    and not (any closed in @closed_days { closed.first <= date and date <= closed.last })
     and timetable.days.has(Weekday.of(date))
     and (any open in timetable.hours { open.start <= minute < open.end })
     and (every prayer in timetable.breaks { minute < prayer.start or prayer.end <= minute })
   if is_open { timetable.counters } else { 0 }
 }
 
-// What a visitor needs of a time: it's outside Eid, on a working day that isn't closed, within opening hours, and
-// clear of every prayer break.
+// What a visitor needs of a time: it's outside Eid, on a working day that isn't closed, within
+// opening hours, and clear of every prayer break.
 pub spec fn Office.is_open_for(self, month: Month, slot: Slot) -> Bool {
   opaque
 

@@ -28,6 +28,15 @@ test "hours and breaks include their first minute, and not their last" {
   expect closure_at(each("02-15 09:59", "02-15 15:00")) == :outside_hours
 }
 
+test "a closed day comes before any other reason, and doesn't lengthen Eid" {
+  var office = ministry()
+  office.closed_days = [DateRange { first: fixtures.day("02-08"), last: fixtures.day("03-11") }]
+  closure = ["02-07", "02-08", "02-12", "02-22", "03-11", "03-13", "03-14"].map(
+    text => office.closure(month("02-09", "03-09"), fixtures.day(text), 660)
+  )
+  expect closure == [none, :closed_day, :closed_day, :closed_day, :closed_day, :eid, none]
+}
+
 test "each timetable has its own counters, and a break has none" {
   var office = ministry(counters: 5)
   office.ramadan.counters = 3

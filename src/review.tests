@@ -29,7 +29,7 @@ test "one who might move is shown under each possibility" {
 
 test "changing the hours makes a new plan, and those with no time are listed" {
   var wizard = reviewing()
-  wizard.press("{escape}{escape}\r\r\r{clear}0{"\r".repeat(7)}")
+  wizard.press("{escape}{escape}\r\r\r{clear}0{"\r".repeat(8)}")
   expect wizard.shows("Must move 3 Might move 1 Keep 0 No time found 4")
 
   wizard.press(right.repeat(3))
@@ -55,7 +55,7 @@ test "a digit jumps to its step, but not past hours that nobody has looked at" {
   wizard.press("{mark_dates}4")
   expect wizard.shows("Go through the hours in steps 2 and 3 first.")
 
-  wizard.press("2{"\r".repeat(10)}1")
+  wizard.press("2{"\r".repeat(11)}1")
   expect wizard.app.step is :dates
   wizard.press("904")
   expect wizard.app.step is :review
@@ -73,7 +73,7 @@ test "written times are marked as held, and one that stops working is reported" 
   expect wizard.shows("Mon 15 Feb 08:00 Mon 15 Feb 10:00 held")
     and not wizard.shows("no longer work")
 
-  wizard.press("2\r{clear}10:15-15:00{"\r".repeat(9)}")
+  wizard.press("2\r{clear}10:15-15:00{"\r".repeat(10)}")
   expect wizard.shows("Mon 15 Feb 08:00 Mon 15 Feb 10:15 A1")
     and wizard.shows("Tue 16 Feb 12:30 held")
   expect wizard.shows("Times given out that no longer work: 2")
@@ -81,7 +81,7 @@ test "written times are marked as held, and one that stops working is reported" 
 
 test "a move that's called off is reported, and listed first, until the files say so" {
   var wizard = reviewing()
-  wizard.press("w2\r\r{clear}{"\r".repeat(8)}{right}{right}")
+  wizard.press("w2\r\r{clear}{"\r".repeat(9)}{right}{right}")
   expect wizard.shows("Moves given out that are now off: 1")
   expect wizard.shows("A1 Visitor 1 Tue 16 Feb 12:15 as booked after all A4")
 

@@ -34,6 +34,8 @@ pub fn parse_date(text: Str) -> Date {
   Date.parse(text) else fail BadDate.unreadable
 }
 
+pub fn DateRange.has(self, date: Date) -> Bool { @first <= date <= @last }
+
 // Reads a 24-hour time, such as 9:30 or 14:05.
 pub fn parse_time(text: Str) -> Minute? {
   (hours, some(minutes)) = text.trim().cut(':') else return none

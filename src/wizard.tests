@@ -16,8 +16,8 @@ pub const left = "\x1b[D"
 // From where the calendar opens, marks 8 and 9 February as first days, and 8 and 9 March as last.
 pub const mark_dates = "f{right}f{down}{down}{down}{down}l{left}l"
 
-// The same, and then accepts the ten fields of the forms.
-pub const to_review = "{mark_dates}\r{"\r".repeat(10)}"
+// The same, and then accepts the eleven fields of the forms.
+pub const to_review = "{mark_dates}\r{"\r".repeat(11)}"
 
 pub data Wizard { app: App, session: ui.Session, screen: Text = "" }
 

@@ -16,6 +16,7 @@ import termios
 
 COUNT = 100_000
 RAMADAN_COUNTERS, ORDINARY_COUNTERS = 170, 150
+CLOSED = "2027-02-22"
 DOWN, RIGHT, CLEAR = "\x1b[B", "\x1b[C", "\x15"
 day = datetime.date.fromisoformat
 
@@ -66,7 +67,7 @@ def read_sheet(name):
 
 
 def staffed(date, minute, first, last):
-    if date.weekday() in (4, 5) or 1 <= (date - day(last)).days <= 4:
+    if date.weekday() in (4, 5) or date == day(CLOSED) or 1 <= (date - day(last)).days <= 4:
         return 0
     if day(first) <= date <= day(last):
         return RAMADAN_COUNTERS if 600 <= minute < 725 or 755 <= minute < 900 else 0
@@ -86,7 +87,7 @@ def check_visits(visits, first, last):
 
 write_bookings()
 mark_dates = f"f{RIGHT}f{DOWN * 4}l\x1b[Dl\r"
-hours = f"\r\r\r{CLEAR}{RAMADAN_COUNTERS}\r\r\r" + f"\r\r\r{CLEAR}{ORDINARY_COUNTERS}\r"
+hours = f"\r\r\r{CLEAR}{RAMADAN_COUNTERS}\r\r\r{CLOSED}\r" + f"\r\r\r{CLEAR}{ORDINARY_COUNTERS}\r"
 run_wizard("2027-01-07", mark_dates + hours + "w")
 assert sorted(os.listdir("work")) == ["changes.csv", "plan.json"]
 
