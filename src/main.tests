@@ -265,3 +265,57 @@ test "whichever call to the disk fails, the times that are held are those in cha
     else panic("both plans have a time for A1")
   expect has_row("changes.csv", "must move,2027-02-15,{slots.time_text(held.span.start)},moved")
 }
+
+// Half-hour appointments with no contact, each given as in "A1 02-15 11:00".
+fn export(rows: [Str]) {
+  lines = rows.map(row => "{row[..2]},Noura,2027-{row[3..8]},{row[9..]},30\n")
+  Fs.write_file("bookings.csv", "id,name,date,time,minutes\n{lines.join("")}")
+}
+
+// What changes.csv says of each appointment, as in "A1 keep" or "A3 02-15 10:00".
+fn written_times() -> List<Text> {
+  csv.rows(file("changes.csv") else "", ',')[1..].map(row => if row[7].is_empty() {
+    "{row[0]} {row[6]}"
+  } else {
+    "{row[0]} {row[7][5..]} {row[8]}"
+  })
+}
+
+// Sets the Ramadan counters on this day, and writes the files. The review has to have no warning.
+fn write_with_counters(today: Str, counters: Int) {
+  expect session_on(today, "2{down.repeat(3)}{clear}{counters}") == 0
+  expect session("") == 0
+    and Stdout.out.contains("Must move")
+    and not Stdout.out.contains("given out")
+  expect session("w") == 0
+}
+
+fn export_six() {
+  export([
+    "A1 02-15 11:00", "A2 02-15 11:00", "A3 02-15 08:00", "A4 02-15 08:00", "A5 02-18 11:00",
+    "A6 02-18 11:00",
+  ])
+}
+
+const first_five: List<Text> = ["A1 keep", "A2 keep", "A3 02-15 10:00", "A4 02-15 10:00", "A5 keep"]
+
+test "cutting the counters moves nobody who has been served, and nor does restoring them" {
+  run_as_written()
+  export_six()
+  expect session("{to_review}w") == 0
+
+  write_with_counters("02-17", 1)
+  expect written_times() == first_five + ["A6 02-18 11:30"]
+
+  write_with_counters("02-21", 2)
+  expect written_times() == first_five + ["A6 02-18 11:30"]
+}
+
+test "nor anyone who comes on the day that they're cut" {
+  run_as_written()
+  export_six()
+  expect session("{to_review}w") == 0
+
+  write_with_counters("02-18", 1)
+  expect written_times() == first_five + ["A6 keep"]
+}
