@@ -404,12 +404,15 @@ type Turn { days_later: Small, toggled: Announcement, skips_writing: Bool }
 type Change =
   | no_change
   | ramadan_hours(Hours)
+  | ordinary_hours(Hours)
+  | eid_length(Small)
   | close_only(Holiday?)
   | rebook(Small, Booking)
   | set_lengths(Small)
   | book_first(Booking)
   | cancel(Small)
   | reverse_file
+  | four_weeks_pass
 
 type Season { desk: Desk, app: App, announced: List<Announcement> = [] }
 
@@ -451,12 +454,15 @@ fn Season.restart(edit self, change: Change, new_id: Int) {
   match change {
     :no_change => {}
     :ramadan_hours(hours) => @desk.ramadan = hours
+    :ordinary_hours(hours) => @desk.ordinary = hours
+    :eid_length(days) => @desk.eid_days = days
     :close_only(holiday) => @desk.holidays = if holiday is some(days) { [days] } else { [] }
     :rebook(at, booking) => if at < bookings.size { bookings[at].1 = booking }
     :set_lengths(length) => for edit booking in bookings { booking.1.length = length }
     :book_first(booking) => bookings.insert(0, (new_id, booking))
     :cancel(at) => if at < bookings.size { _ = bookings.remove(at) }
     :reverse_file => bookings.reverse()
+    :four_weeks_pass => @desk.today += 28
   }
 
   written = json.encode(Saved {
@@ -601,6 +607,34 @@ test "no announcements, slips or writings take away a time that a file has given
     written.retain(earlier => is_narrower(now.plan, earlier.plan))
     written.push(now)
     _ = app.give_out()
+  }
+}
+
+// Nor does this.
+test "once files are written, no change of hours touches a time that's today or earlier" (
+  case: Case,
+  turns: List<(Change, Turn)>,
+  new_hours: (Hours, Hours, Small),
+) {
+  var season = Season.new(each(case, case.crowded()))
+  _ = season.app.give_out()
+  for i, (change, turn) in turns.first_items(6) {
+    season.restart(change, new_id: 100 + i)
+    season.play(turn)
+    if turn.skips_writing { continue }
+    _ = season.app.give_out()
+
+    var changed = copy season
+    (changed.desk.ordinary, changed.desk.ramadan, changed.desk.eid_days) = new_hours
+    changed.desk.today += turn.days_later
+    changed.restart(:no_change, new_id: 0)
+    for index, written in season.app.current().plan.entries {
+      now = changed.app.current().plan.entries[index]
+      if written.appointment.booked.date <= changed.app.today { expect now.stays == written.stays }
+      if written.replacement is some(slot) and slot.date <= changed.app.today {
+        expect now.replacement == slot or now.verdict() is :keep
+      }
+    }
   }
 }
 
