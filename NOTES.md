@@ -33,7 +33,11 @@
    Nor does it if the wrong one of them is recorded and written first.
 7. There's no final schedule and no notice until both dates are confirmed. Then every visitor who is
    moved or unplaced gets a notice, and only one.
-8. The plan that's shown or written is for the hours and dates that are entered now.
+8. The plan that's shown or written is for the dates and closed days that are entered now. So it is
+   for the timetables and Eid's length, on every day before the first writing, and after it from
+   tomorrow. Today and earlier days keep those under which they were last written.
+9. Once files have been written, changing a timetable or Eid's length never stops a booked or given
+   time from working if it falls today or earlier.
 
 ## Other rules
 - Ramadan has 29 or 30 days. The possibilities are all such pairs of a marked first day and a marked
@@ -42,6 +46,8 @@
 - The other closed days are closed all day, in Ramadan or out of it, even if they're today or past. The
   review gives that reason before any other. They don't change how Eid's days are counted. A year before
   1900 is refused there too, as a Hijri one.
+- A change of hours that hasn't been written starts a day later each day, since it's always from
+  tomorrow. If the clock is put back, what's entered applies from the day after that date.
 - Where there are too few counters, those earlier in the appointments file keep their time.
 - A replacement is as long as the booking, starts on a multiple of five minutes, and is tomorrow or
   later.

@@ -60,7 +60,7 @@ pub type App {
   }
   // The plan is for the hours, dates and appointments that are entered now.
   claim if @summary is some(shown) {
-    shown.plan.office == @setup.office
+    shown.plan.office == @given.office_for(@setup.office, @today)
       and shown.plan.months == @setup.dates.months()
       and shown.plan.entries.map(entry => entry.appointment) == @appointments.value
   }
@@ -70,7 +70,7 @@ pub type App {
     identical(
       shown.plan,
       propose.make_plan(
-        @setup.office,
+        @given.office_for(@setup.office, @today),
         @setup.dates.months(),
         @appointments,
         Search { today: @today, reach: @setup.reach },
@@ -89,7 +89,8 @@ pub type App {
 
 fn summarize(booked: [Appointment], entered: Setup, given: Offers, today: Date) -> Frozen<Summary> {
   search = Search { today, reach: entered.reach }
-  made = propose.make_plan(entered.office, entered.dates.months(), booked, search, given)
+  in_force = given.office_for(entered.office, today)
+  made = propose.make_plan(in_force, entered.dates.months(), booked, search, given)
   Frozen.of(Summary.new(made, given, is_final: entered.dates.confirmed() is not none))
 }
 

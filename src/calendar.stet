@@ -5,7 +5,7 @@ import extra/term_ui as ui
 import extra/tui { Frame, Run, Style }
 import ./app { App, calendar_weeks }
 import ./dates { Month }
-import ./office { Weekday }
+import ./office { Office, Weekday }
 
 const label_width = 9
 const cell_width = 4
@@ -55,13 +55,14 @@ fn draw_weeks(edit frame: Frame, app: App, months: [Month]) {
     frame.put(label_width + column * cell_width, 0, weekday.title, Style { dim: true })
   }
 
+  in_force = app.given.office_for(app.setup.office, app.today)
   cursor_cell = app.cursor_row * 7 + Int(Weekday.of(app.cursor))
   for cell in 0..calendar_weeks * 7 {
     date = app.cursor.plus_days(cell - cursor_cell) else continue
     (row, column) = (cell / 7 + 1, cell % 7)
     if column == 0 { frame.put(0, row, week_label(date), Style {}) }
 
-    style = Style { ..day_style(app, months, date), reverse: cell == cursor_cell }
+    style = Style { ..day_style(in_force, months, date), reverse: cell == cursor_cell }
     frame.put(
       label_width + column * cell_width,
       row,
@@ -91,9 +92,9 @@ fn mark(app: App, date: Date) -> Str {
   }
 }
 
-fn day_style(app: App, months: [Month], date: Date) -> Style {
+fn day_style(in_force: Office, months: [Month], date: Date) -> Style {
   ramadans = months.count(month => month.first <= date <= month.last)
-  eids = months.count(month => app.setup.office.timetable(month, date) is none)
+  eids = months.count(month => in_force.timetable(month, date) is none)
   if ramadans + eids == 0 { return Style {} }
   if ramadans == months.size { return ramadan_style }
   if eids == months.size { eid_style } else { uncertain_style }

@@ -12,13 +12,21 @@ const open_style = Style { color: :green }
 const break_style = Style { color: :yellow }
 const closed_style = Style { dim: true }
 
+table from_tomorrow(season: Season) -> Str {
+  :ramadan  => "Changes to the timetable and Eid apply from tomorrow. Closed days can be past."
+  :ordinary => "Changes to the timetable apply from tomorrow."
+}
+
 pub fn show(edit app: App, season: Season) {
   question = match season {
     :ramadan => "How does the office work during Ramadan?"
     :ordinary => "How does it work before Ramadan and after Eid?"
   }
 
-  ui.text("{question} Enter goes to the next line.")
+  ui.column(() => {
+    ui.text("{question} Enter goes to the next line.")
+    if app.given.office is not none { ui.text(from_tomorrow(season), style: Style { bold: true }) }
+  })
 
   ui.component(season.name, () => ui.column(() => inputs(edit app, season)))
   ui.label(app.drafts[app.field].field.hint, style: Style { dim: true })

@@ -112,3 +112,13 @@ test "a jump over such a break ends at its form, whichever timetable and field m
   wizard.press("{down}{clear}09:00-12:01{"\r".repeat(12)}")
   expect wizard.app.step.has_plan()
 }
+
+test "once files are written, both forms say that a change applies from tomorrow" {
+  key = each("2", "3")
+  var wizard = Wizard.new()
+  wizard.press("{to_review}{key}")
+  expect not wizard.shows("tomorrow")
+
+  wizard.press("{"\r".repeat(11)}w{key}")
+  expect wizard.shows("apply from tomorrow.") and wizard.shows("· Closed")
+}

@@ -80,6 +80,8 @@ type Answer {
 // What a written file has said of a booking, and which writing first said so.
 type Promise { booked: Visit, replacement: Visit?, writing: Int }
 
+type Rules { ordinary: Hours, ramadan: Hours, eid_days: Small }
+
 // All that a plan is made from. A booking's key is its id.
 type Desk {
   ordinary: Hours,
@@ -92,6 +94,8 @@ type Desk {
   bookings: List<(Int, Booking)>,
   promises: Map<Int, Promise> = Map(),
   writings: Int = 0,
+  // The rules under which each day was last written.
+  written: Map<Int, Rules> = Map(),
 }
 
 const evening_starts = 1270
@@ -163,10 +167,16 @@ fn Case.desk(self) -> Desk {
   }
 }
 
+fn Desk.rules_on(self, day: Int) -> Rules {
+  if day <= @today and @written.get(day) is some(rules) { return rules }
+  Rules { ordinary: @ordinary, ramadan: @ramadan, eid_days: @eid_days }
+}
+
 fn Desk.fits(self, month: (Int, Int), others: [Visit], visit: Visit) -> Bool {
   if @holidays.any(holiday => holiday.days().has(visit.day)) { return false }
-  if month.1 < visit.day <= month.1 + @eid_days { return false }
-  hours = if month.0 <= visit.day <= month.1 { @ramadan } else { @ordinary }
+  rules = @rules_on(visit.day)
+  if month.1 < visit.day <= month.1 + rules.eid_days { return false }
+  hours = if month.0 <= visit.day <= month.1 { rules.ramadan } else { rules.ordinary }
   if visit.day.floor_mod(7) == hours.day_off { return false }
 
   (periods, prayers) = (hours.periods(), hours.prayers())
@@ -247,6 +257,8 @@ fn Desk.write(edit self) {
     }
   }
 
+  // No visit is further from the bookings than this.
+  for day in -3..=35 { @written[day] = @rules_on(day) }
   @writings += 1
 }
 

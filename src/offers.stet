@@ -1,7 +1,9 @@
 // The replacement times that have been given out, and that visitors may be counting on.
 import json { Json }
+import time { Date }
 import ./appointments { Appointment }
 import ./dates { Month }
+import ./office { Office }
 import ./plan { Entry, Plan }
 import ./slots { Slot, Span }
 
@@ -12,11 +14,21 @@ data Offer { booked: Slot, replacement: Slot?, edition: Int = 0 }
 // might move keeps its booked time.
 data Verdicts { months: List<Month> = [], stays_by_id: Map<Text, List<Bool>> = Map() }
 
-pub type Offers { by_id: Map<Text, Offer>, latest: Verdicts = Verdicts {} }
+pub type Offers {
+  by_id: Map<Text, Offer>,
+  latest: Verdicts = Verdicts {},
+  // The office that the latest edition was planned for. There's none before the first.
+  pub readonly office: Office? = none,
+}
 
 pub Offers is Json
 
 pub fn Offers.new() -> Offers { Offers { by_id: Map() } }
+
+// The office to plan for. What's entered applies to every day only until the first edition.
+pub fn Offers.office_for(self, entered: Office, today: Date) -> Office {
+  if @office is some(written) { entered.from_tomorrow(written, today) } else { entered }
+}
 
 // An offer lapses if the appointment has since been booked for another time. If only its length has
 // changed, the visitor still comes when they were told to.
@@ -84,6 +96,8 @@ pub fn Offers.record(edit self, given_out: Plan) {
     @has_recorded(given_out) and every entry in given_out.entries { @follows(old self, entry) }
   }
 
+  claim @office == given_out.office
+
   edition = @last_edition() + 1
   for done, entry in given_out.entries {
     invariant if given_out.has_unique_ids() {
@@ -110,6 +124,7 @@ pub fn Offers.record(edit self, given_out: Plan) {
   }
 
   @latest = Verdicts.of(given_out)
+  @office = given_out.office
 }
 
 fn Verdicts.of(made: Plan) -> Verdicts {

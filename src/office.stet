@@ -31,6 +31,11 @@ pub fn Timetable.stray_break(self) -> Span? {
   @breaks.first_where(prayer => not @hours.any(open => open.overlaps(prayer)))
 }
 
+// The part of an office that can't be changed for a day that has begun.
+pub data Hours { ordinary: Timetable, ramadan: Timetable, eid_days: Size }
+
+pub data FormerHours { last_day: Date, hours: Hours }
+
 // The office is closed for `eid_days` days, from the day after Ramadan's last, and on
 // `closed_days` whenever Ramadan is.
 pub data Office {
@@ -38,6 +43,38 @@ pub data Office {
   ramadan: Timetable,
   eid_days: Size,
   closed_days: List<DateRange> = [],
+  // Oldest first. The first that lasts until a date takes the place of the hours above on it.
+  former: List<FormerHours> = [],
+}
+
+pub fn Office.hours(self) -> Hours {
+  Hours { ordinary: @ordinary, ramadan: @ramadan, eid_days: @eid_days }
+}
+
+pub spec fn Office.hours_on(self, date: Date) -> Hours {
+  if @former.first_where(past => date <= past.last_day) is some(past) {
+    past.hours
+  } else {
+    @hours()
+  }
+}
+
+// This office from tomorrow, and until then with the hours of `written`.
+pub fn Office.from_tomorrow(self, written: Office, today: Date) -> Office {
+  claim every date: Date {
+    result.hours_on(date) == if date <= today { written.hours_on(date) } else { @hours() }
+  }
+
+  claim result.hours() == @hours() and result.closed_days == @closed_days
+
+  // Some end after today only if the clock has been put back.
+  var former =
+    written.former.map(past => FormerHours { ..past, last_day: min(past.last_day, today) })
+  if written.hours() != @hours() {
+    former.push(FormerHours { last_day: today, hours: written.hours() })
+  }
+
+  Office { ..self, former }
 }
 
 // Why an appointment can't be held at its time.
@@ -52,9 +89,23 @@ pub table Obstacle | words: Str {
 
 // The timetable that applies on this date if Ramadan is `month`. There's none during Eid.
 pub fn Office.timetable(self, month: Month, date: Date) -> read Timetable? {
+  if @former.first_where(past => date <= past.last_day) is some(past) {
+    choose(month, date, past.hours.ordinary, past.hours.ramadan, past.hours.eid_days)
+  } else {
+    choose(month, date, @ordinary, @ramadan, @eid_days)
+  }
+}
+
+fn choose(
+  month: Month,
+  date: Date,
+  ordinary: Timetable,
+  ramadan: Timetable,
+  eid_days: Size,
+) -> read Timetable? {
   days_after = time.days_between(month.last, date)
-  if 1 <= days_after <= @eid_days { return none }
-  if month.first <= date <= month.last { @ramadan } else { @ordinary }
+  if 1 <= days_after <= eid_days { return none }
+  if month.first <= date <= month.last { ramadan } else { ordinary }
 }
 
 // Why nobody can be served in this minute, if that's so.
@@ -85,8 +136,14 @@ pub spec fn Office.capacity(self, month: Month, date: Date, minute: Int) -> Int 
 
   claim result >= 0
 
-  timetable = if month.first <= date and date <= month.last { @ramadan } else { @ordinary }
-  is_eid = 1 <= time.days_between(month.last, date) <= @eid_days
+  hours = @hours_on(date)
+  timetable = if month.first <= date and date <= month.last {
+    hours.ramadan
+  } else {
+    hours.ordinary
+  }
+
+  is_eid = 1 <= time.days_between(month.last, date) <= hours.eid_days
   is_open = not is_eid
     and not (any closed in @closed_days { closed.first <= date and date <= closed.last })
     and timetable.days.has(Weekday.of(date))
@@ -100,9 +157,15 @@ pub spec fn Office.capacity(self, month: Month, date: Date, minute: Int) -> Int 
 pub spec fn Office.is_open_for(self, month: Month, slot: Slot) -> Bool {
   opaque
 
-  timetable = if slot.date < month.first or month.last < slot.date { @ordinary } else { @ramadan }
+  hours = @hours_on(slot.date)
+  timetable = if slot.date < month.first or month.last < slot.date {
+    hours.ordinary
+  } else {
+    hours.ramadan
+  }
+
   days_after = time.days_between(month.last, slot.date)
-  (days_after < 1 or days_after > @eid_days)
+  (days_after < 1 or days_after > hours.eid_days)
     and timetable.days.has(Weekday.of(slot.date))
     and (every closed in @closed_days { slot.date < closed.first or closed.last < slot.date })
     and (every minute in slot.span.start..slot.span.end {
@@ -123,11 +186,11 @@ pub proof fn staffed_means_open(office: Office, month: Month, slot: Slot) {
   prove office.capacity(month, slot.date, slot.span.start) > 0
 
   // If a break overlapped the slot, the later of their starts would be in both.
-  prove every prayer in office.ordinary.breaks {
+  prove every prayer in office.hours_on(slot.date).ordinary.breaks {
     if slot.span.has(prayer.start) { office.capacity(month, slot.date, prayer.start) > 0 }
   }
 
-  prove every prayer in office.ramadan.breaks {
+  prove every prayer in office.hours_on(slot.date).ramadan.breaks {
     if slot.span.has(prayer.start) { office.capacity(month, slot.date, prayer.start) > 0 }
   }
 }

@@ -120,3 +120,31 @@ test "a range of closed days includes both ends" {
   wizard.press("{to_review}{closing("2027-03-07 to 2027-03-08")}")
   expect wizard.shows("Must move 1") and wizard.shows("Mon 8 Mar 11:00 Thu 4 Mar 11:00")
 }
+
+test "until the first writing, a change of hours applies to past days too" {
+  var wizard = Wizard.new(["02-15 11:00"])
+  wizard.app.set_today(day("02-17"))
+  wizard.press("{to_review}2\r{clear}11:15-15:00{"\r".repeat(10)}")
+  expect wizard.shows("Mon 15 Feb 11:00 Thu 18 Feb 11:15")
+}
+
+test "a longer Eid closes only the days after today" {
+  var wizard = Wizard.new(["03-14 11:00", "03-15 11:00"])
+  wizard.press("{to_review}w")
+  wizard.app.set_today(day("03-14"))
+  wizard.press("2{down.repeat(4)}{clear}7{"\r".repeat(7)}")
+  expect wizard.shows("Must move 1 Might move 0 Keep 1")
+  expect wizard.shows("A2 Visitor 2 Mon 15 Mar 11:00 Wed 17 Mar 11:00")
+}
+
+test "if the clock is put back, what's entered still applies from tomorrow" {
+  var wizard = Wizard.new(["02-15 11:00"])
+  wizard.press("{to_review}w")
+  wizard.app.set_today(day("12-31"))
+  wizard.press("2\r{clear}11:15-15:00{"\r".repeat(10)}w")
+  expect wizard.shows("Keep 1")
+
+  wizard.app.set_today(day("02-14"))
+  wizard.press("")
+  expect wizard.shows("Mon 15 Feb 11:00 Mon 15 Feb 11:15")
+}

@@ -29,7 +29,8 @@ test "no keys, on a screen of any size, lose an appointment or crash the wizard"
     if wizard.app.step.has_plan() {
       current = wizard.app.current()
       expect current.plan.months == wizard.app.setup.dates.months()
-        and current.plan.office == wizard.app.setup.office
+        and current.plan.office.hours() == wizard.app.setup.office.hours()
+        and current.plan.office.closed_days == wizard.app.setup.office.closed_days
       expect current.members(:keep).size
           + current.members(:might_move).size
           + current.members(:must_move).size
