@@ -29,7 +29,17 @@ pub fn open(folder: Path, appointments: Path) -> (io.Lock, Saved) {
   }
 
   check_is_safe(folder, appointments)
-  (lock, load(folder))
+  var saved = load(folder)
+  if saved.given.office is none { upgrade(folder, edit saved) }
+  (lock, saved)
+}
+
+// Older versions didn't record the hours that they wrote for, so the saved ones stand in. The
+// oldest left no sign in plan.json of a writing that moved nobody.
+fn upgrade(folder: Path, edit saved: Saved) {
+  if saved.given.has_editions() or io.stat("{folder}/{changes_file}")?.kind == :file {
+    saved.given.edit_value(given => given.complete(saved.setup.office))
+  }
 }
 
 // The wizard replaces and removes its own files, so it mustn't take anything else for one of them.

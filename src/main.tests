@@ -319,3 +319,49 @@ test "nor anyone who comes on the day that they're cut" {
   write_with_counters("02-18", 1)
   expect written_times() == first_five + ["A6 keep"]
 }
+
+// As the wizard saved it before it recorded the hours that were written.
+fn write_old_plan(given: Str) {
+  setup = `{"dates":{"first":{"days":["2027-02-08","2027-02-09"]},`
+    + `"last":{"days":["2027-03-08","2027-03-09"]}},`
+    + `"office":{"ordinary":{"days":["sun","mon","tue","wed","thu"],`
+    + `"hours":[{"start":450,"end":870}],"breaks":[{"start":725,"end":745}],"counters":3},`
+    + `"ramadan":{"days":["sun","mon","tue","wed","thu"],"hours":[{"start":600,"end":900}],`
+    + `"breaks":[{"start":725,"end":755}],"counters":2},"eid_days":4},"reach":7,"has_own_hours":true}`
+  Fs.write_file("work/plan.json", "\{\"setup\":{setup},\"given\":{given}}")
+}
+
+// It gave A1 10:15 on the day of its booking.
+const old_offers = `{"by_id":{"A1":{"booked":{"date":"2027-02-15","span":{"start":480,"end":510}},`
+  + `"replacement":{"date":"2027-02-15","span":{"start":615,"end":645}},"edition":1}},`
+  + `"latest":{"months":[{"first":"2027-02-08","last":"2027-03-08"}],"stays_by_id":{"A1":[false]}}}`
+
+test "an older folder opens with its held times, and its saved hours as those last written" {
+  run_as_written()
+  export(["A1 02-15 08:00", "A2 02-15 10:15", "A3 02-18 11:00", "A4 02-18 11:00"])
+  write_old_plan(old_offers)
+  write_with_counters("02-17", 1)
+  expect written_times() == ["A1 02-15 10:15", "A2 keep", "A3 keep", "A4 02-18 11:30"]
+}
+
+test "an older folder with no held times has had a writing if it has changes.csv" {
+  run_as_written()
+  export(["A1 02-15 11:00", "A2 02-15 11:00"])
+  write_old_plan(`{"by_id":{}}`)
+  was_written = each(true, false)
+  if was_written { Fs.write_file("work/changes.csv", "") }
+
+  write_with_counters("02-17", 1)
+  expect written_times() == ["A1 keep", if was_written { "A2 keep" } else { "A2 02-18 11:00" }]
+}
+
+test "a first writing that fails leaves past days open to a change of hours" {
+  run_as_written()
+  export(["A1 02-15 11:00", "A2 02-15 11:00"])
+  expect session(to_review) == 0
+  io.make_folders("work/changes.csv")
+  expect session("w") == 0 and Stdout.out.contains("Not written")
+
+  expect session_on("02-17", "2{down.repeat(3)}{clear}1") == 0
+  expect session("") == 0 and Stdout.out.contains("Must move 1")
+}

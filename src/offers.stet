@@ -25,6 +25,12 @@ pub Offers is Json
 
 pub fn Offers.new() -> Offers { Offers { by_id: Map() } }
 
+// Whether there's any sign here of an edition.
+pub fn Offers.has_editions(self) -> Bool { not (@by_id.is_empty() and @latest.months.is_empty()) }
+
+// Fills in what older versions of the wizard didn't record of their latest edition.
+pub fn Offers.complete(edit self, written: Office) { @office = written }
+
 // The office to plan for. What's entered applies to every day only until the first edition.
 pub fn Offers.office_for(self, entered: Office, today: Date) -> Office {
   if @office is some(written) { entered.from_tomorrow(written, today) } else { entered }
