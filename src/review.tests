@@ -1,5 +1,5 @@
 import ./fixtures { day }
-import ./wizard { Wizard, clear, down, escape, mark_dates, right, to_review, up }
+import ./wizard { Wizard, clear, down, escape, left, mark_dates, right, to_review, up }
 
 fn reviewing() -> Wizard {
   var wizard = Wizard.new(["02-16 12:15", "02-15 08:00", "02-08 08:00", "02-15 11:00"])
@@ -132,7 +132,7 @@ test "a longer Eid closes only the days after today" {
   var wizard = Wizard.new(["03-14 11:00", "03-15 11:00"])
   wizard.press("{to_review}w")
   wizard.app.set_today(day("03-14"))
-  wizard.press("2{down.repeat(4)}{clear}7{"\r".repeat(7)}")
+  wizard.press(eid_of(7))
   expect wizard.shows("Must move 1 Might move 0 Keep 1")
   expect wizard.shows("A2 Visitor 2 Mon 15 Mar 11:00 Wed 17 Mar 11:00")
 }
@@ -147,4 +147,33 @@ test "if the clock is put back, what's entered still applies from tomorrow" {
   wizard.app.set_today(day("02-14"))
   wizard.press("")
   expect wizard.shows("Mon 15 Feb 11:00 Mon 15 Feb 11:15")
+}
+
+// From the review, sets Eid's length and goes back there.
+fn eid_of(days: Int) -> Text { "2{down.repeat(4)}{clear}{days}{"\r".repeat(7)}" }
+
+test "a change of hours doesn't bring back an old time over a visitor who has been served" {
+  var wizard = Wizard.new(["03-14 11:00", "03-07 11:00"])
+  wizard.press("{to_review}{eid_of(20)}w")
+  expect wizard.shows("Sun 14 Mar 11:00 Mon 8 Mar 11:00 held")
+
+  wizard.press("{eid_of(4)}{closing("2027-03-07")}w")
+  expect wizard.shows("Must move 1") and wizard.shows("Sun 7 Mar 11:00 Mon 8 Mar 11:00 held")
+
+  wizard.app.set_today(day("03-08"))
+  wizard.press(eid_of(20))
+  expect wizard.shows("Sun 7 Mar 11:00 Mon 8 Mar 11:00 held")
+  expect wizard.shows("Sun 14 Mar 11:00 no time found")
+}
+
+test "someone who was told to keep their time, and turned away, isn't sent to a past standby" {
+  var wizard = Wizard.new(["03-09 11:00"])
+  wizard.press("{to_review}w{right}")
+  expect wizard.shows("Tue 9 Mar 11:00 Sun 14 Mar 11:00 held")
+
+  wizard.press("5{down.repeat(3)} w4{left}")
+  (today, proposed) = each(("03-13", "Sun 14 Mar 11:00 held"), ("03-14", "Mon 15 Mar 11:00"))
+  wizard.app.set_today(day(today))
+  wizard.press(closing("2027-03-09"))
+  expect wizard.shows("Must move 1") and wizard.shows("Tue 9 Mar 11:00 {proposed}")
 }
