@@ -67,6 +67,9 @@
   the announcement is corrected or withdrawn, the visitor has it back if it works. Of two held times
   that no longer both fit, the one that was written first stays, and then the one earlier in the
   file.
+- A remembered time that's today or past, and that only a change to the hours or closed days would bring
+  back, comes after all the other held times, since someone else may have been served at it. If the last
+  file told its visitor to keep their booking, and that day is now closed, they get a new time instead.
 - Once a file has replaced a held time, or listed its visitor as unplaced, that time is forgotten.
 - Appointments with the same name and the same contact, if it isn't blank, are one visitor's. No time
   is proposed that overlaps another of their appointments. A standby time may overlap its own booking.

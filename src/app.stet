@@ -64,7 +64,9 @@ pub type App {
       and shown.plan.months == @setup.dates.months()
       and shown.plan.entries.map(entry => entry.appointment) == @appointments.value
   }
-  claim if @summary is some(shown) { propose.keeps_the_rules(shown.plan, @given) }
+  claim if @summary is some(shown) {
+    propose.keeps_the_rules(shown.plan, times_to_hold(@appointments, @setup, @given, @today))
+  }
   // Its times are those for today, the present reach and all that has been given out.
   claim if @summary is some(shown) {
     identical(
@@ -74,7 +76,7 @@ pub type App {
         @setup.dates.months(),
         @appointments,
         Search { today: @today, reach: @setup.reach },
-        @given,
+        times_to_hold(@appointments, @setup, @given, @today),
       ),
     )
   }
@@ -87,10 +89,36 @@ pub type App {
       }
   }
 
-fn summarize(booked: [Appointment], entered: Setup, given: Offers, today: Date) -> Frozen<Summary> {
+// The times that were given out, but so that no change since then disturbs the days that have
+// begun.
+fn times_to_hold(
+  booked: [Appointment],
+  entered: Setup,
+  given: Frozen<Offers>,
+  today: Date,
+) -> Frozen<Offers> {
+  in_force = given.office_for(entered.office, today)
+  written = given.office else return given
+  if in_force == written or not booked.any(one => given.has_passed(one, today)) { return given }
+
+  // Only its held times matter, so it needn't look far for new ones.
+  search = Search { today, reach: 0 }
+  unchanged = propose.make_plan(written, entered.dates.months(), booked, search, given)
+  var held = given
+  held.edit_value(times => times.set_aside(unchanged, in_force, today))
+  held
+}
+
+fn summarize(
+  booked: [Appointment],
+  entered: Setup,
+  given: Frozen<Offers>,
+  today: Date,
+) -> Frozen<Summary> {
   search = Search { today, reach: entered.reach }
   in_force = given.office_for(entered.office, today)
-  made = propose.make_plan(in_force, entered.dates.months(), booked, search, given)
+  held = times_to_hold(booked, entered, given, today)
+  made = propose.make_plan(in_force, entered.dates.months(), booked, search, held)
   Frozen.of(Summary.new(made, given, is_final: entered.dates.confirmed() is not none))
 }
 

@@ -96,6 +96,9 @@ type Desk {
   writings: Int = 0,
   // The rules under which each day was last written.
   written: Map<Int, Rules> = Map(),
+  // The last writing's holidays, and the bookings that it said must or might move.
+  written_holidays: List<Holiday> = [],
+  written_movers: List<Int> = [],
 }
 
 const evening_starts = 1270
@@ -167,13 +170,15 @@ fn Case.desk(self) -> Desk {
   }
 }
 
+fn Desk.is_holiday(self, day: Int) -> Bool { @holidays.any(holiday => holiday.days().has(day)) }
+
 fn Desk.rules_on(self, day: Int) -> Rules {
   if day <= @today and @written.get(day) is some(rules) { return rules }
   Rules { ordinary: @ordinary, ramadan: @ramadan, eid_days: @eid_days }
 }
 
 fn Desk.fits(self, month: (Int, Int), others: [Visit], visit: Visit) -> Bool {
-  if @holidays.any(holiday => holiday.days().has(visit.day)) { return false }
+  if @is_holiday(visit.day) { return false }
   rules = @rules_on(visit.day)
   if month.1 < visit.day <= month.1 + rules.eid_days { return false }
   hours = if month.0 <= visit.day <= month.1 { rules.ramadan } else { rules.ordinary }
@@ -246,7 +251,8 @@ fn Desk.promise(self, answer: Answer) -> Promise? {
 }
 
 fn Desk.write(edit self) {
-  for answer in @answers() {
+  answers = @answers()
+  for answer in answers {
     is_news = @promise(answer) is not some(promise) or promise.replacement != answer.replacement
     if answer.stays.has(false) and is_news {
       @promises[answer.id] = Promise {
@@ -259,10 +265,13 @@ fn Desk.write(edit self) {
 
   // No visit is further from the bookings than this.
   for day in -3..=35 { @written[day] = @rules_on(day) }
+  @written_holidays = @holidays
+  @written_movers = answers.filter(answer => answer.stays.has(false)).map(answer => answer.id)
   @writings += 1
 }
 
-fn Desk.answers(self) -> List<Answer> {
+// Who stays under each possibility.
+fn Desk.tested(self) -> List<Answer> {
   var answers =
     @bookings.map(((id, booking)) => Answer { id, person: booking.person, booked: booking.visit() })
   for possibility, month in @months {
@@ -272,8 +281,13 @@ fn Desk.answers(self) -> List<Answer> {
     }
   }
 
+  answers
+}
+
+fn Desk.hold(self, edit answers: List<Answer>, is_chosen: fn(Size) -> Bool) {
   for writing in 0..@writings {
     for i in 0..answers.size {
+      if not is_chosen(i) { continue }
       promise = @promise(answers[i]) else continue
       visit = promise.replacement else continue
       if promise.writing == writing and answers[i].stays.has(false) {
@@ -281,6 +295,30 @@ fn Desk.answers(self) -> List<Answer> {
       }
     }
   }
+}
+
+// For each booking, whether it was given a time that's today or past, and wouldn't have that time
+// if the office were still as it was last written.
+fn Desk.brought_back(self) -> List<Bool> {
+  unchanged = Desk { ..self, today: 1000, holidays: @written_holidays }
+  var answers = unchanged.tested()
+  unchanged.hold(edit answers, _ => true)
+  answers.map(answer => {
+    answer.replacement is none
+      and @promise(answer)?.replacement is some(visit)
+      and visit.day <= @today
+  })
+}
+
+fn Desk.answers(self) -> List<Answer> {
+  var answers = @tested()
+  is_brought_back = @brought_back()
+  is_turned_away = answers.map(answer => {
+    not @written_movers.has(answer.id) and @is_holiday(answer.booked.day)
+  })
+
+  @hold(edit answers, i => not is_brought_back[i])
+  @hold(edit answers, i => is_brought_back[i] and not is_turned_away[i])
 
   for might in [false, true] {
     for offset in [0, 1, -1, 2, -2, 3, -3] {

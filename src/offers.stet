@@ -155,6 +155,31 @@ fn Offers.last_edition(self) -> Int {
   last
 }
 
+// Whether this appointment's given time is today or earlier.
+pub fn Offers.has_passed(self, appointment: Appointment, today: Date) -> Bool {
+  @given_to(appointment) is some(slot) and slot.date <= today
+}
+
+// Sets aside the past times that only a change to the office would bring back. `unchanged` is the
+// plan without that change.
+pub fn Offers.set_aside(edit self, unchanged: Plan, changed: Office, today: Date) {
+  next_edition = @last_edition() + 1
+  for entry in unchanged.entries {
+    visitor = entry.appointment
+    if not @has_passed(visitor, today) or entry.replacement == @given_to(visitor) { continue }
+
+    was_told_to_keep = not @latest.stays_by_id.has(visitor.id)
+    edit offer = @by_id.get(visitor.id) else panic("it has a given time")
+    if was_told_to_keep and changed.is_closed_on(visitor.booked.date) {
+      // They're turned away, and had no reason to come at this time.
+      offer.replacement = none
+    } else {
+      // Someone else may have been served at it, so it goes after all the others.
+      offer.edition += next_edition
+    }
+  }
+}
+
 // Whether this visitor may have to move, and can't have the time that they were given.
 pub fn Offers.is_broken(self, entry: Entry) -> Bool {
   entry.verdict() is not :keep

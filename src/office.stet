@@ -108,9 +108,13 @@ fn choose(
   if month.first <= date <= month.last { ramadan } else { ordinary }
 }
 
+pub fn Office.is_closed_on(self, date: Date) -> Bool {
+  @closed_days.any(closed => closed.has(date))
+}
+
 // Why nobody can be served in this minute, if that's so.
 pub fn Office.closure(self, month: Month, date: Date, minute: Int) -> Obstacle? {
-  if @closed_days.any(closed => closed.has(date)) { return :closed_day }
+  if @is_closed_on(date) { return :closed_day }
 
   timetable = @timetable(month, date) else return :eid
   if not timetable.days.has(Weekday.of(date)) { return :day_off }
