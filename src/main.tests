@@ -365,3 +365,23 @@ test "a first writing that fails leaves past days open to a change of hours" {
   expect session_on("02-17", "2{down.repeat(3)}{clear}1") == 0
   expect session("") == 0 and Stdout.out.contains("Must move 1")
 }
+
+// Whether the review says that this many are missing, at a start on this day.
+fn counts_missing(today: Str, count: Int) -> Bool {
+  expect session_on(today, "") == 0 and Stdout.out.contains("Must move")
+  if count == 0 { return not Stdout.out.contains("missing") }
+  Stdout.out.contains("Appointments missing from the export: {count} ")
+}
+
+test "the review counts what an export that's cut short lacks, until the next writing" {
+  run_as_written()
+  export(["C1 02-15 08:00", "C2 02-15 08:00", "C3 02-15 08:00", "C4 02-16 11:00"])
+  expect session("{to_review}w") == 0 and counts_missing("01-07", 0)
+
+  export(["C1 02-15 08:00"])
+  expect counts_missing("01-07", 3) and counts_missing("01-07", 3)
+  expect counts_missing("02-16", 1) and counts_missing("02-17", 0)
+
+  expect session_on("01-07", "w") == 0 and written_times() == ["C1 02-15 10:00"]
+  expect counts_missing("01-07", 0)
+}
