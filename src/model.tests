@@ -461,6 +461,7 @@ type Change =
   | set_lengths(Small)
   | book_first(Booking)
   | cancel(Small)
+  | cut_short(Small)
   | reverse_file
   | four_weeks_pass
 
@@ -511,6 +512,7 @@ fn Season.restart(edit self, change: Change, new_id: Int) {
     :set_lengths(length) => for edit booking in bookings { booking.1.length = length }
     :book_first(booking) => bookings.insert(0, (new_id, booking))
     :cancel(at) => if at < bookings.size { _ = bookings.remove(at) }
+    :cut_short(rows) => bookings.truncate(rows)
     :reverse_file => bookings.reverse()
     :four_weeks_pass => @desk.today += 28
   }
@@ -721,12 +723,12 @@ fn starts_together(one: Slot, other: Slot) -> Bool {
   one.date == other.date and one.span.start == other.span.start
 }
 
-// The sum of the review's warnings about what was given out.
-fn count_warned(app: App) -> Int {
+// The sum of the review's warnings that have these words.
+fn count_warned(app: App, words: Str = "given out") -> Int {
   var screens = Wizard { app, session: ui.Session.new((80, 24)) }
   screens.press("")
   screens.screen.lines()
-    .filter(line => line.contains("given out"))
+    .filter(line => line.contains(words))
     .sum(line => (line.cut_last(':').1 else "").trim().to_int() else panic("it ends in a count"))
 }
 
@@ -747,5 +749,32 @@ test "whatever changes, the review warns of every visitor whom the last file wou
     written = season.app.current()
     _ = season.app.give_out()
     expect count_warned(season.app) == 0
+  }
+}
+
+test "whatever changes, the review counts those who were written, may yet come, and have gone" (
+  case: Case,
+  turns: List<(Change, Turn)>,
+) {
+  var season = Season.new(each(case, case.crowded()))
+  var written = season.desk.answers()
+  season.write()
+  for i, (change, turn) in turns.first_items(6) {
+    season.restart(change, new_id: 100 + i)
+    season.play(turn)
+    desk = season.desk
+    missing = written.count(answer => {
+      given = desk.promise(answer)?.replacement
+      may_yet_come =
+        answer.booked.day >= desk.today or (given is some(visit) and visit.day >= desk.today)
+      may_yet_come and not desk.bookings.any(((id, _)) => id == answer.id)
+    })
+
+    expect count_warned(season.app, "missing") == missing
+    if turn.skips_writing { continue }
+
+    written = desk.answers()
+    season.write()
+    expect count_warned(season.app, "missing") == 0
   }
 }
