@@ -63,6 +63,9 @@
   one of the same visitor's that overlaps it.
 - Until the next writing, the review counts the given times that no longer work. It also counts the
   visitors who can keep a time that the last file said they couldn't, and lists those first.
+- Until then it also counts the appointments whose ids the last writing had and the export lacks. It
+  leaves out those whose booked time and any given time, even a remembered standby, are before today.
+  They still count as canceled, and writing is allowed. All three warnings fit together at 80 by 24.
 - A standby time that an announcement has made needless is free for others, but it's remembered. If
   the announcement is corrected or withdrawn, the visitor has it back if it works. Of two held times
   that no longer both fit, the one that was written first stays, and then the one earlier in the

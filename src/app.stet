@@ -119,7 +119,7 @@ fn summarize(
   in_force = given.office_for(entered.office, today)
   held = times_to_hold(booked, entered, given, today)
   made = propose.make_plan(in_force, entered.dates.months(), booked, search, held)
-  Frozen.of(Summary.new(made, given, is_final: entered.dates.confirmed() is not none))
+  Frozen.of(Summary.new(made, given, today, is_final: entered.dates.confirmed() is not none))
 }
 
 // Work that's resumed opens at the review, unless a break has to be corrected first.

@@ -19,6 +19,8 @@ pub type Offers {
   latest: Verdicts = Verdicts {},
   // The office that the latest edition was planned for. There's none before the first.
   pub readonly office: Office? = none,
+  // For each of that edition's appointments, the last day on which its visitor may come.
+  last_day_by_id: Map<Text, Date> = Map(),
 }
 
 pub Offers is Json
@@ -131,6 +133,19 @@ pub fn Offers.record(edit self, given_out: Plan) {
 
   @latest = Verdicts.of(given_out)
   @office = given_out.office
+  @last_day_by_id = Map.of(given_out.entries, entry => {
+    (entry.appointment.id, last_day(entry.appointment.booked, @given_to(entry.appointment)))
+  })
+}
+
+fn last_day(booked: Slot, given: Slot?) -> Date { max(booked.date, (given else booked).date) }
+
+// How many of the latest edition's appointments aren't in this plan, apart from those that are
+// over.
+pub fn Offers.count_missing(self, made: Plan, today: Date) -> Size {
+  var expected = @last_day_by_id
+  for entry in made.entries { _ = expected.swap_remove(entry.appointment.id) }
+  expected.count((_, day) => day >= today)
 }
 
 fn Verdicts.of(made: Plan) -> Verdicts {

@@ -86,6 +86,10 @@ pub fn show_totals(current: Summary, selected: Entry?) {
     if current.called_off > 0 {
       ui.label("Moves given out that are now off: {current.called_off}", style: alarm)
     }
+
+    if current.missing > 0 {
+      ui.label("Appointments missing from the export: {current.missing}", style: alarm)
+    }
   })
 }
 

@@ -1,4 +1,5 @@
-import ./fixtures { day }
+import ./app { App }
+import ./fixtures { day, span }
 import ./wizard { Wizard, clear, down, escape, left, mark_dates, right, to_review, up }
 
 fn reviewing() -> Wizard {
@@ -176,4 +177,24 @@ test "someone who was told to keep their time, and turned away, isn't sent to a 
   wizard.app.set_today(day(today))
   wizard.press(closing("2027-03-09"))
   expect wizard.shows("Must move 1") and wizard.shows("Tue 9 Mar 11:00 {proposed}")
+}
+
+test "all three warnings fit on the screen, even with more possibilities than it lists" {
+  var wizard = Wizard.new(["02-15 10:00", "02-15 10:00", "02-15 08:00", "02-16 11:00"])
+  wizard.press("{to_review}w")
+
+  var setup = wizard.app.setup
+  setup.office.ramadan.hours = [span("10:00", "10:30"), span("12:00", "15:00")]
+  for first in ["02-06", "02-07"] { setup.dates.toggle(:first, day(first)) }
+  for last in ["03-06", "03-07"] { setup.dates.toggle(:last, day(last)) }
+  wizard.app =
+    App.new(copy wizard.app.appointments.value[1..], setup, wizard.app.given, day("01-07"))
+
+  (key, row) = each(("4", "A3 Visitor 3"), ("5", "The first day is"))
+  wizard.press("{key}6")  // The refusal fills the status line.
+  expect wizard.shows(row) and wizard.shows("Notices have to wait")
+  expect wizard.shows(
+    "and 1 more Times given out that no longer work: 1 Moves given out that are now off: 1 "
+      + "Appointments missing from the export: 1"
+  )
 }

@@ -1,4 +1,5 @@
 // A plan, with the lists and counts that the screens show. They're worked out once for each plan.
+import time { Date }
 import ./notices { Notice }
 import ./offers { Offers }
 import ./plan { Entry, Plan }
@@ -29,13 +30,15 @@ pub type Summary {
   pub readonly broken_offers: Size,
   // How many visitors keep a time that the last file said they couldn't.
   pub readonly called_off: Size,
+  // How many appointments that the last file had, and that aren't over, have gone from the export.
+  pub readonly missing: Size,
   // Once the dates are confirmed, what the affected visitors will be told.
   pub readonly notices: List<Notice>,
   groups: List<List<Size>>,
 }
 
 // A final plan has just the one possibility.
-pub fn Summary.new(take made: Plan, given: Offers, is_final: Bool) -> Summary {
+pub fn Summary.new(take made: Plan, given: Offers, today: Date, is_final: Bool) -> Summary {
   claim identical(result.plan, old made)
   claim result.notices == if is_final { notices.for_affected(old made, 0, given) } else { [] }
 
@@ -56,8 +59,9 @@ pub fn Summary.new(take made: Plan, given: Offers, is_final: Bool) -> Summary {
     List.filled_by(made.months.size, possibility => count_outcomes(made.entries, possibility))
   broken_offers = made.entries.count(entry => given.is_broken(entry))
   called_off = made.entries.count(entry => given.is_called_off(entry, made.months))
+  missing = given.count_missing(made, today)
   sent = if is_final { notices.for_affected(made, 0, given) } else { [] }
-  Summary { plan: made, totals, broken_offers, called_off, notices: sent, groups }
+  Summary { plan: made, totals, broken_offers, called_off, missing, notices: sent, groups }
 }
 
 // The positions in the plan of a group's entries, in the order that they're shown.
