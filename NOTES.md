@@ -96,6 +96,7 @@
 - A writing that fails before it has replaced changes.csv gives no times out. If the wizard is killed
   as it writes, or can't tell whether the file was replaced, the new times are held, so write again.
 - In a folder from a version that didn't record the hours of a writing, the saved hours count as the
-  ones last written, if plan.json or changes.csv shows that there was one.
+  ones last written, if plan.json or changes.csv shows that there was one. The ids of that writing are
+  read from changes.csv. If it can't be read, only those who must or might move can count as missing.
 - The wizard won't start on a folder that another wizard has open, whose plan.json is damaged, or that
   has files with its names but no plan.json. Nor will it if it would overwrite the appointments file.

@@ -1,5 +1,6 @@
 // What the wizard writes for people to read.
 import csv
+import time { Date }
 import ./appointments { Appointment }
 import ./dates { Dates }
 import ./notices
@@ -50,6 +51,19 @@ fn changes(made: Plan) -> Text {
   }
 
   with_byte_order_mark(sheet.take_text())
+}
+
+// Reads the changes back, for each appointment's booked day or new one, whichever is later. It
+// skips a row whose dates a spreadsheet has reworded.
+pub fn read_last_days(sheet: Str) -> Map<Text, Date> {
+  var rows = csv.named_reader(sheet, ','), last_days = Map<Text, Date>()
+  while rows.next() {
+    id = rows.get("id") else continue
+    days = ["booked_date", "new_date"].filter_map(column => Date.parse(try rows.get(column)))
+    if days.max() is some(day) { last_days[csv.unescape_formula(id)] = day }
+  }
+
+  last_days
 }
 
 // A row for each appointment, in the order that the visitors come. The unplaced are last.

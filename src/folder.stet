@@ -34,12 +34,15 @@ pub fn open(folder: Path, appointments: Path) -> (io.Lock, Saved) {
   (lock, saved)
 }
 
-// Older versions didn't record the hours that they wrote for, so the saved ones stand in. The
-// oldest left no sign in plan.json of a writing that moved nobody.
+// Older versions didn't record the hours that they wrote for, so the saved ones stand in. Only
+// changes.csv has those who were kept, and it may be the only sign of a writing.
 fn upgrade(folder: Path, edit saved: Saved) {
-  if saved.given.has_editions() or io.stat("{folder}/{changes_file}")?.kind == :file {
-    saved.given.edit_value(given => given.complete(saved.setup.office))
-  }
+  changes: Path = "{folder}/{changes_file}"
+  if not saved.given.has_editions() and io.stat(changes)?.kind != :file { return }
+
+  // Staff may have moved or edited that file, and the folder still has to open.
+  listed = documents.read_last_days(io.read(changes).utf8_lossy()) catch _ { Map() }
+  saved.given.edit_value(given => given.complete(saved.setup.office, listed))
 }
 
 // The wizard replaces and removes its own files, so it mustn't take anything else for one of them.

@@ -385,3 +385,23 @@ test "the review counts what an export that's cut short lacks, until the next wr
   expect session_on("01-07", "w") == 0 and written_times() == ["C1 02-15 10:00"]
   expect counts_missing("01-07", 0)
 }
+
+test "an older folder counts what's missing by its changes.csv, or failing that by its held times" {
+  run_as_written()
+  write_old_plan(old_offers)
+  changes = "\u{feff}id,name,contact,minutes,booked_date,booked_time,verdict,new_date,new_time\r\n"
+    + "A1,Noura,,30,2027-02-15,08:00,must move,2027-02-15,10:15\r\n"
+    + "'07,Omar,,30,2027-02-16,11:00,keep,,\r\n"
+    + "A3,Sara,,30,2027-02-16,11:00,keep,,\r\n"
+  Fs.write_file("work/changes.csv", changes)
+  export(["07 02-16 11:00"])
+  expect counts_missing("01-07", 2) and counts_missing("02-16", 1)
+
+  if each(true, false) {
+    io.remove("work/changes.csv")
+  } else {
+    Fs.write_file("work/changes.csv", "\"")
+  }
+
+  expect counts_missing("01-07", 1)
+}

@@ -30,8 +30,16 @@ pub fn Offers.new() -> Offers { Offers { by_id: Map() } }
 // Whether there's any sign here of an edition.
 pub fn Offers.has_editions(self) -> Bool { not (@by_id.is_empty() and @latest.months.is_empty()) }
 
-// Fills in what older versions of the wizard didn't record of their latest edition.
-pub fn Offers.complete(edit self, written: Office) { @office = written }
+// Fills in what older versions of the wizard didn't record of their latest edition. `listed` has
+// the last days that could be read from its file.
+pub fn Offers.complete(edit self, written: Office, take listed: Map<Text, Date>) {
+  (@office, @last_day_by_id) = (written, listed)
+  for id, offer in @by_id {
+    if @latest.stays_by_id.has(id) {
+      @last_day_by_id[id] = last_day(offer.booked, offer.replacement)
+    }
+  }
+}
 
 // The office to plan for. What's entered applies to every day only until the first edition.
 pub fn Offers.office_for(self, entered: Office, today: Date) -> Office {
