@@ -60,10 +60,26 @@ pub type App {
   }
   // The plan is for the hours, dates and appointments that are entered now.
   claim if @summary is some(shown) {
-    shown.plan.office == @given.office_for(@setup.office, @today)
+    shown.plan.office.hours() == @setup.office.hours()
+      and shown.plan.office.is_unchanged_after(@today)
+      and shown.plan.office.closed_days == @setup.office.closed_days
       and shown.plan.months == @setup.dates.months()
       and shown.plan.entries.map(entry => entry.appointment) == @appointments.value
   }
+  // But today and earlier days have the hours that were last written, if any have been.
+  claim if @summary is some(shown) {
+    every date: Date {
+      if date <= @today {
+        shown.plan.office.hours_on(date) == (@given.office else @setup.office).hours_on(date)
+      }
+    }
+  }
+  // While nothing has changed since then, no time that was given out is set aside.
+  claim if @summary is some(shown)
+      and @given.office is some(written)
+      and written.is_unchanged_by(@setup.office, @today) {
+        shown.plan.office == written and propose.keeps_the_rules(shown.plan, @given)
+      }
   claim if @summary is some(shown) {
     propose.keeps_the_rules(shown.plan, times_to_hold(@appointments, @setup, @given, @today))
   }
@@ -97,6 +113,8 @@ fn times_to_hold(
   given: Frozen<Offers>,
   today: Date,
 ) -> Frozen<Offers> {
+  claim result.has_future_times_of(given, today)
+
   in_force = given.office_for(entered.office, today)
   written = given.office else return given
   if in_force == written or not booked.any(one => given.has_passed(one, today)) { return given }
@@ -175,6 +193,8 @@ fn App.find_stray_break(self) -> (Step, Span)? {
 }
 
 fn App.open(edit self, step: Step) {
+  proved require not step.has_plan() or @find_stray_break() is none
+
   if step.has_plan() { @setup.has_own_hours = true }
   (@step, @row) = (step, 0)
   if not step.has_plan() {
@@ -301,6 +321,7 @@ pub fn App.give_out(edit self) -> Documents {
 
   claim @setup == old @setup and @today == old @today
   claim @step == old @step and @appointments == old @appointments
+  claim @given.office == (old self).current().plan.office
   claim @given.has_recorded((old self).current().plan)
   claim every entry in (old self).current().plan.entries { @given.follows(old @given, entry) }
 

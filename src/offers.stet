@@ -43,7 +43,7 @@ pub fn Offers.complete(edit self, written: Office, take listed: Map<Text, Date>)
 
 // The office to plan for. What's entered applies to every day only until the first edition.
 pub fn Offers.office_for(self, entered: Office, today: Date) -> Office {
-  if @office is some(written) { entered.from_tomorrow(written, today) } else { entered }
+  entered.from_tomorrow(@office else entered, today)
 }
 
 // An offer lapses if the appointment has since been booked for another time. If only its length has
@@ -183,11 +183,22 @@ pub fn Offers.has_passed(self, appointment: Appointment, today: Date) -> Bool {
   @given_to(appointment) is some(slot) and slot.date <= today
 }
 
+// Whether each time in `earlier` that's after today is here too, and as old.
+pub spec fn Offers.has_future_times_of(self, earlier: Offers, today: Date) -> Bool {
+  every id, offer in earlier.by_id {
+    if offer.replacement is some(slot) and slot.date > today { @by_id.get(id) == offer }
+  }
+}
+
 // Sets aside the past times that only a change to the office would bring back. `unchanged` is the
 // plan without that change.
 pub fn Offers.set_aside(edit self, unchanged: Plan, changed: Office, today: Date) {
+  claim @has_future_times_of(old self, today)
+
   next_edition = @last_edition() + 1
   for entry in unchanged.entries {
+    invariant @has_future_times_of(old self, today)
+
     visitor = entry.appointment
     if not @has_passed(visitor, today) or entry.replacement == @given_to(visitor) { continue }
 

@@ -59,6 +59,16 @@ pub spec fn Office.hours_on(self, date: Date) -> Hours {
   }
 }
 
+// Whether its latest hours apply on every day after this one.
+pub spec fn Office.is_unchanged_after(self, day: Date) -> Bool {
+  every past in @former { past.last_day <= day }
+}
+
+// Whether this office already has, from tomorrow, all that's entered.
+pub spec fn Office.is_unchanged_by(self, entered: Office, today: Date) -> Bool {
+  @hours() == entered.hours() and @closed_days == entered.closed_days and @is_unchanged_after(today)
+}
+
 // This office from tomorrow, and until then with the hours of `written`.
 pub fn Office.from_tomorrow(self, written: Office, today: Date) -> Office {
   claim every date: Date {
@@ -66,6 +76,8 @@ pub fn Office.from_tomorrow(self, written: Office, today: Date) -> Office {
   }
 
   claim result.hours() == @hours() and result.closed_days == @closed_days
+  claim result.is_unchanged_after(today)
+  claim if written.is_unchanged_by(self, today) { result == written }
 
   // Some end after today only if the clock has been put back.
   var former =

@@ -1,12 +1,12 @@
-// The proof that a time which was written outlasts a whole season of announcements and slips. The
-// wizard doesn't run any of this.
+// The proofs that a time which was written outlasts a whole season of announcements and slips, and
+// that new hours leave the past alone. The wizard doesn't run any of this.
 part proofs/season
 
 import time { Date }
 import ./app { App }
 import ./dates { Dates, Edge }
 import ./offers { Offers }
-import ./plan { Entry, Plan, count_at_most, same_month_same_stays }
+import ./plan { Entry, Plan, count_at_most, same_day_same_stays, same_month_same_stays }
 import ./propose { honors, still_works }
 import ./slots { Slot }
 import ./visitors { clashes, has_no_clashes }
@@ -30,7 +30,8 @@ pub spec fn has_times_of(later: Plan, written: Plan) -> Bool {
 }
 
 // Writes the files, and returns the plan on the screen after these events. Returns none if they
-// include writing for a possibility that had been ruled out at the start.
+// include writing for a possibility that had been ruled out at the start, or putting the clock back
+// to before a change of hours, which would then apply to more days.
 pub fn plan_after(start: App, events: [Event]) -> Plan? {
   require start.step.has_plan()
 
@@ -39,7 +40,11 @@ pub fn plan_after(start: App, events: [Event]) -> Plan? {
   }
 
   // So a time that was written before any announcement is never lost.
-  claim if start.setup.dates.first.announced is none and start.setup.dates.last.announced is none {
+  claim if start.setup.dates.first.announced is none
+      and start.setup.dates.last.announced is none
+      and every event in events {
+        event is not :new_day(today) or start.current().plan.office.is_unchanged_after(today)
+      } {
     result is some(later) and has_times_of(later, start.current().plan)
   }
 
@@ -48,10 +53,15 @@ pub fn plan_after(start: App, events: [Event]) -> Plan? {
   _ = wizard.give_out()
   for event in events {
     invariant wizard.step.has_plan() and protects(wizard.given, first.plan)
+    invariant wizard.given.office == first.plan.office
+      and first.plan.office.is_unchanged_by(wizard.setup.office, wizard.today)
 
     match event {
       :toggle(edge, day) => wizard.toggle_announced(edge, day)
-      :new_day(today) => wizard.set_today(today)
+      :new_day(today) => {
+        if first.plan.office.former.any(past => today < past.last_day) { return none }
+        wizard.set_today(today)
+      }
       :write => {
         shown = wizard.current()
         proof all_were_possible(start.setup.dates, wizard.setup.dates, first.plan, shown.plan)
@@ -69,4 +79,22 @@ pub fn plan_after(start: App, events: [Event]) -> Plan? {
   proof all_were_possible(start.setup.dates, wizard.setup.dates, first.plan, last.plan)
   proof protected_times_are_held(last.plan, first.plan, wizard.given)
   last.plan
+}
+
+// Once files have been written, two wizards that differ in their timetables and Eid's length agree
+// on who keeps a booking that's today or earlier.
+pub proof fn new_hours_move_nobody_who_was_served(one: App, other: App) {
+  require one.given.office is not none, one.given.office == other.given.office
+  require one.today == other.today, one.appointments.value == other.appointments.value
+  require one.setup.dates == other.setup.dates
+  require one.setup.office.closed_days == other.setup.office.closed_days
+  claim if one.summary is some(before) and other.summary is some(after) {
+    every i, entry in before.plan.entries {
+      if entry.appointment.booked.date <= one.today { after.plan.entries[i].stays == entry.stays }
+    }
+  }
+
+  if one.summary is some(before) and other.summary is some(after) {
+    same_day_same_stays(before.plan, after.plan, one.today, before.plan.entries.size)
+  }
 }

@@ -93,6 +93,68 @@ proof fn same_stays_same_counter(
     == has_counter(office, month, in_other, other, slot)
 }
 
+// Who can stay on a day doesn't depend on the hours of later ones.
+pub proof fn same_day_same_stays(one: Plan, other: Plan, today: Date, end: Size) {
+  require one.is_first_come(), other.is_first_come(), one.months == other.months
+  require one.office.closed_days == other.office.closed_days
+  require every date: Date {
+    if date <= today { one.office.hours_on(date) == other.office.hours_on(date) }
+  }
+
+  require one.entries.size == other.entries.size, end <= one.entries.size
+  require every i, entry in one.entries { entry.appointment == other.entries[i].appointment }
+  claim every i in 0..end {
+    if one.entries[i].appointment.booked.date <= today {
+      one.entries[i].stays == other.entries[i].stays
+    }
+  }
+
+  if end > 0 {
+    last = end - 1
+    same_day_same_stays(one, other, today, last)
+    booked = one.entries[last].appointment.booked
+    if booked.date <= today {
+      prove every possibility, month in one.months {
+        one.entries[last].stays[possibility] == other.entries[last].stays[possibility]
+      } by {
+        same_hours_same_counter(
+          one.office,
+          other.office,
+          month,
+          possibility,
+          one.entries[..last],
+          other.entries[..last],
+          booked,
+        )
+      }
+    }
+  }
+}
+
+proof fn same_hours_same_counter(
+  office: Office,
+  changed: Office,
+  month: Month,
+  possibility: Int,
+  one: [Entry],
+  other: [Entry],
+  slot: Slot,
+) {
+  require office.closed_days == changed.closed_days
+  require office.hours_on(slot.date) == changed.hours_on(slot.date), one.size == other.size
+  require every i, entry in one {
+    entry.appointment == other[i].appointment
+      and (entry.appointment.booked.date != slot.date or entry.stays == other[i].stays)
+  }
+
+  claim has_counter(office, month, possibility, one, slot)
+    == has_counter(changed, month, possibility, other, slot)
+
+  prove every minute: Int {
+    office.capacity(month, slot.date, minute) == changed.capacity(month, slot.date, minute)
+  }
+}
+
 // Giving out more times never frees a counter.
 pub proof fn full_stays_full(later: Plan, earlier: Plan, slot: Slot) {
   require later.adds_to(earlier), later.is_free(slot)
