@@ -1,7 +1,7 @@
 #!/usr/bin/env python3
 # Takes the built program through a season of 100,000 appointments on a real terminal: plan, the first
-# day's announcement, mistaken and then corrected, and the last day's. Then checks its files against
-# the rules, by its own reckoning.
+# day's announcement, mistaken and then corrected, the last day's, and a cut to the counters. Checks
+# its files against the rules, by its own reckoning.
 import collections
 import csv
 import datetime
@@ -132,3 +132,12 @@ with open("work/notices.txt", encoding="utf-8") as notices:
     notified = [line.split()[2] for line in notices if line.startswith("Your appointment")]
 assert sorted(notified) == sorted(id for id, row in draft.items() if row["verdict"] != "keep")
 assert {row["status"] for row in final.values()} == {"kept", "moved", "unplaced"}
+
+# Half the counters go, and nobody who has been served is moved.
+hours = f"2\r\r\r{CLEAR}{RAMADAN_COUNTERS // 2}\r\r\r\r" + f"\r\r\r{CLEAR}{ORDINARY_COUNTERS // 2}\r"
+run_wizard("2027-03-08", hours + "w")
+changed = [row for id, row in read_sheet("schedule.csv").items() if row != final[id]]
+assert changed
+for row in changed:
+    before = final[row["id"]]
+    assert max(before["booked_date"], before["final_date"]) > "2027-03-08" or before["status"] == "unplaced"
