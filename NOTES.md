@@ -1,26 +1,18 @@
 # Notes
 
 ## Open questions
+The owner has left the first three for a later ticket.
 - **Should notices go out sooner?** The spec has them follow the confirmed dates, but the last day is
   announced only as Ramadan ends, after most of the moved appointments. We follow the spec, and write
   changes.csv at any time so that staff can tell visitors earlier. The final notices cover every
   affected appointment, even those that are past by then.
-- **Who keeps a time that a mistaken announcement gave to two visitors?** An announcement frees the
-  standby times that it makes needless, and a file may then give one to someone else. If it was a
-  slip, we give the time back to whoever had it first. The other gets a new one if there is one, and
-  the review counts theirs among the times that no longer work.
 - **Should a visitor who was told to move stay moved?** A cancellation, new hours or a reordered
   export can make their booked time work again. We put them back, by rule 5, and the review warns
-  that they have to be told.
-- **Is Eid part of the plan?** The spec doesn't name it, but without it visitors would be moved to a
-  holiday. The administrator enters its length, which may be 0. A holiday that starts before
-  Ramadan ends can't be entered.
-- **Is one timetable enough for the whole month?** Prayer times drift by a few minutes, so a break has
-  to be entered wide enough for every day. The number of counters is the same all day.
-- **Does the ministry have its own wording for notices?** Ours hasn't been read by its staff, and gives
-  Gregorian dates only.
-- REVIEWS.md has more for the owner to decide, such as other holidays, past appointments and Hijri
-  dates in the export.
+  that they have to be told. That's so even if they've already come, at a time before their booking.
+- **Should the review list those whose time has changed?** It only counts them.
+- **Did a visitor use a standby time that has passed?** If the last file gave it, and their booked day
+  is then entered as closed, we take it that they did. If that file told them to keep their booking,
+  they get a new time.
 
 ## Rules that must always hold
 1. No appointment disappears. Each one is kept, moved or listed as unplaced.
@@ -42,7 +34,9 @@
 ## Other rules
 - Ramadan has 29 or 30 days. The possibilities are all such pairs of a marked first day and a marked
   last day, and every marked day has to be in one.
-- Eid begins the day after the last day, and the office is closed for it.
+- Eid begins the day after the last day, and the office is closed for it. Its length may be 0.
+- One timetable serves the whole month, with the same counters all day, so a break has to be entered
+  wide enough for every day. The notices give Gregorian dates only.
 - The other closed days are closed all day, in Ramadan or out of it, even if they're today or past. The
   review gives that reason before any other. They don't change how Eid's days are counted. A year before
   1900 is refused there too, as a Hijri one.

@@ -36,6 +36,8 @@ All six have been fixed since.
    later. It was 07:30 that morning.
 
 ### For the owner to decide
+The owner has answered these since. Other holidays, past appointments, Hijri dates, exports that are
+cut short and 12-hour breaks have been dealt with, and NOTES.md has what's still open.
 - **Should a visitor who was told to move stay moved?** When their booked time works again, as in
   bug 1, the wizard puts them back, even if they've already come at the new time. It could leave
   them at the time that they were told, at the cost of moving someone from a time that works.
