@@ -183,10 +183,13 @@ pub fn Offers.has_passed(self, appointment: Appointment, today: Date) -> Bool {
   @given_to(appointment) is some(slot) and slot.date <= today
 }
 
-// Whether each time in `earlier` that's after today is here too, and as old.
+// Whether these offers differ from `earlier` only in times that are today or past.
 pub spec fn Offers.has_future_times_of(self, earlier: Offers, today: Date) -> Bool {
-  every id, offer in earlier.by_id {
-    if offer.replacement is some(slot) and slot.date > today { @by_id.get(id) == offer }
+  every id: Text {
+    @by_id.get(id) == earlier.by_id.get(id)
+      or (earlier.by_id.get(id)?.replacement is some(slot)
+        and slot.date <= today
+        and (@by_id.get(id)?.replacement is not some(kept) or kept == slot))
   }
 }
 
