@@ -149,10 +149,6 @@ proof fn same_hours_same_counter(
 
   claim has_counter(office, month, possibility, one, slot)
     == has_counter(changed, month, possibility, other, slot)
-
-  prove every minute: Int {
-    office.capacity(month, slot.date, minute) == changed.capacity(month, slot.date, minute)
-  }
 }
 
 // Giving out more times never frees a counter.

@@ -27,6 +27,7 @@ proof fn no_time_appears(later: Plan, earlier: Plan, index: Int, date: Date) {
   }
 
   if later.adds_to(earlier) {
+    // A plan only gets fuller, so a time that's free now was free before.
     prove every slot: Slot {
       if later.is_free(slot) { earlier.is_free(slot) }
     } by {

@@ -85,6 +85,8 @@ proof fn protected_time_works(later: Plan, written: Plan, given: Offers, index: 
   claim still_works(later, given, index, slot)
 
   edition = given.edition_of(later.entries[index].appointment)
+
+  // Each time that's as old as this one was in the written plan, beside it.
   prove every i, entry in later.entries {
     if given.holds_since(entry, edition) {
       i != index and written.entries[i].replacement == entry.replacement
