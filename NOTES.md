@@ -1,18 +1,13 @@
 # Notes
 
 ## Open questions
-The owner has left the first three for a later ticket.
-- **Should notices go out sooner?** The spec has them follow the confirmed dates, but the last day is
-  announced only as Ramadan ends, after most of the moved appointments. We follow the spec, and write
-  changes.csv at any time so that staff can tell visitors earlier. The final notices cover every
-  affected appointment, even those that are past by then.
-- **Should a visitor who was told to move stay moved?** A cancellation, new hours or a reordered
-  export can make their booked time work again. We put them back, by rule 5, and the review warns
-  that they have to be told. That's so even if they've already come, at a time before their booking.
-- **Should the review list those whose time has changed?** It only counts them.
-- **Did a visitor use a standby time that has passed?** If the last file gave it, and their booked day
-  is then entered as closed, we take it that they did. If that file told them to keep their booking,
-  they get a new time.
+- **Should a given-up booking's counter be free even where that breaks rule 6?** Say that a round
+  moves someone after the wrong day was announced. Once that's corrected, their counter could let in a
+  booking that overlaps a time that was given out. Rule 6 comes first, so then the counter isn't freed.
+- **Is a booking that goes back to an earlier start a new one?** We take it that it is, if files were
+  written while it had the other start. So an out-of-date export can undo what a round has said.
+- **Should the review list those whose time has changed?** It only counts them. Step 6 lists them if
+  a notice is due.
 
 ## Rules that must always hold
 1. No appointment disappears. Each one is kept, moved or listed as unplaced.
@@ -20,16 +15,22 @@ The owner has left the first three for a later ticket.
    closed day or given a time on one, whichever dates are announced.
 3. There are never more visitors at once than staffed counters.
 4. Until the dates are confirmed, a replacement time works whichever dates are announced.
-5. Nobody is moved from a time that still works.
+5. Nobody is moved from a time that still works, unless a round has told them `moved` or `unplaced`.
+   That booking is given up for good.
 6. A replacement time that has been given out doesn't change when one of the possibilities is announced.
    Nor does it if the wrong one of them is recorded and written first.
-7. There's no final schedule and no notice until both dates are confirmed. Then every visitor who is
-   moved or unplaced gets a notice, and only one.
+7. There's no schedule.csv and no notices.txt until both dates are confirmed. Then notices.txt has a
+   notice, and only one, for every visitor who is moved or unplaced.
 8. The plan that's shown or written is for the dates and closed days that are entered now. So it is
    for the timetables and Eid's length, on every day before the first writing, and after it from
    tomorrow. Today and earlier days keep those under which they were last written.
 9. Once files have been written, changing a timetable or Eid's length never stops a booked or given
    time from working if it falls today or earlier.
+10. After a round, the last notice of every appointment that isn't over says what the plan says. No
+    round repeats a visitor's last notice.
+11. A visitor who was told `moved` keeps that time for as long as it works.
+12. A round's files are never changed or removed, and never replace another file. After a failure or a
+    crash, each notice is in a round's files or still due.
 
 ## Other rules
 - Ramadan has 29 or 30 days. The possibilities are all such pairs of a marked first day and a marked
@@ -38,8 +39,8 @@ The owner has left the first three for a later ticket.
 - One timetable serves the whole month, with the same counters all day, so a break has to be entered
   wide enough for every day. The notices give Gregorian dates only.
 - The other closed days are closed all day, in Ramadan or out of it, even if they're today or past. The
-  review gives that reason before any other. They don't change how Eid's days are counted. A year before
-  1900 is refused there too, as a Hijri one.
+  review gives that reason before any other, unless the booking is given up. They don't change how Eid's
+  days are counted. A year before 1900 is refused there too, as a Hijri one.
 - A change of hours that hasn't been written starts a day later each day, since it's always from
   tomorrow. If the clock is put back, what's entered applies from the day after that date.
 - Where there are too few counters, those earlier in the appointments file keep their time.
@@ -67,11 +68,28 @@ The owner has left the first three for a later ticket.
 - A remembered time that's today or past, and that only a change to the hours or closed days would bring
   back, comes after all the other held times, since someone else may have been served at it. If the last
   file told its visitor to keep their booking, and that day is now closed, they get a new time instead.
+  If the last file gave them a standby time that has passed, we take it that they used it.
 - Once a file has replaced a held time, or listed its visitor as unplaced, that time is forgotten.
 - Appointments with the same name and the same contact, if it isn't blank, are one visitor's. No time
   is proposed that overlaps another of their appointments. A standby time may overlap its own booking.
 - A visitor who was listed in a written file as having to move, or perhaps having to, and who keeps
-  their time in the end, gets a notice that says so.
+  their time in the end, has a notice in notices.txt that says so.
+- A notice is due when its kind, or the start of its time, differs from the appointment's last notice.
+  Having had none counts as `stands`. Nothing is due if the booked time, the time in the plan and the
+  last notice's time are all on days before today. `w` alone tells nobody.
+- A round goes by booked time, and then by the export's order. In its sheet, `stands` has no new time,
+  and the `last_` columns are blank for a first notice.
+- A later notice says that it replaces the earlier one, and names any time that it withdraws. One that
+  gives a time before today, or says that such a booking stands, asks them to contact us if they missed it.
+- A booking that's given up counts as "must move", with that reason, and its counter is free for others.
+  If the visitor has no time that works, they get one by the usual search. If that's their booked time,
+  the round and notices.txt say that it's back on, and the sheets say `moved`.
+- The exception is a possibility that was ruled out at the time of the round. If freeing the counters
+  that the round gives up on a day could cost someone a given time under it, they stay unused under it.
+- An appointment that's missing from the export gets no notice, and what it was told is remembered. One
+  with a new start has no last notice, and the next writing forgets the old booking's.
+- A round takes the next number for which neither file's name is taken. It counts as told once its text
+  is in the folder. If its sheet is then missing, that's written at the next start or the next round.
 - One row that can't be read, or an id that's used twice, refuses the whole appointments file. So does
   a year before 1900, which is taken for a Hijri one. Control characters in its cells become spaces.
 - The file is read afresh at each start. Every appointment in it is tested, even one that's past or far
