@@ -6,6 +6,7 @@ import ./dates { Month }
 import ./office { Office }
 import ./plan { Entry, Plan }
 import ./slots { Slot, Span }
+import ./told { Told }
 
 // Each writing of the files is an edition. An offer has the number of the one that first gave it.
 data Offer { booked: Slot, replacement: Slot?, edition: Int = 0 }
@@ -21,6 +22,7 @@ pub type Offers {
   pub readonly office: Office? = none,
   // For each of that edition's appointments, the last day on which its visitor may come.
   last_day_by_id: Map<Text, Date> = Map(),
+  pub told: Told = Told.new(),
 }
 
 pub Offers is Json
@@ -51,9 +53,7 @@ pub fn Offers.office_for(self, entered: Office, today: Date) -> Office {
 fn Offers.find(self, appointment: Appointment) -> Offer? {
   offer = try @by_id.get(appointment.id)
   booked = appointment.booked
-  if offer.booked.date != booked.date or offer.booked.span.start != booked.span.start {
-    return none
-  }
+  if not offer.booked.starts_with(booked) { return none }
 
   replacement = offer.replacement.map(slot => with_length(slot, booked.span.minutes()))
   Offer { ..offer, booked, replacement }
@@ -139,6 +139,7 @@ pub fn Offers.record(edit self, given_out: Plan) {
     }
   }
 
+  @told.forget_rebooked(given_out.entries)
   @latest = Verdicts.of(given_out)
   @office = given_out.office
   @last_day_by_id = Map.of(given_out.entries, entry => {

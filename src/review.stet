@@ -37,7 +37,10 @@ pub fn show(edit app: App) {
   })
 
   selected = current.members(app.group).get(app.row).map(index => current.plan.entries[index])
-  show_totals(current, selected)
+  ui.column(() => {
+    show_totals(current, selected)
+    ui.label("Notices due: {current.due.size.with_commas()}")
+  })
 }
 
 fn cell(app: App, entry: Entry, column: Size) {

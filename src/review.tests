@@ -198,3 +198,15 @@ test "all three warnings fit on the screen, even with more possibilities than it
       + "Appointments missing from the export: 1"
   )
 }
+
+test "the review counts the notices that are due, and writing tells nobody" {
+  var wizard = reviewing()
+  wizard.press(each("", "w"))
+  expect wizard.shows("Notices due: 3")
+
+  wizard.app.set_today(day("02-20"))
+  wizard.press("w")
+  wizard.app.set_today(day("03-01"))
+  wizard.press("")
+  expect wizard.shows("Notices due: 0")
+}

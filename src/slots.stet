@@ -71,6 +71,10 @@ pub spec fn Slot.overlaps(self, other: Slot) -> Bool {
   @date == other.date and max(@span.start, other.span.start) < min(@span.end, other.span.end)
 }
 
+pub fn Slot.starts_with(self, other: Slot) -> Bool {
+  @date == other.date and @span.start == other.span.start
+}
+
 pub fn Slot.minutes_since_1970(self) -> Int { @date.day_number() * minutes_per_day + @span.start }
 
 // Such as "Mon 8 Feb".

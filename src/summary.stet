@@ -32,7 +32,9 @@ pub type Summary {
   pub readonly called_off: Size,
   // How many appointments that the last file had, and that aren't over, have gone from the export.
   pub readonly missing: Size,
-  // Once the dates are confirmed, what the affected visitors will be told.
+  // The positions in the plan of those who are due a notice, by booked time.
+  pub readonly due: List<Size>,
+  // Once the dates are confirmed, the full record of what happens to the affected visitors.
   pub readonly notices: List<Notice>,
   groups: List<List<Size>>,
 }
@@ -50,7 +52,11 @@ pub fn Summary.new(take made: Plan, given: Offers, today: Date, is_final: Bool) 
     }
   }
 
-  order = review_order(made, given)
+  var order = by_booked_time(made)
+  due = order.filter(index => given.told.is_due(made.entries[index], today))
+
+  // Those whose move is off come first in the review, since they have to be found and told.
+  order.sort_by_int(index => Int(not given.is_called_off(made.entries[index], made.months)))
   groups = Group.all.map(group => order.filter(index => {
     belongs(group, made.entries[index].verdict(), made.entries[index].replacement is not none)
   }))
@@ -61,17 +67,15 @@ pub fn Summary.new(take made: Plan, given: Offers, today: Date, is_final: Bool) 
   called_off = made.entries.count(entry => given.is_called_off(entry, made.months))
   missing = given.count_missing(made, today)
   sent = if is_final { notices.for_affected(made, 0, given) } else { [] }
-  Summary { plan: made, totals, broken_offers, called_off, missing, notices: sent, groups }
+  Summary { plan: made, totals, broken_offers, called_off, missing, due, notices: sent, groups }
 }
 
 // The positions in the plan of a group's entries, in the order that they're shown.
 pub fn Summary.members(self, group: Group) -> [Size] { @groups[Int(group)] }
 
-// By booked time, but those whose move is off come first, since they have to be found and told.
-fn review_order(made: Plan, given: Offers) -> List<Size> {
+fn by_booked_time(made: Plan) -> List<Size> {
   var order: List<Size> = List.filled_by(made.entries.size, index => index)
   order.sort_by_int(index => made.entries[index].appointment.booked.minutes_since_1970())
-  order.sort_by_int(index => Int(not given.is_called_off(made.entries[index], made.months)))
   order
 }
 

@@ -1,0 +1,84 @@
+// What each visitor was last told in a round, and who is due a notice.
+import json { Json }
+import time { Date }
+import ./appointments { Appointment }
+import ./plan { Entry }
+import ./slots { Slot }
+
+pub table Kind | words: Str {
+  moved        | "moved"
+  unplaced     | "unplaced"
+  might_move   | "might move"
+  stands       | "stands"
+}
+
+// `time` is the new time of a visitor who is moved, or any standby time of one who might be.
+pub data News { kind: Kind, time: Slot? = none }
+
+pub fn News.of(entry: Entry) -> News {
+  match entry.verdict() {
+    :keep => News { kind: :stands }
+    :might_move => News { kind: :might_move, time: entry.replacement }
+    :must_move => News {
+      kind: if entry.replacement is none { :unplaced } else { :moved },
+      time: entry.replacement,
+    }
+  }
+}
+
+// A notice doesn't say how long an appointment lasts, so a new length isn't news.
+pub fn News.has_time_of(self, other: News) -> Bool {
+  @time?.date == other.time?.date and @time?.span.start == other.time?.span.start
+}
+
+pub fn News.repeats(self, last: News?) -> Bool {
+  earlier = last else News { kind: :stands }
+  @kind == earlier.kind and @has_time_of(earlier)
+}
+
+// One notice of a round. `last` is the one that it replaces.
+pub data Update { appointment: Appointment, news: News, last: News? }
+
+data Last { booked: Slot, news: News }
+
+pub type Told { by_id: Map<Text, Last> }
+
+pub Told is Json
+
+pub fn Told.new() -> Told { Told { by_id: Map() } }
+
+// An appointment with a new start is a new booking.
+fn Told.find(self, appointment: Appointment) -> read Last? {
+  last = try @by_id.get(appointment.id)
+  if last.booked.starts_with(appointment.booked) { last } else { none }
+}
+
+pub fn Told.last_to(self, appointment: Appointment) -> News? { @find(appointment)?.news }
+
+// Whether its booked time, its time in the plan and its last notice's are all before today.
+pub fn Told.is_over(self, entry: Entry, today: Date) -> Bool {
+  entry.appointment.booked.date < today
+    and (entry.replacement is not some(planned) or planned.date < today)
+    and (@last_to(entry.appointment)?.time is not some(said) or said.date < today)
+}
+
+pub fn Told.is_due(self, entry: Entry, today: Date) -> Bool {
+  not News.of(entry).repeats(@last_to(entry.appointment)) and not @is_over(entry, today)
+}
+
+pub fn Told.update_for(self, entry: Entry) -> Update {
+  Update { appointment: entry.appointment, news: News.of(entry), last: @last_to(entry.appointment) }
+}
+
+pub fn Told.record(edit self, updates: [Update]) {
+  for update in updates {
+    @by_id[update.appointment.id] = Last { booked: update.appointment.booked, news: update.news }
+  }
+}
+
+// Otherwise a visitor who later booked the old start again would count as told about it.
+pub fn Told.forget_rebooked(edit self, entries: [Entry]) {
+  for entry in entries {
+    if @find(entry.appointment) is none { _ = @by_id.swap_remove(entry.appointment.id) }
+  }
+}
