@@ -7,6 +7,7 @@ import ./notices
 import ./offers { Offers }
 import ./plan { Entry, Outcome, Plan }
 import ./slots { Slot }
+import ./told { News, Round }
 
 pub data Final { schedule: Text, notices: Text }
 
@@ -83,6 +84,29 @@ fn schedule(made: Plan, possibility: Size) -> Text {
 fn arrival(entry: Entry, possibility: Size) -> (Bool, Int) {
   visit = entry.visit(possibility)
   (visit is none, (visit else entry.appointment.booked).minutes_since_1970())
+}
+
+// A row for each of a round's notices.
+pub fn round_sheet(round: Round) -> Text {
+  var sheet = new_sheet([
+    "kind", "new_date", "new_time", "last_kind", "last_date", "last_time", "arabic", "english",
+  ])
+  for update in round.updates {
+    wording = [notices.arabic_update(update, round.day), notices.english_update(update, round.day)]
+    sheet.write_row(
+      booking_cells(update.appointment)
+        + news_cells(update.news)
+        + news_cells(update.last)
+        + wording
+    )
+  }
+
+  with_byte_order_mark(sheet.take_text())
+}
+
+fn news_cells(news: News?) -> List<Text> {
+  kind: List<Text> = [news?.kind.words else ""]
+  kind + slot_cells(news?.time)
 }
 
 fn new_sheet(more_columns: [Text]) -> csv.Writer {

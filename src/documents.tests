@@ -1,6 +1,7 @@
 import ./dates { Candidates }
-import ./fixtures { booked, day, ministry }
+import ./fixtures { booked, day, ministry, slot }
 import ./propose { Search }
+import ./told { Update }
 
 fn uncertain() -> Dates {
   Dates {
@@ -58,4 +59,21 @@ test "a spreadsheet won't run a name, or drop a phone number's zero" {
   var visits = booked(["02-15 11:00"])
   (visits[0].name, visits[0].contact) = ("=1+1", "0500000001")
   expect lines(prepared(uncertain(), visits).changes)[1].starts_with("A1,'=1+1,'0500000001,")
+}
+
+test "a round's sheet has each notice, and the one that it replaces" {
+  standby = News { kind: :might_move, time: slot("03-15 11:00") }
+  visits = booked(["03-09 11:00", "03-09 11:30"])
+  updates = [
+    Update { appointment: visits[0], news: standby, last: none },
+    Update { appointment: visits[1], news: News { kind: :stands }, last: standby },
+  ]
+  rows = csv.rows(round_sheet(Round { number: 1, day: day("01-07"), updates }), ',')
+  expect rows.map(row => row[..12].join(",")) == [
+    "id,name,contact,minutes,booked_date,booked_time,kind,new_date,new_time,last_kind,last_date,last_time",
+    "A1,Visitor 1,,30,2027-03-09,11:00,might move,2027-03-15,11:00,,,",
+    "A2,Visitor 2,,30,2027-03-09,11:30,stands,,,might move,2027-03-15,11:00",
+  ]
+  expect rows[0][12..].join(",") == "arabic,english"
+  expect rows[2][12].starts_with("موعدكم رقم A2") and rows[2][13].starts_with("Your appointment A2")
 }

@@ -1,11 +1,12 @@
 // The notices for the affected visitors, in Arabic and in English.
-import time
+import time { Date }
 import zone
 import ./appointments { Appointment }
 import ./offers { Offers }
 import ./office { Weekday }
 import ./plan { Outcome, Plan }
 import ./slots { Slot }
+import ./told { Round, Update }
 
 pub data Notice { appointment: Appointment, outcome: Outcome }
 
@@ -45,7 +46,7 @@ pub fn for_affected(final: Plan, possibility: Size, given: Offers) -> List<Notic
 }
 
 pub fn Notice.english(self) -> Text {
-  yours = "Your appointment {@appointment.id} on {in_english(@appointment.booked)}"
+  yours = yours_in_english(@appointment)
   match @outcome {
     :kept => "{yours} stands as booked. Please disregard any earlier word of a change."
     :moved(slot) => "{yours} has moved to {in_english(slot)}. We apologize for the change."
@@ -55,7 +56,7 @@ pub fn Notice.english(self) -> Text {
 }
 
 fn Notice.arabic(self) -> Text {
-  yours = "موعدكم رقم {@appointment.id} يوم {in_arabic(@appointment.booked)}"
+  yours = yours_in_arabic(@appointment)
   match @outcome {
     :kept => "{yours} قائم دون تغيير. نرجو تجاهل أي إشعار سابق بتغييره."
     :moved(slot) => "تم نقل {yours} إلى يوم {in_arabic(slot)}. نعتذر عن هذا التغيير."
@@ -64,15 +65,90 @@ fn Notice.arabic(self) -> Text {
   }
 }
 
-// The notices as one document, with a rule below each.
-pub fn document(notices: [Notice]) -> Text {
-  var text = ""
-  for notice in notices {
-    address = "{notice.appointment.name}  {notice.appointment.contact}"
-    text.add("{address.trim()}\n\n{notice.arabic()}\n\n{notice.english()}\n\n{"-".repeat(40)}\n")
+// News that doesn't depend on an announcement is worded as the final notice is.
+fn settled(update: Update) -> Notice? {
+  outcome: Outcome = match update.news.kind {
+    :might_move => return none
+    :stands => :kept
+    :moved | :unplaced => if update.news.time is some(slot) { :moved(slot) } else { :unplaced }
+  }
+
+  Notice { appointment: update.appointment, outcome }
+}
+
+pub fn english_update(update: Update, today: Date) -> Text {
+  var text = settled(update)?.english() else english_standby(update.appointment, update.news.time)
+  if update.is_late(today) { text.add(" If you missed it, please contact us.") }
+  if update.last is not none { text.add(" This notice replaces our earlier one.") }
+  if update.withdrawn() is some(slot) {
+    text.add(" The time that we gave you, {in_english(slot)}, is withdrawn.")
   }
 
   text
+}
+
+pub fn arabic_update(update: Update, today: Date) -> Text {
+  var text = settled(update)?.arabic() else arabic_standby(update.appointment, update.news.time)
+  if update.is_late(today) { text.add(" إذا فاتكم هذا الموعد فنرجو التواصل معنا.") }
+  if update.last is not none { text.add(" يحل هذا الإشعار محل إشعارنا السابق.") }
+  if update.withdrawn() is some(slot) {
+    text.add(" وقد أُلغي الوقت الذي أبلغناكم به، وهو يوم {in_arabic(slot)}.")
+  }
+
+  text
+}
+
+fn english_standby(appointment: Appointment, standby: Slot?) -> Text {
+  warning = "{yours_in_english(appointment)} might move. "
+    + "That depends on the announcement of Ramadan's dates, and we'll write again."
+  slot = standby else return "{warning} We have no standby time for you yet."
+  "{warning} Your standby time is {in_english(slot)}."
+}
+
+fn arabic_standby(appointment: Appointment, standby: Slot?) -> Text {
+  warning = "قد يُنقل {yours_in_arabic(appointment)}. "
+    + "يتوقف ذلك على إعلان بداية شهر رمضان ونهايته، وسنراسلكم مرة أخرى."
+  slot = standby else return "{warning} لا يتوفر موعد احتياطي حاليًا."
+  "{warning} الموعد الاحتياطي هو يوم {in_arabic(slot)}."
+}
+
+// The notices as one document.
+pub fn document(notices: [Notice]) -> Text {
+  var text = ""
+  for notice in notices {
+    text.add(letter(notice.appointment, notice.arabic(), notice.english()))
+  }
+
+  text
+}
+
+pub fn round_document(round: Round) -> Text {
+  var text = ""
+  for update in round.updates {
+    text.add(
+      letter(
+        update.appointment,
+        arabic_update(update, round.day),
+        english_update(update, round.day),
+      )
+    )
+  }
+
+  text
+}
+
+// One notice of a document, with a rule below it.
+fn letter(visitor: Appointment, arabic: Str, english: Str) -> Text {
+  address = "{visitor.name}  {visitor.contact}"
+  "{address.trim()}\n\n{arabic}\n\n{english}\n\n{"-".repeat(40)}\n"
+}
+
+fn yours_in_english(appointment: Appointment) -> Text {
+  "Your appointment {appointment.id} on {in_english(appointment.booked)}"
+}
+
+fn yours_in_arabic(appointment: Appointment) -> Text {
+  "موعدكم رقم {appointment.id} يوم {in_arabic(appointment.booked)}"
 }
 
 fn in_english(slot: Slot) -> Text {

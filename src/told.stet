@@ -39,6 +39,21 @@ pub fn News.repeats(self, last: News?) -> Bool {
 // One notice of a round. `last` is the one that it replaces.
 pub data Update { appointment: Appointment, news: News, last: News? }
 
+// The time that the last notice gave, if this one takes it away.
+pub fn Update.withdrawn(self) -> Slot? {
+  last = try @last
+  if @news.has_time_of(last) { none } else { last.time }
+}
+
+// Whether it gives a time before today, or says that a booking before today stands.
+pub fn Update.is_late(self, today: Date) -> Bool {
+  named = if @news.kind is :stands { @appointment.booked } else { @news.time else return false }
+  named.date < today
+}
+
+// The notices that were issued together on one day.
+pub data Round { number: Int, day: Date, updates: List<Update> }
+
 data Last { booked: Slot, news: News }
 
 pub type Told { by_id: Map<Text, Last> }
