@@ -12,6 +12,7 @@ import ./propose { Search }
 import ./setup { Setup }
 import ./slots { Span }
 import ./summary { Group, Summary }
+import ./told { Update }
 
 pub const calendar_weeks = 9
 
@@ -47,8 +48,9 @@ pub type App {
   // The text in each field of the open form, and the field that has the focus.
   pub drafts: List<Draft> = [],
   pub field: Size = 0,
-  // The list that's being reviewed, and the selected row of any list.
+  // The list that's open in the review and in the last step, and the selected row of any list.
   pub group: Group = :must_move,
+  pub shows_final: Bool = false,
   pub row: Size = 0,
 }
   claim has_unique_ids(@appointments)
@@ -196,7 +198,7 @@ fn App.open(edit self, step: Step) {
   proved require not step.has_plan() or @find_stray_break() is none
 
   if step.has_plan() { @setup.has_own_hours = true }
-  (@step, @row) = (step, 0)
+  (@step, @shows_final, @row) = (step, false, 0)
   if not step.has_plan() {
     @summary = none
   } else if @summary is none {
@@ -210,6 +212,12 @@ fn App.open(edit self, step: Step) {
 }
 
 pub fn App.current(self) -> Frozen<Summary> { @summary else panic("this step has no plan") }
+
+// The notice in this row of those that are due.
+pub fn App.due_at(self, row: Size) -> Update {
+  shown = @current()
+  @given.told.update_for(shown.plan.entries[shown.due[row]])
+}
 
 // The wizard may be left open overnight, and yesterday's proposals may be too soon by now.
 pub fn App.set_today(edit self, today: Date) {
@@ -239,10 +247,6 @@ fn App.unfinished_before(self, step: Step) -> Text? {
 
   if not @setup.has_own_hours and Int(step) > Int(@step) + 1 {
     return "Go through the hours in steps 2 and 3 first."
-  }
-
-  if step is :notices and @setup.dates.confirmed() is none {
-    return "Notices have to wait until both days are announced, in step 5."
   }
 
   none

@@ -1,11 +1,19 @@
-// The last step: the notices, to read over before they're written.
+// The last step: the notices that are due, and the final ones once the dates are confirmed.
 import extra/term_ui as ui
 import extra/tui { Style }
 import ./app { App }
 import ./notices { Notice }
 import ./review
+import ./told { News, Update }
 
-const columns = [
+const due_columns = [
+  ui.TableColumn { title: "ID", width: :at_most(14) },
+  ui.TableColumn { title: "Visitor" },
+  ui.TableColumn { title: "News", width: :fixed(23) },
+  ui.TableColumn { title: "Last told", width: :fixed(23) },
+]
+
+const final_columns = [
   ui.TableColumn { title: "ID", width: :at_most(14) },
   ui.TableColumn { title: "Visitor" },
   ui.TableColumn { title: "Booked", width: :fixed(17) },
@@ -14,6 +22,57 @@ const columns = [
 
 pub fn show(edit app: App) {
   current = app.current()
+  var titles: List<Text> = ["Due {current.due.size.with_commas()}"]
+  if app.setup.dates.confirmed() is not none {
+    titles.push("Final notices {current.notices.size.with_commas()}")
+  }
+
+  var tab: Size = Int(app.shows_final)
+  review.show_tabs("lists", titles, edit tab)
+  if (tab == 1) != app.shows_final { (app.shows_final, app.row) = (tab == 1, 0) }
+
+  if app.shows_final { show_final(edit app) } else { show_due(edit app) }
+}
+
+fn show_due(edit app: App) {
+  current = app.current()
+  ui.column(() => {
+    if current.due.is_empty() {
+      ui.text("No notices are due.")
+    } else {
+      app.row = ui.table_list("due", due_columns, current.due.size, app.row, (row, column) => {
+        due_cell(app.due_at(row), column)
+      })
+    }
+
+    review.show_warnings(current)
+  })
+
+  if app.row < current.due.size {
+    show_notice(app.row, current.due.size, notices.english_update(app.due_at(app.row), app.today))
+  }
+}
+
+fn due_cell(update: Update, column: Size) {
+  match column {
+    0 => ui.label(update.appointment.id)
+    1 => ui.label(update.appointment.name)
+    2 => news_cell(update.news)
+    _ if update.last is some(last) => news_cell(last)
+    else => ui.label("nothing", style: Style { dim: true })
+  }
+}
+
+fn news_cell(news: News) {
+  slot = news.time else return ui.label(news.kind.words, style: Style {
+    color: if news.kind is :unplaced { :red } else { :usual },
+  })
+
+  ui.label("{news.kind.words} {slot.short_label()}")
+}
+
+fn show_final(edit app: App) {
+  current = app.current()
   review.show_totals(current, none)
 
   sent = current.notices
@@ -21,19 +80,14 @@ pub fn show(edit app: App) {
     return ui.text("Every appointment stands, so nobody needs a notice.")
   }
 
-  app.row =
-    ui.table_list("notices", columns, sent.size, app.row, (row, column) => cell(sent[row], column))
+  app.row = ui.table_list("notices", final_columns, sent.size, app.row, (row, column) => {
+    final_cell(sent[row], column)
+  })
 
-  // Most terminals can't lay out Arabic, so only the English is shown.
-  ui.panel(
-    "Notice {app.row + 1} of {sent.size}",
-    height: :fixed(5),
-    padding: (1, 0),
-    () => ui.text(sent[app.row].english()),
-  )
+  show_notice(app.row, sent.size, sent[app.row].english())
 }
 
-fn cell(notice: Notice, column: Size) {
+fn final_cell(notice: Notice, column: Size) {
   match (column, notice.outcome) {
     (0, _) => ui.label(notice.appointment.id)
     (1, _) => ui.label(notice.appointment.name)
@@ -42,4 +96,9 @@ fn cell(notice: Notice, column: Size) {
     (_, :moved(slot)) => ui.label(slot.label())
     (_, :unplaced) => ui.label("unplaced", style: Style { color: :red })
   }
+}
+
+// Most terminals can't lay out Arabic, so only the English is shown.
+fn show_notice(row: Size, count: Size, english: Str) {
+  ui.panel("Notice {row + 1} of {count}", padding: (1, 0), () => ui.text(english))
 }

@@ -1,24 +1,42 @@
-import ./wizard { Wizard, down, to_review }
+import ./wizard { Wizard, down, left, right, to_review }
 
-test "the notices wait for both announcements" {
+test "the final notices wait for both announcements, but those that are due don't" {
   var wizard = Wizard.new(["02-08 08:00", "02-15 11:00", "03-09 11:00"])
-  wizard.press("{to_review}{each("6", "\r\r", "\r \r")}")
-  expect wizard.shows("Notices have to wait") and not wizard.shows("Your appointment")
+  wizard.press("{to_review}{each("6", "\r\r", "\r \r")}{right}")
+  expect wizard.shows("Due 2") and wizard.shows("Your appointment") and not wizard.shows("Final")
 }
 
-test "each affected visitor's notice can be read" {
+test "the notices that are due are listed by booked time, and each can be read" {
+  var wizard = Wizard.new(["02-15 08:00", "02-15 11:00", "02-08 08:00"])
+  wizard.press("{to_review}6")
+  expect wizard.shows(
+    "A3 Visitor 3 might move 8 Feb 10:00 nothing A1 Visitor 1 moved 15 Feb 10:00 nothing"
+  )
+  expect wizard.shows("Notice 1 of 2") and wizard.shows("8 February 2027 at 08:00 might move")
+
+  wizard.press(down)
+  expect wizard.shows("Notice 2 of 2") and wizard.shows("15 February 2027 at 08:00 has moved")
+}
+
+test "each affected visitor's final notice can be read" {
   var wizard = Wizard.new(["02-08 08:00", "02-15 11:00", "03-09 11:00"])
-  wizard.press("{to_review}\r {down}{down} \r")
+  wizard.press("{to_review}\r {down}{down} \r{right}")
   expect wizard.shows("Notice 1 of 2")
     and wizard.shows("A1 on Monday 8 February 2027 at 08:00 has moved")
 
   wizard.press(down)
   expect wizard.shows("Notice 2 of 2")
     and wizard.shows("A3 Visitor 3 Tue 9 Mar 11:00 Mon 8 Mar 11:00")
+
+  wizard.press(left)
+  expect wizard.shows("Last told") and wizard.shows("Notice 1 of 2")
 }
 
 test "it says so if nobody is affected" {
   var wizard = Wizard.new(["02-15 11:00"])
   wizard.press("{to_review}\r {down}{down} \r")
+  expect wizard.shows("No notices are due")
+
+  wizard.press(right)
   expect wizard.shows("nobody needs a notice")
 }

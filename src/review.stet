@@ -22,12 +22,7 @@ pub fn show(edit app: App) {
   var tab: Size = Int(app.group)
   ui.column(() => {
     titles = Group.all.map(group => "{group.title} {current.members(group).size.with_commas()}")
-    ui.row(() => {
-      ui.tabs("groups", titles.map(title => title[..]), edit tab, takes_focus: false)
-      ui.spacer()
-      ui.label("← →", style: Style { dim: true })
-    })
-
+    show_tabs("groups", titles, edit tab)
     if Group.all[tab] != app.group { (app.group, app.row) = (Group.all[tab], 0) }
 
     members = current.members(app.group)
@@ -40,6 +35,14 @@ pub fn show(edit app: App) {
   ui.column(() => {
     show_totals(current, selected)
     ui.label("Notices due: {current.due.size.with_commas()}")
+  })
+}
+
+pub fn show_tabs(name: Str, titles: [Text], edit tab: Size) {
+  ui.row(() => {
+    ui.tabs(name, titles.map(title => title[..]), edit tab, takes_focus: false)
+    ui.spacer()
+    if titles.size > 1 { ui.label("← →", style: Style { dim: true }) }
   })
 }
 
@@ -82,18 +85,22 @@ pub fn show_totals(current: Summary, selected: Entry?) {
 
     hidden = current.totals.size - max_totals_rows
     if hidden > 0 { ui.label("and {hidden} more", style: Style { dim: true }) }
-    if current.broken_offers > 0 {
-      ui.label("Times given out that no longer work: {current.broken_offers}", style: alarm)
-    }
-
-    if current.called_off > 0 {
-      ui.label("Moves given out that are now off: {current.called_off}", style: alarm)
-    }
-
-    if current.missing > 0 {
-      ui.label("Appointments missing from the export: {current.missing}", style: alarm)
-    }
+    show_warnings(current)
   })
+}
+
+pub fn show_warnings(current: Summary) {
+  if current.broken_offers > 0 {
+    ui.label("Times given out that no longer work: {current.broken_offers}", style: alarm)
+  }
+
+  if current.called_off > 0 {
+    ui.label("Moves given out that are now off: {current.called_off}", style: alarm)
+  }
+
+  if current.missing > 0 {
+    ui.label("Appointments missing from the export: {current.missing}", style: alarm)
+  }
 }
 
 fn totals_cells(month: Str, kept: Str, moved: Str, unplaced: Str) {

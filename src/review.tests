@@ -191,8 +191,11 @@ test "all three warnings fit on the screen, even with more possibilities than it
     App.new(copy wizard.app.appointments.value[1..], setup, wizard.app.given, day("01-07"))
 
   (key, row) = each(("4", "A3 Visitor 3"), ("5", "The first day is"))
-  wizard.press("{key}6")  // The refusal fills the status line.
-  expect wizard.shows(row) and wizard.shows("Notices have to wait")
+  wizard.press(key)
+  wizard.app.message = :news("This fills the status line.")
+  wizard.press("")
+  expect wizard.shows(row) and wizard.shows("This fills the status line.")
+  expect wizard.shows("Notices due: 2") == (key == "4")
   expect wizard.shows(
     "and 1 more Times given out that no longer work: 1 Moves given out that are now off: 1 "
       + "Appointments missing from the export: 1"

@@ -82,3 +82,8 @@ pub fn short_date(date: Date) -> Text { zone.format("%a %-d %b", date.start_of_d
 
 // Such as "Mon 8 Feb 09:30".
 pub fn Slot.label(self) -> Text { "{short_date(@date)} {time_text(@span.start)}" }
+
+// Such as "8 Feb 09:30".
+pub fn Slot.short_label(self) -> Text {
+  "{zone.format("%-d %b", @date.start_of_day())} {time_text(@span.start)}"
+}
