@@ -12,7 +12,7 @@ import ./propose { Search }
 import ./setup { Setup }
 import ./slots { Span }
 import ./summary { Group, Summary }
-import ./told { Update }
+import ./told { Round, Update }
 
 pub const calendar_weeks = 9
 
@@ -52,6 +52,8 @@ pub type App {
   pub group: Group = :must_move,
   pub shows_final: Bool = false,
   pub row: Size = 0,
+  // Whether it's asking to issue a round.
+  pub is_asking: Bool = false,
 }
   claim has_unique_ids(@appointments)
   // There's a plan in the steps after the forms.
@@ -213,12 +215,6 @@ fn App.open(edit self, step: Step) {
 
 pub fn App.current(self) -> Frozen<Summary> { @summary else panic("this step has no plan") }
 
-// The notice in this row of those that are due.
-pub fn App.due_at(self, row: Size) -> Update {
-  shown = @current()
-  @given.told.update_for(shown.plan.entries[shown.due[row]])
-}
-
 // The wizard may be left open overnight, and yesterday's proposals may be too soon by now.
 pub fn App.set_today(edit self, today: Date) {
   claim @today == today and @step == old @step and @setup == old @setup
@@ -334,4 +330,28 @@ pub fn App.give_out(edit self) -> Documents {
   @given.edit_value(given => given.record(shown.plan))
   @summary = summarize(@appointments, @setup, @given, @today)
   written
+}
+
+// The notice in this row of those that are due.
+pub fn App.due_at(self, row: Size) -> Update {
+  shown = @current()
+  @given.told.update_for(shown.plan.entries[shown.due[row]])
+}
+
+// If no notice is due, says so and returns false.
+pub fn App.check_for_due(edit self) -> Bool {
+  if not @current().due.is_empty() { return true }
+  @message = :news("Nothing is due, so no round was written.")
+  false
+}
+
+// All that's due, as a round. Nobody has been told yet.
+pub fn App.next_round(self, number: Int) -> Round {
+  Round { number, day: @today, updates: List.filled_by(@current().due.size, row => @due_at(row)) }
+}
+
+// Records that a round's notices are in its files.
+pub fn App.tell(edit self, round: Round) {
+  @given.edit_value(given => given.told.record(round))
+  if @step.has_plan() { @summary = summarize(@appointments, @setup, @given, @today) }
 }

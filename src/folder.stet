@@ -3,8 +3,10 @@
 import io
 import json { Json }
 import ./documents { Documents }
+import ./notices
 import ./offers { Offers }
 import ./setup { Setup }
+import ./told { Round }
 
 const plan_file = "plan.json"
 pub const changes_file = "changes.csv"
@@ -103,4 +105,25 @@ fn replace_documents(folder: Path, written: Documents) {
     io.save("{folder}/{schedule_file}", final.schedule)
     io.save("{folder}/{notices_file}", final.notices)
   }
+}
+
+pub fn text_file(round: Int) -> Text { "round-{round}.txt" }
+
+pub fn sheet_file(round: Int) -> Text { "round-{round}.csv" }
+
+// The first number after `last` whose files would replace nothing.
+pub fn free_round(folder: Path, last: Int) -> Int {
+  var number = last + 1
+  while is_taken(folder, text_file(number)) or is_taken(folder, sheet_file(number)) { number += 1 }
+  number
+}
+
+fn is_taken(folder: Path, name: Str) -> Bool { io.stat_no_follow("{folder}/{name}") is not none }
+
+pub fn save_text(folder: Path, round: Round) {
+  io.save_new("{folder}/{text_file(round.number)}", notices.round_document(round))
+}
+
+pub fn save_sheet(folder: Path, round: Round) {
+  io.save_new("{folder}/{sheet_file(round.number)}", documents.round_sheet(round))
 }

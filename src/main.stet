@@ -32,7 +32,16 @@ fn Options.current_day(self) -> Date { @today else time.date(Clock.now() + 3h) }
 
 // There's no other way to write a plan.
 claim never uses folder.publish except [State.write_files]
-claim never uses files except [files.read, folder.open, folder.save, folder.publish]
+
+claim never uses files except [
+  files.read,
+  folder.open,
+  folder.save,
+  folder.publish,
+  folder.free_round,
+  folder.save_text,
+  folder.save_sheet,
+]
 
 // How long the program has to finish after a signal such as SIGTERM.
 const time_to_stop = 5s
@@ -49,8 +58,9 @@ fn State.save_changes(edit self, path: Path) {
   @saved = @app.setup
 }
 
-// After a failure, the new times stay held only if a file may give them.
-fn State.write_files(edit self, path: Path) {
+// After a failure, the new times stay held only if a file may give them. Returns true if all was
+// written.
+fn State.write_files(edit self, path: Path) -> Bool {
   // What's written is the plan on the screen, and what's saved with it holds its times.
   claim before folder.publish(_, saved, published) {
     shown = (old @app).current()
@@ -71,7 +81,7 @@ fn State.write_files(edit self, path: Path) {
       io.Error(cause) => @app.message = :problem("Not all written: {cause}")
     }
 
-    return
+    return false
   }
 
   @saved = @app.setup
@@ -82,6 +92,23 @@ fn State.write_files(edit self, path: Path) {
       "Wrote {schedule_file}, {notices_file} and {changes_file}."
     }
   )
+  true
+}
+
+fn State.issue_round(edit self, path: Path) {
+  if not @app.check_for_due() { return }
+
+  round = @app.next_round(folder.free_round(path, @app.given.told.last_round))
+  if not @write_files(path) { return }
+
+  folder.save_text(path, round)
+  @app.tell(round)
+  @saved = none
+  folder.save_sheet(path, round)
+  @save_changes(path)
+  @app.message = :news(
+    "Wrote {folder.text_file(round.number)} and {folder.sheet_file(round.number)}, to be sent now."
+  )
 }
 
 fn State.show(edit self, options: Options) {
@@ -89,9 +116,14 @@ fn State.show(edit self, options: Options) {
   claim before State.write_files(state, _) { last Options.current_day returned state.app.today }
 
   if ui.every("clock", 1m) { @app.set_today(options.current_day()) }
-  if view.show(edit @app) {
+  if view.show(edit @app) is some(request) {
     @app.set_today(options.current_day())
-    @write_files(options.folder.path())
+    match request {
+      :files => _ = @write_files(options.folder.path())
+      :round => @issue_round(options.folder.path()) catch e {
+        @app.message = :problem("Not all written: {e}")
+      }
+    }
   }
 
   if ui.every("save", save_interval) {

@@ -8,7 +8,7 @@ import ./fixtures { span }
 import ./offers { Offers }
 import ./office
 import ./slots
-import ./wizard { clear, down, escape, mark_dates, to_review }
+import ./wizard { clear, down, escape, mark_dates, right, to_review }
 
 const bookings = """
   id,name,contact,date,time,minutes
@@ -404,4 +404,120 @@ test "an older folder counts what's missing by its changes.csv, or failing that 
   }
 
   expect counts_missing("01-07", 1)
+}
+
+// Rounds.
+
+// Marks README.md's dates, which include 10 March, and accepts the hours.
+const to_readme_review = "{mark_dates}{right}{right}l{"\r".repeat(12)}"
+
+// Each notice in a round's sheet, as in "A2 moved 02-08 10:00".
+fn sent_in(round: Int) -> List<Text> {
+  csv.rows(file("round-{round}.csv") else "id", ',')[1..].map(
+    row => "{csv.unescape_formula(row[0])} {row[6]} {row[7].trim_prefix("2027-")} {row[8]}".trim()
+  )
+}
+
+// Whether the review counts this many, at another start on the same day.
+fn counts_due(count: Int) -> Bool {
+  expect session("") == 0
+  Stdout.out.contains("Notices due: {count} ")
+}
+
+fn export_four() {
+  export(["A1 02-15 08:00", "A2 02-08 08:00", "A3 03-09 11:00", "A4 02-15 11:00"])
+}
+
+const first_round: List<Text> = [
+  "A2 might move 02-08 10:00",
+  "A1 moved 02-15 10:00",
+  "A3 might move 03-15 11:00",
+]
+
+test "a round tells those who are due, once, and long before the announcements" {
+  run_as_written()
+  export_four()
+  expect session("{to_readme_review}6n{escape}") == 0 and counts_due(3)
+  expect io.list_names("work") == ["plan.json"]
+
+  expect session("6nyny") == 0 and sent_in(1) == first_round
+  expect io.list_names("work") == ["changes.csv", "plan.json", "round-1.csv", "round-1.txt"]
+  expect file("round-1.txt")?.count("Your appointment") == 3
+
+  before = copy Fs.files
+  expect counts_due(0) and session("6n") == 0 and Stdout.out.contains("Nothing is due")
+  expect session("6ny") == 0 and Fs.files == before
+}
+
+// Issues the first round, and the second once 8 February has been announced.
+fn issue_two_rounds() {
+  export_four()
+  expect session("{to_readme_review}6ny") == 0 and Stdout.out.contains("Wrote round-1.txt")
+  expect session_on("02-07", "5 6ny") == 0 and sent_in(2) == ["A2 moved 02-08 10:00"]
+}
+
+test "each later round has only what has changed" {
+  run_as_written()
+  issue_two_rounds()
+  names = ["round-1.txt", "round-1.csv", "round-2.txt", "round-2.csv"]
+  earlier = names.map(name => file(name))
+
+  expect session_on("03-08", "5{down.repeat(3)} 6ny") == 0 and sent_in(3) == ["A3 stands"]
+  expect has_in_file("round-3.txt", "Monday 15 March 2027 at 11:00, is withdrawn")
+  expect ["A1", "A2", "A3"].all(id => has_in_file("notices.txt", "Your appointment {id}"))
+  expect names.map(name => file(name)) == earlier
+}
+
+// From the review, enters these closed days and goes back there.
+fn closing(days: Str) -> Text { "2{down.repeat(6)}{clear}{days}{"\r".repeat(5)}" }
+
+test "what a visitor was told outlasts a gap in the export, and a later notice withdraws it" {
+  run_as_written()
+  export(["C1 02-22 08:00"])
+  expect session("{to_readme_review}6ny") == 0 and sent_in(1) == ["C1 moved 02-22 10:00"]
+
+  export([])
+  expect counts_due(0) and session("w") == 0
+  export(["C1 02-22 08:00"])
+  expect counts_due(0)
+
+  expect session(closing("2027-02-22")) == 0 and counts_due(1)
+  expect session("w") == 0 and counts_due(1)
+  expect session("6ny") == 0 and sent_in(2) == ["C1 moved 02-23 10:00"]
+  expect has_in_file("round-2.csv", "10:00,moved,2027-02-22,10:00,")
+  expect has_in_file("round-2.txt", "Monday 22 February 2027 at 10:00, is withdrawn")
+}
+
+test "a late round leaves out what's over, and asks those who may have missed their time to call" {
+  run_as_written()
+  export(["E1 02-15 08:00", "E2 03-08 11:00"])
+  expect session("{to_readme_review}{closing("2027-03-07 to 2027-03-08")}w") == 0
+  expect session_on("03-06", "6ny") == 0 and sent_in(1) == ["E2 moved 03-04 11:00"]
+  expect has_in_file("round-1.txt", "If you missed it, please contact us.")
+}
+
+test "a round never replaces a file, or uses a number twice" {
+  run_as_written()
+  export_four()
+  own = each("round-1.csv", "round-1.txt")
+  Fs.write_file("work/{own}", "the cleaners' rota")
+  expect session("{to_readme_review}6ny") == 0 and sent_in(2) == first_round
+  expect file(own) == "the cleaners' rota"
+
+  for name in [own, "round-2.csv", "round-2.txt"] { io.remove("work/{name}") }
+  expect session_on("02-07", "5 6ny") == 0 and sent_in(3) == ["A2 moved 02-08 10:00"]
+}
+
+test "an older folder opens with nobody told" {
+  run_as_written()
+  export(["A1 02-15 08:00"])
+  write_old_plan(old_offers)
+  expect session("6ny") == 0 and sent_in(1) == ["A1 moved 02-15 10:15"]
+}
+
+test "Ctrl-Q and Ctrl-C quit from the question, and issue nothing" {
+  run_as_written()
+  (key, code) = each(("\x11", 0), ("\x03", 130))
+  Stdin.after(1s, "{to_review}6n{key}")
+  expect main() == code and io.list_names("work") == ["plan.json"]
 }

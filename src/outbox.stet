@@ -4,7 +4,8 @@ import extra/tui { Style }
 import ./app { App }
 import ./notices { Notice }
 import ./review
-import ./told { News, Update }
+import ./summary { Summary }
+import ./told { Kind, News, Update }
 
 const due_columns = [
   ui.TableColumn { title: "ID", width: :at_most(14) },
@@ -101,4 +102,36 @@ fn final_cell(notice: Notice, column: Size) {
 // Most terminals can't lay out Arabic, so only the English is shown.
 fn show_notice(row: Size, count: Size, english: Str) {
   ui.panel("Notice {row + 1} of {count}", padding: (1, 0), () => ui.text(english))
+}
+
+// Returns true once the administrator has asked for a round, and said yes to it.
+pub fn ask_for_round(edit app: App) -> Bool {
+  if ui.is_pressed(:char('n'), help: "issue a round") { app.is_asking = app.check_for_due() }
+  if not app.is_asking { return false }
+
+  var is_agreed = false
+  ui.intercept_keys(event => {
+    (app.is_asking, is_agreed) = (false, event is :key(:char('y'), :plain))
+
+    // Ctrl-C and Ctrl-Q still quit.
+    if event is :key(:char('q'), :ctrl) { ui.quit() }
+    event is not :key(_, :ctrl)
+  })
+
+  if app.is_asking { show_question(app.current()) }
+  is_agreed
+}
+
+fn show_question(current: Summary) {
+  title = "Issue a round of {current.due.size.with_noun("notice", "notices")}?"
+  ui.dialog("round", title, gap: 1, () => {
+    ui.column(
+      () => for kind in Kind.all {
+        count = current.due.count(index => News.of(current.plan.entries[index]).kind == kind)
+        ui.label("{kind.words.pad_end(12)}{count.with_commas().pad_start(9)}")
+      }
+    )
+
+    ui.text("y issues it, and any other key cancels.")
+  })
 }

@@ -1,4 +1,4 @@
-import ./wizard { Wizard, down, left, right, to_review }
+import ./wizard { Wizard, clear, down, escape, left, right, to_review }
 
 test "the final notices wait for both announcements, but those that are due don't" {
   var wizard = Wizard.new(["02-08 08:00", "02-15 11:00", "03-09 11:00"])
@@ -39,4 +39,38 @@ test "it says so if nobody is affected" {
 
   wizard.press(right)
   expect wizard.shows("nobody needs a notice")
+}
+
+fn with_four_due() -> Wizard {
+  var wizard = Wizard.new(["02-08 08:00", "02-15 08:00", "02-16 08:00", "03-09 11:00"])
+  wizard.press("{to_review}6")
+  wizard
+}
+
+test "n gives the count of each kind, and any key but y only cancels" {
+  var wizard = with_four_due()
+  wizard.press("n")
+  expect wizard.shows("Issue a round of 4 notices?")
+  expect ["moved 2", "unplaced 0", "might move 2", "stands 0"].all(count => wizard.shows(count))
+
+  wizard.press(each(escape, "n", "w", "Y", "4", "\r", down, clear, "\x1b[200~y\x1b[201~"))
+  wizard.press("y")
+  expect not wizard.shows("Issue a round of") and wizard.shows("Notice 1 of 4")
+  expect wizard.app.given.office is none
+}
+
+test "after y nothing is due, and n says so" {
+  var wizard = with_four_due()
+  wizard.press("ny")
+  expect wizard.shows("Due 0") and wizard.shows("No notices are due.")
+
+  wizard.press("n")
+  expect wizard.shows("Nothing is due") and not wizard.shows("Issue a round of")
+}
+
+test "a later notice is listed with the last, and can be read in full" {
+  var wizard = with_four_due()
+  wizard.press("ny5{down} 6{down}")
+  expect wizard.shows("A4 Visitor 4 stands might move 14 Mar 11:00")
+  expect wizard.shows("11:00, is withdrawn.")
 }

@@ -34,7 +34,7 @@ pub fn show(edit app: App) {
   selected = current.members(app.group).get(app.row).map(index => current.plan.entries[index])
   ui.column(() => {
     show_totals(current, selected)
-    ui.label("Notices due: {current.due.size.with_commas()}")
+    ui.label("Notices due: {current.due.size.with_commas()}", style: Style { bold: true })
   })
 }
 

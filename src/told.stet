@@ -56,7 +56,7 @@ pub data Round { number: Int, day: Date, updates: List<Update> }
 
 data Last { booked: Slot, news: News }
 
-pub type Told { by_id: Map<Text, Last> }
+pub type Told { by_id: Map<Text, Last>, pub readonly last_round: Int = 0 }
 
 pub Told is Json
 
@@ -85,8 +85,9 @@ pub fn Told.update_for(self, entry: Entry) -> Update {
   Update { appointment: entry.appointment, news: News.of(entry), last: @last_to(entry.appointment) }
 }
 
-pub fn Told.record(edit self, updates: [Update]) {
-  for update in updates {
+pub fn Told.record(edit self, round: Round) {
+  @last_round = round.number
+  for update in round.updates {
     @by_id[update.appointment.id] = Last { booked: update.appointment.booked, news: update.news }
   }
 }

@@ -20,7 +20,7 @@ fn each_news() -> List<Entry> {
 
 fn after_telling(said: Entry) -> Told {
   var told = Told.new()
-  told.record([told.update_for(said)])
+  told.record(Round { number: 1, day: day("01-07"), updates: [told.update_for(said)] })
   told
 }
 

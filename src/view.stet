@@ -9,8 +9,10 @@ import ./outbox
 import ./review
 import ./slots
 
-// Returns true if the administrator has asked for the files to be written.
-pub fn show(edit app: App) -> Bool {
+// What the administrator has asked to be written.
+pub type Request = files | round
+
+pub fn show(edit app: App) -> Request? {
   ui.intercept_keys(_ => {
     app.message = none
     false
@@ -28,11 +30,12 @@ pub fn show(edit app: App) -> Bool {
     :notices => outbox.show(edit app)
   })
 
+  wants_round = app.step is :notices and outbox.ask_for_round(edit app)
   wants_files = app.step.has_plan() and ui.is_pressed(:char('w'), help: "write files")
   shared_keys(edit app)
   status_line(app)
   ui.row(padding: (1, 0), () => ui.key_help())
-  wants_files
+  if wants_round { :round } else if wants_files { :files } else { none }
 }
 
 fn shared_keys(edit app: App) {

@@ -4,6 +4,7 @@ import ./app { App }
 import ./fixtures { booked, day, ministry }
 import ./offers { Offers }
 import ./setup { Setup }
+import ./told { Round }
 import ./view
 
 pub const escape = "\x1b"
@@ -33,14 +34,28 @@ pub fn Wizard.new(times: [Str] = []) -> Wizard {
   wizard
 }
 
+// Does to the wizard what main does.
+pub fn issue_round(edit app: App) -> Round {
+  round = app.next_round(app.given.told.last_round + 1)
+  _ = app.give_out()
+  app.tell(round)
+  round
+}
+
 pub fn Wizard.press(edit self, keys: Str) {
   @session.send_keys(keys, uses_alt: false)
   frame = @session.render((edit provider) => with ui.View = edit provider {
-    if view.show(edit @app) { _ = @app.give_out() }
+    match view.show(edit @app) {
+      some(:files) => _ = @app.give_out()
+      some(:round) => _ = issue_round(edit @app)
+      none => {}
+    }
   })
 
   @screen = frame.text()
 }
 
-// Whether the screen has this text, however many spaces are between its words.
-pub fn Wizard.shows(self, text: Str) -> Bool { @screen.words().list().join(" ").contains(text) }
+// Whether the screen has this text, however many spaces or borders are between its words.
+pub fn Wizard.shows(self, text: Str) -> Bool {
+  @screen.replace("│", " ").words().list().join(" ").contains(text)
+}
