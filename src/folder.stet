@@ -13,7 +13,8 @@ pub const changes_file = "changes.csv"
 pub const schedule_file = "schedule.csv"
 pub const notices_file = "notices.txt"
 
-pub data Saved { setup: Setup, given: Frozen<Offers> }
+// `unfinished` is a round that's saved before its files are, and until both are there.
+pub data Saved { setup: Setup, given: Frozen<Offers>, unfinished: Frozen<Round>? = none }
 
 Saved is Json { is_saved = true }
 
@@ -124,6 +125,22 @@ pub fn save_text(folder: Path, round: Round) {
   io.save_new("{folder}/{text_file(round.number)}", notices.round_document(round))
 }
 
+// Whether a round that was interrupted got as far as its text.
+pub fn has_text(folder: Path, round: Round) -> Bool {
+  path: Path = "{folder}/{text_file(round.number)}"
+  if io.stat(path)?.kind != :file or io.read(path) != notices.round_document(round).bytes {
+    return false
+  }
+
+  // Its name has to outlast a power cut, if the record that it was told does.
+  io.sync_parent(path)
+  true
+}
+
+// An earlier try may have saved it already.
 pub fn save_sheet(folder: Path, round: Round) {
-  io.save_new("{folder}/{sheet_file(round.number)}", documents.round_sheet(round))
+  path: Path = "{folder}/{sheet_file(round.number)}"
+  io.save_new(path, documents.round_sheet(round)) catch io.Error { reason: :exists, .. } {
+    io.sync_parent(path)
+  }
 }

@@ -11,8 +11,11 @@ import extra/term_ui as ui
 import ./app { App }
 import ./appointments
 import ./documents
-import ./folder { NothingWritten, Saved, changes_file, notices_file, schedule_file }
+import ./folder {
+  NothingWritten, Saved, changes_file, notices_file, schedule_file, sheet_file, text_file,
+}
 import ./setup { Setup }
+import ./told { Round }
 import ./view
 
 // Plans an office's Ramadan hours, and the appointment changes that they need.
@@ -40,6 +43,7 @@ claim never uses files except [
   folder.publish,
   folder.free_round,
   folder.save_text,
+  folder.has_text,
   folder.save_sheet,
 ]
 
@@ -50,11 +54,15 @@ const save_interval = 1s
 type Failure { message: LogLine }
 
 // `saved` is the setup that the folder holds. It's none if plan.json has to be saved again anyway.
-type State { app: App, saved: Setup? }
+type State { app: App, saved: Setup?, unfinished: Frozen<Round>? }
+
+fn State.to_save(self) -> Saved {
+  Saved { setup: @app.setup, given: @app.given, unfinished: @unfinished }
+}
 
 fn State.save_changes(edit self, path: Path) {
   if @app.setup == @saved { return }
-  folder.save(path, Saved { setup: @app.setup, given: @app.given })
+  folder.save(path, @to_save())
   @saved = @app.setup
 }
 
@@ -71,7 +79,7 @@ fn State.write_files(edit self, path: Path) -> Bool {
 
   unwritten = copy @app
   written = @app.give_out()
-  folder.publish(path, Saved { setup: @app.setup, given: @app.given }, written) catch e {
+  folder.publish(path, @to_save(), written) catch e {
     @saved = none
     match e {
       NothingWritten(failure) => {
@@ -96,18 +104,54 @@ fn State.write_files(edit self, path: Path) -> Bool {
 }
 
 fn State.issue_round(edit self, path: Path) {
-  if not @app.check_for_due() { return }
+  // If the last round turns out to have been issued, the count that was agreed to is wrong.
+  last_round = @app.given.told.last_round
+  @finish_round(path)
+  if @app.given.told.last_round != last_round or not @app.check_for_due() { return }
 
-  round = @app.next_round(folder.free_round(path, @app.given.told.last_round))
-  if not @write_files(path) { return }
+  round = Frozen.of(@app.next_round(folder.free_round(path, last_round)))
+  @unfinished = round
+  if not @write_files(path) {
+    @unfinished = none
+    return
+  }
 
-  folder.save_text(path, round)
+  folder.save_text(path, round) catch cause {
+    // A save can fail after its file is in place.
+    if not folder.has_text(path, round) {
+      (@unfinished, @saved) = (none, none)
+      fail cause
+    }
+  }
+
   @app.tell(round)
+  @finish_round(path)
+  @save_changes(path) catch _ {}  // The timer tries again, and reports a failure.
+}
+
+// A round counts as told once its text is in the folder, and then needs its sheet. Until then its
+// notices are still due.
+fn State.finish_round(edit self, path: Path) {
+  round = @unfinished else return
   @saved = none
-  folder.save_sheet(path, round)
-  @save_changes(path)
-  @app.message = :news(
-    "Wrote {folder.text_file(round.number)} and {folder.sheet_file(round.number)}, to be sent now."
+  if not @has_told(round) and folder.has_text(path, round) { @app.tell(round) }
+  if @has_told(round) {
+    folder.save_sheet(path, round)
+    @app.message = :news("Wrote {text_file(round.number)} and {sheet_file(round.number)}.")
+  }
+
+  @unfinished = none
+}
+
+fn State.has_told(self, round: Round) -> Bool { @app.given.told.last_round >= round.number }
+
+fn State.report_round(edit self, cause: io.Error) {
+  @app.message = :problem(
+    if @unfinished is some(round) and @has_told(round) {
+      "{text_file(round.number)} is written, but its sheet waits for the next start: {cause}"
+    } else {
+      "Not written, so the notices are still due: {cause}"
+    }
   )
 }
 
@@ -120,9 +164,7 @@ fn State.show(edit self, options: Options) {
     @app.set_today(options.current_day())
     match request {
       :files => _ = @write_files(options.folder.path())
-      :round => @issue_round(options.folder.path()) catch e {
-        @app.message = :problem("Not all written: {e}")
-      }
+      :round => @issue_round(options.folder.path()) catch e { @report_round(e) }
     }
   }
 
@@ -144,7 +186,10 @@ fn run(options: Options) -> ui.Ending {
   var state = State {
     app: App.new(booked, saved.setup, saved.given, options.current_day()),
     saved: saved.setup,
+    unfinished: saved.unfinished,
   }
+
+  state.finish_round(path) catch e { state.report_round(e) }
 
   (ending, received) = terminal.full_screen(time_to_stop, screen => with ScreenIo = screen.io() {
     // The mouse is left to the terminal, so that an id or a name can be copied.

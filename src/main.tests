@@ -521,3 +521,83 @@ test "Ctrl-Q and Ctrl-C quit from the question, and issue nothing" {
   Stdin.after(1s, "{to_review}6n{key}")
   expect main() == code and io.list_names("work") == ["plan.json"]
 }
+
+test "if the folder can't be written, it says so, and the notices are still due" {
+  run_as_written()
+  export_four()
+  expect session(to_readme_review) == 0
+
+  room = replace(edit Fs.free_bytes, 0)
+  _ = session("6ny")
+  expect Stdout.out.contains("Not written") and io.list_names("work") == ["plan.json"]
+  expect counts_due(3)
+
+  Fs.free_bytes = room
+  expect counts_due(3) and session("6ny") == 0 and sent_in(1) == first_round
+}
+
+// A run that can't start mustn't leave its keys for the next.
+fn try_session(keys: Str) {
+  with Stdin = FakeStdin { input: [], stays_open: true } { _ = session(keys) }
+}
+
+// After the first round was cut short, its notices are in its files or still due, and never both.
+fn expect_one_round() {
+  text = file("round-1.txt")
+  expect counts_due(if text is none { 3 } else { 0 })
+  expect sent_in(1) == if text is none { [] } else { first_round }
+
+  expect session("6ny") == 0 and counts_due(0)
+  expect sent_in(1) == first_round and file("round-1.txt")?.count("Your appointment") == 3
+  expect (text is none or file("round-1.txt") == text) and file("round-2.txt") is none
+}
+
+test "whichever call to the disk fails, each notice is told once" {
+  run_as_written()
+  export_four()
+  expect session(to_readme_review) == 0
+
+  // The last of these comes after all of the run's calls.
+  calls_before_failure = each(0..=130)
+  Fs.failing_calls = [calls_before_failure]
+  try_session(each("6ny", "6nyny"))
+  expect calls_before_failure < 130 or not Fs.failing_calls.is_empty()
+  Fs.failing_calls = []
+  expect_one_round()
+}
+
+test "whenever the wizard is killed or the power is cut, each notice is told once" {
+  run_as_written()
+  export_four()
+  expect session(to_readme_review) == 0
+
+  changes_before_cut = each(0..=40)
+  if each(true, false) {
+    Fs.snapshot_at = changes_before_cut
+    expect session("6ny") == 0 and (changes_before_cut < 40 or not Fs.has_snapshot())
+    with Fs, Disk, FileInfo, FileControl = Fs.at_snapshot() { expect_one_round() }
+  } else {
+    Fs.power_loss_after = changes_before_cut
+    try_session("6ny")
+    Disk.restart(each(0..4))
+    expect_one_round()
+  }
+}
+
+test "a file that appears after a crash isn't taken for the round's" {
+  run_as_written()
+  export_four()
+  expect session(to_readme_review) == 0
+
+  saved = folder.load("work")
+  app = App.new(
+    appointments.parse(io.read_text("bookings.csv")),
+    saved.setup,
+    saved.given,
+    fixtures.day("01-07"),
+  )
+  folder.save("work", Saved { ..saved, unfinished: Frozen.of(app.next_round(1)) })
+  Fs.write_file("work/round-1.txt", "the cleaners' rota")
+  expect counts_due(3) and session("6ny") == 0 and sent_in(2) == first_round
+  expect file("round-1.txt") == "the cleaners' rota" and file("round-1.csv") is none
+}
