@@ -601,3 +601,57 @@ test "a file that appears after a crash isn't taken for the round's" {
   expect counts_due(3) and session("6ny") == 0 and sent_in(2) == first_round
   expect file("round-1.txt") == "the cleaners' rota" and file("round-1.csv") is none
 }
+
+test "a visitor who was told to move stays moved when the announcement is corrected" {
+  run_as_written()
+  issue_two_rounds()
+  expect session("5{down} ") == 0 and counts_due(1)
+  expect Stdout.out.contains("Mon 8 Feb 10:00 held")
+    and Stdout.out.contains("given up: told to move")
+  expect session("6ny") == 0 and sent_in(3) == ["A3 stands"]
+}
+
+test "their counter is free for others, and a new start is a new booking" {
+  run_as_written()
+  export(["B1 02-15 11:00", "B2 02-15 11:00", "B3 02-15 11:00"])
+  expect session("{to_readme_review}6ny") == 0 and sent_in(1) == ["B3 moved 02-15 11:30"]
+
+  export(["B2 02-15 11:00", "B3 02-15 11:00", "B4 02-15 11:00"])
+  expect counts_due(0) and not Stdout.out.contains("given out")
+  expect session("w") == 0 and written_times() == ["B2 keep", "B3 02-15 11:30", "B4 keep"]
+
+  export(["B2 02-15 11:00", "B3 02-15 11:30", "B4 02-15 11:00"])
+  expect counts_due(0)
+  expect session("w") == 0 and written_times() == ["B2 keep", "B3 keep", "B4 keep"]
+}
+
+test "a visitor whose move was only written is still put back" {
+  run_as_written()
+  export(["B1 02-15 11:00", "B2 02-15 11:00", "B3 02-15 11:00"])
+  expect session("{to_readme_review}w") == 0
+
+  export(["B2 02-15 11:00", "B3 02-15 11:00", "B4 02-15 11:00"])
+  expect session("") == 0 and Stdout.out.contains("Moves given out that are now off: 1")
+  expect session("w") == 0 and written_times() == ["B2 keep", "B3 keep", "B4 02-15 11:30"]
+}
+
+// From the review, sets the days to look around and the closed days, and goes back there.
+fn looking(reach: Int, closed: Str) -> Text {
+  "2{down.repeat(5)}{clear}{reach}{down}{clear}{closed}{"\r".repeat(5)}"
+}
+
+test "a visitor who was told `unplaced` gets a time by the usual search, even their own" {
+  run_as_written()
+  export(["D1 02-22 11:00"])
+  expect session("{to_readme_review}{looking(0, "2027-02-22")}6ny") == 0
+  expect sent_in(1) == ["D1 unplaced"]
+
+  (today, given, is_back_on) = each(("01-07", "02-22", true), ("02-23", "02-24", false))
+  expect session_on(today, "{looking(7, "")}5 {down}{down} 6ny") == 0
+  expect sent_in(2) == ["D1 moved {given} 11:00"]
+  expect has_row("schedule.csv", "moved,2027-{given},11:00")
+  for name in ["round-2.txt", "notices.txt"] {
+    expect has_in_file(name, "is back on") == is_back_on
+    expect has_in_file(name, "أُعيد تثبيت") == is_back_on
+  }
+}

@@ -49,6 +49,8 @@ pub fn Notice.english(self) -> Text {
   yours = yours_in_english(@appointment)
   match @outcome {
     :kept => "{yours} stands as booked. Please disregard any earlier word of a change."
+    :moved(slot) if slot.starts_with(@appointment.booked) =>
+      "{yours} is back on, at that same time."
     :moved(slot) => "{yours} has moved to {in_english(slot)}. We apologize for the change."
     :unplaced => "{yours} can't go ahead, and we have no other time for you yet. "
       + "Please contact us to book one. We apologize for the change."
@@ -59,6 +61,7 @@ fn Notice.arabic(self) -> Text {
   yours = yours_in_arabic(@appointment)
   match @outcome {
     :kept => "{yours} قائم دون تغيير. نرجو تجاهل أي إشعار سابق بتغييره."
+    :moved(slot) if slot.starts_with(@appointment.booked) => "أُعيد تثبيت {yours} في وقته نفسه."
     :moved(slot) => "تم نقل {yours} إلى يوم {in_arabic(slot)}. نعتذر عن هذا التغيير."
     :unplaced => "تعذّر الإبقاء على {yours}، ولا يتوفر موعد بديل حاليًا. "
       + "نرجو التواصل معنا لحجز موعد جديد. نعتذر عن هذا التغيير."

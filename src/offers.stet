@@ -206,7 +206,7 @@ pub fn Offers.set_aside(edit self, unchanged: Plan, changed: Office, today: Date
     visitor = entry.appointment
     if not @has_passed(visitor, today) or entry.replacement == @given_to(visitor) { continue }
 
-    was_told_to_keep = not @latest.stays_by_id.has(visitor.id)
+    was_told_to_keep = not @latest.stays_by_id.has(visitor.id) and not entry.is_given_up
     edit offer = @by_id.get(visitor.id) else panic("it has a given time")
     if was_told_to_keep and changed.is_closed_on(visitor.booked.date) {
       // They're turned away, and had no reason to come at this time.

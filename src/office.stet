@@ -91,6 +91,7 @@ pub fn Office.from_tomorrow(self, written: Office, today: Date) -> Office {
 
 // Why an appointment can't be held at its time.
 pub table Obstacle | words: Str {
+  given_up         | "given up: told to move"
   closed_day       | "on a closed day"
   eid              | "closed for Eid"
   day_off          | "not a working day"

@@ -8,10 +8,17 @@ import ./dates { Month }
 import ./diary { Diary }
 import ./office { Obstacle, Office, staffed_means_open }
 import ./slots { Slot }
+import ./told { Told }
 
 // A possibility is known by its position in the plan's `months`. For each one, `stays` says whether
 // the appointment keeps its booked time. There's one `replacement` for all those where it doesn't.
-pub data Entry { appointment: Appointment, stays: List<Bool>, replacement: Slot? = none }
+// A booking is given up once a round has told its visitor that it must move.
+pub data Entry {
+  appointment: Appointment,
+  stays: List<Bool>,
+  replacement: Slot? = none,
+  is_given_up: Bool = false,
+}
 
 pub type Verdict = keep | might_move | must_move
 
@@ -85,35 +92,51 @@ spec fn has_counter(
   }
 }
 
-// Whether each appointment keeps its time just where the office is open for it, and those earlier
-// in the list have left it a counter.
+// Whether each appointment keeps its time just where the office is open for it, those earlier
+// in the list have left it a counter, and it hasn't been given up.
 pub spec fn Plan.is_first_come(self) -> Bool {
   opaque
 
   every i, entry in @entries {
     every possibility, month in @months {
       entry.stays[possibility]
-        == has_counter(@office, month, possibility, @entries[..i], entry.appointment.booked)
+        == (not entry.is_given_up
+          and has_counter(@office, month, possibility, @entries[..i], entry.appointment.booked))
     }
   }
 }
 
 // Tests each appointment against each possibility. Where there are too few counters, those that
 // come first in the list keep their time.
-pub fn Plan.new(office: Office, months: [Month], appointments: [Appointment]) -> Plan {
+pub fn Plan.new(
+  office: Office,
+  months: [Month],
+  appointments: [Appointment],
+  told: Told = Told.new(),
+) -> Plan {
   claim result.office == office and result.months == months
 
   // No appointment disappears.
   claim result.entries.size == appointments.size
   claim every i, entry in result.entries {
-    entry.appointment == appointments[i] and entry.replacement is none
+    entry.appointment == appointments[i]
+      and entry.replacement is none
+      and entry.is_given_up == told.has_given_up(entry.appointment)
   }
 
-  // An appointment loses its time only if the office is closed, or the counters are all taken.
+  // An appointment loses its time only if it's given up, the office is closed, or the counters are
+  // all taken.
   claim every i, entry in result.entries {
     every possibility, month in months {
       entry.stays[possibility]
-        == has_counter(office, month, possibility, result.entries[..i], entry.appointment.booked)
+        == (not entry.is_given_up
+          and has_counter(
+            office,
+            month,
+            possibility,
+            result.entries[..i],
+            entry.appointment.booked,
+          ))
     }
   }
 
@@ -121,27 +144,29 @@ pub fn Plan.new(office: Office, months: [Month], appointments: [Appointment]) ->
 
   diaries = months.map(month => Diary.new(office, month))
   var plan = Plan { office, months: copy months, entries: [], diaries }
-  for appointment in appointments { plan.add(appointment) }
+  for appointment in appointments { plan.add(appointment, told.has_given_up(appointment)) }
   plan
 }
 
-fn Plan.add(edit self, appointment: Appointment) {
+fn Plan.add(edit self, appointment: Appointment, is_given_up: Bool) {
   proved require every entry in @entries { entry.replacement is none }
   claim @office == old @office and @months == old @months
   claim @entries.size == old @entries.size + 1 and @entries[..old @entries.size] == old @entries
   claim @entries[old @entries.size].appointment == appointment
     and @entries[old @entries.size].replacement is none
+    and @entries[old @entries.size].is_given_up == is_given_up
   claim every possibility, month in @months {
     @entries[old @entries.size].stays[possibility]
-      == has_counter(@office, month, possibility, old @entries, appointment.booked)
+      == (not is_given_up
+        and has_counter(@office, month, possibility, old @entries, appointment.booked))
   }
 
-  stays = @diaries.map(diary => diary.has_room(appointment.booked))
+  stays = @diaries.map(diary => not is_given_up and diary.has_room(appointment.booked))
   for possibility in 0..@diaries.size {
     if stays[possibility] { @diaries[possibility].book(appointment.booked) }
   }
 
-  @entries.push(Entry { appointment, stays })
+  @entries.push(Entry { appointment, stays, is_given_up })
 }
 
 pub spec fn Plan.has_unique_ids(self) -> Bool {
@@ -156,7 +181,9 @@ pub spec fn Plan.has_verdicts_of(self, other: Plan) -> Bool {
     and @months == other.months
     and @entries.size == other.entries.size
     and every i, entry in @entries {
-      entry.appointment == other.entries[i].appointment and entry.stays == other.entries[i].stays
+      entry.appointment == other.entries[i].appointment
+        and entry.stays == other.entries[i].stays
+        and entry.is_given_up == other.entries[i].is_given_up
     }
 }
 
@@ -215,6 +242,7 @@ pub fn Plan.try_replacement(edit self, index: Size, slot: Slot) -> Bool {
 // Why the appointment can't keep its time under this possibility, or none if it can.
 pub fn Plan.obstacle(self, entry: Entry, possibility: Size) -> Obstacle? {
   if entry.stays[possibility] { return none }
+  if entry.is_given_up { return :given_up }
 
   booked = entry.appointment.booked
   for minute in booked.span.start..booked.span.end {

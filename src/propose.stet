@@ -123,7 +123,7 @@ pub fn make_plan(
   claim every i, entry in result.entries { entry.appointment == appointments[i] }
 
   // Making room for one visitor never costs another their booked time.
-  claim result.has_verdicts_of(Plan.new(office, months, appointments))
+  claim result.has_verdicts_of(Plan.new(office, months, appointments, given.told))
   claim result.is_first_come()
 
   // Only those who must or might move get a time. Unless it was given out before, it's a nearby
@@ -149,7 +149,7 @@ pub fn make_plan(
   claim honors(result, given)
   claim keeps_the_rules(result, given)
 
-  var draft = Plan.new(office, months, appointments)
+  var draft = Plan.new(office, months, appointments, given.told)
   spec tested_only = draft
   var openings = Openings { visitors: Visitors.of(draft.entries) }
   honor_offers(edit draft, edit openings.visitors, given)

@@ -70,6 +70,11 @@ fn Told.find(self, appointment: Appointment) -> read Last? {
 
 pub fn Told.last_to(self, appointment: Appointment) -> News? { @find(appointment)?.news }
 
+// From then on it must move, so every later notice says so too.
+pub fn Told.has_given_up(self, appointment: Appointment) -> Bool {
+  @last_to(appointment)?.kind is some(:moved | :unplaced)
+}
+
 // Whether its booked time, its time in the plan and its last notice's are all before today.
 pub fn Told.is_over(self, entry: Entry, today: Date) -> Bool {
   entry.appointment.booked.date < today
