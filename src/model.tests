@@ -7,8 +7,10 @@ import extra/term_ui as ui
 import ./app { App }
 import ./appointments { Appointment }
 import ./dates { Candidates, Dates, Month }
+import ./documents
 import ./fixtures
 import ./folder { Saved }
+import ./notices
 import ./offers { Offers }
 import ./office { Office, Timetable, Weekday }
 import ./plan { Entry, Plan }
@@ -16,7 +18,7 @@ import ./propose { Search }
 import ./setup { Setup }
 import ./slots { DateRange, Slot, Span }
 import ./summary { Summary }
-import ./wizard { Wizard }
+import ./wizard { Wizard, issue_round }
 
 // Few days and hours, so that appointments compete.
 type Small = Int where 0 <= it <= 3
@@ -80,6 +82,9 @@ type Answer {
 // What a written file has said of a booking, and which writing first said so.
 type Promise { booked: Visit, replacement: Visit?, writing: Int }
 
+// What a round has said of a booking. A time is its day and its start.
+type Letter { booked: (Int, Int), kind: Text, time: (Int, Int)? }
+
 type Rules { ordinary: Hours, ramadan: Hours, eid_days: Small }
 
 // All that a plan is made from. A booking's key is its id.
@@ -99,6 +104,8 @@ type Desk {
   // The last writing's holidays, and the bookings that it said must or might move.
   written_holidays: List<Holiday> = [],
   written_movers: List<Int> = [],
+  // Every notice of every round, oldest first.
+  letters: Map<Int, List<Letter>> = Map(),
 }
 
 const evening_starts = 1270
@@ -250,9 +257,46 @@ fn Desk.promise(self, answer: Answer) -> Promise? {
   }
 }
 
+fn Visit.begins(self) -> (Int, Int) { (@day, @start) }
+
+fn Desk.letters_to(self, answer: Answer) -> List<Letter> {
+  (@letters.get(answer.id) else return []).filter(letter => letter.booked == answer.booked.begins())
+}
+
+fn Desk.is_given_up(self, answer: Answer) -> Bool {
+  @letters_to(answer).any(letter => letter.kind == "moved" or letter.kind == "unplaced")
+}
+
+fn Answer.letter(self) -> Letter {
+  kind = match (@stays.has(true), @stays.has(false), @replacement is none) {
+    (_, false, _) => "stands"
+    (true, true, _) => "might move"
+    (false, true, false) => "moved"
+    (false, true, true) => "unplaced"
+  }
+
+  Letter { booked: @booked.begins(), kind, time: @replacement.map(visit => visit.begins()) }
+}
+
+fn Desk.due(self) -> List<Answer> {
+  @answers().sorted_by(answer => answer.booked.begins()).filter(answer => {
+    now = answer.letter()
+    last = @letters_to(answer).last() else Letter { ..now, kind: "stands", time: none }
+    times: List<(Int, Int)?> = [now.booked, now.time, last.time]
+    now != last and times.any(one => one is some((day, _)) and day >= @today)
+  })
+}
+
+fn Desk.tell(edit self) {
+  due = @due()
+  @write()
+  for answer in due { @letters.get_or_insert(answer.id, []).push(answer.letter()) }
+}
+
 fn Desk.write(edit self) {
   answers = @answers()
   for answer in answers {
+    @letters[answer.id] = @letters_to(answer)
     is_news = @promise(answer) is not some(promise) or promise.replacement != answer.replacement
     if answer.stays.has(false) and is_news {
       @promises[answer.id] = Promise {
@@ -276,7 +320,8 @@ fn Desk.tested(self) -> List<Answer> {
     @bookings.map(((id, booking)) => Answer { id, person: booking.person, booked: booking.visit() })
   for possibility, month in @months {
     for i in 0..answers.size {
-      stays = @fits(month, at_counters(answers, possibility), answers[i].booked)
+      stays = not @is_given_up(answers[i])
+        and @fits(month, at_counters(answers, possibility), answers[i].booked)
       answers[i].stays.push(stays)
     }
   }
@@ -314,7 +359,9 @@ fn Desk.answers(self) -> List<Answer> {
   var answers = @tested()
   is_brought_back = @brought_back()
   is_turned_away = answers.map(answer => {
-    not @written_movers.has(answer.id) and @is_holiday(answer.booked.day)
+    not @written_movers.has(answer.id)
+      and not @is_given_up(answer)
+      and @is_holiday(answer.booked.day)
   })
 
   @hold(edit answers, i => not is_brought_back[i])
@@ -447,8 +494,12 @@ table Announcement | edge: dates.Edge | day: Int {
 }
 
 // Some days pass, an announcement is recorded, corrected or withdrawn, and the files may be
-// written.
-type Turn { days_later: Small, toggled: Announcement, skips_writing: Bool }
+// written, alone or with a round.
+type Turn { days_later: Small, toggled: Announcement, skips_writing: Bool, is_round: Bool }
+
+fn Turn.write(self, edit app: App) {
+  if @is_round { _ = issue_round(edit app) } else { _ = app.give_out() }
+}
 
 // What may change between two runs of the wizard.
 type Change =
@@ -538,6 +589,12 @@ fn Season.write(edit self) {
   @desk.write()
 }
 
+fn Season.tell(edit self) {
+  round = issue_round(edit @app)
+  @desk.expect_round(documents.round_sheet(round), notices.round_document(round))
+  @desk.tell()
+}
+
 // The proofs stop at the plan, so the files are read back.
 
 fn Visit.time(self) -> Text { "{(@start / 60).zero_pad(2)}:{(@start % 60).zero_pad(2)}" }
@@ -600,12 +657,41 @@ fn Desk.expect_notices(self, text: Str) {
     expect english[i].contains("stands as booked") == answer.stays[0]
     expect arabic[i].contains("قائم دون تغيير") == answer.stays[0]
 
-    // Each gives the booked time, and then the new one if there is one.
+    // Each gives the booked time, and then the new one if it has another.
     var visits: List<Visit> = [answer.booked]
-    if answer.replacement is some(visit) { visits.push(visit) }
+    if answer.replacement is some(visit) and visit != answer.booked { visits.push(visit) }
     numbers = visits.map(visit => "{date_of(visit.day).day} 2027 {visit.time()}").join(" ")
     expect numbers_in(english[i]) == "{answer.id} {numbers}"
     expect numbers_in(arabic[i]) == "{answer.id} {numbers}"
+  }
+}
+
+fn instant(begins: (Int, Int)) -> Visit { Visit { day: begins.0, start: begins.1, end: begins.1 } }
+
+fn letter_cells(letter: Letter?) -> Text {
+  "{letter?.kind else ""},{cells(letter?.time.map(begins => instant(begins)))}"
+}
+
+fn Desk.expect_round(self, sheet: Str, text: Str) {
+  (rows, due) = (csv.rows(sheet, ',')[1..], @due())
+  expect rows.size == due.size
+  expect text.lines().filter(line => line.contains("موعدكم") or line.starts_with("Your")).join("|")
+    == rows.map(row => "{row[12]}|{row[13]}").join("|")
+  for i, answer in due {
+    (now, last) = (answer.letter(), @letters_to(answer).last())
+    expect rows[i][..12].join(",").replace("'", "")
+      == "{answer.booking_cells()},{letter_cells(now)},{letter_cells(last)}"
+
+    // Each gives the booked time, any other that it offers, and any that it withdraws.
+    var named: List<(Int, Int)> = [now.booked]
+    if now.time is some(given) and given != now.booked { named.push(given) }
+    if last?.time is some(earlier) and now.time != earlier { named.push(earlier) }
+    numbers = named.map(at => "{date_of(at.0).day} 2027 {instant(at).time()}").join(" ")
+    (arabic, english) = (rows[i][12], rows[i][13])
+    expect numbers_in(arabic) == "{answer.id} {numbers}"
+    expect numbers_in(english.replace(",", " ")) == "{answer.id} {numbers}"
+    expect english.contains("replaces our earlier") == (last is not none)
+    expect english.contains("back on") == (now.time == now.booked)
   }
 }
 
@@ -618,7 +704,7 @@ test "all through a season, the wizard agrees with the plain planner" (
   turns: List<(Change, Turn)>,
 ) {
   var season = Season.new(each(case, case.crowded()))
-  season.write()
+  if each(true, false) { season.write() } else { season.tell() }
   for i, (change, turn) in turns.first_items(6) {
     season.restart(change, new_id: 100 + i)
     season.play(turn)
@@ -627,8 +713,50 @@ test "all through a season, the wizard agrees with the plain planner" (
 
     // Writing changes nothing on the screen.
     shown = season.app.current()
-    season.write()
-    expect season.app.current().plan.entries == shown.plan.entries
+    if turn.is_round { season.tell() } else { season.write() }
+    expect season.app.current().plan.entries.map(entry => Entry { ..entry, is_given_up: false })
+      == shown.plan.entries.map(entry => Entry { ..entry, is_given_up: false })
+  }
+}
+
+// This goes by the sheets alone, as the visitors would.
+test "after a round, whoever may yet come was last told what the plan says, and only once" (
+  case: Case,
+  turns: List<(Change, Turn)>,
+) {
+  var season = Season.new(each(case, case.crowded()))
+
+  // By id, the booked date and time, and then the kind, new date and new time.
+  var inbox = Map<Text, List<Text>>()
+  for i, (change, turn) in turns.first_items(6) {
+    season.restart(change, new_id: 100 + i)
+    season.play(turn)
+    if turn.skips_writing { continue }
+
+    sent = if turn.is_round { documents.round_sheet(issue_round(edit season.app)) } else { "id" }
+    changes = csv.rows(season.app.give_out().changes, ',')[1..]
+    for row in changes {
+      if inbox.get(row[0]) is not some(last) or last[..2] != row[4..6] {
+        inbox[row[0]] = [row[4], row[5], "stands", "", ""]
+      }
+    }
+
+    if not turn.is_round { continue }
+    for row in csv.rows(sent, ',')[1..] {
+      expect inbox[row[0]] != row[4..9]
+      inbox[row[0]] = copy row[4..9]
+    }
+
+    expect season.app.current().due.is_empty()
+    for row in changes {
+      last = inbox[row[0]]
+      if max(row[4], max(row[7], last[3])) < "{season.app.today}" { continue }
+      verdict = last[2]
+        .replace("stands", "keep")
+        .replace("moved", "must move")
+        .replace("unplaced", "must move")
+      expect verdict == row[6] and last[3..] == row[7..9]
+    }
   }
 }
 
@@ -674,7 +802,7 @@ test "once files are written, no change of hours touches a time that's today or 
     season.restart(change, new_id: 100 + i)
     season.play(turn)
     if turn.skips_writing { continue }
-    _ = season.app.give_out()
+    turn.write(edit season.app)
 
     var changed = copy season
     (changed.desk.ordinary, changed.desk.ramadan, changed.desk.eid_days) = new_hours
@@ -747,7 +875,7 @@ test "whatever changes, the review warns of every visitor whom the last file wou
     if turn.skips_writing { continue }
 
     written = season.app.current()
-    _ = season.app.give_out()
+    turn.write(edit season.app)
     expect count_warned(season.app) == 0
   }
 }
