@@ -84,8 +84,9 @@
 - A booking that's given up counts as "must move", with that reason, and its counter is free for others.
   If the visitor has no time that works, they get one by the usual search. If that's their booked time,
   the round and notices.txt say that it's back on, and the sheets say `moved`.
-- The exception is a possibility that was ruled out at the time of the round. If freeing the counters
-  that the round gives up on a day could cost someone a given time under it, they stay unused under it.
+- The exception is for the possibilities that were ruled out at the time of the round. Under those, the
+  counters that it gives up on a day stay unused if freeing them could cost someone a given time: if a
+  booking that they'd let in doesn't fit beside all the given times, or pushes out one that has such a time.
 - An appointment that's missing from the export gets no notice, and what it was told is remembered. One
   with a new start has no last notice, and the next writing forgets the old booking's.
 - A round takes the next number for which neither file's name is taken. It counts as told once its text

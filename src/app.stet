@@ -9,6 +9,7 @@ import ./notices
 import ./offers { Offers }
 import ./office { Weekday }
 import ./propose { Search }
+import ./reserve
 import ./setup { Setup }
 import ./slots { Span }
 import ./summary { Group, Summary }
@@ -352,6 +353,14 @@ pub fn App.next_round(self, number: Int) -> Round {
 
 // Records that a round's notices are in its files.
 pub fn App.tell(edit self, round: Round) {
-  @given.edit_value(given => given.told.record(round))
+  var told = @given.told
+  told.record(round)
+  marked = @setup.dates.marked_months()
+  if marked != @setup.dates.months() {
+    in_force = @given.office_for(@setup.office, @today)
+    reserve.reserve_counters(edit told, @given, in_force, marked, @appointments)
+  }
+
+  @given.edit_value(given => { given.told = told })
   if @step.has_plan() { @summary = summarize(@appointments, @setup, @given, @today) }
 }

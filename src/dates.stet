@@ -72,6 +72,11 @@ pub fn Dates.months(self) -> List<Month> {
   months
 }
 
+// The possibilities that there were before any announcement.
+pub fn Dates.marked_months(self) -> List<Month> {
+  Dates { first: Candidates { days: @first.days }, last: Candidates { days: @last.days } }.months()
+}
+
 // The month, once both of its days have been announced.
 pub fn Dates.confirmed(self) -> Month? {
   claim if result is some(month) {

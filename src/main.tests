@@ -655,3 +655,27 @@ test "a visitor who was told `unplaced` gets a time by the usual search, even th
     expect has_in_file(name, "أُعيد تثبيت") == is_back_on
   }
 }
+
+test "a round after the wrong announcement frees no counter at the cost of a given time" {
+  run_as_written()
+
+  // The first two can stay only if Ramadan has begun, and the last only if they don't.
+  export(["F1 02-08 14:15", "F2 02-08 14:15", "F3 02-08 14:00"])
+  expect session("{to_readme_review}6ny") == 0
+  expect written_times() == ["F1 02-08 13:45", "F2 02-08 13:45", "F3 02-08 13:15"]
+
+  expect session_on("02-07", "5{down} 6ny") == 0
+  expect sent_in(2) == ["F3 stands", "F1 moved 02-08 13:45", "F2 moved 02-08 13:45"]
+
+  expect session("5 6ny") == 0 and sent_in(3) == ["F3 moved 02-08 13:15"]
+  expect written_times() == ["F1 02-08 13:45", "F2 02-08 13:45", "F3 02-08 13:15"]
+}
+
+test "but it frees those that cost nobody anything" {
+  run_as_written()
+  export(["F1 02-08 14:15", "F2 02-08 14:15", "F3 02-08 14:00", "F4 02-08 14:00", "F5 02-08 14:00"])
+  expect session("{to_readme_review}6ny") == 0 and session_on("02-07", "5{down} 6ny") == 0
+  expect session("5 w") == 0
+  expect written_times()
+    == ["F1 02-08 13:30", "F2 02-08 13:30", "F3 keep", "F4 keep", "F5 02-08 11:35"]
+}

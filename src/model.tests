@@ -76,6 +76,8 @@ type Answer {
   person: Person,
   booked: Visit,
   stays: List<Bool> = [],
+  // Whether it's given up, and yet has a counter.
+  reserves: List<Bool> = [],
   replacement: Visit? = none,
 }
 
@@ -106,6 +108,8 @@ type Desk {
   written_movers: List<Int> = [],
   // Every notice of every round, oldest first.
   letters: Map<Int, List<Letter>> = Map(),
+  // The months under which a given-up booking's counter isn't freed.
+  reserved: Map<Int, List<(Int, Int)>> = Map(),
 }
 
 const evening_starts = 1270
@@ -162,6 +166,29 @@ fn Case.crowded(self) -> Case {
   }
 }
 
+// Everyone on the day that depends on the first announcement. Ordinary hours begin later, so the
+// early bookings can stay only in Ramadan, where they're in the way of the others.
+fn Case.staggered(self) -> Case {
+  morning = Hours { opens: 0, length: 12, second: :meets, breaks: [], counters: 1, day_off: 0 }
+  bookings = @bookings.first_items(8).map(booking => Booking {
+    ..booking,
+    is_near_eid: false,
+    day: 1,
+    is_evening: false,
+    start: booking.start % 4,
+    length: max(booking.length, 1),
+  })
+
+  Case {
+    ..self,
+    ordinary: Hours { ..morning, opens: 3, counters: 1 + @ordinary.counters % 2 },
+    ramadan: morning,
+    holidays: [],
+    today: 0,
+    bookings,
+  }
+}
+
 // A possibility is its first and last day. There's always at least one.
 fn Case.desk(self) -> Desk {
   more = @months.first_items(3).map(((first, is_long)) => (Int(first), first + 28 + Int(is_long)))
@@ -202,9 +229,13 @@ fn Desk.fits(self, month: (Int, Int), others: [Visit], visit: Visit) -> Bool {
   true
 }
 
+fn Answer.has_counter(self, possibility: Size) -> Bool {
+  @stays.get(possibility) == true or @reserves.get(possibility) == true
+}
+
 // Those who have a counter under this possibility, counting everyone who is on standby.
 fn at_counters(answers: [Answer], possibility: Size) -> List<Visit> {
-  answers.filter(one => one.stays.get(possibility) == true).map(one => one.booked)
+  answers.filter(one => one.has_counter(possibility)).map(one => one.booked)
     + answers.filter_map(one => one.replacement)
 }
 
@@ -290,7 +321,51 @@ fn Desk.due(self) -> List<Answer> {
 fn Desk.tell(edit self) {
   due = @due()
   @write()
-  for answer in due { @letters.get_or_insert(answer.id, []).push(answer.letter()) }
+  before = Desk { ..self, months: marked_months }.tested()
+  for answer in due {
+    if not @is_given_up(answer) { @reserved[answer.id] = [] }
+    @letters.get_or_insert(answer.id, []).push(answer.letter())
+  }
+
+  wide = Desk { ..self, months: marked_months }
+  after = wide.tested()
+  for was in before {
+    if not @is_given_up(was) or not was.stays.has(true) { continue }
+    if not wide.is_contested(was.booked.day, before, after) { continue }
+    for possibility, month in marked_months {
+      if was.stays[possibility] { @reserved[was.id].push(month) }
+    }
+  }
+}
+
+// Whether freeing a round's counters on this day could cost someone a given time.
+fn Desk.is_contested(self, day: Int, before: [Answer], after: [Answer]) -> Bool {
+  promised = after.map(answer => Answer {
+    ..answer,
+    replacement: if answer.booked.day != day or answer.stays.has(false) {
+      @promise(answer)?.replacement
+    } else {
+      none
+    },
+  })
+
+  for i, now in after {
+    if now.booked.day != day or (@is_given_up(now) and before[i].stays.has(true)) { continue }
+    for possibility, month in @months {
+      (stayed, stays) = (before[i].has_counter(possibility), now.has_counter(possibility))
+      if stayed and not stays and @promise(now)?.replacement is not none { return true }
+      if stayed or not stays { continue }
+
+      var others = copy promised
+      (others[i].stays, others[i].reserves) = ([], [])
+      if not @fits(month, at_counters(others, possibility), now.booked) { return true }
+
+      for edit other in others { other.stays = [] }
+      if other_visits(others, i).any(visit => visit.meets(now.booked)) { return true }
+    }
+  }
+
+  false
 }
 
 fn Desk.write(edit self) {
@@ -320,9 +395,10 @@ fn Desk.tested(self) -> List<Answer> {
     @bookings.map(((id, booking)) => Answer { id, person: booking.person, booked: booking.visit() })
   for possibility, month in @months {
     for i in 0..answers.size {
-      stays = not @is_given_up(answers[i])
-        and @fits(month, at_counters(answers, possibility), answers[i].booked)
-      answers[i].stays.push(stays)
+      fits = @fits(month, at_counters(answers, possibility), answers[i].booked)
+      is_given_up = @is_given_up(answers[i])
+      answers[i].stays.push(fits and not is_given_up)
+      answers[i].reserves.push(fits and is_given_up and @reserved[answers[i].id].has(month))
     }
   }
 
@@ -452,7 +528,7 @@ fn Desk.expect_plan(self, made: Plan) {
   expect made.months == @real_months()
   expect made.entries.map(entry => entry.appointment) == @appointments()
   for i, answer in @answers() {
-    expect made.entries[i].stays == answer.stays
+    expect List.filled_by(@months.size, at => made.entries[i].keeps(at)) == answer.stays
     expect made.entries[i].replacement == answer.replacement.map(visit => visit.slot())
   }
 }
@@ -496,6 +572,12 @@ table Announcement | edge: dates.Edge | day: Int {
 // Some days pass, an announcement is recorded, corrected or withdrawn, and the files may be
 // written, alone or with a round.
 type Turn { days_later: Small, toggled: Announcement, skips_writing: Bool, is_round: Bool }
+
+// A round follows the wrong first day, and another the right one.
+fn corrected_slip() -> List<Turn> {
+  slip = Turn { days_later: 0, toggled: :first_late, skips_writing: false, is_round: true }
+  [slip, Turn { ..slip, toggled: :first_early }]
+}
 
 fn Turn.write(self, edit app: App) {
   if @is_round { _ = issue_round(edit app) } else { _ = app.give_out() }
@@ -714,8 +796,20 @@ test "all through a season, the wizard agrees with the plain planner" (
     // Writing changes nothing on the screen.
     shown = season.app.current()
     if turn.is_round { season.tell() } else { season.write() }
-    expect season.app.current().plan.entries.map(entry => Entry { ..entry, is_given_up: false })
-      == shown.plan.entries.map(entry => Entry { ..entry, is_given_up: false })
+    expect season.app.current().plan.entries
+        .map(entry => Entry { ..entry, standing: plan.Standing {} })
+      == shown.plan.entries.map(entry => Entry { ..entry, standing: plan.Standing {} })
+  }
+}
+
+test "it agrees too when a round follows the wrong announcement" (case: Case, turns: List<Turn>) {
+  var season = Season.new(case.staggered())
+  season.tell()
+  for turn in corrected_slip() + turns.first_items(3) {
+    season.restart(:no_change, new_id: 0)
+    season.play(turn)
+    season.desk.expect_plan(season.app.current().plan)
+    season.tell()
   }
 }
 
@@ -761,14 +855,15 @@ test "after a round, whoever may yet come was last told what the plan says, and 
 }
 
 // This doesn't use the plain planner, so it can't share a mistake in the rule about held times.
-test "no announcements, slips or writings take away a time that a file has given" (
+test "no announcements, slips, writings or rounds take away a time that a file has given" (
   case: Case,
   turns: List<Turn>,
 ) {
-  var app = Season.new(case).app
+  (office, opening) = each((case, List<Turn>()), (case.staggered(), corrected_slip()))
+  var app = Season.new(office).app
   var written: List<Frozen<Summary>> = [app.current()]
   _ = app.give_out()
-  for turn in turns.first_items(12) {
+  for turn in opening + turns.first_items(12) {
     app.set_today(app.today.plus_days(turn.days_later) else panic("it's in 2027"))
     app.toggle_announced(turn.toggled.edge, date_of(turn.toggled.day))
     now = app.current()
@@ -786,7 +881,7 @@ test "no announcements, slips or writings take away a time that a file has given
     // A file answers only for the possibilities that were left, so one for others supersedes it.
     written.retain(earlier => is_narrower(now.plan, earlier.plan))
     written.push(now)
-    _ = app.give_out()
+    turn.write(edit app)
   }
 }
 

@@ -160,7 +160,9 @@ pub fn Offers.count_missing(self, made: Plan, today: Date) -> Size {
 fn Verdicts.of(made: Plan) -> Verdicts {
   var stays_by_id = Map<Text, List<Bool>>()
   for entry in made.entries {
-    if entry.verdict() is not :keep { stays_by_id[entry.appointment.id] = entry.stays }
+    if entry.verdict() is not :keep {
+      stays_by_id[entry.appointment.id] = List.filled_by(made.months.size, at => entry.keeps(at))
+    }
   }
 
   Verdicts { months: made.months, stays_by_id }
@@ -206,7 +208,7 @@ pub fn Offers.set_aside(edit self, unchanged: Plan, changed: Office, today: Date
     visitor = entry.appointment
     if not @has_passed(visitor, today) or entry.replacement == @given_to(visitor) { continue }
 
-    was_told_to_keep = not @latest.stays_by_id.has(visitor.id) and not entry.is_given_up
+    was_told_to_keep = not @latest.stays_by_id.has(visitor.id) and not entry.standing.is_given_up
     edit offer = @by_id.get(visitor.id) else panic("it has a given time")
     if was_told_to_keep and changed.is_closed_on(visitor.booked.date) {
       // They're turned away, and had no reason to come at this time.
@@ -234,7 +236,7 @@ pub fn Offers.is_called_off(self, entry: Entry, months: [Month]) -> Bool {
   // "Must move" was said without conditions, so it counts even after a slip has been corrected.
   if entry.verdict() is :keep and not said.has(true) { return true }
   for possibility, month in months {
-    if entry.stays[possibility]
+    if entry.keeps(possibility)
         and @latest.months.find(month) is some(at)
         and said.get(at) == false {
       return true

@@ -10,29 +10,43 @@ import ./office { Obstacle, Office, staffed_means_open }
 import ./slots { Slot }
 import ./told { Told }
 
+// A booking is given up once a round has told its visitor that it must move. Its counter is then
+// free for others, except under the months for which reserve.stet has held it back.
+pub data Standing { is_given_up: Bool = false, reserved_under: List<Month> = [] }
+
+pub fn Standing.wants_counter(self, month: Month) -> Bool {
+  not @is_given_up or @reserved_under.has(month)
+}
+
 // A possibility is known by its position in the plan's `months`. For each one, `stays` says whether
-// the appointment keeps its booked time. There's one `replacement` for all those where it doesn't.
-// A booking is given up once a round has told its visitor that it must move.
+// the booking has a counter. If it has, and isn't given up, the visitor keeps that time. There's
+// one `replacement` for all the possibilities where they don't.
 pub data Entry {
   appointment: Appointment,
   stays: List<Bool>,
   replacement: Slot? = none,
-  is_given_up: Bool = false,
+  standing: Standing = Standing {},
+}
+
+pub fn Entry.keeps(self, possibility: Size) -> Bool {
+  @stays[possibility] and not @standing.is_given_up
 }
 
 pub type Verdict = keep | might_move | must_move
 
 pub fn Entry.verdict(self) -> Verdict {
-  claim (result is :keep) == every stays in @stays { stays }
-  claim (result is :must_move) == (@stays.size > 0 and every stays in @stays { not stays })
+  claim (result is :keep) == (not @standing.is_given_up and every stays in @stays { stays })
+  claim (result is :must_move)
+    == (@standing.is_given_up or (@stays.size > 0 and every stays in @stays { not stays }))
 
+  if @standing.is_given_up { return :must_move }
   if not @stays.has(false) { :keep } else if @stays.has(true) { :might_move } else { :must_move }
 }
 
 pub type Outcome = kept | moved(Slot) | unplaced
 
 pub fn Entry.outcome(self, possibility: Size) -> Outcome {
-  if @stays[possibility] { return :kept }
+  if @keeps(possibility) { return :kept }
   if @replacement is some(slot) { :moved(slot) } else { :unplaced }
 }
 
@@ -100,7 +114,7 @@ pub spec fn Plan.is_first_come(self) -> Bool {
   every i, entry in @entries {
     every possibility, month in @months {
       entry.stays[possibility]
-        == (not entry.is_given_up
+        == (entry.standing.wants_counter(month)
           and has_counter(@office, month, possibility, @entries[..i], entry.appointment.booked))
     }
   }
@@ -121,7 +135,7 @@ pub fn Plan.new(
   claim every i, entry in result.entries {
     entry.appointment == appointments[i]
       and entry.replacement is none
-      and entry.is_given_up == told.has_given_up(entry.appointment)
+      and entry.standing == told.standing(entry.appointment)
   }
 
   // An appointment loses its time only if it's given up, the office is closed, or the counters are
@@ -129,7 +143,7 @@ pub fn Plan.new(
   claim every i, entry in result.entries {
     every possibility, month in months {
       entry.stays[possibility]
-        == (not entry.is_given_up
+        == (entry.standing.wants_counter(month)
           and has_counter(
             office,
             month,
@@ -144,29 +158,31 @@ pub fn Plan.new(
 
   diaries = months.map(month => Diary.new(office, month))
   var plan = Plan { office, months: copy months, entries: [], diaries }
-  for appointment in appointments { plan.add(appointment, told.has_given_up(appointment)) }
+  for appointment in appointments { plan.add(appointment, told.standing(appointment)) }
   plan
 }
 
-fn Plan.add(edit self, appointment: Appointment, is_given_up: Bool) {
+fn Plan.add(edit self, appointment: Appointment, standing: Standing) {
   proved require every entry in @entries { entry.replacement is none }
   claim @office == old @office and @months == old @months
   claim @entries.size == old @entries.size + 1 and @entries[..old @entries.size] == old @entries
   claim @entries[old @entries.size].appointment == appointment
     and @entries[old @entries.size].replacement is none
-    and @entries[old @entries.size].is_given_up == is_given_up
+    and @entries[old @entries.size].standing == standing
   claim every possibility, month in @months {
     @entries[old @entries.size].stays[possibility]
-      == (not is_given_up
+      == (standing.wants_counter(month)
         and has_counter(@office, month, possibility, old @entries, appointment.booked))
   }
 
-  stays = @diaries.map(diary => not is_given_up and diary.has_room(appointment.booked))
+  stays = @diaries.map(
+    diary => standing.wants_counter(diary.month) and diary.has_room(appointment.booked)
+  )
   for possibility in 0..@diaries.size {
     if stays[possibility] { @diaries[possibility].book(appointment.booked) }
   }
 
-  @entries.push(Entry { appointment, stays, is_given_up })
+  @entries.push(Entry { appointment, stays, standing })
 }
 
 pub spec fn Plan.has_unique_ids(self) -> Bool {
@@ -183,7 +199,7 @@ pub spec fn Plan.has_verdicts_of(self, other: Plan) -> Bool {
     and every i, entry in @entries {
       entry.appointment == other.entries[i].appointment
         and entry.stays == other.entries[i].stays
-        and entry.is_given_up == other.entries[i].is_given_up
+        and entry.standing == other.entries[i].standing
     }
 }
 
@@ -211,6 +227,10 @@ pub fn Plan.has_room(self, slot: Slot) -> Bool {
   claim result == @is_free(slot)
 
   @diaries.all(diary => diary.has_room(slot))
+}
+
+pub fn Plan.spare_counters(self, possibility: Size, date: Date, minute: Int) -> Int {
+  @office.staffed(@months[possibility], date, minute) - @diaries[possibility].taken(date, minute)
 }
 
 // Gives an appointment a replacement time, if it has none yet, and that time has room for all of
@@ -241,8 +261,8 @@ pub fn Plan.try_replacement(edit self, index: Size, slot: Slot) -> Bool {
 
 // Why the appointment can't keep its time under this possibility, or none if it can.
 pub fn Plan.obstacle(self, entry: Entry, possibility: Size) -> Obstacle? {
+  if entry.standing.is_given_up { return :given_up }
   if entry.stays[possibility] { return none }
-  if entry.is_given_up { return :given_up }
 
   booked = entry.appointment.booked
   for minute in booked.span.start..booked.span.end {

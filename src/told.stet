@@ -2,7 +2,8 @@
 import json { Json }
 import time { Date }
 import ./appointments { Appointment }
-import ./plan { Entry }
+import ./dates { Month }
+import ./plan { Entry, Standing }
 import ./slots { Slot }
 
 pub table Kind | words: Str {
@@ -54,7 +55,7 @@ pub fn Update.is_late(self, today: Date) -> Bool {
 // The notices that were issued together on one day.
 pub data Round { number: Int, day: Date, updates: List<Update> }
 
-data Last { booked: Slot, news: News }
+data Last { booked: Slot, news: News, reserved_under: List<Month> = [] }
 
 pub type Told { by_id: Map<Text, Last>, pub readonly last_round: Int = 0 }
 
@@ -70,9 +71,13 @@ fn Told.find(self, appointment: Appointment) -> read Last? {
 
 pub fn Told.last_to(self, appointment: Appointment) -> News? { @find(appointment)?.news }
 
-// From then on it must move, so every later notice says so too.
-pub fn Told.has_given_up(self, appointment: Appointment) -> Bool {
-  @last_to(appointment)?.kind is some(:moved | :unplaced)
+// Once a notice has said that it must move, it must, so every later one says so too.
+pub fn Told.standing(self, appointment: Appointment) -> Standing {
+  last = @find(appointment) else return Standing {}
+  Standing {
+    is_given_up: last.news.kind is :moved | :unplaced,
+    reserved_under: last.reserved_under,
+  }
 }
 
 // Whether its booked time, its time in the plan and its last notice's are all before today.
@@ -93,8 +98,17 @@ pub fn Told.update_for(self, entry: Entry) -> Update {
 pub fn Told.record(edit self, round: Round) {
   @last_round = round.number
   for update in round.updates {
-    @by_id[update.appointment.id] = Last { booked: update.appointment.booked, news: update.news }
+    @by_id[update.appointment.id] = Last {
+      booked: update.appointment.booked,
+      news: update.news,
+      reserved_under: @standing(update.appointment).reserved_under,
+    }
   }
+}
+
+pub fn Told.reserve(edit self, appointment: Appointment, take months: List<Month>) {
+  edit last = @by_id.get(appointment.id) else panic("only a round gives a booking up")
+  last.reserved_under = months
 }
 
 // Otherwise a visitor who later booked the old start again would count as told about it.
