@@ -59,6 +59,7 @@ pub type App {
   claim has_unique_ids(@appointments)
   // There's a plan in the steps after the forms.
   claim (@summary is not none) == @step.has_plan()
+  claim if @step.has_plan() { not @setup.dates.months().is_empty() }
   // A break that closes nothing is a slip, so no plan is made with one.
   claim if @step.has_plan() {
     @setup.office.ramadan.has_breaks_in_hours() and @setup.office.ordinary.has_breaks_in_hours()
@@ -87,6 +88,10 @@ pub type App {
       }
   claim if @summary is some(shown) {
     propose.keeps_the_rules(shown.plan, times_to_hold(@appointments, @setup, @given, @today))
+  }
+  // The bookings that are given up are those that the rounds have said must move.
+  claim if @summary is some(shown) {
+    every entry in shown.plan.entries { entry.standing == @given.told.standing(entry.appointment) }
   }
   // Its times are those for today, the present reach and all that has been given out.
   claim if @summary is some(shown) {
@@ -118,7 +123,7 @@ fn times_to_hold(
   given: Frozen<Offers>,
   today: Date,
 ) -> Frozen<Offers> {
-  claim result.has_future_times_of(given, today)
+  claim result.has_future_times_of(given, today) and identical(result.told, given.told)
 
   in_force = given.office_for(entered.office, today)
   written = given.office else return given
@@ -199,6 +204,7 @@ fn App.find_stray_break(self) -> (Step, Span)? {
 
 fn App.open(edit self, step: Step) {
   proved require not step.has_plan() or @find_stray_break() is none
+  proved require not step.has_plan() or not @setup.dates.months().is_empty()
 
   if step.has_plan() { @setup.has_own_hours = true }
   (@step, @shows_final, @row) = (step, false, 0)
@@ -229,6 +235,7 @@ pub fn App.set_today(edit self, today: Date) {
 // What has to be put right before the wizard can go on.
 fn App.unfinished_before(self, step: Step) -> Text? {
   claim if result is none { @setup.has_own_hours or Int(step) <= Int(@step) + 1 }
+  claim if result is none { not @setup.dates.months().is_empty() }
 
   if @setup.dates.unpaired() is some((edge, day)) {
     other = if edge is :first { "last" } else { "first" }
@@ -325,6 +332,7 @@ pub fn App.give_out(edit self) -> Documents {
   claim @given.office == (old self).current().plan.office
   claim @given.has_recorded((old self).current().plan)
   claim every entry in (old self).current().plan.entries { @given.follows(old @given, entry) }
+  claim @given.told.agrees_with(old @given.told, (old self).current().plan.entries)
 
   shown = @current()
   written = documents.prepare(shown.plan, @setup.dates, @given)

@@ -112,6 +112,7 @@ pub fn Offers.record(edit self, given_out: Plan) {
     @has_recorded(given_out) and every entry in given_out.entries { @follows(old self, entry) }
   }
 
+  claim if given_out.has_unique_ids() { @told.agrees_with(old @told, given_out.entries) }
   claim @office == given_out.office
 
   edition = @last_edition() + 1
@@ -199,7 +200,7 @@ pub spec fn Offers.has_future_times_of(self, earlier: Offers, today: Date) -> Bo
 // Sets aside the past times that only a change to the office would bring back. `unchanged` is the
 // plan without that change.
 pub fn Offers.set_aside(edit self, unchanged: Plan, changed: Office, today: Date) {
-  claim @has_future_times_of(old self, today)
+  claim @has_future_times_of(old self, today) and identical(@told, old @told)
 
   next_edition = @last_edition() + 1
   for entry in unchanged.entries {

@@ -106,16 +106,19 @@ spec fn has_counter(
   }
 }
 
-// Whether each appointment keeps its time just where the office is open for it, those earlier
-// in the list have left it a counter, and it hasn't been given up.
+// Whether each booking that wants a counter has one just where the office is open for it, and those
+// earlier in the list have left it one.
 pub spec fn Plan.is_first_come(self) -> Bool {
   opaque
 
   every i, entry in @entries {
     every possibility, month in @months {
-      entry.stays[possibility]
-        == (entry.standing.wants_counter(month)
-          and has_counter(@office, month, possibility, @entries[..i], entry.appointment.booked))
+      if entry.standing.wants_counter(month) {
+        entry.stays[possibility]
+          == has_counter(@office, month, possibility, @entries[..i], entry.appointment.booked)
+      } else {
+        not entry.stays[possibility]
+      }
     }
   }
 }
@@ -142,15 +145,12 @@ pub fn Plan.new(
   // all taken.
   claim every i, entry in result.entries {
     every possibility, month in months {
-      entry.stays[possibility]
-        == (entry.standing.wants_counter(month)
-          and has_counter(
-            office,
-            month,
-            possibility,
-            result.entries[..i],
-            entry.appointment.booked,
-          ))
+      if entry.standing.wants_counter(month) {
+        entry.stays[possibility]
+          == has_counter(office, month, possibility, result.entries[..i], entry.appointment.booked)
+      } else {
+        not entry.stays[possibility]
+      }
     }
   }
 
@@ -170,9 +170,25 @@ fn Plan.add(edit self, appointment: Appointment, standing: Standing) {
     and @entries[old @entries.size].replacement is none
     and @entries[old @entries.size].standing == standing
   claim every possibility, month in @months {
-    @entries[old @entries.size].stays[possibility]
-      == (standing.wants_counter(month)
-        and has_counter(@office, month, possibility, old @entries, appointment.booked))
+    if standing.wants_counter(month) {
+      @entries[old @entries.size].stays[possibility]
+        == has_counter(@office, month, possibility, old @entries, appointment.booked)
+    } else {
+      not @entries[old @entries.size].stays[possibility]
+    }
+  }
+
+  // There are no replacements yet, so the diaries have only the bookings that stay.
+  prove every possibility, diary in @diaries {
+    every minute: Int {
+      diary.taken(appointment.booked.date, minute)
+        == @entries.count(entry => entry.stays_at(possibility, appointment.booked.date, minute))
+    }
+  }
+
+  prove every possibility, diary in @diaries {
+    diary.has_room(appointment.booked)
+      == has_counter(@office, @months[possibility], possibility, @entries, appointment.booked)
   }
 
   stays = @diaries.map(

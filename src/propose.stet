@@ -121,6 +121,7 @@ pub fn make_plan(
   // No appointment disappears.
   claim result.entries.size == appointments.size
   claim every i, entry in result.entries { entry.appointment == appointments[i] }
+  claim every entry in result.entries { entry.standing == given.told.standing(entry.appointment) }
 
   // Making room for one visitor never costs another their booked time.
   claim result.has_verdicts_of(Plan.new(office, months, appointments, given.told))

@@ -53,6 +53,7 @@ pub fn plan_after(start: App, events: [Event]) -> Plan? {
   _ = wizard.give_out()
   for event in events {
     invariant wizard.step.has_plan() and protects(wizard.given, first.plan)
+    invariant wizard.given.told.agrees_with(start.given.told, first.plan.entries)
     invariant wizard.given.office == first.plan.office
       and first.plan.office.is_unchanged_by(wizard.setup.office, wizard.today)
 
@@ -86,7 +87,7 @@ pub fn plan_after(start: App, events: [Event]) -> Plan? {
 pub proof fn new_hours_move_nobody_who_was_served(one: App, other: App) {
   require one.given.office is not none, one.given.office == other.given.office
   require one.today == other.today, one.appointments.value == other.appointments.value
-  require one.setup.dates == other.setup.dates
+  require one.setup.dates == other.setup.dates, identical(one.given.told, other.given.told)
   require one.setup.office.closed_days == other.setup.office.closed_days
   claim if one.summary is some(before) and other.summary is some(after) {
     every i, entry in before.plan.entries {

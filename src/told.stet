@@ -111,9 +111,25 @@ pub fn Told.reserve(edit self, appointment: Appointment, take months: List<Month
   last.reserved_under = months
 }
 
+spec fn has_unique_ids(entries: [Entry]) -> Bool {
+  every i in 0..entries.size, j in 0..i { entries[i].appointment.id != entries[j].appointment.id }
+}
+
+// Whether both have the same last notice for each of these.
+pub spec fn Told.agrees_with(self, other: Told, entries: [Entry]) -> Bool {
+  every entry in entries {
+    @last_to(entry.appointment) == other.last_to(entry.appointment)
+      and @standing(entry.appointment) == other.standing(entry.appointment)
+  }
+}
+
 // Otherwise a visitor who later booked the old start again would count as told about it.
 pub fn Told.forget_rebooked(edit self, entries: [Entry]) {
+  claim if has_unique_ids(entries) { @agrees_with(old self, entries) }
+
   for entry in entries {
+    invariant if has_unique_ids(entries) { @agrees_with(old self, entries) }
+
     if @find(entry.appointment) is none { _ = @by_id.swap_remove(entry.appointment.id) }
   }
 }

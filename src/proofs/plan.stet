@@ -14,13 +14,14 @@ pub proof fn stays_first_come(later: Plan, earlier: Plan) {
 
   prove every i, entry in later.entries {
     every possibility, month in later.months {
-      entry.stays[possibility] == has_counter(
-        later.office,
-        month,
-        possibility,
-        later.entries[..i],
-        entry.appointment.booked,
-      )
+      has_counter(later.office, month, possibility, later.entries[..i], entry.appointment.booked)
+        == has_counter(
+          later.office,
+          month,
+          possibility,
+          earlier.entries[..i],
+          entry.appointment.booked,
+        )
     }
   } by {
     same_stays_same_counter(
@@ -35,6 +36,18 @@ pub proof fn stays_first_come(later: Plan, earlier: Plan) {
   }
 }
 
+// Whether a booking wants a counter under this month as it did earlier, or has been given up where
+// it had none.
+pub spec fn gives_up_no_counter(
+  later: Entry,
+  earlier: Entry,
+  possibility: Int,
+  month: Month,
+) -> Bool {
+  later.standing.wants_counter(month) == earlier.standing.wants_counter(month)
+    or (not later.standing.wants_counter(month) and earlier.stays.get(possibility) == false)
+}
+
 // Who can stay under a possibility doesn't depend on which others are left.
 pub proof fn same_month_same_stays(one: Plan, in_one: Size, other: Plan, in_other: Size) {
   require one.is_first_come(), other.is_first_come(), one.office == other.office
@@ -42,7 +55,11 @@ pub proof fn same_month_same_stays(one: Plan, in_one: Size, other: Plan, in_othe
     in_other < other.months.size,
     one.months[in_one] == other.months[in_other]
   require one.entries.size == other.entries.size
-  require every i, entry in one.entries { entry.appointment == other.entries[i].appointment }
+  require every i, entry in one.entries {
+    entry.appointment == other.entries[i].appointment
+      and gives_up_no_counter(entry, other.entries[i], in_other, other.months[in_other])
+  }
+
   claim every i, entry in one.entries { entry.stays[in_one] == other.entries[i].stays[in_other] }
 
   same_stays_up_to(one, in_one, other, in_other, one.entries.size)
@@ -54,7 +71,11 @@ proof fn same_stays_up_to(one: Plan, in_one: Size, other: Plan, in_other: Size, 
     in_other < other.months.size,
     one.months[in_one] == other.months[in_other]
   require one.entries.size == other.entries.size, end <= one.entries.size
-  require every i, entry in one.entries { entry.appointment == other.entries[i].appointment }
+  require every i, entry in one.entries {
+    entry.appointment == other.entries[i].appointment
+      and gives_up_no_counter(entry, other.entries[i], in_other, other.months[in_other])
+  }
+
   claim every i in 0..end {
     one.entries[i].stays[in_one] == other.entries[i].stays[in_other]
   }
@@ -102,7 +123,11 @@ pub proof fn same_day_same_stays(one: Plan, other: Plan, today: Date, end: Size)
   }
 
   require one.entries.size == other.entries.size, end <= one.entries.size
-  require every i, entry in one.entries { entry.appointment == other.entries[i].appointment }
+  require every i, entry in one.entries {
+    entry.appointment == other.entries[i].appointment
+      and entry.standing == other.entries[i].standing
+  }
+
   claim every i in 0..end {
     if one.entries[i].appointment.booked.date <= today {
       one.entries[i].stays == other.entries[i].stays

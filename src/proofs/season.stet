@@ -20,7 +20,10 @@ spec fn protects(given: Offers, written: Plan) -> Bool {
 spec fn is_same_season(later: Plan, written: Plan) -> Bool {
   later.office == written.office
     and later.entries.size == written.entries.size
-    and every i, entry in later.entries { entry.appointment == written.entries[i].appointment }
+    and every i, entry in later.entries {
+      entry.appointment == written.entries[i].appointment
+        and entry.standing == written.entries[i].standing
+    }
 }
 
 proof fn rewriting_protects(later: Plan, written: Plan, before: Offers, after: Offers) {
@@ -31,6 +34,7 @@ proof fn rewriting_protects(later: Plan, written: Plan, before: Offers, after: O
 
 proof fn protected_times_are_held(later: Plan, written: Plan, given: Offers) {
   require is_same_season(later, written), later.is_first_come(), written.is_first_come()
+  require not later.months.is_empty()
   require has_no_clashes(written.entries), protects(given, written), honors(later, given)
   require every entry in later.entries { entry.replacement is none or entry.verdict() is not :keep }
   claim if is_narrower(later, written) { has_times_of(later, written) }
