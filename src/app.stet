@@ -59,7 +59,6 @@ pub type App {
   claim has_unique_ids(@appointments)
   // There's a plan in the steps after the forms.
   claim (@summary is not none) == @step.has_plan()
-  claim if @step.has_plan() { not @setup.dates.months().is_empty() }
   // A break that closes nothing is a slip, so no plan is made with one.
   claim if @step.has_plan() {
     @setup.office.ramadan.has_breaks_in_hours() and @setup.office.ordinary.has_breaks_in_hours()
@@ -93,6 +92,12 @@ pub type App {
   claim if @summary is some(shown) {
     every entry in shown.plan.entries { entry.standing == @given.told.standing(entry.appointment) }
   }
+  // A change that hasn't been written sets aside no time that would be held without it.
+  claim if @summary is some(shown) and @given.office is some(written) {
+    if propose.hold_times(written, @setup.dates.months(), @appointments, @given) returns unchanged {
+      propose.honors_like(shown.plan, unchanged.0, @given, @today)
+    }
+  }
   // Its times are those for today, the present reach and all that has been given out.
   claim if @summary is some(shown) {
     identical(
@@ -124,14 +129,22 @@ fn times_to_hold(
   today: Date,
 ) -> Frozen<Offers> {
   claim result.has_future_times_of(given, today) and identical(result.told, given.told)
+  claim result.only_sets_aside(given)
+
+  // A time that would be held without the change keeps its place.
+  claim if has_unique_ids(booked) and given.office is some(written) {
+    if propose.hold_times(written, entered.dates.months(), booked, given) returns unchanged {
+      every entry in unchanged.0.entries {
+        if given.is_undisturbed(entry, today) { result.has_offer_of(given, entry.appointment) }
+      }
+    }
+  }
 
   in_force = given.office_for(entered.office, today)
   written = given.office else return given
   if in_force == written or not booked.any(one => given.has_passed(one, today)) { return given }
 
-  // Only its held times matter, so it needn't look far for new ones.
-  search = Search { today, reach: 0 }
-  unchanged = propose.make_plan(written, entered.dates.months(), booked, search, given)
+  (unchanged, _) = propose.hold_times(written, entered.dates.months(), booked, given)
   var held = given
   held.edit_value(times => times.set_aside(unchanged, in_force, today))
   held
@@ -143,10 +156,17 @@ fn summarize(
   given: Frozen<Offers>,
   today: Date,
 ) -> Frozen<Summary> {
+  claim if has_unique_ids(booked) and given.office is some(written) {
+    if propose.hold_times(written, entered.dates.months(), booked, given) returns unchanged {
+      propose.honors_like(result.plan, unchanged.0, given, today)
+    }
+  }
+
   search = Search { today, reach: entered.reach }
   in_force = given.office_for(entered.office, today)
   held = times_to_hold(booked, entered, given, today)
   made = propose.make_plan(in_force, entered.dates.months(), booked, search, held)
+  proof propose.setting_aside_spoils_nothing(made, given, held)
   Frozen.of(Summary.new(made, given, today, is_final: entered.dates.confirmed() is not none))
 }
 
@@ -204,7 +224,6 @@ fn App.find_stray_break(self) -> (Step, Span)? {
 
 fn App.open(edit self, step: Step) {
   proved require not step.has_plan() or @find_stray_break() is none
-  proved require not step.has_plan() or not @setup.dates.months().is_empty()
 
   if step.has_plan() { @setup.has_own_hours = true }
   (@step, @shows_final, @row) = (step, false, 0)
@@ -235,7 +254,6 @@ pub fn App.set_today(edit self, today: Date) {
 // What has to be put right before the wizard can go on.
 fn App.unfinished_before(self, step: Step) -> Text? {
   claim if result is none { @setup.has_own_hours or Int(step) <= Int(@step) + 1 }
-  claim if result is none { not @setup.dates.months().is_empty() }
 
   if @setup.dates.unpaired() is some((edge, day)) {
     other = if edge is :first { "last" } else { "first" }

@@ -129,7 +129,6 @@ pub fn Dates.unpaired(self) -> (Edge, Date)? {
 pub fn Dates.announce(edit self, edge: Edge, day: Date?) -> Bool {
   claim @first.days == old @first.days and @last.days == old @last.days
   claim if result { @at(edge).announced == day } else { self == old self }
-  claim if result { not @months().is_empty() }
 
   before = replace(edit @at(edge).announced, day)
   if not @months().is_empty() { return true }

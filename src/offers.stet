@@ -170,7 +170,7 @@ fn Verdicts.of(made: Plan) -> Verdicts {
 }
 
 fn Offers.last_edition(self) -> Int {
-  claim every appointment: Appointment { @edition_of(appointment) <= result }
+  claim result >= 0 and every appointment: Appointment { @edition_of(appointment) <= result }
 
   var last = 0
   for _, offer in @by_id {
@@ -197,18 +197,50 @@ pub spec fn Offers.has_future_times_of(self, earlier: Offers, today: Date) -> Bo
   }
 }
 
+// Whether these offers differ from `earlier` only in that some times are gone, or count as newer.
+pub spec fn Offers.only_sets_aside(self, earlier: Offers) -> Bool {
+  every appointment: Appointment {
+    @given_to(appointment) is none
+      or (@given_to(appointment) == earlier.given_to(appointment)
+        and @edition_of(appointment) >= earlier.edition_of(appointment))
+  }
+}
+
+pub spec fn Offers.has_offer_of(self, earlier: Offers, appointment: Appointment) -> Bool {
+  @given_to(appointment) == earlier.given_to(appointment)
+    and @edition_of(appointment) == earlier.edition_of(appointment)
+}
+
+// Whether this entry has its given time, or that isn't today or past.
+pub fn Offers.is_undisturbed(self, entry: Entry, today: Date) -> Bool {
+  not @has_passed(entry.appointment, today) or entry.replacement == @given_to(entry.appointment)
+}
+
 // Sets aside the past times that only a change to the office would bring back. `unchanged` is the
 // plan without that change.
 pub fn Offers.set_aside(edit self, unchanged: Plan, changed: Office, today: Date) {
   claim @has_future_times_of(old self, today) and identical(@told, old @told)
+  claim @only_sets_aside(old self)
+  claim if unchanged.has_unique_ids() {
+    every entry in unchanged.entries {
+      if (old self).is_undisturbed(entry, today) { @has_offer_of(old self, entry.appointment) }
+    }
+  }
 
   next_edition = @last_edition() + 1
-  for entry in unchanged.entries {
-    invariant @has_future_times_of(old self, today)
+  for done, entry in unchanged.entries {
+    invariant @has_future_times_of(old self, today) and @only_sets_aside(old self)
+    invariant if unchanged.has_unique_ids() {
+      every i, other in unchanged.entries {
+        if i >= done or (old self).is_undisturbed(other, today) {
+          @by_id.get(other.appointment.id) == (old @by_id).get(other.appointment.id)
+        }
+      }
+    }
+
+    if @is_undisturbed(entry, today) { continue }
 
     visitor = entry.appointment
-    if not @has_passed(visitor, today) or entry.replacement == @given_to(visitor) { continue }
-
     was_told_to_keep = not @latest.stays_by_id.has(visitor.id) and not entry.standing.is_given_up
     edit offer = @by_id.get(visitor.id) else panic("it has a given time")
     if was_told_to_keep and changed.is_closed_on(visitor.booked.date) {

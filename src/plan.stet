@@ -35,11 +35,11 @@ pub fn Entry.keeps(self, possibility: Size) -> Bool {
 pub type Verdict = keep | might_move | must_move
 
 pub fn Entry.verdict(self) -> Verdict {
-  claim (result is :keep) == (not @standing.is_given_up and every stays in @stays { stays })
+  claim (result is :keep) == every stays in @stays { stays and not @standing.is_given_up }
   claim (result is :must_move)
-    == (@standing.is_given_up or (@stays.size > 0 and every stays in @stays { not stays }))
+    == (@stays.size > 0 and every stays in @stays { not stays or @standing.is_given_up })
 
-  if @standing.is_given_up { return :must_move }
+  if @standing.is_given_up and @stays.has(true) { return :must_move }
   if not @stays.has(false) { :keep } else if @stays.has(true) { :might_move } else { :must_move }
 }
 

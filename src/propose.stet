@@ -92,6 +92,19 @@ pub spec fn honors(draft: Plan, given: Offers) -> Bool {
   }
 }
 
+// The same, but of the times that are today or past, only for those that `other` has.
+pub spec fn honors_like(draft: Plan, other: Plan, given: Offers, today: Date) -> Bool {
+  opaque
+
+  every index, entry in draft.entries {
+    if entry.verdict() is not :keep
+        and given.given_to(entry.appointment) is some(slot)
+        and (slot.date > today or other.entries.get(index)?.replacement == slot) {
+      entry.replacement == slot or not still_works(draft, given, index, slot)
+    }
+  }
+}
+
 // What a later plan relies on in this one, to hold its times.
 pub spec fn keeps_the_rules(made: Plan, given: Offers) -> Bool {
   opaque
@@ -150,14 +163,39 @@ pub fn make_plan(
   claim honors(result, given)
   claim keeps_the_rules(result, given)
 
-  var draft = Plan.new(office, months, appointments, given.told)
-  spec tested_only = draft
-  var openings = Openings { visitors: Visitors.of(draft.entries) }
-  honor_offers(edit draft, edit openings.visitors, given)
+  // The search gives nobody a time that's today or past.
+  claim every index, entry in result.entries {
+    if entry.replacement is some(slot) and slot.date <= search.today {
+      hold_times(office, months, appointments, given).0.entries[index].replacement == slot
+    }
+  }
+
+  (held, visitors) = hold_times(office, months, appointments, given)
+  var draft = held, openings = Openings { visitors }
   place_all(edit draft, edit openings, :must_move, search)
   place_all(edit draft, edit openings, :might_move, search)
-  proof plan.stays_first_come(draft, tested_only)
+  proof plan.stays_first_come(draft, Plan.new(office, months, appointments, given.told))
   draft
+}
+
+// A plan with only the times that were given out, and when each of its visitors is expected.
+pub fn hold_times(
+  office: Office,
+  months: [Month],
+  appointments: [Appointment],
+  given: Offers,
+) -> (Plan, Visitors) {
+  claim result.0.has_verdicts_of(Plan.new(office, months, appointments, given.told))
+  claim keeps_apart(result.0, result.1) and honors(result.0, given)
+  claim every entry in result.0.entries {
+    entry.replacement is none
+      or (entry.verdict() is not :keep and entry.replacement == given.given_to(entry.appointment))
+  }
+
+  var draft = Plan.new(office, months, appointments, given.told)
+  var visitors = Visitors.of(draft.entries)
+  honor_offers(edit draft, edit visitors, given)
+  (draft, visitors)
 }
 
 // A time that has been given out comes before any new proposal, even if its day has passed. It's

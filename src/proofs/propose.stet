@@ -121,3 +121,48 @@ proof fn stays_unworkable(later: Plan, earlier: Plan, given: Offers, index: Int,
     }
   }
 }
+
+// Setting other times aside never stops one from working.
+proof fn fewer_rivals_still_works(
+  draft: Plan,
+  given: Offers,
+  held: Offers,
+  index: Size,
+  slot: Slot,
+) {
+  require index < draft.entries.size, held.only_sets_aside(given)
+  claim if held.has_offer_of(given, draft.entries[index].appointment)
+      and still_works(draft, given, index, slot) {
+    still_works(draft, held, index, slot)
+  }
+
+  edition = given.edition_of(draft.entries[index].appointment)
+  prove every entry in draft.entries {
+    if held.holds_since(entry, edition) { given.holds_since(entry, edition) }
+  }
+
+  prove every minute: Int {
+    draft.entries.count(
+      entry => held.holds_since(entry, edition) and entry.is_offered_at(slot.date, minute)
+    )
+      <= draft.entries.count(
+        entry => given.holds_since(entry, edition) and entry.is_offered_at(slot.date, minute)
+      )
+  }
+}
+
+// So a plan that honors what's left after that also honors each time that was left as it was.
+pub proof fn setting_aside_spoils_nothing(draft: Plan, given: Offers, held: Offers) {
+  require held.only_sets_aside(given), honors(draft, held)
+  claim every index, entry in draft.entries {
+    if entry.verdict() is not :keep
+        and given.given_to(entry.appointment) is some(slot)
+        and held.has_offer_of(given, entry.appointment) {
+      entry.replacement == slot or not still_works(draft, given, index, slot)
+    }
+  } by {
+    if given.given_to(entry.appointment) is some(slot) {
+      fewer_rivals_still_works(draft, given, held, index, slot)
+    }
+  }
+}

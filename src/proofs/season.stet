@@ -34,7 +34,6 @@ proof fn rewriting_protects(later: Plan, written: Plan, before: Offers, after: O
 
 proof fn protected_times_are_held(later: Plan, written: Plan, given: Offers) {
   require is_same_season(later, written), later.is_first_come(), written.is_first_come()
-  require not later.months.is_empty()
   require has_no_clashes(written.entries), protects(given, written), honors(later, given)
   require every entry in later.entries { entry.replacement is none or entry.verdict() is not :keep }
   claim if is_narrower(later, written) { has_times_of(later, written) }
