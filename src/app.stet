@@ -112,6 +112,9 @@ pub type App {
     )
   }
   claim if @summary is some(shown) {
+    summary.lists_the_due(shown.due, shown.plan, @given.told, @today)
+  }
+  claim if @summary is some(shown) {
     shown.notices
       == if @setup.dates.confirmed() is none {
         []
@@ -374,11 +377,36 @@ pub fn App.check_for_due(edit self) -> Bool {
 
 // All that's due, as a round. Nobody has been told yet.
 pub fn App.next_round(self, number: Int) -> Round {
+  claim result.has_unique_ids()
+  claim every update in result.updates {
+    any entry in @current().plan.entries {
+      @given.told.is_due(entry, @today) and update == @given.told.update_for(entry)
+    }
+  }
+
+  claim every entry in @current().plan.entries {
+    if @given.told.is_due(entry, @today) { result.updates.has(@given.told.update_for(entry)) }
+  }
+
   Round { number, day: @today, updates: List.filled_by(@current().due.size, row => @due_at(row)) }
 }
 
 // Records that a round's notices are in its files.
 pub fn App.tell(edit self, round: Round) {
+  claim @setup == old @setup and @today == old @today
+  claim @step == old @step and @appointments == old @appointments
+  claim @given.has_times_of(old @given)
+  claim if round.has_unique_ids() {
+    every one in @appointments.value {
+      (every update in round.updates {
+        if update.appointment == one { @given.told.last_to(one) == update.news }
+      })
+        and if every update in round.updates { update.appointment.id != one.id } {
+          @given.told.last_to(one) == (old @given).told.last_to(one)
+        }
+    }
+  }
+
   var told = @given.told
   told.record(round)
   marked = @setup.dates.marked_months()

@@ -15,10 +15,11 @@ import ./offers { Offers }
 import ./office { Office, Timetable, Weekday }
 import ./plan { Entry, Plan }
 import ./propose { Search }
+import ./season { issue_round }
 import ./setup { Setup }
 import ./slots { DateRange, Slot, Span }
 import ./summary { Summary }
-import ./wizard { Wizard, issue_round }
+import ./wizard { Wizard }
 
 // Few days and hours, so that appointments compete.
 type Small = Int where 0 <= it <= 3

@@ -211,6 +211,11 @@ pub spec fn Offers.has_offer_of(self, earlier: Offers, appointment: Appointment)
     and @edition_of(appointment) == earlier.edition_of(appointment)
 }
 
+// Whether these offers differ from `other` only in what the rounds have told.
+pub spec fn Offers.has_times_of(self, other: Offers) -> Bool {
+  identical(self, Offers { ..other, told: @told })
+}
+
 // Whether this entry has its given time, or that isn't today or past.
 pub fn Offers.is_undisturbed(self, entry: Entry, today: Date) -> Bool {
   not @has_passed(entry.appointment, today) or entry.replacement == @given_to(entry.appointment)

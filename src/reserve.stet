@@ -2,7 +2,7 @@
 // If the announcement is then corrected, their counters let other bookings in, and a booking comes
 // before a given time. Where that could cost someone their time, the counters stay reserved.
 import time { Date }
-import ./appointments { Appointment }
+import ./appointments { Appointment, has_unique_ids }
 import ./dates { Month }
 import ./offers { Offers }
 import ./office { Office }
@@ -18,13 +18,34 @@ pub fn reserve_counters(
   months: [Month],
   booked: [Appointment],
 ) {
+  claim if has_unique_ids(booked) {
+    reserves_only_for_the_round(told, old told, given.told, booked)
+  }
+
   before = Plan.new(office, months, booked, given.told)
   after = Plan.new(office, months, booked, told)
   days = contested_days(before, after, given)
   for index, was in before.entries {
+    invariant if has_unique_ids(booked) {
+      reserves_only_for_the_round(told, old told, given.told, booked)
+    }
+
     if was.standing != after.entries[index].standing and days.has(was.appointment.booked.date) {
       told.reserve(was.appointment, months_with_counter(was, months))
     }
+  }
+}
+
+spec fn reserves_only_for_the_round(
+  reserved: Told,
+  recorded: Told,
+  earlier: Told,
+  booked: [Appointment],
+) -> Bool {
+  every one in booked {
+    reserved.last_to(one) == recorded.last_to(one)
+      and (recorded.standing(one) != earlier.standing(one)
+        or reserved.standing(one) == recorded.standing(one))
   }
 }
 

@@ -9,11 +9,47 @@ import ./offers { Offers }
 import ./plan { Entry, Plan, count_at_most, same_day_same_stays, same_month_same_stays }
 import ./propose { honors, still_works }
 import ./slots { Slot }
+import ./told { News, Round }
 import ./visitors { clashes, has_no_clashes }
 
 // What may happen while the hours, the marked days and the bookings stay as they are. Toggling a
 // day announces it, corrects another to it, or withdraws it.
 pub type Event = toggle(Edge, Date) | new_day(Date) | write
+
+// Does to the wizard what main does when a round's files are written.
+pub fn issue_round(edit wizard: App) -> Round {
+  require wizard.step.has_plan()
+  spec shown = (old wizard).current().plan
+  spec earlier = (old wizard).given.told
+
+  // The last notice of every appointment that isn't over says what the plan says.
+  claim every entry in shown.entries {
+    earlier.is_over(entry, old wizard.today)
+      or News.of(entry).repeats(wizard.given.told.last_to(entry.appointment))
+  }
+
+  // No visitor is told what they were last told, or has two notices for one appointment.
+  claim result.has_unique_ids() and every update in result.updates {
+    not update.news.repeats(earlier.last_to(update.appointment))
+  }
+
+  // What counts as told is just what's in the round.
+  claim every entry in shown.entries {
+    if result.updates.has(earlier.update_for(entry)) {
+      wizard.given.told.last_to(entry.appointment) == News.of(entry)
+    } else {
+      wizard.given.told.last_to(entry.appointment) == earlier.last_to(entry.appointment)
+    }
+  }
+
+  // The times in its notices are held from then on.
+  claim wizard.given.has_recorded(shown)
+
+  round = wizard.next_round(wizard.given.told.last_round + 1)
+  _ = wizard.give_out()
+  wizard.tell(round)
+  round
+}
 
 // Whether `later` has no possibility that `written` hadn't.
 pub spec fn is_narrower(later: Plan, written: Plan) -> Bool {

@@ -3,6 +3,7 @@ import time { Date }
 import ./notices { Notice }
 import ./offers { Offers }
 import ./plan { Entry, Plan }
+import ./told { Told }
 
 // The first three divide the appointments between them. The last is drawn from the first two.
 pub table Group | title: Str {
@@ -39,10 +40,21 @@ pub type Summary {
   groups: List<List<Size>>,
 }
 
+// Whether these are the positions of all those who are due a notice, each once.
+pub spec fn lists_the_due(due: [Size], made: Plan, told: Told, today: Date) -> Bool {
+  opaque
+
+  due.all_distinct(index => index)
+    and (every index in due { index < made.entries.size })
+    and every index, entry in made.entries { due.has(index) == told.is_due(entry, today) }
+}
+
 // A final plan has just the one possibility.
 pub fn Summary.new(take made: Plan, given: Offers, today: Date, is_final: Bool) -> Summary {
   claim identical(result.plan, old made)
   claim result.notices == if is_final { notices.for_affected(old made, 0, given) } else { [] }
+
+  claim lists_the_due(result.due, result.plan, given.told, today)
 
   // Each list on the screen has those that belong in it, and no others.
   claim every group: Group {
@@ -53,7 +65,7 @@ pub fn Summary.new(take made: Plan, given: Offers, today: Date, is_final: Bool) 
   }
 
   var order = by_booked_time(made)
-  due = order.filter(index => given.told.is_due(made.entries[index], today))
+  due = only_due(order, made, given.told, today)
 
   // Those whose move is off come first in the review, since they have to be found and told.
   order.sort_by_int(index => Int(not given.is_called_off(made.entries[index], made.months)))
@@ -74,9 +86,22 @@ pub fn Summary.new(take made: Plan, given: Offers, today: Date, is_final: Bool) 
 pub fn Summary.members(self, group: Group) -> [Size] { @groups[Int(group)] }
 
 fn by_booked_time(made: Plan) -> List<Size> {
+  claim is_each_position(result, made.entries.size)
+
   var order: List<Size> = List.filled_by(made.entries.size, index => index)
   order.sort_by_int(index => made.entries[index].appointment.booked.minutes_since_1970())
   order
+}
+
+spec fn is_each_position(order: [Size], count: Int) -> Bool {
+  order.all_distinct(index => index) and every index: Size { order.has(index) == (index < count) }
+}
+
+fn only_due(order: [Size], made: Plan, told: Told, today: Date) -> List<Size> {
+  proved require is_each_position(order, made.entries.size)
+  claim lists_the_due(result, made, told, today)
+
+  order.filter(index => told.is_due(made.entries[index], today))
 }
 
 fn count_outcomes(entries: [Entry], possibility: Size) -> Totals {

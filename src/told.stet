@@ -17,6 +17,16 @@ pub table Kind | words: Str {
 pub data News { kind: Kind, time: Slot? = none }
 
 pub fn News.of(entry: Entry) -> News {
+  // Whatever is announced, the news is true.
+  claim every possibility in 0..entry.stays.size {
+    match result.kind {
+      :stands => entry.visit(possibility) == entry.appointment.booked and result.time is none
+      :moved => result.time is some(slot) and entry.outcome(possibility) == :moved(slot)
+      :unplaced => entry.outcome(possibility) is :unplaced and result.time is none
+      :might_move => entry.outcome(possibility) is :kept or entry.visit(possibility) == result.time
+    }
+  }
+
   match entry.verdict() {
     :keep => News { kind: :stands }
     :might_move => News { kind: :might_move, time: entry.replacement }
@@ -54,6 +64,12 @@ pub fn Update.is_late(self, today: Date) -> Bool {
 
 // The notices that were issued together on one day.
 pub data Round { number: Int, day: Date, updates: List<Update> }
+
+pub spec fn Round.has_unique_ids(self) -> Bool {
+  every i in 0..@updates.size, j in 0..i {
+    @updates[i].appointment.id != @updates[j].appointment.id
+  }
+}
 
 data Last { booked: Slot, news: News, reserved_under: List<Month> = [] }
 
@@ -95,9 +111,27 @@ pub fn Told.update_for(self, entry: Entry) -> Update {
   Update { appointment: entry.appointment, news: News.of(entry), last: @last_to(entry.appointment) }
 }
 
+// Whether this is `earlier`, with these as the last notices of their appointments.
+pub spec fn Told.has_recorded(self, earlier: Told, updates: [Update]) -> Bool {
+  (every update in updates {
+    @last_to(update.appointment) == update.news
+      and @standing(update.appointment).reserved_under
+        == earlier.standing(update.appointment).reserved_under
+  })
+    and every other: Appointment {
+      if every update in updates { update.appointment.id != other.id } {
+        @last_to(other) == earlier.last_to(other) and @standing(other) == earlier.standing(other)
+      }
+    }
+}
+
 pub fn Told.record(edit self, round: Round) {
+  claim if round.has_unique_ids() { @has_recorded(old self, round.updates) }
+
   @last_round = round.number
-  for update in round.updates {
+  for done, update in round.updates {
+    invariant if round.has_unique_ids() { @has_recorded(old self, round.updates[..done]) }
+
     @by_id[update.appointment.id] = Last {
       booked: update.appointment.booked,
       news: update.news,
@@ -107,6 +141,11 @@ pub fn Told.record(edit self, round: Round) {
 }
 
 pub fn Told.reserve(edit self, appointment: Appointment, take months: List<Month>) {
+  claim every other: Appointment {
+    @last_to(other) == (old self).last_to(other)
+      and (other.id == appointment.id or @standing(other) == (old self).standing(other))
+  }
+
   edit last = @by_id.get(appointment.id) else panic("only a round gives a booking up")
   last.reserved_under = months
 }

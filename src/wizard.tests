@@ -3,8 +3,8 @@ import extra/term_ui as ui
 import ./app { App }
 import ./fixtures { booked, day, ministry }
 import ./offers { Offers }
+import ./season { issue_round }
 import ./setup { Setup }
-import ./told { Round }
 import ./view
 
 pub const escape = "\x1b"
@@ -32,14 +32,6 @@ pub fn Wizard.new(times: [Str] = []) -> Wizard {
   var wizard = Wizard { app, session: ui.Session.new((80, 24)) }
   wizard.press("")
   wizard
-}
-
-// Does to the wizard what main does.
-pub fn issue_round(edit app: App) -> Round {
-  round = app.next_round(app.given.told.last_round + 1)
-  _ = app.give_out()
-  app.tell(round)
-  round
 }
 
 pub fn Wizard.press(edit self, keys: Str) {
