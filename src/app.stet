@@ -407,6 +407,15 @@ pub fn App.tell(edit self, round: Round) {
     }
   }
 
+  claim if round.has_unique_ids() {
+    every one in @appointments.value {
+      (before, after) = ((old @given).told.standing(one), @given.told.standing(one))
+      before == after or before.is_given_up != after.is_given_up or any update in round.updates {
+        update.appointment.id == one.id and update.appointment != one
+      }
+    }
+  }
+
   var told = @given.told
   told.record(round)
   marked = @setup.dates.marked_months()

@@ -4,21 +4,21 @@ part proofs/season
 
 import time { Date }
 import ./app { App }
-import ./dates { Dates, Edge }
+import ./dates { Dates, Edge, Month }
 import ./offers { Offers }
-import ./plan { Entry, Plan, count_at_most, same_day_same_stays, same_month_same_stays }
+import ./plan { Entry, Plan, Standing, count_at_most, same_day_same_stays, same_month_same_stays }
 import ./propose { honors, still_works }
 import ./slots { Slot }
-import ./told { News, Round }
+import ./told { News, Round, Told }
 import ./visitors { clashes, has_no_clashes }
 
 // What may happen while the hours, the marked days and the bookings stay as they are. Toggling a
 // day announces it, corrects another to it, or withdraws it.
-pub type Event = toggle(Edge, Date) | new_day(Date) | write
+pub type Event = toggle(Edge, Date) | new_day(Date) | write | round
 
 // Does to the wizard what main does when a round's files are written.
 pub fn issue_round(edit wizard: App) -> Round {
-  require wizard.step.has_plan()
+  require wizard.step.has_plan(), not wizard.current().plan.months.is_empty()
   spec shown = (old wizard).current().plan
   spec earlier = (old wizard).given.told
 
@@ -43,7 +43,18 @@ pub fn issue_round(edit wizard: App) -> Round {
   }
 
   // The times in its notices are held from then on.
-  claim wizard.given.has_recorded(shown)
+  claim wizard.given.has_recorded(shown) and wizard.given.office == shown.office
+  claim every entry in shown.entries { wizard.given.follows(old wizard.given, entry) }
+
+  // A booking is given up if its notice says that it must move, and that's never undone.
+  claim gives_up_only_movers(wizard.given.told, shown)
+  claim every update in result.updates {
+    wizard.given.told.standing(update.appointment).is_given_up
+      == (update.news.kind is :moved | :unplaced)
+  }
+
+  claim wizard.setup == old wizard.setup and wizard.today == old wizard.today
+  claim wizard.step == old wizard.step and wizard.appointments == old wizard.appointments
 
   round = wizard.next_round(wizard.given.told.last_round + 1)
   _ = wizard.give_out()
@@ -66,30 +77,33 @@ pub spec fn has_times_of(later: Plan, written: Plan) -> Bool {
 }
 
 // Writes the files, and returns the plan on the screen after these events. Returns none if they
-// include writing for a possibility that had been ruled out at the start, or putting the clock back
-// to before a change of hours, which would then apply to more days.
+// include writing for, or end with, a possibility that had been ruled out at the start or at a
+// round. So it does if they put the clock back to before a change of hours, which would then apply
+// to more days.
 pub fn plan_after(start: App, events: [Event]) -> Plan? {
   require start.step.has_plan()
 
-  claim if result is some(later) and is_narrower(later, start.current().plan) {
-    has_times_of(later, start.current().plan)
-  }
+  claim if result is some(later) { has_times_of(later, start.current().plan) }
 
   // So a time that was written before any announcement is never lost.
   claim if start.setup.dates.first.announced is none
       and start.setup.dates.last.announced is none
       and every event in events {
-        event is not :new_day(today) or start.current().plan.office.is_unchanged_after(today)
+        event is not :round
+          and (event is not :new_day(today)
+            or start.current().plan.office.is_unchanged_after(today))
       } {
     result is some(later) and has_times_of(later, start.current().plan)
   }
 
   first = start.current()
-  var wizard = copy start
+  var wizard = copy start, possible = first.plan.months
   _ = wizard.give_out()
   for event in events {
     invariant wizard.step.has_plan() and protects(wizard.given, first.plan)
-    invariant wizard.given.told.agrees_with(start.given.told, first.plan.entries)
+    invariant may_follow(wizard.given.told, first.plan, possible)
+    invariant every month in possible { first.plan.months.has(month) }
+    invariant possible == first.plan.months or events.has(:round)
     invariant wizard.given.office == first.plan.office
       and first.plan.office.is_unchanged_by(wizard.setup.office, wizard.today)
 
@@ -99,14 +113,22 @@ pub fn plan_after(start: App, events: [Event]) -> Plan? {
         if first.plan.office.former.any(past => today < past.last_day) { return none }
         wizard.set_today(today)
       }
-      :write => {
+      :write | :round => {
         shown = wizard.current()
         proof all_were_possible(start.setup.dates, wizard.setup.dates, first.plan, shown.plan)
-        if not shown.plan.months.all(month => first.plan.months.has(month)) { return none }
+        if not shown.plan.months.all(month => possible.has(month)) { return none }
 
         spec before = wizard.given
         proof protected_times_are_held(shown.plan, first.plan, before)
-        _ = wizard.give_out()
+        if event is :write {
+          _ = wizard.give_out()
+        } else {
+          if shown.plan.months.is_empty() { panic("no plan is made without a possibility") }
+          _ = issue_round(edit wizard)
+          possible = shown.plan.months
+          proof giving_up_may_follow(wizard.given.told, shown.plan, first.plan)
+        }
+
         proof rewriting_protects(shown.plan, first.plan, before, wizard.given)
       }
     }
@@ -114,6 +136,7 @@ pub fn plan_after(start: App, events: [Event]) -> Plan? {
 
   last = wizard.current()
   proof all_were_possible(start.setup.dates, wizard.setup.dates, first.plan, last.plan)
+  if not last.plan.months.all(month => possible.has(month)) { return none }
   proof protected_times_are_held(last.plan, first.plan, wizard.given)
   last.plan
 }

@@ -16,3 +16,18 @@ test "a slip is written, corrected and written again, and the standby time stand
   ]) else panic("nothing was ruled out at the start")
   expect final.months.size == 1 and final.entries[0].outcome(0) == :moved(slot("02-08 10:00"))
 }
+
+test "a time that a round gave stands through the announcements and their rounds" {
+  var screens = Wizard.new(["02-08 08:00", "02-15 08:00", "03-09 11:00"])
+  screens.press("{to_review}6ny")
+  final = plan_after(screens.app, [
+    :new_day(day("02-07")),
+    :toggle(:first, day("02-08")),
+    :round,
+    :new_day(day("03-08")),
+    :toggle(:last, day("03-08")),
+    :round,
+  ]) else panic("no announcement was corrected")
+  expect final.entries.map(entry => entry.visit(0))
+    == [slot("02-08 10:00"), slot("02-15 10:00"), slot("03-14 11:00")]
+}

@@ -22,8 +22,55 @@ spec fn is_same_season(later: Plan, written: Plan) -> Bool {
     and later.entries.size == written.entries.size
     and every i, entry in later.entries {
       entry.appointment == written.entries[i].appointment
-        and entry.standing == written.entries[i].standing
+        and is_as_written(entry.standing, written, i, later.months)
     }
+}
+
+// Whether a booking stands as it did in `written`, or has since been given up, but had no counter
+// there under any of `months`.
+spec fn is_as_written(standing: Standing, written: Plan, index: Int, months: [Month]) -> Bool {
+  entry = written.entries.get(index) else return false
+  standing == entry.standing
+    or (standing.is_given_up
+      and not entry.standing.is_given_up
+      and entry.verdict() is not :keep
+      and every possibility, month in written.months {
+        if months.has(month) { entry.stays.get(possibility) == false }
+      })
+}
+
+spec fn may_follow(told: Told, written: Plan, months: [Month]) -> Bool {
+  every index, entry in written.entries {
+    is_as_written(told.standing(entry.appointment), written, index, months)
+  }
+}
+
+spec fn gives_up_only_movers(told: Told, shown: Plan) -> Bool {
+  every entry in shown.entries {
+    standing = told.standing(entry.appointment)
+    standing == entry.standing
+      or (standing.is_given_up and not entry.standing.is_given_up and entry.verdict() is :must_move)
+  }
+}
+
+// Whoever must move now had no counter in the written plan either, under the months that are left.
+proof fn giving_up_may_follow(told: Told, later: Plan, written: Plan) {
+  require is_same_season(later, written), later.is_first_come(), written.is_first_come()
+  require is_narrower(later, written), gives_up_only_movers(told, later)
+  claim may_follow(told, written, later.months)
+
+  narrowing_only_settles(later, written)
+  prove every before, month in written.months {
+    if later.months.find(month) is some(possibility) {
+      every i, entry in later.entries {
+        entry.stays[possibility] == written.entries[i].stays[before]
+      }
+    }
+  } by {
+    if later.months.find(month) is some(possibility) {
+      same_month_same_stays(later, possibility, written, before)
+    }
+  }
 }
 
 proof fn rewriting_protects(later: Plan, written: Plan, before: Offers, after: Offers) {
