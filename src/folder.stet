@@ -122,6 +122,8 @@ pub fn free_round(folder: Path, last: Int) -> Int {
 fn is_taken(folder: Path, name: Str) -> Bool { io.stat_no_follow("{folder}/{name}") is not none }
 
 pub fn save_text(folder: Path, round: Round) {
+  claim never uses files except [io.save_new]
+
   io.save_new("{folder}/{text_file(round.number)}", notices.round_document(round))
 }
 
@@ -139,6 +141,8 @@ pub fn has_text(folder: Path, round: Round) -> Bool {
 
 // An earlier try may have saved it already.
 pub fn save_sheet(folder: Path, round: Round) {
+  claim never uses files except [io.save_new, io.sync_parent]
+
   path: Path = "{folder}/{sheet_file(round.number)}"
   io.save_new(path, documents.round_sheet(round)) catch io.Error { reason: :exists, .. } {
     io.sync_parent(path)

@@ -75,6 +75,7 @@ fn State.write_files(edit self, path: Path) -> Bool {
     published == documents.prepare(shown.plan, old @app.setup.dates, old @app.given)
       and saved.given.has_recorded(shown.plan)
       and saved.setup == old @app.setup
+      and saved.unfinished == old @unfinished
   }
 
   unwritten = copy @app
@@ -104,6 +105,15 @@ fn State.write_files(edit self, path: Path) -> Bool {
 }
 
 fn State.issue_round(edit self, path: Path) {
+  // No notice is in a file before its times are held, and the round is in plan.json.
+  claim before folder.save_text(_, _) { last State.write_files returned true }
+  claim before State.write_files(state, _) { state.unfinished is not none }
+
+  // No notice stops being due unless it's in a file.
+  claim before App.tell(_, told) {
+    folder.save_text(_, told) returned _ or folder.has_text(_, told) returned true
+  }
+
   // If the last round turns out to have been issued, the count that was agreed to is wrong.
   last_round = @app.given.told.last_round
   @finish_round(path)
