@@ -1,3 +1,5 @@
+import ./fixtures { day, slot, span }
+import ./told { Round }
 import ./wizard { Wizard, clear, down, escape, left, right, to_review }
 
 test "the final notices wait for both announcements, but those that are due don't" {
@@ -73,4 +75,25 @@ test "a later notice is listed with the last, and can be read in full" {
   wizard.press("ny5{down} 6{down}")
   expect wizard.shows("A4 Visitor 4 stands might move 14 Mar 11:00")
   expect wizard.shows("11:00, is withdrawn.")
+}
+
+test "a long notice fits on the screen, with all three warnings" {
+  var wizard = Wizard.new(["02-15 10:00", "02-15 10:00", "02-15 08:00", "03-09 13:00"])
+  wizard.press("{to_review}w")
+
+  var setup = wizard.app.setup, given = wizard.app.given, visits = wizard.app.appointments.value
+  setup.office.ramadan.hours = [span("10:00", "10:30"), span("11:30", "15:00")]
+  last = News { kind: :might_move, time: slot("09-29 11:00") }
+  updates = [Update { appointment: visits[3], news: last, last: none }]
+  given.edit_value(times => times.told.record(Round { number: 1, day: day("01-07"), updates }))
+  wizard.app = App.new(copy visits[1..], setup, given, day("01-07"))
+
+  wizard.press("6{down}")
+  wizard.app.message = :problem("A long message takes two rows. ".repeat(4))
+  wizard.press("")
+  expect wizard.shows("A3 Visitor 3 moved 15 Feb 11:30 nothing")
+  expect wizard.shows("A4 Visitor 4 might move 14 Mar 13:00 might move 29 Sep 11:00")
+  expect wizard.shows("no longer work: 1 Moves given out that are now off: 1 Appointments missing")
+  expect wizard.shows(notices.english_update(wizard.app.due_at(1), day("01-07")))
+  expect wizard.shows("n issue a round w write files escape back q quit")
 }

@@ -1,7 +1,7 @@
 #!/usr/bin/env python3
 # Takes the built program through a season of 100,000 appointments on a real terminal: plan, the first
-# day's announcement, mistaken and then corrected, the last day's, and a cut to the counters. Checks
-# its files against the rules, by its own reckoning.
+# day's announcement, mistaken and then corrected, the last day's, and a cut to the counters. Then does
+# the season again with rounds. Checks its files against the rules, by its own reckoning.
 import collections
 import csv
 import datetime
@@ -10,6 +10,7 @@ import os
 import pty
 import random
 import select
+import shutil
 import struct
 import subprocess
 import termios
@@ -88,7 +89,8 @@ def check_visits(visits, first, last):
 write_bookings()
 mark_dates = f"f{RIGHT}f{DOWN * 4}l\x1b[Dl\r"
 hours = f"\r\r\r{CLEAR}{RAMADAN_COUNTERS}\r\r\r{CLOSED}\r" + f"\r\r\r{CLEAR}{ORDINARY_COUNTERS}\r"
-run_wizard("2027-01-07", mark_dates + hours + "w")
+first_plan = mark_dates + hours
+run_wizard("2027-01-07", first_plan + "w")
 assert sorted(os.listdir("work")) == ["changes.csv", "plan.json"]
 
 draft = read_sheet("changes.csv")
@@ -141,3 +143,38 @@ assert changed
 for row in changed:
     before = final[row["id"]]
     assert max(before["booked_date"], before["final_date"]) > "2027-03-08" or before["status"] == "unplaced"
+
+# The same announcements, each with a round. That includes the mistaken one.
+shutil.rmtree("work")
+told = {}
+for number, (today, keys) in enumerate(
+    [("2027-01-07", first_plan), ("2027-02-07", f"5{DOWN} "), ("2027-02-08", "5 "), ("2027-03-08", f"5{DOWN * 3} ")], 1
+):
+    run_wizard(today, keys + "6ny")
+    with open(f"work/round-{number}.csv", encoding="utf-8-sig", newline="") as sheet:
+        rows = list(csv.DictReader(sheet))
+    with open(f"work/round-{number}.txt", encoding="utf-8") as text:
+        assert [line.strip() for line in text if line.startswith("Your")] == [row["english"] for row in rows]
+    assert rows == sorted(rows, key=lambda row: (row["booked_date"], row["booked_time"], int(row["id"][1:])))
+
+    for row in rows:
+        news, last = (row["kind"], row["new_date"], row["new_time"]), told.get(row["id"], ("", "", ""))
+        assert news != last == (row["last_kind"], row["last_date"], row["last_time"])
+        assert last[0] not in ("moved", "unplaced") or news[0] in ("moved", "unplaced")
+        # Only a time that was found for the wrong dates can stop working, when they're corrected.
+        assert last[0] != "moved" or (number == 3 and draft[row["id"]]["new_date"] == "")
+        assert draft[row["id"]]["new_date"] == "" or news[0] == "stands" or news[1:] == (
+            draft[row["id"]]["new_date"], draft[row["id"]]["new_time"]
+        )
+        told[row["id"]] = news
+
+    for id, row in read_sheet("changes.csv").items():
+        kind = {"keep": "stands", "must move": "moved" if row["new_date"] else "unplaced"}.get(row["verdict"], "might move")
+        last = told.get(id, ("stands", "", ""))
+        assert last == (kind, row["new_date"], row["new_time"]) or max(row["booked_date"], row["new_date"], last[1]) < today
+
+final = read_sheet("schedule.csv")
+check_visits(
+    [(r["final_date"], r["final_time"], r["minutes"]) for r in final.values() if r["status"] != "unplaced"],
+    "2027-02-08", "2027-03-09",
+)
