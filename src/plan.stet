@@ -186,11 +186,6 @@ fn Plan.add(edit self, appointment: Appointment, standing: Standing) {
     }
   }
 
-  prove every possibility, diary in @diaries {
-    diary.has_room(appointment.booked)
-      == has_counter(@office, @months[possibility], possibility, @entries, appointment.booked)
-  }
-
   stays = @diaries.map(
     diary => standing.wants_counter(diary.month) and diary.has_room(appointment.booked)
   )

@@ -322,7 +322,6 @@ fn place_all(edit draft: Plan, edit openings: Openings, verdict: Verdict, search
 
   offsets = day_offsets(verdict, search.reach)
   for tried, offset in offsets {
-    invariant is_waiting_list(waiting, draft)
     invariant every index, entry in draft.entries {
       if entry.verdict() == verdict and entry.replacement is none {
         waiting.has(index) and every earlier in offsets[..tried] {

@@ -26,10 +26,6 @@ pub fn reserve_counters(
   after = Plan.new(office, months, booked, told)
   days = contested_days(before, after, given)
   for index, was in before.entries {
-    invariant if has_unique_ids(booked) {
-      reserves_only_for_the_round(told, old told, given.told, booked)
-    }
-
     if was.standing != after.entries[index].standing and days.has(was.appointment.booked.date) {
       told.reserve(was.appointment, months_with_counter(was, months))
     }

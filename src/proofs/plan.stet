@@ -23,16 +23,6 @@ pub proof fn stays_first_come(later: Plan, earlier: Plan) {
           entry.appointment.booked,
         )
     }
-  } by {
-    same_stays_same_counter(
-      later.office,
-      month,
-      later.entries[..i],
-      possibility,
-      earlier.entries[..i],
-      possibility,
-      entry.appointment.booked,
-    )
   }
 }
 

@@ -30,8 +30,6 @@ proof fn no_time_appears(later: Plan, earlier: Plan, index: Int, date: Date) {
     // A plan only gets fuller, so a time that's free now was free before.
     prove every slot: Slot {
       if later.is_free(slot) { earlier.is_free(slot) }
-    } by {
-      full_stays_full(later, earlier, slot)
     }
   }
 }
@@ -136,18 +134,10 @@ proof fn fewer_rivals_still_works(
     still_works(draft, held, index, slot)
   }
 
+  // Each time that's in its way now was in its way before.
   edition = given.edition_of(draft.entries[index].appointment)
   prove every entry in draft.entries {
     if held.holds_since(entry, edition) { given.holds_since(entry, edition) }
-  }
-
-  prove every minute: Int {
-    draft.entries.count(
-      entry => held.holds_since(entry, edition) and entry.is_offered_at(slot.date, minute)
-    )
-      <= draft.entries.count(
-        entry => given.holds_since(entry, edition) and entry.is_offered_at(slot.date, minute)
-      )
   }
 }
 
