@@ -56,7 +56,7 @@ For any appointments, hours and dates, a plan keeps these rules under each remai
 - Rounds don't change that, and the times that they give are as safe, so long as no announcement that stood at a round is withdrawn or changed. What happens if one is, is only tested.
 
 **The rounds**
-- What's due is exactly the appointments that aren't over, and whose kind or time differs from their last notice's.
+- What's due is exactly the appointments that aren't over, and whose kind or time differs from their last notice's. Deciding that one is over, and comparing two notices, are only tested.
 - After a round, the last notice of every appointment that isn't over says what the round's plan says. That the plan is still the same afterwards is only tested.
 - No round repeats a visitor's last notice, or has two for one appointment.
 - The kind and time of a notice are true under every remaining possibility.
@@ -83,6 +83,7 @@ The proofs start from the appointments and hours as they've been read, and end a
 - The review's warnings. In generated seasons, they count every visitor to whom the last file gave a time that they no longer have, or whom it listed as unplaced though they can now stay. The count of appointments that are missing from the export is exact there.
 - That a failed writing leaves the held times as they are in changes.csv. Each call to the disk is made to fail in turn.
 - That after a failure or a crash, each notice is in a round's files or still due, and never both. Each call to the disk is made to fail in turn, and at each change to it the wizard is killed and the power is cut.
+- That the program takes a round through the same steps as its proof does, in season.stet.
 - That correcting an announcement after a round takes away no time that was given before it.
 - Reading the CSV file (though its ids are proved unique, and its years 1900 or later) and the forms, which form a break stops the wizard at, accepting an announcement, which weekday a date is, today's date, drawing the screens, and saving, including crashes and power cuts.
 - The whole season, in test/season.py, which takes 100,000 appointments through the built program, with and without rounds, and checks its files. A plan of that size takes about a second, and a round two or three.
