@@ -90,7 +90,8 @@
 - An appointment that's missing from the export gets no notice, and what it was told is remembered. One
   with a new start has no last notice, and the next writing forgets the old booking's.
 - A round takes the next number for which neither file's name is taken. It counts as told once its text
-  is in the folder. If its sheet is then missing, that's written at the next start or the next round.
+  is in the folder. If its sheet is then missing, that's written at the next start or the next round,
+  unless another file has taken its name. A round that fails may still have done what `w` does.
 - One row that can't be read, or an id that's used twice, refuses the whole appointments file. So does
   a year before 1900, which is taken for a Hijri one. Control characters in its cells become spaces.
 - The file is read afresh at each start. Every appointment in it is tested, even one that's past or far
@@ -112,4 +113,5 @@
   ones last written, if plan.json or changes.csv shows that there was one. The ids of that writing are
   read from changes.csv. If it can't be read, only those who must or might move can count as missing.
 - The wizard won't start on a folder that another wizard has open, whose plan.json is damaged, or that
-  has files with its names but no plan.json. Nor will it if it would overwrite the appointments file.
+  has files with the names that `w` writes but no plan.json. Nor will it if it would overwrite the
+  appointments file.
