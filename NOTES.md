@@ -1,13 +1,9 @@
 # Notes
 
 ## Open questions
-- **Should a given-up booking's counter be free even where that breaks rule 6?** Say that a round
-  moves someone after the wrong day was announced. Once that's corrected, their counter could let in a
-  booking that overlaps a time that was given out. Rule 6 comes first, so then the counter isn't freed.
-- **Is a booking that goes back to an earlier start a new one?** We take it that it is, if files were
-  written while it had the other start. So an out-of-date export can undo what a round has said.
-- **Should the review list those whose time has changed?** It only counts them. Step 6 lists them if
-  a notice is due.
+- **Should a typed time give up the booking, as a round does?** We take it that it doesn't, since it's
+  "a given time like any other". So if the booking works again before a round has said `moved`, as
+  after a cancellation, rule 5 puts the visitor back, and the review warns that the move is off.
 
 ## Rules that must always hold
 1. No appointment disappears. Each one is kept, moved or listed as unplaced.
@@ -28,9 +24,12 @@
    time from working if it falls today or earlier.
 10. After a round, the last notice of every appointment that isn't over says what the plan says. No
     round repeats a visitor's last notice.
-11. A visitor who was told `moved` keeps that time for as long as it works.
+11. A visitor who was told `moved` keeps that time for as long as it works, unless another is typed
+    for them.
 12. A round's files are never changed or removed, and never replace another file. After a failure or a
     crash, each notice is in a round's files or still due.
+13. A typed time is given exactly as typed, or refused with nothing changed.
+14. It's then held as firmly as a time that the wizard chose.
 
 ## Other rules
 - Ramadan has 29 or 30 days. The possibilities are all such pairs of a marked first day and a marked
@@ -44,8 +43,8 @@
 - A change of hours that hasn't been written starts a day later each day, since it's always from
   tomorrow. If the clock is put back, what's entered applies from the day after that date.
 - Where there are too few counters, those earlier in the appointments file keep their time.
-- A replacement is as long as the booking, starts on a multiple of five minutes, and is tomorrow or
-  later.
+- A replacement is as long as the booking, and is tomorrow or later. One that the wizard chooses starts
+  on a multiple of five minutes.
 - Those who must move are placed before those who might. Within each group everyone tries their own
   day, then the day after, the day before, two days after and so on, in the order of the file. On a
   day they get the time closest to the one that they booked, and the later one in a tie. So this
@@ -56,8 +55,18 @@
   even after its day has passed, unless the hours, the possible dates or the bookings change so that
   it no longer works or isn't needed. A new booking that fits comes before a held time, and so does
   one of the same visitor's that overlaps it.
-- Until the next writing, the review counts the given times that no longer work. It also counts the
-  visitors who can keep a time that the last file said they couldn't, and lists those first.
+- A typed time has to work under every remaining possibility, beside the bookings that stay and the
+  times that the review shows as held for others, standby ones too. It can't overlap those of the same
+  visitor's. The only Ramadan that the wizard knows is the marked one, so later years have ordinary hours.
+- It counts as written with the rest of that writing, and no earlier. Typing the time that a visitor
+  already holds leaves it as old as it was.
+- Someone whose given time no longer works has it back if a typed time frees it, it's tomorrow or later,
+  and it fits beside the typed time and all the held ones.
+- The field for it opens empty. It stays open if the writing fails before changes.csv is replaced.
+  Quitting drops what's in it.
+- Until the next writing, the review counts the given times that no longer work, and doesn't list them.
+  It also counts the visitors who can keep a time that the last file said they couldn't, and lists those
+  first.
 - Until then it also counts the appointments whose ids the last writing had and the export lacks. It
   leaves out those whose booked time and any given time, even a remembered standby, are before today.
   They still count as canceled, and writing is allowed. All three warnings fit together at 80 by 24.
@@ -88,7 +97,8 @@
   counters that it gives up on a day stay unused if freeing them could cost someone a given time: if a
   booking that they'd let in doesn't fit beside all the given times, or pushes out one that has such a time.
 - An appointment that's missing from the export gets no notice, and what it was told is remembered. One
-  with a new start has no last notice, and the next writing forgets the old booking's.
+  with a new start has no last notice, and the next writing forgets the old booking's. So one that then
+  returns to its earlier start is new too.
 - A round takes the next number for which neither file's name is taken. It counts as told once its text
   is in the folder. If its sheet is then missing, that's written at the next start or the next round,
   unless another file has taken its name. A round that fails may still have done what `w` does.
