@@ -32,6 +32,8 @@ Enter goes on, Esc goes back, and Ctrl-Q quits. Outside the two forms, `1` to `6
 
 **Once a round has said `moved` or `unplaced`, that booking is given up for good,** even if you then correct an announcement or the hours. So check those before you press `y`.
 
+**Don't write with an out-of-date export.** The wizard takes it for the truth, so it may give away the times of those who are missing from it. A booking that it shows at an earlier start counts as new, and what a round told that visitor is forgotten. The export is read only at the start, so start again after you replace it.
+
 The files change only when you press `w` or issue a round, or when the wizard starts and finishes a round that was cut short. What you enter is saved by itself, in plan.json. NOTES.md has the rules by which times are chosen.
 
 Once files have been written, a change to a timetable or to Eid's length applies from tomorrow. Today and earlier days keep the hours under which they were last written. Before the first writing it applies to every day. **The wizard can't know who was served before then,** so a first plan that's made in mid-season may move visitors who have already come. A closed day counts even if it's past, so that those who were turned away get new times.
