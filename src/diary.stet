@@ -52,3 +52,21 @@ pub fn Diary.book(edit self, slot: Slot) {
     @visitors[(slot.date, at)] = @taken(slot.date, at) + 1
   }
 }
+
+pub fn Diary.release(edit self, slot: Slot) {
+  proved require every minute in slot.span.start..slot.span.end { @taken(slot.date, minute) > 0 }
+  claim @office == old @office and @month == old @month
+  claim every date: Date, minute: Int {
+    @taken(date, minute) == (old self).taken(date, minute) - Int(slot.covers(date, minute))
+  }
+
+  for at in slot.span.start..slot.span.end {
+    invariant every date: Date, minute: Int {
+      @taken(date, minute)
+        == (old self).taken(date, minute)
+          - Int(date == slot.date and slot.span.start <= minute < at)
+    }
+
+    @visitors[(slot.date, at)] = @taken(slot.date, at) - 1
+  }
+}

@@ -270,6 +270,18 @@ pub fn Plan.try_replacement(edit self, index: Size, slot: Slot) -> Bool {
   true
 }
 
+// Takes away any replacement time that an appointment has, and frees its counter.
+pub fn Plan.withdraw(edit self, index: Size) {
+  require index < @entries.size
+  claim @office == old @office and @months == old @months
+  claim @entries
+    == (old @entries).with_item_at(index, Entry { ..old @entries[index], replacement: none })
+
+  slot = @entries[index].replacement else return
+  for possibility in 0..@diaries.size { @diaries[possibility].release(slot) }
+  @entries[index].replacement = none
+}
+
 // Why the appointment can't keep its time under this possibility, or none if it can.
 pub fn Plan.obstacle(self, entry: Entry, possibility: Size) -> Obstacle? {
   if entry.standing.is_given_up { return :given_up }

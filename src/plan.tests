@@ -72,3 +72,12 @@ test "one that might move goes to its replacement only where it can't stay" {
   expect plan.entries[0].visit(0) == slot("02-08 10:00")
     and plan.entries[0].visit(2) == slot("02-08 08:00")
 }
+
+test "a replacement that's withdrawn frees its own counter, and no other" {
+  var plan = tested(["02-09 08:00", "02-09 08:00", "02-09 08:00", "02-09 10:00"], counters: 2)
+  expect plan.try_replacement(0, slot("02-09 10:00"))
+  for index in [0, 0, 3] { plan.withdraw(index) }
+  expect plan.entries[0].outcome(0) == :unplaced and plan.entries[3].outcome(0) == :kept
+  expect plan.try_replacement(1, slot("02-09 10:00"))
+  expect not plan.try_replacement(2, slot("02-09 10:29"))
+}
