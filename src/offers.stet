@@ -68,6 +68,11 @@ pub fn Offers.given_to(self, appointment: Appointment) -> Slot? {
   (try @find(appointment)).replacement
 }
 
+// Whether this entry has a time that was given out, and not just one that's proposed.
+pub fn Offers.is_held(self, entry: Entry) -> Bool {
+  entry.replacement is not none and entry.replacement == @given_to(entry.appointment)
+}
+
 // Whether any plan that was given out said that this appointment must or might move.
 pub fn Offers.was_warned(self, appointment: Appointment) -> Bool { @find(appointment) is not none }
 

@@ -285,11 +285,17 @@ pub fn Plan.withdraw(edit self, index: Size) {
 // Why the appointment can't keep its time under this possibility, or none if it can.
 pub fn Plan.obstacle(self, entry: Entry, possibility: Size) -> Obstacle? {
   if entry.standing.is_given_up { return :given_up }
-  if entry.stays[possibility] { return none }
+  if entry.stays[possibility] { none } else { @why_no_room(entry.appointment.booked, possibility) }
+}
 
-  booked = entry.appointment.booked
-  for minute in booked.span.start..booked.span.end {
-    if @office.closure(@months[possibility], booked.date, minute) is some(reason) { return reason }
+// Why nobody else can be given this time under this possibility, or none if they can.
+pub fn Plan.obstacle_to(self, slot: Slot, possibility: Size) -> Obstacle? {
+  if @diaries[possibility].has_room(slot) { none } else { @why_no_room(slot, possibility) }
+}
+
+fn Plan.why_no_room(self, slot: Slot, possibility: Size) -> Obstacle {
+  for minute in slot.span.start..slot.span.end {
+    if @office.closure(@months[possibility], slot.date, minute) is some(reason) { return reason }
   }
 
   :counters_full

@@ -178,6 +178,22 @@ pub fn make_plan(
   draft
 }
 
+// Finds times for those who lack one after a time has been typed. That may have freed a given time
+// that didn't work, and if its day hasn't begun, its visitor has it back.
+pub fn place_the_rest(edit draft: Plan, take visitors: Visitors, search: Search, given: Offers) {
+  var openings = Openings { visitors }
+  for held in held_times(draft, given) {
+    visitor = draft.entries[held.index].appointment
+    if held.slot.date > search.today
+        and not openings.visitors.is_busy(visitor, held.index, held.slot) {
+      _ = try_giving(edit draft, edit openings.visitors, held.index, held.slot)
+    }
+  }
+
+  place_all(edit draft, edit openings, :must_move, search)
+  place_all(edit draft, edit openings, :might_move, search)
+}
+
 // A plan with only the times that were given out, and when each of its visitors is expected.
 pub fn hold_times(
   office: Office,

@@ -1,0 +1,50 @@
+// A time that the administrator types for a visitor who has asked for it.
+import ./dates { Month }
+import ./offers { Offers }
+import ./office { Obstacle }
+import ./plan { Plan }
+import ./propose { Search }
+import ./slots { Slot }
+import ./visitors { Visitors }
+
+// `blocked` names a month unless its obstacle is the same under them all.
+pub type Refusal = need_not_move | too_soon | overlaps_own | blocked(Obstacle, Month?)
+
+// The plan that's shown, but with `slot` as the time of the appointment at `index`.
+pub fn plan_with(shown: Plan, given: Offers, search: Search, index: Size, slot: Slot) -> Plan {
+  require index < shown.entries.size
+  require slot.span.minutes() == shown.entries[index].appointment.booked.span.minutes()
+
+  if shown.entries[index].verdict() is not :must_move { fail Refusal.need_not_move }
+  if slot.date <= search.today { fail Refusal.too_soon }
+
+  var draft = held_for_others(shown, given, index)
+  if not draft.try_replacement(index, slot) { fail blocked(draft, slot) }
+
+  expected = Visitors.of(draft.entries)
+  if expected.is_busy(draft.entries[index].appointment, index, slot) { fail Refusal.overlaps_own }
+
+  propose.place_the_rest(edit draft, expected, search, given)
+  draft
+}
+
+// The plan without the times that are only proposed, or any for the appointment at `index`.
+fn held_for_others(shown: Plan, given: Offers, index: Size) -> Plan {
+  var draft = shown
+  for other, entry in shown.entries {
+    if other == index or not given.is_held(entry) { draft.withdraw(other) }
+  }
+
+  draft
+}
+
+fn blocked(draft: Plan, slot: Slot) -> Refusal {
+  obstacles = List.filled_by(draft.months.size, possibility => draft.obstacle_to(slot, possibility))
+  for possibility, found in obstacles {
+    obstacle = found else continue
+    is_under_all = obstacles.all(other => other == obstacle)
+    return :blocked(obstacle, if is_under_all { none } else { draft.months[possibility] })
+  }
+
+  panic("a time that has no room has an obstacle")
+}
