@@ -4,11 +4,45 @@ import ./offers { Offers }
 import ./office { Obstacle }
 import ./plan { Plan }
 import ./propose { Search }
-import ./slots { Slot }
+import ./slots { Slot, Span }
 import ./visitors { Visitors }
 
 // `blocked` names a month unless its obstacle is the same under them all.
-pub type Refusal = need_not_move | too_soon | overlaps_own | blocked(Obstacle, Month?)
+pub type Refusal =
+  | unreadable
+  | no_such_date
+  | not_gregorian
+  | past_midnight
+  | need_not_move
+  | too_soon
+  | overlaps_own
+  | blocked(Obstacle, Month?)
+
+pub fn Refusal.words(self) -> Text {
+  match self {
+    :unreadable => "That can't be read. Type a date and a 24-hour time, like 2027-02-17 13:00."
+    :no_such_date => "There's no such date. Type the year, month and day, like 2027-02-17."
+    :not_gregorian => "Dates have to be Gregorian, like 2027-02-17."
+    :past_midnight => "The appointment would run past midnight."
+    :need_not_move => "Typing a time is only for those who must move."
+    :too_soon => "That's today or earlier. The time has to be from tomorrow on."
+    :overlaps_own => "That overlaps another of this visitor's appointments."
+    :blocked(obstacle, none) => "That can't be given: {obstacle.words}."
+    :blocked(obstacle, some(month)) =>
+      "That can't be given: {obstacle.words}, if Ramadan is {month.label()}."
+  }
+}
+
+// Reads a start such as "2027-02-17 13:00", for an appointment of this length.
+pub fn parse(text: Str, minutes: Int) -> Slot {
+  [day, time_of_day] = text.words().list() else fail Refusal.unreadable
+  start = slots.parse_time(time_of_day) else fail Refusal.unreadable
+  date = slots.parse_date(day) catch e {
+    fail if e is :not_gregorian { Refusal.not_gregorian } else { Refusal.no_such_date }
+  }
+
+  Slot { date, span: Span.lasting(start, minutes) else fail Refusal.past_midnight }
+}
 
 // The plan that's shown, but with `slot` as the time of the appointment at `index`.
 pub fn plan_with(shown: Plan, given: Offers, search: Search, index: Size, slot: Slot) -> Plan {

@@ -1,6 +1,26 @@
 import ./appointments { Appointment }
 import ./fixtures { booked, day, ministry, month, slot }
 
+test "a start is read exactly, and the length stays the same" (start: slots.Minute) {
+  text = " 2027-02-17  {slots.time_text(start)} "
+  if start <= 1395 {
+    expect parse(text, 45) == Slot { date: day("02-17"), span: Span { start, end: start + 45 } }
+  } else {
+    expect parse(text, 45) fails :past_midnight
+  }
+}
+
+test "nothing is guessed of a start that can't be read" {
+  text =
+    each("", "q", "13:00", "2027-02-17", "2027-02-17 13", "2027-02-17 1:00 pm", "2027-02-17 ١٣:٠٠")
+  expect parse(text, 30) fails :unreadable
+  expect parse("{each("2027-02-30", "17/02/2027", "٢٠٢٧-02-17")} 11:00", 30) fails :no_such_date
+  expect parse("{each("1448-09-10", "1448-02-30", "202€")} 11:00", 30) fails :not_gregorian
+}
+
+expect Refusal.blocked(:eid, month("02-08", "03-08")).words()
+  == "That can't be given: closed for Eid, if Ramadan is Mon 8 Feb to Mon 8 Mar."
+
 // All that the plan on the screen is made from.
 type Desk {
   visits: List<Appointment>,
