@@ -11,9 +11,10 @@ import ./office { Weekday }
 import ./propose { Search }
 import ./reserve
 import ./setup { Setup }
-import ./slots { Span }
+import ./slots { Slot, Span }
 import ./summary { Group, Summary }
 import ./told { Round, Update }
+import ./typed { Refusal }
 
 pub const calendar_weeks = 9
 
@@ -29,6 +30,9 @@ pub table Step | title: Str       | season: Season? {
 pub fn Step.has_plan(self) -> Bool { Int(self) >= Int(Step.review) }
 
 pub data Draft { field: Field, text: Text }
+
+// The start that's being typed for the appointment at `index` in the plan.
+pub data TimeField { index: Size, text: Text = "" }
 
 // What the status line says, until the next key.
 pub type Message = problem(Text) | news(Text)
@@ -55,6 +59,7 @@ pub type App {
   pub row: Size = 0,
   // Whether it's asking to issue a round.
   pub is_asking: Bool = false,
+  pub time_field: TimeField? = none,
 }
   claim has_unique_ids(@appointments)
   // There's a plan in the steps after the forms.
@@ -360,6 +365,41 @@ pub fn App.give_out(edit self) -> Documents {
   @given.edit_value(given => given.record(shown.plan))
   @summary = summarize(@appointments, @setup, @given, @today)
   written
+}
+
+// Opens the field for the review's selected appointment, or says why not.
+pub fn App.open_time_field(edit self) {
+  shown = @current()
+  match shown.members(@group).get(@row) {
+    none => @message = :problem("This list is empty, so there's nobody to type a time for.")
+    some(index) if shown.plan.entries[index].verdict() is :must_move => @time_field = TimeField {
+      index,
+    }
+    some(_) => @message = :problem(Refusal.need_not_move.words())
+  }
+}
+
+// Holds the time that's in the field and closes it, or says why not and returns none.
+pub fn App.enter_time(edit self, field: TimeField) -> Slot? {
+  claim @today == old @today
+
+  {
+    slot = typed.parse(field.text, @appointments[field.index].booked.span.minutes())
+    @hold_typed(field.index, slot)
+    @time_field = none
+    slot
+  } catch refusal {
+    @message = :problem(refusal.words())
+    none
+  }
+}
+
+// Holds a typed time with the rest of its plan, as one edition. The files have to be written next.
+pub fn App.hold_typed(edit self, index: Size, slot: Slot) {
+  search = Search { today: @today, reach: @setup.reach }
+  made = typed.plan_with(@current().plan, @given, search, index, slot)
+  @given.edit_value(given => given.record(made))
+  @summary = summarize(@appointments, @setup, @given, @today)
 }
 
 // The notice in this row of those that are due.

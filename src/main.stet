@@ -8,13 +8,14 @@ import screen_io { ScreenIo }
 import terminal
 import time { Date }
 import extra/term_ui as ui
-import ./app { App }
+import ./app { App, TimeField }
 import ./appointments
 import ./documents
 import ./folder {
   NothingWritten, Saved, changes_file, notices_file, schedule_file, sheet_file, text_file,
 }
 import ./setup { Setup }
+import ./slots
 import ./told { Round }
 import ./view
 
@@ -66,9 +67,9 @@ fn State.save_changes(edit self, path: Path) {
   @saved = @app.setup
 }
 
-// After a failure, the new times stay held only if a file may give them. Returns true if all was
-// written.
-fn State.write_files(edit self, path: Path) -> Bool {
+// After a failure, the new times stay held only if a file may give them. Otherwise the wizard goes
+// back to `unwritten`. Returns true if all was written.
+fn State.write_files(edit self, path: Path, take unwritten: App) -> Bool {
   // What's written is the plan on the screen, and what's saved with it holds its times.
   claim before folder.publish(_, saved, published) {
     shown = (old @app).current()
@@ -78,7 +79,6 @@ fn State.write_files(edit self, path: Path) -> Bool {
       and saved.unfinished == old @unfinished
   }
 
-  unwritten = copy @app
   written = @app.give_out()
   folder.publish(path, @to_save(), written) catch e {
     @saved = none
@@ -104,10 +104,23 @@ fn State.write_files(edit self, path: Path) -> Bool {
   true
 }
 
+fn State.give_time(edit self, path: Path, field: TimeField) {
+  untyped = copy @app
+  slot = @app.enter_time(field) else return
+  if not @write_files(path, untyped) {
+    // plan.json may have a time that wasn't given. If this fails too, the timer tries again.
+    @save_changes(path) catch _ {}
+  } else if @app.message is some(:news(wrote)) {
+    // The review shows no years, so this is where a slip in one can be seen.
+    start = "{slots.short_date(slot.date)} {slot.date.year} at {slots.time_text(slot.span.start)}"
+    @app.message = :news("{@app.appointments[field.index].id} now has {start}. {wrote}")
+  }
+}
+
 fn State.issue_round(edit self, path: Path) {
   // No notice is in a file before its times are held, and the round is in plan.json.
   claim before folder.save_text(_, _) { last State.write_files returned true }
-  claim before State.write_files(state, _) { state.unfinished is not none }
+  claim before State.write_files(state, _, _) { state.unfinished is not none }
 
   // No notice stops being due unless it's in a file.
   claim before App.tell(_, told) {
@@ -121,7 +134,7 @@ fn State.issue_round(edit self, path: Path) {
 
   round = Frozen.of(@app.next_round(folder.free_round(path, last_round)))
   @unfinished = round
-  if not @write_files(path) {
+  if not @write_files(path, @app) {
     @unfinished = none
     return
   }
@@ -167,14 +180,15 @@ fn State.report_round(edit self, cause: io.Error) {
 
 fn State.show(edit self, options: Options) {
   // Times that are given out go by the clock, and not by when it was last looked at.
-  claim before State.write_files(state, _) { last Options.current_day returned state.app.today }
+  claim before State.write_files(state, _, _) { last Options.current_day returned state.app.today }
 
   if ui.every("clock", 1m) { @app.set_today(options.current_day()) }
   if view.show(edit @app) is some(request) {
     @app.set_today(options.current_day())
     match request {
-      :files => _ = @write_files(options.folder.path())
+      :files => _ = @write_files(options.folder.path(), @app)
       :round => @issue_round(options.folder.path()) catch e { @report_round(e) }
+      :time(field) => @give_time(options.folder.path(), field)
     }
   }
 

@@ -679,3 +679,30 @@ test "but it frees those that cost nobody anything" {
   expect written_times()
     == ["F1 02-08 13:30", "F2 02-08 13:30", "F3 keep", "F4 keep", "F5 02-08 11:35"]
 }
+
+// Typed times.
+
+// The whole screen after these keys. Only the cells that change are sent, so a resize redraws it.
+fn screen_after(keys: Str) -> Text {
+  Terminal.columns = 81
+  Terminal.after(1500ms, 80, 24)
+  _ = session(keys)
+  Stdout.out.utf8_lossy().split_text("\x1b[2J").last() else panic("a split has a part")
+}
+
+// Whether the review has this text, at another start on the same day.
+fn reopens_with(text: Str) -> Bool {
+  expect session("") == 0
+  Stdout.out.contains(text)
+}
+
+test "a typed time is written and held, and its notice falls due" {
+  run_as_written()
+  export(["A1 02-15 08:00"])
+  screen = screen_after("{to_readme_review}t2027-02-17 13:07\r")
+  expect screen.contains("A1 now has Wed 17 Feb 2027 at 13:07. Wrote changes.csv.")
+  expect screen.contains("Wed 17 Feb 13:07 held") and reopens_with("Wed 17 Feb 13:07 held")
+  expect written_times() == ["A1 02-17 13:07"]
+  expect io.list_names("work") == ["changes.csv", "plan.json"]
+  expect counts_due(1) and session("6ny") == 0 and sent_in(1) == ["A1 moved 02-17 13:07"]
+}

@@ -1,7 +1,7 @@
 // The step that shows who must move, who might, and where to.
 import extra/term_ui as ui
 import extra/tui { Style }
-import ./app { App }
+import ./app { App, TimeField }
 import ./plan { Entry }
 import ./summary { Group, Summary }
 
@@ -36,6 +36,36 @@ pub fn show(edit app: App) {
     show_totals(current, selected)
     ui.label("Notices due: {current.due.size.with_commas()}", style: Style { bold: true })
   })
+}
+
+// Returns the field for a visitor's time, once Enter is pressed in it.
+pub fn ask_for_time(edit app: App) -> TimeField? {
+  if ui.is_pressed(:char('t'), help: "type a time") { app.open_time_field() }
+  var field = app.time_field else return none
+
+  current = app.current()
+  entry = current.plan.entries[field.index]
+  var is_entered = false, is_canceled = false
+  ui.dialog("time", "A time for {entry.appointment.id}", width: :fixed(60), () => {
+    ui.label(entry.appointment.name)
+    ui.label(booking_line(entry))
+    ui.row(() => {
+      ui.label("New start, like 2027-02-17 13:00: ", style: Style { color: :cyan, bold: true })
+      is_entered = ui.text_input("start", edit field.text)
+    })
+
+    ui.label("Enter gives it, and writes the files.", style: Style { dim: true })
+    is_canceled = ui.is_pressed(:escape, help: "cancel")
+    if ui.is_pressed(:char('q'), mods: :ctrl, help: "quit") { ui.quit() }
+  })
+
+  app.time_field = if is_canceled { none } else { field }
+  if is_entered { field } else { none }
+}
+
+fn booking_line(entry: Entry) -> Text {
+  booked = entry.appointment.booked
+  "Booked for {booked.label()}, {booked.span.minutes().with_noun("minute", "minutes")}"
 }
 
 pub fn show_tabs(name: Str, titles: [Text], edit tab: Size) {

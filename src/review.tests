@@ -179,7 +179,8 @@ test "someone who was told to keep their time, and turned away, isn't sent to a 
   expect wizard.shows("Must move 1") and wizard.shows("Tue 9 Mar 11:00 {proposed}")
 }
 
-test "all three warnings fit on the screen, even with more possibilities than it lists" {
+// It has all three warnings, and more possibilities than the review lists.
+fn crowded() -> Wizard {
   var wizard = Wizard.new(["02-15 10:00", "02-15 10:00", "02-15 08:00", "02-16 11:00"])
   wizard.press("{to_review}w")
 
@@ -189,7 +190,11 @@ test "all three warnings fit on the screen, even with more possibilities than it
   for last in ["03-06", "03-07"] { setup.dates.toggle(:last, day(last)) }
   wizard.app =
     App.new(copy wizard.app.appointments.value[1..], setup, wizard.app.given, day("01-07"))
+  wizard
+}
 
+test "all three warnings fit on the screen, even with more possibilities than it lists" {
+  var wizard = crowded()
   (key, row) = each(("4", "A3 Visitor 3"), ("5", "The first day is"))
   wizard.press(key)
   wizard.app.message = :news("This fills the status line.")
@@ -199,6 +204,18 @@ test "all three warnings fit on the screen, even with more possibilities than it
   expect wizard.shows(
     "and 1 more Times given out that no longer work: 1 Moves given out that are now off: 1 "
       + "Appointments missing from the export: 1"
+  )
+}
+
+test "so do the field for a time, and a long reason for refusing it" {
+  var wizard = crowded()
+  wizard.press("t2027-02-08 08:00\r")
+  expect wizard.shows("A time for A3") and wizard.shows(": 2027-02-08 08:00")
+  expect wizard.shows(
+    "Times given out that no longer work: 1 Moves given out that are now off: 1 "
+      + "Appointments missing from the export: 1 Notices due: 2 "
+      + "That can't be given: outside opening hours, if Ramadan is Sat 6 Feb to Sat 6 Mar. "
+      + "escape cancel"
   )
 }
 
@@ -212,4 +229,52 @@ test "the review counts the notices that are due, and writing tells nobody" {
   wizard.app.set_today(day("03-01"))
   wizard.press("")
   expect wizard.shows("Notices due: 0")
+}
+
+test "t opens a field for the selected visitor, and Enter holds what's typed" {
+  var wizard = reviewing()
+  expect wizard.shows("t type a time w write files enter next escape back q quit")
+
+  wizard.press("{down}t2027-02-17 13:07")
+  expect wizard.shows("A time for A1") and wizard.shows("Booked for Tue 16 Feb 12:15, 30 minutes")
+  expect wizard.shows(": 2027-02-17 13:07") and wizard.shows("escape cancel")
+
+  wizard.press("\r")
+  expect wizard.shows("10:00 held A1 Visitor 1 Tue 16 Feb 12:15 Wed 17 Feb 13:07 held")
+  expect not wizard.shows("A time for") and wizard.shows("For A1")
+
+  wizard.press("{up}t")
+  expect wizard.shows("A time for A2") and wizard.app.time_field?.text == ""
+}
+
+test "on anyone who needn't move, or an empty list, t says why not" {
+  var wizard = reviewing()
+  (tabs, reason) = each((1, "those who must move"), (2, "those who must move"), (3, "is empty"))
+  wizard.press("{right.repeat(tabs)}t")
+  expect wizard.shows(reason) and wizard.app.time_field is none
+}
+
+test "t does nothing in the later steps" {
+  var wizard = reviewing()
+  wizard.press("{each("5", "6")}t")
+  expect not wizard.shows("type a time") and wizard.app.time_field is none
+}
+
+test "in the field the review's keys are only text, and Esc only cancels" {
+  var wizard = reviewing()
+  wizard.press("tqwt16n{down}{right}\t{left}{up}")
+  expect wizard.app.time_field?.text == "qwt16n"
+
+  wizard.press(escape)
+  expect wizard.screen == reviewing().screen and wizard.app.given.office is none
+}
+
+test "a refused time stays in the field, to be corrected" {
+  var wizard = reviewing()
+  wizard.press("t2027-03-09 11:00\r")
+  expect wizard.shows("closed for Eid, if Ramadan is Mon 8 Feb to Mon 8 Mar.")
+  expect wizard.shows(": 2027-03-09 11:00") and wizard.app.given.office is none
+
+  wizard.press("{left.repeat(6)}\x7f8\r")
+  expect wizard.shows("Mon 8 Mar 11:00 held")
 }

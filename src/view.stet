@@ -1,7 +1,7 @@
 // The frame around the wizard's steps, and the keys that they share.
 import extra/term_ui as ui
 import extra/tui { Run, Style }
-import ./app { App, Step }
+import ./app { App, Step, TimeField }
 import ./calendar
 import ./confirm
 import ./form
@@ -10,7 +10,7 @@ import ./review
 import ./slots
 
 // What the administrator has asked to be written.
-pub type Request = files | round
+pub type Request = files | round | time(TimeField)
 
 pub fn show(edit app: App) -> Request? {
   ui.intercept_keys(_ => {
@@ -30,11 +30,13 @@ pub fn show(edit app: App) -> Request? {
     :notices => outbox.show(edit app)
   })
 
+  entered = if app.step is :review { review.ask_for_time(edit app) } else { none }
   wants_round = app.step is :notices and outbox.ask_for_round(edit app)
   wants_files = app.step.has_plan() and ui.is_pressed(:char('w'), help: "write files")
   shared_keys(edit app)
   status_line(app)
   ui.row(padding: (1, 0), () => ui.key_help())
+  if entered is some(field) { return :time(field) }
   if wants_round { :round } else if wants_files { :files } else { none }
 }
 

@@ -40,6 +40,7 @@ pub fn Wizard.press(edit self, keys: Str) {
     match view.show(edit @app) {
       some(:files) => _ = @app.give_out()
       some(:round) => _ = issue_round(edit @app)
+      some(:time(field)) => if @app.enter_time(field) is not none { _ = @app.give_out() }
       none => {}
     }
   })
