@@ -31,8 +31,9 @@ pub fn Step.has_plan(self) -> Bool { Int(self) >= Int(Step.review) }
 
 pub data Draft { field: Field, text: Text }
 
-// The start that's being typed for the appointment at `index` in the plan.
-pub data TimeField { index: Size, text: Text = "" }
+// The start that's being typed for the appointment at `index` in the plan, and why it was
+// refused, until it's changed.
+pub data TimeField { index: Size, text: Text = "", problem: Text? = none }
 
 // What the status line says, until the next key.
 pub type Message = problem(Text) | news(Text)
@@ -389,7 +390,7 @@ pub fn App.enter_time(edit self, field: TimeField) -> Slot? {
     @time_field = none
     slot
   } catch refusal {
-    @message = :problem(refusal.words())
+    @time_field = TimeField { ..field, problem: refusal.words() }
     none
   }
 }

@@ -105,7 +105,8 @@ fn State.write_files(edit self, path: Path, take unwritten: App) -> Bool {
 }
 
 fn State.give_time(edit self, path: Path, field: TimeField) {
-  untyped = copy @app
+  var untyped = @app
+  untyped.time_field = TimeField { ..field, problem: "It isn't given: the files can't be written." }
   slot = @app.enter_time(field) else return
   if not @write_files(path, untyped) {
     // plan.json may have a time that wasn't given. If this fails too, the timer tries again.

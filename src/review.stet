@@ -41,11 +41,11 @@ pub fn show(edit app: App) {
 // Returns the field for a visitor's time, once Enter is pressed in it.
 pub fn ask_for_time(edit app: App) -> TimeField? {
   if ui.is_pressed(:char('t'), help: "type a time") { app.open_time_field() }
-  var field = app.time_field else return none
+  before = app.time_field else return none
 
   current = app.current()
-  entry = current.plan.entries[field.index]
-  var is_entered = false, is_canceled = false
+  entry = current.plan.entries[before.index]
+  var field = before, is_entered = false, is_canceled = false
   ui.dialog("time", "A time for {entry.appointment.id}", width: :fixed(60), () => {
     ui.label(entry.appointment.name)
     ui.label(booking_line(entry))
@@ -54,7 +54,12 @@ pub fn ask_for_time(edit app: App) -> TimeField? {
       is_entered = ui.text_input("start", edit field.text)
     })
 
-    ui.label("Enter gives it, and writes the files.", style: Style { dim: true })
+    if field.text != before.text { field.problem = none }
+    match field.problem {
+      some(problem) => ui.text(problem, style: Style { ..alarm, bold: true })
+      none => ui.label("Enter gives it, and writes the files.", style: Style { dim: true })
+    }
+
     is_canceled = ui.is_pressed(:escape, help: "cancel")
     if ui.is_pressed(:char('q'), mods: :ctrl, help: "quit") { ui.quit() }
   })

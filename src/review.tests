@@ -211,11 +211,11 @@ test "so do the field for a time, and a long reason for refusing it" {
   var wizard = crowded()
   wizard.press("t2027-02-08 08:00\r")
   expect wizard.shows("A time for A3") and wizard.shows(": 2027-02-08 08:00")
+  expect wizard.shows("That can't be given: outside opening hours, if Ramadan")
+    and wizard.shows("is Sat 6 Feb to Sat 6 Mar.")
   expect wizard.shows(
     "Times given out that no longer work: 1 Moves given out that are now off: 1 "
-      + "Appointments missing from the export: 1 Notices due: 2 "
-      + "That can't be given: outside opening hours, if Ramadan is Sat 6 Feb to Sat 6 Mar. "
-      + "escape cancel"
+      + "Appointments missing from the export: 1 Notices due: 2 escape cancel"
   )
 }
 
@@ -275,6 +275,9 @@ test "a refused time stays in the field, to be corrected" {
   expect wizard.shows("closed for Eid, if Ramadan is Mon 8 Feb to Mon 8 Mar.")
   expect wizard.shows(": 2027-03-09 11:00") and wizard.app.given.office is none
 
-  wizard.press("{left.repeat(6)}\x7f8\r")
+  wizard.press("{left.repeat(6)}\x7f8")
+  expect not wizard.shows("closed for Eid")
+
+  wizard.press("\r")
   expect wizard.shows("Mon 8 Mar 11:00 held")
 }

@@ -25,7 +25,7 @@ pub fn Refusal.words(self) -> Text {
     :not_gregorian => "Dates have to be Gregorian, like 2027-02-17."
     :past_midnight => "The appointment would run past midnight."
     :need_not_move => "Typing a time is only for those who must move."
-    :too_soon => "That's today or earlier. The time has to be from tomorrow on."
+    :too_soon => "That's today or past. It has to be from tomorrow on."
     :overlaps_own => "That overlaps another of this visitor's appointments."
     :blocked(obstacle, none) => "That can't be given: {obstacle.words}."
     :blocked(obstacle, some(month)) =>
