@@ -202,9 +202,9 @@ test "nor is the appointments file" {
   expect session("w") == 1 and Log.lines.any(line => line.contains("would be overwritten"))
 }
 
-test "left open overnight, it goes by the date in Saudi Arabia" {
-  run_as_written()
-  margin = each(5m, 10s)  // It starts this long before midnight, and writes as long after.
+// Waits until this long before midnight. Returns the day that then begins, on which a booking must
+// move.
+fn await_midnight(margin: Duration) -> Date {
   Env.arguments = ["bookings.csv", "work"]
   midnight = time.date(Clock.now()).start_of_day() + 45h
   _ = tasks.sleep(midnight - margin - Clock.now())
@@ -217,10 +217,26 @@ test "left open overnight, it goes by the date in Saudi Arabia" {
   every_day.dates.toggle(:last, Date { year: 2040, month: 10, day: 6 })
   io.make_folders("work")
   folder.save("work", Saved { setup: every_day, given: Frozen.of(Offers.new()) })
+  tomorrow
+}
+
+test "left open overnight, it goes by the date in Saudi Arabia" {
+  run_as_written()
+  margin = each(5m, 10s)  // It starts this long before midnight, and writes as long after.
+  day_after = await_midnight(margin).plus_days(1) else panic("it isn't the last day of all")
 
   // By now the appointment's own day has begun, so it goes to the day after.
   Stdin.after(margin * 2, "wq")
-  expect main() == 0 and has_row("changes.csv", "{time.date(midnight + 48h)},07:30,moved")
+  expect main() == 0 and has_row("changes.csv", "{day_after},07:30,moved")
+}
+
+test "so a time that was typed for tomorrow is refused if Enter comes after midnight" {
+  run_as_written()
+  tomorrow = await_midnight(10s)
+  wait = each(5s, 20s)
+  Stdin.after(1s, "t{tomorrow} 09:00")
+  Stdin.after(wait, "\r\x11")
+  expect main() == 0 and (file("changes.csv") is none) == (wait == 20s)
 }
 
 test "the review warns when a cancellation calls off a move that was given out" {
@@ -800,4 +816,42 @@ test "if the folder can't be written, it says so, and the time isn't given" {
 
   Fs.free_bytes = room
   expect reopens_with("Mon 15 Feb 10:00") and not Stdout.out.contains("held")
+}
+
+test "whichever call to the disk fails, a typed time is held just if changes.csv has it" {
+  run_as_written()
+  export(["A1 02-15 08:00"])
+  expect session("{to_readme_review}5 {down}{down} 6ny") == 0
+
+  // The last of these comes after all of the run's calls.
+  calls_before_failure = each(0..=90)
+  Fs.failing_calls = [calls_before_failure]
+  try_session("t2027-02-17 13:07\r")
+  expect calls_before_failure < 90 or not Fs.failing_calls.is_empty()
+  Fs.failing_calls = []
+
+  if written_times() == ["A1 02-17 13:07"] {
+    expect reopens_with("Wed 17 Feb 13:07 held") and counts_due(1)
+  } else {
+    expect written_times() == ["A1 02-15 10:00"] and calls_before_failure < 90
+    expect reopens_with("Mon 15 Feb 10:00 held") and counts_due(0)
+  }
+}
+
+test "a typed time doesn't outrank a standby that was written before a mistaken announcement" {
+  run_as_written()
+  export(["A1 02-15 08:00", "A2 02-08 08:00", "A3 02-08 08:00"])
+  expect session("{to_readme_review}w5{down} 4t2027-02-08 10:00\r") == 0
+  expect written_times() == ["A1 02-08 10:00", "A2 keep", "A3 keep"]
+
+  expect session("5 ") == 0 and reopens_with("no longer work: 1") and session("w") == 0
+  expect written_times() == ["A1 02-15 10:00", "A2 02-08 10:00", "A3 02-08 10:00"]
+}
+
+test "Ctrl-Q and Ctrl-C quit from the field, and give nothing" {
+  run_as_written()
+  (key, code) = each(("\x11", 0), ("\x03", 130))
+  Stdin.after(1s, "{to_review}t2027-02-17 13:07{key}")
+  expect main() == code and io.list_names("work") == ["plan.json"]
+  expect reopens_with("Mon 15 Feb 10:00")
 }
