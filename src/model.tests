@@ -4,7 +4,7 @@ import csv
 import json
 import time { Date }
 import extra/term_ui as ui
-import ./app { App }
+import ./app { App, TimeField }
 import ./appointments { Appointment }
 import ./dates { Candidates, Dates, Month }
 import ./documents
@@ -18,7 +18,6 @@ import ./propose { Search }
 import ./season { issue_round }
 import ./setup { Setup }
 import ./slots { DateRange, Slot, Span }
-import ./summary { Summary }
 import ./wizard { Wizard }
 
 // Few days and hours, so that appointments compete.
@@ -369,8 +368,9 @@ fn Desk.is_contested(self, day: Int, before: [Answer], after: [Answer]) -> Bool 
   false
 }
 
-fn Desk.write(edit self) {
-  answers = @answers()
+fn Desk.write(edit self) { @record(@answers()) }
+
+fn Desk.record(edit self, answers: [Answer]) {
   for answer in answers {
     @letters[answer.id] = @letters_to(answer)
     is_news = @promise(answer) is not some(promise) or promise.replacement != answer.replacement
@@ -443,7 +443,11 @@ fn Desk.answers(self) -> List<Answer> {
 
   @hold(edit answers, i => not is_brought_back[i])
   @hold(edit answers, i => is_brought_back[i] and not is_turned_away[i])
+  @search(edit answers)
+  answers
+}
 
+fn Desk.search(self, edit answers: List<Answer>) {
   for might in [false, true] {
     for offset in [0, 1, -1, 2, -2, 3, -3] {
       if offset.abs() > @reach or (might and offset < 0) { continue }
@@ -456,8 +460,29 @@ fn Desk.answers(self) -> List<Answer> {
       }
     }
   }
+}
 
-  answers
+// Returns false if the time is refused.
+fn Desk.type_time(edit self, index: Size, wanted: Visit) -> Bool {
+  var answers = @answers()
+  if answers[index].stays.has(true) or wanted.day <= @today { return false }
+  for i in 0..answers.size {
+    if i == index or answers[i].replacement != @promise(answers[i])?.replacement {
+      answers[i].replacement = none
+    }
+  }
+
+  answers[index].replacement = @working(answers, index, [wanted]).first() else return false
+  may_come_back = answers.map(answer => {
+    answer.replacement is none
+      and @promise(answer)?.replacement is some(visit)
+      and visit.day > @today
+  })
+
+  @hold(edit answers, i => may_come_back[i])
+  @search(edit answers)
+  @record(answers)
+  true
 }
 
 // The same case, in the program's own types.
@@ -678,6 +703,53 @@ fn Season.tell(edit self) {
   @desk.tell()
 }
 
+// A visitor asks for a time near their booking, where others are likely to be.
+type Call { caller: Tens, day: Small, start: Tens, is_off_grid: Bool }
+
+// Most of the callers are among those who must move.
+fn Call.wish(self, app: App) -> (Size, Visit)? {
+  shown = app.current()
+  callers = shown.members(:must_move) + shown.members(:might_move).first_items(1)
+  if callers.is_empty() { return none }
+
+  index = callers[@caller % callers.size]
+  booked = app.appointments[index].booked
+  day = time.days_between(date_of(0), booked.date) + [0, 0, 1, -1][@day]
+  start = 540 + 10 * @start + 3 * Int(@is_off_grid)
+  (index, Visit { day, start, end: start + booked.span.minutes() })
+}
+
+// Returns the position of the caller, if they're given their time. This checks what must hold of
+// that without the plain planner.
+fn Call.answer(self, edit app: App) -> Size? {
+  (index, wanted) = try @wish(app)
+  before = copy app
+  field = TimeField { index, text: "{date_of(wanted.day)} {wanted.time()}" }
+  if app.enter_time(field) is none {
+    expect json.encode(app.given.value) == json.encode(before.given.value)
+    expect app.current().plan.entries == before.current().plan.entries
+    return none
+  }
+
+  for i, was in before.current().plan.entries {
+    now = app.current().plan.entries[i]
+    if i == index {
+      expect now.replacement == wanted.slot()
+    } else if before.given.is_held(was) {
+      expect now == was
+    }
+  }
+
+  index
+}
+
+fn Season.answer(edit self, call: Call) {
+  (index, wanted) = call.wish(@app) else return
+  is_given = call.answer(edit @app) is not none
+  expect @desk.type_time(index, wanted) == is_given
+  if is_given { @write() }
+}
+
 // The proofs stop at the plan, so the files are read back.
 
 fn Visit.time(self) -> Text { "{(@start / 60).zero_pad(2)}:{(@start % 60).zero_pad(2)}" }
@@ -803,6 +875,21 @@ test "all through a season, the wizard agrees with the plain planner" (
   }
 }
 
+test "it agrees too when visitors phone for other times" (
+  case: Case,
+  turns: List<(Change, Turn, List<Call>)>,
+) {
+  var season = Season.new(each(case, case.crowded(), case.staggered()))
+  for i, (change, turn, calls) in turns.first_items(5) {
+    season.restart(change, new_id: 100 + i)
+    season.play(Turn { ..turn, days_later: turn.days_later / 3 })
+    for call in calls.first_items(3) { season.answer(call) }
+    season.desk.expect_plan(season.app.current().plan)
+    if turn.skips_writing { continue }
+    if turn.is_round { season.tell() } else { season.write() }
+  }
+}
+
 test "it agrees too when a round follows the wrong announcement" (case: Case, turns: List<Turn>) {
   var season = Season.new(case.staggered())
   season.tell()
@@ -862,28 +949,58 @@ test "no announcements, slips, writings or rounds take away a time that a file h
 ) {
   (office, opening) = each((case, List<Turn>()), (case.staggered(), corrected_slip()))
   var app = Season.new(office).app
-  var written: List<Frozen<Summary>> = [app.current()]
+  var written: List<Plan> = [app.current().plan]
   _ = app.give_out()
   for turn in opening + turns.first_items(12) {
     app.set_today(app.today.plus_days(turn.days_later) else panic("it's in 2027"))
     app.toggle_announced(turn.toggled.edge, date_of(turn.toggled.day))
-    now = app.current()
-    for earlier in written {
-      if not is_narrower(now.plan, earlier.plan) { continue }
-      for i, entry in now.plan.entries {
-        if earlier.plan.entries[i].replacement is some(slot) and entry.verdict() is not :keep {
-          expect entry.replacement == slot
-        }
-      }
-    }
-
+    expect_times_of(written, app.current().plan)
     if turn.skips_writing { continue }
 
-    // A file answers only for the possibilities that were left, so one for others supersedes it.
-    written.retain(earlier => is_narrower(now.plan, earlier.plan))
-    written.push(now)
+    supersede(edit written, app.current().plan)
     turn.write(edit app)
   }
+}
+
+// Nor does this.
+test "a typed time is as safe, and costs nobody else theirs" (
+  case: Case,
+  turns: List<Turn>,
+  calls: List<Call>,
+) {
+  (office, opening) = each((case.crowded(), List<Turn>()), (case.staggered(), corrected_slip()))
+  var app = Season.new(office).app, written = List<Plan>()
+  for step, turn in opening + turns.first_items(8) {
+    if calls.get(step) is some(call) and call.answer(edit app) is some(caller) {
+      _ = app.give_out()
+      for edit earlier in written { earlier.withdraw(caller) }
+      supersede(edit written, app.current().plan)
+    }
+
+    app.toggle_announced(turn.toggled.edge, date_of(turn.toggled.day))
+    expect_times_of(written, app.current().plan)
+    if turn.skips_writing { continue }
+
+    supersede(edit written, app.current().plan)
+    turn.write(edit app)
+  }
+}
+
+fn expect_times_of(written: [Plan], now: Plan) {
+  for earlier in written {
+    if not is_narrower(now, earlier) { continue }
+    for i, entry in now.entries {
+      if earlier.entries[i].replacement is some(slot) and entry.verdict() is not :keep {
+        expect entry.replacement == slot
+      }
+    }
+  }
+}
+
+// A file answers only for the possibilities that were left, so one for others supersedes it.
+fn supersede(edit written: List<Plan>, now: Plan) {
+  written.retain(earlier => is_narrower(now, earlier))
+  written.push(now)
 }
 
 // Nor does this.
