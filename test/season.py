@@ -1,7 +1,7 @@
 #!/usr/bin/env python3
 # Takes the built program through a season of 100,000 appointments on a real terminal: plan, the first
 # day's announcement, mistaken and then corrected, the last day's, and a cut to the counters. Then does
-# the season again with rounds. Checks its files against the rules, by its own reckoning.
+# the season again with rounds, and types a time. Checks its files against the rules, by its own reckoning.
 import collections
 import csv
 import datetime
@@ -178,3 +178,11 @@ check_visits(
     [(r["final_date"], r["final_time"], r["minutes"]) for r in final.values() if r["status"] != "unplaced"],
     "2027-02-08", "2027-03-09",
 )
+
+# The first of those who must move phones. That can only help those who have no time.
+run_wizard("2027-03-08", "t2027-04-04 13:07\r")
+caller = min((r for r in final.values() if r["status"] != "kept"), key=lambda r: (r["booked_date"], r["booked_time"], int(r["id"][1:])))
+typed = read_sheet("schedule.csv")
+assert typed[caller["id"]] == {**caller, "status": "moved", "final_date": "2027-04-04", "final_time": "13:07"}
+assert all(typed[id] == row or row == caller or row["status"] == "unplaced" for id, row in final.items())
+assert not os.path.exists("work/round-5.txt")
