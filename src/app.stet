@@ -8,8 +8,10 @@ import ./fields { Field, Season }
 import ./notices
 import ./offers { Offers }
 import ./office { Weekday }
+import ./plan
 import ./propose { Search }
 import ./reserve
+import ./season { recorded_times_are_held }
 import ./setup { Setup }
 import ./slots { Slot, Span }
 import ./summary { Group, Summary }
@@ -382,7 +384,14 @@ pub fn App.open_time_field(edit self) {
 
 // Holds the time that's in the field and closes it, or says why not and returns none.
 pub fn App.enter_time(edit self, field: TimeField) -> Slot? {
-  claim @today == old @today
+  claim @today == old @today and @step == old @step
+  claim if result is none { identical(self, App { ..old self, time_field: @time_field }) }
+  claim if result is some(slot) {
+    @step.has_plan()
+      and @current().plan.entries[field.index].replacement == slot
+      and typed.parse(field.text, slot.span.minutes()) returns read_back
+      and read_back == slot
+  }
 
   {
     slot = typed.parse(field.text, @appointments[field.index].booked.span.minutes())
@@ -397,10 +406,37 @@ pub fn App.enter_time(edit self, field: TimeField) -> Slot? {
 
 // Holds a typed time with the rest of its plan, as one edition. The files have to be written next.
 pub fn App.hold_typed(edit self, index: Size, slot: Slot) {
+  require @step.has_plan()
+  spec shown = (old self).current().plan
+
+  // It's given exactly as typed, or refused with nothing changed.
+  claim succeeds == typed.can_be_given(shown, old @given, @today, index, slot)
+  claim if fails { identical(self, old self) }
+  claim if succeeds {
+    @current().plan.entries[index].replacement == slot
+      and @given.given_to(@appointments[index]) == slot
+  }
+
+  // It costs nobody else their booking, or a time that's held.
+  claim if succeeds {
+    every other, entry in shown.entries {
+      now = @current().plan.entries[other]
+      now.stays == entry.stays
+        and (other == index
+          or not (old @given).is_held(entry)
+          or now.replacement == entry.replacement)
+    }
+  }
+
+  claim @setup == old @setup and @today == old @today
+  claim @step == old @step and @appointments == old @appointments
+
   search = Search { today: @today, reach: @setup.reach }
   made = typed.plan_with(@current().plan, @given, search, index, slot)
   @given.edit_value(given => given.record(made))
   @summary = summarize(@appointments, @setup, @given, @today)
+  proof plan.stays_first_come(made, shown)
+  proof recorded_times_are_held(@current().plan, made, @given)
 }
 
 // The notice in this row of those that are due.

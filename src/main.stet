@@ -17,6 +17,7 @@ import ./folder {
 import ./setup { Setup }
 import ./slots
 import ./told { Round }
+import ./typed
 import ./view
 
 // Plans an office's Ramadan hours, and the appointment changes that they need.
@@ -105,6 +106,15 @@ fn State.write_files(edit self, path: Path, take unwritten: App) -> Bool {
 }
 
 fn State.give_time(edit self, path: Path, field: TimeField) {
+  // Nothing is written unless the plan has the typed time, and a failure can undo that.
+  claim before State.write_files(state, _, unwritten) {
+    state.app.current().plan.entries[field.index].replacement is some(slot)
+      and typed.parse(field.text, slot.span.minutes()) returns read_back
+      and read_back == slot
+      and state.app.today == old @app.today
+      and identical(unwritten.given, old @app.given)
+  }
+
   var untyped = @app
   untyped.time_field = TimeField { ..field, problem: "It isn't given: the files can't be written." }
   slot = @app.enter_time(field) else return
@@ -122,6 +132,7 @@ fn State.issue_round(edit self, path: Path) {
   // No notice is in a file before its times are held, and the round is in plan.json.
   claim before folder.save_text(_, _) { last State.write_files returned true }
   claim before State.write_files(state, _, _) { state.unfinished is not none }
+  claim before State.write_files(state, _, _) { state.app.today == old @app.today }
 
   // No notice stops being due unless it's in a file.
   claim before App.tell(_, told) {

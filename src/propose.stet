@@ -33,7 +33,7 @@ pub spec fn is_round(span: Span, minutes: Int) -> Bool {
   span.start % 5 == 0 and span.minutes() == minutes
 }
 
-spec fn Search.may_propose(self, entry: Entry, slot: Slot) -> Bool {
+pub spec fn Search.may_propose(self, entry: Entry, slot: Slot) -> Bool {
   @allows(entry, slot.date) and is_round(slot.span, entry.appointment.booked.span.minutes())
 }
 
@@ -181,8 +181,23 @@ pub fn make_plan(
 // Finds times for those who lack one after a time has been typed. That may have freed a given time
 // that didn't work, and if its day hasn't begun, its visitor has it back.
 pub fn place_the_rest(edit draft: Plan, take visitors: Visitors, search: Search, given: Offers) {
+  proved require visitors.matches(draft.entries) and has_no_clashes(draft.entries)
+  claim draft.adds_to(old draft) and has_no_clashes(draft.entries)
+  claim every i, entry in draft.entries {
+    if entry.replacement is some(slot) and (old draft).entries[i].replacement is none {
+      entry.verdict() is not :keep
+        and (given.given_to(entry.appointment) == slot or search.may_propose(entry, slot))
+    }
+  }
+
   var openings = Openings { visitors }
   for held in held_times(draft, given) {
+    invariant openings.untried.is_empty() and keeps_apart(draft, openings.visitors)
+    invariant draft.adds_to(old draft) and every i, entry in draft.entries {
+      entry.replacement == (old draft).entries[i].replacement
+        or (entry.verdict() is not :keep and given.is_held(entry))
+    }
+
     visitor = draft.entries[held.index].appointment
     if held.slot.date > search.today
         and not openings.visitors.is_busy(visitor, held.index, held.slot) {

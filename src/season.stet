@@ -10,6 +10,7 @@ import ./plan { Entry, Plan, Standing, count_at_most, same_day_same_stays, same_
 import ./propose { honors, still_works }
 import ./slots { Slot }
 import ./told { News, Round, Told }
+import ./typed
 import ./visitors { clashes, has_no_clashes }
 
 // What may happen while the hours, the marked days and the bookings stay as they are. Toggling a

@@ -99,6 +99,29 @@ proof fn protected_times_are_held(later: Plan, written: Plan, given: Offers) {
   }
 }
 
+// A plan that's made again, once it has been recorded, has all the same times.
+pub proof fn recorded_times_are_held(later: Plan, written: Plan, given: Offers) {
+  require later.office == written.office, later.months == written.months
+  require later.entries.size == written.entries.size
+  require every i, entry in later.entries {
+    entry.appointment == written.entries[i].appointment
+      and entry.standing == written.entries[i].standing
+  }
+
+  require written.is_first_come(), has_no_clashes(written.entries), given.has_recorded(written)
+  require typed.only_movers_have_times(written), propose.keeps_the_rules(later, given)
+  claim later.has_verdicts_of(written) and has_times_of(later, written)
+
+  protected_times_are_held(later, written, given)
+  prove every possibility in 0..later.months.size {
+    every i, entry in later.entries {
+      entry.stays[possibility] == written.entries[i].stays[possibility]
+    }
+  } by {
+    same_month_same_stays(later, possibility, written, possibility)
+  }
+}
+
 // With fewer possibilities, nobody new has to move, and nobody who had to can stay.
 spec fn only_settles(later: Plan, written: Plan) -> Bool {
   is_same_season(later, written) and every i, entry in later.entries {
