@@ -428,6 +428,16 @@ pub fn App.hold_typed(edit self, index: Size, slot: Slot) {
     }
   }
 
+  // It's recorded just as a time that the wizard chose is.
+  spec usual = Search { today: old @today, reach: old @setup.reach }
+  claim if typed.plan_with(shown, old @given, usual, index, slot) returns made {
+    every entry in made.entries { @given.follows(old @given, entry) }
+  }
+
+  claim if succeeds {
+    @given.office == shown.office and @given.told.agrees_with(old @given.told, shown.entries)
+  }
+
   claim @setup == old @setup and @today == old @today
   claim @step == old @step and @appointments == old @appointments
 

@@ -14,8 +14,9 @@ import ./typed
 import ./visitors { clashes, has_no_clashes }
 
 // What may happen while the hours, the marked days and the bookings stay as they are. Toggling a
-// day announces it, corrects another to it, or withdraws it.
-pub type Event = toggle(Edge, Date) | new_day(Date) | write | round
+// day announces it, corrects another to it, or withdraws it. Enter on a typed time is
+// `type_time`, for the appointment at that position, and then `write`.
+pub type Event = toggle(Edge, Date) | new_day(Date) | write | round | type_time(Size, Slot)
 
 // Does to the wizard what main does when a round's files are written.
 pub fn issue_round(edit wizard: App) -> Round {
@@ -77,6 +78,19 @@ pub spec fn has_times_of(later: Plan, written: Plan) -> Bool {
   }
 }
 
+// The same, apart from those for whom one of these events types a time.
+spec fn has_untyped_times_of(later: Plan, written: Plan, events: [Event]) -> Bool {
+  later.entries.size == written.entries.size and every i, entry in later.entries {
+    if entry.verdict() is not :keep and written.entries[i].replacement is some(slot) {
+      entry.replacement == slot or types_for(events, i)
+    }
+  }
+}
+
+spec fn types_for(events: [Event], index: Int) -> Bool {
+  any event in events { event is :type_time(caller, _) and caller == index }
+}
+
 // Writes the files, and returns the plan on the screen after these events. Returns none if they
 // include writing for, or end with, a possibility that had been ruled out at the start or at a
 // round. So it does if they put the clock back to before a change of hours, which would then apply
@@ -84,7 +98,7 @@ pub spec fn has_times_of(later: Plan, written: Plan) -> Bool {
 pub fn plan_after(start: App, events: [Event]) -> Plan? {
   require start.step.has_plan()
 
-  claim if result is some(later) { has_times_of(later, start.current().plan) }
+  claim if result is some(later) { has_untyped_times_of(later, start.current().plan, events) }
 
   // So a time that was written before any announcement is never lost.
   claim if start.setup.dates.first.announced is none
@@ -94,15 +108,20 @@ pub fn plan_after(start: App, events: [Event]) -> Plan? {
           and (event is not :new_day(today)
             or start.current().plan.office.is_unchanged_after(today))
       } {
-    result is some(later) and has_times_of(later, start.current().plan)
+    result is some(later) and has_untyped_times_of(later, start.current().plan, events)
   }
 
   first = start.current()
-  var wizard = copy start, possible = first.plan.months
+  var wizard = copy start, possible = first.plan.months, promised = copy first.plan
   _ = wizard.give_out()
   for event in events {
-    invariant wizard.step.has_plan() and protects(wizard.given, first.plan)
-    invariant may_follow(wizard.given.told, first.plan, possible)
+    invariant wizard.step.has_plan() and protects(wizard.given, promised)
+    invariant may_follow(wizard.given.told, promised, possible)
+    invariant promised.is_first_come() and has_no_clashes(promised.entries)
+    invariant promised.has_verdicts_of(first.plan) and every i, entry in promised.entries {
+      entry.replacement == first.plan.entries[i].replacement or types_for(events, i)
+    }
+
     invariant every month in possible { first.plan.months.has(month) }
     invariant possible == first.plan.months or events.has(:round)
     invariant wizard.given.office == first.plan.office
@@ -114,23 +133,29 @@ pub fn plan_after(start: App, events: [Event]) -> Plan? {
         if first.plan.office.former.any(past => today < past.last_day) { return none }
         wizard.set_today(today)
       }
+      :type_time(index, slot) => {
+        shown = wizard.current()
+        proof all_were_possible(start.setup.dates, wizard.setup.dates, first.plan, shown.plan)
+        if not shown.plan.months.all(month => possible.has(month)) { return none }
+        type_time(edit wizard, edit promised, possible, index, slot)
+      }
       :write | :round => {
         shown = wizard.current()
         proof all_were_possible(start.setup.dates, wizard.setup.dates, first.plan, shown.plan)
         if not shown.plan.months.all(month => possible.has(month)) { return none }
 
         spec before = wizard.given
-        proof protected_times_are_held(shown.plan, first.plan, before)
+        proof protected_times_are_held(shown.plan, promised, before)
         if event is :write {
           _ = wizard.give_out()
         } else {
           if shown.plan.months.is_empty() { panic("no plan is made without a possibility") }
           _ = issue_round(edit wizard)
           possible = shown.plan.months
-          proof giving_up_may_follow(wizard.given.told, shown.plan, first.plan)
+          proof giving_up_may_follow(wizard.given.told, shown.plan, promised)
         }
 
-        proof rewriting_protects(shown.plan, first.plan, before, wizard.given)
+        proof rewriting_protects(shown.plan, promised, before, wizard.given)
       }
     }
   }
@@ -138,8 +163,40 @@ pub fn plan_after(start: App, events: [Event]) -> Plan? {
   last = wizard.current()
   proof all_were_possible(start.setup.dates, wizard.setup.dates, first.plan, last.plan)
   if not last.plan.months.all(month => possible.has(month)) { return none }
-  proof protected_times_are_held(last.plan, first.plan, wizard.given)
+  proof protected_times_are_held(last.plan, promised, wizard.given)
   last.plan
+}
+
+// `promised` has the times that have to last. A caller's goes from it if they're given another.
+fn type_time(edit wizard: App, edit promised: Plan, possible: [Month], index: Size, slot: Slot) {
+  require wizard.step.has_plan()
+  proved require is_same_season(wizard.current().plan, promised)
+    and is_narrower(wizard.current().plan, promised)
+  proved require wizard.given.office == promised.office
+    and promised.office.is_unchanged_by(wizard.setup.office, wizard.today)
+  proved require promised.is_first_come() and has_no_clashes(promised.entries)
+  proved require protects(wizard.given, promised)
+    and may_follow(wizard.given.told, promised, possible)
+  claim promised.is_first_come() and has_no_clashes(promised.entries)
+  claim protects(wizard.given, promised) and may_follow(wizard.given.told, promised, possible)
+  claim promised.has_verdicts_of(old promised) and every i, entry in promised.entries {
+    i == index or entry.replacement == (old promised).entries[i].replacement
+  }
+
+  claim wizard.given.office == promised.office
+  claim wizard.setup == old wizard.setup and wizard.today == old wizard.today
+  claim wizard.step == old wizard.step and wizard.appointments == old wizard.appointments
+
+  shown = wizard.current()
+  spec before = wizard.given
+  search = propose.Search { today: wizard.today, reach: wizard.setup.reach }
+  made = typed.plan_with(shown.plan, wizard.given, search, index, slot) catch _ { return }
+  wizard.hold_typed(index, slot) catch _ { return }
+  proof protected_times_are_held(shown.plan, promised, before)
+  spec earlier = promised
+  if promised.entries[index].replacement != slot { promised.withdraw(index) }
+  proof plan.stays_first_come(promised, earlier)
+  proof retyping_protects(made, earlier, promised, before, wizard.given)
 }
 
 // Once files have been written, two wizards that differ in their timetables and Eid's length agree

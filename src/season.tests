@@ -31,3 +31,17 @@ test "a time that a round gave stands through the announcements and their rounds
   expect final.entries.map(entry => entry.visit(0))
     == [slot("02-08 10:00"), slot("02-15 10:00"), slot("03-14 11:00")]
 }
+
+test "so does a typed time, whoever else phones" {
+  var screens = Wizard.new(["02-15 08:00", "02-15 08:00"])
+  screens.press("{to_review}t2027-02-17 13:07\r")
+  final = plan_after(screens.app, [
+    :type_time(1, slot("02-15 10:00")),
+    :write,
+    :toggle(:first, day("02-09")),
+    :type_time(1, slot("02-17 13:00")),
+    :round,
+    :new_day(day("03-09")),
+  ]) else panic("no announcement was corrected")
+  expect final.entries.map(entry => entry.visit(0)) == [slot("02-17 13:07"), slot("02-15 10:00")]
+}

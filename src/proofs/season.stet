@@ -79,6 +79,20 @@ proof fn rewriting_protects(later: Plan, written: Plan, before: Offers, after: O
   claim protects(after, written)
 }
 
+// The same, where `later` has replaced some of the times, and `left` has only the others.
+proof fn retyping_protects(later: Plan, written: Plan, left: Plan, before: Offers, after: Offers) {
+  require is_same_season(later, written), protects(before, written)
+  require written.adds_to(left), has_times_of(later, left)
+  require every i, entry in later.entries {
+    was = written.entries[i].replacement
+    left.entries[i].replacement == was
+      or (entry.verdict() is not :keep and entry.replacement != was)
+  }
+
+  require every entry in later.entries { after.follows(before, entry) }
+  claim protects(after, left)
+}
+
 proof fn protected_times_are_held(later: Plan, written: Plan, given: Offers) {
   require is_same_season(later, written), later.is_first_come(), written.is_first_come()
   require has_no_clashes(written.entries), protects(given, written), honors(later, given)
