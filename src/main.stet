@@ -118,13 +118,18 @@ fn State.give_time(edit self, path: Path, field: TimeField) {
   var untyped = @app
   untyped.time_field = TimeField { ..field, problem: "It isn't given: the files can't be written." }
   slot = @app.enter_time(field) else return
-  if not @write_files(path, untyped) {
-    // plan.json may have a time that wasn't given. If this fails too, the timer tries again.
+  _ = @write_files(path, untyped)
+  if @app.time_field is not none {
+    // It wasn't given, but plan.json may have it. If this fails too, the timer tries again.
     @save_changes(path) catch _ {}
-  } else if @app.message is some(:news(wrote)) {
-    // The review shows no years, so this is where a slip in one can be seen.
-    start = "{slots.short_date(slot.date)} {slot.date.year} at {slots.time_text(slot.span.start)}"
-    @app.message = :news("{@app.appointments[field.index].id} now has {start}. {wrote}")
+    return
+  }
+
+  // The review shows no years, so this is where a slip in one can be seen.
+  start = "{slots.short_date(slot.date)} {slot.date.year} at {slots.time_text(slot.span.start)}"
+  id = copy @app.appointments[field.index].id
+  if edit @app.message is some(:news(words) | :problem(words)) {
+    words.insert(0, "{id} now has {start}. ")
   }
 }
 

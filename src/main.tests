@@ -838,6 +838,22 @@ test "whichever call to the disk fails, a typed time is held just if changes.csv
   }
 }
 
+test "if only the final files can't be written, it says that the time was given" {
+  run_as_written()
+  export(["A1 02-15 08:00"])
+  expect session("{to_readme_review}5 {down}{down} ") == 0
+
+  Fs.failing_calls = [each(0..=90)]
+  var screen = ""
+  with Stdin = FakeStdin { input: [], stays_open: true } {
+    screen = screen_after("t2027-02-17 13:07\r")
+  }
+
+  is_given = file("changes.csv") is not none
+  expect screen.contains("A1 now has") == is_given
+  if is_given and file("notices.txt") is none { expect screen.contains("Not all written") }
+}
+
 test "a typed time doesn't outrank a standby that was written before a mistaken announcement" {
   run_as_written()
   export(["A1 02-15 08:00", "A2 02-08 08:00", "A3 02-08 08:00"])
