@@ -4,6 +4,10 @@
 - **Should a typed time give up the booking, as a round does?** We take it that it doesn't, since it's
   "a given time like any other". So if the booking works again before a round has said `moved`, as
   after a cancellation, rule 5 puts the visitor back, and the review warns that the move is off.
+- **Should a typed time be held when a writing's outcome is in doubt?** We take it that it should, as
+  after `w`, since a file may have it. That's when the wizard is killed as it writes, or can't read
+  changes.csv after a failure. It's also held at the next start if the folder fails just after plan.json
+  is saved, and stays that way until quitting. The wizard then says that its last changes aren't saved.
 
 ## Rules that must always hold
 1. No appointment disappears. Each one is kept, moved or listed as unplaced.

@@ -12,14 +12,16 @@ The first argument is a UTF-8 CSV file of appointments, which is only read. It h
 | 1 Dates | Move with the arrows or Page Up and Page Down. `f` marks a possible first day, and `l` a possible last day. For the sample, try 8 and 9 February, and 8, 9 and 10 March. |
 | 2 Ramadan hours | Type the working days, opening hours, prayer breaks, staffed counters, days closed for Eid, how many days away a replacement may be, and any other closed days, such as `2027-02-22, 2027-03-07 to 2027-03-08`. |
 | 3 Ordinary hours | Type the same timetable for the rest of the year. |
-| 4 Review | Left and Right choose a list. Up and Down choose an appointment, and show what each possibility means for it. |
+| 4 Review | Left and Right choose a list. Up and Down choose an appointment, and show what each possibility means for it. `t` lets you type a time for one that must move. |
 | 5 Confirm | Space records an announced day, or withdraws it. The two days can be weeks apart. |
 | 6 Notices | Read the notices that are due, and what each visitor was last told. `n` issues them as a round, if you then press `y`. Once both days are confirmed, Right shows the final notices. |
 
-Enter goes on, Esc goes back, and Ctrl-Q quits. Outside the two forms, `1` to `6` jump to a step and `q` quits too. From step 4 on, `w` writes these files to the folder:
+Enter goes on, Esc goes back, and Ctrl-Q quits. Outside the two forms and the field for a time, `1` to `6` jump to a step and `q` quits too. From step 4 on, `w` writes these files to the folder:
 
 - **changes.csv** has every appointment, its replacement time, and what happens to it under each possibility. You can give these times out at once, since from then on the wizard holds them. If a later change to the hours or bookings spoils a time, or makes a move needless, the review warns you until you next write. It also counts the appointments that aren't over and have gone from the export, in case that was cut short.
 - **schedule.csv** has every appointment as kept, moved or unplaced, and **notices.txt** has a final notice for each affected visitor. They're written only when both days are confirmed. notices.txt is the full record, and needn't be sent after rounds.
+
+**When a visitor phones for a time,** choose their appointment in the review, press `t`, and type a start such as `2027-02-17 13:00`. That's only for those who must move. It may be at any minute from tomorrow on, however far from the booking, and the length stays the same. Enter gives it in place of any time that they had, and does all that `w` does. Esc cancels. A time that's only proposed for someone else makes way, but one that's held doesn't. If it can't be given, the field stays open and says why. From then on it's a given time like any other, and a notice falls due.
 
 `w` tells nobody. A round does all that `w` does, and also writes **round-1.txt** and **round-1.csv**, then round-2 and so on, for you to send. The text has the notices, and the sheet has a row for each. Those files are never changed, and a number whose names are taken is skipped. The review counts what's due, so issue a round after planning, after each announcement, and after any other change. A notice has one of four kinds:
 
@@ -34,7 +36,7 @@ Enter goes on, Esc goes back, and Ctrl-Q quits. Outside the two forms, `1` to `6
 
 **Don't write with an out-of-date export.** The wizard takes it for the truth, so it may give away the times of those who are missing from it. A booking that it shows at an earlier start counts as new, and what a round told that visitor is forgotten. The export is read only at the start, so start again after you replace it.
 
-The files change only when you press `w` or issue a round, or when the wizard starts and finishes a round that was cut short. What you enter is saved by itself, in plan.json. NOTES.md has the rules by which times are chosen.
+The files change only when you press `w`, give a typed time or issue a round, or when the wizard starts and finishes a round that was cut short. What you enter is saved by itself, in plan.json. NOTES.md has the rules by which times are chosen.
 
 Once files have been written, a change to a timetable or to Eid's length applies from tomorrow. Today and earlier days keep the hours under which they were last written. Before the first writing it applies to every day. **The wizard can't know who was served before then,** so a first plan that's made in mid-season may move visitors who have already come. A closed day counts even if it's past, so that those who were turned away get new times.
 
@@ -48,14 +50,20 @@ For any appointments, hours and dates, a plan keeps these rules under each remai
 
 **The times that are proposed**
 - No replacement overlaps another appointment with the same name and contact. Those with no contact aren't compared.
-- A new time is after today and within the reach, and never on an earlier day for someone who only might move. A time that was written earlier is held without those limits.
+- A new time is after today and within the reach, and never on an earlier day for someone who only might move. A time that was typed, or written earlier, is held without those limits.
 - "No time found" is true of the plan as it stands. On each of those days, every time on the five-minute grid lacks a counter under some possibility, or overlaps another of the visitor's appointments. That doesn't say that rearranging the others couldn't make room.
 
 **The times that have been written**
 - A visitor who still needs the time that they were given has it, unless the hours, a booking that stays, or a time that was given no later is in its way. Between a change to the hours or closed days and the next writing, that covers a time that's today or past if it would be held without that change.
-- While the hours, the marked days and the bookings stay the same, a visitor who needs a time that was written before any announcement always has it, whatever announcements, slips, withdrawals, new days and further writings follow. That leaves out a clock that's put back to before a change of hours.
+- While the hours, the marked days and the bookings stay the same, a visitor who needs a time that was written before any announcement always has it, whatever announcements, slips, withdrawals, new days, times typed for others and further writings follow. That leaves out a visitor for whom you then type a time, and a clock that's put back to before a change of hours.
 - A time that was written after an announcement is just as safe while that announcement stands. It can be lost if you withdraw or change the announcement, and then write.
 - Rounds don't change that, and the times that they give are as safe, so long as no announcement that stood at a round is withdrawn or changed. What happens if one is, is only tested.
+
+**The times that are typed**
+- Once it has been read, a typed time is accepted exactly when the appointment must move, the day is after today, and under every remaining possibility it has a counter and overlaps none of the visitor's other appointments. Only the bookings that may stay and the times that are held for others count against it.
+- If it's accepted, it's that visitor's time in the plan from which the files are written. If it's refused, nothing changes but the field, and `w`'s files aren't written.
+- It costs nobody else their booking or a held time.
+- It's held as firmly as a time that the wizard chose: all that's said above of written times covers it.
 
 **The rounds**
 - What's due is exactly the appointments that aren't over, and whose kind or time differs from their last notice's. Deciding that one is over, and comparing two notices, are only tested.
@@ -73,22 +81,22 @@ For any appointments, hours and dates, a plan keeps these rules under each remai
 - No plan is made while an entered break overlaps none of its timetable's opening hours.
 - The possibilities are exactly the months that the marked and announced days allow.
 - The plan and the notices behind the screens are always those for the dates and closed days that are entered now, the entered hours from tomorrow on, the appointments that were read at the start, and the day in the title bar.
-- The files are made from that same plan, for the date at the moment that you press `w` or `y`. They're written only after its times have been saved as held.
+- The files are made from that same plan, for the date at the moment that you press `w`, `y` or Enter on a typed time. They're written only after its times have been saved as held.
 - A final schedule and final notices are prepared when both days of one of those months are announced, and only then.
 - The list of final notices has exactly one for each appointment that is moved or unplaced, or whose visitor was warned of a move, and no others. Each has that appointment's real outcome.
 
 The proofs start from the appointments and hours as they've been read, and end at the plan and the list of notices. They're about calls that return, so they don't rule out a panic. They take the record of what was written and told as it stands. Carrying it from one run to the next, filling it in for an older folder, and matching it to a changed appointments file, are only tested.
 
 ## What's only tested
-- That a new time is the nearest, and who gets it first. The wizard is compared with a plain planner on generated offices, which have evening hours, several breaks and visitors with several appointments. That goes on through generated seasons with slips, rounds, restarts, and changes to the hours and bookings.
+- That a new time is the nearest, and who gets it first. The wizard is compared with a plain planner on generated offices, which have evening hours, several breaks and visitors with several appointments. That goes on through generated seasons with slips, rounds, typed times, restarts, and changes to the hours and bookings.
 - The text of the files. In those seasons, each row and notice is read back and compared with the plain planner's answer.
 - The review's warnings. In generated seasons, they count every visitor to whom the last file gave a time that they no longer have, or whom it listed as unplaced though they can now stay. The count of appointments that are missing from the export is exact there.
-- That a failed writing leaves the held times as they are in changes.csv. Each call to the disk is made to fail in turn.
+- That a failed writing, even of a typed time, leaves the held times as they are in changes.csv. Each call to the disk is made to fail in turn.
 - That after a failure or a crash, each notice is in a round's files or still due, and never both. Each call to the disk is made to fail in turn, and at each change to it the wizard is killed and the power is cut.
 - That the program takes a round through the same steps as its proof does, in season.stet.
 - That correcting an announcement after a round takes away no time that was given before it.
-- Reading the CSV file (though its ids are proved unique, and its years 1900 or later) and the forms, which form a break stops the wizard at, accepting an announcement, which weekday a date is, today's date, drawing the screens, and saving, including crashes and power cuts.
-- The whole season, in test/season.py, which takes 100,000 appointments through the built program, with and without rounds, and checks its files. A plan of that size takes about a second, and a round two or three.
+- Reading the CSV file (though its ids are proved unique, and its years 1900 or later) and the forms, reading a typed time, the reason that's given for refusing one, which form a break stops the wizard at, accepting an announcement, which weekday a date is, today's date, drawing the screens, and saving, including crashes and power cuts.
+- The whole season, in test/season.py, which takes 100,000 appointments through the built program, with and without rounds, types a time, and checks its files. A plan of that size takes about a second, and a round or a typed time two or three.
 
 ## Where things are
-In src/, office.stet and dates.stet say when the office is open, plan.stet and diary.stet keep the rules, propose.stet chooses the times, and offers.stet remembers those that were written, and the office that they were for. told.stet remembers what the rounds have said, and reserve.stet decides which given-up counters can't be freed. app.stet is the wizard's state, view.stet draws it with a module for each step, and folder.stet has what's saved. season.stet has the claims about a round, a whole season and about past bookings, and src/proofs/ the lemmas. The plain planner is in model.tests. REVIEWS.md has what reviews have found.
+In src/, office.stet and dates.stet say when the office is open, plan.stet and diary.stet keep the rules, propose.stet chooses the times, typed.stet fits in one that's typed, and offers.stet remembers those that were written, and the office that they were for. told.stet remembers what the rounds have said, and reserve.stet decides which given-up counters can't be freed. app.stet is the wizard's state, view.stet draws it with a module for each step, and folder.stet has what's saved. season.stet has the claims about a round, a whole season and about past bookings, and src/proofs/ the lemmas. The plain planner is in model.tests. REVIEWS.md has what reviews have found.
