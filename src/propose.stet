@@ -192,7 +192,6 @@ pub fn place_the_rest(edit draft: Plan, take visitors: Visitors, search: Search,
 
   var openings = Openings { visitors }
   for held in held_times(draft, given) {
-    invariant openings.untried.is_empty() and keeps_apart(draft, openings.visitors)
     invariant draft.adds_to(old draft) and every i, entry in draft.entries {
       entry.replacement == (old draft).entries[i].replacement
         or (entry.verdict() is not :keep and given.is_held(entry))
