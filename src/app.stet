@@ -385,6 +385,12 @@ pub fn App.open_time_field(edit self) {
 // Holds the time that's in the field and closes it, or says why not and returns none.
 pub fn App.enter_time(edit self, field: TimeField) -> Slot? {
   claim @today == old @today and @step == old @step
+  claim if field.index < @appointments.size
+      and typed.parse(field.text, @appointments[field.index].booked.span.minutes()) returns slot {
+    (result == slot)
+      == typed.can_be_given((old self).current().plan, old @given, @today, field.index, slot)
+  }
+
   claim if result is none { identical(self, App { ..old self, time_field: @time_field }) }
   claim if result is some(slot) {
     @step.has_plan()

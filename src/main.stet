@@ -107,6 +107,7 @@ fn State.write_files(edit self, path: Path, take unwritten: App) -> Bool {
 
 fn State.give_time(edit self, path: Path, field: TimeField) {
   // Nothing is written unless the plan has the typed time, and a failure can undo that.
+  claim before State.write_files(_, _, _) { last App.enter_time returned some(_) }
   claim before State.write_files(state, _, unwritten) {
     state.app.current().plan.entries[field.index].replacement is some(slot)
       and typed.parse(field.text, slot.span.minutes()) returns read_back
