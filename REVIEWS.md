@@ -1,5 +1,61 @@
 # Reviews
 
+## 7 January 2027, after rounds and typed times
+I read the code and its claims, and drove the built program on an 80 by 24 terminal. I tried typed
+times that were odd, pasted, repeated or far off, and followed others through rounds, closed days, new
+hours, cancellations, rebookings, a withdrawn announcement, failed writes and restarts. I also tried
+long and Arabic names, broken exports, a cut plan.json, links, two wizards, a closed terminal, resizing
+and 7,000 random keys, with no panic. Among 100,000 appointments with a reach of 365 days, a typed time
+took 9 seconds and a round 7.
+
+The cases use the README's dates and the hours that the wizard starts with. Appointments last 30
+minutes and have no contact, and each case begins on 7 January.
+
+### Bugs, worst first
+1. **A future booking is moved to a past day, by a move that was called off.** Book E1 for 8 March at
+   10:00. Close `2027-03-07 to 2027-03-08` and press `w`, which gives 4 March at 10:00. Clear the closed
+   days and press `w`, so changes.csv says `keep`. On 6 March, change the Ramadan hours to 11:00-15:00.
+   E1 should get 8 March at 11:00, as it does without the first writing: NOTES.md holds a time only
+   until it "isn't needed", and a new one is tomorrow or later. The review showed "Thu 4 Mar 10:00 held"
+   with no warning, and the round said that 8 March "has moved to Thursday 4 March… If you missed it,
+   please contact us". So the visitor has no appointment, and isn't listed as unplaced. NOTES.md lets a
+   past standby come back, but here the booking is still ahead, and the move was off before its day.
+   A typed time does it too. Book A1, A2 and A3 for 15 February at 11:00, and type `2027-01-20 09:00` for
+   A3. On 10 January cancel A1 and press `w`, which keeps A3. On 1 February cut the Ramadan counters to 1.
+   A3 was moved to 20 January.
+2. **A standby time that a round withdrew takes the place of a visitor who was told `moved`.** Book S1
+   for 9 March at 11:00, K1 and K2 for 15 March at 11:00, and A1 for 15 February at 08:00. Round 1 gives
+   S1 the standby 15 March at 11:00. On 8 February announce 9 February, and type `2027-03-15 11:00` for
+   A1. Round 2 moves A1 there, and tells S1 that its booking stands and that time "is withdrawn". On
+   1 March enter `2027-03-09` as closed. A1 should keep its time (rule 11), and S1 get another: nothing
+   has changed on 15 March, and NOTES.md gives a standby back "if the announcement is corrected or
+   withdrawn", which it wasn't. The wizard showed the time as "held" for S1, and counted A1's as one that
+   no longer works. Round 3 told A1 that it's withdrawn, and "we have no other time for you yet".
+3. **A booking that returns to an earlier start gets its old time back, over someone who was told it.**
+   Book A1 for 15 February at 08:00, and issue a round, which gives 10:00. In the export move A1 to
+   16 February at 11:00, and add B1 and B2 for 15 February at 08:00. Round 2 moves both to 10:00. Put A1
+   back to 15 February at 08:00. The ticket and NOTES.md say that it's a new booking, so it should get
+   10:30, as it does if its other start was 16 February at 08:00. It had 10:00 as "held", the review
+   counted one time that no longer works, and round 3 withdrew B2's. The old time can be past, too. Type
+   `2027-01-12 09:00` for A1, press `w` on 10 January with A1 at 16 February 11:00, and put it back on
+   20 January. With no warning, the new booking was "moved" to 12 January.
+
+### For the owner to decide
+- **A typed time can be lost with no notice due,** though the caller has heard it on the phone. Round 1
+  moved A1 to 15 February at 10:00, `2027-02-17 13:00` was typed, and that day was then closed. A1 went
+  back to 10:00 and nothing was due. The review counted one lost time, but nothing says whose. A typed
+  time is also lost to an older standby if the announcement that freed it is withdrawn.
+- **A caller is put back even after their typed time has passed** (NOTES.md's first open question). A3
+  was given 20 January, as in bug 1, with no round. A cancellation on 25 January had A3 expected on
+  15 February again. The review warned, and no notice was due.
+- **A slip in the year is accepted.** `2028-02-07 08:00` was given, though that's in the next Ramadan.
+  The year is shown once, and then the review has "Mon 7 Feb 08:00 held".
+- **A typed time that isn't given can still remove schedule.csv and notices.txt.** That happened when
+  changes.csv couldn't be replaced. The wizard said only "Not written". The next writing restored them.
+- **The sheets put a `'` before some ids and phone numbers,** as in `'E1`, `'0501234567` and
+  `'+966501234567`. That stops a spreadsheet from changing them, but a program that sends the notices
+  from round-1.csv has to take it off, and README.md doesn't say so.
+
 ## 7 January 2027
 I read the code and its claims, and drove the built program on an 80 by 24 terminal. I tried
 cancellations, reordered and changed exports, slips and withdrawals, six possibilities, leaving a
