@@ -46,7 +46,7 @@ For any appointments, hours and dates, a plan keeps these rules under each remai
 - No visit overlaps a prayer break, or falls outside opening hours, on a day off, on a closed day or in Eid.
 - In no minute are there more visitors than staffed counters.
 - A replacement time is as long as the booking, and keeps the two rules above under every possibility, even if everyone on standby takes theirs.
-- An appointment loses its time only if a round has given it up, the office is closed for some of it, or appointments earlier in the file have all the counters. Here and below, a given-up booking counts as having its counter where that's reserved to protect a given time (see NOTES.md).
+- An appointment loses its time only if a round has given it up, the office is closed for some of it, or appointments earlier in the file have all the counters. After an announcement is corrected, a given-up booking's counter may be kept empty to protect someone's time (see NOTES.md). All these rules count it as taken.
 
 **The times that are proposed**
 - No replacement overlaps another appointment with the same name and contact. Those with no contact aren't compared.
@@ -54,24 +54,26 @@ For any appointments, hours and dates, a plan keeps these rules under each remai
 - "No time found" is true of the plan as it stands. On each of those days, every time on the five-minute grid lacks a counter under some possibility, or overlaps another of the visitor's appointments. That doesn't say that rearranging the others couldn't make room.
 
 **The times that have been written**
-- A visitor who still needs the time that they were given has it, unless the hours, a booking that stays, or a time that was given no later is in its way. Between a change to the hours or closed days and the next writing, that covers a time that's today or past if it would be held without that change.
-- While the hours, the marked days and the bookings stay the same, a visitor who needs a time that was written before any announcement always has it, whatever announcements, slips, withdrawals, new days, times typed for others and further writings follow. That leaves out a visitor for whom you then type a time, and a clock that's put back to before a change of hours.
+- A visitor who needs the time that they were given has it, unless the office is closed then, or a booking that stays or a time that was given no later is in its way. While a change to the hours or closed days is unwritten, that leaves out any time today or earlier that only the change would bring back.
+- So long as the bookings and all that's entered in steps 1 to 3 stay the same, a visitor who needs a time that was written before any announcement always has it. It outlasts announcements, even mistaken or withdrawn ones, the passing days, times typed for others and further writings. That leaves out a visitor for whom you then type a time, and a clock that's put back to before a change of hours.
 - A time that was written after an announcement is just as safe while that announcement stands. It can be lost if you withdraw or change the announcement, and then write.
-- Rounds don't change that, and the times that they give are as safe, so long as no announcement that stood at a round is withdrawn or changed. What happens if one is, is only tested.
+- The last two rules hold through rounds too, and for the times that rounds give, unless you withdraw or change an announcement that stood at a round. That case is only tested.
+
+**Nothing proves that an old time is forgotten when it should be.** These rules count every time that the wizard remembers as given, even one that was called off or withdrawn. Such a time can come back, on a day that's past or in place of another visitor's newer time. REVIEWS.md has the cases.
 
 **The times that are typed**
-- Once it has been read, a typed time is accepted exactly when the appointment must move, the day is after today, and under every remaining possibility it has a counter and overlaps none of the visitor's other appointments. Only the bookings that may stay and the times that are held for others count against it.
+- A typed time that can be read is accepted exactly when the appointment must move, the day is after today, and under every remaining possibility it has a counter and overlaps none of the visitor's other appointments. Only the bookings that may stay and the times that are held for others count against it.
 - If it's accepted, it's that visitor's time in the plan from which the files are written. If it's refused, nothing changes but the field, and `w`'s files aren't written.
-- It costs nobody else their booking or a held time.
+- It costs nobody else their booking, or a time that the review shows as held.
 - It's held as firmly as a time that the wizard chose: all that's said above of written times covers it.
 
 **The rounds**
 - What's due is exactly the appointments that aren't over, and whose kind or time differs from their last notice's. Deciding that one is over, and comparing two notices, are only tested.
 - After a round, the last notice of every appointment that isn't over says what the round's plan says. That the plan is still the same afterwards is only tested.
 - No round repeats a visitor's last notice, or has two for one appointment.
-- The kind and time of a notice are true under every remaining possibility.
+- `moved` and its time, `unplaced` and `stands` are true under every remaining possibility. After `might move`, the visitor either keeps the booking or has the notice's standby time, if any. That it's said only to those whose booking is in doubt is only tested.
 - A round gives up the bookings that it calls `moved` or `unplaced`. It gives up none that might stay, and undoes none. A booking that's given up is never kept.
-- A round's text is saved only after all that `w` does has succeeded. Its two files are saved only by a call that replaces nothing.
+- A round's text is saved only after `w`'s part has reported success. That it reports every failure is only tested. Saving a round's two files never replaces a file.
 
 **The days that have begun**
 - Once files have been written, today and earlier days are planned under the timetables and Eid length of the last writing.
@@ -95,7 +97,7 @@ The proofs start from the appointments and hours as they've been read, and end a
 - That after a failure or a crash, each notice is in a round's files or still due, and never both. Each call to the disk is made to fail in turn, and at each change to it the wizard is killed and the power is cut.
 - That the program takes a round through the same steps as its proof does, in season.stet.
 - That correcting an announcement after a round takes away no time that was given before it.
-- Reading the CSV file (though its ids are proved unique, and its years 1900 or later) and the forms, reading a typed time, the reason that's given for refusing one, which form a break stops the wizard at, accepting an announcement, which weekday a date is, today's date, drawing the screens, and saving, including crashes and power cuts.
+- Reading the CSV file (though its ids are proved unique, and its years 1900 or later) and the forms, reading a typed time, which appointment `t` opens its field for, the reason that's given for refusing a time, which form a break stops the wizard at, accepting an announcement, which weekday a date is, today's date, drawing the screens, and saving, including crashes and power cuts.
 - The whole season, in test/season.py, which takes 100,000 appointments through the built program, with and without rounds, types a time, and checks its files. A plan of that size takes about a second, and a round or a typed time two or three.
 
 ## Where things are
