@@ -1,5 +1,74 @@
 # Reviews
 
+## 7 January 2027, a second look after rounds and typed times
+I looked where the review below didn't, mainly at exports that change after a booking's day. Its three
+bugs are still open. I also killed the built program at each sync, rename and removal of a round and of
+a typed time, and no notice was lost or repeated. Folders from five older commits kept their times. I
+tried 22 odd CSV files, odd folder names, huge settings, and Tab and pasting in the forms, with no panic.
+A million appointments took 27 seconds a round and 10 to reopen. With a reach of 365 days, a round of
+100,000 took under 40 seconds, whether they had 240 different lengths or all had the same visitor.
+
+The cases use the README's dates and the hours that the wizard starts with. Unless they say otherwise,
+appointments last 30 minutes and have no contact. Each case begins on 7 January.
+
+### Bugs, worst first
+1. **A visitor loses a future time, and is "kept" at a booking that has already gone.** Book A1, A2 and
+   A3 for 15 February at 11:00, and type `2027-02-18 13:00` for A3. On 16 February, start with an export
+   that has dropped A1, as a no-show or as served. A3 should still have 18 February: a given time is held
+   until it "isn't needed" (and rule 14), and yesterday's booking isn't "a time that still works" (rule
+   5). The review showed "as booked after all", and counted one move as off. No notice was due, `t` was
+   refused, and `w` took 18 February out of changes.csv. In the end schedule.csv had A3 as kept on
+   15 February, and notices.txt said that it "stands as booked". So A3 has no appointment, and isn't
+   listed as unplaced. NOTES.md's first open question puts a caller back if the booking "works again",
+   but nobody can come to this one.
+2. **A round gives a standby time that's over before the announcement can come.** Book A1, A2 and A3 for
+   9 March at 11:00, and press `w`. A3 must move, and gets 8 March at 11:00. On 10 January cancel A1, so
+   that A3 only might move, and issue round 1. A3 should be told a time that they can use, such as
+   15 March at 11:00, which they get without the `w`. NOTES.md says that such a visitor "is never offered
+   an earlier day, since the news may come the night before". The round said "we'll write again. Your
+   standby time is Monday 8 March 2027 at 11:00". That's needed only if 8 March is the last day, which is
+   known that evening. On 8 March, announce 8 February and 8 March. Round 2 said that A3 "has moved to"
+   11:00 that day, and schedule.csv had them as moved, not unplaced. The review gave no warning then.
+   Announcing on 9 March did the same, and added "If you missed it". README.md says that a written time
+   is held without the limit on earlier days, but here the visitor is told to wait until it has passed.
+3. **A visitor who has been served is moved, when the export changes for a day that's past.** Book A1, A2
+   and A3 for 15 February at 11:00, and press `w`, which keeps A1 and A2. On 17 February, start with the
+   same three rows reversed. A1 should still be kept, since that day is over, and README.md warns of
+   moving those who have come only for a first plan. A1 was given 18 February at 11:00, and a round told
+   them so. Dropping a no-show did it too, by letting in a longer booking. Rounds don't prevent it. Book
+   A1 and A2 for 15 February at 08:00, and issue a round, which moves both to 10:00. On 17 February, add
+   a walk-in for 15 February at 10:20. Round 2 told A2 that their time of two days before "is withdrawn",
+   and moved them to 18 February. NOTES.md does say that past appointments are tested, in the file's
+   order, but the owner has asked for served visitors to be left alone.
+
+### For the owner to decide
+- **A corrected contact gets no notice.** After round 1, I changed A1's name and phone number in the
+  export. Nothing was due, though the only notice went to the old number.
+- **Some who were turned away are never told.** A1 was booked for 7 March at 11:00, and that day was
+  entered as closed on 14 March. The reach had passed, so A1 was unplaced, and no notice was due.
+- **A distant typed time gets no replacement near it.** A1, booked for 15 February at 08:00, was told
+  28 March. On 20 March that day was closed, and A1 was told `unplaced`, though the rest of that week was
+  empty.
+- **Visitors who were told `moved` lose their times to others' changes.** Of eight who were moved from
+  15 February at 08:00, lengthening the first to 120 minutes moved three others again, where moving that
+  one would do. A canceled booking that's reinstated takes its time back from whoever was told it since.
+  Opening at 09:00 cost someone 8 February at 10:00, by letting in a 09:45 booking that had a standby.
+- **An older plan.json is believed without warning.** Round 2 moved A1 to 17 February, and I restored
+  plan.json from before it. With round-2.txt still there, the review had the withdrawn time as held, and
+  nothing due. Replacing the folder with a copy while a wizard is open also gets past the lock, and that
+  wizard's next `w` undid a second one's typed time and its record of a round.
+- **Nothing says that a writing was cut short** (NOTES.md's second open question). Killed just after
+  plan.json was saved, the wizard reopened with 11:00 as held and no warning, while changes.csv still
+  gave 10:00 and the old final files were in place. Notices were due, and writing again put it right.
+- **A rehearsal in the real folder is real.** A round issued under `--today 2027-02-07`, after a made-up
+  announcement, left a booking given up and its notice no longer due. README.md doesn't say to use a copy.
+- **Pressing `f` twice on the announced day in step 1 withdraws both announcements,** with no message.
+  The calendar opens on the earliest first day. Someone who was told `stands` was then due `might move`.
+- **Evening hours by the 12-hour clock are accepted.** With `10:00-15:00, 9:00-11:30`, a visitor was
+  offered 09:00 in the morning. Periods that overlap could be refused.
+- **A caller can't be looked up.** The review has no search and shows no contact. At 80 columns it cuts
+  ids to 13 characters and long names to 20, so different callers' rows can look the same.
+
 ## 7 January 2027, after rounds and typed times
 I read the code and its claims, and drove the built program on an 80 by 24 terminal. I tried typed
 times that were odd, pasted, repeated or far off, and followed others through rounds, closed days, new
