@@ -871,3 +871,74 @@ test "Ctrl-Q and Ctrl-C quit from the field, and give nothing" {
   expect main() == code and io.list_names("work") == ["plan.json"]
   expect reopens_with("Mon 15 Feb 10:00")
 }
+
+// Exports that change once a day has begun.
+
+fn export_three_at_eleven() {
+  export(["A1 02-15 11:00", "A2 02-15 11:00", "A3 02-15 11:00"])
+}
+
+test "a cancellation puts nobody back at yesterday's booking, though its counter is free" {
+  run_as_written()
+  export_three_at_eleven()
+  expect session("{to_readme_review}t2027-02-18 13:00\r") == 0
+
+  has_newcomer = each(false, true)
+  export(["N1 02-15 11:00", "A2 02-15 11:00", "A3 02-15 11:00"][Int(not has_newcomer)..])
+  for keys in ["", "w"] {
+    expect session_on("02-16", keys) == 0 and counts_due(1)
+    expect Stdout.out.contains("Must move 1") and Stdout.out.contains("Thu 18 Feb 13:00 held")
+    expect Stdout.out.contains(
+      if has_newcomer { "every counter is taken" } else { "too late to put back" }
+    )
+    expect not Stdout.out.contains("given out")
+  }
+
+  times: List<Text> = ["N1 keep", "A2 keep", "A3 02-18 13:00"]
+  expect written_times() == times[Int(not has_newcomer)..]
+  expect session("6ny") == 0 and sent_in(1) == ["A3 moved 02-18 13:00"]
+}
+
+test "nor does it put back someone whose given time has passed" {
+  run_as_written()
+  export_three_at_eleven()
+  expect session("{to_readme_review}t2027-01-20 09:00\r") == 0
+
+  export(["A2 02-15 11:00", "A3 02-15 11:00"])
+  for keys in ["", "w"] {
+    expect session_on("01-25", keys) == 0 and reopens_with("Must move 1")
+    expect Stdout.out.contains("Wed 20 Jan 09:00 held")
+  }
+}
+
+test "the export's order counts only until the day begins" {
+  run_as_written()
+  export_three_at_eleven()
+  expect session("{to_readme_review}w") == 0
+
+  export(["A3 02-15 11:00", "A2 02-15 11:00", "A1 02-15 11:00"])
+  (today, due, times) = each(
+    ("02-17", 0, "A3 02-15 11:30, A2 keep, A1 keep"),
+    ("02-15", 1, "A3 02-15 11:30, A2 keep, A1 keep"),
+    ("02-14", 1, "A3 keep, A2 keep, A1 02-15 11:30"),
+  )
+  expect session_on(today, "") == 0
+  for _ in 0..2 {
+    expect counts_due(due) and session("w") == 0 and written_times().join(", ") == times
+  }
+}
+
+test "a walk-in takes no time from those who have been served" {
+  run_as_written()
+  export(["A1 02-15 08:00", "A2 02-15 08:00"])
+  expect session("{to_readme_review}6ny") == 0
+
+  export(
+    each(
+      ["W1 02-15 10:20", "A1 02-15 08:00", "A2 02-15 08:00"],
+      ["A1 02-15 08:00", "A2 02-15 08:00", "W1 02-15 10:20"],
+    )
+  )
+  expect session_on("02-17", "6ny") == 0 and sent_in(2) == ["W1 moved 02-18 10:20"]
+  expect written_times().sorted() == ["A1 02-15 10:00", "A2 02-15 10:00", "W1 02-18 10:20"]
+}
