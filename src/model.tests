@@ -618,6 +618,9 @@ type Change =
   | close_only(Holiday?)
   | rebook(Small, Booking)
   | set_lengths(Small)
+  | set_length(Small, Small)
+  | rename(Small, Person)
+  | walk_in(Small, Person)
   | book_first(Booking)
   | cancel(Small)
   | cut_short(Small)
@@ -669,6 +672,11 @@ fn Season.restart(edit self, change: Change, new_id: Int) {
     :close_only(holiday) => @desk.holidays = if holiday is some(days) { [days] } else { [] }
     :rebook(at, booking) => if at < bookings.size { bookings[at].1 = booking }
     :set_lengths(length) => for edit booking in bookings { booking.1.length = length }
+    :set_length(at, length) => if at < bookings.size { bookings[at].1.length = length }
+    :rename(at, person) => if at < bookings.size { bookings[at].1.person = person }
+    :walk_in(at, person) => if at < bookings.size {
+      bookings.insert(0, (new_id, Booking { ..bookings[at].1, person, start: 2 * at }))
+    }
     :book_first(booking) => bookings.insert(0, (new_id, booking))
     :cancel(at) => if at < bookings.size { _ = bookings.remove(at) }
     :cut_short(rows) => bookings.truncate(rows)
@@ -1028,6 +1036,52 @@ test "once files are written, no change of hours touches a time that's today or 
         expect now.replacement == slot or now.verdict() is :keep
       }
     }
+  }
+}
+
+// Nor does this. Those who were served stay served, and nobody is sent back to a day that has
+// begun.
+test "nor does any change to the export's other rows, or to its order" (
+  case: Case,
+  turns: List<(Turn, List<Change>)>,
+) {
+  var season = Season.new(each(case, case.crowded(), case.staggered()))
+  for i, (turn, changes) in turns.first_items(4) {
+    season.play(Turn { ..turn, days_later: 0 })
+    turn.write(edit season.app)
+    written = season.app.current()
+
+    season.desk.today += 1 + turn.days_later
+    for j, change in changes.filter(one => one.is_to_export()).first_items(3) {
+      season.restart(change, new_id: 100 + 10 * i + j)
+      for now in season.app.current().plan.entries {
+        was = written.plan.entries.first_where(entry => is_same_booking(entry, now)) else continue
+        expect_left_alone(was, now, season.app.today)
+      }
+    }
+  }
+}
+
+fn Change.is_to_export(self) -> Bool {
+  self is not :ramadan_hours(_) | :ordinary_hours(_) | :eid_length(_) | :close_only(_)
+}
+
+fn expect_left_alone(was: Entry, now: Entry, today: Date) {
+  (before, after) = (was.appointment, now.appointment)
+  has_begun = before.booked.date <= today
+  has_come = was.replacement is some(slot) and slot.date <= today
+  asks_no_more = after.booked.span.end <= before.booked.span.end
+    and Appointment { ..after, booked: before.booked } == before
+  for possibility in 0..was.stays.size {
+    if was.keeps(possibility) {
+      if has_begun and asks_no_more { expect now.keeps(possibility) }
+    } else if has_begun or has_come {
+      expect not now.keeps(possibility)
+    }
+  }
+
+  if has_come and asks_no_more {
+    expect now.replacement?.short_label() == was.replacement?.short_label()
   }
 }
 
