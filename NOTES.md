@@ -1,13 +1,12 @@
 # Notes
 
 ## Open questions
-- **Should a typed time give up the booking, as a round does?** We take it that it doesn't, since it's
-  "a given time like any other". So if the booking works again before a round has said `moved`, as
-  after a cancellation, rule 5 puts the visitor back, and the review warns that the move is off.
-- **Should a typed time be held when a writing's outcome is in doubt?** We take it that it should, as
-  after `w`, since a file may have it. That's when the wizard is killed as it writes, or can't read
-  changes.csv after a failure. It's also held at the next start if the folder fails just after plan.json
-  is saved, and stays that way until quitting. The wizard then says that its last changes aren't saved.
+- **Should new hours, or a day that's no longer closed, put back a visitor whose time has passed?** We
+  take it that they should, as before, since only a change to the export is said not to. So someone who
+  came early is expected again if more counters make their booking work, unless a round has said `moved`.
+  The review warns that the move is off.
+- **Should a corrected name or contact move someone who has been served?** It does if it makes two
+  overlapping visits one visitor's, and one of them is at a given time. The corrected row gives way.
 
 ## Rules that must always hold
 1. No appointment disappears. Each one is kept, moved or listed as unplaced.
@@ -16,7 +15,7 @@
 3. There are never more visitors at once than staffed counters.
 4. Until the dates are confirmed, a replacement time works whichever dates are announced.
 5. Nobody is moved from a time that still works, unless a round has told them `moved` or `unplaced`.
-   That booking is given up for good.
+   That booking is given up for good. Rule 15 comes before this one.
 6. A replacement time that has been given out doesn't change when one of the possibilities is announced.
    Nor does it if the wrong one of them is recorded and written first.
 7. There's no schedule.csv and no notices.txt until both dates are confirmed. Then notices.txt has a
@@ -34,6 +33,8 @@
     crash, each notice is in a round's files or still due.
 13. A typed time is given exactly as typed, or refused with nothing changed.
 14. It's then held as firmly as a time that the wizard chose.
+15. A change to other rows of the export, or to its order, never costs a visitor a written time that's
+    today or past, and never puts them back at such a booking.
 
 ## Other rules
 - Ramadan has 29 or 30 days. The possibilities are all such pairs of a marked first day and a marked
@@ -46,7 +47,15 @@
   days are counted. A year before 1900 is refused there too, as a Hijri one.
 - A change of hours that hasn't been written starts a day later each day, since it's always from
   tomorrow. If the clock is put back, what's entered applies from the day after that date.
-- Where there are too few counters, those earlier in the appointments file keep their time.
+- Where there are too few counters, those earlier in the appointments file keep their time. Once files
+  have been written, that's so only from tomorrow.
+- On a day that has begun, the bookings and times that were written come first. Then come the bookings
+  that are new, have a new start or are longer, in the file's order, and last the given times of such rows.
+  A row that the last writing lacked is new. One that's shorter keeps its place, and isn't put back.
+- Such a booking also must move if it overlaps a time that the same visitor was given for another.
+- Someone who can't be put back stays that way through later writings and changes to the dates. If their
+  booking is still ahead, that ends when the day of their given time is entered as closed. If the clock is
+  put back, it ends at the next change to the export or the office.
 - A replacement is as long as the booking, and is tomorrow or later. One that the wizard chooses starts
   on a multiple of five minutes.
 - Those who must move are placed before those who might. Within each group everyone tries their own
@@ -57,8 +66,8 @@
   before. Their standby time takes a counter as well as their booked time, until it's settled.
 - A replacement time counts as given out once it has been written to a file. From then on it's held,
   even after its day has passed, unless the hours, the possible dates or the bookings change so that
-  it no longer works or isn't needed. A new booking that fits comes before a held time, and so does
-  one of the same visitor's that overlaps it.
+  it no longer works or isn't needed. From tomorrow on, a new booking that fits comes before a held time,
+  and so does one of the same visitor's that overlaps it.
 - A typed time has to work under every remaining possibility, beside the bookings that stay and the
   times that the review shows as held for others, standby ones too. It can't overlap those of the same
   visitor's. The only Ramadan that the wizard knows is the marked one, so later years have ordinary hours.
@@ -66,6 +75,8 @@
   already holds leaves it as old as it was.
 - Someone whose given time no longer works has it back if a typed time frees it, it's tomorrow or later,
   and it fits beside the typed time and all the held ones.
+- A typed time doesn't give up the booking. It's held when a writing's outcome is in doubt, and at the
+  next start if the folder fails just after plan.json is saved, and stays that way until quitting.
 - The field for it opens empty. It stays open if the writing fails before changes.csv is replaced.
   Quitting drops what's in it.
 - Until the next writing, the review counts the given times that no longer work, and doesn't list them.

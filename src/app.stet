@@ -2,6 +2,7 @@
 // caller says what day it is.
 import time { Date }
 import ./appointments { Appointment, has_unique_ids }
+import ./begun { carry_over }
 import ./dates { Edge }
 import ./documents { Documents }
 import ./fields { Field, Season }
@@ -175,9 +176,10 @@ fn summarize(
 
   search = Search { today, reach: entered.reach }
   in_force = given.office_for(entered.office, today)
-  held = times_to_hold(booked, entered, given, today)
+  carried = carry_over(booked, entered, given, today)
+  held = times_to_hold(booked, entered, carried, today)
   made = propose.make_plan(in_force, entered.dates.months(), booked, search, held)
-  proof propose.setting_aside_spoils_nothing(made, given, held)
+  proof propose.setting_aside_spoils_nothing(made, carried, held)
   Frozen.of(Summary.new(made, given, today, is_final: entered.dates.confirmed() is not none))
 }
 
@@ -514,7 +516,8 @@ pub fn App.tell(edit self, round: Round) {
   marked = @setup.dates.marked_months()
   if marked != @setup.dates.months() {
     in_force = @given.office_for(@setup.office, @today)
-    reserve.reserve_counters(edit told, @given, in_force, marked, @appointments)
+    carried = carry_over(@appointments, @setup, @given, @today)
+    reserve.reserve_counters(edit told, carried, in_force, marked, @appointments)
   }
 
   @given.edit_value(given => { given.told = told })

@@ -11,6 +11,8 @@ fn is_lunar_month(first: Date, last: Date) -> Bool {
 
 pub fn Month.days(self) -> Int { time.days_between(@first, @last) + 1 }
 
+pub fn Month.has(self, date: Date) -> Bool { @first <= date <= @last }
+
 pub fn Month.label(self) -> Text { "{slots.short_date(@first)} to {slots.short_date(@last)}" }
 
 pub type Edge = first | last

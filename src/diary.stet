@@ -53,6 +53,12 @@ pub fn Diary.book(edit self, slot: Slot) {
   }
 }
 
+pub fn Diary.try_booking(edit self, slot: Slot) -> Bool {
+  if not @has_room(slot) { return false }
+  @book(slot)
+  true
+}
+
 pub fn Diary.release(edit self, slot: Slot) {
   proved require every minute in slot.span.start..slot.span.end { @taken(slot.date, minute) > 0 }
   claim @office == old @office and @month == old @month

@@ -103,9 +103,14 @@ type Desk {
   writings: Int = 0,
   // The rules under which each day was last written.
   written: Map<Int, Rules> = Map(),
-  // The last writing's holidays, and the bookings that it said must or might move.
+  // What the last writing was made from, and its answers for those who must or might move.
   written_holidays: List<Holiday> = [],
-  written_movers: List<Int> = [],
+  written_months: List<(Int, Int)> = [],
+  written_bookings: List<(Int, Booking)> = [],
+  written_movers: Map<Int, Answer> = Map(),
+  // The bookings that can't stay whatever the file's order, if their day is in Ramadan or if it
+  // isn't.
+  barred: List<(Int, Bool)> = [],
   // Every notice of every round, oldest first.
   letters: Map<Int, List<Letter>> = Map(),
   // The months under which a given-up booking's counter isn't freed.
@@ -371,6 +376,7 @@ fn Desk.is_contested(self, day: Int, before: [Answer], after: [Answer]) -> Bool 
 fn Desk.write(edit self) { @record(@answers()) }
 
 fn Desk.record(edit self, answers: [Answer]) {
+  @barred = @barred_now()
   for answer in answers {
     @letters[answer.id] = @letters_to(answer)
     is_news = @promise(answer) is not some(promise) or promise.replacement != answer.replacement
@@ -385,18 +391,21 @@ fn Desk.record(edit self, answers: [Answer]) {
 
   // No visit is further from the bookings than this.
   for day in -3..=35 { @written[day] = @rules_on(day) }
-  @written_holidays = @holidays
-  @written_movers = answers.filter(answer => answer.stays.has(false)).map(answer => answer.id)
+  (@written_holidays, @written_months, @written_bookings) = (@holidays, @months, @bookings)
+  @written_movers = Map.of(answers.filter(one => one.stays.has(false)), one => (one.id, one))
   @writings += 1
 }
 
 // Who stays under each possibility.
-fn Desk.tested(self) -> List<Answer> {
+fn Desk.tested(self) -> List<Answer> { Desk { ..self, barred: @barred_now() }.in_file_order() }
+
+fn Desk.in_file_order(self) -> List<Answer> {
   var answers =
     @bookings.map(((id, booking)) => Answer { id, person: booking.person, booked: booking.visit() })
   for possibility, month in @months {
     for i in 0..answers.size {
-      fits = @fits(month, at_counters(answers, possibility), answers[i].booked)
+      fits = not @barred.has(answers[i].under(month))
+        and @fits(month, at_counters(answers, possibility), answers[i].booked)
       is_given_up = @is_given_up(answers[i])
       answers[i].stays.push(fits and not is_given_up)
       answers[i].reserves.push(fits and is_given_up and @reserved[answers[i].id].has(month))
@@ -406,24 +415,130 @@ fn Desk.tested(self) -> List<Answer> {
   answers
 }
 
-fn Desk.hold(self, edit answers: List<Answer>, is_chosen: fn(Size) -> Bool) {
-  for writing in 0..@writings {
-    for i in 0..answers.size {
-      if not is_chosen(i) { continue }
-      promise = @promise(answers[i]) else continue
-      visit = promise.replacement else continue
-      if promise.writing == writing and answers[i].stays.has(false) {
-        answers[i].replacement = @working(answers, i, [visit]).first()
-      }
+fn Answer.under(self, month: (Int, Int)) -> (Int, Bool) { (@id, month.0 <= @booked.day <= month.1) }
+
+// The booking as the last writing had it, unless it's new or has a new start.
+fn Desk.as_written(self, answer: Answer) -> Booking? {
+  (_, was) = try @written_bookings.first_where(((id, _)) => id == answer.id)
+  if was.visit().begins() == answer.booked.begins() { was } else { none }
+}
+
+// It's 2 for a row that's new or longer, and otherwise 1 if it has another name or contact.
+fn Desk.lateness(self, answer: Answer) -> Int {
+  was = @as_written(answer) else return 2
+  if answer.booked.end > was.visit().end { 2 } else { Int(was.person != answer.person) }
+}
+
+fn Desk.has_begun(self, answer: Answer) -> Bool {
+  @as_written(answer) is not none
+    and (answer.booked.day <= @today
+      or (@promise(answer)?.replacement is some(visit)
+        and visit.day <= @today
+        and not @is_holiday(visit.day)))
+}
+
+fn Desk.was_moved(self, answer: Answer, month: (Int, Int)) -> Bool {
+  said = @written_movers.get(answer.id) else return false
+  for at, other in @written_months {
+    if said.stays[at] and answer.under(other) == answer.under(month) { return false }
+  }
+
+  true
+}
+
+fn Desk.has_changed_on(self, day: Int) -> Bool {
+  @bookings.filter(row => row.1.visit().day == day)
+    != @written_bookings.filter(row => row.1.visit().day == day)
+}
+
+fn Desk.barred_now(self) -> List<(Int, Bool)> {
+  if @writings == 0 { return [] }
+
+  rows = Desk { ..self, months: [] }.in_file_order()
+  var barred = @barred.filter(((id, _)) => rows.any(row => row.id == id and @has_begun(row)))
+  changed = rows.filter(row => @has_changed_on(row.booked.day))
+  if changed.is_empty() { return barred }
+
+  for month in marked_months {
+    refused = @refused(rows, month)
+    var seated = List<Visit>()
+    for row in changed {
+      if not @wants_counter(row, month) or not @fits(month, seated, row.booked) { continue }
+      barred.retain(other => other != row.under(month))
+      if refused.has(row.id) { barred.push(row.under(month)) } else { seated.push(row.booked) }
     }
+  }
+
+  barred
+}
+
+fn Desk.wants_counter(self, answer: Answer, month: (Int, Int)) -> Bool {
+  not @is_given_up(answer) or @reserved[answer.id].has(month)
+}
+
+// The ids of those who can't be put back, or who don't fit after the others on a day that has
+// begun.
+fn Desk.refused(self, rows: [Answer], month: (Int, Int)) -> List<Int> {
+  unchanged = Desk { ..self, bookings: @written_bookings }
+  stayed = Desk { ..unchanged, months: [month] }.in_file_order()
+    .filter(one => one.has_counter(0))
+    .map(one => one.id)
+  movers = unchanged.in_file_order().filter(one => one.stays.has(false)).map(one => one.id)
+  served = rows.map(row => {
+    is_served = movers.has(row.id) and @lateness(row) < 2
+    Answer { ..row, replacement: if is_served { @promise(row)?.replacement } else { none } }
+  })
+
+  var refused = List<Int>(), queue = List<(Int, Visit, Int?)>()
+  for i, row in served {
+    if row.replacement is some(visit) { queue.push((1, visit, none)) }
+
+    turn = if @lateness(row) == 2 { 3 } else if stayed.has(row.id) { 0 } else { 2 }
+    if @has_begun(row) and @was_moved(row, month) and not stayed.has(row.id) {
+      refused.push(row.id)
+    } else if row.booked.day > @today or not @wants_counter(row, month) {
+      continue
+    } else if turn + @lateness(row) > 0
+        and other_visits(served, i).any(own => own.meets(row.booked)) {
+      refused.push(row.id)
+    } else {
+      queue.push((turn, row.booked, row.id))
+    }
+  }
+
+  var seated = List<Visit>()
+  for (_, visit, booking) in queue.sorted_by(one => one.0) {
+    if @fits(month, seated, visit) {
+      seated.push(visit)
+    } else if booking is some(id) {
+      refused.push(id)
+    }
+  }
+
+  refused
+}
+
+fn Desk.hold(self, edit answers: List<Answer>, is_chosen: fn(Size) -> Bool) {
+  var queue = List<((Int, Int), Size, Visit)>()
+  for i, answer in answers {
+    promise = @promise(answer) else continue
+    visit = promise.replacement else continue
+    lateness = if visit.day <= @today { @lateness(answer) } else { 0 }
+    if is_chosen(i) and answer.stays.has(false) {
+      queue.push(((lateness, promise.writing), i, visit))
+    }
+  }
+
+  for (_, i, visit) in queue.sorted_by(one => one.0) {
+    answers[i].replacement = @working(answers, i, [visit]).first()
   }
 }
 
 // For each booking, whether it was given a time that's today or past, and wouldn't have that time
 // if the office were still as it was last written.
 fn Desk.brought_back(self) -> List<Bool> {
-  unchanged = Desk { ..self, today: 1000, holidays: @written_holidays }
-  var answers = unchanged.tested()
+  unchanged = Desk { ..self, today: 1000, holidays: @written_holidays, barred: @barred_now() }
+  var answers = unchanged.in_file_order()
   unchanged.hold(edit answers, _ => true)
   answers.map(answer => {
     answer.replacement is none

@@ -3,8 +3,9 @@ import json { Json }
 import time { Date }
 import ./appointments { Appointment }
 import ./dates { Month }
+import ./export { Change, Export }
 import ./office { Office }
-import ./plan { Entry, Plan }
+import ./plan { Bars, Entry, Plan }
 import ./slots { Slot, Span }
 import ./told { Told }
 
@@ -22,6 +23,7 @@ pub type Offers {
   pub readonly office: Office? = none,
   // For each of that edition's appointments, the last day on which its visitor may come.
   last_day_by_id: Map<Text, Date> = Map(),
+  pub readonly export: Export = Export {},
   pub told: Told = Told.new(),
 }
 
@@ -148,6 +150,7 @@ pub fn Offers.record(edit self, given_out: Plan) {
   @told.forget_rebooked(given_out.entries)
   @latest = Verdicts.of(given_out)
   @office = given_out.office
+  @export = Export.of(given_out)
   @last_day_by_id = Map.of(given_out.entries, entry => {
     (entry.appointment.id, last_day(entry.appointment.booked, @given_to(entry.appointment)))
   })
@@ -261,6 +264,37 @@ pub fn Offers.set_aside(edit self, unchanged: Plan, changed: Office, today: Date
       offer.edition += next_edition
     }
   }
+}
+
+// Puts these bars in place of the latest edition's. If a changed row's given time is today or
+// past, it goes after the others.
+pub fn Offers.carry_over(
+  edit self,
+  booked: [Appointment],
+  changes: [Change],
+  take bars_by_id: Map<Text, Bars>,
+  today: Date,
+) {
+  next_edition = @last_edition() + 1
+  for index, visitor in booked {
+    if changes[index] is :same or not @has_passed(visitor, today) { continue }
+    edit offer = @by_id.get(visitor.id) else panic("it has a given time")
+    offer.edition += changes[index].rank * next_edition
+  }
+
+  @export.bars_by_id = bars_by_id
+}
+
+// Whether the latest edition said that this appointment must or might move, and kept it under no
+// month that's like this one on its day.
+pub fn Offers.was_moved(self, appointment: Appointment, month: Month) -> Bool {
+  said = @latest.stays_by_id.get(appointment.id) else return false
+  day = appointment.booked.date
+  for at, written in @latest.months {
+    if said.get(at) == true and written.has(day) == month.has(day) { return false }
+  }
+
+  true
 }
 
 // Whether this visitor may have to move, and can't have the time that they were given.

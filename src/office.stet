@@ -98,6 +98,8 @@ pub table Obstacle | words: Str {
   outside_hours    | "outside opening hours"
   prayer_break     | "during a prayer break"
   counters_full    | "every counter is taken"
+  too_late         | "too late to put back"
+  overlaps_own     | "overlaps their other time"
 }
 
 // The timetable that applies on this date if Ramadan is `month`. There's none during Eid.

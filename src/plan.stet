@@ -18,6 +18,23 @@ pub fn Standing.wants_counter(self, month: Month) -> Bool {
   not @is_given_up or @reserved_under.has(month)
 }
 
+// Why a booking can't have a counter, even if the file's order leaves it one. begun.stet decides
+// that. It goes by whether the booking's day is in Ramadan, so that it holds for dates that are
+// marked later.
+pub data Bars { in_ramadan: Obstacle? = none, otherwise: Obstacle? = none }
+
+pub fn Bars.under(self, month: Month, day: Date) -> Obstacle? {
+  if month.has(day) { @in_ramadan } else { @otherwise }
+}
+
+pub fn Bars.set(edit self, month: Month, day: Date, reason: Obstacle?) {
+  if month.has(day) { @in_ramadan = reason } else { @otherwise = reason }
+}
+
+pub fn bars_on(appointment: Appointment, bars_by_id: Map<Text, Bars>) -> Bars {
+  bars_by_id.get(appointment.id) else Bars {}
+}
+
 // A possibility is known by its position in the plan's `months`. For each one, `stays` says whether
 // the booking has a counter. If it has, and isn't given up, the visitor keeps that time. There's
 // one `replacement` for all the possibilities where they don't.
@@ -26,6 +43,11 @@ pub data Entry {
   stays: List<Bool>,
   replacement: Slot? = none,
   standing: Standing = Standing {},
+  bars: Bars = Bars {},
+}
+
+pub spec fn Entry.may_have_counter(self, month: Month) -> Bool {
+  @standing.wants_counter(month) and @bars.under(month, @appointment.booked.date) is none
 }
 
 pub fn Entry.keeps(self, possibility: Size) -> Bool {
@@ -106,14 +128,14 @@ spec fn has_counter(
   }
 }
 
-// Whether each booking that wants a counter has one just where the office is open for it, and those
-// earlier in the list have left it one.
+// Whether each booking that may have a counter has one just where the office is open for it, and
+// those earlier in the list have left it one.
 pub spec fn Plan.is_first_come(self) -> Bool {
   opaque
 
   every i, entry in @entries {
     every possibility, month in @months {
-      if entry.standing.wants_counter(month) {
+      if entry.may_have_counter(month) {
         entry.stays[possibility]
           == has_counter(@office, month, possibility, @entries[..i], entry.appointment.booked)
       } else {
@@ -130,6 +152,7 @@ pub fn Plan.new(
   months: [Month],
   appointments: [Appointment],
   told: Told = Told.new(),
+  bars_by_id: Map<Text, Bars> = Map(),
 ) -> Plan {
   claim result.office == office and result.months == months
 
@@ -139,13 +162,14 @@ pub fn Plan.new(
     entry.appointment == appointments[i]
       and entry.replacement is none
       and entry.standing == told.standing(entry.appointment)
+      and entry.bars == bars_on(entry.appointment, bars_by_id)
   }
 
-  // An appointment loses its time only if it's given up, the office is closed, or the counters are
-  // all taken.
+  // An appointment loses its time only if it's given up or barred, the office is closed, or the
+  // counters are all taken.
   claim every i, entry in result.entries {
     every possibility, month in months {
-      if entry.standing.wants_counter(month) {
+      if entry.may_have_counter(month) {
         entry.stays[possibility]
           == has_counter(office, month, possibility, result.entries[..i], entry.appointment.booked)
       } else {
@@ -158,19 +182,23 @@ pub fn Plan.new(
 
   diaries = months.map(month => Diary.new(office, month))
   var plan = Plan { office, months: copy months, entries: [], diaries }
-  for appointment in appointments { plan.add(appointment, told.standing(appointment)) }
+  for appointment in appointments {
+    plan.add(appointment, told.standing(appointment), bars_on(appointment, bars_by_id))
+  }
+
   plan
 }
 
-fn Plan.add(edit self, appointment: Appointment, standing: Standing) {
+fn Plan.add(edit self, appointment: Appointment, standing: Standing, bars: Bars) {
   proved require every entry in @entries { entry.replacement is none }
   claim @office == old @office and @months == old @months
   claim @entries.size == old @entries.size + 1 and @entries[..old @entries.size] == old @entries
   claim @entries[old @entries.size].appointment == appointment
     and @entries[old @entries.size].replacement is none
     and @entries[old @entries.size].standing == standing
+    and @entries[old @entries.size].bars == bars
   claim every possibility, month in @months {
-    if standing.wants_counter(month) {
+    if @entries[old @entries.size].may_have_counter(month) {
       @entries[old @entries.size].stays[possibility]
         == has_counter(@office, month, possibility, old @entries, appointment.booked)
     } else {
@@ -186,14 +214,17 @@ fn Plan.add(edit self, appointment: Appointment, standing: Standing) {
     }
   }
 
-  stays = @diaries.map(
-    diary => standing.wants_counter(diary.month) and diary.has_room(appointment.booked)
-  )
+  stays = @diaries.map(diary => {
+    standing.wants_counter(diary.month)
+      and bars.under(diary.month, appointment.booked.date) is none
+      and diary.has_room(appointment.booked)
+  })
+
   for possibility in 0..@diaries.size {
     if stays[possibility] { @diaries[possibility].book(appointment.booked) }
   }
 
-  @entries.push(Entry { appointment, stays, standing })
+  @entries.push(Entry { appointment, stays, standing, bars })
 }
 
 pub spec fn Plan.has_unique_ids(self) -> Bool {
@@ -211,6 +242,7 @@ pub spec fn Plan.has_verdicts_of(self, other: Plan) -> Bool {
       entry.appointment == other.entries[i].appointment
         and entry.stays == other.entries[i].stays
         and entry.standing == other.entries[i].standing
+        and entry.bars == other.entries[i].bars
     }
 }
 
@@ -285,7 +317,15 @@ pub fn Plan.withdraw(edit self, index: Size) {
 // Why the appointment can't keep its time under this possibility, or none if it can.
 pub fn Plan.obstacle(self, entry: Entry, possibility: Size) -> Obstacle? {
   if entry.standing.is_given_up { return :given_up }
-  if entry.stays[possibility] { none } else { @why_no_room(entry.appointment.booked, possibility) }
+  if entry.stays[possibility] { return none }
+
+  booked = entry.appointment.booked
+  reason = @why_no_room(booked, possibility)
+  if reason is :counters_full {
+    entry.bars.under(@months[possibility], booked.date) else reason
+  } else {
+    reason
+  }
 }
 
 // Why nobody else can be given this time under this possibility, or none if they can.

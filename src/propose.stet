@@ -137,7 +137,9 @@ pub fn make_plan(
   claim every entry in result.entries { entry.standing == given.told.standing(entry.appointment) }
 
   // Making room for one visitor never costs another their booked time.
-  claim result.has_verdicts_of(Plan.new(office, months, appointments, given.told))
+  claim result.has_verdicts_of(
+    Plan.new(office, months, appointments, given.told, given.export.bars_by_id)
+  )
   claim result.is_first_come()
 
   // Only those who must or might move get a time. Unless it was given out before, it's a nearby
@@ -174,7 +176,10 @@ pub fn make_plan(
   var draft = held, openings = Openings { visitors }
   place_all(edit draft, edit openings, :must_move, search)
   place_all(edit draft, edit openings, :might_move, search)
-  proof plan.stays_first_come(draft, Plan.new(office, months, appointments, given.told))
+  proof plan.stays_first_come(
+    draft,
+    Plan.new(office, months, appointments, given.told, given.export.bars_by_id),
+  )
   draft
 }
 
@@ -215,14 +220,16 @@ pub fn hold_times(
   appointments: [Appointment],
   given: Offers,
 ) -> (Plan, Visitors) {
-  claim result.0.has_verdicts_of(Plan.new(office, months, appointments, given.told))
+  claim result.0.has_verdicts_of(
+    Plan.new(office, months, appointments, given.told, given.export.bars_by_id)
+  )
   claim keeps_apart(result.0, result.1) and honors(result.0, given)
   claim every entry in result.0.entries {
     entry.replacement is none
       or (entry.verdict() is not :keep and entry.replacement == given.given_to(entry.appointment))
   }
 
-  var draft = Plan.new(office, months, appointments, given.told)
+  var draft = Plan.new(office, months, appointments, given.told, given.export.bars_by_id)
   var visitors = Visitors.of(draft.entries)
   honor_offers(edit draft, edit visitors, given)
   (draft, visitors)

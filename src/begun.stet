@@ -1,0 +1,239 @@
+// Keeps a changed export from disturbing the days that have begun. A plan gives out counters in the
+// file's order, and before any given time. So where that would go against the last writing, this
+// bars the booking that would wrongly get one.
+import time { Date }
+import ./appointments { Appointment }
+import ./dates { Dates, Month }
+import ./diary { Diary }
+import ./export { Change }
+import ./offers { Offers }
+import ./office { Obstacle, Office }
+import ./plan { Bars, Plan, bars_on }
+import ./setup { Setup }
+import ./slots { Slot }
+import ./visitors { Visitors }
+
+// What was given out, as it applies to the export and the office that there are now.
+pub fn carry_over(
+  booked: [Appointment],
+  entered: Setup,
+  given: Frozen<Offers>,
+  today: Date,
+) -> Frozen<Offers> {
+  written = given.office else return given
+  in_force = given.office_for(entered.office, today)
+  if in_force == written and given.export.is_same_as(booked) { return given }
+
+  changes = given.export.changes_in(booked)
+  as_it_was = Office { ..written, closed_days: entered.office.closed_days }
+  until_today = bars_until_today(booked, changes, given, as_it_was, entered.dates, today)
+  after_today = bars_after_today(booked, changes, given, in_force, entered.dates, today)
+  var bars_by_id = Map<Text, Bars>()
+  for one in booked {
+    bars = bars_on(one, if one.booked.date <= today { until_today } else { after_today })
+    if bars != Bars {} { bars_by_id[one.id] = bars }
+  }
+
+  var carried = given
+  carried.edit_value(times => times.carry_over(booked, changes, bars_by_id, today))
+  carried
+}
+
+// A row of the export. It's known to `Visitors` by its `index`.
+data Row { index: Size, appointment: Appointment, change: Change }
+
+fn rows_where(
+  booked: [Appointment],
+  changes: [Change],
+  is_wanted: fn(Appointment) -> Bool,
+) -> List<Row> {
+  var rows = List<Row>()
+  for index, appointment in booked {
+    if is_wanted(appointment) {
+      rows.push(Row { index, appointment, change: changes[index] })
+    }
+  }
+
+  rows
+}
+
+// The bars on the bookings that are today or earlier.
+fn bars_until_today(
+  booked: [Appointment],
+  changes: [Change],
+  given: Offers,
+  office: Office,
+  calendar: Dates,
+  today: Date,
+) -> Map<Text, Bars> {
+  if given.export.is_same_as(booked) { return given.export.bars_by_id }
+
+  days = given.export.changed_days(booked)
+  rows = rows_where(booked, changes, one => one.booked.date <= today and days.has(one.booked.date))
+  served = Served.on(days_of(rows), booked, changes, given, office, calendar.months())
+  var bars_by_id = copy given.export.bars_by_id
+  for row in rows {
+    if row.change is :new { _ = bars_by_id.swap_remove(row.appointment.id) }
+  }
+
+  for month in calendar.marked_months() {
+    bar(
+      edit bars_by_id,
+      rows,
+      share_counters(rows, served, given, office, month),
+      given,
+      office,
+      month,
+    )
+  }
+
+  bars_by_id
+}
+
+// A later booking is barred only if its visitor has already come at their given time.
+fn bars_after_today(
+  booked: [Appointment],
+  changes: [Change],
+  given: Offers,
+  office: Office,
+  calendar: Dates,
+  today: Date,
+) -> Map<Text, Bars> {
+  early = rows_where(booked, changes, one => {
+    one.booked.date > today
+      and given.given_to(one) is some(slot)
+      and slot.date <= today
+      and not office.is_closed_on(slot.date)
+  }).filter(row => row.change is not :new)
+
+  if early.is_empty() { return Map() }
+
+  days = given.export.changed_days(booked).intersection(days_of(early))
+  rows = rows_where(booked, changes, one => days.has(one.booked.date))
+  var bars_by_id =
+    Map.of(early, row => (row.appointment.id, bars_on(row.appointment, given.export.bars_by_id)))
+  for month in calendar.marked_months() {
+    stayed = who_stayed(days, given, office, month)
+    movers = early.filter(row => row.was_moved(stayed, given, month))
+    refused = Map.of(movers, row => (row.appointment.id, Obstacle.too_late))
+    bar(edit bars_by_id, rows, refused, given, office, month)
+  }
+
+  bars_by_id
+}
+
+fn days_of(rows: [Row]) -> Set<Date> { Set.of(rows.map(row => row.appointment.booked.date)) }
+
+// Who could stay on these days if the export hadn't changed. An announcement or a closed day may
+// have changed that since the last writing.
+fn unchanged_plan(days: Set<Date>, given: Offers, office: Office, months: [Month]) -> Plan {
+  rows = given.export.rows.filter(row => days.has(row.booked.date))
+  Plan.new(office, months, rows, given.told, given.export.bars_by_id)
+}
+
+// The ids of those who have a counter in that plan.
+fn who_stayed(days: Set<Date>, given: Offers, office: Office, month: Month) -> Set<Text> {
+  var ids = Set<Text>()
+  for entry in unchanged_plan(days, given, office, [month]).entries {
+    if entry.stays[0] { ids.add(entry.appointment.id) }
+  }
+
+  ids
+}
+
+// Whether the last writing moved this booking, and only the export could put it back.
+fn Row.was_moved(self, stayed: Set<Text>, given: Offers, month: Month) -> Bool {
+  @change is not :new and not stayed.has(@appointment.id) and given.was_moved(@appointment, month)
+}
+
+// The given times that come before any booking which had no counter, and whose they are.
+type Served { times: List<Slot>, visitors: Visitors }
+
+fn Served.on(
+  days: Set<Date>,
+  booked: [Appointment],
+  changes: [Change],
+  given: Offers,
+  office: Office,
+  months: [Month],
+) -> Served {
+  rows =
+    rows_where(booked, changes, one => given.given_to(one) is some(slot) and days.has(slot.date))
+  var movers = Set<Text>()
+  for entry in unchanged_plan(days_of(rows), given, office, months).entries {
+    if entry.verdict() is not :keep { movers.add(entry.appointment.id) }
+  }
+
+  var served = Served { times: [], visitors: Visitors.of([]) }
+  for row in rows {
+    if row.change.asks_for_more() or not movers.has(row.appointment.id) { continue }
+    slot = given.given_to(row.appointment) else panic("it has a given time")
+    served.times.push(slot)
+    served.visitors.add(row.appointment, row.index, slot)
+  }
+
+  served
+}
+
+// Gives out the counters of days that have begun: to the bookings that had them, then to the given
+// times, and then to the rest. Returns why each of the others can't have one, by its id.
+fn share_counters(
+  rows: [Row],
+  served: Served,
+  given: Offers,
+  office: Office,
+  month: Month,
+) -> Map<Text, Obstacle> {
+  stayed = who_stayed(days_of(rows), given, office, month)
+  var diary = Diary.new(office, month), refused = Map<Text, Obstacle>(), waiting = List<Row>()
+  for row in rows {
+    visitor = row.appointment
+    if not given.told.standing(visitor).wants_counter(month) { continue }
+
+    had_counter = stayed.has(visitor.id) and not row.change.asks_for_more()
+    is_as_written = had_counter and row.change is :same
+    if row.was_moved(stayed, given, month) {
+      refused[visitor.id] = :too_late
+    } else if not is_as_written and served.visitors.is_busy(visitor, row.index, visitor.booked) {
+      refused[visitor.id] = :overlaps_own
+    } else if had_counter {
+      _ = diary.try_booking(visitor.booked)
+    } else {
+      waiting.push(row)
+    }
+  }
+
+  for slot in served.times { _ = diary.try_booking(slot) }
+
+  waiting.sort_by_int(row => Int(row.change.asks_for_more()))
+  for row in waiting {
+    if not diary.try_booking(row.appointment.booked) {
+      refused[row.appointment.id] = :counters_full
+    }
+  }
+
+  refused
+}
+
+// Of the bookings that the file's order would let in under this month, bars just those that are
+// refused.
+fn bar(
+  edit bars_by_id: Map<Text, Bars>,
+  rows: [Row],
+  refused: Map<Text, Obstacle>,
+  given: Offers,
+  office: Office,
+  month: Month,
+) {
+  var diary = Diary.new(office, month)
+  for row in rows {
+    visitor = row.appointment
+    if not given.told.standing(visitor).wants_counter(month) or not diary.has_room(visitor.booked) {
+      continue
+    }
+
+    reason: Obstacle? = refused.get(visitor.id)
+    bars_by_id.get_or_insert(visitor.id, Bars {}).set(month, visitor.booked.date, reason)
+    if reason is none { diary.book(visitor.booked) }
+  }
+}
