@@ -8,7 +8,7 @@ import ./fixtures { span }
 import ./offers { Offers }
 import ./office
 import ./slots
-import ./wizard { clear, down, escape, mark_dates, right, to_review }
+import ./wizard { clear, closing, down, escape, mark_dates, right, to_review }
 
 const bookings = """
   id,name,contact,date,time,minutes
@@ -483,9 +483,6 @@ test "each later round has only what has changed" {
   expect ["A1", "A2", "A3"].all(id => has_in_file("notices.txt", "Your appointment {id}"))
   expect names.map(name => file(name)) == earlier
 }
-
-// From the review, enters these closed days and goes back there.
-fn closing(days: Str) -> Text { "2{down.repeat(6)}{clear}{days}{"\r".repeat(5)}" }
 
 test "what a visitor was told outlasts a gap in the export, and a later notice withdraws it" {
   run_as_written()

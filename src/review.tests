@@ -1,6 +1,6 @@
 import ./app { App }
 import ./fixtures { day, span }
-import ./wizard { Wizard, clear, down, escape, left, mark_dates, right, to_review, up }
+import ./wizard { Wizard, clear, closing, down, escape, left, mark_dates, right, to_review, up }
 
 fn reviewing() -> Wizard {
   var wizard = Wizard.new(["02-16 12:15", "02-15 08:00", "02-08 08:00", "02-15 11:00"])
@@ -98,9 +98,6 @@ test "an announcement calls no move off, but correcting a slip that was written 
   wizard.press("{up} w{down} ")
   expect wizard.shows("Moves given out that are now off: 1")
 }
-
-// From the review, enters these closed days and goes back there.
-fn closing(days: Str) -> Text { "2{down.repeat(6)}{clear}{days}{"\r".repeat(5)}" }
 
 test "those who were to come on a closed day move, even once it's past" {
   (today, new_day) = each(("01-07", "Tue 23 Feb"), ("02-23", "Wed 24 Feb"))

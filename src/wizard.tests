@@ -1,6 +1,7 @@
 // Runs the wizard with no terminal, for the tests of its screens.
 import extra/term_ui as ui
 import ./app { App }
+import ./appointments { Appointment }
 import ./fixtures { booked, day, ministry }
 import ./offers { Offers }
 import ./season { issue_round }
@@ -20,6 +21,9 @@ pub const mark_dates = "f{right}f{down}{down}{down}{down}l{left}l"
 // The same, and then accepts the eleven fields of the forms.
 pub const to_review = "{mark_dates}\r{"\r".repeat(11)}"
 
+// From the review, enters these closed days and goes back there.
+pub fn closing(days: Str) -> Text { "2{down.repeat(6)}{clear}{days}{"\r".repeat(5)}" }
+
 pub data Wizard { app: App, session: ui.Session, screen: Text = "" }
 
 pub fn Wizard.new(times: [Str] = []) -> Wizard {
@@ -32,6 +36,14 @@ pub fn Wizard.new(times: [Str] = []) -> Wizard {
   var wizard = Wizard { app, session: ui.Session.new((80, 24)) }
   wizard.press("")
   wizard
+}
+
+pub fn Wizard.rows(self) -> List<Appointment> { @app.appointments.value }
+
+// Starts again on this day, with this export.
+pub fn Wizard.restart(edit self, today: Str, rows: [Appointment]) {
+  @app = App.new(copy rows, @app.setup, @app.given, day(today))
+  @press("")
 }
 
 pub fn Wizard.press(edit self, keys: Str) {
@@ -51,4 +63,12 @@ pub fn Wizard.press(edit self, keys: Str) {
 // Whether the screen has this text, however many spaces or borders are between its words.
 pub fn Wizard.shows(self, text: Str) -> Bool {
   @screen.replace("│", " ").words().list().join(" ").contains(text)
+}
+
+// What the plan has for each appointment, as in "A1 kept" or "A2 15 Feb 11:30".
+pub fn Wizard.outcomes(self) -> List<Text> {
+  @app.current().plan.entries.map(entry => {
+    otherwise = if entry.verdict() is :keep { "kept" } else { "unplaced" }
+    "{entry.appointment.id} {entry.replacement?.short_label() else otherwise}"
+  })
 }
