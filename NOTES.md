@@ -137,6 +137,9 @@
 - In a folder from a version that didn't record the hours of a writing, the saved hours count as the
   ones last written, if plan.json or changes.csv shows that there was one. The ids of that writing are
   read from changes.csv. If it can't be read, only those who must or might move can count as missing.
+- In a folder from a version that didn't record the export, that's read from changes.csv too. If it can't
+  be, the rows that were written count as unchanged, apart from those now on another day, and moved ones
+  with a new start.
 - The wizard won't start on a folder that another wizard has open, whose plan.json is damaged, or that
   has files with the names that `w` writes but no plan.json. Nor will it if it would overwrite the
   appointments file.

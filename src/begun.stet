@@ -5,7 +5,7 @@ import time { Date }
 import ./appointments { Appointment }
 import ./dates { Dates, Month }
 import ./diary { Diary }
-import ./export { Change }
+import ./export { Change, Export }
 import ./offers { Offers }
 import ./office { Obstacle, Office }
 import ./plan { Bars, Plan, bars_on }
@@ -236,4 +236,37 @@ fn bar(
     bars_by_id.get_or_insert(visitor.id, Bars {}).set(month, visitor.booked.date, reason)
     if reason is none { diary.book(visitor.booked) }
   }
+}
+
+// Pieces together the export of a writing that didn't record it. `listed` has what could be read
+// from its file, and for the rest the present rows stand in. Those that it moved are barred where a
+// missing row or another order would let them in.
+pub fn recover_export(
+  listed: [Appointment],
+  booked: [Appointment],
+  given: Offers,
+  written: Office,
+) -> Export {
+  var recovered = Export {}, ids = Set<Text>()
+  for one in listed + booked {
+    if ids.has(one.id) or not given.may_have_listed(one) { continue }
+    ids.add(one.id)
+    recovered.rows.push(one)
+  }
+
+  rows = List.filled_by(recovered.rows.size, index => Row {
+    index,
+    appointment: recovered.rows[index],
+    change: :same,
+  })
+
+  for month in given.written_months() {
+    movers = recovered.rows.filter(
+      one => given.was_moved(one, month) and not given.told.standing(one).is_given_up
+    )
+    refused = Map.of(movers, one => (one.id, Obstacle.too_late))
+    bar(edit recovered.bars_by_id, rows, refused, given, written, month)
+  }
+
+  recovered
 }

@@ -6,7 +6,7 @@ import ./dates { Dates }
 import ./notices
 import ./offers { Offers }
 import ./plan { Entry, Outcome, Plan }
-import ./slots { Slot }
+import ./slots { Slot, Span }
 import ./told { News, Round }
 
 pub data Final { schedule: Text, notices: Text }
@@ -65,6 +65,31 @@ pub fn read_last_days(sheet: Str) -> Map<Text, Date> {
   }
 
   last_days
+}
+
+// Reads the changes back, for the appointments themselves. It skips the same rows, and those whose
+// time or length has been reworded.
+pub fn read_appointments(sheet: Str) -> List<Appointment> {
+  var rows = csv.named_reader(sheet, ','), listed = List<Appointment>()
+  while rows.next() {
+    if read_appointment(rows) is some(appointment) { listed.push(appointment) }
+  }
+
+  listed
+}
+
+fn read_appointment(row: csv.Reader) -> Appointment? {
+  start = try slots.parse_time(try row.get("booked_time"))
+  minutes = try (try row.get("minutes")).to_int()
+  Appointment {
+    id: csv.unescape_formula(try row.get("id")),
+    name: csv.unescape_formula(try row.get("name")),
+    contact: csv.unescape_formula(try row.get("contact")),
+    booked: Slot {
+      date: try Date.parse(try row.get("booked_date")),
+      span: try Span.lasting(start, minutes),
+    },
+  }
 }
 
 // A row for each appointment, in the order that the visitors come. The unplaced are last.

@@ -3,8 +3,13 @@ import time { Date }
 import ./appointments { Appointment }
 import ./plan { Bars, Plan }
 
-// `bars_by_id` leaves out the bookings that have none.
-pub data Export { rows: List<Appointment> = [], bars_by_id: Map<Text, Bars> = Map() }
+pub data Export {
+  rows: List<Appointment> = [],
+  // This leaves out the bookings that have none.
+  bars_by_id: Map<Text, Bars> = Map(),
+  // Older versions didn't record it, and one that's pieced together may lack some rows.
+  is_recorded: Bool = false,
+}
 
 pub fn Export.of(made: Plan) -> Export {
   var bars_by_id = Map<Text, Bars>()
@@ -12,10 +17,10 @@ pub fn Export.of(made: Plan) -> Export {
     if entry.bars != Bars {} { bars_by_id[entry.appointment.id] = entry.bars }
   }
 
-  Export { rows: made.entries.map(entry => entry.appointment), bars_by_id }
+  Export { rows: made.entries.map(entry => entry.appointment), bars_by_id, is_recorded: true }
 }
 
-pub fn Export.is_same_as(self, booked: [Appointment]) -> Bool { @rows == booked }
+pub fn Export.is_same_as(self, booked: [Appointment]) -> Bool { @is_recorded and @rows == booked }
 
 // A row that's shorter asks for nothing more, so it counts as the same. One with a new start is
 // new. On a day that has begun, a row gives way to those of a lower rank.

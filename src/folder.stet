@@ -2,6 +2,8 @@
 // announcements.
 import io
 import json { Json }
+import ./appointments { Appointment }
+import ./begun
 import ./documents { Documents }
 import ./notices
 import ./offers { Offers }
@@ -24,16 +26,18 @@ Unusable is Shown {
   fn text(self) -> LogLine { @message }
 }
 
-// Creates the folder if it's new. The lock keeps a second wizard out until it's dropped.
-pub fn open(folder: Path, appointments: Path) -> (io.Lock, Saved) {
+// Creates the folder if it's new. The lock keeps a second wizard out until it's dropped. `booked`
+// was read from `source`.
+pub fn open(folder: Path, source: Path, booked: [Appointment]) -> (io.Lock, Saved) {
   io.make_folders(folder)
   lock = io.lock("{folder}/", 0s) catch io.Error { reason: :busy, .. } {
     fail Unusable { message: "another wizard has it open" }
   }
 
-  check_is_safe(folder, appointments)
+  check_is_safe(folder, source)
   var saved = load(folder)
   if saved.given.office is none { upgrade(folder, edit saved) }
+  if not saved.given.export.is_recorded { recover_export(folder, edit saved, booked) }
   (lock, saved)
 }
 
@@ -48,11 +52,22 @@ fn upgrade(folder: Path, edit saved: Saved) {
   saved.given.edit_value(given => given.complete(saved.setup.office, listed))
 }
 
+// Nor did they record the export. As above, changes.csv may have gone.
+fn recover_export(folder: Path, edit saved: Saved, booked: [Appointment]) {
+  written = saved.given.office else return
+  listed = documents.read_appointments(io.read("{folder}/{changes_file}").utf8_lossy()) catch _ {
+    []
+  }
+
+  recovered = begun.recover_export(listed, booked, saved.given, written)
+  saved.given.edit_value(given => given.complete_export(recovered))
+}
+
 // The wizard replaces and removes its own files, so it mustn't take anything else for one of them.
-fn check_is_safe(folder: Path, appointments: Path) {
+fn check_is_safe(folder: Path, source: Path) {
   is_new = not io.exists("{folder}/{plan_file}")
   for name in [changes_file, schedule_file, notices_file] {
-    if io.is_same_file(appointments, "{folder}/{name}") {
+    if io.is_same_file(source, "{folder}/{name}") {
       fail Unusable { message: "the appointments file would be overwritten" }
     }
 

@@ -221,7 +221,7 @@ fn run(options: Options) -> ui.Ending {
   }
 
   path = options.folder.path()
-  (_lock, saved) = folder.open(path, options.appointments.path()) catch e {
+  (_lock, saved) = folder.open(path, options.appointments.path(), booked) catch e {
     fail Failure { message: "can't use the folder: {e}" }
   }
 

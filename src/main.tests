@@ -115,7 +115,7 @@ test "a damaged plan is reported, and left alone" {
 
 test "a second wizard can't open the same folder" {
   run_as_written()
-  _first = folder.open("work", "bookings.csv")
+  _first = folder.open("work", "bookings.csv", [])
   expect session("") == 1 and Log.lines.any(line => line.contains("another wizard has it open"))
 }
 
@@ -871,6 +871,27 @@ test "Ctrl-Q and Ctrl-C quit from the field, and give nothing" {
 
 // Exports that change once a day has begun.
 
+// Goes on with the folder as it is, and also as the version that recorded no export would have left
+// it. Staff may since have removed that one's changes.csv, or sorted it. Returns false if they
+// have.
+fn try_each_version() -> Bool {
+  age = each("new", "old", "old, with no sheet", "old, with a sorted sheet")
+  if age == "new" { return true }
+
+  saved = io.read_text("work/plan.json")
+  expect saved.contains(`"export":`)
+  Fs.write_file("work/plan.json", saved.replace(`"export":`, `"unread":`))
+  if age == "old, with no sheet" { io.remove("work/changes.csv") }
+  if age == "old, with a sorted sheet" {
+    sheet = io.read_text("work/changes.csv")
+    var lines = sheet.lines()
+    lines[1..].reverse()
+    Fs.write_file("work/changes.csv", lines.join("\n"))
+  }
+
+  age == "old"
+}
+
 fn export_three_at_eleven() {
   export(["A1 02-15 11:00", "A2 02-15 11:00", "A3 02-15 11:00"])
 }
@@ -879,14 +900,18 @@ test "a cancellation puts nobody back at yesterday's booking, though its counter
   run_as_written()
   export_three_at_eleven()
   expect session("{to_readme_review}t2027-02-18 13:00\r") == 0
+  has_order = try_each_version()
 
   has_newcomer = each(false, true)
   export(["N1 02-15 11:00", "A2 02-15 11:00", "A3 02-15 11:00"][Int(not has_newcomer)..])
+
+  // Without the written order, all that's known of A3 is that it was moved.
+  is_full = has_newcomer and has_order
   for keys in ["", "w"] {
     expect session_on("02-16", keys) == 0 and counts_due(1)
     expect Stdout.out.contains("Must move 1") and Stdout.out.contains("Thu 18 Feb 13:00 held")
     expect Stdout.out.contains(
-      if has_newcomer { "every counter is taken" } else { "too late to put back" }
+      if is_full { "every counter is taken" } else { "too late to put back" }
     )
     expect not Stdout.out.contains("given out")
   }
@@ -900,6 +925,7 @@ test "nor does it put back someone whose given time has passed" {
   run_as_written()
   export_three_at_eleven()
   expect session("{to_readme_review}t2027-01-20 09:00\r") == 0
+  _ = try_each_version()
 
   export(["A2 02-15 11:00", "A3 02-15 11:00"])
   for keys in ["", "w"] {
@@ -912,6 +938,7 @@ test "the export's order counts only until the day begins" {
   run_as_written()
   export_three_at_eleven()
   expect session("{to_readme_review}w") == 0
+  _ = try_each_version()
 
   export(["A3 02-15 11:00", "A2 02-15 11:00", "A1 02-15 11:00"])
   (today, due, times) = each(
@@ -929,6 +956,7 @@ test "a walk-in takes no time from those who have been served" {
   run_as_written()
   export(["A1 02-15 08:00", "A2 02-15 08:00"])
   expect session("{to_readme_review}6ny") == 0
+  _ = try_each_version()
 
   export(
     each(
@@ -938,4 +966,23 @@ test "a walk-in takes no time from those who have been served" {
   )
   expect session_on("02-17", "6ny") == 0 and sent_in(2) == ["W1 moved 02-18 10:20"]
   expect written_times().sorted() == ["A1 02-15 10:00", "A2 02-15 10:00", "W1 02-18 10:20"]
+}
+
+test "nor does it take a kept booking, and nor does a row that has grown" {
+  run_as_written()
+  rows = ["A1 02-15 10:30", "A2 02-15 11:00", "A3 02-15 11:00"]
+  export(rows)
+  expect session("{to_readme_review}w") == 0
+  _ = try_each_version()
+
+  export(["W1 02-15 11:00", rows[0], rows[1], rows[2]])
+  Fs.write_file("bookings.csv", io.read_text("bookings.csv").replace("10:30,30", "10:30,40"))
+  knows_lengths = file("changes.csv") is not none
+  expect session_on("02-17", "w") == 0
+  expect written_times().join(", ")
+    == if knows_lengths {
+      "W1 02-18 11:00, A1 02-18 10:30, A2 keep, A3 keep"
+    } else {
+      "W1 02-18 11:00, A1 keep, A2 keep, A3 02-18 11:00"
+    }
 }

@@ -45,6 +45,16 @@ pub fn Offers.complete(edit self, written: Office, take listed: Map<Text, Date>)
   }
 }
 
+// Whether what they did record is true of this appointment.
+pub fn Offers.may_have_listed(self, appointment: Appointment) -> Bool {
+  @last_day_by_id.get(appointment.id) == last_day(appointment.booked, @given_to(appointment))
+    and (@was_warned(appointment) or not @latest.stays_by_id.has(appointment.id))
+}
+
+pub fn Offers.complete_export(edit self, take recovered: Export) { @export = recovered }
+
+pub fn Offers.written_months(self) -> [Month] { @latest.months }
+
 // The office to plan for. What's entered applies to every day only until the first edition.
 pub fn Offers.office_for(self, entered: Office, today: Date) -> Office {
   entered.from_tomorrow(@office else entered, today)
@@ -288,7 +298,8 @@ pub fn Offers.carry_over(
 // Whether the latest edition said that this appointment must or might move, and kept it under no
 // month that's like this one on its day.
 pub fn Offers.was_moved(self, appointment: Appointment, month: Month) -> Bool {
-  said = @latest.stays_by_id.get(appointment.id) else return false
+  // The oldest versions didn't record that, so it may have.
+  said = @latest.stays_by_id.get(appointment.id) else return @latest.months.is_empty()
   day = appointment.booked.date
   for at, written in @latest.months {
     if said.get(at) == true and written.has(day) == month.has(day) { return false }
