@@ -871,6 +871,12 @@ test "Ctrl-Q and Ctrl-C quit from the field, and give nothing" {
 
 // Exports that change once a day has begun.
 
+fn make_folder_old() {
+  saved = io.read_text("work/plan.json")
+  expect saved.contains(`"export":`)
+  Fs.write_file("work/plan.json", saved.replace(`"export":`, `"unread":`))
+}
+
 // Goes on with the folder as it is, and also as the version that recorded no export would have left
 // it. Staff may since have removed that one's changes.csv, or sorted it. Returns false if they
 // have.
@@ -878,9 +884,7 @@ fn try_each_version() -> Bool {
   age = each("new", "old", "old, with no sheet", "old, with a sorted sheet")
   if age == "new" { return true }
 
-  saved = io.read_text("work/plan.json")
-  expect saved.contains(`"export":`)
-  Fs.write_file("work/plan.json", saved.replace(`"export":`, `"unread":`))
+  make_folder_old()
   if age == "old, with no sheet" { io.remove("work/changes.csv") }
   if age == "old, with a sorted sheet" {
     sheet = io.read_text("work/changes.csv")
@@ -985,4 +989,76 @@ test "nor does it take a kept booking, and nor does a row that has grown" {
     } else {
       "W1 02-18 11:00, A1 keep, A2 keep, A3 02-18 11:00"
     }
+}
+
+// Times that a writing has called off.
+
+test "a move that was called off doesn't come back, on a day that's past" {
+  run_as_written()
+  export(["A1 03-08 10:00"])
+  expect session("{to_readme_review}{closing("2027-03-07 to 2027-03-08")}w") == 0
+  expect written_times() == ["A1 03-04 10:00"]
+
+  // An announcement that had no part in it makes no difference, even if it's withdrawn.
+  toggle = each("", "5 4")
+  expect session("{toggle}{closing("")}w") == 0 and written_times() == ["A1 keep"]
+  _ = try_each_version()
+
+  expect session_on("03-06", "{toggle}{open_at("11:00")}") == 0
+  expect session("6ny") == 0 and sent_in(1) == ["A1 moved 03-08 11:00"]
+}
+
+test "nor does a typed time, though its visitor still gets a final notice" {
+  run_as_written()
+  export_three_at_eleven()
+  expect session("{to_readme_review}t2027-01-20 09:00\r") == 0
+
+  export(["A2 02-15 11:00", "A3 02-15 11:00"])
+  expect session_on("01-10", "w") == 0 and written_times() == ["A2 keep", "A3 keep"]
+  _ = try_each_version()
+
+  if each(true, false) {
+    expect session_on("02-01", "2{down.repeat(3)}{clear}1") == 0 and session("w") == 0
+    expect written_times() == ["A2 keep", "A3 02-15 11:30"]
+  } else {
+    expect session("5 {down}{down} w") == 0
+    expect has_in_file("notices.txt", "A3 on Monday 15 February 2027 at 11:00 stands")
+  }
+}
+
+test "nor the time of an earlier booking, if the visitor returns to that" {
+  run_as_written()
+  export(["A1 02-15 08:00"])
+  expect session("{to_readme_review}t2027-01-12 09:00\r") == 0
+
+  export(["A1 02-16 11:00"])
+  expect session_on("01-10", "w") == 0 and written_times() == ["A1 keep"]
+  if each(true, false) { make_folder_old() }
+
+  export(["A1 02-15 08:00"])
+  expect session_on("01-20", "w") == 0 and written_times() == ["A1 02-15 10:00"]
+}
+
+test "a closed day doesn't bring back a standby that an announcement made needless" {
+  run_as_written()
+  export(["S1 03-09 11:00", "K1 03-15 11:00", "K2 03-15 11:00", "A1 02-15 08:00"])
+  expect session("{to_readme_review}6ny") == 0 and sent_in(1).has("S1 might move 03-15 11:00")
+  expect session_on("02-08", "5{down} 4t2027-03-15 11:00\r6ny") == 0
+  expect sent_in(2) == ["A1 moved 03-15 11:00", "S1 stands"]
+  _ = try_each_version()
+
+  expect session_on("03-01", closing("2027-03-09")) == 0 and reopens_with("Mon 15 Mar 11:00 held")
+  expect not Stdout.out.contains("given out")
+  expect session("6ny") == 0 and sent_in(3) == ["S1 moved 03-08 11:00"]
+}
+
+test "but correcting or withdrawing that announcement does" {
+  run_as_written()
+  export(["S1 03-09 11:00"])
+  expect session("{to_readme_review}6ny") == 0
+  expect session_on("02-07", "5{down} 6ny") == 0 and sent_in(2) == ["S1 stands"]
+  _ = try_each_version()
+
+  screen = screen_after("{each("", "w")}5{each("", down)} 4{right}")
+  expect screen.contains("Might move 1") and screen.contains("Mon 15 Mar 11:00 held")
 }
