@@ -1200,6 +1200,47 @@ fn expect_left_alone(was: Entry, now: Entry, today: Date) {
   }
 }
 
+// Nor does this. Only correcting or withdrawing an announcement adds a possibility.
+test "whoever was kept has no time but a new one, unless there's a possibility that they weren't kept under" (
+  case: Case,
+  closed: Holiday,
+  turns: List<(Change, Turn)>,
+) {
+  var season = Season.new(each(case, case.crowded(), case.staggered()))
+
+  // A day that's closed by mistake gives many of them a time to call off.
+  season.restart(:close_only(each(Holiday { ..closed, is_near_eid: false }, none)), new_id: 0)
+  _ = season.app.give_out()
+  season.restart(:close_only(none), new_id: 0)
+
+  // By id, the possibilities of each writing since the last that said it must or might move.
+  var kept_under = Map<Text, List<Month>>()
+  for i, (change, turn) in turns.first_items(6) {
+    season.restart(change, new_id: 100 + i)
+    expect_no_old_times(season.app, kept_under)
+    season.play(turn)
+    expect_no_old_times(season.app, kept_under)
+    if turn.skips_writing { continue }
+
+    written = season.app.current()
+    turn.write(edit season.app)
+    for entry in written.plan.entries {
+      edit months = kept_under.get_or_insert(entry.appointment.id, [])
+      if entry.verdict() is :keep { months.extend(written.plan.months) } else { months.clear() }
+    }
+  }
+}
+
+fn expect_no_old_times(app: App, kept_under: Map<Text, List<Month>>) {
+  shown = app.current()
+  for entry in shown.plan.entries {
+    months = kept_under.get(entry.appointment.id) else continue
+    if not shown.plan.months.all(month => months.has(month)) { continue }
+    expect not app.given.is_held(entry) and not app.given.is_broken(entry)
+    expect entry.replacement is not some(slot) or slot.date > app.today
+  }
+}
+
 fn is_narrower(later: Plan, earlier: Plan) -> Bool {
   later.months.all(month => earlier.months.has(month))
 }
