@@ -35,6 +35,8 @@
 14. It's then held as firmly as a time that the wizard chose.
 15. A change to other rows of the export, or to its order, never costs a visitor a written time that's
     today or past, and never puts them back at such a booking.
+16. A time that a writing called off is never held again, unless an announcement is corrected or
+    withdrawn, or it's given afresh.
 
 ## Other rules
 - Ramadan has 29 or 30 days. The possibilities are all such pairs of a marked first day and a marked
@@ -85,10 +87,14 @@
 - Until then it also counts the appointments whose ids the last writing had and the export lacks. It
   leaves out those whose booked time and any given time, even a remembered standby, are before today.
   They still count as canceled, and writing is allowed. All three warnings fit together at 80 by 24.
-- A standby time that an announcement has made needless is free for others, but it's remembered. If
-  the announcement is corrected or withdrawn, the visitor has it back if it works. Of two held times
-  that no longer both fit, the one that was written first stays, and then the one earlier in the
-  file.
+- Once a writing keeps a visitor at their booking, any other time that they had is forgotten, even one
+  for an earlier start. They still get a final notice.
+- The exception is a time that an announcement made needless: since the last writing that gave it, a
+  possibility has been ruled out under which the booking still can't stay. It's free for others, but it's
+  remembered for as long as each writing finds that so. The visitor has it back, if it works, only while a
+  correction or withdrawal makes such a possibility remain.
+- Of two held times that no longer both fit, the one that was written first stays, and then the one
+  earlier in the file.
 - A remembered time that's today or past, and that only a change to the hours or closed days would bring
   back, comes after all the other held times, since someone else may have been served at it. If the last
   file told its visitor to keep their booking, and that day is now closed, they get a new time instead.
@@ -139,7 +145,8 @@
   read from changes.csv. If it can't be read, only those who must or might move can count as missing.
 - In a folder from a version that didn't record the export, that's read from changes.csv too. If it can't
   be, the rows that were written count as unchanged, apart from those now on another day, and moved ones
-  with a new start.
+  with a new start. The times of those whom it last kept are forgotten, unless a possibility that was ruled
+  out would need them.
 - The wizard won't start on a folder that another wizard has open, whose plan.json is damaged, or that
   has files with the names that `w` writes but no plan.json. Nor will it if it would overwrite the
   appointments file.

@@ -367,7 +367,8 @@ pub fn App.give_out(edit self) -> Documents {
 
   shown = @current()
   written = documents.prepare(shown.plan, @setup.dates, @given)
-  @given.edit_value(given => given.record(shown.plan))
+  ruled_out = @setup.dates.marked_except(shown.plan.months)
+  @given.edit_value(given => given.record(shown.plan, ruled_out))
   @summary = summarize(@appointments, @setup, @given, @today)
   written
 }
@@ -431,7 +432,7 @@ pub fn App.hold_typed(edit self, index: Size, slot: Slot) {
       now = @current().plan.entries[other]
       now.stays == entry.stays
         and (other == index
-          or not (old @given).is_held(entry)
+          or not (old @given).is_held(entry, shown.months)
           or now.replacement == entry.replacement)
     }
   }
@@ -451,7 +452,8 @@ pub fn App.hold_typed(edit self, index: Size, slot: Slot) {
 
   search = Search { today: @today, reach: @setup.reach }
   made = typed.plan_with(@current().plan, @given, search, index, slot)
-  @given.edit_value(given => given.record(made))
+  ruled_out = @setup.dates.marked_except(made.months)
+  @given.edit_value(given => given.record(made, ruled_out))
   @summary = summarize(@appointments, @setup, @given, @today)
   proof plan.stays_first_come(made, shown)
   proof recorded_times_are_held(@current().plan, made, @given)

@@ -157,8 +157,11 @@ fn Served.on(
   office: Office,
   months: [Month],
 ) -> Served {
-  rows =
-    rows_where(booked, changes, one => given.given_to(one) is some(slot) and days.has(slot.date))
+  rows = rows_where(
+    booked,
+    changes,
+    one => given.owed_to(one, months) is some(slot) and days.has(slot.date),
+  )
   var movers = Set<Text>()
   for entry in unchanged_plan(days_of(rows), given, office, months).entries {
     if entry.verdict() is not :keep { movers.add(entry.appointment.id) }

@@ -79,6 +79,11 @@ pub fn Dates.marked_months(self) -> List<Month> {
   Dates { first: Candidates { days: @first.days }, last: Candidates { days: @last.days } }.months()
 }
 
+// Those of them that aren't among these.
+pub fn Dates.marked_except(self, months: [Month]) -> List<Month> {
+  @marked_months().filter(month => not months.has(month))
+}
+
 // The month, once both of its days have been announced.
 pub fn Dates.confirmed(self) -> Month? {
   claim if result is some(month) {

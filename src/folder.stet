@@ -54,13 +54,14 @@ fn upgrade(folder: Path, edit saved: Saved) {
 
 // Nor did they record the export. As above, changes.csv may have gone.
 fn recover_export(folder: Path, edit saved: Saved, booked: [Appointment]) {
-  written = saved.given.office else return
+  earlier = copy saved.given
+  written = earlier.office else return
   listed = documents.read_appointments(io.read("{folder}/{changes_file}").utf8_lossy()) catch _ {
     []
   }
 
-  recovered = begun.recover_export(listed, booked, saved.given, written)
-  saved.given.edit_value(given => given.complete_export(recovered))
+  recovered = begun.recover_export(listed, booked, earlier, written)
+  saved.given.edit_value(given => given.complete_export(recovered, written, saved.setup.dates))
 }
 
 // The wizard replaces and removes its own files, so it mustn't take anything else for one of them.

@@ -874,7 +874,10 @@ test "Ctrl-Q and Ctrl-C quit from the field, and give nothing" {
 fn make_folder_old() {
   saved = io.read_text("work/plan.json")
   expect saved.contains(`"export":`)
-  Fs.write_file("work/plan.json", saved.replace(`"export":`, `"unread":`))
+  Fs.write_file(
+    "work/plan.json",
+    saved.replace(`"export":`, `"unread":`).replace(`"waits_for":`, `"unread":`),
+  )
 }
 
 // Goes on with the folder as it is, and also as the version that recorded no export would have left
@@ -1002,7 +1005,6 @@ test "a move that was called off doesn't come back, on a day that's past" {
   // An announcement that had no part in it makes no difference, even if it's withdrawn.
   toggle = each("", "5 4")
   expect session("{toggle}{closing("")}w") == 0 and written_times() == ["A1 keep"]
-  _ = try_each_version()
 
   expect session_on("03-06", "{toggle}{open_at("11:00")}") == 0
   expect session("6ny") == 0 and sent_in(1) == ["A1 moved 03-08 11:00"]
@@ -1015,7 +1017,6 @@ test "nor does a typed time, though its visitor still gets a final notice" {
 
   export(["A2 02-15 11:00", "A3 02-15 11:00"])
   expect session_on("01-10", "w") == 0 and written_times() == ["A2 keep", "A3 keep"]
-  _ = try_each_version()
 
   if each(true, false) {
     expect session_on("02-01", "2{down.repeat(3)}{clear}1") == 0 and session("w") == 0
@@ -1033,10 +1034,21 @@ test "nor the time of an earlier booking, if the visitor returns to that" {
 
   export(["A1 02-16 11:00"])
   expect session_on("01-10", "w") == 0 and written_times() == ["A1 keep"]
-  if each(true, false) { make_folder_old() }
 
   export(["A1 02-15 08:00"])
   expect session_on("01-20", "w") == 0 and written_times() == ["A1 02-15 10:00"]
+}
+
+test "nor one that an older folder still has" {
+  run_as_written()
+  export(["A1 02-15 10:00"])
+  write_old_plan(old_offers.replace(`480,"end":510`, `600,"end":630`).replace(`"A1":[false]`, ""))
+  Fs.write_file(
+    "work/changes.csv",
+    "id,name,contact,minutes,booked_date,booked_time\nA1,Noura,,30,2027-02-15,10:00",
+  )
+  expect session_on("02-14", open_at("10:05")) == 0
+  expect session("w") == 0 and written_times() == ["A1 02-15 10:05"]
 }
 
 test "a closed day doesn't bring back a standby that an announcement made needless" {

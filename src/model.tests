@@ -81,8 +81,9 @@ type Answer {
   replacement: Visit? = none,
 }
 
-// What a written file has said of a booking, and which writing first said so.
-type Promise { booked: Visit, replacement: Visit?, writing: Int }
+// What a written file has said of a booking, and which writing first said so. Its time is owed only
+// while one of `months` is possible.
+type Promise { booked: Visit, replacement: Visit?, writing: Int, months: List<(Int, Int)> }
 
 // What a round has said of a booking. A time is its day and its start.
 type Letter { booked: (Int, Int), kind: Text, time: (Int, Int)? }
@@ -280,6 +281,12 @@ fn Desk.nearest(self, answers: [Answer], index: Size, day: Int) -> Visit? {
 }
 
 fn Desk.promise(self, answer: Answer) -> Promise? {
+  promise = try @remembered(answer)
+  if promise.months.any(month => @months.has(month)) { return promise }
+  Promise { ..promise, replacement: none }
+}
+
+fn Desk.remembered(self, answer: Answer) -> Promise? {
   promise = try @promises.get(answer.id)
   if (promise.booked.day, promise.booked.start) != (answer.booked.day, answer.booked.start) {
     return none
@@ -377,15 +384,24 @@ fn Desk.write(edit self) { @record(@answers()) }
 
 fn Desk.record(edit self, answers: [Answer]) {
   @barred = @barred_now()
-  for answer in answers {
+  unannounced = Desk { ..self, months: marked_months }.in_file_order()
+  for i, answer in answers {
     @letters[answer.id] = @letters_to(answer)
-    is_news = @promise(answer) is not some(promise) or promise.replacement != answer.replacement
-    if answer.stays.has(false) and is_news {
+    if answer.stays.has(false) {
       @promises[answer.id] = Promise {
         booked: answer.booked,
         replacement: answer.replacement,
-        writing: @writings,
+        writing: if @promise(answer) is some(last) and last.replacement == answer.replacement {
+          last.writing
+        } else {
+          @writings
+        },
+        months: marked_months,
       }
+    } else if @promises.has(answer.id) {
+      months = @may_need_under(unannounced[i])
+      @promises[answer.id].months = months
+      if months.is_empty() { @promises[answer.id].replacement = none }
     }
   }
 
@@ -394,6 +410,19 @@ fn Desk.record(edit self, answers: [Answer]) {
   (@written_holidays, @written_months, @written_bookings) = (@holidays, @months, @bookings)
   @written_movers = Map.of(answers.filter(one => one.stays.has(false)), one => (one.id, one))
   @writings += 1
+}
+
+// The marked months under which a visitor who is now kept would need their time. There are none if
+// the last writing gave it, and no announcement since has ruled one of them out.
+fn Desk.may_need_under(self, unannounced: Answer) -> List<(Int, Int)> {
+  promise = @remembered(unannounced) else return []
+  var months = List<(Int, Int)>()
+  for at, month in marked_months {
+    if not unannounced.stays[at] and promise.months.has(month) { months.push(month) }
+  }
+
+  was_given = @written_movers.has(unannounced.id)
+  if was_given and not months.any(month => @written_months.has(month)) { [] } else { months }
 }
 
 // Who stays under each possibility.
@@ -432,7 +461,7 @@ fn Desk.lateness(self, answer: Answer) -> Int {
 fn Desk.has_begun(self, answer: Answer) -> Bool {
   @as_written(answer) is not none
     and (answer.booked.day <= @today
-      or (@promise(answer)?.replacement is some(visit)
+      or (@remembered(answer)?.replacement is some(visit)
         and visit.day <= @today
         and not @is_holiday(visit.day)))
 }
@@ -690,7 +719,7 @@ test "whatever is announced, and whenever, a plan that was given out comes true"
   for possibility, month in desk.months {
     final = Desk { ..desk, months: [month], today: 3 * later }.real_plan(given)
     for i, entry in draft.entries {
-      expect not given.is_broken(final.entries[i])
+      expect not given.is_broken(final.entries[i], final.months)
       if entry.outcome(possibility) is not :unplaced {
         expect final.entries[i].outcome(0) == entry.outcome(possibility)
       }
@@ -858,7 +887,7 @@ fn Call.answer(self, edit app: App) -> Size? {
     now = app.current().plan.entries[i]
     if i == index {
       expect now.replacement == wanted.slot()
-    } else if before.given.is_held(was) {
+    } else if before.given.is_held(was, before.current().plan.months) {
       expect now == was
     }
   }
@@ -1236,7 +1265,8 @@ fn expect_no_old_times(app: App, kept_under: Map<Text, List<Month>>) {
   for entry in shown.plan.entries {
     months = kept_under.get(entry.appointment.id) else continue
     if not shown.plan.months.all(month => months.has(month)) { continue }
-    expect not app.given.is_held(entry) and not app.given.is_broken(entry)
+    expect not app.given.is_held(entry, shown.plan.months)
+    expect not app.given.is_broken(entry, shown.plan.months)
     expect entry.replacement is not some(slot) or slot.date > app.today
   }
 }
@@ -1315,7 +1345,7 @@ test "whatever changes, the review counts those who were written, may yet come, 
     season.play(turn)
     desk = season.desk
     missing = written.count(answer => {
-      given = desk.promise(answer)?.replacement
+      given = desk.remembered(answer)?.replacement
       may_yet_come =
         answer.booked.day >= desk.today or (given is some(visit) and visit.day >= desk.today)
       may_yet_come and not desk.bookings.any(((id, _)) => id == answer.id)

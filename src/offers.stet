@@ -2,7 +2,7 @@
 import json { Json }
 import time { Date }
 import ./appointments { Appointment }
-import ./dates { Month }
+import ./dates { Dates, Month }
 import ./export { Change, Export }
 import ./office { Office }
 import ./plan { Bars, Entry, Plan }
@@ -10,7 +10,9 @@ import ./slots { Slot, Span }
 import ./told { Told }
 
 // Each writing of the files is an edition. An offer has the number of the one that first gave it.
-data Offer { booked: Slot, replacement: Slot?, edition: Int = 0 }
+// If an announcement has made its time needless, it `waits_for` one of the months under which it's
+// needed to be possible again.
+data Offer { booked: Slot, replacement: Slot?, edition: Int = 0, waits_for: List<Month> = [] }
 
 // What an edition said: its possibilities, and under which of them each appointment that must or
 // might move keeps its booked time.
@@ -48,10 +50,22 @@ pub fn Offers.complete(edit self, written: Office, take listed: Map<Text, Date>)
 // Whether what they did record is true of this appointment.
 pub fn Offers.may_have_listed(self, appointment: Appointment) -> Bool {
   @last_day_by_id.get(appointment.id) == last_day(appointment.booked, @given_to(appointment))
-    and (@was_warned(appointment) or not @latest.stays_by_id.has(appointment.id))
+    and (@was_warned(appointment) or not @was_listed(appointment))
 }
 
-pub fn Offers.complete_export(edit self, take recovered: Export) { @export = recovered }
+// Those versions also went on holding the times of the visitors whom they kept.
+pub fn Offers.complete_export(edit self, recovered: Export, written: Office, calendar: Dates) {
+  @export = recovered
+  if @latest.months.is_empty() { return }  // The oldest didn't record who those were.
+
+  ruled_out = calendar.marked_except(@latest.months)
+  otherwise = Plan.new(written, ruled_out, recovered.rows, @told, recovered.bars_by_id)
+  for index, visitor in recovered.rows {
+    if @was_listed(visitor) { continue }
+    @call_off(visitor, otherwise.months_that_move(index))
+    @last_day_by_id[visitor.id] = last_day(visitor.booked, @given_to(visitor))
+  }
+}
 
 pub fn Offers.written_months(self) -> [Month] { @latest.months }
 
@@ -80,9 +94,17 @@ pub fn Offers.given_to(self, appointment: Appointment) -> Slot? {
   (try @find(appointment)).replacement
 }
 
-// Whether this entry has a time that was given out, and not just one that's proposed.
-pub fn Offers.is_held(self, entry: Entry) -> Bool {
-  entry.replacement is not none and entry.replacement == @given_to(entry.appointment)
+// The given time, unless it's only remembered for possibilities other than these.
+pub fn Offers.owed_to(self, appointment: Appointment, months: [Month]) -> Slot? {
+  offer = try @find(appointment)
+  is_owed = offer.waits_for.is_empty() or offer.waits_for.any(month => months.has(month))
+  if is_owed { offer.replacement } else { none }
+}
+
+// Whether this entry has a time that was given out, and not just one that's proposed. `months` are
+// the entry's possibilities.
+pub fn Offers.is_held(self, entry: Entry, months: [Month]) -> Bool {
+  entry.replacement is not none and entry.replacement == @owed_to(entry.appointment, months)
 }
 
 // Whether any plan that was given out said that this appointment must or might move.
@@ -121,10 +143,10 @@ pub spec fn Offers.follows(self, earlier: Offers, entry: Entry) -> Bool {
   }
 }
 
-// A visitor who keeps their booking in this plan keeps any standby time too, in case the
-// announcement that settled it was a slip. A time that this plan has withdrawn from someone who
-// needs it is forgotten, or it could come back and displace one of the plan's own.
-pub fn Offers.record(edit self, given_out: Plan) {
+// A time that this plan doesn't give is forgotten, or it could come back and displace one of the
+// plan's own. The exception is one that an announcement has made needless, in case that was a slip.
+// `ruled_out` has the months that the announcements have ruled out.
+pub fn Offers.record(edit self, given_out: Plan, ruled_out: [Month] = []) {
   claim if given_out.has_unique_ids() {
     @has_recorded(given_out) and every entry in given_out.entries { @follows(old self, entry) }
   }
@@ -133,6 +155,7 @@ pub fn Offers.record(edit self, given_out: Plan) {
   claim @office == given_out.office
 
   edition = @last_edition() + 1
+  otherwise = given_out.under(ruled_out)
   for done, entry in given_out.entries {
     invariant if given_out.has_unique_ids() {
       every i, other in given_out.entries {
@@ -148,12 +171,10 @@ pub fn Offers.record(edit self, given_out: Plan) {
       }
     }
 
-    is_known = @find(entry.appointment) is some(offer) and offer.replacement == entry.replacement
-    if entry.verdict() is :keep or is_known { continue }
-    @by_id[entry.appointment.id] = Offer {
-      booked: entry.appointment.booked,
-      replacement: entry.replacement,
-      edition,
+    if entry.verdict() is :keep {
+      @call_off(entry.appointment, otherwise.months_that_move(done))
+    } else {
+      @give(entry, given_out.months, edition)
     }
   }
 
@@ -164,6 +185,30 @@ pub fn Offers.record(edit self, given_out: Plan) {
   @last_day_by_id = Map.of(given_out.entries, entry => {
     (entry.appointment.id, last_day(entry.appointment.booked, @given_to(entry.appointment)))
   })
+}
+
+fn Offers.give(edit self, entry: Entry, months: [Month], edition: Int) {
+  visitor = entry.appointment
+  @by_id[visitor.id] = Offer {
+    booked: visitor.booked,
+    replacement: entry.replacement,
+    edition: if @is_held(entry, months) { @edition_of(visitor) } else { edition },
+  }
+}
+
+// This visitor keeps their booking, but couldn't under the ruled-out months `moves_under`.
+fn Offers.call_off(edit self, visitor: Appointment, moves_under: [Month]) {
+  waits_for = moves_under.filter(month => @owed_to(visitor, [month]) is not none)
+
+  // If the latest edition gave the time, it has to have been for one of those months.
+  is_by_announcement = waits_for.any(month => not @was_listed(visitor) or @latest.months.has(month))
+  edit offer = @by_id.get(visitor.id) else return
+  if is_by_announcement { offer.waits_for = waits_for } else { offer.replacement = none }
+}
+
+// Whether the latest edition said that it must or might move.
+pub fn Offers.was_listed(self, appointment: Appointment) -> Bool {
+  @latest.stays_by_id.has(appointment.id)
 }
 
 fn last_day(booked: Slot, given: Slot?) -> Date { max(booked.date, (given else booked).date) }
@@ -264,7 +309,7 @@ pub fn Offers.set_aside(edit self, unchanged: Plan, changed: Office, today: Date
     if @is_undisturbed(entry, today) { continue }
 
     visitor = entry.appointment
-    was_told_to_keep = not @latest.stays_by_id.has(visitor.id) and not entry.standing.is_given_up
+    was_told_to_keep = not @was_listed(visitor) and not entry.standing.is_given_up
     edit offer = @by_id.get(visitor.id) else panic("it has a given time")
     if was_told_to_keep and changed.is_closed_on(visitor.booked.date) {
       // They're turned away, and had no reason to come at this time.
@@ -309,14 +354,14 @@ pub fn Offers.was_moved(self, appointment: Appointment, month: Month) -> Bool {
 }
 
 // Whether this visitor may have to move, and can't have the time that they were given.
-pub fn Offers.is_broken(self, entry: Entry) -> Bool {
+pub fn Offers.is_broken(self, entry: Entry, months: [Month]) -> Bool {
   entry.verdict() is not :keep
-    and @given_to(entry.appointment) is some(given)
+    and @owed_to(entry.appointment, months) is some(given)
     and entry.replacement != given
 }
 
 // Whether this visitor keeps their booked time where the latest edition said that they couldn't, as
-// when someone else has canceled. `months` are the entry's possibilities.
+// when someone else has canceled.
 pub fn Offers.is_called_off(self, entry: Entry, months: [Month]) -> Bool {
   if not @was_warned(entry.appointment) { return false }
   said = @latest.stays_by_id.get(entry.appointment.id) else return false

@@ -27,7 +27,8 @@ test "a time that was given out stays, even when a nearer one comes free" {
 test "a standby time is released once it isn't needed" {
   given = given_out(["03-09 11:00"])
   final = planned(["03-09 11:00", "03-13 11:00"], [late()], given)
-  expect final.entries[0].replacement is none and not given.is_broken(final.entries[0])
+  expect final.entries[0].replacement is none
+    and not given.is_broken(final.entries[0], final.months)
   expect final.entries[1].replacement == slot("03-14 11:00")
 }
 
@@ -39,7 +40,8 @@ test "a time that no longer works is replaced, and reported" {
     planned(["02-15 08:00"], [late()], given, later_opening),
     planned(["02-15 08:00", "02-15 10:00"], [late()], given),
   ] {
-    expect final.entries[0].replacement == slot("02-15 10:30") and given.is_broken(final.entries[0])
+    expect final.entries[0].replacement == slot("02-15 10:30")
+      and given.is_broken(final.entries[0], final.months)
   }
 }
 
@@ -47,7 +49,7 @@ test "an offer lapses when its appointment is rebooked" {
   given = given_out(["02-15 08:00"])
   final = planned(["02-22 08:00"], [late()], given)
   expect final.entries[0].replacement == slot("02-22 10:00")
-    and not given.is_broken(final.entries[0])
+    and not given.is_broken(final.entries[0], final.months)
 }
 
 test "a held time outlasts a change to the appointment's length, if it still works" {
@@ -59,12 +61,12 @@ test "a held time outlasts a change to the appointment's length, if it still wor
   shorter = propose.make_plan(ministry(), [late()], visits, search, given)
   expect shorter.entries.map(entry => entry.replacement)
     == [slot("02-15 10:00", 20), slot("02-15 10:30", 20)]
-  expect not shorter.entries.any(entry => given.is_broken(entry))
+  expect not shorter.entries.any(entry => given.is_broken(entry, shorter.months))
 
   for edit visit in visits { visit.booked = slot("02-15 08:00", 40) }
   longer = propose.make_plan(ministry(), [late()], visits, search, given)
   expect longer.entries[0].replacement == slot("02-15 10:00", 40)
-  expect longer.entries.map(entry => given.is_broken(entry)) == [false, true]
+  expect longer.entries.map(entry => given.is_broken(entry, longer.months)) == [false, true]
 }
 
 test "a held time that would now run past midnight is reported" {
@@ -78,7 +80,7 @@ test "a held time that would now run past midnight is reported" {
   search = Search { today: day("01-07"), reach: 7 }
   longer = propose.make_plan(office, [late()], visits, search, given)
   expect longer.entries[1].replacement == slot("02-16 23:00", 40)
-    and given.is_broken(longer.entries[1])
+    and given.is_broken(longer.entries[1], longer.months)
 }
 
 test "a time that a later plan withdrew is forgotten, but not that its visitor was warned" {
@@ -96,13 +98,13 @@ test "a standby time that a slip released goes back to whoever was given it firs
   given.record(propose.make_plan(ministry(), [early(), late()], visits[1..], search, given))
   expect given.given_to(visits[1]) == slot("03-14 11:00")
 
-  given.record(propose.make_plan(ministry(), [late()], visits, search, given))
+  given.record(propose.make_plan(ministry(), [late()], visits, search, given), ruled_out: [early()])
   expect given.given_to(visits[0]) == slot("03-14 11:00")
 
   corrected = propose.make_plan(ministry(), [early()], visits, search, given)
   expect corrected.entries[1].replacement == slot("03-14 11:00")
   expect corrected.entries[0].replacement == slot("03-14 11:30")
-    and given.is_broken(corrected.entries[0])
+    and given.is_broken(corrected.entries[0], corrected.months)
 }
 
 test "a held time gives way to a booking that the same visitor has made over it" {
@@ -111,5 +113,6 @@ test "a held time gives way to a booking that the same visitor has made over it"
   given = given_out(["02-15 08:00"])
   search = Search { today: day("01-07"), reach: 7 }
   final = propose.make_plan(ministry(counters: 2), [late()], visits, search, given)
-  expect final.entries[0].replacement == slot("02-15 10:30") and given.is_broken(final.entries[0])
+  expect final.entries[0].replacement == slot("02-15 10:30")
+    and given.is_broken(final.entries[0], final.months)
 }

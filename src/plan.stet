@@ -227,6 +227,23 @@ fn Plan.add(edit self, appointment: Appointment, standing: Standing, bars: Bars)
   @entries.push(Entry { appointment, stays, standing, bars })
 }
 
+// The same bookings under other possibilities, with no replacement times.
+pub fn Plan.under(self, months: [Month]) -> Plan {
+  var other = Plan.new(@office, months, [])
+  for entry in @entries { other.add(entry.appointment, entry.standing, entry.bars) }
+  other
+}
+
+// The possibilities under which the appointment at `index` can't keep its time.
+pub fn Plan.months_that_move(self, index: Size) -> List<Month> {
+  var found = List<Month>()
+  for possibility, month in @months {
+    if not @entries[index].keeps(possibility) { found.push(month) }
+  }
+
+  found
+}
+
 pub spec fn Plan.has_unique_ids(self) -> Bool {
   every i in 0..@entries.size, j in 0..i {
     @entries[i].appointment.id != @entries[j].appointment.id

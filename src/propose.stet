@@ -86,7 +86,8 @@ pub spec fn still_works(draft: Plan, given: Offers, index: Int, slot: Slot) -> B
 // Whether everyone who needs the time that they were given has it, unless it no longer works.
 pub spec fn honors(draft: Plan, given: Offers) -> Bool {
   every index, entry in draft.entries {
-    if entry.verdict() is not :keep and given.given_to(entry.appointment) is some(slot) {
+    if entry.verdict() is not :keep
+        and given.owed_to(entry.appointment, draft.months) is some(slot) {
       entry.replacement == slot or not still_works(draft, given, index, slot)
     }
   }
@@ -98,7 +99,7 @@ pub spec fn honors_like(draft: Plan, other: Plan, given: Offers, today: Date) ->
 
   every index, entry in draft.entries {
     if entry.verdict() is not :keep
-        and given.given_to(entry.appointment) is some(slot)
+        and given.owed_to(entry.appointment, draft.months) is some(slot)
         and (slot.date > today or other.entries.get(index)?.replacement == slot) {
       entry.replacement == slot or not still_works(draft, given, index, slot)
     }
@@ -147,7 +148,7 @@ pub fn make_plan(
   claim every entry in result.entries {
     if entry.replacement is some(slot) {
       entry.verdict() is not :keep
-        and (given.given_to(entry.appointment) == slot or search.may_propose(entry, slot))
+        and (given.owed_to(entry.appointment, months) == slot or search.may_propose(entry, slot))
     }
   }
 
@@ -191,7 +192,8 @@ pub fn place_the_rest(edit draft: Plan, take visitors: Visitors, search: Search,
   claim every i, entry in draft.entries {
     if entry.replacement is some(slot) and (old draft).entries[i].replacement is none {
       entry.verdict() is not :keep
-        and (given.given_to(entry.appointment) == slot or search.may_propose(entry, slot))
+        and (given.owed_to(entry.appointment, draft.months) == slot
+          or search.may_propose(entry, slot))
     }
   }
 
@@ -199,7 +201,7 @@ pub fn place_the_rest(edit draft: Plan, take visitors: Visitors, search: Search,
   for held in held_times(draft, given) {
     invariant draft.adds_to(old draft) and every i, entry in draft.entries {
       entry.replacement == (old draft).entries[i].replacement
-        or (entry.verdict() is not :keep and given.is_held(entry))
+        or (entry.verdict() is not :keep and given.is_held(entry, draft.months))
     }
 
     visitor = draft.entries[held.index].appointment
@@ -226,7 +228,8 @@ pub fn hold_times(
   claim keeps_apart(result.0, result.1) and honors(result.0, given)
   claim every entry in result.0.entries {
     entry.replacement is none
-      or (entry.verdict() is not :keep and entry.replacement == given.given_to(entry.appointment))
+      or (entry.verdict() is not :keep
+        and entry.replacement == given.owed_to(entry.appointment, months))
   }
 
   var draft = Plan.new(office, months, appointments, given.told, given.export.bars_by_id)
@@ -245,7 +248,8 @@ fn honor_offers(edit draft: Plan, edit visitors: Visitors, given: Offers) {
   claim draft.adds_to(old draft)
   claim every i, entry in draft.entries {
     entry.replacement == (old draft).entries[i].replacement
-      or (entry.verdict() is not :keep and entry.replacement == given.given_to(entry.appointment))
+      or (entry.verdict() is not :keep
+        and entry.replacement == given.owed_to(entry.appointment, draft.months))
   }
 
   claim honors(draft, given)
@@ -310,12 +314,12 @@ fn held_times(draft: Plan, given: Offers) -> List<Held> {
   claim every held in result {
     held.index < draft.entries.size
       and draft.entries[held.index].verdict() is not :keep
-      and given.given_to(draft.entries[held.index].appointment) == held.slot
+      and given.owed_to(draft.entries[held.index].appointment, draft.months) == held.slot
       and given.edition_of(draft.entries[held.index].appointment) == held.edition
   }
 
   claim every index, entry in draft.entries {
-    if entry.verdict() is not :keep and given.given_to(entry.appointment) is not none {
+    if entry.verdict() is not :keep and given.owed_to(entry.appointment, draft.months) is not none {
       any held in result { held.index == index }
     }
   }
@@ -326,12 +330,13 @@ fn held_times(draft: Plan, given: Offers) -> List<Held> {
   for index, entry in draft.entries {
     invariant every i in 0..index {
       if draft.entries[i].verdict() is not :keep
-          and given.given_to(draft.entries[i].appointment) is not none {
+          and given.owed_to(draft.entries[i].appointment, draft.months) is not none {
         any held in times { held.index == i }
       }
     }
 
-    if entry.verdict() is not :keep and given.given_to(entry.appointment) is some(slot) {
+    if entry.verdict() is not :keep
+        and given.owed_to(entry.appointment, draft.months) is some(slot) {
       times.push(Held { index, slot, edition: given.edition_of(entry.appointment) })
     }
   }

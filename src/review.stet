@@ -89,8 +89,9 @@ fn cell(app: App, entry: Entry, column: Size) {
     2 => ui.label(entry.appointment.booked.label())
     _ if entry.verdict() is :keep and is_called_off => ui.label("as booked after all", style: alarm)
     _ if entry.verdict() is :keep => ui.label("as booked", style: Style { dim: true })
-    _ if entry.replacement is some(slot) =>
-      ui.label("{slot.label()}{if app.given.is_held(entry) { " held" } else { "" }}")
+    _ if entry.replacement is some(slot) => ui.label(
+      "{slot.label()}{if app.given.is_held(entry, app.current().plan.months) { " held" } else { "" }}"
+    )
     else => ui.label("no time found", style: alarm)
   }
 }

@@ -170,10 +170,11 @@ test "someone who was told to keep their time, and turned away, isn't sent to a 
   expect wizard.shows("Tue 9 Mar 11:00 Sun 14 Mar 11:00 held")
 
   wizard.press("5{down.repeat(3)} w4{left}")
-  (today, proposed) = each(("03-13", "Sun 14 Mar 11:00 held"), ("03-14", "Mon 15 Mar 11:00"))
+  (today, proposed) = each(("03-13", "Sun 14 Mar 11:00"), ("03-14", "Mon 15 Mar 11:00"))
   wizard.app.set_today(day(today))
   wizard.press(closing("2027-03-09"))
   expect wizard.shows("Must move 1") and wizard.shows("Tue 9 Mar 11:00 {proposed}")
+  expect not wizard.shows("held")
 }
 
 // It has all three warnings, and more possibilities than the review lists.

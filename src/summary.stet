@@ -75,7 +75,7 @@ pub fn Summary.new(take made: Plan, given: Offers, today: Date, is_final: Bool) 
 
   totals =
     List.filled_by(made.months.size, possibility => count_outcomes(made.entries, possibility))
-  broken_offers = made.entries.count(entry => given.is_broken(entry))
+  broken_offers = made.entries.count(entry => given.is_broken(entry, made.months))
   called_off = made.entries.count(entry => given.is_called_off(entry, made.months))
   missing = given.count_missing(made, today)
   sent = if is_final { notices.for_affected(made, 0, given) } else { [] }

@@ -51,7 +51,7 @@ pub fn parse(text: Str, minutes: Int) -> Slot {
 spec fn rivals(shown: Plan, given: Offers, index: Size) -> [Entry] {
   own = shown.entries.get(index) else return []
   shown.entries
-    .map(entry => if entry.replacement == given.given_to(entry.appointment) {
+    .map(entry => if entry.replacement == given.owed_to(entry.appointment, shown.months) {
       entry
     } else {
       Entry { ..entry, replacement: none }
@@ -93,7 +93,7 @@ pub fn plan_with(shown: Plan, given: Offers, search: Search, index: Size, slot: 
   // Nobody else loses a time that's held.
   claim if succeeds {
     every other, entry in shown.entries {
-      if other != index and given.is_held(entry) {
+      if other != index and given.is_held(entry, shown.months) {
         result.entries[other].replacement == entry.replacement
       }
     }
@@ -103,7 +103,7 @@ pub fn plan_with(shown: Plan, given: Offers, search: Search, index: Size, slot: 
   claim if succeeds {
     every other, entry in result.entries {
       if other != index and entry.replacement is some(found) {
-        given.given_to(entry.appointment) == found or search.may_propose(entry, found)
+        given.owed_to(entry.appointment, shown.months) == found or search.may_propose(entry, found)
       }
     }
   }
@@ -132,7 +132,7 @@ fn held_for_others(shown: Plan, given: Offers, index: Size) -> Plan {
       now == if i < other { rivals(shown, given, index)[i] } else { shown.entries[i] }
     }
 
-    if other == index or not given.is_held(entry) { draft.withdraw(other) }
+    if other == index or not given.is_held(entry, shown.months) { draft.withdraw(other) }
   }
 
   draft
