@@ -97,6 +97,7 @@ pub type App {
   claim if @summary is some(shown) {
     propose.keeps_the_rules(shown.plan, times_to_hold(@appointments, @setup, @given, @today))
   }
+  claim if @summary is some(shown) { propose.has_no_early_standby(shown.plan, @today) }
   // The bookings that are given up are those that the rounds have said must move.
   claim if @summary is some(shown) {
     every entry in shown.plan.entries { entry.standing == @given.told.standing(entry.appointment) }

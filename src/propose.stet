@@ -106,6 +106,15 @@ pub spec fn honors_like(draft: Plan, other: Plan, given: Offers, today: Date) ->
   }
 }
 
+// Whether each standby time that's still to come is on its booking's day or a later one.
+pub spec fn has_no_early_standby(made: Plan, today: Date) -> Bool {
+  every entry in made.entries {
+    if entry.verdict() is :might_move and entry.replacement is some(slot) {
+      slot.date <= today or slot.date >= entry.appointment.booked.date
+    }
+  }
+}
+
 // What a later plan relies on in this one, to hold its times.
 pub spec fn keeps_the_rules(made: Plan, given: Offers) -> Bool {
   opaque
@@ -151,6 +160,9 @@ pub fn make_plan(
         and (given.owed_to(entry.appointment, months) == slot or search.may_propose(entry, slot))
     }
   }
+
+  // No standby is over before the announcement can come, however its visitor came by it.
+  claim has_no_early_standby(result, search.today)
 
   // No replacement overlaps another appointment of the same visitor's.
   claim has_no_clashes(result.entries)
