@@ -37,6 +37,7 @@
     today or past, and never puts them back at such a booking.
 16. A time that a writing called off is never held again, unless an announcement is corrected or
     withdrawn, or it's given afresh.
+17. A standby time that's tomorrow or later is never on a day before its booking.
 
 ## Other rules
 - Ramadan has 29 or 30 days. The possibilities are all such pairs of a marked first day and a marked
@@ -65,7 +66,8 @@
   day they get the time closest to the one that they booked, and the later one in a tie. So this
   doesn't always find the arrangement that places the most visitors.
 - Someone who only might move is never offered an earlier day, since the news may come the night
-  before. Their standby time takes a counter as well as their booked time, until it's settled.
+  before. If they hold such a time from when they had to move, even a typed one, it no longer works, unless
+  its day has begun. Their standby time takes a counter as well as their booked time, until it's settled.
 - A replacement time counts as given out once it has been written to a file. From then on it's held,
   even after its day has passed, unless the hours, the possible dates or the bookings change so that
   it no longer works or isn't needed. From tomorrow on, a new booking that fits comes before a held time,

@@ -92,10 +92,14 @@ pub type App {
   claim if @summary is some(shown)
       and @given.office is some(written)
       and written.is_unchanged_by(@setup.office, @today) {
-        shown.plan.office == written and propose.keeps_the_rules(shown.plan, @given)
+        shown.plan.office == written and propose.keeps_the_rules(shown.plan, @given, @today)
       }
   claim if @summary is some(shown) {
-    propose.keeps_the_rules(shown.plan, times_to_hold(@appointments, @setup, @given, @today))
+    propose.keeps_the_rules(
+      shown.plan,
+      times_to_hold(@appointments, @setup, @given, @today),
+      @today,
+    )
   }
   claim if @summary is some(shown) { propose.has_no_early_standby(shown.plan, @today) }
   // The bookings that are given up are those that the rounds have said must move.
@@ -104,7 +108,13 @@ pub type App {
   }
   // A change that hasn't been written sets aside no time that would be held without it.
   claim if @summary is some(shown) and @given.office is some(written) {
-    if propose.hold_times(written, @setup.dates.months(), @appointments, @given) returns unchanged {
+    if propose.hold_times(
+      written,
+      @setup.dates.months(),
+      @appointments,
+      @given,
+      @today,
+    ) returns unchanged {
       propose.honors_like(shown.plan, unchanged.0, @given, @today)
     }
   }
@@ -146,7 +156,7 @@ fn times_to_hold(
 
   // A time that would be held without the change keeps its place.
   claim if has_unique_ids(booked) and given.office is some(written) {
-    if propose.hold_times(written, entered.dates.months(), booked, given) returns unchanged {
+    if propose.hold_times(written, entered.dates.months(), booked, given, today) returns unchanged {
       every entry in unchanged.0.entries {
         if given.is_undisturbed(entry, today) { result.has_offer_of(given, entry.appointment) }
       }
@@ -157,7 +167,7 @@ fn times_to_hold(
   written = given.office else return given
   if in_force == written or not booked.any(one => given.has_passed(one, today)) { return given }
 
-  (unchanged, _) = propose.hold_times(written, entered.dates.months(), booked, given)
+  (unchanged, _) = propose.hold_times(written, entered.dates.months(), booked, given, today)
   var held = given
   held.edit_value(times => times.set_aside(unchanged, in_force, today))
   held
@@ -170,7 +180,7 @@ fn summarize(
   today: Date,
 ) -> Frozen<Summary> {
   claim if has_unique_ids(booked) and given.office is some(written) {
-    if propose.hold_times(written, entered.dates.months(), booked, given) returns unchanged {
+    if propose.hold_times(written, entered.dates.months(), booked, given, today) returns unchanged {
       propose.honors_like(result.plan, unchanged.0, given, today)
     }
   }
@@ -180,7 +190,7 @@ fn summarize(
   carried = carry_over(booked, entered, given, today)
   held = times_to_hold(booked, entered, carried, today)
   made = propose.make_plan(in_force, entered.dates.months(), booked, search, held)
-  proof propose.setting_aside_spoils_nothing(made, carried, held)
+  proof propose.setting_aside_spoils_nothing(made, carried, held, today)
   Frozen.of(Summary.new(made, given, today, is_final: entered.dates.confirmed() is not none))
 }
 
@@ -457,7 +467,7 @@ pub fn App.hold_typed(edit self, index: Size, slot: Slot) {
   @given.edit_value(given => given.record(made, ruled_out))
   @summary = summarize(@appointments, @setup, @given, @today)
   proof plan.stays_first_come(made, shown)
-  proof recorded_times_are_held(@current().plan, made, @given)
+  proof recorded_times_are_held(@current().plan, made, @given, @today)
 }
 
 // The notice in this row of those that are due.

@@ -552,6 +552,8 @@ fn Desk.hold(self, edit answers: List<Answer>, is_chosen: fn(Size) -> Bool) {
   for i, answer in answers {
     promise = @promise(answer) else continue
     visit = promise.replacement else continue
+    if answer.stays.has(true) and @today < visit.day < answer.booked.day { continue }
+
     lateness = if visit.day <= @today { @lateness(answer) } else { 0 }
     if is_chosen(i) and answer.stays.has(false) {
       queue.push(((lateness, promise.writing), i, visit))

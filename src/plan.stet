@@ -65,6 +65,12 @@ pub fn Entry.verdict(self) -> Verdict {
   if not @stays.has(false) { :keep } else if @stays.has(true) { :might_move } else { :must_move }
 }
 
+// Someone who only might move may not know until the night before, when an earlier day would have
+// gone. Once that day has begun, we take it that they came.
+pub fn Entry.is_too_early(self, slot: Slot, today: Date) -> Bool {
+  @verdict() is :might_move and today < slot.date < @appointment.booked.date
+}
+
 pub type Outcome = kept | moved(Slot) | unplaced
 
 pub fn Entry.outcome(self, possibility: Size) -> Outcome {

@@ -84,11 +84,13 @@ pub spec fn still_works(draft: Plan, given: Offers, index: Int, slot: Slot) -> B
 }
 
 // Whether everyone who needs the time that they were given has it, unless it no longer works.
-pub spec fn honors(draft: Plan, given: Offers) -> Bool {
+pub spec fn honors(draft: Plan, given: Offers, today: Date) -> Bool {
   every index, entry in draft.entries {
     if entry.verdict() is not :keep
         and given.owed_to(entry.appointment, draft.months) is some(slot) {
-      entry.replacement == slot or not still_works(draft, given, index, slot)
+      entry.replacement == slot
+        or entry.is_too_early(slot, today)
+        or not still_works(draft, given, index, slot)
     }
   }
 }
@@ -101,7 +103,9 @@ pub spec fn honors_like(draft: Plan, other: Plan, given: Offers, today: Date) ->
     if entry.verdict() is not :keep
         and given.owed_to(entry.appointment, draft.months) is some(slot)
         and (slot.date > today or other.entries.get(index)?.replacement == slot) {
-      entry.replacement == slot or not still_works(draft, given, index, slot)
+      entry.replacement == slot
+        or entry.is_too_early(slot, today)
+        or not still_works(draft, given, index, slot)
     }
   }
 }
@@ -116,12 +120,12 @@ pub spec fn has_no_early_standby(made: Plan, today: Date) -> Bool {
 }
 
 // What a later plan relies on in this one, to hold its times.
-pub spec fn keeps_the_rules(made: Plan, given: Offers) -> Bool {
+pub spec fn keeps_the_rules(made: Plan, given: Offers, today: Date) -> Bool {
   opaque
 
   made.is_first_come()
     and has_no_clashes(made.entries)
-    and honors(made, given)
+    and honors(made, given, today)
     and every entry in made.entries { entry.replacement is none or entry.verdict() is not :keep }
 }
 
@@ -175,17 +179,18 @@ pub fn make_plan(
   }
 
   // A time that was given out is held.
-  claim honors(result, given)
-  claim keeps_the_rules(result, given)
+  claim honors(result, given, search.today)
+  claim keeps_the_rules(result, given, search.today)
 
   // The search gives nobody a time that's today or past.
   claim every index, entry in result.entries {
     if entry.replacement is some(slot) and slot.date <= search.today {
-      hold_times(office, months, appointments, given).0.entries[index].replacement == slot
+      hold_times(office, months, appointments, given, search.today).0.entries[index].replacement
+        == slot
     }
   }
 
-  (held, visitors) = hold_times(office, months, appointments, given)
+  (held, visitors) = hold_times(office, months, appointments, given, search.today)
   var draft = held, openings = Openings { visitors }
   place_all(edit draft, edit openings, :must_move, search)
   place_all(edit draft, edit openings, :might_move, search)
@@ -210,7 +215,7 @@ pub fn place_the_rest(edit draft: Plan, take visitors: Visitors, search: Search,
   }
 
   var openings = Openings { visitors }
-  for held in held_times(draft, given) {
+  for held in held_times(draft, given, search.today) {
     invariant draft.adds_to(old draft) and every i, entry in draft.entries {
       entry.replacement == (old draft).entries[i].replacement
         or (entry.verdict() is not :keep and given.is_held(entry, draft.months))
@@ -233,11 +238,12 @@ pub fn hold_times(
   months: [Month],
   appointments: [Appointment],
   given: Offers,
+  today: Date,
 ) -> (Plan, Visitors) {
   claim result.0.has_verdicts_of(
     Plan.new(office, months, appointments, given.told, given.export.bars_by_id)
   )
-  claim keeps_apart(result.0, result.1) and honors(result.0, given)
+  claim keeps_apart(result.0, result.1) and honors(result.0, given, today)
   claim every entry in result.0.entries {
     entry.replacement is none
       or (entry.verdict() is not :keep
@@ -246,14 +252,14 @@ pub fn hold_times(
 
   var draft = Plan.new(office, months, appointments, given.told, given.export.bars_by_id)
   var visitors = Visitors.of(draft.entries)
-  honor_offers(edit draft, edit visitors, given)
+  honor_offers(edit draft, edit visitors, given, today)
   (draft, visitors)
 }
 
 // A time that has been given out comes before any new proposal, even if its day has passed. It's
 // lost only if it no longer works. The oldest go first, since a standby time that a mistaken
 // announcement released may have been given to someone else.
-fn honor_offers(edit draft: Plan, edit visitors: Visitors, given: Offers) {
+fn honor_offers(edit draft: Plan, edit visitors: Visitors, given: Offers, today: Date) {
   proved require every entry in draft.entries { entry.replacement is none }
   proved require keeps_apart(draft, visitors)
   claim keeps_apart(draft, visitors)
@@ -264,9 +270,9 @@ fn honor_offers(edit draft: Plan, edit visitors: Visitors, given: Offers) {
         and entry.replacement == given.owed_to(entry.appointment, draft.months))
   }
 
-  claim honors(draft, given)
+  claim honors(draft, given, today)
 
-  times = held_times(draft, given)
+  times = held_times(draft, given, today)
   for done, held in times {
     invariant keeps_apart(draft, visitors) and draft.adds_to(old draft)
 
@@ -321,17 +327,21 @@ fn try_giving(edit draft: Plan, edit visitors: Visitors, index: Size, slot: Slot
 
 data Held { index: Size, slot: Slot, edition: Int }
 
-// The times that were given to those who must or might move, oldest first.
-fn held_times(draft: Plan, given: Offers) -> List<Held> {
+// The times that were given to those who must or might move, oldest first. It leaves out those that
+// are too early.
+fn held_times(draft: Plan, given: Offers, today: Date) -> List<Held> {
   claim every held in result {
     held.index < draft.entries.size
       and draft.entries[held.index].verdict() is not :keep
       and given.owed_to(draft.entries[held.index].appointment, draft.months) == held.slot
       and given.edition_of(draft.entries[held.index].appointment) == held.edition
+      and not draft.entries[held.index].is_too_early(held.slot, today)
   }
 
   claim every index, entry in draft.entries {
-    if entry.verdict() is not :keep and given.owed_to(entry.appointment, draft.months) is not none {
+    if entry.verdict() is not :keep
+        and given.owed_to(entry.appointment, draft.months) is some(slot)
+        and not entry.is_too_early(slot, today) {
       any held in result { held.index == index }
     }
   }
@@ -342,13 +352,15 @@ fn held_times(draft: Plan, given: Offers) -> List<Held> {
   for index, entry in draft.entries {
     invariant every i in 0..index {
       if draft.entries[i].verdict() is not :keep
-          and given.owed_to(draft.entries[i].appointment, draft.months) is not none {
+          and given.owed_to(draft.entries[i].appointment, draft.months) is some(slot)
+          and not draft.entries[i].is_too_early(slot, today) {
         any held in times { held.index == i }
       }
     }
 
     if entry.verdict() is not :keep
-        and given.owed_to(entry.appointment, draft.months) is some(slot) {
+        and given.owed_to(entry.appointment, draft.months) is some(slot)
+        and not entry.is_too_early(slot, today) {
       times.push(Held { index, slot, edition: given.edition_of(entry.appointment) })
     }
   }

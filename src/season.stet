@@ -145,7 +145,7 @@ pub fn plan_after(start: App, events: [Event]) -> Plan? {
         if not shown.plan.months.all(month => possible.has(month)) { return none }
 
         spec before = wizard.given
-        proof protected_times_are_held(shown.plan, promised, before)
+        proof protected_times_are_held(shown.plan, promised, before, wizard.today)
         if event is :write {
           _ = wizard.give_out()
         } else {
@@ -163,7 +163,7 @@ pub fn plan_after(start: App, events: [Event]) -> Plan? {
   last = wizard.current()
   proof all_were_possible(start.setup.dates, wizard.setup.dates, first.plan, last.plan)
   if not last.plan.months.all(month => possible.has(month)) { return none }
-  proof protected_times_are_held(last.plan, promised, wizard.given)
+  proof protected_times_are_held(last.plan, promised, wizard.given, wizard.today)
   last.plan
 }
 
@@ -192,7 +192,7 @@ fn type_time(edit wizard: App, edit promised: Plan, possible: [Month], index: Si
   search = propose.Search { today: wizard.today, reach: wizard.setup.reach }
   made = typed.plan_with(shown.plan, wizard.given, search, index, slot) catch _ { return }
   wizard.hold_typed(index, slot) catch _ { return }
-  proof protected_times_are_held(shown.plan, promised, before)
+  proof protected_times_are_held(shown.plan, promised, before, wizard.today)
   spec earlier = promised
   if promised.entries[index].replacement != slot { promised.withdraw(index) }
   proof plan.stays_first_come(promised, earlier)

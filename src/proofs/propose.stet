@@ -142,13 +142,15 @@ proof fn fewer_rivals_still_works(
 }
 
 // So a plan that honors what's left after that also honors each time that was left as it was.
-pub proof fn setting_aside_spoils_nothing(draft: Plan, given: Offers, held: Offers) {
-  require held.only_sets_aside(given), honors(draft, held)
+pub proof fn setting_aside_spoils_nothing(draft: Plan, given: Offers, held: Offers, today: Date) {
+  require held.only_sets_aside(given), honors(draft, held, today)
   claim every index, entry in draft.entries {
     if entry.verdict() is not :keep
         and given.given_to(entry.appointment) is some(slot)
         and held.has_offer_of(given, entry.appointment) {
-      entry.replacement == slot or not still_works(draft, given, index, slot)
+      entry.replacement == slot
+        or entry.is_too_early(slot, today)
+        or not still_works(draft, given, index, slot)
     }
   } by {
     if given.given_to(entry.appointment) is some(slot) {

@@ -93,9 +93,9 @@ proof fn retyping_protects(later: Plan, written: Plan, left: Plan, before: Offer
   claim protects(after, left)
 }
 
-proof fn protected_times_are_held(later: Plan, written: Plan, given: Offers) {
+proof fn protected_times_are_held(later: Plan, written: Plan, given: Offers, today: Date) {
   require is_same_season(later, written), later.is_first_come(), written.is_first_come()
-  require has_no_clashes(written.entries), protects(given, written), honors(later, given)
+  require has_no_clashes(written.entries), protects(given, written), honors(later, given, today)
   require every entry in later.entries { entry.replacement is none or entry.verdict() is not :keep }
   claim if is_narrower(later, written) { has_times_of(later, written) }
 
@@ -114,7 +114,7 @@ proof fn protected_times_are_held(later: Plan, written: Plan, given: Offers) {
 }
 
 // A plan that's made again, once it has been recorded, has all the same times.
-pub proof fn recorded_times_are_held(later: Plan, written: Plan, given: Offers) {
+pub proof fn recorded_times_are_held(later: Plan, written: Plan, given: Offers, today: Date) {
   require later.office == written.office, later.months == written.months
   require later.entries.size == written.entries.size
   require every i, entry in later.entries {
@@ -123,10 +123,10 @@ pub proof fn recorded_times_are_held(later: Plan, written: Plan, given: Offers) 
   }
 
   require written.is_first_come(), has_no_clashes(written.entries), given.has_recorded(written)
-  require typed.only_movers_have_times(written), propose.keeps_the_rules(later, given)
+  require typed.only_movers_have_times(written), propose.keeps_the_rules(later, given, today)
   claim later.has_verdicts_of(written) and has_times_of(later, written)
 
-  protected_times_are_held(later, written, given)
+  protected_times_are_held(later, written, given, today)
   prove every possibility in 0..later.months.size {
     every i, entry in later.entries {
       entry.stays[possibility] == written.entries[i].stays[possibility]
