@@ -1,7 +1,8 @@
 #!/usr/bin/env python3
 # Takes the built program through a season of 100,000 appointments on a real terminal: plan, the first
 # day's announcement, mistaken and then corrected, the last day's, and a cut to the counters. Then does
-# the season again with rounds, and types a time. Checks its files against the rules, by its own reckoning.
+# the season again with rounds, types a time, and changes the export. Checks its files against the rules,
+# by its own reckoning.
 import collections
 import csv
 import datetime
@@ -186,3 +187,25 @@ typed = read_sheet("schedule.csv")
 assert typed[caller["id"]] == {**caller, "status": "moved", "final_date": "2027-04-04", "final_time": "13:07"}
 assert all(typed[id] == row or row == caller or row["status"] == "unplaced" for id, row in final.items())
 assert not os.path.exists("work/round-5.txt")
+
+# The export is reversed, and every tenth row gets a new start. That disturbs nobody else whose day has begun.
+with open("bookings.csv", newline="") as sheet:
+    header, *rows = csv.reader(sheet)
+for row in rows[::10]:
+    row[4] = "10:21"
+with open("bookings.csv", "w", newline="") as sheet:
+    csv.writer(sheet).writerows([header] + rows[::-1])
+
+run_wizard("2027-03-08", "w")
+reordered = read_sheet("schedule.csv")
+check_visits(
+    [(r["final_date"], r["final_time"], r["minutes"]) for r in reordered.values() if r["status"] != "unplaced"],
+    "2027-02-08", "2027-03-09",
+)
+for id, before in typed.items():
+    if int(id[1:]) % 10 == 0:
+        continue
+    if before["status"] != "unplaced" and before["final_date"] <= "2027-03-08":
+        assert reordered[id] == before
+    if before["status"] != "kept" and before["booked_date"] <= "2027-03-08":
+        assert reordered[id]["status"] != "kept"
