@@ -80,6 +80,7 @@ pub type App {
       and shown.plan.months == @setup.dates.months()
       and shown.plan.entries.map(entry => entry.appointment) == @appointments.value
   }
+  claim if @summary is some(shown) { @setup.dates.leaves(shown.plan.months) }
   // But today and earlier days have the hours that were last written, if any have been.
   claim if @summary is some(shown) {
     every date: Date {
@@ -88,16 +89,28 @@ pub type App {
       }
     }
   }
+  // So the entered hours have no say in who is barred on those days.
+  claim if @summary is some(shown) {
+    expected =
+      begun.bars_until_today(@appointments, @given, @setup.office.closed_days, @setup.dates, @today)
+    begun.has_bars_until(shown.plan, expected, @today)
+  }
   // While nothing has changed since then, no time that was given out is set aside.
   claim if @summary is some(shown)
       and @given.office is some(written)
-      and written.is_unchanged_by(@setup.office, @today) {
+      and written.is_unchanged_by(@setup.office, @today)
+      and @given.export.is_same_as(@appointments) {
         shown.plan.office == written and propose.keeps_the_rules(shown.plan, @given, @today)
       }
   claim if @summary is some(shown) {
     propose.keeps_the_rules(
       shown.plan,
-      times_to_hold(@appointments, @setup, @given, @today),
+      times_to_hold(
+        @appointments,
+        @setup,
+        carry_over(@appointments, @setup, @given, @today),
+        @today,
+      ),
       @today,
     )
   }
@@ -106,16 +119,17 @@ pub type App {
   claim if @summary is some(shown) {
     every entry in shown.plan.entries { entry.standing == @given.told.standing(entry.appointment) }
   }
-  // A change that hasn't been written sets aside no time that would be held without it.
+  // An unwritten change to the office sets aside no time that would be held without it.
   claim if @summary is some(shown) and @given.office is some(written) {
+    carried = carry_over(@appointments, @setup, @given, @today)
     if propose.hold_times(
       written,
       @setup.dates.months(),
       @appointments,
-      @given,
+      carried,
       @today,
     ) returns unchanged {
-      propose.honors_like(shown.plan, unchanged.0, @given, @today)
+      propose.honors_like(shown.plan, unchanged.0, carried, @today)
     }
   }
   // Its times are those for today, the present reach and all that has been given out.
@@ -127,7 +141,12 @@ pub type App {
         @setup.dates.months(),
         @appointments,
         Search { today: @today, reach: @setup.reach },
-        times_to_hold(@appointments, @setup, @given, @today),
+        times_to_hold(
+          @appointments,
+          @setup,
+          carry_over(@appointments, @setup, @given, @today),
+          @today,
+        ),
       ),
     )
   }
@@ -152,7 +171,7 @@ fn times_to_hold(
   today: Date,
 ) -> Frozen<Offers> {
   claim result.has_future_times_of(given, today) and identical(result.told, given.told)
-  claim result.only_sets_aside(given)
+  claim result.only_sets_aside(given) and identical(result.export, given.export)
 
   // A time that would be held without the change keeps its place.
   claim if has_unique_ids(booked) and given.office is some(written) {
@@ -180,10 +199,25 @@ fn summarize(
   today: Date,
 ) -> Frozen<Summary> {
   claim if has_unique_ids(booked) and given.office is some(written) {
-    if propose.hold_times(written, entered.dates.months(), booked, given, today) returns unchanged {
-      propose.honors_like(result.plan, unchanged.0, given, today)
+    carried = carry_over(booked, entered, given, today)
+    if propose.hold_times(
+      written,
+      entered.dates.months(),
+      booked,
+      carried,
+      today,
+    ) returns unchanged {
+      propose.honors_like(result.plan, unchanged.0, carried, today)
     }
   }
+
+  claim if has_unique_ids(booked) {
+    expected =
+      begun.bars_until_today(booked, given, entered.office.closed_days, entered.dates, today)
+    begun.has_bars_until(result.plan, expected, today)
+  }
+
+  claim entered.dates.leaves(result.plan.months)
 
   search = Search { today, reach: entered.reach }
   in_force = given.office_for(entered.office, today)
@@ -373,13 +407,16 @@ pub fn App.give_out(edit self) -> Documents {
   claim @step == old @step and @appointments == old @appointments
   claim @given.office == (old self).current().plan.office
   claim @given.has_recorded((old self).current().plan)
-  claim every entry in (old self).current().plan.entries { @given.follows(old @given, entry) }
+  spec made = (old self).current().plan
+  claim every entry in made.entries { @given.follows(old @given, entry, made.months) }
+  claim @given.has_called_off(old @given, made, @setup.dates)
+  claim @given.owes_the_kept_nothing(made, @setup.dates)
+  claim @given.export.is_of(made) and @given.written_months() == made.months
   claim @given.told.agrees_with(old @given.told, (old self).current().plan.entries)
 
   shown = @current()
   written = documents.prepare(shown.plan, @setup.dates, @given)
-  ruled_out = @setup.dates.marked_except(shown.plan.months)
-  @given.edit_value(given => given.record(shown.plan, ruled_out))
+  @given.edit_value(given => given.record(shown.plan, @setup.dates))
   @summary = summarize(@appointments, @setup, @given, @today)
   written
 }
@@ -451,7 +488,12 @@ pub fn App.hold_typed(edit self, index: Size, slot: Slot) {
   // It's recorded just as a time that the wizard chose is.
   spec usual = Search { today: old @today, reach: old @setup.reach }
   claim if typed.plan_with(shown, old @given, usual, index, slot) returns made {
-    every entry in made.entries { @given.follows(old @given, entry) }
+    (every entry in made.entries { @given.follows(old @given, entry, made.months) })
+      and @given.has_recorded(made)
+      and @given.has_called_off(old @given, made, @setup.dates)
+      and @given.owes_the_kept_nothing(made, @setup.dates)
+      and @given.export.is_of(made)
+      and @given.written_months() == made.months
   }
 
   claim if succeeds {
@@ -463,8 +505,9 @@ pub fn App.hold_typed(edit self, index: Size, slot: Slot) {
 
   search = Search { today: @today, reach: @setup.reach }
   made = typed.plan_with(@current().plan, @given, search, index, slot)
-  ruled_out = @setup.dates.marked_except(made.months)
-  @given.edit_value(given => given.record(made, ruled_out))
+  @given.edit_value(given => given.record(made, @setup.dates))
+  prove @given.export.is_same_as(@appointments)
+    and made.office.is_unchanged_by(@setup.office, @today)
   @summary = summarize(@appointments, @setup, @given, @today)
   proof plan.stays_first_come(made, shown)
   proof recorded_times_are_held(@current().plan, made, @given, @today)

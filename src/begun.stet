@@ -2,7 +2,7 @@
 // file's order, and before any given time. So where that would go against the last writing, this
 // bars the booking that would wrongly get one.
 import time { Date }
-import ./appointments { Appointment }
+import ./appointments { Appointment, has_unique_ids }
 import ./dates { Dates, Month }
 import ./diary { Diary }
 import ./export { Change, Export }
@@ -10,7 +10,7 @@ import ./offers { Offers }
 import ./office { Obstacle, Office }
 import ./plan { Bars, Plan, bars_on }
 import ./setup { Setup }
-import ./slots { Slot }
+import ./slots { DateRange, Slot }
 import ./visitors { Visitors }
 
 // What was given out, as it applies to the export and the office that there are now.
@@ -20,16 +20,63 @@ pub fn carry_over(
   given: Frozen<Offers>,
   today: Date,
 ) -> Frozen<Offers> {
+  claim identical(result.told, given.told) and result.office == given.office
+  claim if given.office is some(written)
+      and written.is_unchanged_by(entered.office, today)
+      and given.export.is_same_as(booked) {
+    identical(result, given)
+  }
+
+  // No time is dropped. One goes after the others only if its row has changed and its day has
+  // begun.
+  claim every one: Appointment { result.has_time_of(given, one) }
+  claim if has_unique_ids(booked) and given.export.changes_in(booked) returns changes {
+    every i, one in booked {
+      if changes.get(i) == :same or not given.has_passed(one, today) {
+        result.has_offer_of(given, one)
+      }
+    }
+  }
+
+  // Nobody is newly barred unless their booking or their given time is today or past.
+  claim if has_unique_ids(booked) and not identical(result, given) {
+    every one in booked {
+      one.booked.date <= today
+        or given.has_passed(one, today)
+        or not result.export.bars_by_id.has(one.id)
+    }
+  }
+
+  // The hours that are entered have no say in who is barred on those days.
+  claim if has_unique_ids(booked) {
+    expected = bars_until_today(booked, given, entered.office.closed_days, entered.dates, today)
+    every one in booked {
+      if one.booked.date <= today {
+        bars_on(one, result.export.bars_by_id) == bars_on(one, expected)
+      }
+    }
+  }
+
+  until_today = bars_until_today(booked, given, entered.office.closed_days, entered.dates, today)
   written = given.office else return given
   in_force = given.office_for(entered.office, today)
   if in_force == written and given.export.is_same_as(booked) { return given }
 
   changes = given.export.changes_in(booked)
-  as_it_was = Office { ..written, closed_days: entered.office.closed_days }
-  until_today = bars_until_today(booked, changes, given, as_it_was, entered.dates, today)
   after_today = bars_after_today(booked, changes, given, in_force, entered.dates, today)
   var bars_by_id = Map<Text, Bars>()
-  for one in booked {
+  for done, one in booked {
+    invariant if has_unique_ids(booked) {
+      every i, other in booked {
+        if i < done and other.booked.date <= today {
+          bars_on(other, bars_by_id) == bars_on(other, until_today)
+        } else {
+          not bars_by_id.has(other.id) or (i < done and given.has_passed(other, today))
+        }
+      }
+    }
+
+    if one.booked.date > today and not given.has_passed(one, today) { continue }
     bars = bars_on(one, if one.booked.date <= today { until_today } else { after_today })
     if bars != Bars {} { bars_by_id[one.id] = bars }
   }
@@ -57,17 +104,31 @@ fn rows_where(
   rows
 }
 
+pub spec fn has_bars_until(made: Plan, bars_by_id: Map<Text, Bars>, today: Date) -> Bool {
+  opaque
+
+  every entry in made.entries {
+    entry.appointment.booked.date > today or entry.bars == bars_on(entry.appointment, bars_by_id)
+  }
+}
+
 // The bars on the bookings that are today or earlier.
-fn bars_until_today(
+pub fn bars_until_today(
   booked: [Appointment],
-  changes: [Change],
   given: Offers,
-  office: Office,
+  closed_days: [DateRange],
   calendar: Dates,
   today: Date,
 ) -> Map<Text, Bars> {
+  claim if given.office is none or given.export.is_same_as(booked) {
+    identical(result, given.export.bars_by_id)
+  }
+
+  written = given.office else return given.export.bars_by_id
   if given.export.is_same_as(booked) { return given.export.bars_by_id }
 
+  office = Office { ..written, closed_days: copy closed_days }
+  changes = given.export.changes_in(booked)
   days = given.export.changed_days(booked)
   rows = rows_where(booked, changes, one => one.booked.date <= today and days.has(one.booked.date))
   served = Served.on(days_of(rows), booked, changes, given, office, calendar.months())

@@ -44,6 +44,16 @@ pub fn Dates.at(self, edge: Edge) -> edit Candidates {
   }
 }
 
+// Whether these are just the months that the marked and announced days allow.
+pub spec fn Dates.leaves(self, months: [Month]) -> Bool {
+  opaque
+
+  every month: Month {
+    months.has(month)
+      == (@first.is_still_possible(month.first) and @last.is_still_possible(month.last))
+  }
+}
+
 // The possibilities that the announcements have left.
 pub fn Dates.months(self) -> List<Month> {
   // No possibility is overlooked, and none is made up.
@@ -79,8 +89,16 @@ pub fn Dates.marked_months(self) -> List<Month> {
   Dates { first: Candidates { days: @first.days }, last: Candidates { days: @last.days } }.months()
 }
 
-// Those of them that aren't among these.
+pub spec fn Dates.has_marked(self, month: Month) -> Bool {
+  @first.days.has(month.first) and @last.days.has(month.last)
+}
+
+// The marked months that aren't among these.
 pub fn Dates.marked_except(self, months: [Month]) -> List<Month> {
+  claim every month: Month {
+    result.has(month) == (@has_marked(month) and not months.has(month))
+  }
+
   @marked_months().filter(month => not months.has(month))
 }
 

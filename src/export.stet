@@ -1,7 +1,7 @@
 // The export as the last writing had it, and how a later one differs.
 import time { Date }
 import ./appointments { Appointment }
-import ./plan { Bars, Plan }
+import ./plan { Bars, Plan, bars_on }
 
 pub data Export {
   rows: List<Appointment> = [],
@@ -11,9 +11,25 @@ pub data Export {
   is_recorded: Bool = false,
 }
 
+pub spec fn Export.has_bars_of(self, made: Plan) -> Bool {
+  every entry in made.entries { entry.bars == bars_on(entry.appointment, @bars_by_id) }
+}
+
+pub spec fn Export.is_of(self, made: Plan) -> Bool {
+  @is_recorded and @rows == made.entries.map(entry => entry.appointment) and @has_bars_of(made)
+}
+
 pub fn Export.of(made: Plan) -> Export {
+  claim if made.has_unique_ids() { result.is_of(made) }
+
   var bars_by_id = Map<Text, Bars>()
-  for entry in made.entries {
+  for done, entry in made.entries {
+    invariant if made.has_unique_ids() {
+      every i, other in made.entries {
+        bars_on(other.appointment, bars_by_id) == if i < done { other.bars } else { Bars {} }
+      }
+    }
+
     if entry.bars != Bars {} { bars_by_id[entry.appointment.id] = entry.bars }
   }
 

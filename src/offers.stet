@@ -1,7 +1,7 @@
 // The replacement times that have been given out, and that visitors may be counting on.
 import json { Json }
 import time { Date }
-import ./appointments { Appointment }
+import ./appointments { Appointment, has_unique_ids }
 import ./dates { Dates, Month }
 import ./export { Change, Export }
 import ./office { Office }
@@ -116,58 +116,163 @@ pub fn Offers.edition_of(self, appointment: Appointment) -> Int {
 }
 
 // Whether this entry has the time that it was given, in this edition or an earlier one.
-pub spec fn Offers.holds_since(self, entry: Entry, edition: Int) -> Bool {
-  entry.replacement is not none
-    and entry.replacement == @given_to(entry.appointment)
-    and @edition_of(entry.appointment) <= edition
+pub spec fn Offers.holds_since(self, entry: Entry, months: [Month], edition: Int) -> Bool {
+  @is_held(entry, months) and @edition_of(entry.appointment) <= edition
+}
+
+// Whether it has a given time that counts while this month is possible.
+pub spec fn Offers.is_owed_under(self, appointment: Appointment, month: Month) -> Bool {
+  @find(appointment) is some(offer)
+    and offer.replacement is not none
+    and (offer.waits_for.is_empty() or offer.waits_for.has(month))
+}
+
+// Whether these offers give this entry's time, or its lack of one, whatever is announced.
+spec fn Offers.gives(self, entry: Entry) -> Bool {
+  @find(entry.appointment) is some(offer)
+    and offer.replacement == entry.replacement
+    and offer.waits_for.is_empty()
 }
 
 // Whether these offers say just what this plan does of everyone who must or might move.
 pub spec fn Offers.has_recorded(self, made: Plan) -> Bool {
-  every entry in made.entries {
-    if entry.verdict() is not :keep {
-      @was_warned(entry.appointment) and @given_to(entry.appointment) == entry.replacement
+  every entry in made.entries { entry.verdict() is :keep or @gives(entry) }
+}
+
+// Whether any time is as old as it was in `earlier`, if this entry has no news for its visitor, and
+// is otherwise newer than all of those.
+pub spec fn Offers.follows(self, earlier: Offers, entry: Entry, months: [Month]) -> Bool {
+  visitor = entry.appointment
+  if entry.verdict() is :keep or earlier.is_held(entry, months) {
+    @was_warned(visitor) == earlier.was_warned(visitor)
+      and @edition_of(visitor) == earlier.edition_of(visitor)
+      and (@given_to(visitor) is none or @given_to(visitor) == earlier.given_to(visitor))
+  } else {
+    every other: Appointment { earlier.edition_of(other) < @edition_of(visitor) }
+  }
+}
+
+// Whether ruling this month out can be what has made a time needless. If the latest edition gave
+// the time, that has to have been one of its months.
+pub spec fn Offers.was_for(self, visitor: Appointment, month: Month) -> Bool {
+  @is_owed_under(visitor, month) and (not @was_listed(visitor) or @latest.months.has(month))
+}
+
+// Whether a visitor who is kept is still owed their time just under the ruled-out months that would
+// move them, and only if an announcement made it needless. `otherwise` is the plan for those
+// months.
+pub spec fn Offers.remembers(
+  self,
+  earlier: Offers,
+  visitor: Appointment,
+  otherwise: Plan,
+  index: Int,
+) -> Bool {
+  opaque
+
+  is_by_announcement = any month: Month {
+    otherwise.moves(index, month) and earlier.was_for(visitor, month)
+  }
+
+  every month: Month {
+    @is_owed_under(visitor, month)
+      == (is_by_announcement
+        and otherwise.moves(index, month)
+        and earlier.is_owed_under(visitor, month))
+  }
+}
+
+// Whether `otherwise` has the bookings of `made`, under the marked months that it leaves out.
+pub spec fn is_ruled_out(otherwise: Plan, made: Plan, calendar: Dates) -> Bool {
+  opaque
+
+  otherwise.is_first_come()
+    and otherwise.office == made.office
+    and otherwise.entries.size == made.entries.size
+    and (every i, entry in otherwise.entries { entry.is_same_booking(made.entries[i]) })
+    and every month: Month {
+      otherwise.months.has(month) == (calendar.has_marked(month) and not made.months.has(month))
+    }
+}
+
+pub spec fn Offers.remembers_the_kept(self, earlier: Offers, made: Plan, otherwise: Plan) -> Bool {
+  opaque
+
+  every index, entry in made.entries {
+    if entry.verdict() is :keep {
+      not @was_listed(entry.appointment)
+        and @remembers(earlier, entry.appointment, otherwise, index)
     }
   }
 }
 
-// Whether an offer is as it was in `earlier`, if this entry has no news for its visitor, and is
-// otherwise newer than all of those.
-pub spec fn Offers.follows(self, earlier: Offers, entry: Entry) -> Bool {
-  is_known = earlier.was_warned(entry.appointment)
-    and earlier.given_to(entry.appointment) == entry.replacement
-  if entry.verdict() is :keep or is_known {
-    @find(entry.appointment) == earlier.find(entry.appointment)
-  } else {
-    every other: Appointment { earlier.edition_of(other) < @edition_of(entry.appointment) }
+// Whether these offers have forgotten just the times that `made` calls off.
+pub spec fn Offers.has_called_off(self, earlier: Offers, made: Plan, calendar: Dates) -> Bool {
+  opaque
+
+  any otherwise: Plan {
+    is_ruled_out(otherwise, made, calendar) and @remembers_the_kept(earlier, made, otherwise)
+  }
+}
+
+// Whether everyone whom this plan keeps is left with no other time, unless a month that an
+// announcement has ruled out becomes possible again.
+pub spec fn Offers.owes_the_kept_nothing(self, made: Plan, calendar: Dates) -> Bool {
+  opaque
+
+  every entry in made.entries {
+    every month: Month {
+      if entry.verdict() is :keep and @is_owed_under(entry.appointment, month) {
+        calendar.has_marked(month) and not made.months.has(month)
+      }
+    }
   }
 }
 
 // A time that this plan doesn't give is forgotten, or it could come back and displace one of the
 // plan's own. The exception is one that an announcement has made needless, in case that was a slip.
-// `ruled_out` has the months that the announcements have ruled out.
-pub fn Offers.record(edit self, given_out: Plan, ruled_out: [Month] = []) {
+pub fn Offers.record(edit self, given_out: Plan, calendar: Dates = Dates {}) {
   claim if given_out.has_unique_ids() {
-    @has_recorded(given_out) and every entry in given_out.entries { @follows(old self, entry) }
+    @has_recorded(given_out)
+      and every entry in given_out.entries { @follows(old self, entry, given_out.months) }
   }
 
+  claim if given_out.has_unique_ids() {
+    @has_called_off(old self, given_out, calendar) and @owes_the_kept_nothing(given_out, calendar)
+  }
+
+  claim if given_out.has_unique_ids() { @export.is_of(given_out) }
+  claim @written_months() == given_out.months
   claim if given_out.has_unique_ids() { @told.agrees_with(old @told, given_out.entries) }
   claim @office == given_out.office
 
   edition = @last_edition() + 1
-  otherwise = given_out.under(ruled_out)
+  otherwise = given_out.under(calendar.marked_except(given_out.months))
+  prove is_ruled_out(otherwise, given_out, calendar)
   for done, entry in given_out.entries {
+    invariant identical(self, Offers { ..old self, by_id: @by_id })
     invariant if given_out.has_unique_ids() {
       every i, other in given_out.entries {
-        if i >= done
-            or other.verdict() is :keep
-            or ((old self).find(other.appointment) is some(offer)
-              and offer.replacement == other.replacement) {
+        if i >= done {
           @find(other.appointment) == (old self).find(other.appointment)
-        } else {
-          @find(other.appointment)
-            == Offer { booked: other.appointment.booked, replacement: other.replacement, edition }
         }
+      }
+    }
+
+    invariant if given_out.has_unique_ids() {
+      every i, other in given_out.entries {
+        if i < done { @follows(old self, other, given_out.months) }
+      }
+    }
+
+    invariant if given_out.has_unique_ids() {
+      every i, other in given_out.entries {
+        i >= done
+          or if other.verdict() is :keep {
+            @remembers(old self, other.appointment, otherwise, i)
+          } else {
+            @gives(other)
+          }
       }
     }
 
@@ -185,9 +290,58 @@ pub fn Offers.record(edit self, given_out: Plan, ruled_out: [Month] = []) {
   @last_day_by_id = Map.of(given_out.entries, entry => {
     (entry.appointment.id, last_day(entry.appointment.booked, @given_to(entry.appointment)))
   })
+
+  prove if given_out.has_unique_ids() { @remembers_the_kept(old self, given_out, otherwise) }
+  proof only_an_announcement_remembers(self, old self, given_out, otherwise, calendar)
+}
+
+proof fn only_an_announcement_remembers(
+  after: Offers,
+  before: Offers,
+  made: Plan,
+  otherwise: Plan,
+  calendar: Dates,
+) {
+  require is_ruled_out(otherwise, made, calendar)
+  claim if after.remembers_the_kept(before, made, otherwise) {
+    after.has_called_off(before, made, calendar) and after.owes_the_kept_nothing(made, calendar)
+  }
+}
+
+pub proof fn telling_calls_nothing_off(
+  after: Offers,
+  recorded: Offers,
+  before: Offers,
+  made: Plan,
+  calendar: Dates,
+) {
+  require after.has_times_of(recorded), recorded.has_called_off(before, made, calendar)
+  claim after.has_called_off(before, made, calendar)
+
+  prove every otherwise: Plan {
+    if recorded.remembers_the_kept(before, made, otherwise) {
+      after.remembers_the_kept(before, made, otherwise)
+    }
+  }
+}
+
+spec fn Offers.differs_only_for(self, earlier: Offers, visitor: Appointment) -> Bool {
+  identical(self, Offers { ..earlier, by_id: @by_id }) and every other: Appointment {
+    other.id == visitor.id or @find(other) == earlier.find(other)
+  }
 }
 
 fn Offers.give(edit self, entry: Entry, months: [Month], edition: Int) {
+  proved require entry.replacement is not some(slot)
+    or slot.span.minutes() == entry.appointment.booked.span.minutes()
+  claim @differs_only_for(old self, entry.appointment) and @gives(entry)
+  claim @edition_of(entry.appointment)
+    == if (old self).is_held(entry, months) {
+      (old self).edition_of(entry.appointment)
+    } else {
+      edition
+    }
+
   visitor = entry.appointment
   @by_id[visitor.id] = Offer {
     booked: visitor.booked,
@@ -198,6 +352,17 @@ fn Offers.give(edit self, entry: Entry, months: [Month], edition: Int) {
 
 // This visitor keeps their booking, but couldn't under the ruled-out months `moves_under`.
 fn Offers.call_off(edit self, visitor: Appointment, moves_under: [Month]) {
+  claim @differs_only_for(old self, visitor)
+  claim @was_warned(visitor) == (old self).was_warned(visitor)
+    and @edition_of(visitor) == (old self).edition_of(visitor)
+    and (@given_to(visitor) is none or @given_to(visitor) == (old self).given_to(visitor))
+  claim every month: Month {
+    @is_owed_under(visitor, month)
+      == (moves_under.has(month)
+        and (old self).is_owed_under(visitor, month)
+        and any other in moves_under { (old self).was_for(visitor, other) })
+  }
+
   waits_for = moves_under.filter(month => @owed_to(visitor, [month]) is not none)
 
   // If the latest edition gave the time, it has to have been for one of those months.
@@ -222,8 +387,21 @@ pub fn Offers.count_missing(self, made: Plan, today: Date) -> Size {
 }
 
 fn Verdicts.of(made: Plan) -> Verdicts {
+  claim result.months == made.months
+  claim if made.has_unique_ids() {
+    every entry in made.entries {
+      if entry.verdict() is :keep { not result.stays_by_id.has(entry.appointment.id) }
+    }
+  }
+
   var stays_by_id = Map<Text, List<Bool>>()
   for entry in made.entries {
+    invariant if made.has_unique_ids() {
+      every other in made.entries {
+        if other.verdict() is :keep { not stays_by_id.has(other.appointment.id) }
+      }
+    }
+
     if entry.verdict() is not :keep {
       stays_by_id[entry.appointment.id] = List.filled_by(made.months.size, at => entry.keeps(at))
     }
@@ -264,14 +442,18 @@ pub spec fn Offers.has_future_times_of(self, earlier: Offers, today: Date) -> Bo
 pub spec fn Offers.only_sets_aside(self, earlier: Offers) -> Bool {
   every appointment: Appointment {
     @given_to(appointment) is none
-      or (@given_to(appointment) == earlier.given_to(appointment)
+      or (@has_time_of(earlier, appointment)
         and @edition_of(appointment) >= earlier.edition_of(appointment))
   }
 }
 
-pub spec fn Offers.has_offer_of(self, earlier: Offers, appointment: Appointment) -> Bool {
+pub spec fn Offers.has_time_of(self, earlier: Offers, appointment: Appointment) -> Bool {
   @given_to(appointment) == earlier.given_to(appointment)
-    and @edition_of(appointment) == earlier.edition_of(appointment)
+    and @find(appointment)?.waits_for == earlier.find(appointment)?.waits_for
+}
+
+pub spec fn Offers.has_offer_of(self, earlier: Offers, appointment: Appointment) -> Bool {
+  @has_time_of(earlier, appointment) and @edition_of(appointment) == earlier.edition_of(appointment)
 }
 
 // Whether these offers differ from `other` only in what the rounds have told.
@@ -288,7 +470,7 @@ pub fn Offers.is_undisturbed(self, entry: Entry, today: Date) -> Bool {
 // plan without that change.
 pub fn Offers.set_aside(edit self, unchanged: Plan, changed: Office, today: Date) {
   claim @has_future_times_of(old self, today) and identical(@told, old @told)
-  claim @only_sets_aside(old self)
+  claim @only_sets_aside(old self) and identical(@export, old @export)
   claim if unchanged.has_unique_ids() {
     every entry in unchanged.entries {
       if (old self).is_undisturbed(entry, today) { @has_offer_of(old self, entry.appointment) }
@@ -330,8 +512,28 @@ pub fn Offers.carry_over(
   take bars_by_id: Map<Text, Bars>,
   today: Date,
 ) {
+  claim identical(@told, old @told) and @office == old @office
+  claim identical(@export.bars_by_id, old bars_by_id)
+  claim every one: Appointment { @has_time_of(old self, one) }
+  claim if has_unique_ids(booked) {
+    every i, one in booked {
+      if changes.get(i) == :same or not (old self).has_passed(one, today) {
+        @has_offer_of(old self, one)
+      }
+    }
+  }
+
   next_edition = @last_edition() + 1
   for index, visitor in booked {
+    invariant every one: Appointment { @has_time_of(old self, one) }
+    invariant if has_unique_ids(booked) {
+      every i, one in booked {
+        if changes.get(i) == :same or not (old self).has_passed(one, today) {
+          @by_id.get(one.id) == (old @by_id).get(one.id)
+        }
+      }
+    }
+
     if changes[index] is :same or not @has_passed(visitor, today) { continue }
     edit offer = @by_id.get(visitor.id) else panic("it has a given time")
     offer.edition += changes[index].rank * next_edition

@@ -1,4 +1,4 @@
-import ./dates { Month }
+import ./dates { Candidates, Dates, Month }
 import ./fixtures { booked, day, ministry, month, slot, span }
 import ./office { Office }
 import ./propose { Search }
@@ -98,7 +98,12 @@ test "a standby time that a slip released goes back to whoever was given it firs
   given.record(propose.make_plan(ministry(), [early(), late()], visits[1..], search, given))
   expect given.given_to(visits[1]) == slot("03-14 11:00")
 
-  given.record(propose.make_plan(ministry(), [late()], visits, search, given), ruled_out: [early()])
+  marked = Dates {
+    first: Candidates { days: [day("02-08"), day("02-09")] },
+    last: Candidates { days: [day("03-08"), day("03-09")] },
+  }
+
+  given.record(propose.make_plan(ministry(), [late()], visits, search, given), marked)
   expect given.given_to(visits[0]) == slot("03-14 11:00")
 
   corrected = propose.make_plan(ministry(), [early()], visits, search, given)

@@ -50,6 +50,10 @@ pub spec fn Entry.may_have_counter(self, month: Month) -> Bool {
   @standing.wants_counter(month) and @bars.under(month, @appointment.booked.date) is none
 }
 
+pub spec fn Entry.is_same_booking(self, other: Entry) -> Bool {
+  @appointment == other.appointment and @standing == other.standing and @bars == other.bars
+}
+
 pub fn Entry.keeps(self, possibility: Size) -> Bool {
   @stays[possibility] and not @standing.is_given_up
 }
@@ -235,15 +239,33 @@ fn Plan.add(edit self, appointment: Appointment, standing: Standing, bars: Bars)
 
 // The same bookings under other possibilities, with no replacement times.
 pub fn Plan.under(self, months: [Month]) -> Plan {
+  claim result.office == @office and result.months == months and result.is_first_come()
+  claim result.entries.size == @entries.size
+  claim every i, entry in result.entries { entry.is_same_booking(@entries[i]) }
+
   var other = Plan.new(@office, months, [])
   for entry in @entries { other.add(entry.appointment, entry.standing, entry.bars) }
   other
 }
 
-// The possibilities under which the appointment at `index` can't keep its time.
+// Whether this month is a possibility under which the appointment at `index` can't keep its time.
+pub spec fn Plan.moves(self, index: Int, month: Month) -> Bool {
+  0 <= index < @entries.size and any possibility in 0..@months.size {
+    @months[possibility] == month and not @entries[index].keeps(possibility)
+  }
+}
+
 pub fn Plan.months_that_move(self, index: Size) -> List<Month> {
+  require index < @entries.size
+  claim every month: Month { result.has(month) == @moves(index, month) }
+
   var found = List<Month>()
   for possibility, month in @months {
+    invariant every other: Month {
+      found.has(other)
+        == any at in 0..possibility { @months[at] == other and not @entries[index].keeps(at) }
+    }
+
     if not @entries[index].keeps(possibility) { found.push(month) }
   }
 

@@ -70,7 +70,8 @@ pub spec fn still_works(draft: Plan, given: Offers, index: Int, slot: Slot) -> B
       every minute in slot.span.start..slot.span.end {
         draft.entries.count(entry => entry.stays_at(possibility, slot.date, minute))
             + draft.entries.count(
-              entry => given.holds_since(entry, edition) and entry.is_offered_at(slot.date, minute)
+              entry => given.holds_since(entry, draft.months, edition)
+                and entry.is_offered_at(slot.date, minute)
             )
           < draft.office.capacity(month, slot.date, minute)
       }
@@ -78,7 +79,8 @@ pub spec fn still_works(draft: Plan, given: Offers, index: Int, slot: Slot) -> B
     and every i, entry in draft.entries {
       if i != index and is_same_visitor(entry.appointment, appointment) {
         not may_be_booked_during(entry, slot)
-          and not (given.holds_since(entry, edition) and is_offered_during(entry, slot))
+          and not (given.holds_since(entry, draft.months, edition)
+            and is_offered_during(entry, slot))
       }
     }
 }
@@ -124,6 +126,7 @@ pub spec fn keeps_the_rules(made: Plan, given: Offers, today: Date) -> Bool {
   opaque
 
   made.is_first_come()
+    and given.export.has_bars_of(made)
     and has_no_clashes(made.entries)
     and honors(made, given, today)
     and every entry in made.entries { entry.replacement is none or entry.verdict() is not :keep }
@@ -149,6 +152,7 @@ pub fn make_plan(
   claim result.entries.size == appointments.size
   claim every i, entry in result.entries { entry.appointment == appointments[i] }
   claim every entry in result.entries { entry.standing == given.told.standing(entry.appointment) }
+  claim given.export.has_bars_of(result)
 
   // Making room for one visitor never costs another their booked time.
   claim result.has_verdicts_of(
@@ -206,6 +210,10 @@ pub fn make_plan(
 pub fn place_the_rest(edit draft: Plan, take visitors: Visitors, search: Search, given: Offers) {
   proved require visitors.matches(draft.entries) and has_no_clashes(draft.entries)
   claim draft.adds_to(old draft) and has_no_clashes(draft.entries)
+  claim if has_no_early_standby(old draft, search.today) {
+    has_no_early_standby(draft, search.today)
+  }
+
   claim every i, entry in draft.entries {
     if entry.replacement is some(slot) and (old draft).entries[i].replacement is none {
       entry.verdict() is not :keep
@@ -219,6 +227,10 @@ pub fn place_the_rest(edit draft: Plan, take visitors: Visitors, search: Search,
     invariant draft.adds_to(old draft) and every i, entry in draft.entries {
       entry.replacement == (old draft).entries[i].replacement
         or (entry.verdict() is not :keep and given.is_held(entry, draft.months))
+    }
+
+    invariant if has_no_early_standby(old draft, search.today) {
+      has_no_early_standby(draft, search.today)
     }
 
     visitor = draft.entries[held.index].appointment
@@ -244,6 +256,7 @@ pub fn hold_times(
     Plan.new(office, months, appointments, given.told, given.export.bars_by_id)
   )
   claim keeps_apart(result.0, result.1) and honors(result.0, given, today)
+  claim has_no_early_standby(result.0, today)
   claim every entry in result.0.entries {
     entry.replacement is none
       or (entry.verdict() is not :keep
@@ -270,7 +283,7 @@ fn honor_offers(edit draft: Plan, edit visitors: Visitors, given: Offers, today:
         and entry.replacement == given.owed_to(entry.appointment, draft.months))
   }
 
-  claim honors(draft, given, today)
+  claim honors(draft, given, today) and has_no_early_standby(draft, today)
 
   times = held_times(draft, given, today)
   for done, held in times {
@@ -289,7 +302,7 @@ fn honor_offers(edit draft: Plan, edit visitors: Visitors, given: Offers, today:
 
     // The oldest go first, so nothing that has been placed is newer than this one.
     prove every entry in draft.entries {
-      entry.replacement is none or given.holds_since(entry, held.edition)
+      entry.replacement is none or given.holds_since(entry, draft.months, held.edition)
     }
 
     proof working_is_free(draft, given, held.index, held.slot)

@@ -5,9 +5,9 @@ part proofs/season
 import time { Date }
 import ./app { App }
 import ./dates { Dates, Edge, Month }
-import ./offers { Offers }
+import ./offers { Offers, is_ruled_out }
 import ./plan { Entry, Plan, Standing, count_at_most, same_day_same_stays, same_month_same_stays }
-import ./propose { honors, still_works }
+import ./propose { has_no_early_standby, honors, still_works }
 import ./slots { Slot }
 import ./told { News, Round, Told }
 import ./typed
@@ -46,7 +46,9 @@ pub fn issue_round(edit wizard: App) -> Round {
 
   // The times in its notices are held from then on.
   claim wizard.given.has_recorded(shown) and wizard.given.office == shown.office
-  claim every entry in shown.entries { wizard.given.follows(old wizard.given, entry) }
+  claim every entry in shown.entries { wizard.given.follows(old wizard.given, entry, shown.months) }
+  claim wizard.given.has_called_off(old wizard.given, shown, wizard.setup.dates)
+  claim wizard.given.export.is_of(shown) and wizard.given.written_months() == shown.months
 
   // A booking is given up if its notice says that it must move, and that's never undone.
   claim gives_up_only_movers(wizard.given.told, shown)
@@ -60,7 +62,15 @@ pub fn issue_round(edit wizard: App) -> Round {
 
   round = wizard.next_round(wizard.given.told.last_round + 1)
   _ = wizard.give_out()
+  spec recorded = wizard.given
   wizard.tell(round)
+  proof offers.telling_calls_nothing_off(
+    wizard.given,
+    recorded,
+    old wizard.given,
+    shown,
+    wizard.setup.dates,
+  )
   round
 }
 
@@ -94,7 +104,7 @@ spec fn types_for(events: [Event], index: Int) -> Bool {
 // Writes the files, and returns the plan on the screen after these events. Returns none if they
 // include writing for, or end with, a possibility that had been ruled out at the start or at a
 // round. So it does if they put the clock back to before a change of hours, which would then apply
-// to more days.
+// to more days, or to before a standby time that's on an earlier day than its booking.
 pub fn plan_after(start: App, events: [Event]) -> Plan? {
   require start.step.has_plan()
 
@@ -106,56 +116,43 @@ pub fn plan_after(start: App, events: [Event]) -> Plan? {
       and every event in events {
         event is not :round
           and (event is not :new_day(today)
-            or start.current().plan.office.is_unchanged_after(today))
+            or (start.current().plan.office.is_unchanged_after(today)
+              and has_no_early_standby(start.current().plan, today)))
       } {
     result is some(later) and has_untyped_times_of(later, start.current().plan, events)
   }
 
   first = start.current()
-  var wizard = copy start, possible = first.plan.months, promised = copy first.plan
+  var wizard = copy start, possible = copy first.plan.months, promised = copy first.plan
   _ = wizard.give_out()
+  proof writing_puts_on_record(wizard.given, start.given.told, promised)
   for event in events {
-    invariant wizard.step.has_plan() and protects(wizard.given, promised)
-    invariant may_follow(wizard.given.told, promised, possible)
-    invariant promised.is_first_come() and has_no_clashes(promised.entries)
-    invariant promised.has_verdicts_of(first.plan) and every i, entry in promised.entries {
+    invariant wizard.step.has_plan() and is_on_record(wizard.given, promised, possible)
+    invariant has_office_of(wizard, first.plan) and has_no_early_standby(first.plan, wizard.today)
+    invariant first.plan.adds_to(promised) and every i, entry in promised.entries {
       entry.replacement == first.plan.entries[i].replacement or types_for(events, i)
     }
 
     invariant every month in possible { first.plan.months.has(month) }
     invariant possible == first.plan.months or events.has(:round)
-    invariant wizard.given.office == first.plan.office
-      and first.plan.office.is_unchanged_by(wizard.setup.office, wizard.today)
 
     match event {
       :toggle(edge, day) => wizard.toggle_announced(edge, day)
       :new_day(today) => {
-        if first.plan.office.former.any(past => today < past.last_day) { return none }
+        if is_too_far_back(first.plan, today) { return none }
         wizard.set_today(today)
       }
-      :type_time(index, slot) => {
-        shown = wizard.current()
-        proof all_were_possible(start.setup.dates, wizard.setup.dates, first.plan, shown.plan)
-        if not shown.plan.months.all(month => possible.has(month)) { return none }
-        type_time(edit wizard, edit promised, possible, index, slot)
-      }
-      :write | :round => {
+      :type_time(_, _) | :write | :round => {
         shown = wizard.current()
         proof all_were_possible(start.setup.dates, wizard.setup.dates, first.plan, shown.plan)
         if not shown.plan.months.all(month => possible.has(month)) { return none }
 
-        spec before = wizard.given
-        proof protected_times_are_held(shown.plan, promised, before, wizard.today)
-        if event is :write {
-          _ = wizard.give_out()
+        proof the_screen_has_them(wizard, shown.plan, first.plan, promised, possible)
+        if event is :type_time(index, slot) {
+          type_time(edit wizard, edit promised, possible, index, slot)
         } else {
-          if shown.plan.months.is_empty() { panic("no plan is made without a possibility") }
-          _ = issue_round(edit wizard)
-          possible = shown.plan.months
-          proof giving_up_may_follow(wizard.given.told, shown.plan, promised)
+          write(edit wizard, promised, edit possible, is_round: event is :round)
         }
-
-        proof rewriting_protects(shown.plan, promised, before, wizard.given)
       }
     }
   }
@@ -163,48 +160,85 @@ pub fn plan_after(start: App, events: [Event]) -> Plan? {
   last = wizard.current()
   proof all_were_possible(start.setup.dates, wizard.setup.dates, first.plan, last.plan)
   if not last.plan.months.all(month => possible.has(month)) { return none }
-  proof protected_times_are_held(last.plan, promised, wizard.given, wizard.today)
+  proof the_screen_has_them(wizard, last.plan, first.plan, promised, possible)
   last.plan
 }
 
-// `promised` has the times that have to last. A caller's goes from it if they're given another.
-fn type_time(edit wizard: App, edit promised: Plan, possible: [Month], index: Size, slot: Slot) {
-  require wizard.step.has_plan()
-  proved require is_same_season(wizard.current().plan, promised)
-    and is_narrower(wizard.current().plan, promised)
-  proved require wizard.given.office == promised.office
-    and promised.office.is_unchanged_by(wizard.setup.office, wizard.today)
-  proved require promised.is_first_come() and has_no_clashes(promised.entries)
-  proved require protects(wizard.given, promised)
-    and may_follow(wizard.given.told, promised, possible)
-  claim promised.is_first_come() and has_no_clashes(promised.entries)
-  claim protects(wizard.given, promised) and may_follow(wizard.given.told, promised, possible)
-  claim promised.has_verdicts_of(old promised) and every i, entry in promised.entries {
-    i == index or entry.replacement == (old promised).entries[i].replacement
-  }
+fn is_too_far_back(written: Plan, today: Date) -> Bool {
+  claim result
+    != (written.office.is_unchanged_after(today) and has_no_early_standby(written, today))
 
-  claim wizard.given.office == promised.office
+  written.office.former.any(past => today < past.last_day)
+    or written.entries.any(
+      entry => entry.replacement is some(slot) and entry.is_too_early(slot, today)
+    )
+}
+
+// `promised` has the times that have to last. A round leaves only its own months possible.
+fn write(edit wizard: App, promised: Plan, edit possible: List<Month>, is_round: Bool) {
+  require wizard.step.has_plan()
+  proved require may_write(wizard, promised, possible)
+  claim is_on_record(wizard.given, promised, possible) and wizard.given.office == promised.office
+  claim (is_round or possible == old possible)
+    and every month in possible { (old possible).has(month) }
   claim wizard.setup == old wizard.setup and wizard.today == old wizard.today
   claim wizard.step == old wizard.step and wizard.appointments == old wizard.appointments
 
   shown = wizard.current()
-  spec before = wizard.given
+  if is_round {
+    if shown.plan.months.is_empty() { panic("no plan is made without a possibility") }
+    _ = issue_round(edit wizard)
+    possible = shown.plan.months
+  } else {
+    _ = wizard.give_out()
+  }
+
+  proof rewriting_keeps_on_record(
+    shown.plan,
+    wizard.setup.dates,
+    promised,
+    promised,
+    old possible,
+    old wizard.given,
+    wizard.given,
+  )
+}
+
+// A caller's time goes from `promised` if they're given another.
+fn type_time(edit wizard: App, edit promised: Plan, possible: [Month], index: Size, slot: Slot) {
+  require wizard.step.has_plan()
+  proved require may_write(wizard, promised, possible)
+  claim is_on_record(wizard.given, promised, possible) and wizard.given.office == promised.office
+  claim (old promised).adds_to(promised) and every i, entry in promised.entries {
+    i == index or entry.replacement == (old promised).entries[i].replacement
+  }
+
+  claim wizard.setup == old wizard.setup and wizard.today == old wizard.today
+  claim wizard.step == old wizard.step and wizard.appointments == old wizard.appointments
+
+  shown = wizard.current()
   search = propose.Search { today: wizard.today, reach: wizard.setup.reach }
   made = typed.plan_with(shown.plan, wizard.given, search, index, slot) catch _ { return }
   wizard.hold_typed(index, slot) catch _ { return }
-  proof protected_times_are_held(shown.plan, promised, before, wizard.today)
-  spec earlier = promised
   if promised.entries[index].replacement != slot { promised.withdraw(index) }
-  proof plan.stays_first_come(promised, earlier)
-  proof retyping_protects(made, earlier, promised, before, wizard.given)
+  proof plan.stays_first_come(made, shown.plan)
+  proof rewriting_keeps_on_record(
+    made,
+    wizard.setup.dates,
+    old promised,
+    promised,
+    possible,
+    old wizard.given,
+    wizard.given,
+  )
 }
 
 // Once files have been written, two wizards that differ in their timetables and Eid's length agree
 // on who keeps a booking that's today or earlier.
 pub proof fn new_hours_move_nobody_who_was_served(one: App, other: App) {
-  require one.given.office is not none, one.given.office == other.given.office
+  require one.given.office is not none, identical(one.given, other.given)
   require one.today == other.today, one.appointments.value == other.appointments.value
-  require one.setup.dates == other.setup.dates, identical(one.given.told, other.given.told)
+  require one.setup.dates == other.setup.dates
   require one.setup.office.closed_days == other.setup.office.closed_days
   claim if one.summary is some(before) and other.summary is some(after) {
     every i, entry in before.plan.entries {

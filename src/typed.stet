@@ -90,6 +90,10 @@ pub fn plan_with(shown: Plan, given: Offers, search: Search, index: Size, slot: 
       and only_movers_have_times(result)
   }
 
+  claim if succeeds and propose.has_no_early_standby(shown, search.today) {
+    propose.has_no_early_standby(result, search.today)
+  }
+
   // Nobody else loses a time that's held.
   claim if succeeds {
     every other, entry in shown.entries {

@@ -47,6 +47,7 @@ pub proof fn same_month_same_stays(one: Plan, in_one: Size, other: Plan, in_othe
   require one.entries.size == other.entries.size
   require every i, entry in one.entries {
     entry.appointment == other.entries[i].appointment
+      and entry.bars == other.entries[i].bars
       and gives_up_no_counter(entry, other.entries[i], in_other, other.months[in_other])
   }
 
@@ -63,6 +64,7 @@ proof fn same_stays_up_to(one: Plan, in_one: Size, other: Plan, in_other: Size, 
   require one.entries.size == other.entries.size, end <= one.entries.size
   require every i, entry in one.entries {
     entry.appointment == other.entries[i].appointment
+      and entry.bars == other.entries[i].bars
       and gives_up_no_counter(entry, other.entries[i], in_other, other.months[in_other])
   }
 
@@ -116,6 +118,7 @@ pub proof fn same_day_same_stays(one: Plan, other: Plan, today: Date, end: Size)
   require every i, entry in one.entries {
     entry.appointment == other.entries[i].appointment
       and entry.standing == other.entries[i].standing
+      and (entry.appointment.booked.date > today or entry.bars == other.entries[i].bars)
   }
 
   claim every i in 0..end {

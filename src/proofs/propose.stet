@@ -75,7 +75,7 @@ proof fn working_is_free(draft: Plan, given: Offers, index: Size, slot: Slot) {
   spec edition = given.edition_of(draft.entries[index].appointment)
 
   require every entry in draft.entries {
-    entry.replacement is none or given.holds_since(entry, edition)
+    entry.replacement is none or given.holds_since(entry, draft.months, edition)
   }
 
   claim if still_works(draft, given, index, slot) {
@@ -86,7 +86,8 @@ proof fn working_is_free(draft: Plan, given: Offers, index: Size, slot: Slot) {
 
   prove every minute: Int {
     draft.entries.count(
-      entry => given.holds_since(entry, edition) and entry.is_offered_at(slot.date, minute)
+      entry => given.holds_since(entry, draft.months, edition)
+        and entry.is_offered_at(slot.date, minute)
     ) == draft.entries.count(entry => entry.is_offered_at(slot.date, minute))
   }
 }
@@ -104,7 +105,8 @@ proof fn stays_unworkable(later: Plan, earlier: Plan, given: Offers, index: Int,
       every minute in slot.span.start..slot.span.end {
         earlier.entries.count(entry => entry.stays_at(possibility, slot.date, minute))
             + earlier.entries.count(
-              entry => given.holds_since(entry, edition) and entry.is_offered_at(slot.date, minute)
+              entry => given.holds_since(entry, earlier.months, edition)
+                and entry.is_offered_at(slot.date, minute)
             )
           < earlier.office.capacity(month, slot.date, minute)
       }
@@ -113,8 +115,10 @@ proof fn stays_unworkable(later: Plan, earlier: Plan, given: Offers, index: Int,
       count_at_most(
         earlier.entries,
         later.entries,
-        entry => given.holds_since(entry, edition) and entry.is_offered_at(slot.date, minute),
-        entry => given.holds_since(entry, edition) and entry.is_offered_at(slot.date, minute),
+        entry => given.holds_since(entry, earlier.months, edition)
+          and entry.is_offered_at(slot.date, minute),
+        entry => given.holds_since(entry, earlier.months, edition)
+          and entry.is_offered_at(slot.date, minute),
       )
     }
   }
@@ -137,7 +141,9 @@ proof fn fewer_rivals_still_works(
   // Each time that's in its way now was in its way before.
   edition = given.edition_of(draft.entries[index].appointment)
   prove every entry in draft.entries {
-    if held.holds_since(entry, edition) { given.holds_since(entry, edition) }
+    if held.holds_since(entry, draft.months, edition) {
+      given.holds_since(entry, draft.months, edition)
+    }
   }
 }
 
@@ -146,14 +152,14 @@ pub proof fn setting_aside_spoils_nothing(draft: Plan, given: Offers, held: Offe
   require held.only_sets_aside(given), honors(draft, held, today)
   claim every index, entry in draft.entries {
     if entry.verdict() is not :keep
-        and given.given_to(entry.appointment) is some(slot)
+        and given.owed_to(entry.appointment, draft.months) is some(slot)
         and held.has_offer_of(given, entry.appointment) {
       entry.replacement == slot
         or entry.is_too_early(slot, today)
         or not still_works(draft, given, index, slot)
     }
   } by {
-    if given.given_to(entry.appointment) is some(slot) {
+    if given.owed_to(entry.appointment, draft.months) is some(slot) {
       fewer_rivals_still_works(draft, given, held, index, slot)
     }
   }
