@@ -1,4 +1,6 @@
 // The replacement times that have been given out, and that visitors may be counting on.
+part proofs/offers
+
 import json { Json }
 import time { Date }
 import ./appointments { Appointment, has_unique_ids }
@@ -295,36 +297,6 @@ pub fn Offers.record(edit self, given_out: Plan, calendar: Dates = Dates {}) {
   proof only_an_announcement_remembers(self, old self, given_out, otherwise, calendar)
 }
 
-proof fn only_an_announcement_remembers(
-  after: Offers,
-  before: Offers,
-  made: Plan,
-  otherwise: Plan,
-  calendar: Dates,
-) {
-  require is_ruled_out(otherwise, made, calendar)
-  claim if after.remembers_the_kept(before, made, otherwise) {
-    after.has_called_off(before, made, calendar) and after.owes_the_kept_nothing(made, calendar)
-  }
-}
-
-pub proof fn telling_calls_nothing_off(
-  after: Offers,
-  recorded: Offers,
-  before: Offers,
-  made: Plan,
-  calendar: Dates,
-) {
-  require after.has_times_of(recorded), recorded.has_called_off(before, made, calendar)
-  claim after.has_called_off(before, made, calendar)
-
-  prove every otherwise: Plan {
-    if recorded.remembers_the_kept(before, made, otherwise) {
-      after.remembers_the_kept(before, made, otherwise)
-    }
-  }
-}
-
 spec fn Offers.differs_only_for(self, earlier: Offers, visitor: Appointment) -> Bool {
   identical(self, Offers { ..earlier, by_id: @by_id }) and every other: Appointment {
     other.id == visitor.id or @find(other) == earlier.find(other)
@@ -396,12 +368,6 @@ fn Verdicts.of(made: Plan) -> Verdicts {
 
   var stays_by_id = Map<Text, List<Bool>>()
   for entry in made.entries {
-    invariant if made.has_unique_ids() {
-      every other in made.entries {
-        if other.verdict() is :keep { not stays_by_id.has(other.appointment.id) }
-      }
-    }
-
     if entry.verdict() is not :keep {
       stays_by_id[entry.appointment.id] = List.filled_by(made.months.size, at => entry.keeps(at))
     }

@@ -127,7 +127,10 @@ pub fn plan_after(start: App, events: [Event]) -> Plan? {
   _ = wizard.give_out()
   proof writing_puts_on_record(wizard.given, start.given.told, promised)
   for event in events {
+    // The promised times stay on record.
     invariant wizard.step.has_plan() and is_on_record(wizard.given, promised, possible)
+
+    // Neither the hours nor the date can spoil one.
     invariant has_office_of(wizard, first.plan) and has_no_early_standby(first.plan, wizard.today)
     invariant first.plan.adds_to(promised) and every i, entry in promised.entries {
       entry.replacement == first.plan.entries[i].replacement or types_for(events, i)

@@ -206,13 +206,8 @@ proof fn rewriting_still_owes(
         }
 
         prove not after.was_listed(visitor) and after.remembers(before, visitor, otherwise, index)
-        prove every month in possible {
-          if written.moves(index, month) { after.is_owed_under(visitor, month) }
-        }
       }
     }
-
-    prove is_owed(after, written, index, possible)
   } else {
     movers_may_move(later, written, index)
     prove before.is_held(later.entries[index], later.months)
@@ -236,7 +231,6 @@ proof fn rewriting_protects(
   require replaces_only(later, written, left)
   claim protects(after, left, possible)
 
-  prove every i: Int, month: Month { left.moves(i, month) == written.moves(i, month) }
   prove every i, entry in later.entries {
     entry.verdict() is :keep or may_move(written, i, possible)
   } by {
@@ -304,7 +298,6 @@ proof fn protected_times_are_held(
   } by {
     if written.entries[i].replacement is some(slot) and entry.replacement != slot {
       protected_time_works(later, written, given, i, slot)
-      prove not entry.is_too_early(slot, today)
     }
   }
 }
