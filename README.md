@@ -21,7 +21,7 @@ Enter goes on, Esc goes back, and Ctrl-Q quits. Outside the two forms and the fi
 - **changes.csv** has every appointment, its replacement time, and what happens to it under each possibility. You can give these times out at once, since from then on the wizard holds them. If a later change to the hours or bookings spoils a time, or makes a move needless, the review warns you until you next write. It also counts the appointments that aren't over and have gone from the export, in case that was cut short.
 - **schedule.csv** has every appointment as kept, moved or unplaced, and **notices.txt** has a final notice for each affected visitor. They're written only when both days are confirmed. notices.txt is the full record, and needn't be sent after rounds.
 
-**When a visitor phones for a time,** choose their appointment in the review, press `t`, and type a start such as `2027-02-17 13:00`. That's only for those who must move. It may be at any minute from tomorrow on, however far from the booking, and the length stays the same. Enter gives it in place of any time that they had, and does all that `w` does. Esc cancels. A time that's only proposed for someone else makes way, but one that's held doesn't. If it can't be given, the field stays open and says why. From then on it's a given time like any other, and a notice falls due.
+**When a visitor phones for a time,** choose their appointment in the review, press `t`, and type a start such as `2027-02-17 13:00`. That's only for those who must move. It may be at any minute from tomorrow on, however far from the booking, and the length stays the same. Enter gives it in place of any time that they had, and does all that `w` does. Esc cancels. A time that's only proposed for someone else makes way, but one that's held doesn't. If it can't be given, the field stays open and says why. From then on it's a given time like any other, and a notice falls due. **Issue a round after typing times.** A typed time doesn't give up the booking, so until a round has said `moved`, a cancellation can put the visitor back.
 
 `w` tells nobody. A round does all that `w` does, and also writes **round-1.txt** and **round-1.csv**, then round-2 and so on, for you to send. The text has the notices, and the sheet has a row for each. Those files are never changed, and a number whose names are taken is skipped. The review counts what's due, so issue a round after planning, after each announcement, and after any other change. A notice has one of four kinds:
 
@@ -40,26 +40,34 @@ The files change only when you press `w`, give a typed time or issue a round, or
 
 Once files have been written, a change to a timetable or to Eid's length applies from tomorrow. Today and earlier days keep the hours under which they were last written. Before the first writing it applies to every day. **The wizard can't know who was served before then,** so a first plan that's made in mid-season may move visitors who have already come. A closed day counts even if it's past, so that those who were turned away get new times.
 
+Nor does a changed export disturb the days that have begun, once files have been written. No change to other rows, or to their order, takes away a kept booking or a given time that's today or earlier. A visitor who was moved or left unplaced isn't put back by one, once their booking or their given time is today or earlier: the review says "too late to put back". A canceled booking's counter is free for others. A row that's new, has a new start or has grown longer comes after the others, and must move if it doesn't fit. **The wizard can't know that a walk-in was served,** so one who is added to such a day, and doesn't fit, gets a new time and a notice.
+
+A folder from an earlier version carries on. Leave its changes.csv in place until you next write, since that's the only full record of the export that it was written for.
+
 ## What's proved
 For any appointments, hours and dates, a plan keeps these rules under each remaining possibility:
 - It has every appointment exactly once, as kept, moved or unplaced.
 - No visit overlaps a prayer break, or falls outside opening hours, on a day off, on a closed day or in Eid.
 - In no minute are there more visitors than staffed counters.
 - A replacement time is as long as the booking, and keeps the two rules above under every possibility, even if everyone on standby takes theirs.
-- An appointment loses its time only if a round has given it up, the office is closed for some of it, or appointments earlier in the file have all the counters. After an announcement is corrected, a given-up booking's counter may be kept empty to protect someone's time (see NOTES.md). All these rules count it as taken.
+- An appointment loses its time only if a round has given it up, the office is closed for some of it, appointments earlier in the file have all the counters, or it's barred to protect a day that has begun (see below). After an announcement is corrected, a given-up booking's counter may be kept empty to protect someone's time (see NOTES.md). All these rules count it as taken.
 
 **The times that are proposed**
 - No replacement overlaps another appointment with the same name and contact. Those with no contact aren't compared.
-- A new time is after today and within the reach, and never on an earlier day for someone who only might move. A time that was typed, or written earlier, is held without those limits.
+- A new time is after today and within the reach. A time that was typed, or written earlier, is held without those limits.
+- A standby time that's tomorrow or later is never on a day before its booking, whether it's new, typed or written earlier.
 - "No time found" is true of the plan as it stands. On each of those days, every time on the five-minute grid lacks a counter under some possibility, or overlaps another of the visitor's appointments. That doesn't say that rearranging the others couldn't make room.
 
 **The times that have been written**
-- A visitor who needs the time that they were given has it, unless the office is closed then, or a booking that stays or a time that was given no later is in its way. While a change to the hours or closed days is unwritten, that leaves out any time today or earlier that only the change would bring back.
-- So long as the bookings and all that's entered in steps 1 to 3 stay the same, a visitor who needs a time that was written before any announcement always has it. It outlasts announcements, even mistaken or withdrawn ones, the passing days, times typed for others and further writings. That leaves out a visitor for whom you then type a time, and a clock that's put back to before a change of hours.
+- A visitor who needs the time that they were given has it, unless the office is closed then, or a booking that stays or a time that was given no later is in its way, or it would be such a standby. While a change to the hours or closed days is unwritten, that leaves out any time today or earlier that only the change would bring back. A time that's today or earlier counts as the latest given if its own row has changed since the last writing.
+- So long as the bookings and all that's entered in steps 1 to 3 stay the same, a visitor who needs a time that was written before any announcement always has it. It outlasts announcements, even mistaken or withdrawn ones, the passing days, times typed for others and further writings. That leaves out a visitor for whom you then type a time, and a clock that's put back to before a change of hours, or to before a standby that's on an earlier day than its booking.
 - A time that was written after an announcement is just as safe while that announcement stands. It can be lost if you withdraw or change the announcement, and then write.
 - The last two rules hold through rounds too, and for the times that rounds give, unless you withdraw or change an announcement that stood at a round. That case is only tested.
 
-**Nothing proves that an old time is forgotten when it should be.** These rules count every time that the wizard remembers as given, even one that was called off or withdrawn. Such a time can come back, on a day that's past or in place of another visitor's newer time. REVIEWS.md has the cases.
+**The times that are called off**
+- A writing that keeps a visitor at their booking leaves them no other time for it, under any possibility that remains. If nothing has been announced, the time is forgotten altogether.
+- What it remembers is only for the possibilities that an announcement has ruled out, and under which the booking can't stay. Unless one of those remains again, any time that a plan proposes for that visitor is a new one.
+- That it also forgets the time for an earlier start of that appointment is only tested.
 
 **The times that are typed**
 - A typed time that can be read is accepted exactly when the appointment must move, the day is after today, and under every remaining possibility it has a counter and overlaps none of the visitor's other appointments. Only the bookings that may stay and the times that are held for others count against it.
@@ -78,6 +86,7 @@ For any appointments, hours and dates, a plan keeps these rules under each remai
 **The days that have begun**
 - Once files have been written, today and earlier days are planned under the timetables and Eid length of the last writing.
 - From then on, whatever timetables and Eid length are entered, the same bookings on those days keep their times. That the replacement times on those days stand too is only tested.
+- Nobody is newly barred from a counter unless their booking or their given time is today or earlier. Which of those are barred, and so that a changed export leaves those days alone, is only tested.
 
 **The dates, the screen and the files**
 - No plan is made while an entered break overlaps none of its timetable's opening hours.
@@ -91,6 +100,8 @@ The proofs start from the appointments and hours as they've been read, and end a
 
 ## What's only tested
 - That a new time is the nearest, and who gets it first. The wizard is compared with a plain planner on generated offices, which have evening hours, several breaks and visitors with several appointments. That goes on through generated seasons with slips, rounds, typed times, restarts, and changes to the hours and bookings.
+- That no change to the export's other rows, or to its order, costs anyone a time that's today or past, or puts them back at such a booking. In generated seasons, rows are canceled, added, reordered, lengthened, renamed and rebooked after each writing.
+- That a time which was called off stays off through a whole generated season, with restarts and changes of every kind.
 - The text of the files. In those seasons, each row and notice is read back and compared with the plain planner's answer.
 - The review's warnings. In generated seasons, they count every visitor to whom the last file gave a time that they no longer have, or whom it listed as unplaced though they can now stay. The count of appointments that are missing from the export is exact there.
 - That a failed writing, even of a typed time, leaves the held times as they are in changes.csv. Each call to the disk is made to fail in turn.
@@ -98,7 +109,7 @@ The proofs start from the appointments and hours as they've been read, and end a
 - That the program takes a round through the same steps as its proof does, in season.stet.
 - That correcting an announcement after a round takes away no time that was given before it.
 - Reading the CSV file (though its ids are proved unique, and its years 1900 or later) and the forms, reading a typed time, which appointment `t` opens its field for, the reason that's given for refusing a time, which form a break stops the wizard at, accepting an announcement, which weekday a date is, today's date, drawing the screens, and saving, including crashes and power cuts.
-- The whole season, in test/season.py, which takes 100,000 appointments through the built program, with and without rounds, types a time, and checks its files. A plan of that size takes about a second, and a round or a typed time two or three.
+- The whole season, in test/season.py, which takes 100,000 appointments through the built program, with and without rounds, types a time, changes the export, and checks its files. A plan of that size takes about a second, and a round or a typed time two or three.
 
 ## Where things are
-In src/, office.stet and dates.stet say when the office is open, plan.stet and diary.stet keep the rules, propose.stet chooses the times, typed.stet fits in one that's typed, and offers.stet remembers those that were written, and the office that they were for. told.stet remembers what the rounds have said, and reserve.stet decides which given-up counters can't be freed. app.stet is the wizard's state, view.stet draws it with a module for each step, and folder.stet has what's saved. season.stet has the claims about a round, a whole season and about past bookings, and src/proofs/ the lemmas. The plain planner is in model.tests. REVIEWS.md has what reviews have found.
+In src/, office.stet and dates.stet say when the office is open, plan.stet and diary.stet keep the rules, propose.stet chooses the times, typed.stet fits in one that's typed, and offers.stet remembers those that were written, and the office that they were for. export.stet compares the export with the last one written, and begun.stet keeps its changes from disturbing the days that have begun. told.stet remembers what the rounds have said, and reserve.stet decides which given-up counters can't be freed. app.stet is the wizard's state, view.stet draws it with a module for each step, and folder.stet has what's saved. season.stet has the claims about a round, a whole season and about past bookings, and src/proofs/ the lemmas. The plain planner is in model.tests. REVIEWS.md has what reviews have found.

@@ -2,7 +2,7 @@
 
 ## 7 January 2027, a second look after rounds and typed times
 I looked where the review below didn't, mainly at exports that change after a booking's day. Its three
-bugs are still open. I also killed the built program at each sync, rename and removal of a round and of
+bugs were still open. I also killed the built program at each sync, rename and removal of a round and of
 a typed time, and no notice was lost or repeated. Folders from five older commits kept their times. I
 tried 22 odd CSV files, odd folder names, huge settings, and Tab and pasting in the forms, with no panic.
 A million appointments took 27 seconds a round and 10 to reopen. With a reach of 365 days, a round of
@@ -12,6 +12,7 @@ The cases use the README's dates and the hours that the wizard starts with. Unle
 appointments last 30 minutes and have no contact. Each case begins on 7 January.
 
 ### Bugs, worst first
+All three have been fixed since.
 1. **A visitor loses a future time, and is "kept" at a booking that has already gone.** Book A1, A2 and
    A3 for 15 February at 11:00, and type `2027-02-18 13:00` for A3. On 16 February, start with an export
    that has dropped A1, as a no-show or as served. A3 should still have 18 February: a given time is held
@@ -81,6 +82,7 @@ The cases use the README's dates and the hours that the wizard starts with. Appo
 minutes and have no contact, and each case begins on 7 January.
 
 ### Bugs, worst first
+All three have been fixed since.
 1. **A future booking is moved to a past day, by a move that was called off.** Book E1 for 8 March at
    10:00. Close `2027-03-07 to 2027-03-08` and press `w`, which gives 4 March at 10:00. Clear the closed
    days and press `w`, so changes.csv says `keep`. On 6 March, change the Ramadan hours to 11:00-15:00.
