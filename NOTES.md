@@ -1,13 +1,5 @@
 # Notes
 
-## Open questions
-- **Should new hours, or a day that's no longer closed, put back a visitor whose time has passed?** We
-  take it that they should, as before, since only a change to the export is said not to. So someone who
-  came early is expected again if more counters make their booking work, unless a round has said `moved`.
-  The review warns that the move is off.
-- **Should a corrected name or contact move someone who has been served?** It does if it makes two
-  overlapping visits one visitor's, and one of them is at a given time. The corrected row gives way.
-
 ## Rules that must always hold
 1. No appointment disappears. Each one is kept, moved or listed as unplaced.
 2. Nobody is asked to come during a prayer break, or while the office is closed. Nobody is kept on a
@@ -55,7 +47,11 @@
 - On a day that has begun, the bookings and times that were written come first. Then come the bookings
   that are new, have a new start or are longer, in the file's order, and last the given times of such rows.
   A row that the last writing lacked is new. One that's shorter keeps its place, and isn't put back.
-- Such a booking also must move if it overlaps a time that the same visitor was given for another.
+- Such a booking also must move if it overlaps a time that the same visitor was given for another. If a
+  corrected name or contact makes two overlapping visits one visitor's, and one of them is at a given
+  time, the corrected row gives way, even if it has been served.
+- New hours, more counters or a day that's no longer closed can put back a visitor whose given time has
+  passed, unless a round has given their booking up.
 - Someone who can't be put back stays that way through later writings and changes to the dates. If their
   booking is still ahead, that ends when the day of their given time is entered as closed. If the clock is
   put back, it ends at the next change to the export or the office.

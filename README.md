@@ -112,4 +112,4 @@ The proofs start from the appointments and hours as they've been read, and end a
 - The whole season, in test/season.py, which takes 100,000 appointments through the built program, with and without rounds, types a time, changes the export, and checks its files. A plan of that size takes about a second, and a round or a typed time two or three.
 
 ## Where things are
-In src/, office.stet and dates.stet say when the office is open, plan.stet and diary.stet keep the rules, propose.stet chooses the times, typed.stet fits in one that's typed, and offers.stet remembers those that were written, and the office that they were for. export.stet compares the export with the last one written, and begun.stet keeps its changes from disturbing the days that have begun. told.stet remembers what the rounds have said, and reserve.stet decides which given-up counters can't be freed. app.stet is the wizard's state, view.stet draws it with a module for each step, and folder.stet has what's saved. season.stet has the claims about a round, a whole season and about past bookings, and src/proofs/ the lemmas. The plain planner is in model.tests. REVIEWS.md has what reviews have found.
+In src/, office.stet and dates.stet say when the office is open, plan.stet and diary.stet keep the rules, propose.stet chooses the times, typed.stet fits in one that's typed, and offers.stet remembers those that were written, and the office that they were for. export.stet compares the export with the last one written, and begun.stet keeps its changes from disturbing the days that have begun. told.stet remembers what the rounds have said, and reserve.stet decides which given-up counters can't be freed. app.stet is the wizard's state, view.stet draws it with a module for each step, and folder.stet has what's saved. season.stet has the claims about a round, a whole season and about past bookings, and src/proofs/ the lemmas. The plain planner is in model.tests.
