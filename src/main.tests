@@ -1101,3 +1101,106 @@ test "nor is it after an announcement is withdrawn, unless its day has begun" {
   (today, standby) = each(("03-07", "A1 03-15 11:00"), ("03-08", "A1 03-08 11:00"))
   expect session_on(today, "5{down}{down} w") == 0 and written_times()[0] == standby
 }
+
+// The limits that README.md lists.
+
+// A1 is booked for 15 February at 08:00, before the office opens in Ramadan.
+const early_booking = "id,name,contact,date,time,minutes\nA1,Noura,0500000001,2027-02-15,08:00,30\n"
+
+test "a round's sheet puts an apostrophe before a phone number, and its text doesn't" {
+  run_as_written()
+  Fs.write_file("bookings.csv", early_booking)
+  expect session("{to_readme_review}6ny") == 0 and has_in_file("round-1.csv", "'0500000001")
+  expect has_in_file("round-1.txt", "0500000001") and not has_in_file("round-1.txt", "'0500000001")
+}
+
+test "a corrected contact gets no notice" {
+  run_as_written()
+  Fs.write_file("bookings.csv", early_booking)
+  expect session("{to_readme_review}6ny") == 0
+
+  Fs.write_file("bookings.csv", early_booking.replace("0500000001", "0500000002"))
+  expect reopens_with("Mon 15 Feb 10:00 held") and counts_due(0)
+  expect session("w") == 0 and has_in_file("changes.csv", "0500000002")
+}
+
+test "someone who is left unplaced once all their days have passed gets no notice" {
+  run_as_written()
+  Fs.write_file("bookings.csv", early_booking.replace("02-15,08:00", "03-07,11:00"))
+  expect session("{to_readme_review}w") == 0 and session_on("03-14", closing("2027-03-07")) == 0
+  expect reopens_with("Must move 1") and reopens_with("No time found 1") and counts_due(0)
+}
+
+test "a distant typed time that stops working isn't replaced once the booking's reach has passed" {
+  run_as_written()
+  Fs.write_file("bookings.csv", early_booking)
+  expect session("{to_readme_review}t2027-03-28 08:00\r6ny") == 0
+  expect session_on("03-20", closing("2027-03-28")) == 0 and reopens_with("no longer work: 1")
+  expect session("6ny") == 0 and sent_in(2) == ["A1 unplaced"]
+}
+
+test "a typed time that stops working leaves no notice due if the last round's time replaces it" {
+  run_as_written()
+  Fs.write_file("bookings.csv", early_booking)
+  expect session("{to_readme_review}6ny4t2027-02-17 13:00\r{closing("2027-02-17")}") == 0
+  expect reopens_with("Mon 15 Feb 10:00") and not reopens_with("held")
+  expect reopens_with("no longer work: 1") and counts_due(0)
+}
+
+test "a new booking takes a future time that a visitor has been told" {
+  run_as_written()
+  export(["A1 02-15 08:00", "A2 02-15 10:00"])
+  expect session("{to_readme_review}6ny") == 0 and sent_in(1) == ["A1 moved 02-15 10:00"]
+
+  export(["A1 02-15 08:00", "A2 02-15 10:00", "N1 02-15 10:00"])
+  expect reopens_with("no longer work: 1")
+  expect session("6ny") == 0 and sent_in(2) == ["A1 moved 02-15 10:30"]
+}
+
+test "overlapping opening hours are accepted" {
+  run_as_written()
+  Fs.write_file("bookings.csv", early_booking)
+  expect session("{to_readme_review}2\r{clear}10:00-15:00, 9:00-11:30{"\r".repeat(10)}") == 0
+  expect reopens_with("Mon 15 Feb 09:00")
+}
+
+test "more counters put back someone whose typed time has passed, unless a round told them of it" {
+  run_as_written()
+  export_three_at_eleven()
+  was_told = each(false, true)
+  expect session("{to_readme_review}t2027-01-20 09:00\r{if was_told { "6ny" } else { "" }}") == 0
+  expect session_on("01-25", "2{down.repeat(3)}{clear}3") == 0
+  if was_told {
+    expect reopens_with("Must move 1") and reopens_with("Wed 20 Jan 09:00 held")
+    expect not reopens_with("given out")
+  } else {
+    expect reopens_with("Keep 3") and reopens_with("Moves given out that are now off: 1")
+  }
+}
+
+test "a corrected row that overlaps its visitor's given time must move, even after its day" {
+  run_as_written()
+  Fs.write_file("bookings.csv", "{early_booking}A2,Omar,0500000002,2027-02-15,10:00,30")
+  expect session("{to_readme_review}w") == 0 and written_times() == ["A1 02-15 10:00", "A2 keep"]
+
+  Fs.write_file("bookings.csv", "{early_booking}A2,Noura,0500000001,2027-02-15,10:00,30")
+  expect session_on("02-17", "") == 0 and reopens_with("Mon 15 Feb 10:00 held")
+  screen = screen_after(down)
+  expect screen.contains("Must move 2") and screen.contains("Thu 18 Feb 10:00")
+  expect screen.contains("For A2") and screen.contains("overlaps their other time")
+  expect session("w") == 0 and written_times() == ["A1 02-15 10:00", "A2 02-18 10:00"]
+}
+
+test "a restored, older plan.json is believed, and the rounds since then keep their files" {
+  run_as_written()
+  Fs.write_file("bookings.csv", early_booking)
+  expect session("{to_readme_review}6ny") == 0
+  backup = io.read_text("work/plan.json")
+  expect session("t2027-02-17 13:00\r6ny") == 0 and sent_in(2) == ["A1 moved 02-17 13:00"]
+  second_round = (file("round-2.txt"), file("round-2.csv"))
+
+  Fs.write_file("work/plan.json", backup)
+  expect reopens_with("Mon 15 Feb 10:00 held") and counts_due(0) and not reopens_with("given out")
+  expect session("t2027-02-18 13:00\r6ny") == 0 and sent_in(3) == ["A1 moved 02-18 13:00"]
+  expect (file("round-2.txt"), file("round-2.csv")) == second_round
+}
