@@ -461,7 +461,7 @@ pub fn App.enter_time(edit self, field: TimeField) -> Slot? {
   }
 }
 
-// Holds a typed time with the rest of its plan, as one edition. The files have to be written next.
+// Holds a typed time with the rest of its plan, as one writing. The files have to be written next.
 pub fn App.hold_typed(edit self, index: Size, slot: Slot) {
   require @step.has_plan()
   spec shown = (old self).current().plan

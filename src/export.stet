@@ -39,8 +39,8 @@ pub fn Export.of(made: Plan) -> Export {
 pub fn Export.is_same_as(self, booked: [Appointment]) -> Bool { @is_recorded and @rows == booked }
 
 // A row that's shorter asks for nothing more, so it counts as the same. One with a new start is
-// new. On a day that has begun, a row gives way to those of a lower rank.
-pub table Change | rank: Int {
+// new. On a day that has begun, a row's given time gives way to those of a lower tier.
+pub table Change | tier: Size {
   same           | 0
   other_visitor  | 1
   longer         | 2

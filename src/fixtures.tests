@@ -1,7 +1,7 @@
 // Short ways to write the values that tests need.
 import time { Date }
 import ./appointments { Appointment }
-import ./dates { Month }
+import ./dates { Candidates, Dates, Month }
 import ./office { Office, Timetable }
 import ./slots { Slot, Span }
 
@@ -33,6 +33,14 @@ pub fn span(start: Str, end: Str) -> Span {
 }
 
 pub fn month(first: Str, last: Str) -> Month { Month { first: day(first), last: day(last) } }
+
+// 8 and 9 February and 8 and 9 March, with nothing announced.
+pub fn marked_dates() -> Dates {
+  Dates {
+    first: Candidates { days: [day("02-08"), day("02-09")] },
+    last: Candidates { days: [day("03-08"), day("03-09")] },
+  }
+}
 
 // Open from Sunday to Thursday. 8 February 2027 is a Monday, and so is 8 March.
 pub fn ministry(counters: Size = 1) -> Office {

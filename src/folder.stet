@@ -45,7 +45,7 @@ pub fn open(folder: Path, source: Path, booked: [Appointment]) -> (io.Lock, Save
 // changes.csv has those who were kept, and it may be the only sign of a writing.
 fn upgrade(folder: Path, edit saved: Saved) {
   changes: Path = "{folder}/{changes_file}"
-  if not saved.given.has_editions() and io.stat(changes)?.kind != :file { return }
+  if not saved.given.shows_a_writing() and io.stat(changes)?.kind != :file { return }
 
   // Staff may have moved or edited that file, and the folder still has to open.
   listed = documents.read_last_days(io.read(changes).utf8_lossy()) catch _ { Map() }

@@ -6,33 +6,33 @@ import ./propose { Reach }
 
 with Fs, Disk, FileInfo, FileControl = FakeDisk.new()
 
-// Each edition's number is in all four of its files. In the plan, it's the reach.
-fn publish_edition(edition: Reach) {
+// Each writing's number is in all four of its files. In the plan, it's the reach.
+fn publish_writing(writing: Reach) {
   publish(
     "work",
-    Saved { setup: Setup { ..Setup.new(), reach: edition }, given: Frozen.of(Offers.new()) },
+    Saved { setup: Setup { ..Setup.new(), reach: writing }, given: Frozen.of(Offers.new()) },
     Documents {
-      changes: "{edition}",
-      final: Final { schedule: "{edition}", notices: "{edition}" },
+      changes: "{writing}",
+      final: Final { schedule: "{writing}", notices: "{writing}" },
     },
   )
 }
 
-fn edition_of(name: Str) -> Int? { (try Fs.files.get("work/{name}")).to_int() }
+fn writing_of(name: Str) -> Int? { (try Fs.files.get("work/{name}")).to_int() }
 
 test "after any crash, no file is newer than the saved plan, and the files agree" {
   io.make_folders("work")
-  publish_edition(1)
+  publish_writing(1)
   simulate(() => sim.with_crashes(() => {
-    publish_edition(2) catch _ {}
+    publish_writing(2) catch _ {}
   }))
 
   Disk.restart(Sim.below(9))
 
-  changes = edition_of(changes_file) else panic("the changes are always there")
+  changes = writing_of(changes_file) else panic("the changes are always there")
   expect changes <= load("work").setup.reach
   for name in [schedule_file, notices_file] {
-    expect not Fs.files.has("work/{name}") or edition_of(name) == changes
+    expect not Fs.files.has("work/{name}") or writing_of(name) == changes
   }
 }
 
@@ -43,7 +43,7 @@ test "what's saved reads back" (setup: Setup, given: Offers) {
   expect load("work") == saved
 }
 
-test "times that were saved before they had editions are still held" {
+test "times that were saved before they had ranks are still held" {
   given = json.decode_saved<Offers>("""
     \{"by_id": \{"A1": \{
       "booked": \{"date": "2027-02-08", "span": \{"start": 480, "end": 510}},

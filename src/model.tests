@@ -717,7 +717,7 @@ test "whatever is announced, and whenever, a plan that was given out comes true"
   desk = Desk { ..case.desk(), today: -2 }
   draft = desk.real_plan(Offers.new())
   var given = Offers.new()
-  given.record(draft)
+  given.record(draft, Dates {})
   for possibility, month in desk.months {
     final = Desk { ..desk, months: [month], today: 3 * later }.real_plan(given)
     for i, entry in draft.entries {

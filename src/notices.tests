@@ -1,5 +1,5 @@
 import ./dates { Month }
-import ./fixtures { booked, day, ministry, month, slot }
+import ./fixtures { booked, day, marked_dates, ministry, month, slot }
 import ./propose { Search }
 import ./told { Kind, News }
 
@@ -31,7 +31,7 @@ test "those who are moved or unplaced get a notice, in both languages" {
 
 test "a visitor who was put on standby is told that their time stands" {
   var given = Offers.new()
-  given.record(planned([month("02-08", "03-08"), month("02-09", "03-09")]))
+  given.record(planned([month("02-08", "03-08"), month("02-09", "03-09")]), marked_dates())
   sent = for_affected(planned([month("02-09", "03-09")]), 0, given)
   expect sent.map(notice => notice.appointment.id) == ["A2", "A3", "A4"]
   expect sent[0].english().contains("8 February 2027 at 08:00 stands as booked")

@@ -1,4 +1,10 @@
-// The replacement times that have been given out, and that visitors may be counting on.
+// The replacement times that have been given out, and that visitors may be counting on. Each of
+// these three words says more of a time than the one before:
+// - It's *given* from when a writing has it, until a later one replaces it or calls it off.
+// - It's *owed* under some possibilities if it's given, and isn't just remembered for others, which
+//   an announcement has ruled out.
+// - It's *held* in a plan if it's owed, and the plan has it. If the plan doesn't, though the
+//   visitor needs a time, it's *broken*.
 part proofs/offers
 
 import json { Json }
@@ -11,21 +17,29 @@ import ./plan { Bars, Entry, Plan }
 import ./slots { Slot, Span }
 import ./told { Told }
 
-// Each writing of the files is an edition. An offer has the number of the one that first gave it.
-// If an announcement has made its time needless, it `waits_for` one of the months under which it's
-// needed to be possible again.
-data Offer { booked: Slot, replacement: Slot?, edition: Int = 0, waits_for: List<Month> = [] }
+data Offer {
+  booked: Slot,
+  replacement: Slot?,
+  // Of two times that can't both be held, the one with the lower rank is. A writing ranks its new
+  // times behind all the earlier ones, and only `demote` changes that order.
+  rank: Int = 0,
+  // If an announcement has made the time needless, it's owed again only once one of these months is
+  // possible.
+  waits_for: List<Month> = [],
+}
 
-// What an edition said: its possibilities, and under which of them each appointment that must or
+pub Offer is Json { rank as "edition" }
+
+// What a writing said: its possibilities, and under which of them each appointment that must or
 // might move keeps its booked time.
 data Verdicts { months: List<Month> = [], stays_by_id: Map<Text, List<Bool>> = Map() }
 
 pub type Offers {
   by_id: Map<Text, Offer>,
   latest: Verdicts = Verdicts {},
-  // The office that the latest edition was planned for. There's none before the first.
+  // The office that the last writing was planned for. There's none before the first.
   pub readonly office: Office? = none,
-  // For each of that edition's appointments, the last day on which its visitor may come.
+  // For each of that writing's appointments, the last day on which its visitor may come.
   last_day_by_id: Map<Text, Date> = Map(),
   pub readonly export: Export = Export {},
   pub told: Told = Told.new(),
@@ -35,10 +49,12 @@ pub Offers is Json
 
 pub fn Offers.new() -> Offers { Offers { by_id: Map() } }
 
-// Whether there's any sign here of an edition.
-pub fn Offers.has_editions(self) -> Bool { not (@by_id.is_empty() and @latest.months.is_empty()) }
+// Whether there's any sign here of a writing.
+pub fn Offers.shows_a_writing(self) -> Bool {
+  not (@by_id.is_empty() and @latest.months.is_empty())
+}
 
-// Fills in what older versions of the wizard didn't record of their latest edition. `listed` has
+// Fills in what older versions of the wizard didn't record of their last writing. `listed` has
 // the last days that could be read from its file.
 pub fn Offers.complete(edit self, written: Office, take listed: Map<Text, Date>) {
   (@office, @last_day_by_id) = (written, listed)
@@ -71,7 +87,7 @@ pub fn Offers.complete_export(edit self, recovered: Export, written: Office, cal
 
 pub fn Offers.written_months(self) -> [Month] { @latest.months }
 
-// The office to plan for. What's entered applies to every day only until the first edition.
+// The office to plan for. What's entered applies to every day only until the first writing.
 pub fn Offers.office_for(self, entered: Office, today: Date) -> Office {
   entered.from_tomorrow(@office else entered, today)
 }
@@ -112,14 +128,11 @@ pub fn Offers.is_held(self, entry: Entry, months: [Month]) -> Bool {
 // Whether any plan that was given out said that this appointment must or might move.
 pub fn Offers.was_warned(self, appointment: Appointment) -> Bool { @find(appointment) is not none }
 
-// Of two times that can't both be held, the one from the earlier edition is.
-pub fn Offers.edition_of(self, appointment: Appointment) -> Int {
-  @find(appointment)?.edition else 0
-}
+pub fn Offers.rank_of(self, appointment: Appointment) -> Int { @find(appointment)?.rank else 0 }
 
-// Whether this entry has the time that it was given, in this edition or an earlier one.
-pub spec fn Offers.holds_since(self, entry: Entry, months: [Month], edition: Int) -> Bool {
-  @is_held(entry, months) and @edition_of(entry.appointment) <= edition
+// Whether this entry has the time that it was given, at this rank or a lower one.
+pub spec fn Offers.holds_since(self, entry: Entry, months: [Month], rank: Int) -> Bool {
+  @is_held(entry, months) and @rank_of(entry.appointment) <= rank
 }
 
 // Whether it has a given time that counts while this month is possible.
@@ -147,14 +160,14 @@ pub spec fn Offers.follows(self, earlier: Offers, entry: Entry, months: [Month])
   visitor = entry.appointment
   if entry.verdict() is :keep or earlier.is_held(entry, months) {
     @was_warned(visitor) == earlier.was_warned(visitor)
-      and @edition_of(visitor) == earlier.edition_of(visitor)
+      and @rank_of(visitor) == earlier.rank_of(visitor)
       and (@given_to(visitor) is none or @given_to(visitor) == earlier.given_to(visitor))
   } else {
-    every other: Appointment { earlier.edition_of(other) < @edition_of(visitor) }
+    every other: Appointment { earlier.rank_of(other) < @rank_of(visitor) }
   }
 }
 
-// Whether ruling this month out can be what has made a time needless. If the latest edition gave
+// Whether ruling this month out can be what has made a time needless. If the last writing gave
 // the time, that has to have been one of its months.
 pub spec fn Offers.was_for(self, visitor: Appointment, month: Month) -> Bool {
   @is_owed_under(visitor, month) and (not @was_listed(visitor) or @latest.months.has(month))
@@ -233,7 +246,7 @@ pub spec fn Offers.owes_the_kept_nothing(self, made: Plan, calendar: Dates) -> B
 
 // A time that this plan doesn't give is forgotten, or it could come back and displace one of the
 // plan's own. The exception is one that an announcement has made needless, in case that was a slip.
-pub fn Offers.record(edit self, given_out: Plan, calendar: Dates = Dates {}) {
+pub fn Offers.record(edit self, given_out: Plan, calendar: Dates) {
   claim if given_out.has_unique_ids() {
     @has_recorded(given_out)
       and every entry in given_out.entries { @follows(old self, entry, given_out.months) }
@@ -248,7 +261,7 @@ pub fn Offers.record(edit self, given_out: Plan, calendar: Dates = Dates {}) {
   claim if given_out.has_unique_ids() { @told.agrees_with(old @told, given_out.entries) }
   claim @office == given_out.office
 
-  edition = @last_edition() + 1
+  rank = @last_rank() + 1
   otherwise = given_out.under(calendar.marked_except(given_out.months))
   prove is_ruled_out(otherwise, given_out, calendar)
   for done, entry in given_out.entries {
@@ -281,7 +294,7 @@ pub fn Offers.record(edit self, given_out: Plan, calendar: Dates = Dates {}) {
     if entry.verdict() is :keep {
       @call_off(entry.appointment, otherwise.months_that_move(done))
     } else {
-      @give(entry, given_out.months, edition)
+      @give(entry, given_out.months, rank)
     }
   }
 
@@ -303,22 +316,18 @@ spec fn Offers.differs_only_for(self, earlier: Offers, visitor: Appointment) -> 
   }
 }
 
-fn Offers.give(edit self, entry: Entry, months: [Month], edition: Int) {
+fn Offers.give(edit self, entry: Entry, months: [Month], rank: Int) {
   proved require entry.replacement is not some(slot)
     or slot.span.minutes() == entry.appointment.booked.span.minutes()
   claim @differs_only_for(old self, entry.appointment) and @gives(entry)
-  claim @edition_of(entry.appointment)
-    == if (old self).is_held(entry, months) {
-      (old self).edition_of(entry.appointment)
-    } else {
-      edition
-    }
+  claim @rank_of(entry.appointment)
+    == if (old self).is_held(entry, months) { (old self).rank_of(entry.appointment) } else { rank }
 
   visitor = entry.appointment
   @by_id[visitor.id] = Offer {
     booked: visitor.booked,
     replacement: entry.replacement,
-    edition: if @is_held(entry, months) { @edition_of(visitor) } else { edition },
+    rank: if @is_held(entry, months) { @rank_of(visitor) } else { rank },
   }
 }
 
@@ -326,7 +335,7 @@ fn Offers.give(edit self, entry: Entry, months: [Month], edition: Int) {
 fn Offers.call_off(edit self, visitor: Appointment, moves_under: [Month]) {
   claim @differs_only_for(old self, visitor)
   claim @was_warned(visitor) == (old self).was_warned(visitor)
-    and @edition_of(visitor) == (old self).edition_of(visitor)
+    and @rank_of(visitor) == (old self).rank_of(visitor)
     and (@given_to(visitor) is none or @given_to(visitor) == (old self).given_to(visitor))
   claim every month: Month {
     @is_owed_under(visitor, month)
@@ -337,20 +346,20 @@ fn Offers.call_off(edit self, visitor: Appointment, moves_under: [Month]) {
 
   waits_for = moves_under.filter(month => @owed_to(visitor, [month]) is not none)
 
-  // If the latest edition gave the time, it has to have been for one of those months.
+  // If the last writing gave the time, it has to have been for one of those months.
   is_by_announcement = waits_for.any(month => not @was_listed(visitor) or @latest.months.has(month))
   edit offer = @by_id.get(visitor.id) else return
   if is_by_announcement { offer.waits_for = waits_for } else { offer.replacement = none }
 }
 
-// Whether the latest edition said that it must or might move.
+// Whether the last writing said that it must or might move.
 pub fn Offers.was_listed(self, appointment: Appointment) -> Bool {
   @latest.stays_by_id.has(appointment.id)
 }
 
 fn last_day(booked: Slot, given: Slot?) -> Date { max(booked.date, (given else booked).date) }
 
-// How many of the latest edition's appointments aren't in this plan, apart from those that are
+// How many of the last writing's appointments aren't in this plan, apart from those that are
 // over.
 pub fn Offers.count_missing(self, made: Plan, today: Date) -> Size {
   var expected = @last_day_by_id
@@ -376,14 +385,14 @@ fn Verdicts.of(made: Plan) -> Verdicts {
   Verdicts { months: made.months, stays_by_id }
 }
 
-fn Offers.last_edition(self) -> Int {
-  claim result >= 0 and every appointment: Appointment { @edition_of(appointment) <= result }
+fn Offers.last_rank(self) -> Int {
+  claim result >= 0 and every appointment: Appointment { @rank_of(appointment) <= result }
 
   var last = 0
   for _, offer in @by_id {
-    invariant last >= 0 and every id, seen in @by_id { _rest.has(id) or seen.edition <= last }
+    invariant last >= 0 and every id, seen in @by_id { _rest.has(id) or seen.rank <= last }
 
-    last = max(last, offer.edition)
+    last = max(last, offer.rank)
   }
 
   last
@@ -409,7 +418,7 @@ pub spec fn Offers.only_sets_aside(self, earlier: Offers) -> Bool {
   every appointment: Appointment {
     @given_to(appointment) is none
       or (@has_time_of(earlier, appointment)
-        and @edition_of(appointment) >= earlier.edition_of(appointment))
+        and @rank_of(appointment) >= earlier.rank_of(appointment))
   }
 }
 
@@ -419,7 +428,7 @@ pub spec fn Offers.has_time_of(self, earlier: Offers, appointment: Appointment) 
 }
 
 pub spec fn Offers.has_offer_of(self, earlier: Offers, appointment: Appointment) -> Bool {
-  @has_time_of(earlier, appointment) and @edition_of(appointment) == earlier.edition_of(appointment)
+  @has_time_of(earlier, appointment) and @rank_of(appointment) == earlier.rank_of(appointment)
 }
 
 // Whether these offers differ from `other` only in what the rounds have told.
@@ -443,33 +452,64 @@ pub fn Offers.set_aside(edit self, unchanged: Plan, changed: Office, today: Date
     }
   }
 
-  next_edition = @last_edition() + 1
-  for done, entry in unchanged.entries {
+  // Someone else may have been served at such a time, so it goes after all the others.
+  tiers: List<Size> =
+    unchanged.entries.map(entry => if @is_undisturbed(entry, today) { 0 } else { 1 })
+  @demote(unchanged.entries.map(entry => entry.appointment), tiers, today)
+
+  // Those who are turned away from a booking that they were told to keep had no reason to come at
+  // it.
+  for index, entry in unchanged.entries {
     invariant @has_future_times_of(old self, today) and @only_sets_aside(old self)
     invariant if unchanged.has_unique_ids() {
       every i, other in unchanged.entries {
-        if i >= done or (old self).is_undisturbed(other, today) {
-          @by_id.get(other.appointment.id) == (old @by_id).get(other.appointment.id)
+        if tiers[i] == 0 { @has_offer_of(old self, other.appointment) }
+      }
+    }
+
+    visitor = entry.appointment
+    if tiers[index] == 0 or @was_listed(visitor) or entry.standing.is_given_up { continue }
+    if changed.is_closed_on(visitor.booked.date) { @forget_if_passed(visitor, today) }
+  }
+}
+
+// Puts each of these appointments' times behind all those of a lower tier, if it's today or past.
+// Every other time is in tier 0, and the times within a tier keep their order.
+pub fn Offers.demote(edit self, booked: [Appointment], tiers: [Size], today: Date) {
+  claim @has_future_times_of(old self, today)
+  claim every one: Appointment { @has_time_of(old self, one) } and @only_sets_aside(old self)
+  claim if has_unique_ids(booked) {
+    every i, one in booked {
+      if tiers.get(i) == 0 or not (old self).has_passed(one, today) { @has_offer_of(old self, one) }
+    }
+  }
+
+  ranks_per_tier = @last_rank() + 1
+  for index, visitor in booked {
+    invariant @has_future_times_of(old self, today)
+    invariant every one: Appointment { @has_time_of(old self, one) } and @only_sets_aside(old self)
+    invariant if has_unique_ids(booked) {
+      every i, one in booked {
+        if tiers.get(i) == 0 or not (old self).has_passed(one, today) {
+          @by_id.get(one.id) == (old @by_id).get(one.id)
         }
       }
     }
 
-    if @is_undisturbed(entry, today) { continue }
-
-    visitor = entry.appointment
-    was_told_to_keep = not @was_listed(visitor) and not entry.standing.is_given_up
+    if tiers[index] == 0 or not @has_passed(visitor, today) { continue }
     edit offer = @by_id.get(visitor.id) else panic("it has a given time")
-    if was_told_to_keep and changed.is_closed_on(visitor.booked.date) {
-      // They're turned away, and had no reason to come at this time.
-      offer.replacement = none
-    } else {
-      // Someone else may have been served at it, so it goes after all the others.
-      offer.edition += next_edition
-    }
+    offer.rank += tiers[index] * ranks_per_tier
   }
 }
 
-// Puts these bars in place of the latest edition's. If a changed row's given time is today or
+pub fn Offers.forget_if_passed(edit self, visitor: Appointment, today: Date) {
+  claim @has_future_times_of(old self, today) and @only_sets_aside(old self)
+  claim every other: Appointment { other.id == visitor.id or @has_offer_of(old self, other) }
+
+  if @has_passed(visitor, today) { @by_id[visitor.id].replacement = none }
+}
+
+// Puts these bars in place of the last writing's. If a changed row's given time is today or
 // past, it goes after the others.
 pub fn Offers.carry_over(
   edit self,
@@ -489,26 +529,11 @@ pub fn Offers.carry_over(
     }
   }
 
-  next_edition = @last_edition() + 1
-  for index, visitor in booked {
-    invariant every one: Appointment { @has_time_of(old self, one) }
-    invariant if has_unique_ids(booked) {
-      every i, one in booked {
-        if changes.get(i) == :same or not (old self).has_passed(one, today) {
-          @by_id.get(one.id) == (old @by_id).get(one.id)
-        }
-      }
-    }
-
-    if changes[index] is :same or not @has_passed(visitor, today) { continue }
-    edit offer = @by_id.get(visitor.id) else panic("it has a given time")
-    offer.edition += changes[index].rank * next_edition
-  }
-
+  @demote(booked, changes.map(change => change.tier), today)
   @export.bars_by_id = bars_by_id
 }
 
-// Whether the latest edition said that this appointment must or might move, and kept it under no
+// Whether the last writing said that this appointment must or might move, and kept it under no
 // month that's like this one on its day.
 pub fn Offers.was_moved(self, appointment: Appointment, month: Month) -> Bool {
   // The oldest versions didn't record that, so it may have.
@@ -528,9 +553,9 @@ pub fn Offers.is_broken(self, entry: Entry, months: [Month]) -> Bool {
     and entry.replacement != given
 }
 
-// Whether this visitor keeps their booked time where the latest edition said that they couldn't, as
+// Whether this visitor keeps their booked time where the last writing said that they couldn't, as
 // when someone else has canceled.
-pub fn Offers.is_called_off(self, entry: Entry, months: [Month]) -> Bool {
+pub fn Offers.is_put_back(self, entry: Entry, months: [Month]) -> Bool {
   if not @was_warned(entry.appointment) { return false }
   said = @latest.stays_by_id.get(entry.appointment.id) else return false
 

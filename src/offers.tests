@@ -1,5 +1,5 @@
 import ./dates { Candidates, Dates, Month }
-import ./fixtures { booked, day, ministry, month, slot, span }
+import ./fixtures { booked, day, marked_dates, ministry, month, slot, span }
 import ./office { Office }
 import ./propose { Search }
 
@@ -13,7 +13,7 @@ fn late() -> Month { month("02-09", "03-09") }
 
 fn given_out(times: [Str]) -> Offers {
   var given = Offers.new()
-  given.record(planned(times, [early(), late()], Offers.new()))
+  given.record(planned(times, [early(), late()], Offers.new()), marked_dates())
   given
 }
 
@@ -73,7 +73,10 @@ test "a held time that would now run past midnight is reported" {
   var office = ministry()
   office.ramadan.hours = [span("23:00", "24:00")]
   var given = Offers.new()
-  given.record(planned(["02-15 19:00", "02-15 19:00"], [late()], Offers.new(), office))
+  given.record(
+    planned(["02-15 19:00", "02-15 19:00"], [late()], Offers.new(), office),
+    marked_dates(),
+  )
 
   var visits = booked(["02-15 19:00", "02-15 19:00"])
   visits[1].booked = slot("02-15 19:00", 40)
@@ -85,7 +88,7 @@ test "a held time that would now run past midnight is reported" {
 
 test "a time that a later plan withdrew is forgotten, but not that its visitor was warned" {
   var given = given_out(["02-15 08:00"])
-  given.record(planned(["02-15 08:00"], [late()], given, ministry(counters: 0)))
+  given.record(planned(["02-15 08:00"], [late()], given, ministry(counters: 0)), marked_dates())
   appointment = booked(["02-15 08:00"])[0]
   expect given.given_to(appointment) is none and given.was_warned(appointment)
 }
@@ -95,15 +98,13 @@ test "a standby time that a slip released goes back to whoever was given it firs
   visits = booked(["03-12 11:00", "03-09 11:00"])
   search = Search { today: day("01-07"), reach: 7 }
   var given = Offers.new()
-  given.record(propose.make_plan(ministry(), [early(), late()], visits[1..], search, given))
+  given.record(
+    propose.make_plan(ministry(), [early(), late()], visits[1..], search, given),
+    marked_dates(),
+  )
   expect given.given_to(visits[1]) == slot("03-14 11:00")
 
-  marked = Dates {
-    first: Candidates { days: [day("02-08"), day("02-09")] },
-    last: Candidates { days: [day("03-08"), day("03-09")] },
-  }
-
-  given.record(propose.make_plan(ministry(), [late()], visits, search, given), marked)
+  given.record(propose.make_plan(ministry(), [late()], visits, search, given), marked_dates())
   expect given.given_to(visits[0]) == slot("03-14 11:00")
 
   corrected = propose.make_plan(ministry(), [early()], visits, search, given)

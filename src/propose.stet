@@ -64,13 +64,13 @@ pub spec fn still_works(draft: Plan, given: Offers, index: Int, slot: Slot) -> B
   if index < 0 or index >= draft.entries.size { return false }
 
   appointment = draft.entries[index].appointment
-  edition = given.edition_of(appointment)
+  rank = given.rank_of(appointment)
   slot.span.minutes() == appointment.booked.span.minutes()
     and (every possibility, month in draft.months {
       every minute in slot.span.start..slot.span.end {
         draft.entries.count(entry => entry.stays_at(possibility, slot.date, minute))
             + draft.entries.count(
-              entry => given.holds_since(entry, draft.months, edition)
+              entry => given.holds_since(entry, draft.months, rank)
                 and entry.is_offered_at(slot.date, minute)
             )
           < draft.office.capacity(month, slot.date, minute)
@@ -79,8 +79,7 @@ pub spec fn still_works(draft: Plan, given: Offers, index: Int, slot: Slot) -> B
     and every i, entry in draft.entries {
       if i != index and is_same_visitor(entry.appointment, appointment) {
         not may_be_booked_during(entry, slot)
-          and not (given.holds_since(entry, draft.months, edition)
-            and is_offered_during(entry, slot))
+          and not (given.holds_since(entry, draft.months, rank) and is_offered_during(entry, slot))
       }
     }
 }
@@ -302,7 +301,7 @@ fn honor_offers(edit draft: Plan, edit visitors: Visitors, given: Offers, today:
 
     // The oldest go first, so nothing that has been placed is newer than this one.
     prove every entry in draft.entries {
-      entry.replacement is none or given.holds_since(entry, draft.months, held.edition)
+      entry.replacement is none or given.holds_since(entry, draft.months, held.rank)
     }
 
     proof working_is_free(draft, given, held.index, held.slot)
@@ -338,7 +337,7 @@ fn try_giving(edit draft: Plan, edit visitors: Visitors, index: Size, slot: Slot
   true
 }
 
-data Held { index: Size, slot: Slot, edition: Int }
+data Held { index: Size, slot: Slot, rank: Int }
 
 // The times that were given to those who must or might move, oldest first. It leaves out those that
 // are too early.
@@ -347,7 +346,7 @@ fn held_times(draft: Plan, given: Offers, today: Date) -> List<Held> {
     held.index < draft.entries.size
       and draft.entries[held.index].verdict() is not :keep
       and given.owed_to(draft.entries[held.index].appointment, draft.months) == held.slot
-      and given.edition_of(draft.entries[held.index].appointment) == held.edition
+      and given.rank_of(draft.entries[held.index].appointment) == held.rank
       and not draft.entries[held.index].is_too_early(held.slot, today)
   }
 
@@ -359,7 +358,7 @@ fn held_times(draft: Plan, given: Offers, today: Date) -> List<Held> {
     }
   }
 
-  claim every i in 0..result.size, j in 0..i { result[j].edition <= result[i].edition }
+  claim every i in 0..result.size, j in 0..i { result[j].rank <= result[i].rank }
 
   var times = List<Held>()
   for index, entry in draft.entries {
@@ -374,11 +373,11 @@ fn held_times(draft: Plan, given: Offers, today: Date) -> List<Held> {
     if entry.verdict() is not :keep
         and given.owed_to(entry.appointment, draft.months) is some(slot)
         and not entry.is_too_early(slot, today) {
-      times.push(Held { index, slot, edition: given.edition_of(entry.appointment) })
+      times.push(Held { index, slot, rank: given.rank_of(entry.appointment) })
     }
   }
 
-  times.sort_by_int(held => held.edition)
+  times.sort_by_int(held => held.rank)
   times
 }
 

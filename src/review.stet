@@ -82,12 +82,12 @@ pub fn show_tabs(name: Str, titles: [Text], edit tab: Size) {
 }
 
 fn cell(app: App, entry: Entry, column: Size) {
-  is_called_off = app.given.is_called_off(entry, app.current().plan.months)
+  is_put_back = app.given.is_put_back(entry, app.current().plan.months)
   match column {
-    0 => ui.label(entry.appointment.id, style: if is_called_off { alarm } else { Style {} })
+    0 => ui.label(entry.appointment.id, style: if is_put_back { alarm } else { Style {} })
     1 => ui.label(entry.appointment.name)
     2 => ui.label(entry.appointment.booked.label())
-    _ if entry.verdict() is :keep and is_called_off => ui.label("as booked after all", style: alarm)
+    _ if entry.verdict() is :keep and is_put_back => ui.label("as booked after all", style: alarm)
     _ if entry.verdict() is :keep => ui.label("as booked", style: Style { dim: true })
     _ if entry.replacement is some(slot) => ui.label(
       "{slot.label()}{if app.given.is_held(entry, app.current().plan.months) { " held" } else { "" }}"
@@ -128,8 +128,8 @@ pub fn show_warnings(current: Summary) {
     ui.label("Times given out that no longer work: {current.broken_offers}", style: alarm)
   }
 
-  if current.called_off > 0 {
-    ui.label("Moves given out that are now off: {current.called_off}", style: alarm)
+  if current.put_back > 0 {
+    ui.label("Moves given out that are now off: {current.put_back}", style: alarm)
   }
 
   if current.missing > 0 {

@@ -30,7 +30,7 @@ pub type Summary {
   // How many times that were given out no longer work.
   pub readonly broken_offers: Size,
   // How many visitors keep a time that the last file said they couldn't.
-  pub readonly called_off: Size,
+  pub readonly put_back: Size,
   // How many appointments that the last file had, and that aren't over, have gone from the export.
   pub readonly missing: Size,
   // The positions in the plan of those who are due a notice, by booked time.
@@ -68,7 +68,7 @@ pub fn Summary.new(take made: Plan, given: Offers, today: Date, is_final: Bool) 
   due = only_due(order, made, given.told, today)
 
   // Those whose move is off come first in the review, since they have to be found and told.
-  order.sort_by_int(index => Int(not given.is_called_off(made.entries[index], made.months)))
+  order.sort_by_int(index => Int(not given.is_put_back(made.entries[index], made.months)))
   groups = Group.all.map(group => order.filter(index => {
     belongs(group, made.entries[index].verdict(), made.entries[index].replacement is not none)
   }))
@@ -76,10 +76,10 @@ pub fn Summary.new(take made: Plan, given: Offers, today: Date, is_final: Bool) 
   totals =
     List.filled_by(made.months.size, possibility => count_outcomes(made.entries, possibility))
   broken_offers = made.entries.count(entry => given.is_broken(entry, made.months))
-  called_off = made.entries.count(entry => given.is_called_off(entry, made.months))
+  put_back = made.entries.count(entry => given.is_put_back(entry, made.months))
   missing = given.count_missing(made, today)
   sent = if is_final { notices.for_affected(made, 0, given) } else { [] }
-  Summary { plan: made, totals, broken_offers, called_off, missing, due, notices: sent, groups }
+  Summary { plan: made, totals, broken_offers, put_back, missing, due, notices: sent, groups }
 }
 
 // The positions in the plan of a group's entries, in the order that they're shown.

@@ -1,5 +1,5 @@
 import ./appointments { Appointment }
-import ./fixtures { booked, day, ministry, month, slot }
+import ./fixtures { booked, day, marked_dates, ministry, month, slot }
 
 test "a start is read exactly, and the length stays the same" (start: slots.Minute) {
   text = " 2027-02-17  {slots.time_text(start)} "
@@ -36,7 +36,7 @@ fn Desk.shown(self) -> Plan {
   propose.make_plan(ministry(@counters), months, @visits, @search(), @given)
 }
 
-fn Desk.write(edit self) { @given.record(@shown()) }
+fn Desk.write(edit self) { @given.record(@shown(), marked_dates()) }
 
 // Everyone's replacement, once this start is typed for the first appointment.
 fn Desk.typing(self, start: Str) -> List<Text> {

@@ -72,10 +72,10 @@ spec fn is_moved_by(entry: Entry, offset: Int, today: Date) -> Bool {
 proof fn working_is_free(draft: Plan, given: Offers, index: Size, slot: Slot) {
   require index < draft.entries.size
 
-  spec edition = given.edition_of(draft.entries[index].appointment)
+  spec rank = given.rank_of(draft.entries[index].appointment)
 
   require every entry in draft.entries {
-    entry.replacement is none or given.holds_since(entry, draft.months, edition)
+    entry.replacement is none or given.holds_since(entry, draft.months, rank)
   }
 
   claim if still_works(draft, given, index, slot) {
@@ -86,7 +86,7 @@ proof fn working_is_free(draft: Plan, given: Offers, index: Size, slot: Slot) {
 
   prove every minute: Int {
     draft.entries.count(
-      entry => given.holds_since(entry, draft.months, edition)
+      entry => given.holds_since(entry, draft.months, rank)
         and entry.is_offered_at(slot.date, minute)
     ) == draft.entries.count(entry => entry.is_offered_at(slot.date, minute))
   }
@@ -100,12 +100,12 @@ proof fn stays_unworkable(later: Plan, earlier: Plan, given: Offers, index: Int,
   }
 
   if later.adds_to(earlier) and still_works(later, given, index, slot) {
-    edition = given.edition_of(earlier.entries[index].appointment)
+    rank = given.rank_of(earlier.entries[index].appointment)
     prove every possibility, month in earlier.months {
       every minute in slot.span.start..slot.span.end {
         earlier.entries.count(entry => entry.stays_at(possibility, slot.date, minute))
             + earlier.entries.count(
-              entry => given.holds_since(entry, earlier.months, edition)
+              entry => given.holds_since(entry, earlier.months, rank)
                 and entry.is_offered_at(slot.date, minute)
             )
           < earlier.office.capacity(month, slot.date, minute)
@@ -115,9 +115,9 @@ proof fn stays_unworkable(later: Plan, earlier: Plan, given: Offers, index: Int,
       count_at_most(
         earlier.entries,
         later.entries,
-        entry => given.holds_since(entry, earlier.months, edition)
+        entry => given.holds_since(entry, earlier.months, rank)
           and entry.is_offered_at(slot.date, minute),
-        entry => given.holds_since(entry, earlier.months, edition)
+        entry => given.holds_since(entry, earlier.months, rank)
           and entry.is_offered_at(slot.date, minute),
       )
     }
@@ -139,11 +139,9 @@ proof fn fewer_rivals_still_works(
   }
 
   // Each time that's in its way now was in its way before.
-  edition = given.edition_of(draft.entries[index].appointment)
+  rank = given.rank_of(draft.entries[index].appointment)
   prove every entry in draft.entries {
-    if held.holds_since(entry, draft.months, edition) {
-      given.holds_since(entry, draft.months, edition)
-    }
+    if held.holds_since(entry, draft.months, rank) { given.holds_since(entry, draft.months, rank) }
   }
 }
 

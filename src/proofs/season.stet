@@ -34,7 +34,7 @@ spec fn is_oldest(given: Offers, written: Plan, entry: Entry) -> Bool {
     other.verdict() is :keep
       or other.replacement is not none
       or given.given_to(other.appointment) is none
-      or given.edition_of(entry.appointment) < given.edition_of(other.appointment)
+      or given.rank_of(entry.appointment) < given.rank_of(other.appointment)
   }
 }
 
@@ -145,7 +145,7 @@ proof fn movers_may_move(later: Plan, written: Plan, index: Size) {
   }
 }
 
-// Whether `after` is `before`, with `later` recorded as an edition.
+// Whether `after` is `before`, with `later` recorded as a writing.
 spec fn is_rewritten(after: Offers, before: Offers, later: Plan, calendar: Dates) -> Bool {
   after.has_recorded(later)
     and after.has_called_off(before, later, calendar)
@@ -187,7 +187,7 @@ proof fn rewriting_still_owes(
 
   claim is_owed(after, written, index, possible)
   claim after.given_to(visitor) == before.given_to(visitor)
-    and after.edition_of(visitor) == before.edition_of(visitor)
+    and after.rank_of(visitor) == before.rank_of(visitor)
 
   if later.entries[index].verdict() is :keep {
     prove every otherwise: Plan {
@@ -241,7 +241,7 @@ proof fn rewriting_protects(
     if entry.replacement is not none and may_move(written, i, possible) {
       is_owed(after, written, i, possible)
         and after.given_to(entry.appointment) == entry.replacement
-        and after.edition_of(entry.appointment) == before.edition_of(entry.appointment)
+        and after.rank_of(entry.appointment) == before.rank_of(entry.appointment)
     }
   } by {
     if entry.replacement is not none and may_move(written, i, possible) {
@@ -366,11 +366,11 @@ proof fn protected_time_works(later: Plan, written: Plan, given: Offers, index: 
   require later.entries[index].replacement != slot, later.entries[index].verdict() is not :keep
   claim still_works(later, given, index, slot)
 
-  edition = given.edition_of(later.entries[index].appointment)
+  rank = given.rank_of(later.entries[index].appointment)
 
   // Each time that's as old as this one was in the written plan, beside it.
   prove every i, entry in later.entries {
-    if given.holds_since(entry, later.months, edition) {
+    if given.holds_since(entry, later.months, rank) {
       i != index and written.entries[i].replacement == entry.replacement
     }
   }
@@ -379,7 +379,7 @@ proof fn protected_time_works(later: Plan, written: Plan, given: Offers, index: 
     every minute in slot.span.start..slot.span.end {
       later.entries.count(entry => entry.stays_at(possibility, slot.date, minute))
           + later.entries.count(
-            entry => given.holds_since(entry, later.months, edition)
+            entry => given.holds_since(entry, later.months, rank)
               and entry.is_offered_at(slot.date, minute)
           )
         < later.office.capacity(month, slot.date, minute)
@@ -398,7 +398,7 @@ proof fn protected_time_works(later: Plan, written: Plan, given: Offers, index: 
       count_at_most(
         later.entries,
         others,
-        entry => given.holds_since(entry, later.months, edition)
+        entry => given.holds_since(entry, later.months, rank)
           and entry.is_offered_at(slot.date, minute),
         entry => entry.is_offered_at(slot.date, minute),
       )
