@@ -85,7 +85,8 @@ pub type App {
   claim if @summary is some(shown) {
     every date: Date {
       if date <= @today {
-        shown.plan.office.hours_on(date) == (@given.office else @setup.office).hours_on(date)
+        shown.plan.office.hours_on(date)
+          == (@given.writing.office else @setup.office).hours_on(date)
       }
     }
   }
@@ -97,9 +98,9 @@ pub type App {
   }
   // While nothing has changed since then, no time that was given out is set aside.
   claim if @summary is some(shown)
-      and @given.office is some(written)
+      and @given.writing.office is some(written)
       and written.is_unchanged_by(@setup.office, @today)
-      and @given.export.is_same_as(@appointments) {
+      and @given.writing.export.is_same_as(@appointments) {
         shown.plan.office == written and propose.keeps_the_rules(shown.plan, @given, @today)
       }
   claim if @summary is some(shown) {
@@ -120,7 +121,7 @@ pub type App {
     every entry in shown.plan.entries { entry.standing == @given.told.standing(entry.appointment) }
   }
   // An unwritten change to the office sets aside no time that would be held without it.
-  claim if @summary is some(shown) and @given.office is some(written) {
+  claim if @summary is some(shown) and @given.writing.office is some(written) {
     carried = carry_over(@appointments, @setup, @given, @today)
     if propose.hold_times(
       written,
@@ -137,7 +138,7 @@ pub type App {
     identical(
       shown.plan,
       propose.make_plan(
-        @given.office_for(@setup.office, @today),
+        @given.writing.office_for(@setup.office, @today),
         @setup.dates.months(),
         @appointments,
         Search { today: @today, reach: @setup.reach },
@@ -171,10 +172,10 @@ fn times_to_hold(
   today: Date,
 ) -> Frozen<Offers> {
   claim result.has_future_times_of(given, today) and identical(result.told, given.told)
-  claim result.only_sets_aside(given) and identical(result.export, given.export)
+  claim result.only_sets_aside(given) and identical(result.writing.export, given.writing.export)
 
   // A time that would be held without the change keeps its place.
-  claim if has_unique_ids(booked) and given.office is some(written) {
+  claim if has_unique_ids(booked) and given.writing.office is some(written) {
     if propose.hold_times(written, entered.dates.months(), booked, given, today) returns unchanged {
       every entry in unchanged.0.entries {
         if given.is_undisturbed(entry, today) { result.has_offer_of(given, entry.appointment) }
@@ -182,8 +183,8 @@ fn times_to_hold(
     }
   }
 
-  in_force = given.office_for(entered.office, today)
-  written = given.office else return given
+  in_force = given.writing.office_for(entered.office, today)
+  written = given.writing.office else return given
   if in_force == written or not booked.any(one => given.has_passed(one, today)) { return given }
 
   (unchanged, _) = propose.hold_times(written, entered.dates.months(), booked, given, today)
@@ -198,7 +199,7 @@ fn summarize(
   given: Frozen<Offers>,
   today: Date,
 ) -> Frozen<Summary> {
-  claim if has_unique_ids(booked) and given.office is some(written) {
+  claim if has_unique_ids(booked) and given.writing.office is some(written) {
     carried = carry_over(booked, entered, given, today)
     if propose.hold_times(
       written,
@@ -220,7 +221,7 @@ fn summarize(
   claim entered.dates.leaves(result.plan.months)
 
   search = Search { today, reach: entered.reach }
-  in_force = given.office_for(entered.office, today)
+  in_force = given.writing.office_for(entered.office, today)
   carried = carry_over(booked, entered, given, today)
   held = times_to_hold(booked, entered, carried, today)
   made = propose.make_plan(in_force, entered.dates.months(), booked, search, held)
@@ -405,13 +406,13 @@ pub fn App.give_out(edit self) -> Documents {
 
   claim @setup == old @setup and @today == old @today
   claim @step == old @step and @appointments == old @appointments
-  claim @given.office == (old self).current().plan.office
+  claim @given.writing.office == (old self).current().plan.office
   claim @given.has_recorded((old self).current().plan)
   spec made = (old self).current().plan
   claim every entry in made.entries { @given.follows(old @given, entry, made.months) }
   claim @given.has_called_off(old @given, made, @setup.dates)
   claim @given.owes_the_kept_nothing(made, @setup.dates)
-  claim @given.export.is_of(made) and @given.written_months() == made.months
+  claim @given.writing.export.is_of(made) and @given.writing.months == made.months
   claim @given.told.agrees_with(old @given.told, (old self).current().plan.entries)
 
   shown = @current()
@@ -492,12 +493,13 @@ pub fn App.hold_typed(edit self, index: Size, slot: Slot) {
       and @given.has_recorded(made)
       and @given.has_called_off(old @given, made, @setup.dates)
       and @given.owes_the_kept_nothing(made, @setup.dates)
-      and @given.export.is_of(made)
-      and @given.written_months() == made.months
+      and @given.writing.export.is_of(made)
+      and @given.writing.months == made.months
   }
 
   claim if succeeds {
-    @given.office == shown.office and @given.told.agrees_with(old @given.told, shown.entries)
+    @given.writing.office == shown.office
+      and @given.told.agrees_with(old @given.told, shown.entries)
   }
 
   claim @setup == old @setup and @today == old @today
@@ -506,7 +508,7 @@ pub fn App.hold_typed(edit self, index: Size, slot: Slot) {
   search = Search { today: @today, reach: @setup.reach }
   made = typed.plan_with(@current().plan, @given, search, index, slot)
   @given.edit_value(given => given.record(made, @setup.dates))
-  prove @given.export.is_same_as(@appointments)
+  prove @given.writing.export.is_same_as(@appointments)
     and made.office.is_unchanged_by(@setup.office, @today)
   @summary = summarize(@appointments, @setup, @given, @today)
   proof plan.stays_first_come(made, shown)
@@ -571,7 +573,7 @@ pub fn App.tell(edit self, round: Round) {
   told.record(round)
   marked = @setup.dates.marked_months()
   if marked != @setup.dates.months() {
-    in_force = @given.office_for(@setup.office, @today)
+    in_force = @given.writing.office_for(@setup.office, @today)
     carried = carry_over(@appointments, @setup, @given, @today)
     reserve.reserve_counters(edit told, carried, in_force, marked, @appointments)
   }

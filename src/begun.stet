@@ -20,17 +20,17 @@ pub fn carry_over(
   given: Frozen<Offers>,
   today: Date,
 ) -> Frozen<Offers> {
-  claim identical(result.told, given.told) and result.office == given.office
-  claim if given.office is some(written)
+  claim identical(result.told, given.told) and result.writing.office == given.writing.office
+  claim if given.writing.office is some(written)
       and written.is_unchanged_by(entered.office, today)
-      and given.export.is_same_as(booked) {
+      and given.writing.export.is_same_as(booked) {
     identical(result, given)
   }
 
   // No time is dropped. One goes after the others only if its row has changed and its day has
   // begun.
   claim every one: Appointment { result.has_time_of(given, one) }
-  claim if has_unique_ids(booked) and given.export.changes_in(booked) returns changes {
+  claim if has_unique_ids(booked) and given.writing.export.changes_in(booked) returns changes {
     every i, one in booked {
       if changes.get(i) == :same or not given.has_passed(one, today) {
         result.has_offer_of(given, one)
@@ -43,7 +43,7 @@ pub fn carry_over(
     every one in booked {
       one.booked.date <= today
         or given.has_passed(one, today)
-        or not result.export.bars_by_id.has(one.id)
+        or not result.writing.export.bars_by_id.has(one.id)
     }
   }
 
@@ -52,17 +52,17 @@ pub fn carry_over(
     expected = bars_until_today(booked, given, entered.office.closed_days, entered.dates, today)
     every one in booked {
       if one.booked.date <= today {
-        bars_on(one, result.export.bars_by_id) == bars_on(one, expected)
+        bars_on(one, result.writing.export.bars_by_id) == bars_on(one, expected)
       }
     }
   }
 
   until_today = bars_until_today(booked, given, entered.office.closed_days, entered.dates, today)
-  written = given.office else return given
-  in_force = given.office_for(entered.office, today)
-  if in_force == written and given.export.is_same_as(booked) { return given }
+  written = given.writing.office else return given
+  in_force = given.writing.office_for(entered.office, today)
+  if in_force == written and given.writing.export.is_same_as(booked) { return given }
 
-  changes = given.export.changes_in(booked)
+  changes = given.writing.export.changes_in(booked)
   after_today = bars_after_today(booked, changes, given, in_force, entered.dates, today)
   var bars_by_id = Map<Text, Bars>()
   for done, one in booked {
@@ -120,19 +120,19 @@ pub fn bars_until_today(
   calendar: Dates,
   today: Date,
 ) -> Map<Text, Bars> {
-  claim if given.office is none or given.export.is_same_as(booked) {
-    identical(result, given.export.bars_by_id)
+  claim if given.writing.office is none or given.writing.export.is_same_as(booked) {
+    identical(result, given.writing.export.bars_by_id)
   }
 
-  written = given.office else return given.export.bars_by_id
-  if given.export.is_same_as(booked) { return given.export.bars_by_id }
+  written = given.writing.office else return given.writing.export.bars_by_id
+  if given.writing.export.is_same_as(booked) { return given.writing.export.bars_by_id }
 
   office = Office { ..written, closed_days: copy closed_days }
-  changes = given.export.changes_in(booked)
-  days = given.export.changed_days(booked)
+  changes = given.writing.export.changes_in(booked)
+  days = given.writing.export.changed_days(booked)
   rows = rows_where(booked, changes, one => one.booked.date <= today and days.has(one.booked.date))
   served = Served.on(days_of(rows), booked, changes, given, office, calendar.months())
-  var bars_by_id = copy given.export.bars_by_id
+  var bars_by_id = copy given.writing.export.bars_by_id
   for row in rows {
     if row.change is :new { _ = bars_by_id.swap_remove(row.appointment.id) }
   }
@@ -169,10 +169,12 @@ fn bars_after_today(
 
   if early.is_empty() { return Map() }
 
-  days = given.export.changed_days(booked).intersection(days_of(early))
+  days = given.writing.export.changed_days(booked).intersection(days_of(early))
   rows = rows_where(booked, changes, one => days.has(one.booked.date))
-  var bars_by_id =
-    Map.of(early, row => (row.appointment.id, bars_on(row.appointment, given.export.bars_by_id)))
+  var bars_by_id = Map.of(
+    early,
+    row => (row.appointment.id, bars_on(row.appointment, given.writing.export.bars_by_id)),
+  )
   for month in calendar.marked_months() {
     stayed = who_stayed(days, given, office, month)
     movers = early.filter(row => row.was_moved(stayed, given, month))
@@ -188,8 +190,8 @@ fn days_of(rows: [Row]) -> Set<Date> { Set.of(rows.map(row => row.appointment.bo
 // Who could stay on these days if the export hadn't changed. An announcement or a closed day may
 // have changed that since the last writing.
 fn unchanged_plan(days: Set<Date>, given: Offers, office: Office, months: [Month]) -> Plan {
-  rows = given.export.rows.filter(row => days.has(row.booked.date))
-  Plan.new(office, months, rows, given.told, given.export.bars_by_id)
+  rows = given.writing.export.rows.filter(row => days.has(row.booked.date))
+  Plan.new(office, months, rows, given.told, given.writing.export.bars_by_id)
 }
 
 // The ids of those who have a counter in that plan.
@@ -204,7 +206,9 @@ fn who_stayed(days: Set<Date>, given: Offers, office: Office, month: Month) -> S
 
 // Whether the last writing moved this booking, and only the export could put it back.
 fn Row.was_moved(self, stayed: Set<Text>, given: Offers, month: Month) -> Bool {
-  @change is not :new and not stayed.has(@appointment.id) and given.was_moved(@appointment, month)
+  @change is not :new
+    and not stayed.has(@appointment.id)
+    and not given.writing.keeps_under(@appointment, month)
 }
 
 // The given times that come before any booking which had no counter, and whose they are.
@@ -324,9 +328,9 @@ pub fn recover_export(
     change: :same,
   })
 
-  for month in given.written_months() {
+  for month in given.writing.months {
     movers = recovered.rows.filter(
-      one => given.was_moved(one, month) and not given.told.standing(one).is_given_up
+      one => not given.writing.keeps_under(one, month) and not given.told.standing(one).is_given_up
     )
     refused = Map.of(movers, one => (one.id, Obstacle.too_late))
     bar(edit recovered.bars_by_id, rows, refused, given, written, month)

@@ -36,8 +36,8 @@ pub fn open(folder: Path, source: Path, booked: [Appointment]) -> (io.Lock, Save
 
   check_is_safe(folder, source)
   var saved = load(folder)
-  if saved.given.office is none { upgrade(folder, edit saved) }
-  if not saved.given.export.is_recorded { recover_export(folder, edit saved, booked) }
+  if saved.given.writing.office is none { upgrade(folder, edit saved) }
+  if not saved.given.writing.export.is_recorded { recover_export(folder, edit saved, booked) }
   (lock, saved)
 }
 
@@ -55,7 +55,7 @@ fn upgrade(folder: Path, edit saved: Saved) {
 // Nor did they record the export. As above, changes.csv may have gone.
 fn recover_export(folder: Path, edit saved: Saved, booked: [Appointment]) {
   earlier = copy saved.given
-  written = earlier.office else return
+  written = earlier.writing.office else return
   listed = documents.read_appointments(io.read("{folder}/{changes_file}").utf8_lossy()) catch _ {
     []
   }

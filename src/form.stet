@@ -25,7 +25,9 @@ pub fn show(edit app: App, season: Season) {
 
   ui.column(() => {
     ui.text("{question} Enter goes to the next line.")
-    if app.given.office is not none { ui.text(from_tomorrow(season), style: Style { bold: true }) }
+    if app.given.writing.office is not none {
+      ui.text(from_tomorrow(season), style: Style { bold: true })
+    }
   })
 
   ui.component(season.name, () => ui.column(() => inputs(edit app, season)))

@@ -16,8 +16,9 @@ import ./office { Office }
 import ./plan { Bars, Entry, Plan }
 import ./slots { Slot, Span }
 import ./told { Told }
+import ./writing { Writing }
 
-data Offer {
+pub data Offer {
   booked: Slot,
   replacement: Slot?,
   // Of two times that can't both be held, the one with the lower rank is. A writing ranks its new
@@ -30,66 +31,87 @@ data Offer {
 
 pub Offer is Json { rank as "edition" }
 
-// What a writing said: its possibilities, and under which of them each appointment that must or
-// might move keeps its booked time.
-data Verdicts { months: List<Month> = [], stays_by_id: Map<Text, List<Bool>> = Map() }
-
 pub type Offers {
   by_id: Map<Text, Offer>,
-  latest: Verdicts = Verdicts {},
-  // The office that the last writing was planned for. There's none before the first.
-  pub readonly office: Office? = none,
-  // For each of that writing's appointments, the last day on which its visitor may come.
-  last_day_by_id: Map<Text, Date> = Map(),
-  pub readonly export: Export = Export {},
+  pub readonly writing: Writing = Writing {},
   pub told: Told = Told.new(),
 }
 
-pub Offers is Json
+// How plan.json has it.
+pub data Layout {
+  by_id: Map<Text, Offer>,
+  latest: Verdicts = Verdicts {},
+  office: Office? = none,
+  last_day_by_id: Map<Text, Date> = Map(),
+  export: Export = Export {},
+  told: Told = Told.new(),
+}
+
+pub Layout is Json
+
+pub data Verdicts { months: List<Month> = [], stays_by_id: Map<Text, List<Bool>> = Map() }
+
+pub Offers is StandIn {
+  fn stand_in(self) -> Layout {
+    Layout {
+      by_id: @by_id,
+      latest: Verdicts { months: @writing.months, stays_by_id: @writing.stays_by_id },
+      office: @writing.office,
+      last_day_by_id: @writing.last_day_by_id,
+      export: @writing.export,
+      told: @told,
+    }
+  }
+
+  fn from_stand_in(take saved: Layout) -> Offers? {
+    writing = Writing {
+      office: saved.office,
+      months: saved.latest.months,
+      export: saved.export,
+      stays_by_id: saved.latest.stays_by_id,
+      last_day_by_id: saved.last_day_by_id,
+    }
+
+    Offers { by_id: saved.by_id, writing, told: saved.told }
+  }
+}
 
 pub fn Offers.new() -> Offers { Offers { by_id: Map() } }
 
 // Whether there's any sign here of a writing.
 pub fn Offers.shows_a_writing(self) -> Bool {
-  not (@by_id.is_empty() and @latest.months.is_empty())
+  not (@by_id.is_empty() and @writing.months.is_empty())
 }
 
 // Fills in what older versions of the wizard didn't record of their last writing. `listed` has
 // the last days that could be read from its file.
 pub fn Offers.complete(edit self, written: Office, take listed: Map<Text, Date>) {
-  (@office, @last_day_by_id) = (written, listed)
+  (@writing.office, @writing.last_day_by_id) = (written, listed)
   for id, offer in @by_id {
-    if @latest.stays_by_id.has(id) {
-      @last_day_by_id[id] = last_day(offer.booked, offer.replacement)
+    if @writing.stays_by_id.has(id) {
+      @writing.last_day_by_id[id] = last_day(offer.booked, offer.replacement)
     }
   }
 }
 
 // Whether what they did record is true of this appointment.
 pub fn Offers.may_have_listed(self, appointment: Appointment) -> Bool {
-  @last_day_by_id.get(appointment.id) == last_day(appointment.booked, @given_to(appointment))
-    and (@was_warned(appointment) or not @was_listed(appointment))
+  @writing.last_day_by_id.get(appointment.id) == @last_day_of(appointment)
+    and (@was_warned(appointment) or not @writing.lists_as_mover(appointment))
 }
 
 // Those versions also went on holding the times of the visitors whom they kept.
 pub fn Offers.complete_export(edit self, recovered: Export, written: Office, calendar: Dates) {
-  @export = recovered
-  if @latest.months.is_empty() { return }  // The oldest didn't record who those were.
+  @writing.export = recovered
+  if @writing.months.is_empty() { return }  // The oldest didn't record who those were.
 
-  ruled_out = calendar.marked_except(@latest.months)
+  ruled_out = calendar.marked_except(@writing.months)
   otherwise = Plan.new(written, ruled_out, recovered.rows, @told, recovered.bars_by_id)
   for index, visitor in recovered.rows {
-    if @was_listed(visitor) { continue }
+    if @writing.lists_as_mover(visitor) { continue }
     @call_off(visitor, otherwise.months_that_move(index))
-    @last_day_by_id[visitor.id] = last_day(visitor.booked, @given_to(visitor))
+    @writing.last_day_by_id[visitor.id] = @last_day_of(visitor)
   }
-}
-
-pub fn Offers.written_months(self) -> [Month] { @latest.months }
-
-// The office to plan for. What's entered applies to every day only until the first writing.
-pub fn Offers.office_for(self, entered: Office, today: Date) -> Office {
-  entered.from_tomorrow(@office else entered, today)
 }
 
 // An offer lapses if the appointment has since been booked for another time. If only its length has
@@ -170,7 +192,8 @@ pub spec fn Offers.follows(self, earlier: Offers, entry: Entry, months: [Month])
 // Whether ruling this month out can be what has made a time needless. If the last writing gave
 // the time, that has to have been one of its months.
 pub spec fn Offers.was_for(self, visitor: Appointment, month: Month) -> Bool {
-  @is_owed_under(visitor, month) and (not @was_listed(visitor) or @latest.months.has(month))
+  @is_owed_under(visitor, month)
+    and (not @writing.lists_as_mover(visitor) or @writing.months.has(month))
 }
 
 // Whether a visitor who is kept is still owed their time just under the ruled-out months that would
@@ -215,7 +238,7 @@ pub spec fn Offers.remembers_the_kept(self, earlier: Offers, made: Plan, otherwi
 
   every index, entry in made.entries {
     if entry.verdict() is :keep {
-      not @was_listed(entry.appointment)
+      not @writing.lists_as_mover(entry.appointment)
         and @remembers(earlier, entry.appointment, otherwise, index)
     }
   }
@@ -256,10 +279,10 @@ pub fn Offers.record(edit self, given_out: Plan, calendar: Dates) {
     @has_called_off(old self, given_out, calendar) and @owes_the_kept_nothing(given_out, calendar)
   }
 
-  claim if given_out.has_unique_ids() { @export.is_of(given_out) }
-  claim @written_months() == given_out.months
+  claim if given_out.has_unique_ids() { @writing.export.is_of(given_out) }
+  claim @writing.months == given_out.months
   claim if given_out.has_unique_ids() { @told.agrees_with(old @told, given_out.entries) }
-  claim @office == given_out.office
+  claim @writing.office == given_out.office
 
   rank = @last_rank() + 1
   otherwise = given_out.under(calendar.marked_except(given_out.months))
@@ -299,13 +322,7 @@ pub fn Offers.record(edit self, given_out: Plan, calendar: Dates) {
   }
 
   @told.forget_rebooked(given_out.entries)
-  @latest = Verdicts.of(given_out)
-  @office = given_out.office
-  @export = Export.of(given_out)
-  @last_day_by_id = Map.of(given_out.entries, entry => {
-    (entry.appointment.id, last_day(entry.appointment.booked, @given_to(entry.appointment)))
-  })
-
+  @writing = Writing.of(given_out, self)
   prove if given_out.has_unique_ids() { @remembers_the_kept(old self, given_out, otherwise) }
   proof only_an_announcement_remembers(self, old self, given_out, otherwise, calendar)
 }
@@ -347,43 +364,18 @@ fn Offers.call_off(edit self, visitor: Appointment, moves_under: [Month]) {
   waits_for = moves_under.filter(month => @owed_to(visitor, [month]) is not none)
 
   // If the last writing gave the time, it has to have been for one of those months.
-  is_by_announcement = waits_for.any(month => not @was_listed(visitor) or @latest.months.has(month))
+  is_by_announcement =
+    waits_for.any(month => not @writing.lists_as_mover(visitor) or @writing.months.has(month))
   edit offer = @by_id.get(visitor.id) else return
   if is_by_announcement { offer.waits_for = waits_for } else { offer.replacement = none }
 }
 
-// Whether the last writing said that it must or might move.
-pub fn Offers.was_listed(self, appointment: Appointment) -> Bool {
-  @latest.stays_by_id.has(appointment.id)
+// The last day on which its visitor may come.
+pub fn Offers.last_day_of(self, appointment: Appointment) -> Date {
+  last_day(appointment.booked, @given_to(appointment))
 }
 
 fn last_day(booked: Slot, given: Slot?) -> Date { max(booked.date, (given else booked).date) }
-
-// How many of the last writing's appointments aren't in this plan, apart from those that are
-// over.
-pub fn Offers.count_missing(self, made: Plan, today: Date) -> Size {
-  var expected = @last_day_by_id
-  for entry in made.entries { _ = expected.swap_remove(entry.appointment.id) }
-  expected.count((_, day) => day >= today)
-}
-
-fn Verdicts.of(made: Plan) -> Verdicts {
-  claim result.months == made.months
-  claim if made.has_unique_ids() {
-    every entry in made.entries {
-      if entry.verdict() is :keep { not result.stays_by_id.has(entry.appointment.id) }
-    }
-  }
-
-  var stays_by_id = Map<Text, List<Bool>>()
-  for entry in made.entries {
-    if entry.verdict() is not :keep {
-      stays_by_id[entry.appointment.id] = List.filled_by(made.months.size, at => entry.keeps(at))
-    }
-  }
-
-  Verdicts { months: made.months, stays_by_id }
-}
 
 fn Offers.last_rank(self) -> Int {
   claim result >= 0 and every appointment: Appointment { @rank_of(appointment) <= result }
@@ -445,7 +437,7 @@ pub fn Offers.is_undisturbed(self, entry: Entry, today: Date) -> Bool {
 // plan without that change.
 pub fn Offers.set_aside(edit self, unchanged: Plan, changed: Office, today: Date) {
   claim @has_future_times_of(old self, today) and identical(@told, old @told)
-  claim @only_sets_aside(old self) and identical(@export, old @export)
+  claim @only_sets_aside(old self) and identical(@writing.export, old @writing.export)
   claim if unchanged.has_unique_ids() {
     every entry in unchanged.entries {
       if (old self).is_undisturbed(entry, today) { @has_offer_of(old self, entry.appointment) }
@@ -468,7 +460,10 @@ pub fn Offers.set_aside(edit self, unchanged: Plan, changed: Office, today: Date
     }
 
     visitor = entry.appointment
-    if tiers[index] == 0 or @was_listed(visitor) or entry.standing.is_given_up { continue }
+    if tiers[index] == 0 or @writing.lists_as_mover(visitor) or entry.standing.is_given_up {
+      continue
+    }
+
     if changed.is_closed_on(visitor.booked.date) { @forget_if_passed(visitor, today) }
   }
 }
@@ -518,8 +513,8 @@ pub fn Offers.carry_over(
   take bars_by_id: Map<Text, Bars>,
   today: Date,
 ) {
-  claim identical(@told, old @told) and @office == old @office
-  claim identical(@export.bars_by_id, old bars_by_id)
+  claim identical(@told, old @told) and @writing.office == old @writing.office
+  claim identical(@writing.export.bars_by_id, old bars_by_id)
   claim every one: Appointment { @has_time_of(old self, one) }
   claim if has_unique_ids(booked) {
     every i, one in booked {
@@ -530,20 +525,7 @@ pub fn Offers.carry_over(
   }
 
   @demote(booked, changes.map(change => change.tier), today)
-  @export.bars_by_id = bars_by_id
-}
-
-// Whether the last writing said that this appointment must or might move, and kept it under no
-// month that's like this one on its day.
-pub fn Offers.was_moved(self, appointment: Appointment, month: Month) -> Bool {
-  // The oldest versions didn't record that, so it may have.
-  said = @latest.stays_by_id.get(appointment.id) else return @latest.months.is_empty()
-  day = appointment.booked.date
-  for at, written in @latest.months {
-    if said.get(at) == true and written.has(day) == month.has(day) { return false }
-  }
-
-  true
+  @writing.export.bars_by_id = bars_by_id
 }
 
 // Whether this visitor may have to move, and can't have the time that they were given.
@@ -556,18 +538,5 @@ pub fn Offers.is_broken(self, entry: Entry, months: [Month]) -> Bool {
 // Whether this visitor keeps their booked time where the last writing said that they couldn't, as
 // when someone else has canceled.
 pub fn Offers.is_put_back(self, entry: Entry, months: [Month]) -> Bool {
-  if not @was_warned(entry.appointment) { return false }
-  said = @latest.stays_by_id.get(entry.appointment.id) else return false
-
-  // "Must move" was said without conditions, so it counts even after a slip has been corrected.
-  if entry.verdict() is :keep and not said.has(true) { return true }
-  for possibility, month in months {
-    if entry.keeps(possibility)
-        and @latest.months.find(month) is some(at)
-        and said.get(at) == false {
-      return true
-    }
-  }
-
-  false
+  @was_warned(entry.appointment) and @writing.is_contradicted_by(entry, months)
 }

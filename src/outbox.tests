@@ -58,7 +58,7 @@ test "n gives the count of each kind, and any key but y only cancels" {
   wizard.press(each(escape, "n", "w", "Y", "4", "\r", down, clear, "\x1b[200~y\x1b[201~"))
   wizard.press("y")
   expect not wizard.shows("Issue a round of") and wizard.shows("Notice 1 of 4")
-  expect wizard.app.given.office is none
+  expect wizard.app.given.writing.office is none
 }
 
 test "after y nothing is due, and n says so" {

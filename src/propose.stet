@@ -125,7 +125,7 @@ pub spec fn keeps_the_rules(made: Plan, given: Offers, today: Date) -> Bool {
   opaque
 
   made.is_first_come()
-    and given.export.has_bars_of(made)
+    and given.writing.export.has_bars_of(made)
     and has_no_clashes(made.entries)
     and honors(made, given, today)
     and every entry in made.entries { entry.replacement is none or entry.verdict() is not :keep }
@@ -151,11 +151,11 @@ pub fn make_plan(
   claim result.entries.size == appointments.size
   claim every i, entry in result.entries { entry.appointment == appointments[i] }
   claim every entry in result.entries { entry.standing == given.told.standing(entry.appointment) }
-  claim given.export.has_bars_of(result)
+  claim given.writing.export.has_bars_of(result)
 
   // Making room for one visitor never costs another their booked time.
   claim result.has_verdicts_of(
-    Plan.new(office, months, appointments, given.told, given.export.bars_by_id)
+    Plan.new(office, months, appointments, given.told, given.writing.export.bars_by_id)
   )
   claim result.is_first_come()
 
@@ -199,7 +199,7 @@ pub fn make_plan(
   place_all(edit draft, edit openings, :might_move, search)
   proof plan.stays_first_come(
     draft,
-    Plan.new(office, months, appointments, given.told, given.export.bars_by_id),
+    Plan.new(office, months, appointments, given.told, given.writing.export.bars_by_id),
   )
   draft
 }
@@ -252,7 +252,7 @@ pub fn hold_times(
   today: Date,
 ) -> (Plan, Visitors) {
   claim result.0.has_verdicts_of(
-    Plan.new(office, months, appointments, given.told, given.export.bars_by_id)
+    Plan.new(office, months, appointments, given.told, given.writing.export.bars_by_id)
   )
   claim keeps_apart(result.0, result.1) and honors(result.0, given, today)
   claim has_no_early_standby(result.0, today)
@@ -262,7 +262,7 @@ pub fn hold_times(
         and entry.replacement == given.owed_to(entry.appointment, months))
   }
 
-  var draft = Plan.new(office, months, appointments, given.told, given.export.bars_by_id)
+  var draft = Plan.new(office, months, appointments, given.told, given.writing.export.bars_by_id)
   var visitors = Visitors.of(draft.entries)
   honor_offers(edit draft, edit visitors, given, today)
   (draft, visitors)

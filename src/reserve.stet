@@ -22,8 +22,8 @@ pub fn reserve_counters(
     reserves_only_for_the_round(told, old told, given.told, booked)
   }
 
-  before = Plan.new(office, months, booked, given.told, given.export.bars_by_id)
-  after = Plan.new(office, months, booked, told, given.export.bars_by_id)
+  before = Plan.new(office, months, booked, given.told, given.writing.export.bars_by_id)
+  after = Plan.new(office, months, booked, told, given.writing.export.bars_by_id)
   days = contested_days(before, after, given)
   for index, was in before.entries {
     if was.standing != after.entries[index].standing and days.has(was.appointment.booked.date) {

@@ -45,10 +45,10 @@ pub fn issue_round(edit wizard: App) -> Round {
   }
 
   // The times in its notices are held from then on.
-  claim wizard.given.has_recorded(shown) and wizard.given.office == shown.office
+  claim wizard.given.has_recorded(shown) and wizard.given.writing.office == shown.office
   claim every entry in shown.entries { wizard.given.follows(old wizard.given, entry, shown.months) }
   claim wizard.given.has_called_off(old wizard.given, shown, wizard.setup.dates)
-  claim wizard.given.export.is_of(shown) and wizard.given.written_months() == shown.months
+  claim wizard.given.writing.export.is_of(shown) and wizard.given.writing.months == shown.months
 
   // A booking is given up if its notice says that it must move, and that's never undone.
   claim gives_up_only_movers(wizard.given.told, shown)
@@ -181,7 +181,8 @@ fn is_too_far_back(written: Plan, today: Date) -> Bool {
 fn write(edit wizard: App, promised: Plan, edit possible: List<Month>, is_round: Bool) {
   require wizard.step.has_plan()
   proved require may_write(wizard, promised, possible)
-  claim is_on_record(wizard.given, promised, possible) and wizard.given.office == promised.office
+  claim is_on_record(wizard.given, promised, possible)
+    and wizard.given.writing.office == promised.office
   claim (is_round or possible == old possible)
     and every month in possible { (old possible).has(month) }
   claim wizard.setup == old wizard.setup and wizard.today == old wizard.today
@@ -211,7 +212,8 @@ fn write(edit wizard: App, promised: Plan, edit possible: List<Month>, is_round:
 fn type_time(edit wizard: App, edit promised: Plan, possible: [Month], index: Size, slot: Slot) {
   require wizard.step.has_plan()
   proved require may_write(wizard, promised, possible)
-  claim is_on_record(wizard.given, promised, possible) and wizard.given.office == promised.office
+  claim is_on_record(wizard.given, promised, possible)
+    and wizard.given.writing.office == promised.office
   claim (old promised).adds_to(promised) and every i, entry in promised.entries {
     i == index or entry.replacement == (old promised).entries[i].replacement
   }
@@ -239,7 +241,7 @@ fn type_time(edit wizard: App, edit promised: Plan, possible: [Month], index: Si
 // Once files have been written, two wizards that differ in their timetables and Eid's length agree
 // on who keeps a booking that's today or earlier.
 pub proof fn new_hours_move_nobody_who_was_served(one: App, other: App) {
-  require one.given.office is not none, identical(one.given, other.given)
+  require one.given.writing.office is not none, identical(one.given, other.given)
   require one.today == other.today, one.appointments.value == other.appointments.value
   require one.setup.dates == other.setup.dates
   require one.setup.office.closed_days == other.setup.office.closed_days

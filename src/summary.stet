@@ -77,7 +77,7 @@ pub fn Summary.new(take made: Plan, given: Offers, today: Date, is_final: Bool) 
     List.filled_by(made.months.size, possibility => count_outcomes(made.entries, possibility))
   broken_offers = made.entries.count(entry => given.is_broken(entry, made.months))
   put_back = made.entries.count(entry => given.is_put_back(entry, made.months))
-  missing = given.count_missing(made, today)
+  missing = given.writing.count_missing(made, today)
   sent = if is_final { notices.for_affected(made, 0, given) } else { [] }
   Summary { plan: made, totals, broken_offers, put_back, missing, due, notices: sent, groups }
 }

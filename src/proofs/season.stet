@@ -149,8 +149,8 @@ proof fn movers_may_move(later: Plan, written: Plan, index: Size) {
 spec fn is_rewritten(after: Offers, before: Offers, later: Plan, calendar: Dates) -> Bool {
   after.has_recorded(later)
     and after.has_called_off(before, later, calendar)
-    and after.export.is_of(later)
-    and after.written_months() == later.months
+    and after.writing.export.is_of(later)
+    and after.writing.months == later.months
     and every entry in later.entries { after.follows(before, entry, later.months) }
 }
 
@@ -205,7 +205,8 @@ proof fn rewriting_still_owes(
           same_month_same_moves(otherwise, written, possible, index, month)
         }
 
-        prove not after.was_listed(visitor) and after.remembers(before, visitor, otherwise, index)
+        prove not after.writing.lists_as_mover(visitor)
+          and after.remembers(before, visitor, otherwise, index)
       }
     }
   } else {
@@ -264,7 +265,7 @@ proof fn rewriting_protects(
 
 proof fn narrowing_protects(later: Plan, written: Plan, possible: [Month], given: Offers) {
   require lies_between(possible, later, written), protects(given, written, possible)
-  require given.written_months() == later.months
+  require given.writing.months == later.months
   claim protects(given, written, later.months)
 }
 
@@ -318,7 +319,7 @@ pub proof fn recorded_times_are_held(later: Plan, written: Plan, given: Offers, 
 
   require written.is_first_come(), has_no_clashes(written.entries), given.has_recorded(written)
   require typed.only_movers_have_times(written), propose.keeps_the_rules(later, given, today)
-  require given.written_months() == written.months, has_no_early_standby(written, today)
+  require given.writing.months == written.months, has_no_early_standby(written, today)
   claim later.has_verdicts_of(written) and has_times_of(later, written)
 
   protected_times_are_held(later, written, written.months, given, today)
@@ -424,13 +425,13 @@ spec fn is_on_record(given: Offers, written: Plan, possible: [Month]) -> Bool {
   written.is_first_come()
     and has_no_clashes(written.entries)
     and (every month in possible { written.months.has(month) })
-    and given.export.is_of(written)
+    and given.writing.export.is_of(written)
     and may_follow(given.told, written, possible)
     and protects(given, written, possible)
 }
 
 spec fn has_office_of(wizard: App, written: Plan) -> Bool {
-  wizard.given.office == written.office
+  wizard.given.writing.office == written.office
     and written.office.is_unchanged_by(wizard.setup.office, wizard.today)
 }
 
@@ -439,8 +440,8 @@ proof fn writing_puts_on_record(given: Offers, earlier: Told, written: Plan) {
     has_no_clashes(written.entries),
     typed.only_movers_have_times(written)
   require given.has_recorded(written),
-    given.export.is_of(written),
-    given.written_months() == written.months
+    given.writing.export.is_of(written),
+    given.writing.months == written.months
   require every entry in written.entries { entry.standing == earlier.standing(entry.appointment) }
   require given.told.agrees_with(earlier, written.entries)
   claim is_on_record(given, written, written.months)
@@ -459,7 +460,7 @@ spec fn holds_times_of(later: Plan, written: Plan, given: Offers) -> Bool {
 spec fn may_write(wizard: App, written: Plan, possible: [Month]) -> Bool {
   shown = wizard.summary else return false
   is_on_record(wizard.given, written, possible)
-    and wizard.given.office == written.office
+    and wizard.given.writing.office == written.office
     and shown.plan.is_first_come()
     and is_same_season(shown.plan, written)
     and holds_times_of(shown.plan, written, wizard.given)
@@ -484,7 +485,7 @@ proof fn the_screen_has_them(
     and is_same_season(later, written)
     and holds_times_of(later, written, wizard.given)
 
-  prove wizard.given.export.is_same_as(wizard.appointments)
+  prove wizard.given.writing.export.is_same_as(wizard.appointments)
   prove propose.keeps_the_rules(later, wizard.given, wizard.today)
   prove every i, entry in later.entries {
     entry.appointment == written.entries[i].appointment and entry.bars == written.entries[i].bars
@@ -518,7 +519,7 @@ proof fn rewriting_keeps_on_record(
 
   plan.stays_first_come(left, written)
   prove has_no_clashes(left.entries)
-  prove after.export.is_of(left)
+  prove after.writing.export.is_of(left)
   rewriting_protects(later, calendar, written, left, possible, before, after)
   narrowing_protects(later, left, possible, after)
   if gives_up_only_movers(after.told, later) { giving_up_may_follow(after.told, later, left) }
