@@ -7,6 +7,7 @@ import ./dates { Edge }
 import ./documents { Documents }
 import ./fields { Field, Season }
 import ./notices
+import ./history { History }
 import ./offers { Offers }
 import ./office { Weekday }
 import ./plan
@@ -46,7 +47,7 @@ pub type Message = problem(Text) | news(Text)
 pub type App {
   pub readonly appointments: Frozen<List<Appointment>>,
   pub readonly setup: Setup,
-  pub readonly given: Frozen<Offers>,
+  pub readonly history: Frozen<History>,
   pub readonly today: Date,
   pub readonly summary: Frozen<Summary>? = none,
   pub readonly step: Step = :dates,
@@ -86,22 +87,23 @@ pub type App {
     every date: Date {
       if date <= @today {
         shown.plan.office.hours_on(date)
-          == (@given.writing.office else @setup.office).hours_on(date)
+          == (@history.writing.office else @setup.office).hours_on(date)
       }
     }
   }
   // So the entered hours have no say in who is barred on those days.
   claim if @summary is some(shown) {
-    expected =
-      begun.bars_until_today(@appointments, @given, @setup.office.closed_days, @setup.dates, @today)
+    expected = begun.bars_until_today(
+      @appointments, @history, @setup.office.closed_days, @setup.dates, @today,
+    )
     begun.has_bars_until(shown.plan, expected, @today)
   }
   // While nothing has changed since then, no time that was given out is set aside.
   claim if @summary is some(shown)
-      and @given.writing.office is some(written)
+      and @history.writing.office is some(written)
       and written.is_unchanged_by(@setup.office, @today)
-      and @given.writing.export.is_same_as(@appointments) {
-        shown.plan.office == written and propose.keeps_the_rules(shown.plan, @given, @today)
+      and @history.writing.export.is_same_as(@appointments) {
+        shown.plan.office == written and propose.keeps_the_rules(shown.plan, @history, @today)
       }
   claim if @summary is some(shown) {
     propose.keeps_the_rules(
@@ -109,7 +111,7 @@ pub type App {
       times_to_hold(
         @appointments,
         @setup,
-        carry_over(@appointments, @setup, @given, @today),
+        carry_over(@appointments, @setup, @history, @today),
         @today,
       ),
       @today,
@@ -118,11 +120,13 @@ pub type App {
   claim if @summary is some(shown) { propose.has_no_early_standby(shown.plan, @today) }
   // The bookings that are given up are those that the rounds have said must move.
   claim if @summary is some(shown) {
-    every entry in shown.plan.entries { entry.standing == @given.told.standing(entry.appointment) }
+    every entry in shown.plan.entries {
+      entry.standing == @history.told.standing(entry.appointment)
+    }
   }
   // An unwritten change to the office sets aside no time that would be held without it.
-  claim if @summary is some(shown) and @given.writing.office is some(written) {
-    carried = carry_over(@appointments, @setup, @given, @today)
+  claim if @summary is some(shown) and @history.writing.office is some(written) {
+    carried = carry_over(@appointments, @setup, @history, @today)
     if propose.hold_times(
       written,
       @setup.dates.months(),
@@ -130,7 +134,7 @@ pub type App {
       carried,
       @today,
     ) returns unchanged {
-      propose.honors_like(shown.plan, unchanged.0, carried, @today)
+      propose.honors_like(shown.plan, unchanged.0, carried.offers, @today)
     }
   }
   // Its times are those for today, the present reach and all that has been given out.
@@ -138,28 +142,28 @@ pub type App {
     identical(
       shown.plan,
       propose.make_plan(
-        @given.writing.office_for(@setup.office, @today),
+        @history.writing.office_for(@setup.office, @today),
         @setup.dates.months(),
         @appointments,
         Search { today: @today, reach: @setup.reach },
         times_to_hold(
           @appointments,
           @setup,
-          carry_over(@appointments, @setup, @given, @today),
+          carry_over(@appointments, @setup, @history, @today),
           @today,
         ),
       ),
     )
   }
   claim if @summary is some(shown) {
-    summary.lists_the_due(shown.due, shown.plan, @given.told, @today)
+    summary.lists_the_due(shown.due, shown.plan, @history.told, @today)
   }
   claim if @summary is some(shown) {
     shown.notices
       == if @setup.dates.confirmed() is none {
         []
       } else {
-        notices.for_affected(shown.plan, 0, @given)
+        notices.for_affected(shown.plan, 0, @history.offers)
       }
   }
 
@@ -168,27 +172,39 @@ pub type App {
 fn times_to_hold(
   booked: [Appointment],
   entered: Setup,
-  given: Frozen<Offers>,
+  history: Frozen<History>,
   today: Date,
-) -> Frozen<Offers> {
-  claim result.has_future_times_of(given, today) and identical(result.told, given.told)
-  claim result.only_sets_aside(given) and identical(result.writing.export, given.writing.export)
+) -> Frozen<History> {
+  claim result.offers.has_future_times_of(history.offers, today)
+    and identical(result.told, history.told)
+  claim result.offers.only_sets_aside(history.offers)
+    and identical(result.writing.export, history.writing.export)
 
   // A time that would be held without the change keeps its place.
-  claim if has_unique_ids(booked) and given.writing.office is some(written) {
-    if propose.hold_times(written, entered.dates.months(), booked, given, today) returns unchanged {
+  claim if has_unique_ids(booked) and history.writing.office is some(written) {
+    if propose.hold_times(
+      written,
+      entered.dates.months(),
+      booked,
+      history,
+      today,
+    ) returns unchanged {
       every entry in unchanged.0.entries {
-        if given.is_undisturbed(entry, today) { result.has_offer_of(given, entry.appointment) }
+        if history.offers.is_undisturbed(entry, today) {
+          result.offers.has_offer_of(history.offers, entry.appointment)
+        }
       }
     }
   }
 
-  in_force = given.writing.office_for(entered.office, today)
-  written = given.writing.office else return given
-  if in_force == written or not booked.any(one => given.has_passed(one, today)) { return given }
+  in_force = history.writing.office_for(entered.office, today)
+  written = history.writing.office else return history
+  if in_force == written or not booked.any(one => history.offers.has_passed(one, today)) {
+    return history
+  }
 
-  (unchanged, _) = propose.hold_times(written, entered.dates.months(), booked, given, today)
-  var held = given
+  (unchanged, _) = propose.hold_times(written, entered.dates.months(), booked, history, today)
+  var held = history
   held.edit_value(times => times.set_aside(unchanged, in_force, today))
   held
 }
@@ -196,11 +212,11 @@ fn times_to_hold(
 fn summarize(
   booked: [Appointment],
   entered: Setup,
-  given: Frozen<Offers>,
+  history: Frozen<History>,
   today: Date,
 ) -> Frozen<Summary> {
-  claim if has_unique_ids(booked) and given.writing.office is some(written) {
-    carried = carry_over(booked, entered, given, today)
+  claim if has_unique_ids(booked) and history.writing.office is some(written) {
+    carried = carry_over(booked, entered, history, today)
     if propose.hold_times(
       written,
       entered.dates.months(),
@@ -208,40 +224,40 @@ fn summarize(
       carried,
       today,
     ) returns unchanged {
-      propose.honors_like(result.plan, unchanged.0, carried, today)
+      propose.honors_like(result.plan, unchanged.0, carried.offers, today)
     }
   }
 
   claim if has_unique_ids(booked) {
     expected =
-      begun.bars_until_today(booked, given, entered.office.closed_days, entered.dates, today)
+      begun.bars_until_today(booked, history, entered.office.closed_days, entered.dates, today)
     begun.has_bars_until(result.plan, expected, today)
   }
 
   claim entered.dates.leaves(result.plan.months)
 
   search = Search { today, reach: entered.reach }
-  in_force = given.writing.office_for(entered.office, today)
-  carried = carry_over(booked, entered, given, today)
+  in_force = history.writing.office_for(entered.office, today)
+  carried = carry_over(booked, entered, history, today)
   held = times_to_hold(booked, entered, carried, today)
   made = propose.make_plan(in_force, entered.dates.months(), booked, search, held)
-  proof propose.setting_aside_spoils_nothing(made, carried, held, today)
-  Frozen.of(Summary.new(made, given, today, is_final: entered.dates.confirmed() is not none))
+  proof propose.setting_aside_spoils_nothing(made, carried.offers, held.offers, today)
+  Frozen.of(Summary.new(made, history, today, is_final: entered.dates.confirmed() is not none))
 }
 
 // Work that's resumed opens at the review, unless a break has to be corrected first.
 pub fn App.new(
   take appointments: List<Appointment>,
   take setup: Setup,
-  take given: Frozen<Offers>,
+  take history: Frozen<History>,
   today: Date,
 ) -> App {
   proved require has_unique_ids(appointments)
-  claim result.appointments.value == old appointments and identical(result.given, old given)
+  claim result.appointments.value == old appointments and identical(result.history, old history)
   claim result.setup == old setup and result.today == today
 
   cursor = setup.dates.first.days.first() else dates.estimate_next_first_day(today) else today
-  var app = App { appointments: Frozen.of(appointments), setup, given, today, cursor }
+  var app = App { appointments: Frozen.of(appointments), setup, history, today, cursor }
   if not app.stop_at_stray_break(:review) and app.setup.has_own_hours { app.go_to(:review) }
   app
 }
@@ -289,7 +305,7 @@ fn App.open(edit self, step: Step) {
   if not step.has_plan() {
     @summary = none
   } else if @summary is none {
-    @summary = summarize(@appointments, @setup, @given, @today)
+    @summary = summarize(@appointments, @setup, @history, @today)
   }
 
   if step.season is some(season) {
@@ -303,11 +319,13 @@ pub fn App.current(self) -> Frozen<Summary> { @summary else panic("this step has
 // The wizard may be left open overnight, and yesterday's proposals may be too soon by now.
 pub fn App.set_today(edit self, today: Date) {
   claim @today == today and @step == old @step and @setup == old @setup
-  claim @appointments == old @appointments and identical(@given, old @given)
+  claim @appointments == old @appointments and identical(@history, old @history)
 
   if today == @today { return }
   @today = today
-  if @step.has_plan() { @summary = summarize(@appointments, @setup, @given, @today) }
+  if @step.has_plan() {
+    @summary = summarize(@appointments, @setup, @history, @today)
+  }
 }
 
 // What has to be put right before the wizard can go on.
@@ -385,7 +403,7 @@ pub fn App.toggle_announced(edit self, edge: Edge, day: Date) {
   claim @step == old @step and @setup.office == old @setup.office
   claim @setup.dates.first.days == old @setup.dates.first.days
   claim @setup.dates.last.days == old @setup.dates.last.days
-  claim @appointments == old @appointments and identical(@given, old @given)
+  claim @appointments == old @appointments and identical(@history, old @history)
 
   is_withdrawal = @setup.dates.at(edge).announced == day
   if not @setup.dates.announce(edge, if is_withdrawal { none } else { day }) {
@@ -393,32 +411,35 @@ pub fn App.toggle_announced(edit self, edge: Edge, day: Date) {
     return
   }
 
-  @summary = summarize(@appointments, @setup, @given, @today)
+  @summary = summarize(@appointments, @setup, @history, @today)
   if @setup.dates.confirmed() is not none { @message = :news("Both dates are confirmed.") }
 }
 
 // Returns the documents for the plan on the screen, and from now on holds the times that they give.
 pub fn App.give_out(edit self) -> Documents {
-  claim result == documents.prepare((old self).current().plan, @setup.dates, old @given)
+  claim result == documents.prepare((old self).current().plan, @setup.dates, old @history.offers)
   claim if result.final is some(final) {
     final.notices == notices.document((old self).current().notices)
   }
 
   claim @setup == old @setup and @today == old @today
   claim @step == old @step and @appointments == old @appointments
-  claim @given.writing.office == (old self).current().plan.office
-  claim @given.has_recorded((old self).current().plan)
+  claim @history.writing.office == (old self).current().plan.office
+  claim @history.offers.has_recorded((old self).current().plan)
   spec made = (old self).current().plan
-  claim every entry in made.entries { @given.follows(old @given, entry, made.months) }
-  claim @given.has_called_off(old @given, made, @setup.dates)
-  claim @given.owes_the_kept_nothing(made, @setup.dates)
-  claim @given.writing.export.is_of(made) and @given.writing.months == made.months
-  claim @given.told.agrees_with(old @given.told, (old self).current().plan.entries)
+  claim every entry in made.entries {
+    @history.offers.follows(old @history.offers, entry, made.months)
+  }
+
+  claim @history.has_called_off(old @history, made, @setup.dates)
+  claim @history.owes_the_kept_nothing(made, @setup.dates)
+  claim @history.writing.export.is_of(made) and @history.writing.months == made.months
+  claim @history.told.agrees_with(old @history.told, (old self).current().plan.entries)
 
   shown = @current()
-  written = documents.prepare(shown.plan, @setup.dates, @given)
-  @given.edit_value(given => given.record(shown.plan, @setup.dates))
-  @summary = summarize(@appointments, @setup, @given, @today)
+  written = documents.prepare(shown.plan, @setup.dates, @history.offers)
+  @history.edit_value(history => history.record(shown.plan, @setup.dates))
+  @summary = summarize(@appointments, @setup, @history, @today)
   written
 }
 
@@ -439,8 +460,13 @@ pub fn App.enter_time(edit self, field: TimeField) -> Slot? {
   claim @today == old @today and @step == old @step
   claim if field.index < @appointments.size
       and typed.parse(field.text, @appointments[field.index].booked.span.minutes()) returns slot {
-    (result == slot)
-      == typed.can_be_given((old self).current().plan, old @given, @today, field.index, slot)
+    (result == slot) == typed.can_be_given(
+      (old self).current().plan,
+      old @history.offers,
+      @today,
+      field.index,
+      slot,
+    )
   }
 
   claim if result is none { identical(self, App { ..old self, time_field: @time_field }) }
@@ -468,11 +494,11 @@ pub fn App.hold_typed(edit self, index: Size, slot: Slot) {
   spec shown = (old self).current().plan
 
   // It's given exactly as typed, or refused with nothing changed.
-  claim succeeds == typed.can_be_given(shown, old @given, @today, index, slot)
+  claim succeeds == typed.can_be_given(shown, old @history.offers, @today, index, slot)
   claim if fails { identical(self, old self) }
   claim if succeeds {
     @current().plan.entries[index].replacement == slot
-      and @given.given_to(@appointments[index]) == slot
+      and @history.offers.given_to(@appointments[index]) == slot
   }
 
   // It costs nobody else their booking, or a time that's held.
@@ -481,44 +507,46 @@ pub fn App.hold_typed(edit self, index: Size, slot: Slot) {
       now = @current().plan.entries[other]
       now.stays == entry.stays
         and (other == index
-          or not (old @given).is_held(entry, shown.months)
+          or not (old @history).offers.is_held(entry, shown.months)
           or now.replacement == entry.replacement)
     }
   }
 
   // It's recorded just as a time that the wizard chose is.
   spec usual = Search { today: old @today, reach: old @setup.reach }
-  claim if typed.plan_with(shown, old @given, usual, index, slot) returns made {
-    (every entry in made.entries { @given.follows(old @given, entry, made.months) })
-      and @given.has_recorded(made)
-      and @given.has_called_off(old @given, made, @setup.dates)
-      and @given.owes_the_kept_nothing(made, @setup.dates)
-      and @given.writing.export.is_of(made)
-      and @given.writing.months == made.months
+  claim if typed.plan_with(shown, old @history.offers, usual, index, slot) returns made {
+    (every entry in made.entries {
+      @history.offers.follows(old @history.offers, entry, made.months)
+    })
+      and @history.offers.has_recorded(made)
+      and @history.has_called_off(old @history, made, @setup.dates)
+      and @history.owes_the_kept_nothing(made, @setup.dates)
+      and @history.writing.export.is_of(made)
+      and @history.writing.months == made.months
   }
 
   claim if succeeds {
-    @given.writing.office == shown.office
-      and @given.told.agrees_with(old @given.told, shown.entries)
+    @history.writing.office == shown.office
+      and @history.told.agrees_with(old @history.told, shown.entries)
   }
 
   claim @setup == old @setup and @today == old @today
   claim @step == old @step and @appointments == old @appointments
 
   search = Search { today: @today, reach: @setup.reach }
-  made = typed.plan_with(@current().plan, @given, search, index, slot)
-  @given.edit_value(given => given.record(made, @setup.dates))
-  prove @given.writing.export.is_same_as(@appointments)
+  made = typed.plan_with(@current().plan, @history.offers, search, index, slot)
+  @history.edit_value(history => history.record(made, @setup.dates))
+  prove @history.writing.export.is_same_as(@appointments)
     and made.office.is_unchanged_by(@setup.office, @today)
-  @summary = summarize(@appointments, @setup, @given, @today)
+  @summary = summarize(@appointments, @setup, @history, @today)
   proof plan.stays_first_come(made, shown)
-  proof recorded_times_are_held(@current().plan, made, @given, @today)
+  proof recorded_times_are_held(@current().plan, made, @history, @today)
 }
 
 // The notice in this row of those that are due.
 pub fn App.due_at(self, row: Size) -> Update {
   shown = @current()
-  @given.told.update_for(shown.plan.entries[shown.due[row]])
+  @history.told.update_for(shown.plan.entries[shown.due[row]])
 }
 
 // If no notice is due, says so and returns false.
@@ -533,12 +561,12 @@ pub fn App.next_round(self, number: Int) -> Round {
   claim result.has_unique_ids()
   claim every update in result.updates {
     any entry in @current().plan.entries {
-      @given.told.is_due(entry, @today) and update == @given.told.update_for(entry)
+      @history.told.is_due(entry, @today) and update == @history.told.update_for(entry)
     }
   }
 
   claim every entry in @current().plan.entries {
-    if @given.told.is_due(entry, @today) { result.updates.has(@given.told.update_for(entry)) }
+    if @history.told.is_due(entry, @today) { result.updates.has(@history.told.update_for(entry)) }
   }
 
   Round { number, day: @today, updates: List.filled_by(@current().due.size, row => @due_at(row)) }
@@ -548,36 +576,38 @@ pub fn App.next_round(self, number: Int) -> Round {
 pub fn App.tell(edit self, round: Round) {
   claim @setup == old @setup and @today == old @today
   claim @step == old @step and @appointments == old @appointments
-  claim @given.has_times_of(old @given)
+  claim @history.has_times_of(old @history)
   claim if round.has_unique_ids() {
     every one in @appointments.value {
       (every update in round.updates {
-        if update.appointment == one { @given.told.last_to(one) == update.news }
+        if update.appointment == one { @history.told.last_to(one) == update.news }
       })
         and if every update in round.updates { update.appointment.id != one.id } {
-          @given.told.last_to(one) == (old @given).told.last_to(one)
+          @history.told.last_to(one) == (old @history).told.last_to(one)
         }
     }
   }
 
   claim if round.has_unique_ids() {
     every one in @appointments.value {
-      (before, after) = ((old @given).told.standing(one), @given.told.standing(one))
+      (before, after) = ((old @history).told.standing(one), @history.told.standing(one))
       before == after or before.is_given_up != after.is_given_up or any update in round.updates {
         update.appointment.id == one.id and update.appointment != one
       }
     }
   }
 
-  var told = @given.told
+  var told = @history.told
   told.record(round)
   marked = @setup.dates.marked_months()
   if marked != @setup.dates.months() {
-    in_force = @given.writing.office_for(@setup.office, @today)
-    carried = carry_over(@appointments, @setup, @given, @today)
+    in_force = @history.writing.office_for(@setup.office, @today)
+    carried = carry_over(@appointments, @setup, @history, @today)
     reserve.reserve_counters(edit told, carried, in_force, marked, @appointments)
   }
 
-  @given.edit_value(given => { given.told = told })
-  if @step.has_plan() { @summary = summarize(@appointments, @setup, @given, @today) }
+  @history.edit_value(history => { history.told = told })
+  if @step.has_plan() {
+    @summary = summarize(@appointments, @setup, @history, @today)
+  }
 }

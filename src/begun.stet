@@ -6,6 +6,7 @@ import ./appointments { Appointment, has_unique_ids }
 import ./dates { Dates, Month }
 import ./diary { Diary }
 import ./export { Change, Export }
+import ./history { History }
 import ./offers { Offers }
 import ./office { Obstacle, Office }
 import ./plan { Bars, Plan, bars_on }
@@ -17,39 +18,39 @@ import ./visitors { Visitors }
 pub fn carry_over(
   booked: [Appointment],
   entered: Setup,
-  given: Frozen<Offers>,
+  history: Frozen<History>,
   today: Date,
-) -> Frozen<Offers> {
-  claim identical(result.told, given.told) and result.writing.office == given.writing.office
-  claim if given.writing.office is some(written)
+) -> Frozen<History> {
+  claim identical(result.told, history.told) and result.writing.office == history.writing.office
+  claim if history.writing.office is some(written)
       and written.is_unchanged_by(entered.office, today)
-      and given.writing.export.is_same_as(booked) {
-    identical(result, given)
+      and history.writing.export.is_same_as(booked) {
+    identical(result, history)
   }
 
   // No time is dropped. One goes after the others only if its row has changed and its day has
   // begun.
-  claim every one: Appointment { result.has_time_of(given, one) }
-  claim if has_unique_ids(booked) and given.writing.export.changes_in(booked) returns changes {
+  claim every one: Appointment { result.offers.has_time_of(history.offers, one) }
+  claim if has_unique_ids(booked) and history.writing.export.changes_in(booked) returns changes {
     every i, one in booked {
-      if changes.get(i) == :same or not given.has_passed(one, today) {
-        result.has_offer_of(given, one)
+      if changes.get(i) == :same or not history.offers.has_passed(one, today) {
+        result.offers.has_offer_of(history.offers, one)
       }
     }
   }
 
   // Nobody is newly barred unless their booking or their given time is today or past.
-  claim if has_unique_ids(booked) and not identical(result, given) {
+  claim if has_unique_ids(booked) and not identical(result, history) {
     every one in booked {
       one.booked.date <= today
-        or given.has_passed(one, today)
+        or history.offers.has_passed(one, today)
         or not result.writing.export.bars_by_id.has(one.id)
     }
   }
 
   // The hours that are entered have no say in who is barred on those days.
   claim if has_unique_ids(booked) {
-    expected = bars_until_today(booked, given, entered.office.closed_days, entered.dates, today)
+    expected = bars_until_today(booked, history, entered.office.closed_days, entered.dates, today)
     every one in booked {
       if one.booked.date <= today {
         bars_on(one, result.writing.export.bars_by_id) == bars_on(one, expected)
@@ -57,13 +58,13 @@ pub fn carry_over(
     }
   }
 
-  until_today = bars_until_today(booked, given, entered.office.closed_days, entered.dates, today)
-  written = given.writing.office else return given
-  in_force = given.writing.office_for(entered.office, today)
-  if in_force == written and given.writing.export.is_same_as(booked) { return given }
+  until_today = bars_until_today(booked, history, entered.office.closed_days, entered.dates, today)
+  written = history.writing.office else return history
+  in_force = history.writing.office_for(entered.office, today)
+  if in_force == written and history.writing.export.is_same_as(booked) { return history }
 
-  changes = given.writing.export.changes_in(booked)
-  after_today = bars_after_today(booked, changes, given, in_force, entered.dates, today)
+  changes = history.writing.export.changes_in(booked)
+  after_today = bars_after_today(booked, changes, history, in_force, entered.dates, today)
   var bars_by_id = Map<Text, Bars>()
   for done, one in booked {
     invariant if has_unique_ids(booked) {
@@ -71,17 +72,17 @@ pub fn carry_over(
         if i < done and other.booked.date <= today {
           bars_on(other, bars_by_id) == bars_on(other, until_today)
         } else {
-          not bars_by_id.has(other.id) or (i < done and given.has_passed(other, today))
+          not bars_by_id.has(other.id) or (i < done and history.offers.has_passed(other, today))
         }
       }
     }
 
-    if one.booked.date > today and not given.has_passed(one, today) { continue }
+    if one.booked.date > today and not history.offers.has_passed(one, today) { continue }
     bars = bars_on(one, if one.booked.date <= today { until_today } else { after_today })
     if bars != Bars {} { bars_by_id[one.id] = bars }
   }
 
-  var carried = given
+  var carried = history
   carried.edit_value(times => times.carry_over(booked, changes, bars_by_id, today))
   carried
 }
@@ -115,24 +116,24 @@ pub spec fn has_bars_until(made: Plan, bars_by_id: Map<Text, Bars>, today: Date)
 // The bars on the bookings that are today or earlier.
 pub fn bars_until_today(
   booked: [Appointment],
-  given: Offers,
+  history: History,
   closed_days: [DateRange],
   calendar: Dates,
   today: Date,
 ) -> Map<Text, Bars> {
-  claim if given.writing.office is none or given.writing.export.is_same_as(booked) {
-    identical(result, given.writing.export.bars_by_id)
+  claim if history.writing.office is none or history.writing.export.is_same_as(booked) {
+    identical(result, history.writing.export.bars_by_id)
   }
 
-  written = given.writing.office else return given.writing.export.bars_by_id
-  if given.writing.export.is_same_as(booked) { return given.writing.export.bars_by_id }
+  written = history.writing.office else return history.writing.export.bars_by_id
+  if history.writing.export.is_same_as(booked) { return history.writing.export.bars_by_id }
 
   office = Office { ..written, closed_days: copy closed_days }
-  changes = given.writing.export.changes_in(booked)
-  days = given.writing.export.changed_days(booked)
+  changes = history.writing.export.changes_in(booked)
+  days = history.writing.export.changed_days(booked)
   rows = rows_where(booked, changes, one => one.booked.date <= today and days.has(one.booked.date))
-  served = Served.on(days_of(rows), booked, changes, given, office, calendar.months())
-  var bars_by_id = copy given.writing.export.bars_by_id
+  served = Served.on(days_of(rows), booked, changes, history, office, calendar.months())
+  var bars_by_id = copy history.writing.export.bars_by_id
   for row in rows {
     if row.change is :new { _ = bars_by_id.swap_remove(row.appointment.id) }
   }
@@ -141,8 +142,8 @@ pub fn bars_until_today(
     bar(
       edit bars_by_id,
       rows,
-      share_counters(rows, served, given, office, month),
-      given,
+      share_counters(rows, served, history, office, month),
+      history,
       office,
       month,
     )
@@ -155,31 +156,31 @@ pub fn bars_until_today(
 fn bars_after_today(
   booked: [Appointment],
   changes: [Change],
-  given: Offers,
+  history: History,
   office: Office,
   calendar: Dates,
   today: Date,
 ) -> Map<Text, Bars> {
   early = rows_where(booked, changes, one => {
     one.booked.date > today
-      and given.given_to(one) is some(slot)
+      and history.offers.given_to(one) is some(slot)
       and slot.date <= today
       and not office.is_closed_on(slot.date)
   }).filter(row => row.change is not :new)
 
   if early.is_empty() { return Map() }
 
-  days = given.writing.export.changed_days(booked).intersection(days_of(early))
+  days = history.writing.export.changed_days(booked).intersection(days_of(early))
   rows = rows_where(booked, changes, one => days.has(one.booked.date))
   var bars_by_id = Map.of(
     early,
-    row => (row.appointment.id, bars_on(row.appointment, given.writing.export.bars_by_id)),
+    row => (row.appointment.id, bars_on(row.appointment, history.writing.export.bars_by_id)),
   )
   for month in calendar.marked_months() {
-    stayed = who_stayed(days, given, office, month)
-    movers = early.filter(row => row.was_moved(stayed, given, month))
+    stayed = who_stayed(days, history, office, month)
+    movers = early.filter(row => row.was_moved(stayed, history, month))
     refused = Map.of(movers, row => (row.appointment.id, Obstacle.too_late))
-    bar(edit bars_by_id, rows, refused, given, office, month)
+    bar(edit bars_by_id, rows, refused, history, office, month)
   }
 
   bars_by_id
@@ -189,15 +190,15 @@ fn days_of(rows: [Row]) -> Set<Date> { Set.of(rows.map(row => row.appointment.bo
 
 // Who could stay on these days if the export hadn't changed. An announcement or a closed day may
 // have changed that since the last writing.
-fn unchanged_plan(days: Set<Date>, given: Offers, office: Office, months: [Month]) -> Plan {
-  rows = given.writing.export.rows.filter(row => days.has(row.booked.date))
-  Plan.new(office, months, rows, given.told, given.writing.export.bars_by_id)
+fn unchanged_plan(days: Set<Date>, history: History, office: Office, months: [Month]) -> Plan {
+  rows = history.writing.export.rows.filter(row => days.has(row.booked.date))
+  Plan.new(office, months, rows, history.told, history.writing.export.bars_by_id)
 }
 
 // The ids of those who have a counter in that plan.
-fn who_stayed(days: Set<Date>, given: Offers, office: Office, month: Month) -> Set<Text> {
+fn who_stayed(days: Set<Date>, history: History, office: Office, month: Month) -> Set<Text> {
   var ids = Set<Text>()
-  for entry in unchanged_plan(days, given, office, [month]).entries {
+  for entry in unchanged_plan(days, history, office, [month]).entries {
     if entry.stays[0] { ids.add(entry.appointment.id) }
   }
 
@@ -205,10 +206,10 @@ fn who_stayed(days: Set<Date>, given: Offers, office: Office, month: Month) -> S
 }
 
 // Whether the last writing moved this booking, and only the export could put it back.
-fn Row.was_moved(self, stayed: Set<Text>, given: Offers, month: Month) -> Bool {
+fn Row.was_moved(self, stayed: Set<Text>, history: History, month: Month) -> Bool {
   @change is not :new
     and not stayed.has(@appointment.id)
-    and not given.writing.keeps_under(@appointment, month)
+    and not history.writing.keeps_under(@appointment, month)
 }
 
 // The given times that come before any booking which had no counter, and whose they are.
@@ -218,24 +219,24 @@ fn Served.on(
   days: Set<Date>,
   booked: [Appointment],
   changes: [Change],
-  given: Offers,
+  history: History,
   office: Office,
   months: [Month],
 ) -> Served {
   rows = rows_where(
     booked,
     changes,
-    one => given.owed_to(one, months) is some(slot) and days.has(slot.date),
+    one => history.offers.owed_to(one, months) is some(slot) and days.has(slot.date),
   )
   var movers = Set<Text>()
-  for entry in unchanged_plan(days_of(rows), given, office, months).entries {
+  for entry in unchanged_plan(days_of(rows), history, office, months).entries {
     if entry.verdict() is not :keep { movers.add(entry.appointment.id) }
   }
 
   var served = Served { times: [], visitors: Visitors.of([]) }
   for row in rows {
     if row.change.asks_for_more() or not movers.has(row.appointment.id) { continue }
-    slot = given.given_to(row.appointment) else panic("it has a given time")
+    slot = history.offers.given_to(row.appointment) else panic("it has a given time")
     served.times.push(slot)
     served.visitors.add(row.appointment, row.index, slot)
   }
@@ -248,19 +249,19 @@ fn Served.on(
 fn share_counters(
   rows: [Row],
   served: Served,
-  given: Offers,
+  history: History,
   office: Office,
   month: Month,
 ) -> Map<Text, Obstacle> {
-  stayed = who_stayed(days_of(rows), given, office, month)
+  stayed = who_stayed(days_of(rows), history, office, month)
   var diary = Diary.new(office, month), refused = Map<Text, Obstacle>(), waiting = List<Row>()
   for row in rows {
     visitor = row.appointment
-    if not given.told.standing(visitor).wants_counter(month) { continue }
+    if not history.told.standing(visitor).wants_counter(month) { continue }
 
     had_counter = stayed.has(visitor.id) and not row.change.asks_for_more()
     is_as_written = had_counter and row.change is :same
-    if row.was_moved(stayed, given, month) {
+    if row.was_moved(stayed, history, month) {
       refused[visitor.id] = :too_late
     } else if not is_as_written and served.visitors.is_busy(visitor, row.index, visitor.booked) {
       refused[visitor.id] = :overlaps_own
@@ -289,14 +290,15 @@ fn bar(
   edit bars_by_id: Map<Text, Bars>,
   rows: [Row],
   refused: Map<Text, Obstacle>,
-  given: Offers,
+  history: History,
   office: Office,
   month: Month,
 ) {
   var diary = Diary.new(office, month)
   for row in rows {
     visitor = row.appointment
-    if not given.told.standing(visitor).wants_counter(month) or not diary.has_room(visitor.booked) {
+    if not history.told.standing(visitor).wants_counter(month)
+        or not diary.has_room(visitor.booked) {
       continue
     }
 
@@ -312,12 +314,12 @@ fn bar(
 pub fn recover_export(
   listed: [Appointment],
   booked: [Appointment],
-  given: Offers,
+  history: History,
   written: Office,
 ) -> Export {
   var recovered = Export {}, ids = Set<Text>()
   for one in listed + booked {
-    if ids.has(one.id) or not given.may_have_listed(one) { continue }
+    if ids.has(one.id) or not history.may_have_listed(one) { continue }
     ids.add(one.id)
     recovered.rows.push(one)
   }
@@ -328,12 +330,13 @@ pub fn recover_export(
     change: :same,
   })
 
-  for month in given.writing.months {
+  for month in history.writing.months {
     movers = recovered.rows.filter(
-      one => not given.writing.keeps_under(one, month) and not given.told.standing(one).is_given_up
+      one => not history.writing.keeps_under(one, month)
+        and not history.told.standing(one).is_given_up
     )
     refused = Map.of(movers, one => (one.id, Obstacle.too_late))
-    bar(edit recovered.bars_by_id, rows, refused, given, written, month)
+    bar(edit recovered.bars_by_id, rows, refused, history, written, month)
   }
 
   recovered

@@ -55,7 +55,7 @@ fn draw_weeks(edit frame: Frame, app: App, months: [Month]) {
     frame.put(label_width + column * cell_width, 0, weekday.title, Style { dim: true })
   }
 
-  in_force = app.given.writing.office_for(app.setup.office, app.today)
+  in_force = app.history.writing.office_for(app.setup.office, app.today)
   cursor_cell = app.cursor_row * 7 + Int(Weekday.of(app.cursor))
   for cell in 0..calendar_weeks * 7 {
     date = app.cursor.plus_days(cell - cursor_cell) else continue

@@ -6,6 +6,7 @@ import ./appointments { Appointment }
 import ./begun
 import ./documents { Documents }
 import ./notices
+import ./history { History }
 import ./offers { Offers }
 import ./setup { Setup }
 import ./told { Round }
@@ -16,9 +17,12 @@ pub const schedule_file = "schedule.csv"
 pub const notices_file = "notices.txt"
 
 // `unfinished` is a round that's saved before its files are, and until both are there.
-pub data Saved { setup: Setup, given: Frozen<Offers>, unfinished: Frozen<Round>? = none }
+pub data Saved { setup: Setup, history: Frozen<History>, unfinished: Frozen<Round>? = none }
 
-Saved is Json { is_saved = true }
+Saved is Json {
+  is_saved = true
+  history as "given"
+}
 
 pub data Unusable { message: LogLine }
 
@@ -36,8 +40,8 @@ pub fn open(folder: Path, source: Path, booked: [Appointment]) -> (io.Lock, Save
 
   check_is_safe(folder, source)
   var saved = load(folder)
-  if saved.given.writing.office is none { upgrade(folder, edit saved) }
-  if not saved.given.writing.export.is_recorded { recover_export(folder, edit saved, booked) }
+  if saved.history.writing.office is none { upgrade(folder, edit saved) }
+  if not saved.history.writing.export.is_recorded { recover_export(folder, edit saved, booked) }
   (lock, saved)
 }
 
@@ -45,23 +49,25 @@ pub fn open(folder: Path, source: Path, booked: [Appointment]) -> (io.Lock, Save
 // changes.csv has those who were kept, and it may be the only sign of a writing.
 fn upgrade(folder: Path, edit saved: Saved) {
   changes: Path = "{folder}/{changes_file}"
-  if not saved.given.shows_a_writing() and io.stat(changes)?.kind != :file { return }
+  if not saved.history.shows_a_writing() and io.stat(changes)?.kind != :file { return }
 
   // Staff may have moved or edited that file, and the folder still has to open.
   listed = documents.read_last_days(io.read(changes).utf8_lossy()) catch _ { Map() }
-  saved.given.edit_value(given => given.complete(saved.setup.office, listed))
+  saved.history.edit_value(history => history.complete(saved.setup.office, listed))
 }
 
 // Nor did they record the export. As above, changes.csv may have gone.
 fn recover_export(folder: Path, edit saved: Saved, booked: [Appointment]) {
-  earlier = copy saved.given
+  earlier = copy saved.history
   written = earlier.writing.office else return
   listed = documents.read_appointments(io.read("{folder}/{changes_file}").utf8_lossy()) catch _ {
     []
   }
 
   recovered = begun.recover_export(listed, booked, earlier, written)
-  saved.given.edit_value(given => given.complete_export(recovered, written, saved.setup.dates))
+  saved.history.edit_value(
+    history => history.complete_export(recovered, written, saved.setup.dates)
+  )
 }
 
 // The wizard replaces and removes its own files, so it mustn't take anything else for one of them.
@@ -80,7 +86,7 @@ fn check_is_safe(folder: Path, source: Path) {
 
 pub fn load(folder: Path) -> Saved {
   bytes = io.read("{folder}/{plan_file}") catch io.Error { reason: :missing, .. } {
-    return Saved { setup: Setup.new(), given: Frozen.of(Offers.new()) }
+    return Saved { setup: Setup.new(), history: Frozen.of(History.new()) }
   }
 
   json.decode<Saved>(bytes) catch e { fail Unusable { message: "plan.json is damaged: {e}" } }

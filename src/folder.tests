@@ -10,7 +10,7 @@ with Fs, Disk, FileInfo, FileControl = FakeDisk.new()
 fn publish_writing(writing: Reach) {
   publish(
     "work",
-    Saved { setup: Setup { ..Setup.new(), reach: writing }, given: Frozen.of(Offers.new()) },
+    Saved { setup: Setup { ..Setup.new(), reach: writing }, history: Frozen.of(History.new()) },
     Documents {
       changes: "{writing}",
       final: Final { schedule: "{writing}", notices: "{writing}" },
@@ -36,19 +36,19 @@ test "after any crash, no file is newer than the saved plan, and the files agree
   }
 }
 
-test "what's saved reads back" (setup: Setup, given: Offers) {
+test "what's saved reads back" (setup: Setup, history: History) {
   io.make_folders("work")
-  saved = Saved { setup, given: Frozen.of(given) }
+  saved = Saved { setup, history: Frozen.of(history) }
   save("work", saved)
   expect load("work") == saved
 }
 
 test "times that were saved before they had ranks are still held" {
-  given = json.decode_saved<Offers>("""
+  history = json.decode_saved<History>("""
     \{"by_id": \{"A1": \{
       "booked": \{"date": "2027-02-08", "span": \{"start": 480, "end": 510}},
       "replacement": \{"date": "2027-02-08", "span": \{"start": 600, "end": 630}}
     }}}
     """)
-  expect given.given_to(booked(["02-08 08:00"])[0]) == slot("02-08 10:00")
+  expect history.offers.given_to(booked(["02-08 08:00"])[0]) == slot("02-08 10:00")
 }

@@ -25,7 +25,7 @@ pub fn show(edit app: App, season: Season) {
 
   ui.column(() => {
     ui.text("{question} Enter goes to the next line.")
-    if app.given.writing.office is not none {
+    if app.history.writing.office is not none {
       ui.text(from_tomorrow(season), style: Style { bold: true })
     }
   })

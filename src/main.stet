@@ -59,7 +59,7 @@ type Failure { message: LogLine }
 type State { app: App, saved: Setup?, unfinished: Frozen<Round>? }
 
 fn State.to_save(self) -> Saved {
-  Saved { setup: @app.setup, given: @app.given, unfinished: @unfinished }
+  Saved { setup: @app.setup, history: @app.history, unfinished: @unfinished }
 }
 
 fn State.save_changes(edit self, path: Path) {
@@ -74,8 +74,8 @@ fn State.write_files(edit self, path: Path, take unwritten: App) -> Bool {
   // What's written is the plan on the screen, and what's saved with it holds its times.
   claim before folder.publish(_, saved, published) {
     shown = (old @app).current()
-    published == documents.prepare(shown.plan, old @app.setup.dates, old @app.given)
-      and saved.given.has_recorded(shown.plan)
+    published == documents.prepare(shown.plan, old @app.setup.dates, old @app.history.offers)
+      and saved.history.offers.has_recorded(shown.plan)
       and saved.setup == old @app.setup
       and saved.unfinished == old @unfinished
   }
@@ -113,7 +113,7 @@ fn State.give_time(edit self, path: Path, field: TimeField) {
       and typed.parse(field.text, slot.span.minutes()) returns read_back
       and read_back == slot
       and state.app.today == old @app.today
-      and identical(unwritten.given, old @app.given)
+      and identical(unwritten.history, old @app.history)
   }
 
   var untyped = @app
@@ -146,9 +146,9 @@ fn State.issue_round(edit self, path: Path) {
   }
 
   // If the last round turns out to have been issued, the count that was agreed to is wrong.
-  last_round = @app.given.told.last_round
+  last_round = @app.history.told.last_round
   @finish_round(path)
-  if @app.given.told.last_round != last_round or not @app.check_for_due() { return }
+  if @app.history.told.last_round != last_round or not @app.check_for_due() { return }
 
   round = Frozen.of(@app.next_round(folder.free_round(path, last_round)))
   @unfinished = round
@@ -184,7 +184,7 @@ fn State.finish_round(edit self, path: Path) {
   @unfinished = none
 }
 
-fn State.has_told(self, round: Round) -> Bool { @app.given.told.last_round >= round.number }
+fn State.has_told(self, round: Round) -> Bool { @app.history.told.last_round >= round.number }
 
 fn State.report_round(edit self, cause: io.Error) {
   @app.message = :problem(
@@ -226,7 +226,7 @@ fn run(options: Options) -> ui.Ending {
   }
 
   var state = State {
-    app: App.new(booked, saved.setup, saved.given, options.current_day()),
+    app: App.new(booked, saved.setup, saved.history, options.current_day()),
     saved: saved.setup,
     unfinished: saved.unfinished,
   }

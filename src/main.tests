@@ -5,7 +5,7 @@ import system { FakeDisk, FakeEnv, FakeLog, FakeStdin, FakeStdout }
 import tasks
 import unix { FakeTerminal }
 import ./fixtures { span }
-import ./offers { Offers }
+import ./history { History }
 import ./office
 import ./slots
 import ./wizard { clear, closing, down, escape, mark_dates, right, to_review }
@@ -216,7 +216,7 @@ fn await_midnight(margin: Duration) -> Date {
   every_day.dates.toggle(:first, Date { year: 2040, month: 9, day: 7 })
   every_day.dates.toggle(:last, Date { year: 2040, month: 10, day: 6 })
   io.make_folders("work")
-  folder.save("work", Saved { setup: every_day, given: Frozen.of(Offers.new()) })
+  folder.save("work", Saved { setup: every_day, history: Frozen.of(History.new()) })
   tomorrow
 }
 
@@ -277,7 +277,7 @@ test "whichever call to the disk fails, the times that are held are those in cha
   expect calls_before_failure < 90 or not Fs.failing_calls.is_empty()
   Fs.failing_calls = []
 
-  held = folder.load("work").given.given_to(appointments.parse(bookings)[0])
+  held = folder.load("work").history.offers.given_to(appointments.parse(bookings)[0])
     else panic("both plans have a time for A1")
   expect has_row("changes.csv", "must move,2027-02-15,{slots.time_text(held.span.start)},moved")
 }
@@ -606,7 +606,7 @@ test "a file that appears after a crash isn't taken for the round's" {
   app = App.new(
     appointments.parse(io.read_text("bookings.csv")),
     saved.setup,
-    saved.given,
+    saved.history,
     fixtures.day("01-07"),
   )
   folder.save("work", Saved { ..saved, unfinished: Frozen.of(app.next_round(1)) })

@@ -11,7 +11,7 @@ import ./documents
 import ./fixtures
 import ./folder { Saved }
 import ./notices
-import ./offers { Offers }
+import ./history { History }
 import ./office { Office, Timetable, Weekday }
 import ./plan { Entry, Plan }
 import ./propose { Search }
@@ -691,9 +691,9 @@ fn Desk.appointments(self) -> List<Appointment> {
   })
 }
 
-fn Desk.real_plan(self, given: Offers) -> Plan {
+fn Desk.real_plan(self, history: History) -> Plan {
   search = Search { today: date_of(@today), reach: @reach }
-  propose.make_plan(@office(), @real_months(), @appointments(), search, given)
+  propose.make_plan(@office(), @real_months(), @appointments(), search, history)
 }
 
 fn Desk.expect_plan(self, made: Plan) {
@@ -707,7 +707,7 @@ fn Desk.expect_plan(self, made: Plan) {
 
 test "the planner agrees with the plain one" (case: Case) {
   desk = case.desk()
-  desk.expect_plan(desk.real_plan(Offers.new()))
+  desk.expect_plan(desk.real_plan(History.new()))
 }
 
 test "whatever is announced, and whenever, a plan that was given out comes true" (
@@ -715,13 +715,13 @@ test "whatever is announced, and whenever, a plan that was given out comes true"
   later: Tens,
 ) {
   desk = Desk { ..case.desk(), today: -2 }
-  draft = desk.real_plan(Offers.new())
-  var given = Offers.new()
-  given.record(draft, Dates {})
+  draft = desk.real_plan(History.new())
+  var history = History.new()
+  history.record(draft, Dates {})
   for possibility, month in desk.months {
-    final = Desk { ..desk, months: [month], today: 3 * later }.real_plan(given)
+    final = Desk { ..desk, months: [month], today: 3 * later }.real_plan(history)
     for i, entry in draft.entries {
-      expect not given.is_broken(final.entries[i], final.months)
+      expect not history.offers.is_broken(final.entries[i], final.months)
       if entry.outcome(possibility) is not :unplaced {
         expect final.entries[i].outcome(0) == entry.outcome(possibility)
       }
@@ -789,7 +789,7 @@ fn Season.new(case: Case) -> Season {
     has_own_hours: true,
   }
 
-  app = App.new(desk.appointments(), setup, Frozen.of(Offers.new()), date_of(desk.today))
+  app = App.new(desk.appointments(), setup, Frozen.of(History.new()), date_of(desk.today))
   Season { desk, app }
 }
 
@@ -832,11 +832,11 @@ fn Season.restart(edit self, change: Change, new_id: Int) {
 
   written = json.encode(Saved {
     setup: Setup { ..@app.setup, office: @desk.typed_office() },
-    given: @app.given,
+    history: @app.history,
   })
 
   saved = json.decode<Saved>(written) catch _ { panic("it was just saved") }
-  @app = App.new(@desk.appointments(), saved.setup, saved.given, date_of(@desk.today))
+  @app = App.new(@desk.appointments(), saved.setup, saved.history, date_of(@desk.today))
 }
 
 fn Season.write(edit self) {
@@ -880,7 +880,7 @@ fn Call.answer(self, edit app: App) -> Size? {
   before = copy app
   field = TimeField { index, text: "{date_of(wanted.day)} {wanted.time()}" }
   if app.enter_time(field) is none {
-    expect json.encode(app.given.value) == json.encode(before.given.value)
+    expect json.encode(app.history.value) == json.encode(before.history.value)
     expect app.current().plan.entries == before.current().plan.entries
     return none
   }
@@ -889,7 +889,7 @@ fn Call.answer(self, edit app: App) -> Size? {
     now = app.current().plan.entries[i]
     if i == index {
       expect now.replacement == wanted.slot()
-    } else if before.given.is_held(was, before.current().plan.months) {
+    } else if before.history.offers.is_held(was, before.current().plan.months) {
       expect now == was
     }
   }
@@ -1267,8 +1267,8 @@ fn expect_no_old_times(app: App, kept_under: Map<Text, List<Month>>) {
   for entry in shown.plan.entries {
     months = kept_under.get(entry.appointment.id) else continue
     if not shown.plan.months.all(month => months.has(month)) { continue }
-    expect not app.given.is_held(entry, shown.plan.months)
-    expect not app.given.is_broken(entry, shown.plan.months)
+    expect not app.history.offers.is_held(entry, shown.plan.months)
+    expect not app.history.offers.is_broken(entry, shown.plan.months)
     expect entry.replacement is not some(slot) or slot.date > app.today
   }
 }

@@ -1,5 +1,6 @@
 import ./dates { Month }
 import ./fixtures { booked, day, marked_dates, ministry, month, slot }
+import ./history { History }
 import ./propose { Search }
 import ./told { Kind, News }
 
@@ -30,9 +31,9 @@ test "those who are moved or unplaced get a notice, in both languages" {
 }
 
 test "a visitor who was put on standby is told that their time stands" {
-  var given = Offers.new()
-  given.record(planned([month("02-08", "03-08"), month("02-09", "03-09")]), marked_dates())
-  sent = for_affected(planned([month("02-09", "03-09")]), 0, given)
+  var history = History.new()
+  history.record(planned([month("02-08", "03-08"), month("02-09", "03-09")]), marked_dates())
+  sent = for_affected(planned([month("02-09", "03-09")]), 0, history.offers)
   expect sent.map(notice => notice.appointment.id) == ["A2", "A3", "A4"]
   expect sent[0].english().contains("8 February 2027 at 08:00 stands as booked")
   expect sent[0].arabic().contains("الساعة 08:00 قائم دون تغيير")

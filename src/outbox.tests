@@ -58,7 +58,7 @@ test "n gives the count of each kind, and any key but y only cancels" {
   wizard.press(each(escape, "n", "w", "Y", "4", "\r", down, clear, "\x1b[200~y\x1b[201~"))
   wizard.press("y")
   expect not wizard.shows("Issue a round of") and wizard.shows("Notice 1 of 4")
-  expect wizard.app.given.writing.office is none
+  expect wizard.app.history.writing.office is none
 }
 
 test "after y nothing is due, and n says so" {
@@ -81,12 +81,12 @@ test "a long notice fits on the screen, with all three warnings" {
   var wizard = Wizard.new(["02-15 10:00", "02-15 10:00", "02-15 08:00", "03-09 13:00"])
   wizard.press("{to_review}w")
 
-  var setup = wizard.app.setup, given = wizard.app.given, visits = wizard.app.appointments.value
+  var setup = wizard.app.setup, history = wizard.app.history, visits = wizard.app.appointments.value
   setup.office.ramadan.hours = [span("10:00", "10:30"), span("11:30", "15:00")]
   last = News { kind: :might_move, time: slot("09-29 11:00") }
   updates = [Update { appointment: visits[3], news: last, last: none }]
-  given.edit_value(times => times.told.record(Round { number: 1, day: day("01-07"), updates }))
-  wizard.app = App.new(copy visits[1..], setup, given, day("01-07"))
+  history.edit_value(times => times.told.record(Round { number: 1, day: day("01-07"), updates }))
+  wizard.app = App.new(copy visits[1..], setup, history, day("01-07"))
 
   wizard.press("6{down}")
   wizard.app.message = :problem("A long message takes two rows. ".repeat(4))

@@ -4,6 +4,7 @@ part proofs/propose
 import time { Date }
 import ./appointments { Appointment }
 import ./dates { Month }
+import ./history { History }
 import ./offers { Offers }
 import ./office { Office }
 import ./plan { Entry, Plan, Verdict, count_at_most, full_stays_full }
@@ -121,13 +122,13 @@ pub spec fn has_no_early_standby(made: Plan, today: Date) -> Bool {
 }
 
 // What a later plan relies on in this one, to hold its times.
-pub spec fn keeps_the_rules(made: Plan, given: Offers, today: Date) -> Bool {
+pub spec fn keeps_the_rules(made: Plan, history: History, today: Date) -> Bool {
   opaque
 
   made.is_first_come()
-    and given.writing.export.has_bars_of(made)
+    and history.writing.export.has_bars_of(made)
     and has_no_clashes(made.entries)
-    and honors(made, given, today)
+    and honors(made, history.offers, today)
     and every entry in made.entries { entry.replacement is none or entry.verdict() is not :keep }
 }
 
@@ -143,19 +144,19 @@ pub fn make_plan(
   months: [Month],
   appointments: [Appointment],
   search: Search,
-  given: Offers = Offers.new(),
+  history: History = History.new(),
 ) -> Plan {
   claim result.office == office and result.months == months
 
   // No appointment disappears.
   claim result.entries.size == appointments.size
   claim every i, entry in result.entries { entry.appointment == appointments[i] }
-  claim every entry in result.entries { entry.standing == given.told.standing(entry.appointment) }
-  claim given.writing.export.has_bars_of(result)
+  claim every entry in result.entries { entry.standing == history.told.standing(entry.appointment) }
+  claim history.writing.export.has_bars_of(result)
 
   // Making room for one visitor never costs another their booked time.
   claim result.has_verdicts_of(
-    Plan.new(office, months, appointments, given.told, given.writing.export.bars_by_id)
+    Plan.new(office, months, appointments, history.told, history.writing.export.bars_by_id)
   )
   claim result.is_first_come()
 
@@ -164,7 +165,8 @@ pub fn make_plan(
   claim every entry in result.entries {
     if entry.replacement is some(slot) {
       entry.verdict() is not :keep
-        and (given.owed_to(entry.appointment, months) == slot or search.may_propose(entry, slot))
+        and (history.offers.owed_to(entry.appointment, months) == slot
+          or search.may_propose(entry, slot))
     }
   }
 
@@ -182,24 +184,24 @@ pub fn make_plan(
   }
 
   // A time that was given out is held.
-  claim honors(result, given, search.today)
-  claim keeps_the_rules(result, given, search.today)
+  claim honors(result, history.offers, search.today)
+  claim keeps_the_rules(result, history, search.today)
 
   // The search gives nobody a time that's today or past.
   claim every index, entry in result.entries {
     if entry.replacement is some(slot) and slot.date <= search.today {
-      hold_times(office, months, appointments, given, search.today).0.entries[index].replacement
+      hold_times(office, months, appointments, history, search.today).0.entries[index].replacement
         == slot
     }
   }
 
-  (held, visitors) = hold_times(office, months, appointments, given, search.today)
+  (held, visitors) = hold_times(office, months, appointments, history, search.today)
   var draft = held, openings = Openings { visitors }
   place_all(edit draft, edit openings, :must_move, search)
   place_all(edit draft, edit openings, :might_move, search)
   proof plan.stays_first_come(
     draft,
-    Plan.new(office, months, appointments, given.told, given.writing.export.bars_by_id),
+    Plan.new(office, months, appointments, history.told, history.writing.export.bars_by_id),
   )
   draft
 }
@@ -248,23 +250,24 @@ pub fn hold_times(
   office: Office,
   months: [Month],
   appointments: [Appointment],
-  given: Offers,
+  history: History,
   today: Date,
 ) -> (Plan, Visitors) {
   claim result.0.has_verdicts_of(
-    Plan.new(office, months, appointments, given.told, given.writing.export.bars_by_id)
+    Plan.new(office, months, appointments, history.told, history.writing.export.bars_by_id)
   )
-  claim keeps_apart(result.0, result.1) and honors(result.0, given, today)
+  claim keeps_apart(result.0, result.1) and honors(result.0, history.offers, today)
   claim has_no_early_standby(result.0, today)
   claim every entry in result.0.entries {
     entry.replacement is none
       or (entry.verdict() is not :keep
-        and entry.replacement == given.owed_to(entry.appointment, months))
+        and entry.replacement == history.offers.owed_to(entry.appointment, months))
   }
 
-  var draft = Plan.new(office, months, appointments, given.told, given.writing.export.bars_by_id)
+  var draft =
+    Plan.new(office, months, appointments, history.told, history.writing.export.bars_by_id)
   var visitors = Visitors.of(draft.entries)
-  honor_offers(edit draft, edit visitors, given, today)
+  honor_offers(edit draft, edit visitors, history.offers, today)
   (draft, visitors)
 }
 

@@ -4,27 +4,28 @@
 import time { Date }
 import ./appointments { Appointment, has_unique_ids }
 import ./dates { Month }
+import ./history { History }
 import ./offers { Offers }
 import ./office { Office }
 import ./plan { Entry, Plan }
 import ./told { Told }
 import ./visitors { Visitors }
 
-// `given` is from before the round, `told` has recorded it, and `months` are all the marked ones.
+// `history` is from before the round, `told` has recorded it, and `months` are all the marked ones.
 pub fn reserve_counters(
   edit told: Told,
-  given: Offers,
+  history: History,
   office: Office,
   months: [Month],
   booked: [Appointment],
 ) {
   claim if has_unique_ids(booked) {
-    reserves_only_for_the_round(told, old told, given.told, booked)
+    reserves_only_for_the_round(told, old told, history.told, booked)
   }
 
-  before = Plan.new(office, months, booked, given.told, given.writing.export.bars_by_id)
-  after = Plan.new(office, months, booked, told, given.writing.export.bars_by_id)
-  days = contested_days(before, after, given)
+  before = Plan.new(office, months, booked, history.told, history.writing.export.bars_by_id)
+  after = Plan.new(office, months, booked, told, history.writing.export.bars_by_id)
+  days = contested_days(before, after, history.offers)
   for index, was in before.entries {
     if was.standing != after.entries[index].standing and days.has(was.appointment.booked.date) {
       told.reserve(was.appointment, months_with_counter(was, months))

@@ -82,7 +82,7 @@ pub fn show_tabs(name: Str, titles: [Text], edit tab: Size) {
 }
 
 fn cell(app: App, entry: Entry, column: Size) {
-  is_put_back = app.given.is_put_back(entry, app.current().plan.months)
+  is_put_back = app.history.is_put_back(entry, app.current().plan.months)
   match column {
     0 => ui.label(entry.appointment.id, style: if is_put_back { alarm } else { Style {} })
     1 => ui.label(entry.appointment.name)
@@ -90,7 +90,7 @@ fn cell(app: App, entry: Entry, column: Size) {
     _ if entry.verdict() is :keep and is_put_back => ui.label("as booked after all", style: alarm)
     _ if entry.verdict() is :keep => ui.label("as booked", style: Style { dim: true })
     _ if entry.replacement is some(slot) => ui.label(
-      "{slot.label()}{if app.given.is_held(entry, app.current().plan.months) { " held" } else { "" }}"
+      "{slot.label()}{if app.history.offers.is_held(entry, app.current().plan.months) { " held" } else { "" }}"
     )
     else => ui.label("no time found", style: alarm)
   }

@@ -187,7 +187,7 @@ fn crowded() -> Wizard {
   for first in ["02-06", "02-07"] { setup.dates.toggle(:first, day(first)) }
   for last in ["03-06", "03-07"] { setup.dates.toggle(:last, day(last)) }
   wizard.app =
-    App.new(copy wizard.app.appointments.value[1..], setup, wizard.app.given, day("01-07"))
+    App.new(copy wizard.app.appointments.value[1..], setup, wizard.app.history, day("01-07"))
   wizard
 }
 
@@ -264,14 +264,14 @@ test "in the field the review's keys are only text, and Esc only cancels" {
   expect wizard.app.time_field?.text == "qwt16n"
 
   wizard.press(escape)
-  expect wizard.screen == reviewing().screen and wizard.app.given.writing.office is none
+  expect wizard.screen == reviewing().screen and wizard.app.history.writing.office is none
 }
 
 test "a refused time stays in the field, to be corrected" {
   var wizard = reviewing()
   wizard.press("t2027-03-09 11:00\r")
   expect wizard.shows("closed for Eid, if Ramadan is Mon 8 Feb to Mon 8 Mar.")
-  expect wizard.shows(": 2027-03-09 11:00") and wizard.app.given.writing.office is none
+  expect wizard.shows(": 2027-03-09 11:00") and wizard.app.history.writing.office is none
 
   wizard.press("{left.repeat(6)}\x7f8")
   expect not wizard.shows("closed for Eid")

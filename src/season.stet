@@ -5,7 +5,8 @@ part proofs/season
 import time { Date }
 import ./app { App }
 import ./dates { Dates, Edge, Month }
-import ./offers { Offers, is_ruled_out }
+import ./history { History, is_ruled_out }
+import ./offers { Offers }
 import ./plan { Entry, Plan, Standing, count_at_most, same_day_same_stays, same_month_same_stays }
 import ./propose { has_no_early_standby, honors, still_works }
 import ./slots { Slot }
@@ -22,12 +23,12 @@ pub type Event = toggle(Edge, Date) | new_day(Date) | write | round | type_time(
 pub fn issue_round(edit wizard: App) -> Round {
   require wizard.step.has_plan(), not wizard.current().plan.months.is_empty()
   spec shown = (old wizard).current().plan
-  spec earlier = (old wizard).given.told
+  spec earlier = (old wizard).history.told
 
   // The last notice of every appointment that isn't over says what the plan says.
   claim every entry in shown.entries {
     earlier.is_over(entry, old wizard.today)
-      or News.of(entry).repeats(wizard.given.told.last_to(entry.appointment))
+      or News.of(entry).repeats(wizard.history.told.last_to(entry.appointment))
   }
 
   // No visitor is told what they were last told, or has two notices for one appointment.
@@ -38,36 +39,39 @@ pub fn issue_round(edit wizard: App) -> Round {
   // What counts as told is just what's in the round.
   claim every entry in shown.entries {
     if result.updates.has(earlier.update_for(entry)) {
-      wizard.given.told.last_to(entry.appointment) == News.of(entry)
+      wizard.history.told.last_to(entry.appointment) == News.of(entry)
     } else {
-      wizard.given.told.last_to(entry.appointment) == earlier.last_to(entry.appointment)
+      wizard.history.told.last_to(entry.appointment) == earlier.last_to(entry.appointment)
     }
   }
 
   // The times in its notices are held from then on.
-  claim wizard.given.has_recorded(shown) and wizard.given.writing.office == shown.office
-  claim every entry in shown.entries { wizard.given.follows(old wizard.given, entry, shown.months) }
-  claim wizard.given.has_called_off(old wizard.given, shown, wizard.setup.dates)
-  claim wizard.given.writing.export.is_of(shown) and wizard.given.writing.months == shown.months
+  claim wizard.history.offers.has_recorded(shown) and wizard.history.writing.office == shown.office
+  claim every entry in shown.entries {
+    wizard.history.offers.follows(old wizard.history.offers, entry, shown.months)
+  }
+
+  claim wizard.history.has_called_off(old wizard.history, shown, wizard.setup.dates)
+  claim wizard.history.writing.export.is_of(shown) and wizard.history.writing.months == shown.months
 
   // A booking is given up if its notice says that it must move, and that's never undone.
-  claim gives_up_only_movers(wizard.given.told, shown)
+  claim gives_up_only_movers(wizard.history.told, shown)
   claim every update in result.updates {
-    wizard.given.told.standing(update.appointment).is_given_up
+    wizard.history.told.standing(update.appointment).is_given_up
       == (update.news.kind is :moved | :unplaced)
   }
 
   claim wizard.setup == old wizard.setup and wizard.today == old wizard.today
   claim wizard.step == old wizard.step and wizard.appointments == old wizard.appointments
 
-  round = wizard.next_round(wizard.given.told.last_round + 1)
+  round = wizard.next_round(wizard.history.told.last_round + 1)
   _ = wizard.give_out()
-  spec recorded = wizard.given
+  spec recorded = wizard.history
   wizard.tell(round)
-  proof offers.telling_calls_nothing_off(
-    wizard.given,
+  proof history.telling_calls_nothing_off(
+    wizard.history,
     recorded,
-    old wizard.given,
+    old wizard.history,
     shown,
     wizard.setup.dates,
   )
@@ -125,10 +129,10 @@ pub fn plan_after(start: App, events: [Event]) -> Plan? {
   first = start.current()
   var wizard = copy start, possible = copy first.plan.months, promised = copy first.plan
   _ = wizard.give_out()
-  proof writing_puts_on_record(wizard.given, start.given.told, promised)
+  proof writing_puts_on_record(wizard.history, start.history.told, promised)
   for event in events {
     // The promised times stay on record.
-    invariant wizard.step.has_plan() and is_on_record(wizard.given, promised, possible)
+    invariant wizard.step.has_plan() and is_on_record(wizard.history, promised, possible)
 
     // Neither the hours nor the date can spoil one.
     invariant has_office_of(wizard, first.plan) and has_no_early_standby(first.plan, wizard.today)
@@ -181,8 +185,8 @@ fn is_too_far_back(written: Plan, today: Date) -> Bool {
 fn write(edit wizard: App, promised: Plan, edit possible: List<Month>, is_round: Bool) {
   require wizard.step.has_plan()
   proved require may_write(wizard, promised, possible)
-  claim is_on_record(wizard.given, promised, possible)
-    and wizard.given.writing.office == promised.office
+  claim is_on_record(wizard.history, promised, possible)
+    and wizard.history.writing.office == promised.office
   claim (is_round or possible == old possible)
     and every month in possible { (old possible).has(month) }
   claim wizard.setup == old wizard.setup and wizard.today == old wizard.today
@@ -203,8 +207,8 @@ fn write(edit wizard: App, promised: Plan, edit possible: List<Month>, is_round:
     promised,
     promised,
     old possible,
-    old wizard.given,
-    wizard.given,
+    old wizard.history,
+    wizard.history,
   )
 }
 
@@ -212,8 +216,8 @@ fn write(edit wizard: App, promised: Plan, edit possible: List<Month>, is_round:
 fn type_time(edit wizard: App, edit promised: Plan, possible: [Month], index: Size, slot: Slot) {
   require wizard.step.has_plan()
   proved require may_write(wizard, promised, possible)
-  claim is_on_record(wizard.given, promised, possible)
-    and wizard.given.writing.office == promised.office
+  claim is_on_record(wizard.history, promised, possible)
+    and wizard.history.writing.office == promised.office
   claim (old promised).adds_to(promised) and every i, entry in promised.entries {
     i == index or entry.replacement == (old promised).entries[i].replacement
   }
@@ -223,7 +227,7 @@ fn type_time(edit wizard: App, edit promised: Plan, possible: [Month], index: Si
 
   shown = wizard.current()
   search = propose.Search { today: wizard.today, reach: wizard.setup.reach }
-  made = typed.plan_with(shown.plan, wizard.given, search, index, slot) catch _ { return }
+  made = typed.plan_with(shown.plan, wizard.history.offers, search, index, slot) catch _ { return }
   wizard.hold_typed(index, slot) catch _ { return }
   if promised.entries[index].replacement != slot { promised.withdraw(index) }
   proof plan.stays_first_come(made, shown.plan)
@@ -233,15 +237,15 @@ fn type_time(edit wizard: App, edit promised: Plan, possible: [Month], index: Si
     old promised,
     promised,
     possible,
-    old wizard.given,
-    wizard.given,
+    old wizard.history,
+    wizard.history,
   )
 }
 
 // Once files have been written, two wizards that differ in their timetables and Eid's length agree
 // on who keeps a booking that's today or earlier.
 pub proof fn new_hours_move_nobody_who_was_served(one: App, other: App) {
-  require one.given.writing.office is not none, identical(one.given, other.given)
+  require one.history.writing.office is not none, identical(one.history, other.history)
   require one.today == other.today, one.appointments.value == other.appointments.value
   require one.setup.dates == other.setup.dates
   require one.setup.office.closed_days == other.setup.office.closed_days

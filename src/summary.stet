@@ -1,6 +1,7 @@
 // A plan, with the lists and counts that the screens show. They're worked out once for each plan.
 import time { Date }
 import ./notices { Notice }
+import ./history { History }
 import ./offers { Offers }
 import ./plan { Entry, Plan }
 import ./told { Told }
@@ -50,11 +51,12 @@ pub spec fn lists_the_due(due: [Size], made: Plan, told: Told, today: Date) -> B
 }
 
 // A final plan has just the one possibility.
-pub fn Summary.new(take made: Plan, given: Offers, today: Date, is_final: Bool) -> Summary {
+pub fn Summary.new(take made: Plan, history: History, today: Date, is_final: Bool) -> Summary {
   claim identical(result.plan, old made)
-  claim result.notices == if is_final { notices.for_affected(old made, 0, given) } else { [] }
+  claim result.notices
+    == if is_final { notices.for_affected(old made, 0, history.offers) } else { [] }
 
-  claim lists_the_due(result.due, result.plan, given.told, today)
+  claim lists_the_due(result.due, result.plan, history.told, today)
 
   // Each list on the screen has those that belong in it, and no others.
   claim every group: Group {
@@ -65,20 +67,20 @@ pub fn Summary.new(take made: Plan, given: Offers, today: Date, is_final: Bool) 
   }
 
   var order = by_booked_time(made)
-  due = only_due(order, made, given.told, today)
+  due = only_due(order, made, history.told, today)
 
   // Those whose move is off come first in the review, since they have to be found and told.
-  order.sort_by_int(index => Int(not given.is_put_back(made.entries[index], made.months)))
+  order.sort_by_int(index => Int(not history.is_put_back(made.entries[index], made.months)))
   groups = Group.all.map(group => order.filter(index => {
     belongs(group, made.entries[index].verdict(), made.entries[index].replacement is not none)
   }))
 
   totals =
     List.filled_by(made.months.size, possibility => count_outcomes(made.entries, possibility))
-  broken_offers = made.entries.count(entry => given.is_broken(entry, made.months))
-  put_back = made.entries.count(entry => given.is_put_back(entry, made.months))
-  missing = given.writing.count_missing(made, today)
-  sent = if is_final { notices.for_affected(made, 0, given) } else { [] }
+  broken_offers = made.entries.count(entry => history.offers.is_broken(entry, made.months))
+  put_back = made.entries.count(entry => history.is_put_back(entry, made.months))
+  missing = history.writing.count_missing(made, today)
+  sent = if is_final { notices.for_affected(made, 0, history.offers) } else { [] }
   Summary { plan: made, totals, broken_offers, put_back, missing, due, notices: sent, groups }
 }
 

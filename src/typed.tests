@@ -1,5 +1,6 @@
 import ./appointments { Appointment }
 import ./fixtures { booked, day, marked_dates, ministry, month, slot }
+import ./history { History }
 
 test "a start is read exactly, and the length stays the same" (start: slots.Minute) {
   text = " 2027-02-17  {slots.time_text(start)} "
@@ -25,7 +26,7 @@ expect Refusal.blocked(:eid, month("02-08", "03-08")).words()
 type Desk {
   visits: List<Appointment>,
   counters: Size = 1,
-  given: Offers = Offers.new(),
+  history: History = History.new(),
   today: Text = "01-07",
 }
 
@@ -33,15 +34,15 @@ fn Desk.search(self) -> Search { Search { today: day(@today), reach: 7 } }
 
 fn Desk.shown(self) -> Plan {
   months = [month("02-08", "03-08"), month("02-09", "03-09")]
-  propose.make_plan(ministry(@counters), months, @visits, @search(), @given)
+  propose.make_plan(ministry(@counters), months, @visits, @search(), @history)
 }
 
-fn Desk.write(edit self) { @given.record(@shown(), marked_dates()) }
+fn Desk.write(edit self) { @history.record(@shown(), marked_dates()) }
 
 // Everyone's replacement, once this start is typed for the first appointment.
 fn Desk.typing(self, start: Str) -> List<Text> {
   wanted = slot(start, @visits[0].booked.span.minutes())
-  made = plan_with(@shown(), @given, @search(), 0, wanted)
+  made = plan_with(@shown(), @history.offers, @search(), 0, wanted)
   made.entries.map(entry => entry.replacement?.short_label() else "none")
 }
 

@@ -3,7 +3,7 @@ import extra/term_ui as ui
 import ./app { App }
 import ./appointments { Appointment }
 import ./fixtures { booked, day, ministry }
-import ./offers { Offers }
+import ./history { History }
 import ./season { issue_round }
 import ./setup { Setup }
 import ./view
@@ -30,7 +30,7 @@ pub fn Wizard.new(times: [Str] = []) -> Wizard {
   app = App.new(
     booked(times),
     Setup { ..Setup.new(), office: ministry() },
-    Frozen.of(Offers.new()),
+    Frozen.of(History.new()),
     day("01-07"),
   )
   var wizard = Wizard { app, session: ui.Session.new((80, 24)) }
@@ -42,7 +42,7 @@ pub fn Wizard.rows(self) -> List<Appointment> { @app.appointments.value }
 
 // Starts again on this day, with this export.
 pub fn Wizard.restart(edit self, today: Str, rows: [Appointment]) {
-  @app = App.new(copy rows, @app.setup, @app.given, day(today))
+  @app = App.new(copy rows, @app.setup, @app.history, day(today))
   @press("")
 }
 

@@ -8,24 +8,24 @@ spec fn may_move(written: Plan, index: Int, possible: [Month]) -> Bool {
 
 // Whether each time in `written` that may yet be needed is still on record, is owed under each
 // month that needs it, and is older than any other that could compete with it.
-spec fn protects(given: Offers, written: Plan, possible: [Month]) -> Bool {
+spec fn protects(history: History, written: Plan, possible: [Month]) -> Bool {
   every index, entry in written.entries {
     if entry.replacement is some(slot) and may_move(written, index, possible) {
-      given.given_to(entry.appointment) == slot
-        and is_owed(given, written, index, possible)
-        and is_oldest(given, written, entry)
+      history.offers.given_to(entry.appointment) == slot
+        and is_owed(history, written, index, possible)
+        and is_oldest(history.offers, written, entry)
     }
   }
 }
 
 // The last part is why the next writing won't forget it.
-spec fn is_owed(given: Offers, written: Plan, index: Int, possible: [Month]) -> Bool {
+spec fn is_owed(history: History, written: Plan, index: Int, possible: [Month]) -> Bool {
   visitor = written.entries.get(index)?.appointment else return false
   (every month in possible {
-    if written.moves(index, month) { given.is_owed_under(visitor, month) }
+    if written.moves(index, month) { history.offers.is_owed_under(visitor, month) }
   })
     and any month in possible {
-      written.moves(index, month) and given.was_for(visitor, month)
+      written.moves(index, month) and history.was_for(visitor, month)
     }
 }
 
@@ -146,12 +146,12 @@ proof fn movers_may_move(later: Plan, written: Plan, index: Size) {
 }
 
 // Whether `after` is `before`, with `later` recorded as a writing.
-spec fn is_rewritten(after: Offers, before: Offers, later: Plan, calendar: Dates) -> Bool {
-  after.has_recorded(later)
+spec fn is_rewritten(after: History, before: History, later: Plan, calendar: Dates) -> Bool {
+  after.offers.has_recorded(later)
     and after.has_called_off(before, later, calendar)
     and after.writing.export.is_of(later)
     and after.writing.months == later.months
-    and every entry in later.entries { after.follows(before, entry, later.months) }
+    and every entry in later.entries { after.offers.follows(before.offers, entry, later.months) }
 }
 
 // Whether `left` is `written` without the times that `later` has replaced.
@@ -169,8 +169,8 @@ proof fn rewriting_still_owes(
   calendar: Dates,
   written: Plan,
   possible: [Month],
-  before: Offers,
-  after: Offers,
+  before: History,
+  after: History,
   index: Size,
 ) {
   require is_same_season(later, written), later.is_first_come(), written.is_first_come()
@@ -183,11 +183,11 @@ proof fn rewriting_still_owes(
   spec visitor = later.entries[index].appointment
 
   require later.entries[index].verdict() is :keep
-    or later.entries[index].replacement == before.given_to(visitor)
+    or later.entries[index].replacement == before.offers.given_to(visitor)
 
   claim is_owed(after, written, index, possible)
-  claim after.given_to(visitor) == before.given_to(visitor)
-    and after.rank_of(visitor) == before.rank_of(visitor)
+  claim after.offers.given_to(visitor) == before.offers.given_to(visitor)
+    and after.offers.rank_of(visitor) == before.offers.rank_of(visitor)
 
   if later.entries[index].verdict() is :keep {
     prove every otherwise: Plan {
@@ -211,7 +211,7 @@ proof fn rewriting_still_owes(
     }
   } else {
     movers_may_move(later, written, index)
-    prove before.is_held(later.entries[index], later.months)
+    prove before.offers.is_held(later.entries[index], later.months)
   }
 }
 
@@ -221,8 +221,8 @@ proof fn rewriting_protects(
   written: Plan,
   left: Plan,
   possible: [Month],
-  before: Offers,
-  after: Offers,
+  before: History,
+  after: History,
 ) {
   require is_same_season(later, written), later.is_first_come(), written.is_first_come()
   require lies_between(possible, later, written),
@@ -241,8 +241,8 @@ proof fn rewriting_protects(
   prove every i, entry in left.entries {
     if entry.replacement is not none and may_move(written, i, possible) {
       is_owed(after, written, i, possible)
-        and after.given_to(entry.appointment) == entry.replacement
-        and after.rank_of(entry.appointment) == before.rank_of(entry.appointment)
+        and after.offers.given_to(entry.appointment) == entry.replacement
+        and after.offers.rank_of(entry.appointment) == before.offers.rank_of(entry.appointment)
     }
   } by {
     if entry.replacement is not none and may_move(written, i, possible) {
@@ -253,36 +253,36 @@ proof fn rewriting_protects(
   // A time that was replaced is newer than all the others.
   prove every i, entry in later.entries {
     left.entries[i].replacement == written.entries[i].replacement
-      or not before.is_held(entry, later.months)
+      or not before.offers.is_held(entry, later.months)
   }
 
   prove every i, entry in left.entries {
     if entry.replacement is not none and may_move(written, i, possible) {
-      is_oldest(after, left, entry)
+      is_oldest(after.offers, left, entry)
     }
   }
 }
 
-proof fn narrowing_protects(later: Plan, written: Plan, possible: [Month], given: Offers) {
-  require lies_between(possible, later, written), protects(given, written, possible)
-  require given.writing.months == later.months
-  claim protects(given, written, later.months)
+proof fn narrowing_protects(later: Plan, written: Plan, possible: [Month], history: History) {
+  require lies_between(possible, later, written), protects(history, written, possible)
+  require history.writing.months == later.months
+  claim protects(history, written, later.months)
 }
 
 proof fn protected_times_are_held(
   later: Plan,
   written: Plan,
   possible: [Month],
-  given: Offers,
+  history: History,
   today: Date,
 ) {
   require is_same_season(later, written), later.is_first_come(), written.is_first_come()
   require lies_between(possible, later, written), has_no_early_standby(written, today)
   require has_no_clashes(written.entries),
-    protects(given, written, possible),
-    honors(later, given, today)
+    protects(history, written, possible),
+    honors(later, history.offers, today)
   require every entry in later.entries { entry.replacement is none or entry.verdict() is not :keep }
-  claim holds_times_of(later, written, given)
+  claim holds_times_of(later, written, history.offers)
 
   narrowing_only_settles(later, written)
   prove every i, entry in later.entries {
@@ -291,14 +291,14 @@ proof fn protected_times_are_held(
     movers_may_move(later, written, i)
   }
 
-  prove owes_the_movers(given, later, written)
+  prove owes_the_movers(history.offers, later, written)
   prove every i, entry in later.entries {
     if entry.verdict() is not :keep and written.entries[i].replacement is some(slot) {
       entry.replacement == slot
     }
   } by {
     if written.entries[i].replacement is some(slot) and entry.replacement != slot {
-      protected_time_works(later, written, given, i, slot)
+      protected_time_works(later, written, history.offers, i, slot)
     }
   }
 }
@@ -312,17 +312,19 @@ spec fn owes_the_movers(given: Offers, later: Plan, written: Plan) -> Bool {
 }
 
 // A plan that's made again, once it has been recorded, has all the same times.
-pub proof fn recorded_times_are_held(later: Plan, written: Plan, given: Offers, today: Date) {
+pub proof fn recorded_times_are_held(later: Plan, written: Plan, history: History, today: Date) {
   require later.office == written.office, later.months == written.months
   require later.entries.size == written.entries.size
   require every i, entry in later.entries { entry.is_same_booking(written.entries[i]) }
 
-  require written.is_first_come(), has_no_clashes(written.entries), given.has_recorded(written)
-  require typed.only_movers_have_times(written), propose.keeps_the_rules(later, given, today)
-  require given.writing.months == written.months, has_no_early_standby(written, today)
+  require written.is_first_come(),
+    has_no_clashes(written.entries),
+    history.offers.has_recorded(written)
+  require typed.only_movers_have_times(written), propose.keeps_the_rules(later, history, today)
+  require history.writing.months == written.months, has_no_early_standby(written, today)
   claim later.has_verdicts_of(written) and has_times_of(later, written)
 
-  protected_times_are_held(later, written, written.months, given, today)
+  protected_times_are_held(later, written, written.months, history, today)
   prove every possibility in 0..later.months.size {
     every i, entry in later.entries {
       entry.stays[possibility] == written.entries[i].stays[possibility]
@@ -419,32 +421,32 @@ proof fn all_were_possible(before: Dates, after: Dates, written: Plan, later: Pl
 }
 
 // All that has to stay true of the record for the times in `written` to last.
-spec fn is_on_record(given: Offers, written: Plan, possible: [Month]) -> Bool {
+spec fn is_on_record(history: History, written: Plan, possible: [Month]) -> Bool {
   opaque
 
   written.is_first_come()
     and has_no_clashes(written.entries)
     and (every month in possible { written.months.has(month) })
-    and given.writing.export.is_of(written)
-    and may_follow(given.told, written, possible)
-    and protects(given, written, possible)
+    and history.writing.export.is_of(written)
+    and may_follow(history.told, written, possible)
+    and protects(history, written, possible)
 }
 
 spec fn has_office_of(wizard: App, written: Plan) -> Bool {
-  wizard.given.writing.office == written.office
+  wizard.history.writing.office == written.office
     and written.office.is_unchanged_by(wizard.setup.office, wizard.today)
 }
 
-proof fn writing_puts_on_record(given: Offers, earlier: Told, written: Plan) {
+proof fn writing_puts_on_record(history: History, earlier: Told, written: Plan) {
   require written.is_first_come(),
     has_no_clashes(written.entries),
     typed.only_movers_have_times(written)
-  require given.has_recorded(written),
-    given.writing.export.is_of(written),
-    given.writing.months == written.months
+  require history.offers.has_recorded(written),
+    history.writing.export.is_of(written),
+    history.writing.months == written.months
   require every entry in written.entries { entry.standing == earlier.standing(entry.appointment) }
-  require given.told.agrees_with(earlier, written.entries)
-  claim is_on_record(given, written, written.months)
+  require history.told.agrees_with(earlier, written.entries)
+  claim is_on_record(history, written, written.months)
 }
 
 // Whether each of those times that's still needed is shown as held.
@@ -459,11 +461,11 @@ spec fn holds_times_of(later: Plan, written: Plan, given: Offers) -> Bool {
 // What a writing relies on, to keep them on record.
 spec fn may_write(wizard: App, written: Plan, possible: [Month]) -> Bool {
   shown = wizard.summary else return false
-  is_on_record(wizard.given, written, possible)
-    and wizard.given.writing.office == written.office
+  is_on_record(wizard.history, written, possible)
+    and wizard.history.writing.office == written.office
     and shown.plan.is_first_come()
     and is_same_season(shown.plan, written)
-    and holds_times_of(shown.plan, written, wizard.given)
+    and holds_times_of(shown.plan, written, wizard.history.offers)
     and (every month in shown.plan.months { possible.has(month) })
     and every month in possible { wizard.setup.dates.has_marked(month) }
 }
@@ -479,19 +481,19 @@ proof fn the_screen_has_them(
   require wizard.summary is some(shown) and identical(shown.plan, later)
   require first.entries.map(entry => entry.appointment) == wizard.appointments.value
   require has_office_of(wizard, first), has_no_early_standby(first, wizard.today)
-  require first.adds_to(written), is_on_record(wizard.given, written, possible)
+  require first.adds_to(written), is_on_record(wizard.history, written, possible)
   require every month in later.months { possible.has(month) }
   claim later.is_first_come()
     and is_same_season(later, written)
-    and holds_times_of(later, written, wizard.given)
+    and holds_times_of(later, written, wizard.history.offers)
 
-  prove wizard.given.writing.export.is_same_as(wizard.appointments)
-  prove propose.keeps_the_rules(later, wizard.given, wizard.today)
+  prove wizard.history.writing.export.is_same_as(wizard.appointments)
+  prove propose.keeps_the_rules(later, wizard.history, wizard.today)
   prove every i, entry in later.entries {
     entry.appointment == written.entries[i].appointment and entry.bars == written.entries[i].bars
   }
 
-  protected_times_are_held(later, written, possible, wizard.given, wizard.today)
+  protected_times_are_held(later, written, possible, wizard.history, wizard.today)
 }
 
 // After a writing of `later`, which may have replaced some of the times. `left` has only the
@@ -502,8 +504,8 @@ proof fn rewriting_keeps_on_record(
   written: Plan,
   left: Plan,
   possible: [Month],
-  before: Offers,
-  after: Offers,
+  before: History,
+  after: History,
 ) {
   require is_on_record(before, written, possible), is_rewritten(after, before, later, calendar)
   require later.is_first_come(), is_same_season(later, written), replaces_only(later, written, left)

@@ -1,9 +1,9 @@
 // Lemmas about the times that a writing calls off.
-part of offers
+part of history
 
 proof fn only_an_announcement_remembers(
-  after: Offers,
-  before: Offers,
+  after: History,
+  before: History,
   made: Plan,
   otherwise: Plan,
   calendar: Dates,
@@ -15,9 +15,9 @@ proof fn only_an_announcement_remembers(
 }
 
 pub proof fn telling_calls_nothing_off(
-  after: Offers,
-  recorded: Offers,
-  before: Offers,
+  after: History,
+  recorded: History,
+  before: History,
   made: Plan,
   calendar: Dates,
 ) {

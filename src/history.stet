@@ -1,0 +1,344 @@
+// All that has left the wizard in a file, and how a new writing adds to it.
+part proofs/history
+
+import json { Json }
+import time { Date }
+import ./appointments { Appointment, has_unique_ids }
+import ./dates { Dates, Month }
+import ./export { Change, Export }
+import ./offers { Offer, Offers }
+import ./office { Office }
+import ./plan { Bars, Entry, Plan }
+import ./told { Told }
+import ./writing { Writing }
+
+pub data History {
+  // The replacement times from all the writings.
+  offers: Offers,
+  // The last of those writings.
+  writing: Writing,
+  // What the rounds have said.
+  told: Told,
+}
+
+pub fn History.new() -> History {
+  History { offers: Offers.new(), writing: Writing {}, told: Told.new() }
+}
+
+// Whether there's any sign here of a writing.
+pub fn History.shows_a_writing(self) -> Bool {
+  not (@offers.by_id.is_empty() and @writing.months.is_empty())
+}
+
+// Fills in what older versions of the wizard didn't record of their last writing. `listed` has
+// the last days that could be read from its file.
+pub fn History.complete(edit self, written: Office, take listed: Map<Text, Date>) {
+  (@writing.office, @writing.last_day_by_id) = (written, listed)
+  for id, offer in @offers.by_id {
+    if @writing.stays_by_id.has(id) {
+      @writing.last_day_by_id[id] = offers.last_day(offer.booked, offer.replacement)
+    }
+  }
+}
+
+// Whether what they did record is true of this appointment.
+pub fn History.may_have_listed(self, appointment: Appointment) -> Bool {
+  @writing.last_day_by_id.get(appointment.id) == @offers.last_day_of(appointment)
+    and (@offers.was_warned(appointment) or not @writing.lists_as_mover(appointment))
+}
+
+// Those versions also went on holding the times of the visitors whom they kept.
+pub fn History.complete_export(edit self, recovered: Export, written: Office, calendar: Dates) {
+  @writing.export = recovered
+  if @writing.months.is_empty() { return }  // The oldest didn't record who those were.
+
+  ruled_out = calendar.marked_except(@writing.months)
+  otherwise = Plan.new(written, ruled_out, recovered.rows, @told, recovered.bars_by_id)
+  for index, visitor in recovered.rows {
+    if @writing.lists_as_mover(visitor) { continue }
+    @call_off(visitor, otherwise.months_that_move(index))
+    @writing.last_day_by_id[visitor.id] = @offers.last_day_of(visitor)
+  }
+}
+
+// Whether ruling this month out can be what has made a time needless. If the last writing gave
+// the time, that has to have been one of its months.
+pub spec fn History.was_for(self, visitor: Appointment, month: Month) -> Bool {
+  @offers.is_owed_under(visitor, month)
+    and (not @writing.lists_as_mover(visitor) or @writing.months.has(month))
+}
+
+// Whether a visitor who is kept is still owed their time just under the ruled-out months that would
+// move them, and only if an announcement made it needless. `otherwise` is the plan for those
+// months.
+pub spec fn History.remembers(
+  self,
+  earlier: History,
+  visitor: Appointment,
+  otherwise: Plan,
+  index: Int,
+) -> Bool {
+  opaque
+
+  is_by_announcement = any month: Month {
+    otherwise.moves(index, month) and earlier.was_for(visitor, month)
+  }
+
+  every month: Month {
+    @offers.is_owed_under(visitor, month)
+      == (is_by_announcement
+        and otherwise.moves(index, month)
+        and earlier.offers.is_owed_under(visitor, month))
+  }
+}
+
+// Whether `otherwise` has the bookings of `made`, under the marked months that it leaves out.
+pub spec fn is_ruled_out(otherwise: Plan, made: Plan, calendar: Dates) -> Bool {
+  opaque
+
+  otherwise.is_first_come()
+    and otherwise.office == made.office
+    and otherwise.entries.size == made.entries.size
+    and (every i, entry in otherwise.entries { entry.is_same_booking(made.entries[i]) })
+    and every month: Month {
+      otherwise.months.has(month) == (calendar.has_marked(month) and not made.months.has(month))
+    }
+}
+
+pub spec fn History.remembers_the_kept(
+  self,
+  earlier: History,
+  made: Plan,
+  otherwise: Plan,
+) -> Bool {
+  opaque
+
+  every index, entry in made.entries {
+    if entry.verdict() is :keep {
+      not @writing.lists_as_mover(entry.appointment)
+        and @remembers(earlier, entry.appointment, otherwise, index)
+    }
+  }
+}
+
+// Whether this history has forgotten just the times that `made` calls off.
+pub spec fn History.has_called_off(self, earlier: History, made: Plan, calendar: Dates) -> Bool {
+  opaque
+
+  any otherwise: Plan {
+    is_ruled_out(otherwise, made, calendar) and @remembers_the_kept(earlier, made, otherwise)
+  }
+}
+
+// Whether everyone whom this plan keeps is left with no other time, unless a month that an
+// announcement has ruled out becomes possible again.
+pub spec fn History.owes_the_kept_nothing(self, made: Plan, calendar: Dates) -> Bool {
+  opaque
+
+  every entry in made.entries {
+    every month: Month {
+      if entry.verdict() is :keep and @offers.is_owed_under(entry.appointment, month) {
+        calendar.has_marked(month) and not made.months.has(month)
+      }
+    }
+  }
+}
+
+// A time that this plan doesn't give is forgotten, or it could come back and displace one of the
+// plan's own. The exception is one that an announcement has made needless, in case that was a slip.
+pub fn History.record(edit self, given_out: Plan, calendar: Dates) {
+  claim if given_out.has_unique_ids() {
+    @offers.has_recorded(given_out)
+      and every entry in given_out.entries { @offers.follows(old @offers, entry, given_out.months) }
+  }
+
+  claim if given_out.has_unique_ids() {
+    @has_called_off(old self, given_out, calendar) and @owes_the_kept_nothing(given_out, calendar)
+  }
+
+  claim if given_out.has_unique_ids() { @writing.export.is_of(given_out) }
+  claim @writing.months == given_out.months
+  claim if given_out.has_unique_ids() { @told.agrees_with(old @told, given_out.entries) }
+  claim @writing.office == given_out.office
+
+  rank = @offers.last_rank() + 1
+  otherwise = given_out.under(calendar.marked_except(given_out.months))
+  prove is_ruled_out(otherwise, given_out, calendar)
+  for done, entry in given_out.entries {
+    invariant identical(self, History { ..old self, offers: @offers })
+    invariant if given_out.has_unique_ids() {
+      every i, other in given_out.entries {
+        if i >= done {
+          @offers.find(other.appointment) == (old @offers).find(other.appointment)
+        }
+      }
+    }
+
+    invariant if given_out.has_unique_ids() {
+      every i, other in given_out.entries {
+        if i < done { @offers.follows(old @offers, other, given_out.months) }
+      }
+    }
+
+    invariant if given_out.has_unique_ids() {
+      every i, other in given_out.entries {
+        i >= done
+          or if other.verdict() is :keep {
+            @remembers(old self, other.appointment, otherwise, i)
+          } else {
+            @offers.gives(other)
+          }
+      }
+    }
+
+    if entry.verdict() is :keep {
+      @call_off(entry.appointment, otherwise.months_that_move(done))
+    } else {
+      @offers.give(entry, given_out.months, rank)
+    }
+  }
+
+  @told.forget_rebooked(given_out.entries)
+  @writing = Writing.of(given_out, @offers)
+  prove if given_out.has_unique_ids() { @remembers_the_kept(old self, given_out, otherwise) }
+  proof only_an_announcement_remembers(self, old self, given_out, otherwise, calendar)
+}
+
+// This visitor keeps their booking, but couldn't under the ruled-out months `moves_under`.
+fn History.call_off(edit self, visitor: Appointment, moves_under: [Month]) {
+  claim identical(self, History { ..old self, offers: @offers })
+  claim @offers.differs_only_for(old @offers, visitor)
+  claim @offers.was_warned(visitor) == (old @offers).was_warned(visitor)
+    and @offers.rank_of(visitor) == (old @offers).rank_of(visitor)
+    and (@offers.given_to(visitor) is none
+      or @offers.given_to(visitor) == (old @offers).given_to(visitor))
+  claim every month: Month {
+    @offers.is_owed_under(visitor, month)
+      == (moves_under.has(month)
+        and (old @offers).is_owed_under(visitor, month)
+        and any other in moves_under { (old self).was_for(visitor, other) })
+  }
+
+  waits_for = moves_under.filter(month => @offers.owed_to(visitor, [month]) is not none)
+
+  // If the last writing gave the time, it has to have been for one of those months.
+  is_by_announcement =
+    waits_for.any(month => not @writing.lists_as_mover(visitor) or @writing.months.has(month))
+  if is_by_announcement {
+    @offers.remember_for(visitor, waits_for)
+  } else {
+    @offers.forget(visitor)
+  }
+}
+
+// Whether this history differs from `other` only in what the rounds have told.
+pub spec fn History.has_times_of(self, other: History) -> Bool {
+  identical(self, History { ..other, told: @told })
+}
+
+// Sets aside the past times that only a change to the office would bring back. `unchanged` is the
+// plan without that change.
+pub fn History.set_aside(edit self, unchanged: Plan, changed: Office, today: Date) {
+  claim @offers.has_future_times_of(old @offers, today) and identical(@told, old @told)
+  claim @offers.only_sets_aside(old @offers) and identical(@writing.export, old @writing.export)
+  claim if unchanged.has_unique_ids() {
+    every entry in unchanged.entries {
+      if (old @offers).is_undisturbed(entry, today) {
+        @offers.has_offer_of(old @offers, entry.appointment)
+      }
+    }
+  }
+
+  // Someone else may have been served at such a time, so it goes after all the others.
+  tiers: List<Size> =
+    unchanged.entries.map(entry => if @offers.is_undisturbed(entry, today) { 0 } else { 1 })
+  @offers.demote(unchanged.entries.map(entry => entry.appointment), tiers, today)
+
+  // Those who are turned away from a booking that they were told to keep had no reason to come at
+  // it.
+  for index, entry in unchanged.entries {
+    invariant @offers.has_future_times_of(old @offers, today)
+      and @offers.only_sets_aside(old @offers)
+    invariant if unchanged.has_unique_ids() {
+      every i, other in unchanged.entries {
+        if tiers[i] == 0 { @offers.has_offer_of(old @offers, other.appointment) }
+      }
+    }
+
+    visitor = entry.appointment
+    if tiers[index] == 0 or @writing.lists_as_mover(visitor) or entry.standing.is_given_up {
+      continue
+    }
+
+    if changed.is_closed_on(visitor.booked.date) { @offers.forget(visitor) }
+  }
+}
+
+// Puts these bars in place of the last writing's. If a changed row's given time is today or
+// past, it goes after the others.
+pub fn History.carry_over(
+  edit self,
+  booked: [Appointment],
+  changes: [Change],
+  take bars_by_id: Map<Text, Bars>,
+  today: Date,
+) {
+  claim identical(@told, old @told) and @writing.office == old @writing.office
+  claim identical(@writing.export.bars_by_id, old bars_by_id)
+  claim every one: Appointment { @offers.has_time_of(old @offers, one) }
+  claim if has_unique_ids(booked) {
+    every i, one in booked {
+      if changes.get(i) == :same or not (old @offers).has_passed(one, today) {
+        @offers.has_offer_of(old @offers, one)
+      }
+    }
+  }
+
+  @offers.demote(booked, changes.map(change => change.tier), today)
+  @writing.export.bars_by_id = bars_by_id
+}
+
+// Whether this visitor keeps their booked time where the last writing said that they couldn't, as
+// when someone else has canceled.
+pub fn History.is_put_back(self, entry: Entry, months: [Month]) -> Bool {
+  @offers.was_warned(entry.appointment) and @writing.is_contradicted_by(entry, months)
+}
+
+// How plan.json has it.
+pub data Layout {
+  by_id: Map<Text, Offer>,
+  latest: Verdicts = Verdicts {},
+  office: Office? = none,
+  last_day_by_id: Map<Text, Date> = Map(),
+  export: Export = Export {},
+  told: Told = Told.new(),
+}
+
+pub Layout is Json
+
+pub data Verdicts { months: List<Month> = [], stays_by_id: Map<Text, List<Bool>> = Map() }
+
+pub History is StandIn {
+  fn stand_in(self) -> Layout {
+    Layout {
+      by_id: @offers.by_id,
+      latest: Verdicts { months: @writing.months, stays_by_id: @writing.stays_by_id },
+      office: @writing.office,
+      last_day_by_id: @writing.last_day_by_id,
+      export: @writing.export,
+      told: @told,
+    }
+  }
+
+  fn from_stand_in(take saved: Layout) -> History? {
+    writing = Writing {
+      office: saved.office,
+      months: saved.latest.months,
+      export: saved.export,
+      stays_by_id: saved.latest.stays_by_id,
+      last_day_by_id: saved.last_day_by_id,
+    }
+
+    History { offers: Offers.new(saved.by_id), writing, told: saved.told }
+  }
+}
