@@ -88,7 +88,7 @@ pub fn carry_over(
 }
 
 // A row of the export. It's known to `Visitors` by its `index`.
-data Row { index: Size, appointment: Appointment, change: Change }
+pub data Row { index: Size, appointment: Appointment, change: Change }
 
 fn rows_where(
   booked: [Appointment],
@@ -286,7 +286,7 @@ fn share_counters(
 
 // Of the bookings that the file's order would let in under this month, bars just those that are
 // refused.
-fn bar(
+pub fn bar(
   edit bars_by_id: Map<Text, Bars>,
   rows: [Row],
   refused: Map<Text, Obstacle>,
@@ -306,38 +306,4 @@ fn bar(
     bars_by_id.get_or_insert(visitor.id, Bars {}).set(month, visitor.booked.date, reason)
     if reason is none { diary.book(visitor.booked) }
   }
-}
-
-// Pieces together the export of a writing that didn't record it. `listed` has what could be read
-// from its file, and for the rest the present rows stand in. Those that it moved are barred where a
-// missing row or another order would let them in.
-pub fn recover_export(
-  listed: [Appointment],
-  booked: [Appointment],
-  history: History,
-  written: Office,
-) -> Export {
-  var recovered = Export {}, ids = Set<Text>()
-  for one in listed + booked {
-    if ids.has(one.id) or not history.may_have_listed(one) { continue }
-    ids.add(one.id)
-    recovered.rows.push(one)
-  }
-
-  rows = List.filled_by(recovered.rows.size, index => Row {
-    index,
-    appointment: recovered.rows[index],
-    change: :same,
-  })
-
-  for month in history.writing.months {
-    movers = recovered.rows.filter(
-      one => not history.writing.keeps_under(one, month)
-        and not history.told.standing(one).is_given_up
-    )
-    refused = Map.of(movers, one => (one.id, Obstacle.too_late))
-    bar(edit recovered.bars_by_id, rows, refused, history, written, month)
-  }
-
-  recovered
 }

@@ -1,6 +1,5 @@
 // What the wizard writes for people to read.
 import csv
-import time { Date }
 import ./appointments { Appointment }
 import ./dates { Dates }
 import ./notices
@@ -52,44 +51,6 @@ fn changes(made: Plan) -> Text {
   }
 
   with_byte_order_mark(sheet.take_text())
-}
-
-// Reads the changes back, for each appointment's booked day or new one, whichever is later. It
-// skips a row whose dates a spreadsheet has reworded.
-pub fn read_last_days(sheet: Str) -> Map<Text, Date> {
-  var rows = csv.named_reader(sheet, ','), last_days = Map<Text, Date>()
-  while rows.next() {
-    id = rows.get("id") else continue
-    days = ["booked_date", "new_date"].filter_map(column => Date.parse(try rows.get(column)))
-    if days.max() is some(day) { last_days[csv.unescape_formula(id)] = day }
-  }
-
-  last_days
-}
-
-// Reads the changes back, for the appointments themselves. It skips the same rows, and those whose
-// time or length has been reworded.
-pub fn read_appointments(sheet: Str) -> List<Appointment> {
-  var rows = csv.named_reader(sheet, ','), listed = List<Appointment>()
-  while rows.next() {
-    if read_appointment(rows) is some(appointment) { listed.push(appointment) }
-  }
-
-  listed
-}
-
-fn read_appointment(row: csv.Reader) -> Appointment? {
-  start = try slots.parse_time(try row.get("booked_time"))
-  minutes = try (try row.get("minutes")).to_int()
-  Appointment {
-    id: csv.unescape_formula(try row.get("id")),
-    name: csv.unescape_formula(try row.get("name")),
-    contact: csv.unescape_formula(try row.get("contact")),
-    booked: Slot {
-      date: try Date.parse(try row.get("booked_date")),
-      span: try Span.lasting(start, minutes),
-    },
-  }
 }
 
 // A row for each appointment, in the order that the visitors come. The unplaced are last.

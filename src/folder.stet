@@ -8,6 +8,7 @@ import ./documents { Documents }
 import ./notices
 import ./history { History }
 import ./offers { Offers }
+import ./older
 import ./setup { Setup }
 import ./told { Round }
 
@@ -40,34 +41,19 @@ pub fn open(folder: Path, source: Path, booked: [Appointment]) -> (io.Lock, Save
 
   check_is_safe(folder, source)
   var saved = load(folder)
-  if saved.history.writing.office is none { upgrade(folder, edit saved) }
-  if not saved.history.writing.export.is_recorded { recover_export(folder, edit saved, booked) }
+  if needs_upgrade(folder, saved.history) {
+    // Staff may have moved that file, and the folder still has to open.
+    changes = io.read("{folder}/{changes_file}").utf8_lossy() catch _ { "" }
+    saved.history.edit_value(history => older.upgrade(edit history, saved.setup, changes, booked))
+  }
+
   (lock, saved)
 }
 
-// Older versions didn't record the hours that they wrote for, so the saved ones stand in. Only
-// changes.csv has those who were kept, and it may be the only sign of a writing.
-fn upgrade(folder: Path, edit saved: Saved) {
-  changes: Path = "{folder}/{changes_file}"
-  if not saved.history.shows_a_writing() and io.stat(changes)?.kind != :file { return }
-
-  // Staff may have moved or edited that file, and the folder still has to open.
-  listed = documents.read_last_days(io.read(changes).utf8_lossy()) catch _ { Map() }
-  saved.history.edit_value(history => history.complete(saved.setup.office, listed))
-}
-
-// Nor did they record the export. As above, changes.csv may have gone.
-fn recover_export(folder: Path, edit saved: Saved, booked: [Appointment]) {
-  earlier = copy saved.history
-  written = earlier.writing.office else return
-  listed = documents.read_appointments(io.read("{folder}/{changes_file}").utf8_lossy()) catch _ {
-    []
-  }
-
-  recovered = begun.recover_export(listed, booked, earlier, written)
-  saved.history.edit_value(
-    history => history.complete_export(recovered, written, saved.setup.dates)
-  )
+// Whether the folder's last writing was by an older version.
+fn needs_upgrade(folder: Path, history: History) -> Bool {
+  older.lacks_a_full_writing(history)
+    and (older.shows_a_writing(history) or io.stat("{folder}/{changes_file}")?.kind == :file)
 }
 
 // The wizard replaces and removes its own files, so it mustn't take anything else for one of them.

@@ -25,42 +25,6 @@ pub fn History.new() -> History {
   History { offers: Offers.new(), writing: Writing {}, told: Told.new() }
 }
 
-// Whether there's any sign here of a writing.
-pub fn History.shows_a_writing(self) -> Bool {
-  not (@offers.by_id.is_empty() and @writing.months.is_empty())
-}
-
-// Fills in what older versions of the wizard didn't record of their last writing. `listed` has
-// the last days that could be read from its file.
-pub fn History.complete(edit self, written: Office, take listed: Map<Text, Date>) {
-  (@writing.office, @writing.last_day_by_id) = (written, listed)
-  for id, offer in @offers.by_id {
-    if @writing.stays_by_id.has(id) {
-      @writing.last_day_by_id[id] = offers.last_day(offer.booked, offer.replacement)
-    }
-  }
-}
-
-// Whether what they did record is true of this appointment.
-pub fn History.may_have_listed(self, appointment: Appointment) -> Bool {
-  @writing.last_day_by_id.get(appointment.id) == @offers.last_day_of(appointment)
-    and (@offers.was_warned(appointment) or not @writing.lists_as_mover(appointment))
-}
-
-// Those versions also went on holding the times of the visitors whom they kept.
-pub fn History.complete_export(edit self, recovered: Export, written: Office, calendar: Dates) {
-  @writing.export = recovered
-  if @writing.months.is_empty() { return }  // The oldest didn't record who those were.
-
-  ruled_out = calendar.marked_except(@writing.months)
-  otherwise = Plan.new(written, ruled_out, recovered.rows, @told, recovered.bars_by_id)
-  for index, visitor in recovered.rows {
-    if @writing.lists_as_mover(visitor) { continue }
-    @call_off(visitor, otherwise.months_that_move(index))
-    @writing.last_day_by_id[visitor.id] = @offers.last_day_of(visitor)
-  }
-}
-
 // Whether ruling this month out can be what has made a time needless. If the last writing gave
 // the time, that has to have been one of its months.
 pub spec fn History.was_for(self, visitor: Appointment, month: Month) -> Bool {
@@ -205,7 +169,7 @@ pub fn History.record(edit self, given_out: Plan, calendar: Dates) {
 }
 
 // This visitor keeps their booking, but couldn't under the ruled-out months `moves_under`.
-fn History.call_off(edit self, visitor: Appointment, moves_under: [Month]) {
+pub fn History.call_off(edit self, visitor: Appointment, moves_under: [Month]) {
   claim identical(self, History { ..old self, offers: @offers })
   claim @offers.differs_only_for(old @offers, visitor)
   claim @offers.was_warned(visitor) == (old @offers).was_warned(visitor)
