@@ -2,7 +2,7 @@
 // caller says what day it is.
 import time { Date }
 import ./appointments { Appointment, has_unique_ids }
-import ./begun { carry_over }
+import ./begun
 import ./dates { Edge }
 import ./documents { Documents }
 import ./fields { Field, Season }
@@ -12,6 +12,7 @@ import ./offers { Offers }
 import ./office { Weekday }
 import ./plan
 import ./propose { Search }
+import ./replan { carry_over, set_aside, summarize }
 import ./reserve
 import ./season { recorded_times_are_held }
 import ./setup { Setup }
@@ -93,8 +94,9 @@ pub type App {
   }
   // So the entered hours have no say in who is barred on those days.
   claim if @summary is some(shown) {
+    changes = @history.writing.export.changes_in(@appointments)
     expected = begun.bars_until_today(
-      @appointments, @history, @setup.office.closed_days, @setup.dates, @today,
+      @appointments, changes, @history, @setup.office.closed_days, @setup.dates, @today,
     )
     begun.has_bars_until(shown.plan, expected, @today)
   }
@@ -108,12 +110,7 @@ pub type App {
   claim if @summary is some(shown) {
     propose.keeps_the_rules(
       shown.plan,
-      times_to_hold(
-        @appointments,
-        @setup,
-        carry_over(@appointments, @setup, @history, @today),
-        @today,
-      ),
+      set_aside(@appointments, @setup, carry_over(@appointments, @setup, @history, @today), @today),
       @today,
     )
   }
@@ -146,7 +143,7 @@ pub type App {
         @setup.dates.months(),
         @appointments,
         Search { today: @today, reach: @setup.reach },
-        times_to_hold(
+        set_aside(
           @appointments,
           @setup,
           carry_over(@appointments, @setup, @history, @today),
@@ -166,84 +163,6 @@ pub type App {
         notices.for_affected(shown.plan, 0, @history.offers)
       }
   }
-
-// The times that were given out, but so that no change since then disturbs the days that have
-// begun.
-fn times_to_hold(
-  booked: [Appointment],
-  entered: Setup,
-  history: Frozen<History>,
-  today: Date,
-) -> Frozen<History> {
-  claim result.offers.has_future_times_of(history.offers, today)
-    and identical(result.told, history.told)
-  claim result.offers.only_sets_aside(history.offers)
-    and identical(result.writing.export, history.writing.export)
-
-  // A time that would be held without the change keeps its place.
-  claim if has_unique_ids(booked) and history.writing.office is some(written) {
-    if propose.hold_times(
-      written,
-      entered.dates.months(),
-      booked,
-      history,
-      today,
-    ) returns unchanged {
-      every entry in unchanged.0.entries {
-        if history.offers.is_undisturbed(entry, today) {
-          result.offers.has_offer_of(history.offers, entry.appointment)
-        }
-      }
-    }
-  }
-
-  in_force = history.writing.office_for(entered.office, today)
-  written = history.writing.office else return history
-  if in_force == written or not booked.any(one => history.offers.has_passed(one, today)) {
-    return history
-  }
-
-  (unchanged, _) = propose.hold_times(written, entered.dates.months(), booked, history, today)
-  var held = history
-  held.edit_value(times => times.set_aside(unchanged, in_force, today))
-  held
-}
-
-fn summarize(
-  booked: [Appointment],
-  entered: Setup,
-  history: Frozen<History>,
-  today: Date,
-) -> Frozen<Summary> {
-  claim if has_unique_ids(booked) and history.writing.office is some(written) {
-    carried = carry_over(booked, entered, history, today)
-    if propose.hold_times(
-      written,
-      entered.dates.months(),
-      booked,
-      carried,
-      today,
-    ) returns unchanged {
-      propose.honors_like(result.plan, unchanged.0, carried.offers, today)
-    }
-  }
-
-  claim if has_unique_ids(booked) {
-    expected =
-      begun.bars_until_today(booked, history, entered.office.closed_days, entered.dates, today)
-    begun.has_bars_until(result.plan, expected, today)
-  }
-
-  claim entered.dates.leaves(result.plan.months)
-
-  search = Search { today, reach: entered.reach }
-  in_force = history.writing.office_for(entered.office, today)
-  carried = carry_over(booked, entered, history, today)
-  held = times_to_hold(booked, entered, carried, today)
-  made = propose.make_plan(in_force, entered.dates.months(), booked, search, held)
-  proof propose.setting_aside_spoils_nothing(made, carried.offers, held.offers, today)
-  Frozen.of(Summary.new(made, history, today, is_final: entered.dates.confirmed() is not none))
-}
 
 // Work that's resumed opens at the review, unless a break has to be corrected first.
 pub fn App.new(

@@ -14,56 +14,30 @@ import ./setup { Setup }
 import ./slots { DateRange, Slot }
 import ./visitors { Visitors }
 
-// What was given out, as it applies to the export and the office that there are now.
-pub fn carry_over(
+// The bars for this export, in place of the last writing's. `changes` says how each row has changed
+// since then.
+pub fn bars_for(
   booked: [Appointment],
+  changes: [Change],
+  history: History,
   entered: Setup,
-  history: Frozen<History>,
   today: Date,
-) -> Frozen<History> {
-  claim identical(result.told, history.told) and result.writing.office == history.writing.office
-  claim if history.writing.office is some(written)
-      and written.is_unchanged_by(entered.office, today)
-      and history.writing.export.is_same_as(booked) {
-    identical(result, history)
-  }
-
-  // No time is dropped. One goes after the others only if its row has changed and its day has
-  // begun.
-  claim every one: Appointment { result.offers.has_time_of(history.offers, one) }
-  claim if has_unique_ids(booked) and history.writing.export.changes_in(booked) returns changes {
-    every i, one in booked {
-      if changes.get(i) == :same or not history.offers.has_passed(one, today) {
-        result.offers.has_offer_of(history.offers, one)
-      }
-    }
-  }
-
-  // Nobody is newly barred unless their booking or their given time is today or past.
-  claim if has_unique_ids(booked) and not identical(result, history) {
-    every one in booked {
-      one.booked.date <= today
-        or history.offers.has_passed(one, today)
-        or not result.writing.export.bars_by_id.has(one.id)
-    }
-  }
-
-  // The hours that are entered have no say in who is barred on those days.
+) -> Map<Text, Bars> {
   claim if has_unique_ids(booked) {
-    expected = bars_until_today(booked, history, entered.office.closed_days, entered.dates, today)
+    expected =
+      bars_until_today(booked, changes, history, entered.office.closed_days, entered.dates, today)
     every one in booked {
       if one.booked.date <= today {
-        bars_on(one, result.writing.export.bars_by_id) == bars_on(one, expected)
+        bars_on(one, result) == bars_on(one, expected)
+      } else {
+        history.offers.has_passed(one, today) or not result.has(one.id)
       }
     }
   }
 
-  until_today = bars_until_today(booked, history, entered.office.closed_days, entered.dates, today)
-  written = history.writing.office else return history
   in_force = history.writing.office_for(entered.office, today)
-  if in_force == written and history.writing.export.is_same_as(booked) { return history }
-
-  changes = history.writing.export.changes_in(booked)
+  until_today =
+    bars_until_today(booked, changes, history, entered.office.closed_days, entered.dates, today)
   after_today = bars_after_today(booked, changes, history, in_force, entered.dates, today)
   var bars_by_id = Map<Text, Bars>()
   for done, one in booked {
@@ -82,9 +56,7 @@ pub fn carry_over(
     if bars != Bars {} { bars_by_id[one.id] = bars }
   }
 
-  var carried = history
-  carried.edit_value(times => times.carry_over(booked, changes, bars_by_id, today))
-  carried
+  bars_by_id
 }
 
 // A row of the export. It's known to `Visitors` by its `index`.
@@ -113,9 +85,11 @@ pub spec fn has_bars_until(made: Plan, bars_by_id: Map<Text, Bars>, today: Date)
   }
 }
 
-// The bars on the bookings that are today or earlier.
+// The bars on the bookings that are today or earlier. Of all that's entered, only the closed days
+// and the dates have a say in them.
 pub fn bars_until_today(
   booked: [Appointment],
+  changes: [Change],
   history: History,
   closed_days: [DateRange],
   calendar: Dates,
@@ -129,7 +103,6 @@ pub fn bars_until_today(
   if history.writing.export.is_same_as(booked) { return history.writing.export.bars_by_id }
 
   office = Office { ..written, closed_days: copy closed_days }
-  changes = history.writing.export.changes_in(booked)
   days = history.writing.export.changed_days(booked)
   rows = rows_where(booked, changes, one => one.booked.date <= today and days.has(one.booked.date))
   served = Served.on(days_of(rows), booked, changes, history, office, calendar.months())
@@ -139,14 +112,8 @@ pub fn bars_until_today(
   }
 
   for month in calendar.marked_months() {
-    bar(
-      edit bars_by_id,
-      rows,
-      share_counters(rows, served, history, office, month),
-      history,
-      office,
-      month,
-    )
+    refused = share_counters(rows, served, history, office, month)
+    bar(edit bars_by_id, rows, refused, history, office, month)
   }
 
   bars_by_id

@@ -200,68 +200,6 @@ pub spec fn History.has_times_of(self, other: History) -> Bool {
   identical(self, History { ..other, told: @told })
 }
 
-// Sets aside the past times that only a change to the office would bring back. `unchanged` is the
-// plan without that change.
-pub fn History.set_aside(edit self, unchanged: Plan, changed: Office, today: Date) {
-  claim @offers.has_future_times_of(old @offers, today) and identical(@told, old @told)
-  claim @offers.only_sets_aside(old @offers) and identical(@writing.export, old @writing.export)
-  claim if unchanged.has_unique_ids() {
-    every entry in unchanged.entries {
-      if (old @offers).is_undisturbed(entry, today) {
-        @offers.has_offer_of(old @offers, entry.appointment)
-      }
-    }
-  }
-
-  // Someone else may have been served at such a time, so it goes after all the others.
-  tiers: List<Size> =
-    unchanged.entries.map(entry => if @offers.is_undisturbed(entry, today) { 0 } else { 1 })
-  @offers.demote(unchanged.entries.map(entry => entry.appointment), tiers, today)
-
-  // Those who are turned away from a booking that they were told to keep had no reason to come at
-  // it.
-  for index, entry in unchanged.entries {
-    invariant @offers.has_future_times_of(old @offers, today)
-      and @offers.only_sets_aside(old @offers)
-    invariant if unchanged.has_unique_ids() {
-      every i, other in unchanged.entries {
-        if tiers[i] == 0 { @offers.has_offer_of(old @offers, other.appointment) }
-      }
-    }
-
-    visitor = entry.appointment
-    if tiers[index] == 0 or @writing.lists_as_mover(visitor) or entry.standing.is_given_up {
-      continue
-    }
-
-    if changed.is_closed_on(visitor.booked.date) { @offers.forget(visitor) }
-  }
-}
-
-// Puts these bars in place of the last writing's. If a changed row's given time is today or
-// past, it goes after the others.
-pub fn History.carry_over(
-  edit self,
-  booked: [Appointment],
-  changes: [Change],
-  take bars_by_id: Map<Text, Bars>,
-  today: Date,
-) {
-  claim identical(@told, old @told) and @writing.office == old @writing.office
-  claim identical(@writing.export.bars_by_id, old bars_by_id)
-  claim every one: Appointment { @offers.has_time_of(old @offers, one) }
-  claim if has_unique_ids(booked) {
-    every i, one in booked {
-      if changes.get(i) == :same or not (old @offers).has_passed(one, today) {
-        @offers.has_offer_of(old @offers, one)
-      }
-    }
-  }
-
-  @offers.demote(booked, changes.map(change => change.tier), today)
-  @writing.export.bars_by_id = bars_by_id
-}
-
 // Whether this visitor keeps their booked time where the last writing said that they couldn't, as
 // when someone else has canceled.
 pub fn History.is_put_back(self, entry: Entry, months: [Month]) -> Bool {
