@@ -67,9 +67,8 @@ pub type App {
   pub is_asking: Bool = false,
   pub time_field: TimeField? = none,
 }
-  claim has_unique_ids(@appointments)
-  // There's a plan in the steps after the forms.
-  claim (@summary is not none) == @step.has_plan()
+  // WHAT USERS RELY ON. README.md lists these under "What's proved".
+  //
   // A break that closes nothing is a slip, so no plan is made with one.
   claim if @step.has_plan() {
     @setup.office.ramadan.has_breaks_in_hours() and @setup.office.ordinary.has_breaks_in_hours()
@@ -82,7 +81,6 @@ pub type App {
       and shown.plan.months == @setup.dates.months()
       and shown.plan.entries.map(entry => entry.appointment) == @appointments.value
   }
-  claim if @summary is some(shown) { @setup.dates.leaves(shown.plan.months) }
   // But today and earlier days have the hours that were last written, if any have been.
   claim if @summary is some(shown) {
     every date: Date {
@@ -92,34 +90,21 @@ pub type App {
       }
     }
   }
-  // So the entered hours have no say in who is barred on those days.
+  // Its possibilities are just those that the marked and announced days allow.
+  claim if @summary is some(shown) { @setup.dates.leaves(shown.plan.months) }
+  // Its times are those for today, the present reach and all that has been given out.
   claim if @summary is some(shown) {
-    changes = @history.writing.export.changes_in(@appointments)
-    expected = begun.bars_until_today(
-      @appointments, changes, @history, @setup.office.closed_days, @setup.dates, @today,
-    )
-    begun.has_bars_until(shown.plan, expected, @today)
-  }
-  // While nothing has changed since then, no time that was given out is set aside.
-  claim if @summary is some(shown)
-      and @history.writing.office is some(written)
-      and written.is_unchanged_by(@setup.office, @today)
-      and @history.writing.export.is_same_as(@appointments) {
-        shown.plan.office == written and propose.keeps_the_rules(shown.plan, @history, @today)
-      }
-  claim if @summary is some(shown) {
-    propose.keeps_the_rules(
+    carried = carry_over(@appointments, @setup, @history, @today)
+    identical(
       shown.plan,
-      set_aside(@appointments, @setup, carry_over(@appointments, @setup, @history, @today), @today),
-      @today,
+      propose.make_plan(
+        @history.writing.office_for(@setup.office, @today),
+        @setup.dates.months(),
+        @appointments,
+        Search { today: @today, reach: @setup.reach },
+        set_aside(@appointments, @setup, carried, @today),
+      ),
     )
-  }
-  claim if @summary is some(shown) { propose.has_no_early_standby(shown.plan, @today) }
-  // The bookings that are given up are those that the rounds have said must move.
-  claim if @summary is some(shown) {
-    every entry in shown.plan.entries {
-      entry.standing == @history.told.standing(entry.appointment)
-    }
   }
   // An unwritten change to the office sets aside no time that would be held without it.
   claim if @summary is some(shown) and @history.writing.office is some(written) {
@@ -134,27 +119,19 @@ pub type App {
       propose.honors_like(shown.plan, unchanged.0, carried.offers, @today)
     }
   }
-  // Its times are those for today, the present reach and all that has been given out.
+  // No standby time that's still to come is on a day before its booking.
+  claim if @summary is some(shown) { propose.has_no_early_standby(shown.plan, @today) }
+  // The bookings that are given up are those that the rounds have said must move.
   claim if @summary is some(shown) {
-    identical(
-      shown.plan,
-      propose.make_plan(
-        @history.writing.office_for(@setup.office, @today),
-        @setup.dates.months(),
-        @appointments,
-        Search { today: @today, reach: @setup.reach },
-        set_aside(
-          @appointments,
-          @setup,
-          carry_over(@appointments, @setup, @history, @today),
-          @today,
-        ),
-      ),
-    )
+    every entry in shown.plan.entries {
+      entry.standing == @history.told.standing(entry.appointment)
+    }
   }
+  // The notices that are listed as due are just those that are.
   claim if @summary is some(shown) {
     summary.lists_the_due(shown.due, shown.plan, @history.told, @today)
   }
+  // There are final notices only once both days are confirmed, and they're this plan's.
   claim if @summary is some(shown) {
     shown.notices
       == if @setup.dates.confirmed() is none {
@@ -163,6 +140,33 @@ pub type App {
         notices.for_affected(shown.plan, 0, @history.offers)
       }
   }
+  // STEPS OF PROOFS. Other claims need these, here and in season.stet.
+  //
+  claim has_unique_ids(@appointments)
+  // There's a plan in the steps after the forms.
+  claim (@summary is not none) == @step.has_plan()
+  // The entered hours have no say in who is barred today or earlier. That's why new hours move
+  // nobody who was served.
+  claim if @summary is some(shown) {
+    changes = @history.writing.export.changes_in(@appointments)
+    expected = begun.bars_until_today(
+      @appointments, changes, @history, @setup.office.closed_days, @setup.dates, @today,
+    )
+    begun.has_bars_until(shown.plan, expected, @today)
+  }
+  // The plan honors the history, as replan.stet has adjusted it.
+  claim if @summary is some(shown) {
+    carried = carry_over(@appointments, @setup, @history, @today)
+    propose.keeps_the_rules(shown.plan, set_aside(@appointments, @setup, carried, @today), @today)
+  }
+  // While nothing has changed since the last writing, it honors the history as it stands. That's
+  // why a written time lasts.
+  claim if @summary is some(shown)
+      and @history.writing.office is some(written)
+      and written.is_unchanged_by(@setup.office, @today)
+      and @history.writing.export.is_same_as(@appointments) {
+        shown.plan.office == written and propose.keeps_the_rules(shown.plan, @history, @today)
+      }
 
 // Work that's resumed opens at the review, unless a break has to be corrected first.
 pub fn App.new(
