@@ -148,10 +148,8 @@ pub type App {
   // The entered hours have no say in who is barred today or earlier. That's why new hours move
   // nobody who was served.
   claim if @summary is some(shown) {
-    changes = @history.writing.export.changes_in(@appointments)
-    expected = begun.bars_until_today(
-      @appointments, changes, @history, @setup.office.closed_days, @setup.dates, @today,
-    )
+    expected =
+      begun.expected_bars(@appointments, @history, @setup.office.closed_days, @setup.dates, @today)
     begun.has_bars_until(shown.plan, expected, @today)
   }
   // The plan honors the history, as replan.stet has adjusted it.

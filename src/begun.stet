@@ -77,6 +77,20 @@ fn rows_where(
   rows
 }
 
+// What `bars_until_today` gives. If there's no change to work from, they're the last writing's
+// bars, and nobody need call it.
+pub spec fn expected_bars(
+  booked: [Appointment],
+  history: History,
+  closed_days: [DateRange],
+  calendar: Dates,
+  today: Date,
+) -> Map<Text, Bars> {
+  export = history.writing.export
+  if history.writing.office is none or export.is_same_as(booked) { return export.bars_by_id }
+  bars_until_today(booked, export.changes_in(booked), history, closed_days, calendar, today)
+}
+
 pub spec fn has_bars_until(made: Plan, bars_by_id: Map<Text, Bars>, today: Date) -> Bool {
   opaque
 

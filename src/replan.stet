@@ -22,6 +22,7 @@ pub fn summarize(
   history: Frozen<History>,
   today: Date,
 ) -> Frozen<Summary> {
+  // These are steps toward the claims on `App`, which say what they mean.
   claim if has_unique_ids(booked) and history.writing.office is some(written) {
     carried = carry_over(booked, entered, history, today)
     if propose.hold_times(
@@ -36,13 +37,27 @@ pub fn summarize(
   }
 
   claim if has_unique_ids(booked) {
-    changes = history.writing.export.changes_in(booked)
-    expected = begun.bars_until_today(
-      booked, changes, history, entered.office.closed_days, entered.dates, today,
-    )
+    expected =
+      begun.expected_bars(booked, history, entered.office.closed_days, entered.dates, today)
     begun.has_bars_until(result.plan, expected, today)
   }
 
+  claim propose.keeps_the_rules(
+    result.plan,
+    set_aside(booked, entered, carry_over(booked, entered, history, today), today),
+    today,
+  )
+  claim if history.writing.office is some(written)
+      and written.is_unchanged_by(entered.office, today)
+      and history.writing.export.is_same_as(booked) {
+    propose.keeps_the_rules(result.plan, history, today)
+  }
+
+  claim every entry in result.plan.entries {
+    entry.standing == history.told.standing(entry.appointment)
+  }
+
+  claim result.plan.office == history.writing.office_for(entered.office, today)
   claim entered.dates.leaves(result.plan.months)
 
   search = Search { today, reach: entered.reach }
@@ -91,10 +106,8 @@ pub fn carry_over(
 
   // The hours that are entered have no say in who is barred on those days.
   claim if has_unique_ids(booked) {
-    changes = history.writing.export.changes_in(booked)
-    expected = begun.bars_until_today(
-      booked, changes, history, entered.office.closed_days, entered.dates, today,
-    )
+    expected =
+      begun.expected_bars(booked, history, entered.office.closed_days, entered.dates, today)
     every one in booked {
       if one.booked.date <= today {
         bars_on(one, result.writing.export.bars_by_id) == bars_on(one, expected)
