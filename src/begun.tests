@@ -1,5 +1,6 @@
 import ./fixtures { booked, day, slot }
-import ./wizard { Wizard, clear, closing, down, right, to_review }
+import ./keystrokes { clear, down, entering, right, to_review }
+import ./wizard { Wizard }
 
 // There's one counter. These keys are pressed in the review, and then the files are written.
 fn written(times: [Str], keys: Str = "") -> Wizard {
@@ -7,8 +8,6 @@ fn written(times: [Str], keys: Str = "") -> Wizard {
   wizard.press("{to_review}{keys}w")
   wizard
 }
-
-fn with_counters(count: Int) -> Text { "2{down.repeat(3)}{clear}{count}{"\r".repeat(8)}" }
 
 test "a row that has grown, or has a new start, comes after the others" {
   var wizard = written(["02-15 10:00", "02-15 10:45"])
@@ -38,7 +37,7 @@ test "and of one that's back after a gap, in which its time went to someone else
 }
 
 test "a time that has passed isn't lost to another row that turns out to be the same visitor's" {
-  var wizard = written([], with_counters(2))
+  var wizard = written([], entering(:counters, "2"))
   var rows = booked([each("02-15 10:00", "02-15 08:00"), "02-15 08:00"])
   rows[1].contact = "0500000001"
   wizard.restart("01-07", rows[each(0, 1)..])
@@ -79,26 +78,26 @@ test "a new order that has been written moves nobody under dates that come later
 }
 
 test "a past day that's no longer closed has its bookings back, in the order that was written" {
-  var wizard = written(["02-15 11:00", "02-15 11:00"], closing("2027-02-15"))
+  var wizard = written(["02-15 11:00", "02-15 11:00"], entering(:closed_days, "2027-02-15"))
   rows = wizard.rows()
   wizard.restart("02-17", each(rows, rows.reversed()))
-  wizard.press(closing(""))
+  wizard.press(entering(:closed_days, ""))
   expect wizard.outcomes().sorted() == ["A1 kept", "A2 16 Feb 11:30"]
 }
 
 test "someone who came early is put back by more counters, but not by the export" {
   var wizard = written(["02-15 11:00", "02-15 11:00"], "t2027-01-20 09:00\r")
   wizard.restart("01-25", wizard.rows()[1..])
-  wizard.press("2\r{clear}10:00-16:00{"\r".repeat(10)}")
+  wizard.press(entering(:hours, "10:00-16:00"))
   expect wizard.outcomes() == ["A2 20 Jan 09:00"]
 
-  wizard.press(with_counters(2))
+  wizard.press(entering(:counters, "2"))
   expect wizard.outcomes() == ["A2 kept"]
 }
 
 test "unless the office turns out to have been closed when they came" {
   var wizard = written(["02-15 11:00", "02-15 11:00"], "t2027-01-20 09:00\r")
   wizard.restart("01-25", wizard.rows()[1..])
-  wizard.press("{each("", "w")}{closing("2027-01-20")}")
+  wizard.press("{each("", "w")}{entering(:closed_days, "2027-01-20")}")
   expect wizard.outcomes() == ["A2 kept"]
 }

@@ -1,5 +1,6 @@
 import ./fixtures { day }
-import ./wizard { Wizard, down, mark_dates, up }
+import ./keystrokes { down, mark_dates, up }
+import ./wizard { Wizard }
 
 test "marking days on the calendar lists the possibilities" {
   var wizard = Wizard.new()

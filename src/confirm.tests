@@ -1,5 +1,6 @@
 import ./fixtures { month }
-import ./wizard { Wizard, down, escape, to_review, up }
+import ./keystrokes { down, escape, to_review, up }
+import ./wizard { Wizard }
 
 fn confirming() -> Wizard {
   var wizard = Wizard.new(["02-08 08:00", "03-09 11:00"])

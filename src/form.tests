@@ -2,7 +2,8 @@ import ./app { Step }
 import ./fields { Field }
 import ./fixtures { ministry, span }
 import ./office { Weekday }
-import ./wizard { Wizard, clear, down, escape, mark_dates, to_review, up }
+import ./keystrokes { clear, down, escape, mark_dates, to_review, up }
+import ./wizard { Wizard }
 
 fn at_ramadan_hours() -> Wizard {
   var wizard = Wizard.new()

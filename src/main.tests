@@ -8,7 +8,9 @@ import ./fixtures { span }
 import ./history { History }
 import ./office
 import ./slots
-import ./wizard { clear, closing, down, escape, mark_dates, right, to_review }
+import ./keystrokes {
+  clear, down, entering, escape, mark_dates, right, to_readme_review, to_review, typing,
+}
 
 const bookings = """
   id,name,contact,date,time,minutes
@@ -250,25 +252,23 @@ test "the review warns when a cancellation calls off a move that was given out" 
   expect session("") == 0 and Stdout.out.contains("Moves given out that are now off: 1")
 }
 
-// From the review, changes the Ramadan hours and goes back there.
-fn open_at(time: Str) -> Text { "2\r{clear}{time}-15:00{"\r".repeat(10)}" }
-
 test "a writing that fails takes no time away that an earlier one gave" {
   run_as_written()
   expect session("{to_review}w") == 0 and has_row("changes.csv", "10:00,moved,moved,moved")
 
   io.remove("work/changes.csv")
   io.make_folders("work/changes.csv")
-  expect session("{open_at("11:00")}w") == 0 and Stdout.out.contains("Not written")
+  expect session("{entering(:hours, "11:00-15:00")}w") == 0 and Stdout.out.contains("Not written")
 
   expect session("") == 0 and Stdout.out.contains("Times given out that no longer work: 1")
-  expect session(open_at("10:00")) == 0
+  expect session(entering(:hours, "10:00-15:00")) == 0
   expect session("") == 0 and Stdout.out.contains("Mon 15 Feb 10:00 held")
 }
 
 test "whichever call to the disk fails, the times that are held are those in changes.csv" {
   run_as_written()
-  expect session("{to_review}\r {down}{down} w") == 0 and session(open_at("11:00")) == 0
+  expect session("{to_review}\r {down}{down} w") == 0
+    and session(entering(:hours, "11:00-15:00")) == 0
 
   // The last of these comes after all of the run's calls.
   calls_before_failure = each(0..=90)
@@ -299,7 +299,7 @@ fn written_times() -> List<Text> {
 
 // Sets the Ramadan counters on this day, and writes the files. The review has to have no warning.
 fn write_with_counters(today: Str, counters: Int) {
-  expect session_on(today, "2{down.repeat(3)}{clear}{counters}") == 0
+  expect session_on(today, typing(:counters, "{counters}")) == 0
   expect session("") == 0
     and Stdout.out.contains("Must move")
     and not Stdout.out.contains("given out")
@@ -378,7 +378,7 @@ test "a first writing that fails leaves past days open to a change of hours" {
   io.make_folders("work/changes.csv")
   expect session("w") == 0 and Stdout.out.contains("Not written")
 
-  expect session_on("02-17", "2{down.repeat(3)}{clear}1") == 0
+  expect session_on("02-17", typing(:counters, "1")) == 0
   expect session("") == 0 and Stdout.out.contains("Must move 1")
 }
 
@@ -423,9 +423,6 @@ test "an older folder counts what's missing by its changes.csv, or failing that 
 }
 
 // Rounds.
-
-// Marks README.md's dates, which include 10 March, and accepts the hours.
-const to_readme_review = "{mark_dates}{right}{right}l{"\r".repeat(12)}"
 
 // Each notice in a round's sheet, as in "A2 moved 02-08 10:00".
 fn sent_in(round: Int) -> List<Text> {
@@ -494,7 +491,7 @@ test "what a visitor was told outlasts a gap in the export, and a later notice w
   export(["C1 02-22 08:00"])
   expect counts_due(0)
 
-  expect session(closing("2027-02-22")) == 0 and counts_due(1)
+  expect session(entering(:closed_days, "2027-02-22")) == 0 and counts_due(1)
   expect session("w") == 0 and counts_due(1)
   expect session("6ny") == 0 and sent_in(2) == ["C1 moved 02-23 10:00"]
   expect has_in_file("round-2.csv", "10:00,moved,2027-02-22,10:00,")
@@ -504,7 +501,7 @@ test "what a visitor was told outlasts a gap in the export, and a later notice w
 test "a late round leaves out what's over, and asks those who may have missed their time to call" {
   run_as_written()
   export(["E1 02-15 08:00", "E2 03-08 11:00"])
-  expect session("{to_readme_review}{closing("2027-03-07 to 2027-03-08")}w") == 0
+  expect session("{to_readme_review}{entering(:closed_days, "2027-03-07 to 2027-03-08")}w") == 0
   expect session_on("03-06", "6ny") == 0 and sent_in(1) == ["E2 moved 03-04 11:00"]
   expect has_in_file("round-1.txt", "If you missed it, please contact us.")
 }
@@ -648,19 +645,17 @@ test "a visitor whose move was only written is still put back" {
   expect session("w") == 0 and written_times() == ["B2 keep", "B3 keep", "B4 02-15 11:30"]
 }
 
-// From the review, sets the days to look around and the closed days, and goes back there.
-fn looking(reach: Int, closed: Str) -> Text {
-  "2{down.repeat(5)}{clear}{reach}{down}{clear}{closed}{"\r".repeat(5)}"
-}
-
 test "a visitor who was told `unplaced` gets a time by the usual search, even their own" {
   run_as_written()
   export(["D1 02-22 11:00"])
-  expect session("{to_readme_review}{looking(0, "2027-02-22")}6ny") == 0
+  expect session(
+    "{to_readme_review}{entering(:reach, "0")}{entering(:closed_days, "2027-02-22")}6ny"
+  ) == 0
   expect sent_in(1) == ["D1 unplaced"]
 
   (today, given, is_back_on) = each(("01-07", "02-22", true), ("02-23", "02-24", false))
-  expect session_on(today, "{looking(7, "")}5 {down}{down} 6ny") == 0
+  expect session_on(today, "{entering(:reach, "7")}{entering(:closed_days, "")}5 {down}{down} 6ny")
+    == 0
   expect sent_in(2) == ["D1 moved {given} 11:00"]
   expect has_row("schedule.csv", "moved,2027-{given},11:00")
   for name in ["round-2.txt", "notices.txt"] {
@@ -740,7 +735,9 @@ test "it replaces a round's time, and outlasts the announcements" {
 test "it places a visitor who was told `unplaced`" {
   run_as_written()
   export(["D1 02-22 11:00"])
-  expect session("{to_readme_review}{looking(0, "2027-02-22")}6ny") == 0
+  expect session(
+    "{to_readme_review}{entering(:reach, "0")}{entering(:closed_days, "2027-02-22")}6ny"
+  ) == 0
   expect sent_in(1) == ["D1 unplaced"]
 
   screen = screen_after("{right.repeat(3)}t2027-02-18 11:00\rt")
@@ -755,7 +752,7 @@ test "another visitor's proposal makes way for it" {
   expect written_times() == ["B1 02-15 10:00", "B2 02-15 10:30", "B3 02-15 10:00"]
 
   // They were written together, so with one counter the first in the file stays.
-  expect session("2{down.repeat(3)}{clear}1") == 0 and session("w") == 0
+  expect session(typing(:counters, "1")) == 0 and session("w") == 0
   expect written_times() == ["B1 02-15 10:00", "B2 02-15 10:30", "B3 02-15 11:00"]
 }
 
@@ -796,7 +793,8 @@ test "there's no field for one who might move, or is kept" {
 test "a typed time stops working if its day is closed" {
   run_as_written()
   export(["A1 02-15 08:00"])
-  screen = screen_after("{to_readme_review}t2027-02-17 13:07\r{closing("2027-02-17")}")
+  screen =
+    screen_after("{to_readme_review}t2027-02-17 13:07\r{entering(:closed_days, "2027-02-17")}")
   expect screen.contains("Times given out that no longer work: 1")
   expect screen.contains("Mon 15 Feb 10:00")
 }
@@ -999,14 +997,14 @@ test "nor does it take a kept booking, and nor does a row that has grown" {
 test "a move that was called off doesn't come back, on a day that's past" {
   run_as_written()
   export(["A1 03-08 10:00"])
-  expect session("{to_readme_review}{closing("2027-03-07 to 2027-03-08")}w") == 0
+  expect session("{to_readme_review}{entering(:closed_days, "2027-03-07 to 2027-03-08")}w") == 0
   expect written_times() == ["A1 03-04 10:00"]
 
   // An announcement that had no part in it makes no difference, even if it's withdrawn.
   toggle = each("", "5 4")
-  expect session("{toggle}{closing("")}w") == 0 and written_times() == ["A1 keep"]
+  expect session("{toggle}{entering(:closed_days, "")}w") == 0 and written_times() == ["A1 keep"]
 
-  expect session_on("03-06", "{toggle}{open_at("11:00")}") == 0
+  expect session_on("03-06", "{toggle}{entering(:hours, "11:00-15:00")}") == 0
   expect session("6ny") == 0 and sent_in(1) == ["A1 moved 03-08 11:00"]
 }
 
@@ -1019,7 +1017,7 @@ test "nor does a typed time, though its visitor still gets a final notice" {
   expect session_on("01-10", "w") == 0 and written_times() == ["A2 keep", "A3 keep"]
 
   if each(true, false) {
-    expect session_on("02-01", "2{down.repeat(3)}{clear}1") == 0 and session("w") == 0
+    expect session_on("02-01", typing(:counters, "1")) == 0 and session("w") == 0
     expect written_times() == ["A2 keep", "A3 02-15 11:30"]
   } else {
     expect session("5 {down}{down} w") == 0
@@ -1047,7 +1045,7 @@ test "nor one that an older folder still has" {
     "work/changes.csv",
     "id,name,contact,minutes,booked_date,booked_time\nA1,Noura,,30,2027-02-15,10:00",
   )
-  expect session_on("02-14", open_at("10:05")) == 0
+  expect session_on("02-14", entering(:hours, "10:05-15:00")) == 0
   expect session("w") == 0 and written_times() == ["A1 02-15 10:05"]
 }
 
@@ -1059,7 +1057,8 @@ test "a closed day doesn't bring back a standby that an announcement made needle
   expect sent_in(2) == ["A1 moved 03-15 11:00", "S1 stands"]
   _ = try_each_version()
 
-  expect session_on("03-01", closing("2027-03-09")) == 0 and reopens_with("Mon 15 Mar 11:00 held")
+  expect session_on("03-01", entering(:closed_days, "2027-03-09")) == 0
+    and reopens_with("Mon 15 Mar 11:00 held")
   expect not Stdout.out.contains("given out")
   expect session("6ny") == 0 and sent_in(3) == ["S1 moved 03-08 11:00"]
 }
@@ -1127,7 +1126,8 @@ test "a corrected contact gets no notice" {
 test "someone who is left unplaced once all their days have passed gets no notice" {
   run_as_written()
   Fs.write_file("bookings.csv", early_booking.replace("02-15,08:00", "03-07,11:00"))
-  expect session("{to_readme_review}w") == 0 and session_on("03-14", closing("2027-03-07")) == 0
+  expect session("{to_readme_review}w") == 0
+    and session_on("03-14", entering(:closed_days, "2027-03-07")) == 0
   expect reopens_with("Must move 1") and reopens_with("No time found 1") and counts_due(0)
 }
 
@@ -1135,14 +1135,16 @@ test "a distant typed time that stops working isn't replaced once the booking's 
   run_as_written()
   Fs.write_file("bookings.csv", early_booking)
   expect session("{to_readme_review}t2027-03-28 08:00\r6ny") == 0
-  expect session_on("03-20", closing("2027-03-28")) == 0 and reopens_with("no longer work: 1")
+  expect session_on("03-20", entering(:closed_days, "2027-03-28")) == 0
+    and reopens_with("no longer work: 1")
   expect session("6ny") == 0 and sent_in(2) == ["A1 unplaced"]
 }
 
 test "a typed time that stops working leaves no notice due if the last round's time replaces it" {
   run_as_written()
   Fs.write_file("bookings.csv", early_booking)
-  expect session("{to_readme_review}6ny4t2027-02-17 13:00\r{closing("2027-02-17")}") == 0
+  expect session("{to_readme_review}6ny4t2027-02-17 13:00\r{entering(:closed_days, "2027-02-17")}")
+    == 0
   expect reopens_with("Mon 15 Feb 10:00") and not reopens_with("held")
   expect reopens_with("no longer work: 1") and counts_due(0)
 }
@@ -1160,7 +1162,7 @@ test "a new booking takes a future time that a visitor has been told" {
 test "overlapping opening hours are accepted" {
   run_as_written()
   Fs.write_file("bookings.csv", early_booking)
-  expect session("{to_readme_review}2\r{clear}10:00-15:00, 9:00-11:30{"\r".repeat(10)}") == 0
+  expect session("{to_readme_review}{entering(:hours, "10:00-15:00, 9:00-11:30")}") == 0
   expect reopens_with("Mon 15 Feb 09:00")
 }
 
@@ -1169,7 +1171,7 @@ test "more counters put back someone whose typed time has passed, unless a round
   export_three_at_eleven()
   was_told = each(false, true)
   expect session("{to_readme_review}t2027-01-20 09:00\r{if was_told { "6ny" } else { "" }}") == 0
-  expect session_on("01-25", "2{down.repeat(3)}{clear}3") == 0
+  expect session_on("01-25", typing(:counters, "3")) == 0
   if was_told {
     expect reopens_with("Must move 1") and reopens_with("Wed 20 Jan 09:00 held")
     expect not reopens_with("given out")

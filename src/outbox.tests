@@ -1,6 +1,7 @@
 import ./fixtures { day, slot, span }
 import ./told { Round }
-import ./wizard { Wizard, clear, down, escape, left, right, to_review }
+import ./keystrokes { clear, down, escape, left, right, to_review }
+import ./wizard { Wizard }
 
 test "the final notices wait for both announcements, but those that are due don't" {
   var wizard = Wizard.new(["02-08 08:00", "02-15 11:00", "03-09 11:00"])

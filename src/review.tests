@@ -1,6 +1,7 @@
 import ./app { App }
 import ./fixtures { day, span }
-import ./wizard { Wizard, clear, closing, down, escape, left, mark_dates, right, to_review, up }
+import ./keystrokes { clear, down, entering, escape, left, mark_dates, right, to_review, up }
+import ./wizard { Wizard }
 
 fn reviewing() -> Wizard {
   var wizard = Wizard.new(["02-16 12:15", "02-15 08:00", "02-08 08:00", "02-15 11:00"])
@@ -74,7 +75,7 @@ test "written times are marked as held, and one that stops working is reported" 
   expect wizard.shows("Mon 15 Feb 08:00 Mon 15 Feb 10:00 held")
     and not wizard.shows("no longer work")
 
-  wizard.press("2\r{clear}10:15-15:00{"\r".repeat(10)}")
+  wizard.press(entering(:hours, "10:15-15:00"))
   expect wizard.shows("Mon 15 Feb 08:00 Mon 15 Feb 10:15 A1")
     and wizard.shows("Tue 16 Feb 12:30 held")
   expect wizard.shows("Times given out that no longer work: 2")
@@ -82,7 +83,7 @@ test "written times are marked as held, and one that stops working is reported" 
 
 test "a move that's called off is reported, and listed first, until the files say so" {
   var wizard = reviewing()
-  wizard.press("w2\r\r{clear}{"\r".repeat(9)}{right}{right}")
+  wizard.press("w{entering(:breaks, "")}{right}{right}")
   expect wizard.shows("Moves given out that are now off: 1")
   expect wizard.shows("A1 Visitor 1 Tue 16 Feb 12:15 as booked after all A4")
 
@@ -106,7 +107,7 @@ test "those who were to come on a closed day move, even once it's past" {
   expect wizard.shows("A1 Visitor 1 Mon 22 Feb 08:00 Mon 22 Feb 10:00 held")
 
   wizard.app.set_today(day(today))
-  wizard.press(closing("2027-02-22"))
+  wizard.press(entering(:closed_days, "2027-02-22"))
   expect wizard.shows("Must move 2 Might move 0 Keep 0")
   expect wizard.shows("08:00 {new_day} 10:00 A2 Visitor 2 Mon 22 Feb 11:00 {new_day} 11:00")
   expect wizard.shows("Times given out that no longer work: 1")
@@ -115,14 +116,14 @@ test "those who were to come on a closed day move, even once it's past" {
 
 test "a range of closed days includes both ends" {
   var wizard = Wizard.new(["03-08 11:00"])
-  wizard.press("{to_review}{closing("2027-03-07 to 2027-03-08")}")
+  wizard.press("{to_review}{entering(:closed_days, "2027-03-07 to 2027-03-08")}")
   expect wizard.shows("Must move 1") and wizard.shows("Mon 8 Mar 11:00 Thu 4 Mar 11:00")
 }
 
 test "until the first writing, a change of hours applies to past days too" {
   var wizard = Wizard.new(["02-15 11:00"])
   wizard.app.set_today(day("02-17"))
-  wizard.press("{to_review}2\r{clear}11:15-15:00{"\r".repeat(10)}")
+  wizard.press("{to_review}{entering(:hours, "11:15-15:00")}")
   expect wizard.shows("Mon 15 Feb 11:00 Thu 18 Feb 11:15")
 }
 
@@ -130,7 +131,7 @@ test "a longer Eid closes only the days after today" {
   var wizard = Wizard.new(["03-14 11:00", "03-15 11:00"])
   wizard.press("{to_review}w")
   wizard.app.set_today(day("03-14"))
-  wizard.press(eid_of(7))
+  wizard.press(entering(:eid_days, "7"))
   expect wizard.shows("Must move 1 Might move 0 Keep 1")
   expect wizard.shows("A2 Visitor 2 Mon 15 Mar 11:00 Wed 17 Mar 11:00")
 }
@@ -139,7 +140,7 @@ test "if the clock is put back, what's entered still applies from tomorrow" {
   var wizard = Wizard.new(["02-15 11:00"])
   wizard.press("{to_review}w")
   wizard.app.set_today(day("12-31"))
-  wizard.press("2\r{clear}11:15-15:00{"\r".repeat(10)}w")
+  wizard.press("{entering(:hours, "11:15-15:00")}w")
   expect wizard.shows("Keep 1")
 
   wizard.app.set_today(day("02-14"))
@@ -147,19 +148,16 @@ test "if the clock is put back, what's entered still applies from tomorrow" {
   expect wizard.shows("Mon 15 Feb 11:00 Mon 15 Feb 11:15")
 }
 
-// From the review, sets Eid's length and goes back there.
-fn eid_of(days: Int) -> Text { "2{down.repeat(4)}{clear}{days}{"\r".repeat(7)}" }
-
 test "a change of hours doesn't bring back an old time over a visitor who has been served" {
   var wizard = Wizard.new(["03-14 11:00", "03-07 11:00"])
-  wizard.press("{to_review}{eid_of(20)}w")
+  wizard.press("{to_review}{entering(:eid_days, "20")}w")
   expect wizard.shows("Sun 14 Mar 11:00 Mon 8 Mar 11:00 held")
 
-  wizard.press("{eid_of(4)}{closing("2027-03-07")}w")
+  wizard.press("{entering(:eid_days, "4")}{entering(:closed_days, "2027-03-07")}w")
   expect wizard.shows("Must move 1") and wizard.shows("Sun 7 Mar 11:00 Mon 8 Mar 11:00 held")
 
   wizard.app.set_today(day("03-08"))
-  wizard.press(eid_of(20))
+  wizard.press(entering(:eid_days, "20"))
   expect wizard.shows("Sun 7 Mar 11:00 Mon 8 Mar 11:00 held")
   expect wizard.shows("Sun 14 Mar 11:00 no time found")
 }
@@ -172,7 +170,7 @@ test "someone who was told to keep their time, and turned away, isn't sent to a 
   wizard.press("5{down.repeat(3)} w4{left}")
   (today, proposed) = each(("03-13", "Sun 14 Mar 11:00"), ("03-14", "Mon 15 Mar 11:00"))
   wizard.app.set_today(day(today))
-  wizard.press(closing("2027-03-09"))
+  wizard.press(entering(:closed_days, "2027-03-09"))
   expect wizard.shows("Must move 1") and wizard.shows("Tue 9 Mar 11:00 {proposed}")
   expect not wizard.shows("held")
 }

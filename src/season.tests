@@ -1,5 +1,6 @@
 import ./fixtures { day, slot }
-import ./wizard { Wizard, to_review }
+import ./keystrokes { to_review }
+import ./wizard { Wizard }
 
 test "a slip is written, corrected and written again, and the standby time stands" {
   var screens = Wizard.new(["02-08 08:00"])

@@ -1,4 +1,5 @@
-import ./wizard { Wizard, down, to_review }
+import ./keystrokes { down, to_review }
+import ./wizard { Wizard }
 
 // How far through the wizard the exploring begins, since random keys seldom get past the first
 // step.

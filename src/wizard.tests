@@ -8,22 +8,6 @@ import ./season { issue_round }
 import ./setup { Setup }
 import ./view
 
-pub const escape = "\x1b"
-pub const clear = "\x15"  // Ctrl-U
-pub const up = "\x1b[A"
-pub const down = "\x1b[B"
-pub const right = "\x1b[C"
-pub const left = "\x1b[D"
-
-// From where the calendar opens, marks 8 and 9 February as first days, and 8 and 9 March as last.
-pub const mark_dates = "f{right}f{down}{down}{down}{down}l{left}l"
-
-// The same, and then accepts the eleven fields of the forms.
-pub const to_review = "{mark_dates}\r{"\r".repeat(11)}"
-
-// From the review, enters these closed days and goes back there.
-pub fn closing(days: Str) -> Text { "2{down.repeat(6)}{clear}{days}{"\r".repeat(5)}" }
-
 pub data Wizard { app: App, session: ui.Session, screen: Text = "" }
 
 pub fn Wizard.new(times: [Str] = []) -> Wizard {
