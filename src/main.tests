@@ -159,8 +159,13 @@ test "a time that was written weeks ago is the one in the notice" {
   expect has_row("schedule.csv", "2027-02-15,09:00,moved,2027-02-15,10:30")
 }
 
-fn session_on(today: Str, keys: Str) -> u8 {
+// Such as "02-08". The sessions after this are all on that day.
+fn set_day(today: Str) {
   Env.arguments = ["bookings.csv", "work", "--today", "2027-{today}"]
+}
+
+fn session_on(today: Str, keys: Str) -> u8 {
+  set_day(today)
   session(keys)
 }
 
@@ -382,24 +387,20 @@ test "a first writing that fails leaves past days open to a change of hours" {
   expect session("") == 0 and Stdout.out.contains("Must move 1")
 }
 
-// Whether the review says that this many are missing, at a start on this day.
-fn counts_missing(today: Str, count: Int) -> Bool {
-  expect session_on(today, "") == 0 and Stdout.out.contains("Must move")
-  if count == 0 { return not Stdout.out.contains("missing") }
-  Stdout.out.contains("Appointments missing from the export: {count} ")
-}
-
 test "the review counts what an export that's cut short lacks, until the next writing" {
   run_as_written()
   export(["C1 02-15 08:00", "C2 02-15 08:00", "C3 02-15 08:00", "C4 02-16 11:00"])
-  expect session("{to_review}w") == 0 and counts_missing("01-07", 0)
+  expect session("{to_review}w") == 0 and review_count("missing") is none
 
   export(["C1 02-15 08:00"])
-  expect counts_missing("01-07", 3) and counts_missing("01-07", 3)
-  expect counts_missing("02-16", 1) and counts_missing("02-17", 0)
+  expect review_count("missing") == 3 and review_count("missing") == 3
+  set_day("02-16")
+  expect review_count("missing") == 1
+  set_day("02-17")
+  expect review_count("missing") is none
 
   expect session_on("01-07", "w") == 0 and written_times() == ["C1 02-15 10:00"]
-  expect counts_missing("01-07", 0)
+  expect review_count("missing") is none
 }
 
 test "an older folder counts what's missing by its changes.csv, or failing that by its held times" {
@@ -411,7 +412,9 @@ test "an older folder counts what's missing by its changes.csv, or failing that 
     + "A3,Sara,,30,2027-02-16,11:00,keep,,\r\n"
   Fs.write_file("work/changes.csv", changes)
   export(["07 02-16 11:00"])
-  expect counts_missing("01-07", 2) and counts_missing("02-16", 1)
+  expect review_count("missing") == 2
+  set_day("02-16")
+  expect review_count("missing") == 1
 
   if each(true, false) {
     io.remove("work/changes.csv")
@@ -419,7 +422,8 @@ test "an older folder counts what's missing by its changes.csv, or failing that 
     Fs.write_file("work/changes.csv", "\"")
   }
 
-  expect counts_missing("01-07", 1)
+  set_day("01-07")
+  expect review_count("missing") == 1
 }
 
 // Rounds.
@@ -429,12 +433,6 @@ fn sent_in(round: Int) -> List<Text> {
   csv.rows(file("round-{round}.csv") else "id", ',')[1..].map(
     row => "{csv.unescape_formula(row[0])} {row[6]} {row[7].trim_prefix("2027-")} {row[8]}".trim()
   )
-}
-
-// Whether the review counts this many, at another start on the same day.
-fn counts_due(count: Int) -> Bool {
-  expect session("") == 0
-  Stdout.out.contains("Notices due: {count} ")
 }
 
 fn export_four() {
@@ -450,7 +448,7 @@ const first_round: List<Text> = [
 test "a round tells those who are due, once, and long before the announcements" {
   run_as_written()
   export_four()
-  expect session("{to_readme_review}6n{escape}") == 0 and counts_due(3)
+  expect session("{to_readme_review}6n{escape}") == 0 and review_count("Notices due") == 3
   expect io.list_names("work") == ["plan.json"]
 
   expect session("6nyny") == 0 and sent_in(1) == first_round
@@ -458,7 +456,9 @@ test "a round tells those who are due, once, and long before the announcements" 
   expect file("round-1.txt")?.count("Your appointment") == 3
 
   before = copy Fs.files
-  expect counts_due(0) and session("6n") == 0 and Stdout.out.contains("Nothing is due")
+  expect review_count("Notices due") == 0
+    and session("6n") == 0
+    and Stdout.out.contains("Nothing is due")
   expect session("6ny") == 0 and Fs.files == before
 }
 
@@ -487,12 +487,12 @@ test "what a visitor was told outlasts a gap in the export, and a later notice w
   expect session("{to_readme_review}6ny") == 0 and sent_in(1) == ["C1 moved 02-22 10:00"]
 
   export([])
-  expect counts_due(0) and session("w") == 0
+  expect review_count("Notices due") == 0 and session("w") == 0
   export(["C1 02-22 08:00"])
-  expect counts_due(0)
+  expect review_count("Notices due") == 0
 
-  expect session(entering(:closed_days, "2027-02-22")) == 0 and counts_due(1)
-  expect session("w") == 0 and counts_due(1)
+  expect session(entering(:closed_days, "2027-02-22")) == 0 and review_count("Notices due") == 1
+  expect session("w") == 0 and review_count("Notices due") == 1
   expect session("6ny") == 0 and sent_in(2) == ["C1 moved 02-23 10:00"]
   expect has_in_file("round-2.csv", "10:00,moved,2027-02-22,10:00,")
   expect has_in_file("round-2.txt", "Monday 22 February 2027 at 10:00, is withdrawn")
@@ -540,10 +540,10 @@ test "if the folder can't be written, it says so, and the notices are still due"
   room = replace(edit Fs.free_bytes, 0)
   _ = session("6ny")
   expect Stdout.out.contains("Not written") and io.list_names("work") == ["plan.json"]
-  expect counts_due(3)
+  expect review_count("Notices due") == 3
 
   Fs.free_bytes = room
-  expect counts_due(3) and session("6ny") == 0 and sent_in(1) == first_round
+  expect review_count("Notices due") == 3 and session("6ny") == 0 and sent_in(1) == first_round
 }
 
 // A run that can't start mustn't leave its keys for the next.
@@ -554,10 +554,10 @@ fn try_session(keys: Str) {
 // After the first round was cut short, its notices are in its files or still due, and never both.
 fn expect_one_round() {
   text = file("round-1.txt")
-  expect counts_due(if text is none { 3 } else { 0 })
+  expect review_count("Notices due") == if text is none { 3 } else { 0 }
   expect sent_in(1) == if text is none { [] } else { first_round }
 
-  expect session("6ny") == 0 and counts_due(0)
+  expect session("6ny") == 0 and review_count("Notices due") == 0
   expect sent_in(1) == first_round and file("round-1.txt")?.count("Your appointment") == 3
   expect (text is none or file("round-1.txt") == text) and file("round-2.txt") is none
 }
@@ -608,14 +608,14 @@ test "a file that appears after a crash isn't taken for the round's" {
   )
   folder.save("work", Saved { ..saved, unfinished: Frozen.of(app.next_round(1)) })
   Fs.write_file("work/round-1.txt", "the cleaners' rota")
-  expect counts_due(3) and session("6ny") == 0 and sent_in(2) == first_round
+  expect review_count("Notices due") == 3 and session("6ny") == 0 and sent_in(2) == first_round
   expect file("round-1.txt") == "the cleaners' rota" and file("round-1.csv") is none
 }
 
 test "a visitor who was told to move stays moved when the announcement is corrected" {
   run_as_written()
   issue_two_rounds()
-  expect session("5{down} ") == 0 and counts_due(1)
+  expect session("5{down} ") == 0 and review_count("Notices due") == 1
   expect Stdout.out.contains("Mon 8 Feb 10:00 held")
     and Stdout.out.contains("given up: told to move")
   expect session("6ny") == 0 and sent_in(3) == ["A3 stands"]
@@ -627,11 +627,11 @@ test "their counter is free for others, and a new start is a new booking" {
   expect session("{to_readme_review}6ny") == 0 and sent_in(1) == ["B3 moved 02-15 11:30"]
 
   export(["B2 02-15 11:00", "B3 02-15 11:00", "B4 02-15 11:00"])
-  expect counts_due(0) and not Stdout.out.contains("given out")
+  expect review_count("Notices due") == 0 and not Stdout.out.contains("given out")
   expect session("w") == 0 and written_times() == ["B2 keep", "B3 02-15 11:30", "B4 keep"]
 
   export(["B2 02-15 11:00", "B3 02-15 11:30", "B4 02-15 11:00"])
-  expect counts_due(0)
+  expect review_count("Notices due") == 0
   expect session("w") == 0 and written_times() == ["B2 keep", "B3 keep", "B4 keep"]
 }
 
@@ -698,10 +698,18 @@ fn screen_after(keys: Str) -> Text {
   Stdout.out.utf8_lossy().split_text("\x1b[2J").last() else panic("a split has a part")
 }
 
-// Whether the review has this text, at another start on the same day.
-fn reopens_with(text: Str) -> Bool {
-  expect session("") == 0
-  Stdout.out.contains(text)
+// The review, at another start on the same day.
+fn reopen() -> Text {
+  expect session("") == 0 and Stdout.out.contains("Must move")
+  Stdout.out.utf8_lossy()
+}
+
+// The count in that review whose label has these words, or none if it has no such count.
+fn review_count(words: Str) -> Int? {
+  review = reopen()
+  rest = try review.cut_text(words).1
+  count = rest.cut_text(": ").1 else panic("a label ends in a colon")
+  count.cut(' ').0.to_int() else panic("a count follows its label")
 }
 
 test "a typed time is written and held, and its notice falls due" {
@@ -709,10 +717,12 @@ test "a typed time is written and held, and its notice falls due" {
   export(["A1 02-15 08:00"])
   screen = screen_after("{to_readme_review}t2027-02-17 13:07\r")
   expect screen.contains("A1 now has Wed 17 Feb 2027 at 13:07. Wrote changes.csv.")
-  expect screen.contains("Wed 17 Feb 13:07 held") and reopens_with("Wed 17 Feb 13:07 held")
+  expect screen.contains("Wed 17 Feb 13:07 held") and reopen().contains("Wed 17 Feb 13:07 held")
   expect written_times() == ["A1 02-17 13:07"]
   expect io.list_names("work") == ["changes.csv", "plan.json"]
-  expect counts_due(1) and session("6ny") == 0 and sent_in(1) == ["A1 moved 02-17 13:07"]
+  expect review_count("Notices due") == 1
+    and session("6ny") == 0
+    and sent_in(1) == ["A1 moved 02-17 13:07"]
 }
 
 test "it replaces a round's time, and outlasts the announcements" {
@@ -722,7 +732,7 @@ test "it replaces a round's time, and outlasts the announcements" {
   expect session("t2027-03-28 08:00\r6ny") == 0 and sent_in(2) == ["A1 moved 03-28 08:00"]
   expect has_in_file("round-2.txt", "Monday 15 February 2027 at 10:00, is withdrawn")
 
-  expect session_on("03-10", "5{down} {down.repeat(3)} w") == 0 and counts_due(0)
+  expect session_on("03-10", "5{down} {down.repeat(3)} w") == 0 and review_count("Notices due") == 0
   expect has_row("changes.csv", "new_time,if 2027-02-09 to 2027-03-10")
   expect has_row("schedule.csv", "moved,2027-03-28,08:00")
   expect has_in_file("notices.txt", "has moved to Sunday 28 March 2027 at 08:00")
@@ -810,7 +820,7 @@ test "if the folder can't be written, it says so, and the time isn't given" {
   expect screen.contains("Mon 15 Feb 10:00") and not screen.contains("held")
 
   Fs.free_bytes = room
-  expect reopens_with("Mon 15 Feb 10:00") and not Stdout.out.contains("held")
+  expect reopen().contains("Mon 15 Feb 10:00") and not Stdout.out.contains("held")
 }
 
 test "whichever call to the disk fails, a typed time is held just if changes.csv has it" {
@@ -826,10 +836,10 @@ test "whichever call to the disk fails, a typed time is held just if changes.csv
   Fs.failing_calls = []
 
   if written_times() == ["A1 02-17 13:07"] {
-    expect reopens_with("Wed 17 Feb 13:07 held") and counts_due(1)
+    expect reopen().contains("Wed 17 Feb 13:07 held") and review_count("Notices due") == 1
   } else {
     expect written_times() == ["A1 02-15 10:00"] and calls_before_failure < 90
-    expect reopens_with("Mon 15 Feb 10:00 held") and counts_due(0)
+    expect reopen().contains("Mon 15 Feb 10:00 held") and review_count("Notices due") == 0
   }
 }
 
@@ -855,7 +865,7 @@ test "a typed time doesn't outrank a standby that was written before a mistaken 
   expect session("{to_readme_review}w5{down} 4t2027-02-08 10:00\r") == 0
   expect written_times() == ["A1 02-08 10:00", "A2 keep", "A3 keep"]
 
-  expect session("5 ") == 0 and reopens_with("no longer work: 1") and session("w") == 0
+  expect session("5 ") == 0 and reopen().contains("no longer work: 1") and session("w") == 0
   expect written_times() == ["A1 02-15 10:00", "A2 02-08 10:00", "A3 02-08 10:00"]
 }
 
@@ -864,7 +874,7 @@ test "Ctrl-Q and Ctrl-C quit from the field, and give nothing" {
   (key, code) = each(("\x11", 0), ("\x03", 130))
   Stdin.after(1s, "{to_review}t2027-02-17 13:07{key}")
   expect main() == code and io.list_names("work") == ["plan.json"]
-  expect reopens_with("Mon 15 Feb 10:00")
+  expect reopen().contains("Mon 15 Feb 10:00")
 }
 
 // Exports that change once a day has begun.
@@ -913,7 +923,7 @@ test "a cancellation puts nobody back at yesterday's booking, though its counter
   // Without the written order, all that's known of A3 is that it was moved.
   is_full = has_newcomer and has_order
   for keys in ["", "w"] {
-    expect session_on("02-16", keys) == 0 and counts_due(1)
+    expect session_on("02-16", keys) == 0 and review_count("Notices due") == 1
     expect Stdout.out.contains("Must move 1") and Stdout.out.contains("Thu 18 Feb 13:00 held")
     expect Stdout.out.contains(
       if is_full { "every counter is taken" } else { "too late to put back" }
@@ -934,7 +944,7 @@ test "nor does it put back someone whose given time has passed" {
 
   export(["A2 02-15 11:00", "A3 02-15 11:00"])
   for keys in ["", "w"] {
-    expect session_on("01-25", keys) == 0 and reopens_with("Must move 1")
+    expect session_on("01-25", keys) == 0 and reopen().contains("Must move 1")
     expect Stdout.out.contains("Wed 20 Jan 09:00 held")
   }
 }
@@ -953,7 +963,9 @@ test "the export's order counts only until the day begins" {
   )
   expect session_on(today, "") == 0
   for _ in 0..2 {
-    expect counts_due(due) and session("w") == 0 and written_times().join(", ") == times
+    expect review_count("Notices due") == due
+      and session("w") == 0
+      and written_times().join(", ") == times
   }
 }
 
@@ -1058,7 +1070,7 @@ test "a closed day doesn't bring back a standby that an announcement made needle
   _ = try_each_version()
 
   expect session_on("03-01", entering(:closed_days, "2027-03-09")) == 0
-    and reopens_with("Mon 15 Mar 11:00 held")
+    and reopen().contains("Mon 15 Mar 11:00 held")
   expect not Stdout.out.contains("given out")
   expect session("6ny") == 0 and sent_in(3) == ["S1 moved 03-08 11:00"]
 }
@@ -1119,7 +1131,7 @@ test "a corrected contact gets no notice" {
   expect session("{to_readme_review}6ny") == 0
 
   Fs.write_file("bookings.csv", early_booking.replace("0500000001", "0500000002"))
-  expect reopens_with("Mon 15 Feb 10:00 held") and counts_due(0)
+  expect reopen().contains("Mon 15 Feb 10:00 held") and review_count("Notices due") == 0
   expect session("w") == 0 and has_in_file("changes.csv", "0500000002")
 }
 
@@ -1128,7 +1140,9 @@ test "someone who is left unplaced once all their days have passed gets no notic
   Fs.write_file("bookings.csv", early_booking.replace("02-15,08:00", "03-07,11:00"))
   expect session("{to_readme_review}w") == 0
     and session_on("03-14", entering(:closed_days, "2027-03-07")) == 0
-  expect reopens_with("Must move 1") and reopens_with("No time found 1") and counts_due(0)
+  expect reopen().contains("Must move 1")
+    and reopen().contains("No time found 1")
+    and review_count("Notices due") == 0
 }
 
 test "a distant typed time that stops working isn't replaced once the booking's reach has passed" {
@@ -1136,7 +1150,7 @@ test "a distant typed time that stops working isn't replaced once the booking's 
   Fs.write_file("bookings.csv", early_booking)
   expect session("{to_readme_review}t2027-03-28 08:00\r6ny") == 0
   expect session_on("03-20", entering(:closed_days, "2027-03-28")) == 0
-    and reopens_with("no longer work: 1")
+    and reopen().contains("no longer work: 1")
   expect session("6ny") == 0 and sent_in(2) == ["A1 unplaced"]
 }
 
@@ -1145,8 +1159,8 @@ test "a typed time that stops working leaves no notice due if the last round's t
   Fs.write_file("bookings.csv", early_booking)
   expect session("{to_readme_review}6ny4t2027-02-17 13:00\r{entering(:closed_days, "2027-02-17")}")
     == 0
-  expect reopens_with("Mon 15 Feb 10:00") and not reopens_with("held")
-  expect reopens_with("no longer work: 1") and counts_due(0)
+  expect reopen().contains("Mon 15 Feb 10:00") and not reopen().contains("held")
+  expect reopen().contains("no longer work: 1") and review_count("Notices due") == 0
 }
 
 test "a new booking takes a future time that a visitor has been told" {
@@ -1155,7 +1169,7 @@ test "a new booking takes a future time that a visitor has been told" {
   expect session("{to_readme_review}6ny") == 0 and sent_in(1) == ["A1 moved 02-15 10:00"]
 
   export(["A1 02-15 08:00", "A2 02-15 10:00", "N1 02-15 10:00"])
-  expect reopens_with("no longer work: 1")
+  expect reopen().contains("no longer work: 1")
   expect session("6ny") == 0 and sent_in(2) == ["A1 moved 02-15 10:30"]
 }
 
@@ -1163,7 +1177,7 @@ test "overlapping opening hours are accepted" {
   run_as_written()
   Fs.write_file("bookings.csv", early_booking)
   expect session("{to_readme_review}{entering(:hours, "10:00-15:00, 9:00-11:30")}") == 0
-  expect reopens_with("Mon 15 Feb 09:00")
+  expect reopen().contains("Mon 15 Feb 09:00")
 }
 
 test "more counters put back someone whose typed time has passed, unless a round told them of it" {
@@ -1173,10 +1187,10 @@ test "more counters put back someone whose typed time has passed, unless a round
   expect session("{to_readme_review}t2027-01-20 09:00\r{if was_told { "6ny" } else { "" }}") == 0
   expect session_on("01-25", typing(:counters, "3")) == 0
   if was_told {
-    expect reopens_with("Must move 1") and reopens_with("Wed 20 Jan 09:00 held")
-    expect not reopens_with("given out")
+    expect reopen().contains("Must move 1") and reopen().contains("Wed 20 Jan 09:00 held")
+    expect not reopen().contains("given out")
   } else {
-    expect reopens_with("Keep 3") and reopens_with("Moves given out that are now off: 1")
+    expect reopen().contains("Keep 3") and reopen().contains("Moves given out that are now off: 1")
   }
 }
 
@@ -1186,7 +1200,7 @@ test "a corrected row that overlaps its visitor's given time must move, even aft
   expect session("{to_readme_review}w") == 0 and written_times() == ["A1 02-15 10:00", "A2 keep"]
 
   Fs.write_file("bookings.csv", "{early_booking}A2,Noura,0500000001,2027-02-15,10:00,30")
-  expect session_on("02-17", "") == 0 and reopens_with("Mon 15 Feb 10:00 held")
+  expect session_on("02-17", "") == 0 and reopen().contains("Mon 15 Feb 10:00 held")
   screen = screen_after(down)
   expect screen.contains("Must move 2") and screen.contains("Thu 18 Feb 10:00")
   expect screen.contains("For A2") and screen.contains("overlaps their other time")
@@ -1202,7 +1216,9 @@ test "a restored, older plan.json is believed, and the rounds since then keep th
   second_round = (file("round-2.txt"), file("round-2.csv"))
 
   Fs.write_file("work/plan.json", backup)
-  expect reopens_with("Mon 15 Feb 10:00 held") and counts_due(0) and not reopens_with("given out")
+  expect reopen().contains("Mon 15 Feb 10:00 held")
+    and review_count("Notices due") == 0
+    and not reopen().contains("given out")
   expect session("t2027-02-18 13:00\r6ny") == 0 and sent_in(3) == ["A1 moved 02-18 13:00"]
   expect (file("round-2.txt"), file("round-2.csv")) == second_round
 }
