@@ -9,7 +9,7 @@ fn written(times: [Str], keys: Str = "") -> Wizard {
   wizard
 }
 
-test "a row that has grown, or has a new start, comes after the others" {
+test "on a day that has begun, a row that has grown or has a new start comes after the others" {
   var wizard = written(["02-15 10:00", "02-15 10:45"])
   var rows = wizard.rows()
   (start, minutes, outcome) =
@@ -19,7 +19,7 @@ test "a row that has grown, or has a new start, comes after the others" {
   expect wizard.outcomes() == ["A1 {outcome}", "A2 kept"]
 }
 
-test "so does the given time of one that has grown" {
+test "on a day that has begun, the given time of a row that has grown comes after the others" {
   var wizard = written(["02-15 08:00", "02-15 08:00"])
   var rows = wizard.rows()
   rows[0].booked = slot("02-15 08:00", 40)
@@ -27,7 +27,7 @@ test "so does the given time of one that has grown" {
   expect wizard.outcomes() == ["A1 18 Feb 10:00", "A2 15 Feb 10:30"]
 }
 
-test "and of one that's back after a gap, in which its time went to someone else" {
+test "a row that's back after a gap doesn't take its past time from whoever was given it since" {
   var wizard = written(["02-15 08:00"])
   rows = booked(["02-15 08:00", "02-15 08:00"])
   wizard.restart("01-10", rows[1..])
@@ -51,7 +51,7 @@ test "a time that has passed isn't lost to another row that turns out to be the 
   expect wizard.shows("overlaps their other time") == (rows[0].booked == slot("02-15 10:00"))
 }
 
-test "one who might move isn't put back under the possibilities that moved them" {
+test "once their day begins, one who might move isn't put back under the dates that moved them" {
   var wizard = written(["02-08 14:15", "02-08 14:00"])
   wizard.restart("02-08", wizard.rows()[1..])
   wizard.press(right)
@@ -59,7 +59,7 @@ test "one who might move isn't put back under the possibilities that moved them"
   expect wizard.shows("Tue 9 Feb to Tue 9 Mar 1 0 0 stays as booked")
 }
 
-test "but one whom the last writing kept can have a canceled counter when it's corrected" {
+test "one whom the last writing kept can have a canceled counter if the announcement is corrected" {
   var wizard = written(["02-08 14:15", "02-08 14:00"], "w5{down} ")
   wizard.restart("02-08", wizard.rows()[1..])
   wizard.press("5 ")
@@ -95,7 +95,7 @@ test "someone who came early is put back by more counters, but not by the export
   expect wizard.outcomes() == ["A2 kept"]
 }
 
-test "unless the office turns out to have been closed when they came" {
+test "a cancellation does put someone back if their past given time is on a closed day" {
   var wizard = written(["02-15 11:00", "02-15 11:00"], "t2027-01-20 09:00\r")
   wizard.restart("01-25", wizard.rows()[1..])
   wizard.press("{each("", "w")}{entering(:closed_days, "2027-01-20")}")

@@ -53,12 +53,12 @@ test "the terminal is put back after SIGTERM" {
   expect Terminal.mode is :normal and Signals.exit_signal == :term
 }
 
-test "it says so if there's no terminal" {
+test "the wizard says so if there's no terminal" {
   Terminal.attached = false
   expect main() == 1 and Log.lines.any(line => line.contains("can't use the terminal"))
 }
 
-test "a bad row stops it before the screen opens" {
+test "a bad row stops the wizard before the screen opens" {
   run_as_written()
   Fs.write_file("bookings.csv", bookings.replace("11:00", "11"))
   expect main() == 1 and Log.lines.any(line => line.contains("line 3: the time isn't like 14:30"))
@@ -201,7 +201,7 @@ test "somebody else's file is never replaced" {
   expect Log.lines.any(line => line.contains("isn't from this plan"))
 }
 
-test "nor is the appointments file" {
+test "the wizard won't start if it would overwrite the appointments file" {
   run_as_written()
   expect session(to_review) == 0
   Fs.write_file("work/schedule.csv", bookings)
@@ -227,7 +227,7 @@ fn await_midnight(margin: Duration) -> Date {
   tomorrow
 }
 
-test "left open overnight, it goes by the date in Saudi Arabia" {
+test "left open overnight, the wizard goes by the date in Saudi Arabia" {
   run_as_written()
   margin = each(5m, 10s)  // It starts this long before midnight, and writes as long after.
   day_after = await_midnight(margin).plus_days(1) else panic("it isn't the last day of all")
@@ -237,7 +237,7 @@ test "left open overnight, it goes by the date in Saudi Arabia" {
   expect main() == 0 and has_row("changes.csv", "{day_after},07:30,moved")
 }
 
-test "so a time that was typed for tomorrow is refused if Enter comes after midnight" {
+test "a time that was typed for tomorrow is refused if Enter comes after midnight" {
   run_as_written()
   tomorrow = await_midnight(10s)
   wait = each(5s, 20s)
@@ -332,7 +332,7 @@ test "cutting the counters moves nobody who has been served, and nor does restor
   expect written_times() == first_five + ["A6 02-18 11:30"]
 }
 
-test "nor anyone who comes on the day that they're cut" {
+test "cutting the counters moves nobody who comes on that same day" {
   run_as_written()
   export_six()
   expect session("{to_review}w") == 0
@@ -525,14 +525,14 @@ test "an older folder opens with nobody told" {
   expect session("6ny") == 0 and sent_in(1) == ["A1 moved 02-15 10:15"]
 }
 
-test "Ctrl-Q and Ctrl-C quit from the question, and issue nothing" {
+test "Ctrl-Q and Ctrl-C quit from the question about a round, and issue nothing" {
   run_as_written()
   (key, code) = each(("\x11", 0), ("\x03", 130))
   Stdin.after(1s, "{to_review}6n{key}")
   expect main() == code and io.list_names("work") == ["plan.json"]
 }
 
-test "if the folder can't be written, it says so, and the notices are still due" {
+test "a round that can't be written is reported, and its notices are still due" {
   run_as_written()
   export_four()
   expect session(to_readme_review) == 0
@@ -621,7 +621,7 @@ test "a visitor who was told to move stays moved when the announcement is correc
   expect session("6ny") == 0 and sent_in(3) == ["A3 stands"]
 }
 
-test "their counter is free for others, and a new start is a new booking" {
+test "a given-up booking's counter is free for others, and a new start is a new booking" {
   run_as_written()
   export(["B1 02-15 11:00", "B2 02-15 11:00", "B3 02-15 11:00"])
   expect session("{to_readme_review}6ny") == 0 and sent_in(1) == ["B3 moved 02-15 11:30"]
@@ -635,7 +635,7 @@ test "their counter is free for others, and a new start is a new booking" {
   expect session("w") == 0 and written_times() == ["B2 keep", "B3 keep", "B4 keep"]
 }
 
-test "a visitor whose move was only written is still put back" {
+test "a cancellation puts back a visitor whose move was written, but not told in a round" {
   run_as_written()
   export(["B1 02-15 11:00", "B2 02-15 11:00", "B3 02-15 11:00"])
   expect session("{to_readme_review}w") == 0
@@ -679,7 +679,7 @@ test "a round after the wrong announcement frees no counter at the cost of a giv
   expect written_times() == ["F1 02-08 13:45", "F2 02-08 13:45", "F3 02-08 13:15"]
 }
 
-test "but it frees those that cost nobody anything" {
+test "a round after the wrong announcement frees the counters that cost nobody a given time" {
   run_as_written()
   export(["F1 02-08 14:15", "F2 02-08 14:15", "F3 02-08 14:00", "F4 02-08 14:00", "F5 02-08 14:00"])
   expect session("{to_readme_review}6ny") == 0 and session_on("02-07", "5{down} 6ny") == 0
@@ -725,7 +725,7 @@ test "a typed time is written and held, and its notice falls due" {
     and sent_in(1) == ["A1 moved 02-17 13:07"]
 }
 
-test "it replaces a round's time, and outlasts the announcements" {
+test "a typed time replaces a round's time, and outlasts the announcements" {
   run_as_written()
   export(["A1 02-15 08:00"])
   expect session("{to_readme_review}6ny") == 0 and sent_in(1) == ["A1 moved 02-15 10:00"]
@@ -742,7 +742,7 @@ test "it replaces a round's time, and outlasts the announcements" {
   expect has_in_file("notices.txt", "has moved to Monday 4 June 2029 at 09:01")
 }
 
-test "it places a visitor who was told `unplaced`" {
+test "a typed time places a visitor who was told `unplaced`" {
   run_as_written()
   export(["D1 02-22 11:00"])
   expect session(
@@ -755,7 +755,7 @@ test "it places a visitor who was told `unplaced`" {
   expect session("6ny") == 0 and sent_in(2) == ["D1 moved 02-18 11:00"]
 }
 
-test "another visitor's proposal makes way for it" {
+test "another visitor's proposal makes way for a typed time" {
   run_as_written()
   export(["B1 02-15 08:00", "B2 02-15 08:00", "B3 02-15 08:00"])
   expect session("{to_readme_review}{down}{down}t2027-02-15 10:00\r") == 0
@@ -766,14 +766,14 @@ test "another visitor's proposal makes way for it" {
   expect written_times() == ["B1 02-15 10:00", "B2 02-15 10:30", "B3 02-15 11:00"]
 }
 
-test "so does the visitor's own held time" {
+test "a visitor's own held time makes way for their typed one" {
   run_as_written()
   export(["B1 02-15 08:00", "B2 02-15 08:00"])
   expect session("{to_readme_review}w{down}t2027-02-15 10:10\r") == 0
   expect written_times() == ["B1 02-15 10:00", "B2 02-15 10:10"]
 }
 
-test "one that can't be read or given is refused with its reason, and changes nothing" {
+test "a typed time that can't be read or given is refused with its reason, and changes nothing" {
   run_as_written()
   export(["A1 02-15 08:00"])
   review = screen_after(to_readme_review)
@@ -793,7 +793,7 @@ test "one that can't be read or given is refused with its reason, and changes no
   expect screen_after("t{text}\r{escape}") == review and Fs.files == before
 }
 
-test "there's no field for one who might move, or is kept" {
+test "no time can be typed for a visitor who might move, or is kept" {
   run_as_written()
   export(["A2 02-08 08:00", "A4 02-15 11:00"])
   screen = screen_after("{to_readme_review}{right.repeat(each(1, 2))}t")
@@ -809,7 +809,7 @@ test "a typed time stops working if its day is closed" {
   expect screen.contains("Mon 15 Feb 10:00")
 }
 
-test "if the folder can't be written, it says so, and the time isn't given" {
+test "a typed time that can't be written is reported, and isn't given" {
   run_as_written()
   export(["A1 02-15 08:00"])
   expect session(to_readme_review) == 0
@@ -843,7 +843,7 @@ test "whichever call to the disk fails, a typed time is held just if changes.csv
   }
 }
 
-test "if only the final files can't be written, it says that the time was given" {
+test "if only the final files can't be written, the wizard says that a typed time was given" {
   run_as_written()
   export(["A1 02-15 08:00"])
   expect session("{to_readme_review}5 {down}{down} ") == 0
@@ -869,7 +869,7 @@ test "a typed time doesn't outrank a standby that was written before a mistaken 
   expect written_times() == ["A1 02-15 10:00", "A2 02-08 10:00", "A3 02-08 10:00"]
 }
 
-test "Ctrl-Q and Ctrl-C quit from the field, and give nothing" {
+test "Ctrl-Q and Ctrl-C quit from the field for a time, and give nothing" {
   run_as_written()
   (key, code) = each(("\x11", 0), ("\x03", 130))
   Stdin.after(1s, "{to_review}t2027-02-17 13:07{key}")
@@ -936,7 +936,7 @@ test "a cancellation puts nobody back at yesterday's booking, though its counter
   expect session("6ny") == 0 and sent_in(1) == ["A3 moved 02-18 13:00"]
 }
 
-test "nor does it put back someone whose given time has passed" {
+test "a cancellation doesn't put back someone whose given time has passed" {
   run_as_written()
   export_three_at_eleven()
   expect session("{to_readme_review}t2027-01-20 09:00\r") == 0
@@ -985,7 +985,7 @@ test "a walk-in takes no time from those who have been served" {
   expect written_times().sorted() == ["A1 02-15 10:00", "A2 02-15 10:00", "W1 02-18 10:20"]
 }
 
-test "nor does it take a kept booking, and nor does a row that has grown" {
+test "neither a walk-in nor a row that has grown takes a kept booking that's past" {
   run_as_written()
   rows = ["A1 02-15 10:30", "A2 02-15 11:00", "A3 02-15 11:00"]
   export(rows)
@@ -1020,7 +1020,7 @@ test "a move that was called off doesn't come back, on a day that's past" {
   expect session("6ny") == 0 and sent_in(1) == ["A1 moved 03-08 11:00"]
 }
 
-test "nor does a typed time, though its visitor still gets a final notice" {
+test "a typed time that was called off doesn't come back, though its visitor gets a final notice" {
   run_as_written()
   export_three_at_eleven()
   expect session("{to_readme_review}t2027-01-20 09:00\r") == 0
@@ -1037,7 +1037,7 @@ test "nor does a typed time, though its visitor still gets a final notice" {
   }
 }
 
-test "nor the time of an earlier booking, if the visitor returns to that" {
+test "the time given for an earlier booking doesn't come back if the visitor returns to that" {
   run_as_written()
   export(["A1 02-15 08:00"])
   expect session("{to_readme_review}t2027-01-12 09:00\r") == 0
@@ -1049,7 +1049,7 @@ test "nor the time of an earlier booking, if the visitor returns to that" {
   expect session_on("01-20", "w") == 0 and written_times() == ["A1 02-15 10:00"]
 }
 
-test "nor one that an older folder still has" {
+test "a time that was called off doesn't come back from an older folder that still has it" {
   run_as_written()
   export(["A1 02-15 10:00"])
   write_old_plan(old_offers.replace(`480,"end":510`, `600,"end":630`).replace(`"A1":[false]`, ""))
@@ -1075,7 +1075,7 @@ test "a closed day doesn't bring back a standby that an announcement made needle
   expect session("6ny") == 0 and sent_in(3) == ["S1 moved 03-08 11:00"]
 }
 
-test "but correcting or withdrawing that announcement does" {
+test "correcting or withdrawing an announcement brings back a standby that it made needless" {
   run_as_written()
   export(["S1 03-09 11:00"])
   expect session("{to_readme_review}6ny") == 0
@@ -1104,7 +1104,7 @@ test "a time on an earlier day is no standby, whether it was chosen or typed" {
   expect sent_in(2) == ["A2 moved 03-15 11:00", "A3 moved 03-15 11:00"]
 }
 
-test "nor is it after an announcement is withdrawn, unless its day has begun" {
+test "once an announcement is withdrawn, an earlier day is no standby unless it has begun" {
   run_as_written()
   export(["A1 03-09 11:00"])
   expect session("{to_readme_review}5{down}{down} w") == 0 and written_times() == ["A1 03-08 11:00"]

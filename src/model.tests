@@ -1029,7 +1029,7 @@ test "all through a season, the wizard agrees with the plain planner" (
   }
 }
 
-test "it agrees too when visitors phone for other times" (
+test "when visitors phone for other times, the wizard agrees with the plain planner" (
   case: Case,
   turns: List<(Change, Turn, List<Call>)>,
 ) {
@@ -1044,7 +1044,10 @@ test "it agrees too when visitors phone for other times" (
   }
 }
 
-test "it agrees too when a round follows the wrong announcement" (case: Case, turns: List<Turn>) {
+test "when a round follows the wrong announcement, the wizard agrees with the plain planner" (
+  case: Case,
+  turns: List<Turn>,
+) {
   var season = Season.new(case.staggered())
   season.tell()
   for turn in corrected_slip() + turns.first_items(3) {
@@ -1117,7 +1120,7 @@ test "no announcements, slips, writings or rounds take away a time that a file h
 }
 
 // Nor does this.
-test "a typed time is as safe, and costs nobody else theirs" (
+test "no announcements, writings or rounds take away a typed time, and it costs nobody theirs" (
   case: Case,
   turns: List<Turn>,
   calls: List<Call>,
@@ -1187,7 +1190,7 @@ test "once files are written, no change of hours touches a time that's today or 
 
 // Nor does this. Those who were served stay served, and nobody is sent back to a day that has
 // begun.
-test "nor does any change to the export's other rows, or to its order" (
+test "no change to the export's other rows or its order touches a written time that has begun" (
   case: Case,
   turns: List<(Turn, List<Change>)>,
 ) {

@@ -79,7 +79,7 @@ test "a later notice replaces the earlier one, and names the time that it withdr
   )
 }
 
-test "it withdraws nothing if the time is the same, or there was none" {
+test "a later notice withdraws nothing if the time is the same, or there was none" {
   last = each(news(:might_move, "03-15 11:00"), news(:unplaced), news(:stands))
   later = update_of(news(:moved, "03-15 11:00"), last)
   expect english_update(later, day("01-07")).ends_with("This notice replaces our earlier one.")

@@ -35,7 +35,7 @@ test "each affected visitor's final notice can be read" {
   expect wizard.shows("Last told") and wizard.shows("Notice 1 of 2")
 }
 
-test "it says so if nobody is affected" {
+test "the last step says so if nobody is affected" {
   var wizard = Wizard.new(["02-15 11:00"])
   wizard.press("{to_review}\r {down}{down} \r")
   expect wizard.shows("No notices are due")

@@ -18,7 +18,7 @@ test "those that must move are told apart from those that might" {
   expect obstacles(plan, 4) == [:eid, none, none]
 }
 
-test "one that fails for a different reason under each possibility must move" {
+test "an appointment that fails for a different reason under each possibility must move" {
   plan = tested(["03-09 08:00"])
   expect verdicts(plan) == [:must_move]
     and obstacles(plan, 0) == [:eid, :outside_hours, :outside_hours]
@@ -66,7 +66,7 @@ test "a replacement is as long as the booking, and is given once" {
   expect not plan.try_replacement(0, slot("02-09 11:00"))
 }
 
-test "one that might move goes to its replacement only where it can't stay" {
+test "an appointment that might move goes to its replacement only where it can't stay" {
   var plan = tested(["02-08 08:00"])
   expect plan.try_replacement(0, slot("02-08 10:00"))
   expect plan.entries[0].visit(0) == slot("02-08 10:00")

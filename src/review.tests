@@ -63,7 +63,7 @@ test "a digit jumps to its step, but not past hours that nobody has looked at" {
   expect wizard.app.step is :review
 }
 
-test "nor past just the Ramadan hours" {
+test "a digit doesn't jump past the Ramadan hours to the ordinary ones before the first plan" {
   var wizard = Wizard.new()
   wizard.press("{mark_dates}3")
   expect wizard.app.step is :dates and wizard.shows("Go through the hours in steps 2 and 3 first.")
@@ -203,7 +203,7 @@ test "all three warnings fit on the screen, even with more possibilities than it
   )
 }
 
-test "so do the field for a time, and a long reason for refusing it" {
+test "the field for a time and a long reason for refusing it fit beside all three warnings" {
   var wizard = crowded()
   wizard.press("t2027-02-08 08:00\r")
   expect wizard.shows("A time for A3") and wizard.shows(": 2027-02-08 08:00")

@@ -33,7 +33,7 @@ test "a time that a round gave stands through the announcements and their rounds
     == [slot("02-08 10:00"), slot("02-15 10:00"), slot("03-14 11:00")]
 }
 
-test "so does a typed time, whoever else phones" {
+test "a typed time stands through the announcements and their rounds, whoever else phones" {
   var screens = Wizard.new(["02-15 08:00", "02-15 08:00"])
   screens.press("{to_review}t2027-02-17 13:07\r")
   final = plan_after(screens.app, [

@@ -53,12 +53,12 @@ test "a typed time may be at any minute from tomorrow on, however far from the b
   expect desk.typing(each("01-06 13:00", "01-05 13:00")) fails :too_soon
 }
 
-test "it's only for an appointment that must move" {
+test "a typed time is only for an appointment that must move" {
   desk = Desk { visits: booked([each("02-08 08:00", "02-15 11:00")]) }
   expect desk.typing("02-17 13:00") fails :need_not_move
 }
 
-test "it has to work under every possibility, and the refusal names one only if they differ" {
+test "a typed time has to work under every possibility, and a refusal names one only if they differ" {
   desk = Desk { visits: booked(["02-15 08:00", "02-17 10:00"]) }
   expect desk.typing("02-17 11:31") fails :blocked(:prayer_break, none)
   expect desk.typing("02-17 14:31") fails :blocked(:outside_hours, none)
@@ -69,7 +69,7 @@ test "it has to work under every possibility, and the refusal names one only if 
     == :blocked(:outside_hours, month("02-09", "03-09"))
 }
 
-test "a proposed time makes way, but one that's held doesn't, even on standby" {
+test "a proposed time makes way for a typed one, but one that's held doesn't, even on standby" {
   var desk = Desk { visits: booked(["02-15 08:00", "02-15 08:00", "02-08 08:00"]) }
   expect desk.typing("02-15 10:30") == ["15 Feb 10:30", "15 Feb 10:00", "8 Feb 10:00"]
   expect desk.typing("02-08 10:01") == ["8 Feb 10:01", "15 Feb 10:00", "8 Feb 10:35"]
@@ -79,14 +79,14 @@ test "a proposed time makes way, but one that's held doesn't, even on standby" {
   expect desk.typing("02-15 11:00") == ["15 Feb 11:00", "15 Feb 10:30", "8 Feb 10:00"]
 }
 
-test "the visitor's own time is never in the way" {
+test "a visitor's own time is never in the way of their typed one" {
   var desk = Desk { visits: booked(["02-15 08:00"]) }
   desk.write()
   start = each("10:00", "10:10")
   expect desk.typing("02-15 {start}") == ["15 Feb {start}"]
 }
 
-test "it can't overlap the visitor's other booking or held time, but their proposal makes way" {
+test "a typed time can't overlap its visitor's other booking or held time, but a proposal makes way" {
   visits = booked(["02-15 08:00", "02-16 08:00", "02-17 11:00"])
     .map(one => Appointment { ..one, name: "Noura", contact: "0500000001" })
   var desk = Desk { visits, counters: 2 }
@@ -113,7 +113,7 @@ test "someone has a given time back if the typed one frees it, unless its day ha
   expect desk.typing("02-17 13:00") == ["17 Feb 13:00", "16 Feb 10:00"]
 }
 
-test "but not at the cost of the typed time, or of one that's held" {
+test "nobody has a given time back at the cost of a typed time, or of one that's held" {
   expect lengthened(2).typing("02-15 10:10") == ["15 Feb 10:10", "15 Feb 10:50"]
   expect lengthened(3).typing("02-17 13:00") == ["17 Feb 13:00", "15 Feb 10:00", "15 Feb 11:00"]
 }
