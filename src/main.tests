@@ -1,36 +1,16 @@
-// These tests run the real main on a fake terminal. Time is simulated, so waiting takes no time.
-import csv
-import sockets { FakeSignals }
-import system { FakeDisk, FakeEnv, FakeLog, FakeStdin, FakeStdout }
 import tasks
-import unix { FakeTerminal }
 import ./fixtures { span }
 import ./history { History }
-import ./office
-import ./slots
 import ./keystrokes {
   clear, down, entering, escape, mark_dates, right, to_readme_review, to_review, typing,
 }
-
-const bookings = """
-  id,name,contact,date,time,minutes
-  A1,Noura,0500000001,2027-02-15,08:00,30
-  A2,Omar,0500000002,2027-02-15,11:00,30
-  """
-
-fn disk_with_bookings() -> FakeDisk {
-  var disk = FakeDisk.new()
-  disk.write_file("bookings.csv", bookings)
-  disk
+import ./office
+import ./sessions/disk {
+  export, export_three_at_eleven, file, has_in_file, has_row, sent_in, try_each_version,
+  written_times,
 }
 
-with Env = FakeEnv { vars: Map(), arguments: ["bookings.csv", "work", "--today", "2027-01-07"] },
-  Fs, Disk, FileInfo, FileControl = disk_with_bookings(),
-  Log = FakeLog.new(),
-  Signals = FakeSignals.new(),
-  Stdin = FakeStdin { input: [], stays_open: true },
-  Stdout, Console = FakeStdout.new(),
-  Terminal = FakeTerminal.new()
+with main
 
 test "q quits, and the terminal is put back" {
   // If the q were lost, the program would rightly keep running.
@@ -62,14 +42,6 @@ test "a bad row stops the wizard before the screen opens" {
   run_as_written()
   Fs.write_file("bookings.csv", bookings.replace("11:00", "11"))
   expect main() == 1 and Log.lines.any(line => line.contains("line 3: the time isn't like 14:30"))
-}
-
-// Runs the wizard, types these keys and quits.
-fn session(keys: Str) -> u8 {
-  Stdout.out.clear()
-  Stdin.after(1s, keys)
-  Stdin.after(3s, "\x11")
-  main()
 }
 
 test "the next run carries on at the review" {
@@ -128,15 +100,6 @@ test "work that can't be saved is reported on the screen, and at the end" {
   expect Log.lines.any(line => line.contains("the last changes aren't saved"))
 }
 
-fn file(name: Str) -> Text? { Fs.files.get("work/{name}").map(bytes => bytes.utf8_lossy()) }
-
-fn has_in_file(name: Str, text: Str) -> Bool { file(name) is some(held) and held.contains(text) }
-
-// A sheet may quote any of its cells, so its rows are read back before they're compared.
-fn has_row(name: Str, cells: Str) -> Bool {
-  csv.rows(file(name) else "", ',').any(row => row.join(",").ends_with(cells))
-}
-
 test "before the announcements, only the changes are written" {
   run_as_written()
   expect session("{to_review}w") == 0 and Stdout.out.contains("Wrote changes.csv.")
@@ -157,16 +120,6 @@ test "a time that was written weeks ago is the one in the notice" {
     "A1 on Monday 15 February 2027 at 08:00 has moved to Monday 15 February 2027 at 10:00",
   )
   expect has_row("schedule.csv", "2027-02-15,09:00,moved,2027-02-15,10:30")
-}
-
-// Such as "02-08". The sessions after this are all on that day.
-fn set_day(today: Str) {
-  Env.arguments = ["bookings.csv", "work", "--today", "2027-{today}"]
-}
-
-fn session_on(today: Str, keys: Str) -> u8 {
-  set_day(today)
-  session(keys)
 }
 
 test "a standby time is still held after a mistaken announcement has been written" {
@@ -287,30 +240,6 @@ test "whichever call to the disk fails, the times that are held are those in cha
   expect has_row("changes.csv", "must move,2027-02-15,{slots.time_text(held.span.start)},moved")
 }
 
-// Half-hour appointments with no contact, each given as in "A1 02-15 11:00".
-fn export(rows: [Str]) {
-  lines = rows.map(row => "{row[..2]},Noura,2027-{row[3..8]},{row[9..]},30\n")
-  Fs.write_file("bookings.csv", "id,name,date,time,minutes\n{lines.join("")}")
-}
-
-// What changes.csv says of each appointment, as in "A1 keep" or "A3 02-15 10:00".
-fn written_times() -> List<Text> {
-  csv.rows(file("changes.csv") else "", ',')[1..].map(row => if row[7].is_empty() {
-    "{row[0]} {row[6]}"
-  } else {
-    "{row[0]} {row[7][5..]} {row[8]}"
-  })
-}
-
-// Sets the Ramadan counters on this day, and writes the files. The review has to have no warning.
-fn write_with_counters(today: Str, counters: Int) {
-  expect session_on(today, typing(:counters, "{counters}")) == 0
-  expect session("") == 0
-    and Stdout.out.contains("Must move")
-    and not Stdout.out.contains("given out")
-  expect session("w") == 0
-}
-
 fn export_six() {
   export([
     "A1 02-15 11:00", "A2 02-15 11:00", "A3 02-15 08:00", "A4 02-15 08:00", "A5 02-18 11:00",
@@ -426,15 +355,6 @@ test "an older folder counts what's missing by its changes.csv, or failing that 
   expect review_count("missing") == 1
 }
 
-// Rounds.
-
-// Each notice in a round's sheet, as in "A2 moved 02-08 10:00".
-fn sent_in(round: Int) -> List<Text> {
-  csv.rows(file("round-{round}.csv") else "id", ',')[1..].map(
-    row => "{csv.unescape_formula(row[0])} {row[6]} {row[7].trim_prefix("2027-")} {row[8]}".trim()
-  )
-}
-
 fn export_four() {
   export(["A1 02-15 08:00", "A2 02-08 08:00", "A3 03-09 11:00", "A4 02-15 11:00"])
 }
@@ -544,11 +464,6 @@ test "a round that can't be written is reported, and its notices are still due" 
 
   Fs.free_bytes = room
   expect review_count("Notices due") == 3 and session("6ny") == 0 and sent_in(1) == first_round
-}
-
-// A run that can't start mustn't leave its keys for the next.
-fn try_session(keys: Str) {
-  with Stdin = FakeStdin { input: [], stays_open: true } { _ = session(keys) }
 }
 
 // After the first round was cut short, its notices are in its files or still due, and never both.
@@ -686,30 +601,6 @@ test "a round after the wrong announcement frees the counters that cost nobody a
   expect session("5 w") == 0
   expect written_times()
     == ["F1 02-08 13:30", "F2 02-08 13:30", "F3 keep", "F4 keep", "F5 02-08 11:35"]
-}
-
-// Typed times.
-
-// The whole screen after these keys. Only the cells that change are sent, so a resize redraws it.
-fn screen_after(keys: Str) -> Text {
-  Terminal.columns = 81
-  Terminal.after(1500ms, 80, 24)
-  _ = session(keys)
-  Stdout.out.utf8_lossy().split_text("\x1b[2J").last() else panic("a split has a part")
-}
-
-// The review, at another start on the same day.
-fn reopen() -> Text {
-  expect session("") == 0 and Stdout.out.contains("Must move")
-  Stdout.out.utf8_lossy()
-}
-
-// The count in that review whose label has these words, or none if it has no such count.
-fn review_count(words: Str) -> Int? {
-  review = reopen()
-  rest = try review.cut_text(words).1
-  count = rest.cut_text(": ").1 else panic("a label ends in a colon")
-  count.cut(' ').0.to_int() else panic("a count follows its label")
 }
 
 test "a typed time is written and held, and its notice falls due" {
@@ -877,40 +768,6 @@ test "Ctrl-Q and Ctrl-C quit from the field for a time, and give nothing" {
   expect reopen().contains("Mon 15 Feb 10:00")
 }
 
-// Exports that change once a day has begun.
-
-fn make_folder_old() {
-  saved = io.read_text("work/plan.json")
-  expect saved.contains(`"export":`)
-  Fs.write_file(
-    "work/plan.json",
-    saved.replace(`"export":`, `"unread":`).replace(`"waits_for":`, `"unread":`),
-  )
-}
-
-// Goes on with the folder as it is, and also as the version that recorded no export would have left
-// it. Staff may since have removed that one's changes.csv, or sorted it. Returns false if they
-// have.
-fn try_each_version() -> Bool {
-  age = each("new", "old", "old, with no sheet", "old, with a sorted sheet")
-  if age == "new" { return true }
-
-  make_folder_old()
-  if age == "old, with no sheet" { io.remove("work/changes.csv") }
-  if age == "old, with a sorted sheet" {
-    sheet = io.read_text("work/changes.csv")
-    var lines = sheet.lines()
-    lines[1..].reverse()
-    Fs.write_file("work/changes.csv", lines.join("\n"))
-  }
-
-  age == "old"
-}
-
-fn export_three_at_eleven() {
-  export(["A1 02-15 11:00", "A2 02-15 11:00", "A3 02-15 11:00"])
-}
-
 test "a cancellation puts nobody back at yesterday's booking, though its counter is free" {
   run_as_written()
   export_three_at_eleven()
@@ -1004,8 +861,6 @@ test "neither a walk-in nor a row that has grown takes a kept booking that's pas
     }
 }
 
-// Times that a writing has called off.
-
 test "a move that was called off doesn't come back, on a day that's past" {
   run_as_written()
   export(["A1 03-08 10:00"])
@@ -1086,8 +941,6 @@ test "correcting or withdrawing an announcement brings back a standby that it ma
   expect screen.contains("Might move 1") and screen.contains("Mon 15 Mar 11:00 held")
 }
 
-// Standby times.
-
 test "a time on an earlier day is no standby, whether it was chosen or typed" {
   run_as_written()
   export(["A1 03-09 11:00", "A2 03-09 11:00", "A3 03-09 11:00"])
@@ -1112,8 +965,6 @@ test "once an announcement is withdrawn, an earlier day is no standby unless it 
   (today, standby) = each(("03-07", "A1 03-15 11:00"), ("03-08", "A1 03-08 11:00"))
   expect session_on(today, "5{down}{down} w") == 0 and written_times()[0] == standby
 }
-
-// The limits that README.md lists.
 
 // A1 is booked for 15 February at 08:00, before the office opens in Ramadan.
 const early_booking = "id,name,contact,date,time,minutes\nA1,Noura,0500000001,2027-02-15,08:00,30\n"
