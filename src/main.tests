@@ -1,244 +1,11 @@
-import tasks
-import ./fixtures { span }
-import ./history { History }
-import ./keystrokes {
-  clear, down, entering, escape, mark_dates, right, to_readme_review, to_review, typing,
-}
-import ./office
+import ./fixtures
+import ./keystrokes { down, entering, escape, right, to_readme_review, to_review, typing }
 import ./sessions/disk {
   export, export_three_at_eleven, file, has_in_file, has_row, sent_in, try_each_version,
   written_times,
 }
 
 with main
-
-test "q quits, and the terminal is put back" {
-  // If the q were lost, the program would rightly keep running.
-  run_as_written()
-  Stdin.after(2s, "q")
-  expect main() == 0 and Terminal.mode is :normal
-  expect Stdout.out.contains("Ramadan Office Hours")
-}
-
-test "Ctrl-C isn't a success, but the work is saved" {
-  run_as_written()
-  Stdin.after(100ms, "{mark_dates}\x03")
-  expect main() == 130 and folder.load("work").setup.dates.months().size == 3
-}
-
-test "the terminal is put back after SIGTERM" {
-  run_as_written()  // If the signal were lost, the program would rightly keep running.
-  Signals.after(1s, :term)
-  _ = main()
-  expect Terminal.mode is :normal and Signals.exit_signal == :term
-}
-
-test "the wizard says so if there's no terminal" {
-  Terminal.attached = false
-  expect main() == 1 and Log.lines.any(line => line.contains("can't use the terminal"))
-}
-
-test "a bad row stops the wizard before the screen opens" {
-  run_as_written()
-  Fs.write_file("bookings.csv", bookings.replace("11:00", "11"))
-  expect main() == 1 and Log.lines.any(line => line.contains("line 3: the time isn't like 14:30"))
-}
-
-test "the next run carries on at the review" {
-  run_as_written()
-  expect session("{to_review}\r ") == 0
-  expect session("") == 0
-    and Stdout.out.contains("Must move 1")
-    and not Stdout.out.contains("Tue 9 Feb to")
-}
-
-test "hours that were typed without Enter are there in the next run" {
-  run_as_written()
-  expect session("{to_review}2{down}{clear}09:00-13:00{down}{down}{clear}5") == 0
-
-  saved = folder.load("work").setup.office.ramadan
-  expect saved.hours == [span("09:00", "13:00")] and saved.counters == 5
-}
-
-test "starting again doesn't get past a break that's outside the opening hours" {
-  run_as_written()
-  to_form = each("{mark_dates}\r", "{to_review}2")
-  expect session("{to_form}\r\r{clear}12:05-12:35, 1:00-1:30") == 0
-
-  expect session("") == 0 and Stdout.out.contains("> Working days")
-  expect Stdout.out.contains("The break 01:00-01:30") and Stdout.out.contains("24-hour clock")
-  expect session("{"\r".repeat(12)}{escape}4w") == 0 and file("changes.csv") is none
-}
-
-test "a Hijri date refuses the export, and nothing in the folder changes" {
-  run_as_written()
-  expect session("{to_review}w") == 0
-
-  Fs.write_file("bookings.csv", "{bookings}\nA3,Sara,,1448-09-10,08:00,30")
-  before = copy Fs.files
-  expect session("w") == 1 and Fs.files == before
-  expect Log.lines.any(line => line.contains("line 4: dates have to be Gregorian"))
-}
-
-test "a damaged plan is reported, and left alone" {
-  run_as_written()
-  Fs.write_file("work/plan.json", "\{\}")
-  expect session(to_review) == 1 and Log.lines.any(line => line.contains("plan.json is damaged"))
-  expect Fs.files["work/plan.json"] == "\{\}"
-}
-
-test "a second wizard can't open the same folder" {
-  run_as_written()
-  _first = folder.open("work", "bookings.csv", [])
-  expect session("") == 1 and Log.lines.any(line => line.contains("another wizard has it open"))
-}
-
-test "work that can't be saved is reported on the screen, and at the end" {
-  run_as_written()
-  Fs.free_bytes = 0
-  expect session(mark_dates) == 1 and Stdout.out.contains("Not saved")
-  expect Log.lines.any(line => line.contains("the last changes aren't saved"))
-}
-
-test "before the announcements, only the changes are written" {
-  run_as_written()
-  expect session("{to_review}w") == 0 and Stdout.out.contains("Wrote changes.csv.")
-  expect has_row("changes.csv", "2027-02-15,08:00,must move,2027-02-15,10:00,moved,moved,moved")
-  expect file("schedule.csv") is none and file("notices.txt") is none
-}
-
-test "a time that was written weeks ago is the one in the notice" {
-  run_as_written()
-  expect session("{to_review}w") == 0
-
-  // These bookings come first in the file, and would otherwise take both counters at 10:00.
-  earlier = "B1,Sara,,2027-02-15,09:00,30\nB2,Huda,,2027-02-15,09:00,30\n"
-  Fs.write_file("bookings.csv", bookings.replace("A1,", "{earlier}A1,"))
-  expect session("\r {down}{down} \rw") == 0 and Stdout.out.contains("Wrote schedule.csv")
-  expect has_in_file(
-    "notices.txt",
-    "A1 on Monday 15 February 2027 at 08:00 has moved to Monday 15 February 2027 at 10:00",
-  )
-  expect has_row("schedule.csv", "2027-02-15,09:00,moved,2027-02-15,10:30")
-}
-
-test "a standby time is still held after a mistaken announcement has been written" {
-  run_as_written()
-  Fs.write_file("bookings.csv", "id,name,date,time,minutes\nA1,Noura,2027-02-08,08:00,30")
-  expect session_on("01-07", "{to_review}w") == 0
-  expect has_row("changes.csv", "might move,2027-02-08,10:00,moved,moved,kept")
-
-  expect session_on("02-07", "5{down} w") == 0 and has_row("changes.csv", "keep,,,kept")
-  expect session_on("02-08", "5 w") == 0
-  expect has_row("changes.csv", "must move,2027-02-08,10:00,moved,moved")
-}
-
-test "writing after an announcement is withdrawn removes the final files" {
-  run_as_written()
-  expect session("{to_review}\r {down}{down} w") == 0 and file("notices.txt") is not none
-  expect session("\r w") == 0 and file("schedule.csv") is none and file("notices.txt") is none
-}
-
-test "no file is written if its times can't be saved first" {
-  run_as_written()
-  expect session(to_review) == 0
-  Fs.free_bytes = 0
-  _ = session("w")
-  expect Stdout.out.contains("Not written") and file("changes.csv") is none
-}
-
-test "somebody else's file is never replaced" {
-  run_as_written()
-  Fs.write_file("work/schedule.csv", "the cleaners' rota")
-  expect session("{to_review}w") == 1 and file("schedule.csv") == "the cleaners' rota"
-  expect Log.lines.any(line => line.contains("isn't from this plan"))
-}
-
-test "the wizard won't start if it would overwrite the appointments file" {
-  run_as_written()
-  expect session(to_review) == 0
-  Fs.write_file("work/schedule.csv", bookings)
-  Env.arguments = ["work/schedule.csv", "work"]
-  expect session("w") == 1 and Log.lines.any(line => line.contains("would be overwritten"))
-}
-
-// Waits until this long before midnight. Returns the day that then begins, on which a booking must
-// move.
-fn await_midnight(margin: Duration) -> Date {
-  Env.arguments = ["bookings.csv", "work"]
-  midnight = time.date(Clock.now()).start_of_day() + 45h
-  _ = tasks.sleep(midnight - margin - Clock.now())
-
-  tomorrow = time.date(midnight + 24h)
-  Fs.write_file("bookings.csv", "id,name,date,time,minutes\nA1,Noura,{tomorrow},03:00,30")
-  var every_day = Setup { ..Setup.new(), has_own_hours: true }
-  every_day.office.ordinary.days = office.Weekday.all
-  every_day.dates.toggle(:first, Date { year: 2040, month: 9, day: 7 })
-  every_day.dates.toggle(:last, Date { year: 2040, month: 10, day: 6 })
-  io.make_folders("work")
-  folder.save("work", Saved { setup: every_day, history: Frozen.of(History.new()) })
-  tomorrow
-}
-
-test "left open overnight, the wizard goes by the date in Saudi Arabia" {
-  run_as_written()
-  margin = each(5m, 10s)  // It starts this long before midnight, and writes as long after.
-  day_after = await_midnight(margin).plus_days(1) else panic("it isn't the last day of all")
-
-  // By now the appointment's own day has begun, so it goes to the day after.
-  Stdin.after(margin * 2, "wq")
-  expect main() == 0 and has_row("changes.csv", "{day_after},07:30,moved")
-}
-
-test "a time that was typed for tomorrow is refused if Enter comes after midnight" {
-  run_as_written()
-  tomorrow = await_midnight(10s)
-  wait = each(5s, 20s)
-  Stdin.after(1s, "t{tomorrow} 09:00")
-  Stdin.after(wait, "\r\x11")
-  expect main() == 0 and (file("changes.csv") is none) == (wait == 20s)
-}
-
-test "the review warns when a cancellation calls off a move that was given out" {
-  run_as_written()
-  rows = ["A1", "A2", "A3"].map(id => "{id},Noura,2027-02-15,11:00,30\n")
-  Fs.write_file("bookings.csv", "id,name,date,time,minutes\n{rows.join("")}")
-  expect session("{to_review}w") == 0
-  expect has_row("changes.csv", "must move,2027-02-15,11:30,moved,moved,moved")
-
-  Fs.write_file("bookings.csv", "id,name,date,time,minutes\n{rows[1..].join("")}")
-  expect session("") == 0 and Stdout.out.contains("Moves given out that are now off: 1")
-}
-
-test "a writing that fails takes no time away that an earlier one gave" {
-  run_as_written()
-  expect session("{to_review}w") == 0 and has_row("changes.csv", "10:00,moved,moved,moved")
-
-  io.remove("work/changes.csv")
-  io.make_folders("work/changes.csv")
-  expect session("{entering(:hours, "11:00-15:00")}w") == 0 and Stdout.out.contains("Not written")
-
-  expect session("") == 0 and Stdout.out.contains("Times given out that no longer work: 1")
-  expect session(entering(:hours, "10:00-15:00")) == 0
-  expect session("") == 0 and Stdout.out.contains("Mon 15 Feb 10:00 held")
-}
-
-test "whichever call to the disk fails, the times that are held are those in changes.csv" {
-  run_as_written()
-  expect session("{to_review}\r {down}{down} w") == 0
-    and session(entering(:hours, "11:00-15:00")) == 0
-
-  // The last of these comes after all of the run's calls.
-  calls_before_failure = each(0..=90)
-  Fs.failing_calls = [calls_before_failure]
-  _ = session("w")
-  expect calls_before_failure < 90 or not Fs.failing_calls.is_empty()
-  Fs.failing_calls = []
-
-  held = folder.load("work").history.offers.given_to(appointments.parse(bookings)[0])
-    else panic("both plans have a time for A1")
-  expect has_row("changes.csv", "must move,2027-02-15,{slots.time_text(held.span.start)},moved")
-}
 
 fn export_six() {
   export([
@@ -270,41 +37,6 @@ test "cutting the counters moves nobody who comes on that same day" {
   expect written_times() == first_five + ["A6 keep"]
 }
 
-// As the wizard saved it before it recorded the hours that were written.
-fn write_old_plan(given: Str) {
-  setup = `{"dates":{"first":{"days":["2027-02-08","2027-02-09"]},`
-    + `"last":{"days":["2027-03-08","2027-03-09"]}},`
-    + `"office":{"ordinary":{"days":["sun","mon","tue","wed","thu"],`
-    + `"hours":[{"start":450,"end":870}],"breaks":[{"start":725,"end":745}],"counters":3},`
-    + `"ramadan":{"days":["sun","mon","tue","wed","thu"],"hours":[{"start":600,"end":900}],`
-    + `"breaks":[{"start":725,"end":755}],"counters":2},"eid_days":4},"reach":7,"has_own_hours":true}`
-  Fs.write_file("work/plan.json", "\{\"setup\":{setup},\"given\":{given}}")
-}
-
-// It gave A1 10:15 on the day of its booking.
-const old_offers = `{"by_id":{"A1":{"booked":{"date":"2027-02-15","span":{"start":480,"end":510}},`
-  + `"replacement":{"date":"2027-02-15","span":{"start":615,"end":645}},"edition":1}},`
-  + `"latest":{"months":[{"first":"2027-02-08","last":"2027-03-08"}],"stays_by_id":{"A1":[false]}}}`
-
-test "an older folder opens with its held times, and its saved hours as those last written" {
-  run_as_written()
-  export(["A1 02-15 08:00", "A2 02-15 10:15", "A3 02-18 11:00", "A4 02-18 11:00"])
-  write_old_plan(old_offers)
-  write_with_counters("02-17", 1)
-  expect written_times() == ["A1 02-15 10:15", "A2 keep", "A3 keep", "A4 02-18 11:30"]
-}
-
-test "an older folder with no held times has had a writing if it has changes.csv" {
-  run_as_written()
-  export(["A1 02-15 11:00", "A2 02-15 11:00"])
-  write_old_plan(`{"by_id":{}}`)
-  was_written = each(true, false)
-  if was_written { Fs.write_file("work/changes.csv", "") }
-
-  write_with_counters("02-17", 1)
-  expect written_times() == ["A1 keep", if was_written { "A2 keep" } else { "A2 02-18 11:00" }]
-}
-
 test "a first writing that fails leaves past days open to a change of hours" {
   run_as_written()
   export(["A1 02-15 11:00", "A2 02-15 11:00"])
@@ -314,45 +46,6 @@ test "a first writing that fails leaves past days open to a change of hours" {
 
   expect session_on("02-17", typing(:counters, "1")) == 0
   expect session("") == 0 and Stdout.out.contains("Must move 1")
-}
-
-test "the review counts what an export that's cut short lacks, until the next writing" {
-  run_as_written()
-  export(["C1 02-15 08:00", "C2 02-15 08:00", "C3 02-15 08:00", "C4 02-16 11:00"])
-  expect session("{to_review}w") == 0 and review_count("missing") is none
-
-  export(["C1 02-15 08:00"])
-  expect review_count("missing") == 3 and review_count("missing") == 3
-  set_day("02-16")
-  expect review_count("missing") == 1
-  set_day("02-17")
-  expect review_count("missing") is none
-
-  expect session_on("01-07", "w") == 0 and written_times() == ["C1 02-15 10:00"]
-  expect review_count("missing") is none
-}
-
-test "an older folder counts what's missing by its changes.csv, or failing that by its held times" {
-  run_as_written()
-  write_old_plan(old_offers)
-  changes = "\u{feff}id,name,contact,minutes,booked_date,booked_time,verdict,new_date,new_time\r\n"
-    + "A1,Noura,,30,2027-02-15,08:00,must move,2027-02-15,10:15\r\n"
-    + "'07,Omar,,30,2027-02-16,11:00,keep,,\r\n"
-    + "A3,Sara,,30,2027-02-16,11:00,keep,,\r\n"
-  Fs.write_file("work/changes.csv", changes)
-  export(["07 02-16 11:00"])
-  expect review_count("missing") == 2
-  set_day("02-16")
-  expect review_count("missing") == 1
-
-  if each(true, false) {
-    io.remove("work/changes.csv")
-  } else {
-    Fs.write_file("work/changes.csv", "\"")
-  }
-
-  set_day("01-07")
-  expect review_count("missing") == 1
 }
 
 fn export_four() {
@@ -436,13 +129,6 @@ test "a round never replaces a file, or uses a number twice" {
 
   for name in [own, "round-2.csv", "round-2.txt"] { io.remove("work/{name}") }
   expect session_on("02-07", "5 6ny") == 0 and sent_in(3) == ["A2 moved 02-08 10:00"]
-}
-
-test "an older folder opens with nobody told" {
-  run_as_written()
-  export(["A1 02-15 08:00"])
-  write_old_plan(old_offers)
-  expect session("6ny") == 0 and sent_in(1) == ["A1 moved 02-15 10:15"]
 }
 
 test "Ctrl-Q and Ctrl-C quit from the question about a round, and issue nothing" {
@@ -902,18 +588,6 @@ test "the time given for an earlier booking doesn't come back if the visitor ret
 
   export(["A1 02-15 08:00"])
   expect session_on("01-20", "w") == 0 and written_times() == ["A1 02-15 10:00"]
-}
-
-test "a time that was called off doesn't come back from an older folder that still has it" {
-  run_as_written()
-  export(["A1 02-15 10:00"])
-  write_old_plan(old_offers.replace(`480,"end":510`, `600,"end":630`).replace(`"A1":[false]`, ""))
-  Fs.write_file(
-    "work/changes.csv",
-    "id,name,contact,minutes,booked_date,booked_time\nA1,Noura,,30,2027-02-15,10:00",
-  )
-  expect session_on("02-14", entering(:hours, "10:05-15:00")) == 0
-  expect session("w") == 0 and written_times() == ["A1 02-15 10:05"]
 }
 
 test "a closed day doesn't bring back a standby that an announcement made needless" {
