@@ -452,10 +452,14 @@ fn Desk.as_written(self, answer: Answer) -> Booking? {
   if was.visit().begins() == answer.booked.begins() { was } else { none }
 }
 
-// It's 2 for a row that's new or longer, and otherwise 1 if it has another name or contact.
-fn Desk.lateness(self, answer: Answer) -> Int {
-  was = @as_written(answer) else return 2
-  if answer.booked.end > was.visit().end { 2 } else { Int(was.person != answer.person) }
+// How a row differs from the one that was written. On a day that has begun, given times are held in
+// this order.
+type Lateness = as_written | other_visitor | new_or_longer
+
+fn Desk.lateness(self, answer: Answer) -> Lateness {
+  was = @as_written(answer) else return :new_or_longer
+  if answer.booked.end > was.visit().end { return :new_or_longer }
+  if was.person == answer.person { :as_written } else { :other_visitor }
 }
 
 fn Desk.has_begun(self, answer: Answer) -> Bool {
@@ -505,6 +509,14 @@ fn Desk.wants_counter(self, answer: Answer, month: (Int, Int)) -> Bool {
   not @is_given_up(answer) or @reserved[answer.id].has(month)
 }
 
+// On a day that has begun, the counters are given out in this order.
+type Precedence = had_counter | given_time | had_no_counter | asks_for_more
+
+fn precedence_of(lateness: Lateness, had_counter: Bool) -> Precedence {
+  if lateness is :new_or_longer { return :asks_for_more }
+  if had_counter { :had_counter } else { :had_no_counter }
+}
+
 // The ids of those who can't be put back, or who don't fit after the others on a day that has
 // begun.
 fn Desk.refused(self, rows: [Answer], month: (Int, Int)) -> List<Int> {
@@ -514,29 +526,29 @@ fn Desk.refused(self, rows: [Answer], month: (Int, Int)) -> List<Int> {
     .map(one => one.id)
   movers = unchanged.in_file_order().filter(one => one.stays.has(false)).map(one => one.id)
   served = rows.map(row => {
-    is_served = movers.has(row.id) and @lateness(row) < 2
+    is_served = movers.has(row.id) and @lateness(row) is not :new_or_longer
     Answer { ..row, replacement: if is_served { @promise(row)?.replacement } else { none } }
   })
 
-  var refused = List<Int>(), queue = List<(Int, Visit, Int?)>()
+  var refused = List<Int>(), queue = List<(Precedence, Visit, Int?)>()
   for i, row in served {
-    if row.replacement is some(visit) { queue.push((1, visit, none)) }
+    if row.replacement is some(visit) { queue.push((:given_time, visit, none)) }
 
-    turn = if @lateness(row) == 2 { 3 } else if stayed.has(row.id) { 0 } else { 2 }
+    precedence = precedence_of(@lateness(row), had_counter: stayed.has(row.id))
+    is_as_written = precedence is :had_counter and @lateness(row) is :as_written
     if @has_begun(row) and @was_moved(row, month) and not stayed.has(row.id) {
       refused.push(row.id)
     } else if row.booked.day > @today or not @wants_counter(row, month) {
       continue
-    } else if turn + @lateness(row) > 0
-        and other_visits(served, i).any(own => own.meets(row.booked)) {
+    } else if not is_as_written and other_visits(served, i).any(own => own.meets(row.booked)) {
       refused.push(row.id)
     } else {
-      queue.push((turn, row.booked, row.id))
+      queue.push((precedence, row.booked, row.id))
     }
   }
 
   var seated = List<Visit>()
-  for (_, visit, booking) in queue.sorted_by(one => one.0) {
+  for (_, visit, booking) in queue.sorted_by(one => Int(one.0)) {
     if @fits(month, seated, visit) {
       seated.push(visit)
     } else if booking is some(id) {
@@ -554,9 +566,9 @@ fn Desk.hold(self, edit answers: List<Answer>, is_chosen: fn(Size) -> Bool) {
     visit = promise.replacement else continue
     if answer.stays.has(true) and @today < visit.day < answer.booked.day { continue }
 
-    lateness = if visit.day <= @today { @lateness(answer) } else { 0 }
+    lateness = if visit.day <= @today { @lateness(answer) } else { Lateness.as_written }
     if is_chosen(i) and answer.stays.has(false) {
-      queue.push(((lateness, promise.writing), i, visit))
+      queue.push(((Int(lateness), promise.writing), i, visit))
     }
   }
 
