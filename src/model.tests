@@ -27,7 +27,7 @@ type Tens = Int where 0 <= it <= 12
 // A second opening period may meet the first, overlap it, or run until midnight.
 type Second = no_second | meets | overlaps | evening(Tens)
 
-type Hours {
+type Rota {
   opens: Tens,
   length: Tens,
   second: Second,
@@ -58,8 +58,8 @@ type Booking {
 type Holiday { is_near_eid: Bool, day: Small, is_long: Bool }
 
 type Case {
-  ordinary: Hours,
-  ramadan: Hours,
+  ordinary: Rota,
+  ramadan: Rota,
   eid_days: Small,
   holidays: List<Holiday>,
   reach: Small,
@@ -88,12 +88,12 @@ type Promise { booked: Visit, replacement: Visit?, writing: Int, months: List<(I
 // What a round has said of a booking. A time is its day and its start.
 type Letter { booked: (Int, Int), kind: Text, time: (Int, Int)? }
 
-type Rules { ordinary: Hours, ramadan: Hours, eid_days: Small }
+type Rules { ordinary: Rota, ramadan: Rota, eid_days: Small }
 
 // All that a plan is made from. A booking's key is its id.
-type Desk {
-  ordinary: Hours,
-  ramadan: Hours,
+type Planner {
+  ordinary: Rota,
+  ramadan: Rota,
   eid_days: Small,
   holidays: List<Holiday>,
   reach: Small,
@@ -120,7 +120,7 @@ type Desk {
 
 const evening_starts = 1270
 
-fn Hours.periods(self) -> List<(Int, Int)> {
+fn Rota.periods(self) -> List<(Int, Int)> {
   (opens, closes) = (540 + 10 * @opens, 570 + 10 * (@opens + @length))
   match @second {
     :no_second => [(opens, closes)]
@@ -130,7 +130,7 @@ fn Hours.periods(self) -> List<(Int, Int)> {
   }
 }
 
-fn Hours.prayers(self) -> List<(Int, Int)> {
+fn Rota.prayers(self) -> List<(Int, Int)> {
   @breaks.first_items(3).map(((at, is_evening)) => {
     start = 10 * at + if is_evening { evening_starts } else { 560 }
     (start, start + 17)
@@ -154,7 +154,7 @@ fn Visit.meets(self, other: Visit) -> Bool {
 
 // The same visitors on two mornings, with one counter in Ramadan, so that most of them compete.
 fn Case.crowded(self) -> Case {
-  morning = Hours { opens: 0, length: 12, second: :meets, breaks: [], counters: 2, day_off: 0 }
+  morning = Rota { opens: 0, length: 12, second: :meets, breaks: [], counters: 2, day_off: 0 }
   bookings = @bookings.map(booking => Booking {
     ..booking,
     is_near_eid: false,
@@ -166,7 +166,7 @@ fn Case.crowded(self) -> Case {
   Case {
     ..self,
     ordinary: morning,
-    ramadan: Hours { ..morning, counters: 1 },
+    ramadan: Rota { ..morning, counters: 1 },
     holidays: [],
     bookings,
   }
@@ -175,7 +175,7 @@ fn Case.crowded(self) -> Case {
 // Everyone on the day that depends on the first announcement. Ordinary hours begin later, so the
 // early bookings can stay only in Ramadan, where they're in the way of the others.
 fn Case.staggered(self) -> Case {
-  morning = Hours { opens: 0, length: 12, second: :meets, breaks: [], counters: 1, day_off: 0 }
+  morning = Rota { opens: 0, length: 12, second: :meets, breaks: [], counters: 1, day_off: 0 }
   bookings = @bookings.first_items(8).map(booking => Booking {
     ..booking,
     is_near_eid: false,
@@ -187,7 +187,7 @@ fn Case.staggered(self) -> Case {
 
   Case {
     ..self,
-    ordinary: Hours { ..morning, opens: 3, counters: 1 + @ordinary.counters % 2 },
+    ordinary: Rota { ..morning, opens: 3, counters: 1 + @ordinary.counters % 2 },
     ramadan: morning,
     holidays: [],
     today: 0,
@@ -196,28 +196,32 @@ fn Case.staggered(self) -> Case {
 }
 
 // A possibility is its first and last day. There's always at least one.
-fn Case.desk(self) -> Desk {
+fn Case.possibilities(self) -> List<(Int, Int)> {
   more = @months.first_items(3).map(((first, is_long)) => (Int(first), first + 28 + Int(is_long)))
-  Desk {
-    ordinary: @ordinary,
-    ramadan: @ramadan,
-    eid_days: @eid_days,
-    holidays: @holidays.first_items(2),
-    reach: @reach,
-    today: @today - 2,
-    months: [(1, 29)] + more,
-    bookings: List.filled_by(min(@bookings.size, 30), i => (Int(i), @bookings[i])),
+  [(1, 29)] + more
+}
+
+fn Planner.new(case: Case) -> Planner {
+  Planner {
+    ordinary: case.ordinary,
+    ramadan: case.ramadan,
+    eid_days: case.eid_days,
+    holidays: case.holidays.first_items(2),
+    reach: case.reach,
+    today: case.today - 2,
+    months: case.possibilities(),
+    bookings: List.filled_by(min(case.bookings.size, 30), i => (Int(i), case.bookings[i])),
   }
 }
 
-fn Desk.is_holiday(self, day: Int) -> Bool { @holidays.any(holiday => holiday.days().has(day)) }
+fn Planner.is_holiday(self, day: Int) -> Bool { @holidays.any(holiday => holiday.days().has(day)) }
 
-fn Desk.rules_on(self, day: Int) -> Rules {
+fn Planner.rules_on(self, day: Int) -> Rules {
   if day <= @today and @written.get(day) is some(rules) { return rules }
   Rules { ordinary: @ordinary, ramadan: @ramadan, eid_days: @eid_days }
 }
 
-fn Desk.fits(self, month: (Int, Int), others: [Visit], visit: Visit) -> Bool {
+fn Planner.fits(self, month: (Int, Int), others: [Visit], visit: Visit) -> Bool {
   if @is_holiday(visit.day) { return false }
   rules = @rules_on(visit.day)
   if month.1 < visit.day <= month.1 + rules.eid_days { return false }
@@ -258,7 +262,7 @@ fn other_visits(answers: [Answer], index: Size) -> List<Visit> {
 }
 
 // Those of these times that would work as a booking's replacement.
-fn Desk.working(self, answers: [Answer], index: Size, times: [Visit]) -> List<Visit> {
+fn Planner.working(self, answers: [Answer], index: Size, times: [Visit]) -> List<Visit> {
   own = other_visits(answers, index)
   var left = times.filter(visit => not own.any(other => other.meets(visit)))
   for possibility, month in @months {
@@ -269,7 +273,7 @@ fn Desk.working(self, answers: [Answer], index: Size, times: [Visit]) -> List<Vi
   left
 }
 
-fn Desk.nearest(self, answers: [Answer], index: Size, day: Int) -> Visit? {
+fn Planner.nearest(self, answers: [Answer], index: Size, day: Int) -> Visit? {
   wanted = answers[index].booked
   var times = List<Visit>()
   for start in 0..1440 by 5 {
@@ -280,13 +284,13 @@ fn Desk.nearest(self, answers: [Answer], index: Size, day: Int) -> Visit? {
     .min_by(visit => ((visit.start - wanted.start).abs(), -visit.start))
 }
 
-fn Desk.promise(self, answer: Answer) -> Promise? {
+fn Planner.promise(self, answer: Answer) -> Promise? {
   promise = try @remembered(answer)
   if promise.months.any(month => @months.has(month)) { return promise }
   Promise { ..promise, replacement: none }
 }
 
-fn Desk.remembered(self, answer: Answer) -> Promise? {
+fn Planner.remembered(self, answer: Answer) -> Promise? {
   promise = try @promises.get(answer.id)
   if (promise.booked.day, promise.booked.start) != (answer.booked.day, answer.booked.start) {
     return none
@@ -302,11 +306,11 @@ fn Desk.remembered(self, answer: Answer) -> Promise? {
 
 fn Visit.begins(self) -> (Int, Int) { (@day, @start) }
 
-fn Desk.letters_to(self, answer: Answer) -> List<Letter> {
+fn Planner.letters_to(self, answer: Answer) -> List<Letter> {
   (@letters.get(answer.id) else return []).filter(letter => letter.booked == answer.booked.begins())
 }
 
-fn Desk.is_given_up(self, answer: Answer) -> Bool {
+fn Planner.is_given_up(self, answer: Answer) -> Bool {
   @letters_to(answer).any(letter => letter.kind == "moved" or letter.kind == "unplaced")
 }
 
@@ -321,7 +325,7 @@ fn Answer.letter(self) -> Letter {
   Letter { booked: @booked.begins(), kind, time: @replacement.map(visit => visit.begins()) }
 }
 
-fn Desk.due(self) -> List<Answer> {
+fn Planner.due(self) -> List<Answer> {
   @answers().sorted_by(answer => answer.booked.begins()).filter(answer => {
     now = answer.letter()
     last = @letters_to(answer).last() else Letter { ..now, kind: "stands", time: none }
@@ -330,16 +334,16 @@ fn Desk.due(self) -> List<Answer> {
   })
 }
 
-fn Desk.tell(edit self) {
+fn Planner.tell(edit self) {
   due = @due()
   @write()
-  before = Desk { ..self, months: marked_months }.tested()
+  before = Planner { ..self, months: marked_months }.tested()
   for answer in due {
     if not @is_given_up(answer) { @reserved[answer.id] = [] }
     @letters.get_or_insert(answer.id, []).push(answer.letter())
   }
 
-  wide = Desk { ..self, months: marked_months }
+  wide = Planner { ..self, months: marked_months }
   after = wide.tested()
   for was in before {
     if not @is_given_up(was) or not was.stays.has(true) { continue }
@@ -351,7 +355,7 @@ fn Desk.tell(edit self) {
 }
 
 // Whether freeing a round's counters on this day could cost someone a given time.
-fn Desk.is_contested(self, day: Int, before: [Answer], after: [Answer]) -> Bool {
+fn Planner.is_contested(self, day: Int, before: [Answer], after: [Answer]) -> Bool {
   promised = after.map(answer => Answer {
     ..answer,
     replacement: if answer.booked.day != day or answer.stays.has(false) {
@@ -380,11 +384,11 @@ fn Desk.is_contested(self, day: Int, before: [Answer], after: [Answer]) -> Bool 
   false
 }
 
-fn Desk.write(edit self) { @record(@answers()) }
+fn Planner.write(edit self) { @record(@answers()) }
 
-fn Desk.record(edit self, answers: [Answer]) {
+fn Planner.record(edit self, answers: [Answer]) {
   @barred = @barred_now()
-  unannounced = Desk { ..self, months: marked_months }.in_file_order()
+  unannounced = Planner { ..self, months: marked_months }.in_file_order()
   for i, answer in answers {
     @letters[answer.id] = @letters_to(answer)
     if answer.stays.has(false) {
@@ -414,7 +418,7 @@ fn Desk.record(edit self, answers: [Answer]) {
 
 // The marked months under which a visitor who is now kept would need their time. There are none if
 // the last writing gave it, and no announcement since has ruled one of them out.
-fn Desk.may_need_under(self, unannounced: Answer) -> List<(Int, Int)> {
+fn Planner.may_need_under(self, unannounced: Answer) -> List<(Int, Int)> {
   promise = @remembered(unannounced) else return []
   var months = List<(Int, Int)>()
   for at, month in marked_months {
@@ -426,9 +430,11 @@ fn Desk.may_need_under(self, unannounced: Answer) -> List<(Int, Int)> {
 }
 
 // Who stays under each possibility.
-fn Desk.tested(self) -> List<Answer> { Desk { ..self, barred: @barred_now() }.in_file_order() }
+fn Planner.tested(self) -> List<Answer> {
+  Planner { ..self, barred: @barred_now() }.in_file_order()
+}
 
-fn Desk.in_file_order(self) -> List<Answer> {
+fn Planner.in_file_order(self) -> List<Answer> {
   var answers =
     @bookings.map(((id, booking)) => Answer { id, person: booking.person, booked: booking.visit() })
   for possibility, month in @months {
@@ -447,7 +453,7 @@ fn Desk.in_file_order(self) -> List<Answer> {
 fn Answer.under(self, month: (Int, Int)) -> (Int, Bool) { (@id, month.0 <= @booked.day <= month.1) }
 
 // The booking as the last writing had it, unless it's new or has a new start.
-fn Desk.as_written(self, answer: Answer) -> Booking? {
+fn Planner.as_written(self, answer: Answer) -> Booking? {
   (_, was) = try @written_bookings.first_where(((id, _)) => id == answer.id)
   if was.visit().begins() == answer.booked.begins() { was } else { none }
 }
@@ -456,13 +462,13 @@ fn Desk.as_written(self, answer: Answer) -> Booking? {
 // this order.
 type Lateness = as_written | other_visitor | new_or_longer
 
-fn Desk.lateness(self, answer: Answer) -> Lateness {
+fn Planner.lateness(self, answer: Answer) -> Lateness {
   was = @as_written(answer) else return :new_or_longer
   if answer.booked.end > was.visit().end { return :new_or_longer }
   if was.person == answer.person { :as_written } else { :other_visitor }
 }
 
-fn Desk.has_begun(self, answer: Answer) -> Bool {
+fn Planner.has_begun(self, answer: Answer) -> Bool {
   @as_written(answer) is not none
     and (answer.booked.day <= @today
       or (@remembered(answer)?.replacement is some(visit)
@@ -470,7 +476,7 @@ fn Desk.has_begun(self, answer: Answer) -> Bool {
         and not @is_holiday(visit.day)))
 }
 
-fn Desk.was_moved(self, answer: Answer, month: (Int, Int)) -> Bool {
+fn Planner.was_moved(self, answer: Answer, month: (Int, Int)) -> Bool {
   said = @written_movers.get(answer.id) else return false
   for at, other in @written_months {
     if said.stays[at] and answer.under(other) == answer.under(month) { return false }
@@ -479,15 +485,15 @@ fn Desk.was_moved(self, answer: Answer, month: (Int, Int)) -> Bool {
   true
 }
 
-fn Desk.has_changed_on(self, day: Int) -> Bool {
+fn Planner.has_changed_on(self, day: Int) -> Bool {
   @bookings.filter(row => row.1.visit().day == day)
     != @written_bookings.filter(row => row.1.visit().day == day)
 }
 
-fn Desk.barred_now(self) -> List<(Int, Bool)> {
+fn Planner.barred_now(self) -> List<(Int, Bool)> {
   if @writings == 0 { return [] }
 
-  rows = Desk { ..self, months: [] }.in_file_order()
+  rows = Planner { ..self, months: [] }.in_file_order()
   var barred = @barred.filter(((id, _)) => rows.any(row => row.id == id and @has_begun(row)))
   changed = rows.filter(row => @has_changed_on(row.booked.day))
   if changed.is_empty() { return barred }
@@ -505,7 +511,7 @@ fn Desk.barred_now(self) -> List<(Int, Bool)> {
   barred
 }
 
-fn Desk.wants_counter(self, answer: Answer, month: (Int, Int)) -> Bool {
+fn Planner.wants_counter(self, answer: Answer, month: (Int, Int)) -> Bool {
   not @is_given_up(answer) or @reserved[answer.id].has(month)
 }
 
@@ -519,9 +525,9 @@ fn precedence_of(lateness: Lateness, had_counter: Bool) -> Precedence {
 
 // The ids of those who can't be put back, or who don't fit after the others on a day that has
 // begun.
-fn Desk.refused(self, rows: [Answer], month: (Int, Int)) -> List<Int> {
-  unchanged = Desk { ..self, bookings: @written_bookings }
-  stayed = Desk { ..unchanged, months: [month] }.in_file_order()
+fn Planner.refused(self, rows: [Answer], month: (Int, Int)) -> List<Int> {
+  unchanged = Planner { ..self, bookings: @written_bookings }
+  stayed = Planner { ..unchanged, months: [month] }.in_file_order()
     .filter(one => one.has_counter(0))
     .map(one => one.id)
   movers = unchanged.in_file_order().filter(one => one.stays.has(false)).map(one => one.id)
@@ -559,7 +565,7 @@ fn Desk.refused(self, rows: [Answer], month: (Int, Int)) -> List<Int> {
   refused
 }
 
-fn Desk.hold(self, edit answers: List<Answer>, is_chosen: fn(Size) -> Bool) {
+fn Planner.hold(self, edit answers: List<Answer>, is_chosen: fn(Size) -> Bool) {
   var queue = List<((Int, Int), Size, Visit)>()
   for i, answer in answers {
     promise = @promise(answer) else continue
@@ -579,8 +585,8 @@ fn Desk.hold(self, edit answers: List<Answer>, is_chosen: fn(Size) -> Bool) {
 
 // For each booking, whether it was given a time that's today or past, and wouldn't have that time
 // if the office were still as it was last written.
-fn Desk.brought_back(self) -> List<Bool> {
-  unchanged = Desk { ..self, today: 1000, holidays: @written_holidays, barred: @barred_now() }
+fn Planner.brought_back(self) -> List<Bool> {
+  unchanged = Planner { ..self, today: 1000, holidays: @written_holidays, barred: @barred_now() }
   var answers = unchanged.in_file_order()
   unchanged.hold(edit answers, _ => true)
   answers.map(answer => {
@@ -590,7 +596,7 @@ fn Desk.brought_back(self) -> List<Bool> {
   })
 }
 
-fn Desk.answers(self) -> List<Answer> {
+fn Planner.answers(self) -> List<Answer> {
   var answers = @tested()
   is_brought_back = @brought_back()
   is_turned_away = answers.map(answer => {
@@ -605,7 +611,7 @@ fn Desk.answers(self) -> List<Answer> {
   answers
 }
 
-fn Desk.search(self, edit answers: List<Answer>) {
+fn Planner.search(self, edit answers: List<Answer>) {
   for might in [false, true] {
     for offset in [0, 1, -1, 2, -2, 3, -3] {
       if offset.abs() > @reach or (might and offset < 0) { continue }
@@ -621,7 +627,7 @@ fn Desk.search(self, edit answers: List<Answer>) {
 }
 
 // Returns false if the time is refused.
-fn Desk.type_time(edit self, index: Size, wanted: Visit) -> Bool {
+fn Planner.type_time(edit self, index: Size, wanted: Visit) -> Bool {
   var answers = @answers()
   if answers[index].stays.has(true) or wanted.day <= @today { return false }
   for i in 0..answers.size {
@@ -653,7 +659,7 @@ fn Visit.slot(self) -> Slot {
   Slot { date: date_of(@day), span: Span { start: @start, end: @end } }
 }
 
-fn Hours.timetable(self) -> Timetable {
+fn Rota.timetable(self) -> Timetable {
   Timetable {
     days: Weekday.all.filter(day => Int(day) != @day_off),
     hours: @periods().map(((start, end)) => Span { start, end }),
@@ -662,7 +668,7 @@ fn Hours.timetable(self) -> Timetable {
   }
 }
 
-fn Desk.office(self) -> Office {
+fn Planner.office(self) -> Office {
   closed_days = @holidays.map(holiday => DateRange {
     first: date_of(holiday.days()[0]),
     last: date_of(holiday.days()[Int(holiday.is_long)]),
@@ -677,24 +683,24 @@ fn Desk.office(self) -> Office {
 }
 
 // The wizard refuses a break outside the opening hours, which makes no difference to a plan.
-fn Desk.typed_office(self) -> Office {
+fn Planner.typed_office(self) -> Office {
   var typed = @office()
   (typed.ordinary.breaks, typed.ramadan.breaks) =
     (@ordinary.breaks_in_hours(), @ramadan.breaks_in_hours())
   typed
 }
 
-fn Hours.breaks_in_hours(self) -> List<Span> {
+fn Rota.breaks_in_hours(self) -> List<Span> {
   @prayers()
     .filter(((start, end)) => @periods().any(((opens, closes)) => start < closes and opens < end))
     .map(((start, end)) => Span { start, end })
 }
 
-fn Desk.real_months(self) -> List<Month> {
+fn Planner.real_months(self) -> List<Month> {
   @months.map(((first, last)) => Month { first: date_of(first), last: date_of(last) })
 }
 
-fn Desk.appointments(self) -> List<Appointment> {
+fn Planner.appointments(self) -> List<Appointment> {
   @bookings.map(((id, booking)) => Appointment {
     id: "{id}",
     name: booking.person.full_name,
@@ -703,12 +709,12 @@ fn Desk.appointments(self) -> List<Appointment> {
   })
 }
 
-fn Desk.real_plan(self, history: History) -> Plan {
+fn Planner.real_plan(self, history: History) -> Plan {
   search = Search { today: date_of(@today), reach: @reach }
   propose.make_plan(@office(), @real_months(), @appointments(), search, history)
 }
 
-fn Desk.expect_plan(self, made: Plan) {
+fn Planner.expect_plan(self, made: Plan) {
   expect made.months == @real_months()
   expect made.entries.map(entry => entry.appointment) == @appointments()
   for i, answer in @answers() {
@@ -718,20 +724,20 @@ fn Desk.expect_plan(self, made: Plan) {
 }
 
 test "the planner agrees with the plain one" (case: Case) {
-  desk = case.desk()
-  desk.expect_plan(desk.real_plan(History.new()))
+  planner = Planner.new(case)
+  planner.expect_plan(planner.real_plan(History.new()))
 }
 
 test "whatever is announced, and whenever, a plan that was given out comes true" (
   case: Case,
   later: Tens,
 ) {
-  desk = Desk { ..case.desk(), today: -2 }
-  draft = desk.real_plan(History.new())
+  planner = Planner { ..Planner.new(case), today: -2 }
+  draft = planner.real_plan(History.new())
   var history = History.new()
   history.record(draft, Dates {})
-  for possibility, month in desk.months {
-    final = Desk { ..desk, months: [month], today: 3 * later }.real_plan(history)
+  for possibility, month in planner.months {
+    final = Planner { ..planner, months: [month], today: 3 * later }.real_plan(history)
     for i, entry in draft.entries {
       expect not history.offers.is_broken(final.entries[i], final.months)
       if entry.outcome(possibility) is not :unplaced {
@@ -768,10 +774,10 @@ fn Turn.write(self, edit app: App) {
 }
 
 // What may change between two runs of the wizard.
-type Change =
+type Amendment =
   | no_change
-  | ramadan_hours(Hours)
-  | ordinary_hours(Hours)
+  | ramadan_hours(Rota)
+  | ordinary_hours(Rota)
   | eid_length(Small)
   | close_only(Holiday?)
   | rebook(Small, Booking)
@@ -785,10 +791,10 @@ type Change =
   | reverse_file
   | four_weeks_pass
 
-type Season { desk: Desk, app: App, announced: List<Announcement> = [] }
+type Trial { planner: Planner, app: App, announced: List<Announcement> = [] }
 
-fn Season.new(case: Case) -> Season {
-  desk = Desk { ..case.desk(), months: marked_months }
+fn Trial.new(case: Case) -> Trial {
+  planner = Planner { ..Planner.new(case), months: marked_months }
   marked = Dates {
     first: Candidates { days: [date_of(1), date_of(2)] },
     last: Candidates { days: [date_of(29), date_of(30), date_of(31)] },
@@ -796,18 +802,18 @@ fn Season.new(case: Case) -> Season {
 
   setup = Setup {
     dates: marked,
-    office: desk.typed_office(),
-    reach: desk.reach,
+    office: planner.typed_office(),
+    reach: planner.reach,
     has_own_hours: true,
   }
 
-  app = App.new(desk.appointments(), setup, Frozen.of(History.new()), date_of(desk.today))
-  Season { desk, app }
+  app = App.new(planner.appointments(), setup, Frozen.of(History.new()), date_of(planner.today))
+  Trial { planner, app }
 }
 
-fn Season.play(edit self, turn: Turn) {
-  @desk.today += turn.days_later
-  @app.set_today(date_of(@desk.today))
+fn Trial.play(edit self, turn: Turn) {
+  @planner.today += turn.days_later
+  @app.set_today(date_of(@planner.today))
 
   var announced = @announced.filter(earlier => earlier.edge != turn.toggled.edge)
   if not @announced.has(turn.toggled) { announced.push(turn.toggled) }
@@ -815,19 +821,19 @@ fn Season.play(edit self, turn: Turn) {
     announced.all(one => one.day == if one.edge is :first { first } else { last })
   })
 
-  if not left.is_empty() { (@announced, @desk.months) = (announced, left) }
+  if not left.is_empty() { (@announced, @planner.months) = (announced, left) }
   @app.toggle_announced(turn.toggled.edge, date_of(turn.toggled.day))
 }
 
 // The wizard's work goes through its saved form.
-fn Season.restart(edit self, change: Change, new_id: Int) {
-  edit bookings = @desk.bookings
-  match change {
+fn Trial.restart(edit self, amendment: Amendment, new_id: Int) {
+  edit bookings = @planner.bookings
+  match amendment {
     :no_change => {}
-    :ramadan_hours(hours) => @desk.ramadan = hours
-    :ordinary_hours(hours) => @desk.ordinary = hours
-    :eid_length(days) => @desk.eid_days = days
-    :close_only(holiday) => @desk.holidays = if holiday is some(days) { [days] } else { [] }
+    :ramadan_hours(hours) => @planner.ramadan = hours
+    :ordinary_hours(hours) => @planner.ordinary = hours
+    :eid_length(days) => @planner.eid_days = days
+    :close_only(holiday) => @planner.holidays = if holiday is some(days) { [days] } else { [] }
     :rebook(at, booking) => if at < bookings.size { bookings[at].1 = booking }
     :set_lengths(length) => for edit booking in bookings { booking.1.length = length }
     :set_length(at, length) => if at < bookings.size { bookings[at].1.length = length }
@@ -839,34 +845,34 @@ fn Season.restart(edit self, change: Change, new_id: Int) {
     :cancel(at) => if at < bookings.size { _ = bookings.remove(at) }
     :cut_short(rows) => bookings.truncate(rows)
     :reverse_file => bookings.reverse()
-    :four_weeks_pass => @desk.today += 28
+    :four_weeks_pass => @planner.today += 28
   }
 
   written = json.encode(Saved {
-    setup: Setup { ..@app.setup, office: @desk.typed_office() },
+    setup: Setup { ..@app.setup, office: @planner.typed_office() },
     history: @app.history,
   })
 
   saved = json.decode<Saved>(written) catch _ { panic("it was just saved") }
-  @app = App.new(@desk.appointments(), saved.setup, saved.history, date_of(@desk.today))
+  @app = App.new(@planner.appointments(), saved.setup, saved.history, date_of(@planner.today))
 }
 
-fn Season.write(edit self) {
+fn Trial.write(edit self) {
   written = @app.give_out()
-  @desk.expect_changes(written.changes)
+  @planner.expect_changes(written.changes)
   expect (written.final is not none) == (@announced.size == 2)
   if written.final is some(final) {
-    @desk.expect_schedule(final.schedule)
-    @desk.expect_notices(final.notices)
+    @planner.expect_schedule(final.schedule)
+    @planner.expect_notices(final.notices)
   }
 
-  @desk.write()
+  @planner.write()
 }
 
-fn Season.tell(edit self) {
+fn Trial.tell(edit self) {
   round = issue_round(edit @app)
-  @desk.expect_round(documents.round_sheet(round), notices.round_document(round))
-  @desk.tell()
+  @planner.expect_round(documents.round_sheet(round), notices.round_document(round))
+  @planner.tell()
 }
 
 // A visitor asks for a time near their booking, where others are likely to be.
@@ -909,10 +915,10 @@ fn Call.answer(self, edit app: App) -> Size? {
   index
 }
 
-fn Season.answer(edit self, call: Call) {
+fn Trial.answer(edit self, call: Call) {
   (index, wanted) = call.wish(@app) else return
   is_given = call.answer(edit @app) is not none
-  expect @desk.type_time(index, wanted) == is_given
+  expect @planner.type_time(index, wanted) == is_given
   if is_given { @write() }
 }
 
@@ -941,7 +947,7 @@ fn rows_of(sheet: Str) -> List<Text> {
   csv.rows(sheet, ',')[1..].map(row => row.join(",").replace("'", ""))
 }
 
-fn Desk.expect_changes(self, sheet: Str) {
+fn Planner.expect_changes(self, sheet: Str) {
   expect csv.rows(sheet, ',')[0][9..]
     == @months.map(((first, last)) => "if {date_of(first)} to {date_of(last)}")
   expect rows_of(sheet) == @answers().map(answer => {
@@ -956,7 +962,7 @@ fn Desk.expect_changes(self, sheet: Str) {
   })
 }
 
-fn Desk.expect_schedule(self, sheet: Str) {
+fn Planner.expect_schedule(self, sheet: Str) {
   in_order = @answers().sorted_by(answer => {
     visit = answer.final_visit() else answer.booked
     (answer.final_visit() is none, visit.day, visit.start)
@@ -967,7 +973,7 @@ fn Desk.expect_schedule(self, sheet: Str) {
   })
 }
 
-fn Desk.expect_notices(self, text: Str) {
+fn Planner.expect_notices(self, text: Str) {
   affected = @answers().filter(answer => not answer.stays[0] or @promise(answer) is not none)
   english = text.lines().filter(line => line.starts_with("Your appointment"))
   arabic = text.lines().filter(line => line.contains("موعدكم"))
@@ -993,7 +999,7 @@ fn letter_cells(letter: Letter?) -> Text {
   "{letter?.kind else ""},{cells(letter?.time.map(begins => instant(begins)))}"
 }
 
-fn Desk.expect_round(self, sheet: Str, text: Str) {
+fn Planner.expect_round(self, sheet: Str, text: Str) {
   (rows, due) = (csv.rows(sheet, ',')[1..], @due())
   expect rows.size == due.size
   expect text.lines().filter(line => line.contains("موعدكم") or line.starts_with("Your")).join("|")
@@ -1022,20 +1028,20 @@ fn numbers_in(line: Str) -> Text {
 
 test "all through a season, the wizard agrees with the plain planner" (
   case: Case,
-  turns: List<(Change, Turn)>,
+  turns: List<(Amendment, Turn)>,
 ) {
-  var season = Season.new(each(case, case.crowded()))
-  if each(true, false) { season.write() } else { season.tell() }
-  for i, (change, turn) in turns.first_items(6) {
-    season.restart(change, new_id: 100 + i)
-    season.play(turn)
-    season.desk.expect_plan(season.app.current().plan)
+  var trial = Trial.new(each(case, case.crowded()))
+  if each(true, false) { trial.write() } else { trial.tell() }
+  for i, (amendment, turn) in turns.first_items(6) {
+    trial.restart(amendment, new_id: 100 + i)
+    trial.play(turn)
+    trial.planner.expect_plan(trial.app.current().plan)
     if turn.skips_writing { continue }
 
     // Writing changes nothing on the screen.
-    shown = season.app.current()
-    if turn.is_round { season.tell() } else { season.write() }
-    expect season.app.current().plan.entries
+    shown = trial.app.current()
+    if turn.is_round { trial.tell() } else { trial.write() }
+    expect trial.app.current().plan.entries
         .map(entry => Entry { ..entry, standing: plan.Standing {} })
       == shown.plan.entries.map(entry => Entry { ..entry, standing: plan.Standing {} })
   }
@@ -1043,16 +1049,16 @@ test "all through a season, the wizard agrees with the plain planner" (
 
 test "when visitors phone for other times, the wizard agrees with the plain planner" (
   case: Case,
-  turns: List<(Change, Turn, List<Call>)>,
+  turns: List<(Amendment, Turn, List<Call>)>,
 ) {
-  var season = Season.new(each(case, case.crowded(), case.staggered()))
-  for i, (change, turn, calls) in turns.first_items(5) {
-    season.restart(change, new_id: 100 + i)
-    season.play(Turn { ..turn, days_later: turn.days_later / 3 })
-    for call in calls.first_items(3) { season.answer(call) }
-    season.desk.expect_plan(season.app.current().plan)
+  var trial = Trial.new(each(case, case.crowded(), case.staggered()))
+  for i, (amendment, turn, calls) in turns.first_items(5) {
+    trial.restart(amendment, new_id: 100 + i)
+    trial.play(Turn { ..turn, days_later: turn.days_later / 3 })
+    for call in calls.first_items(3) { trial.answer(call) }
+    trial.planner.expect_plan(trial.app.current().plan)
     if turn.skips_writing { continue }
-    if turn.is_round { season.tell() } else { season.write() }
+    if turn.is_round { trial.tell() } else { trial.write() }
   }
 }
 
@@ -1060,32 +1066,32 @@ test "when a round follows the wrong announcement, the wizard agrees with the pl
   case: Case,
   turns: List<Turn>,
 ) {
-  var season = Season.new(case.staggered())
-  season.tell()
+  var trial = Trial.new(case.staggered())
+  trial.tell()
   for turn in corrected_slip() + turns.first_items(3) {
-    season.restart(:no_change, new_id: 0)
-    season.play(turn)
-    season.desk.expect_plan(season.app.current().plan)
-    season.tell()
+    trial.restart(:no_change, new_id: 0)
+    trial.play(turn)
+    trial.planner.expect_plan(trial.app.current().plan)
+    trial.tell()
   }
 }
 
 // This goes by the sheets alone, as the visitors would.
 test "after a round, whoever may yet come was last told what the plan says, and only once" (
   case: Case,
-  turns: List<(Change, Turn)>,
+  turns: List<(Amendment, Turn)>,
 ) {
-  var season = Season.new(each(case, case.crowded()))
+  var trial = Trial.new(each(case, case.crowded()))
 
   // By id, the booked date and time, and then the kind, new date and new time.
   var inbox = Map<Text, List<Text>>()
-  for i, (change, turn) in turns.first_items(6) {
-    season.restart(change, new_id: 100 + i)
-    season.play(turn)
+  for i, (amendment, turn) in turns.first_items(6) {
+    trial.restart(amendment, new_id: 100 + i)
+    trial.play(turn)
     if turn.skips_writing { continue }
 
-    sent = if turn.is_round { documents.round_sheet(issue_round(edit season.app)) } else { "id" }
-    changes = csv.rows(season.app.give_out().changes, ',')[1..]
+    sent = if turn.is_round { documents.round_sheet(issue_round(edit trial.app)) } else { "id" }
+    changes = csv.rows(trial.app.give_out().changes, ',')[1..]
     for row in changes {
       if inbox.get(row[0]) is not some(last) or last[..2] != row[4..6] {
         inbox[row[0]] = [row[4], row[5], "stands", "", ""]
@@ -1098,10 +1104,10 @@ test "after a round, whoever may yet come was last told what the plan says, and 
       inbox[row[0]] = copy row[4..9]
     }
 
-    expect season.app.current().due.is_empty()
+    expect trial.app.current().due.is_empty()
     for row in changes {
       last = inbox[row[0]]
-      if max(row[4], max(row[7], last[3])) < "{season.app.today}" { continue }
+      if max(row[4], max(row[7], last[3])) < "{trial.app.today}" { continue }
       verdict = last[2]
         .replace("stands", "keep")
         .replace("moved", "must move")
@@ -1117,7 +1123,7 @@ test "no announcements, slips, writings or rounds take away a time that a file h
   turns: List<Turn>,
 ) {
   (office, opening) = each((case, List<Turn>()), (case.staggered(), corrected_slip()))
-  var app = Season.new(office).app
+  var app = Trial.new(office).app
   var written: List<Plan> = [app.current().plan]
   _ = app.give_out()
   for turn in opening + turns.first_items(12) {
@@ -1138,7 +1144,7 @@ test "no announcements, writings or rounds take away a typed time, and it costs 
   calls: List<Call>,
 ) {
   (office, opening) = each((case.crowded(), List<Turn>()), (case.staggered(), corrected_slip()))
-  var app = Season.new(office).app, written = List<Plan>()
+  var app = Trial.new(office).app, written = List<Plan>()
   for step, turn in opening + turns.first_items(8) {
     if calls.get(step) is some(call) and call.answer(edit app) is some(caller) {
       _ = app.give_out()
@@ -1175,22 +1181,22 @@ fn supersede(edit written: List<Plan>, now: Plan) {
 // Nor does this.
 test "once files are written, no change of hours touches a time that's today or earlier" (
   case: Case,
-  turns: List<(Change, Turn)>,
-  new_hours: (Hours, Hours, Small),
+  turns: List<(Amendment, Turn)>,
+  new_hours: (Rota, Rota, Small),
 ) {
-  var season = Season.new(each(case, case.crowded()))
-  _ = season.app.give_out()
-  for i, (change, turn) in turns.first_items(6) {
-    season.restart(change, new_id: 100 + i)
-    season.play(turn)
+  var trial = Trial.new(each(case, case.crowded()))
+  _ = trial.app.give_out()
+  for i, (amendment, turn) in turns.first_items(6) {
+    trial.restart(amendment, new_id: 100 + i)
+    trial.play(turn)
     if turn.skips_writing { continue }
-    turn.write(edit season.app)
+    turn.write(edit trial.app)
 
-    var changed = copy season
-    (changed.desk.ordinary, changed.desk.ramadan, changed.desk.eid_days) = new_hours
-    changed.desk.today += turn.days_later
+    var changed = copy trial
+    (changed.planner.ordinary, changed.planner.ramadan, changed.planner.eid_days) = new_hours
+    changed.planner.today += turn.days_later
     changed.restart(:no_change, new_id: 0)
-    for index, written in season.app.current().plan.entries {
+    for index, written in trial.app.current().plan.entries {
       now = changed.app.current().plan.entries[index]
       if written.appointment.booked.date <= changed.app.today { expect now.stays == written.stays }
       if written.replacement is some(slot) and slot.date <= changed.app.today {
@@ -1204,26 +1210,26 @@ test "once files are written, no change of hours touches a time that's today or 
 // begun.
 test "no change to the export's other rows or its order touches a written time that has begun" (
   case: Case,
-  turns: List<(Turn, List<Change>)>,
+  turns: List<(Turn, List<Amendment>)>,
 ) {
-  var season = Season.new(each(case, case.crowded(), case.staggered()))
-  for i, (turn, changes) in turns.first_items(4) {
-    season.play(Turn { ..turn, days_later: 0 })
-    turn.write(edit season.app)
-    written = season.app.current()
+  var trial = Trial.new(each(case, case.crowded(), case.staggered()))
+  for i, (turn, amendments) in turns.first_items(4) {
+    trial.play(Turn { ..turn, days_later: 0 })
+    turn.write(edit trial.app)
+    written = trial.app.current()
 
-    season.desk.today += 1 + turn.days_later
-    for j, change in changes.filter(one => one.is_to_export()).first_items(3) {
-      season.restart(change, new_id: 100 + 10 * i + j)
-      for now in season.app.current().plan.entries {
+    trial.planner.today += 1 + turn.days_later
+    for j, amendment in amendments.filter(one => one.is_to_export()).first_items(3) {
+      trial.restart(amendment, new_id: 100 + 10 * i + j)
+      for now in trial.app.current().plan.entries {
         was = written.plan.entries.first_where(entry => is_same_booking(entry, now)) else continue
-        expect_left_alone(was, now, season.app.today)
+        expect_left_alone(was, now, trial.app.today)
       }
     }
   }
 }
 
-fn Change.is_to_export(self) -> Bool {
+fn Amendment.is_to_export(self) -> Bool {
   self is not :ramadan_hours(_) | :ordinary_hours(_) | :eid_length(_) | :close_only(_)
 }
 
@@ -1250,26 +1256,26 @@ fn expect_left_alone(was: Entry, now: Entry, today: Date) {
 test "whoever was kept has no time but a new one, unless there's a possibility that they weren't kept under" (
   case: Case,
   closed: Holiday,
-  turns: List<(Change, Turn)>,
+  turns: List<(Amendment, Turn)>,
 ) {
-  var season = Season.new(each(case, case.crowded(), case.staggered()))
+  var trial = Trial.new(each(case, case.crowded(), case.staggered()))
 
   // A day that's closed by mistake gives many of them a time to call off.
-  season.restart(:close_only(each(Holiday { ..closed, is_near_eid: false }, none)), new_id: 0)
-  _ = season.app.give_out()
-  season.restart(:close_only(none), new_id: 0)
+  trial.restart(:close_only(each(Holiday { ..closed, is_near_eid: false }, none)), new_id: 0)
+  _ = trial.app.give_out()
+  trial.restart(:close_only(none), new_id: 0)
 
   // By id, the possibilities of each writing since the last that said it must or might move.
   var kept_under = Map<Text, List<Month>>()
-  for i, (change, turn) in turns.first_items(6) {
-    season.restart(change, new_id: 100 + i)
-    expect_no_old_times(season.app, kept_under)
-    season.play(turn)
-    expect_no_old_times(season.app, kept_under)
+  for i, (amendment, turn) in turns.first_items(6) {
+    trial.restart(amendment, new_id: 100 + i)
+    expect_no_old_times(trial.app, kept_under)
+    trial.play(turn)
+    expect_no_old_times(trial.app, kept_under)
     if turn.skips_writing { continue }
 
-    written = season.app.current()
-    turn.write(edit season.app)
+    written = trial.app.current()
+    turn.write(edit trial.app)
     for entry in written.plan.entries {
       edit months = kept_under.get_or_insert(entry.appointment.id, [])
       if entry.verdict() is :keep { months.extend(written.plan.months) } else { months.clear() }
@@ -1333,46 +1339,46 @@ fn count_warned(app: App, words: Str = "given out") -> Int {
 // This doesn't use the plain planner either.
 test "whatever changes, the review warns of every visitor whom the last file would mislead" (
   case: Case,
-  turns: List<(Change, Turn)>,
+  turns: List<(Amendment, Turn)>,
 ) {
-  var season = Season.new(each(case, case.crowded()))
-  var written = season.app.current()
-  _ = season.app.give_out()
-  for i, (change, turn) in turns.first_items(6) {
-    season.restart(change, new_id: 100 + i)
-    season.play(turn)
-    expect count_warned(season.app) >= count_misled(written.plan, season.app.current().plan)
+  var trial = Trial.new(each(case, case.crowded()))
+  var written = trial.app.current()
+  _ = trial.app.give_out()
+  for i, (amendment, turn) in turns.first_items(6) {
+    trial.restart(amendment, new_id: 100 + i)
+    trial.play(turn)
+    expect count_warned(trial.app) >= count_misled(written.plan, trial.app.current().plan)
     if turn.skips_writing { continue }
 
-    written = season.app.current()
-    turn.write(edit season.app)
-    expect count_warned(season.app) == 0
+    written = trial.app.current()
+    turn.write(edit trial.app)
+    expect count_warned(trial.app) == 0
   }
 }
 
 test "whatever changes, the review counts those who were written, may yet come, and have gone" (
   case: Case,
-  turns: List<(Change, Turn)>,
+  turns: List<(Amendment, Turn)>,
 ) {
-  var season = Season.new(each(case, case.crowded()))
-  var written = season.desk.answers()
-  season.write()
-  for i, (change, turn) in turns.first_items(6) {
-    season.restart(change, new_id: 100 + i)
-    season.play(turn)
-    desk = season.desk
+  var trial = Trial.new(each(case, case.crowded()))
+  var written = trial.planner.answers()
+  trial.write()
+  for i, (amendment, turn) in turns.first_items(6) {
+    trial.restart(amendment, new_id: 100 + i)
+    trial.play(turn)
+    planner = trial.planner
     missing = written.count(answer => {
-      given = desk.remembered(answer)?.replacement
+      given = planner.remembered(answer)?.replacement
       may_yet_come =
-        answer.booked.day >= desk.today or (given is some(visit) and visit.day >= desk.today)
-      may_yet_come and not desk.bookings.any(((id, _)) => id == answer.id)
+        answer.booked.day >= planner.today or (given is some(visit) and visit.day >= planner.today)
+      may_yet_come and not planner.bookings.any(((id, _)) => id == answer.id)
     })
 
-    expect count_warned(season.app, "missing") == missing
+    expect count_warned(trial.app, "missing") == missing
     if turn.skips_writing { continue }
 
-    written = desk.answers()
-    season.write()
-    expect count_warned(season.app, "missing") == 0
+    written = planner.answers()
+    trial.write()
+    expect count_warned(trial.app, "missing") == 0
   }
 }
