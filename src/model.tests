@@ -7,109 +7,35 @@ import ./app { App, TimeField }
 import ./appointments { Appointment }
 import ./dates { Candidates, Dates, Month }
 import ./documents
-import ./fixtures
 import ./folder { Saved }
 import ./history { History }
 import ./notices
-import ./office { Office, Timetable, Weekday }
 import ./plan { Entry, Plan }
-import ./propose { Search }
 import ./season { issue_round }
 import ./setup { Setup }
-import ./slots { DateRange, Slot, Span }
+import ./slots { Slot }
 import ./wizard { Wizard }
 import ./model/cases { Booking, Case, Holiday, Person, Rota, Small, Tens, Visit, marked_months }
-import ./model/planner { Answer, Letter, Planner }
-
-// The same case, in the program's own types.
-
-fn date_of(day: Int) -> Date {
-  fixtures.day("02-07").plus_days(day) else panic("it's in 2027")
+import ./model/planner { Planner }
+import ./model/readers {
+  expect_changes, expect_notices, expect_plan, expect_round, expect_schedule,
 }
-
-fn Visit.slot(self) -> Slot {
-  Slot { date: date_of(@day), span: Span { start: @start, end: @end } }
-}
-
-fn Rota.timetable(self) -> Timetable {
-  Timetable {
-    days: Weekday.all.filter(day => Int(day) != @day_off),
-    hours: @periods().map(((start, end)) => Span { start, end }),
-    breaks: @prayers().map(((start, end)) => Span { start, end }),
-    counters: @counters,
-  }
-}
-
-fn Planner.office(self) -> Office {
-  closed_days = @holidays.map(holiday => DateRange {
-    first: date_of(holiday.days()[0]),
-    last: date_of(holiday.days()[Int(holiday.is_long)]),
-  })
-
-  Office {
-    ordinary: @ordinary.timetable(),
-    ramadan: @ramadan.timetable(),
-    eid_days: @eid_days,
-    closed_days,
-  }
-}
-
-// The wizard refuses a break outside the opening hours, which makes no difference to a plan.
-fn Planner.typed_office(self) -> Office {
-  var typed = @office()
-  (typed.ordinary.breaks, typed.ramadan.breaks) =
-    (@ordinary.breaks_in_hours(), @ramadan.breaks_in_hours())
-  typed
-}
-
-fn Rota.breaks_in_hours(self) -> List<Span> {
-  @prayers()
-    .filter(((start, end)) => @periods().any(((opens, closes)) => start < closes and opens < end))
-    .map(((start, end)) => Span { start, end })
-}
-
-fn Planner.real_months(self) -> List<Month> {
-  @months.map(((first, last)) => Month { first: date_of(first), last: date_of(last) })
-}
-
-fn Planner.appointments(self) -> List<Appointment> {
-  @bookings.map(((id, booking)) => Appointment {
-    id: "{id}",
-    name: booking.person.full_name,
-    contact: booking.person.contact,
-    booked: booking.visit().slot(),
-  })
-}
-
-fn Planner.real_plan(self, history: History) -> Plan {
-  search = Search { today: date_of(@today), reach: @reach }
-  propose.make_plan(@office(), @real_months(), @appointments(), search, history)
-}
-
-fn Planner.expect_plan(self, made: Plan) {
-  expect made.months == @real_months()
-  expect made.entries.map(entry => entry.appointment) == @appointments()
-  for i, answer in @answers() {
-    expect List.filled_by(@months.size, at => made.entries[i].keeps(at)) == answer.stays
-    expect made.entries[i].replacement == answer.replacement.map(visit => visit.slot())
-  }
-}
+import ./model/real { appointments_of, date_of, real_plan, slot_of, time_of, typed_office_of }
 
 test "the planner agrees with the plain one" (case: Case) {
   planner = Planner.new(case)
-  planner.expect_plan(planner.real_plan(History.new()))
+  expect_plan(planner, real_plan(case, planner.months, planner.today, History.new()))
 }
 
 test "whatever is announced, and whenever, a plan that was given out comes true" (
   case: Case,
   later: Tens,
 ) {
-  planner = Planner { ..Planner.new(case), today: -2 }
-  draft = planner.real_plan(History.new())
+  draft = real_plan(case, case.possibilities(), -2, History.new())
   var history = History.new()
   history.record(draft, Dates {})
-  for possibility, month in planner.months {
-    final = Planner { ..planner, months: [month], today: 3 * later }.real_plan(history)
+  for possibility, month in case.possibilities() {
+    final = real_plan(case, [month], 3 * later, history)
     for i, entry in draft.entries {
       expect not history.offers.is_broken(final.entries[i], final.months)
       if entry.outcome(possibility) is not :unplaced {
@@ -172,12 +98,12 @@ fn Trial.new(case: Case) -> Trial {
 
   setup = Setup {
     dates: marked,
-    office: planner.typed_office(),
+    office: typed_office_of(planner),
     reach: planner.reach,
     has_own_hours: true,
   }
 
-  app = App.new(planner.appointments(), setup, Frozen.of(History.new()), date_of(planner.today))
+  app = App.new(appointments_of(planner), setup, Frozen.of(History.new()), date_of(planner.today))
   Trial { planner, app }
 }
 
@@ -219,21 +145,21 @@ fn Trial.restart(edit self, amendment: Amendment, new_id: Int) {
   }
 
   written = json.encode(Saved {
-    setup: Setup { ..@app.setup, office: @planner.typed_office() },
+    setup: Setup { ..@app.setup, office: typed_office_of(@planner) },
     history: @app.history,
   })
 
   saved = json.decode<Saved>(written) catch _ { panic("it was just saved") }
-  @app = App.new(@planner.appointments(), saved.setup, saved.history, date_of(@planner.today))
+  @app = App.new(appointments_of(@planner), saved.setup, saved.history, date_of(@planner.today))
 }
 
 fn Trial.write(edit self) {
   written = @app.give_out()
-  @planner.expect_changes(written.changes)
+  expect_changes(@planner, written.changes)
   expect (written.final is not none) == (@announced.size == 2)
   if written.final is some(final) {
-    @planner.expect_schedule(final.schedule)
-    @planner.expect_notices(final.notices)
+    expect_schedule(@planner, final.schedule)
+    expect_notices(@planner, final.notices)
   }
 
   @planner.write()
@@ -241,7 +167,7 @@ fn Trial.write(edit self) {
 
 fn Trial.tell(edit self) {
   round = issue_round(edit @app)
-  @planner.expect_round(documents.round_sheet(round), notices.round_document(round))
+  expect_round(@planner, documents.round_sheet(round), notices.round_document(round))
   @planner.tell()
 }
 
@@ -266,7 +192,7 @@ fn Call.wish(self, app: App) -> (Size, Visit)? {
 fn Call.answer(self, edit app: App) -> Size? {
   (index, wanted) = try @wish(app)
   before = copy app
-  field = TimeField { index, text: "{date_of(wanted.day)} {wanted.time()}" }
+  field = TimeField { index, text: "{date_of(wanted.day)} {time_of(wanted)}" }
   if app.enter_time(field) is none {
     expect json.encode(app.history.value) == json.encode(before.history.value)
     expect app.current().plan.entries == before.current().plan.entries
@@ -276,7 +202,7 @@ fn Call.answer(self, edit app: App) -> Size? {
   for i, was in before.current().plan.entries {
     now = app.current().plan.entries[i]
     if i == index {
-      expect now.replacement == wanted.slot()
+      expect now.replacement == slot_of(wanted)
     } else if before.history.offers.is_held(was, before.current().plan.months) {
       expect now == was
     }
@@ -292,110 +218,6 @@ fn Trial.answer(edit self, call: Call) {
   if is_given { @write() }
 }
 
-// The proofs stop at the plan, so the files are read back.
-
-fn Visit.time(self) -> Text { "{(@start / 60).zero_pad(2)}:{(@start % 60).zero_pad(2)}" }
-
-fn cells(visit: Visit?) -> Text {
-  if visit is some(at) { "{date_of(at.day)},{at.time()}" } else { "," }
-}
-
-fn Answer.status(self, possibility: Size) -> Str {
-  if @stays[possibility] { "kept" } else if @replacement is none { "unplaced" } else { "moved" }
-}
-
-fn Answer.final_visit(self) -> Visit? {
-  if @stays[0] { @booked } else { @replacement }
-}
-
-fn Answer.booking_cells(self) -> Text {
-  "{@id},{@person.full_name},{@person.contact},{@booked.end - @booked.start},{cells(@booked)}"
-}
-
-// An apostrophe tells a spreadsheet that a cell of digits is text.
-fn rows_of(sheet: Str) -> List<Text> {
-  csv.rows(sheet, ',')[1..].map(row => row.join(",").replace("'", ""))
-}
-
-fn Planner.expect_changes(self, sheet: Str) {
-  expect csv.rows(sheet, ',')[0][9..]
-    == @months.map(((first, last)) => "if {date_of(first)} to {date_of(last)}")
-  expect rows_of(sheet) == @answers().map(answer => {
-    verdict = match (answer.stays.has(true), answer.stays.has(false)) {
-      (_, false) => "keep"
-      (true, true) => "might move"
-      (false, true) => "must move"
-    }
-
-    statuses = List.filled_by(@months.size, possibility => answer.status(possibility))
-    "{answer.booking_cells()},{verdict},{cells(answer.replacement)},{statuses.join(",")}"
-  })
-}
-
-fn Planner.expect_schedule(self, sheet: Str) {
-  in_order = @answers().sorted_by(answer => {
-    visit = answer.final_visit() else answer.booked
-    (answer.final_visit() is none, visit.day, visit.start)
-  })
-
-  expect rows_of(sheet) == in_order.map(answer => {
-    "{answer.booking_cells()},{answer.status(0)},{cells(answer.final_visit())}"
-  })
-}
-
-fn Planner.expect_notices(self, text: Str) {
-  affected = @answers().filter(answer => not answer.stays[0] or @promise(answer) is not none)
-  english = text.lines().filter(line => line.starts_with("Your appointment"))
-  arabic = text.lines().filter(line => line.contains("موعدكم"))
-  expect english.size == affected.size and arabic.size == affected.size
-  for i, answer in affected {
-    expect english[i].starts_with("Your appointment {answer.id} on ")
-    expect arabic[i].contains("رقم {answer.id} ")
-    expect english[i].contains("stands as booked") == answer.stays[0]
-    expect arabic[i].contains("قائم دون تغيير") == answer.stays[0]
-
-    // Each gives the booked time, and then the new one if it has another.
-    var visits: List<Visit> = [answer.booked]
-    if answer.replacement is some(visit) and visit != answer.booked { visits.push(visit) }
-    numbers = visits.map(visit => "{date_of(visit.day).day} 2027 {visit.time()}").join(" ")
-    expect numbers_in(english[i]) == "{answer.id} {numbers}"
-    expect numbers_in(arabic[i]) == "{answer.id} {numbers}"
-  }
-}
-
-fn instant(begins: (Int, Int)) -> Visit { Visit { day: begins.0, start: begins.1, end: begins.1 } }
-
-fn letter_cells(letter: Letter?) -> Text {
-  "{letter?.kind else ""},{cells(letter?.time.map(begins => instant(begins)))}"
-}
-
-fn Planner.expect_round(self, sheet: Str, text: Str) {
-  (rows, due) = (csv.rows(sheet, ',')[1..], @due())
-  expect rows.size == due.size
-  expect text.lines().filter(line => line.contains("موعدكم") or line.starts_with("Your")).join("|")
-    == rows.map(row => "{row[12]}|{row[13]}").join("|")
-  for i, answer in due {
-    (now, last) = (answer.letter(), @letters_to(answer).last())
-    expect rows[i][..12].join(",").replace("'", "")
-      == "{answer.booking_cells()},{letter_cells(now)},{letter_cells(last)}"
-
-    // Each gives the booked time, any other that it offers, and any that it withdraws.
-    var named: List<(Int, Int)> = [now.booked]
-    if now.time is some(given) and given != now.booked { named.push(given) }
-    if last?.time is some(earlier) and now.time != earlier { named.push(earlier) }
-    numbers = named.map(at => "{date_of(at.0).day} 2027 {instant(at).time()}").join(" ")
-    (arabic, english) = (rows[i][12], rows[i][13])
-    expect numbers_in(arabic) == "{answer.id} {numbers}"
-    expect numbers_in(english.replace(",", " ")) == "{answer.id} {numbers}"
-    expect english.contains("replaces our earlier") == (last is not none)
-    expect english.contains("back on") == (now.time == now.booked)
-  }
-}
-
-fn numbers_in(line: Str) -> Text {
-  line.replace(".", " ").replace("،", " ").words().filter(word => word[0].is_digit()).join(" ")
-}
-
 test "all through a season, the wizard agrees with the plain planner" (
   case: Case,
   turns: List<(Amendment, Turn)>,
@@ -405,7 +227,7 @@ test "all through a season, the wizard agrees with the plain planner" (
   for i, (amendment, turn) in turns.first_items(6) {
     trial.restart(amendment, new_id: 100 + i)
     trial.play(turn)
-    trial.planner.expect_plan(trial.app.current().plan)
+    expect_plan(trial.planner, trial.app.current().plan)
     if turn.skips_writing { continue }
 
     // Writing changes nothing on the screen.
@@ -426,7 +248,7 @@ test "when visitors phone for other times, the wizard agrees with the plain plan
     trial.restart(amendment, new_id: 100 + i)
     trial.play(Turn { ..turn, days_later: turn.days_later / 3 })
     for call in calls.first_items(3) { trial.answer(call) }
-    trial.planner.expect_plan(trial.app.current().plan)
+    expect_plan(trial.planner, trial.app.current().plan)
     if turn.skips_writing { continue }
     if turn.is_round { trial.tell() } else { trial.write() }
   }
@@ -441,7 +263,7 @@ test "when a round follows the wrong announcement, the wizard agrees with the pl
   for turn in corrected_slip() + turns.first_items(3) {
     trial.restart(:no_change, new_id: 0)
     trial.play(turn)
-    trial.planner.expect_plan(trial.app.current().plan)
+    expect_plan(trial.planner, trial.app.current().plan)
     trial.tell()
   }
 }
