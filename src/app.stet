@@ -6,9 +6,8 @@ import ./begun
 import ./dates { Edge }
 import ./documents { Documents }
 import ./fields { Field, Season }
-import ./notices
 import ./history { History }
-import ./offers { Offers }
+import ./notices
 import ./office { Weekday }
 import ./plan
 import ./propose { Search }

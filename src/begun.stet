@@ -5,9 +5,8 @@ import time { Date }
 import ./appointments { Appointment, has_unique_ids }
 import ./dates { Dates, Month }
 import ./diary { Diary }
-import ./export { Change, Export }
+import ./export { Change }
 import ./history { History }
-import ./offers { Offers }
 import ./office { Obstacle, Office }
 import ./plan { Bars, Plan, bars_on }
 import ./setup { Setup }

@@ -5,7 +5,7 @@ import ./dates { Dates }
 import ./notices
 import ./offers { Offers }
 import ./plan { Entry, Outcome, Plan }
-import ./slots { Slot, Span }
+import ./slots { Slot }
 import ./told { News, Round }
 
 pub data Final { schedule: Text, notices: Text }

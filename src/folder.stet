@@ -3,11 +3,9 @@
 import io
 import json { Json }
 import ./appointments { Appointment }
-import ./begun
 import ./documents { Documents }
-import ./notices
 import ./history { History }
-import ./offers { Offers }
+import ./notices
 import ./older
 import ./setup { Setup }
 import ./told { Round }

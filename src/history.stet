@@ -3,12 +3,12 @@ part proofs/history
 
 import json { Json }
 import time { Date }
-import ./appointments { Appointment, has_unique_ids }
+import ./appointments { Appointment }
 import ./dates { Dates, Month }
-import ./export { Change, Export }
+import ./export { Export }
 import ./offers { Offer, Offers }
 import ./office { Office }
-import ./plan { Bars, Entry, Plan }
+import ./plan { Entry, Plan }
 import ./told { Told }
 import ./writing { Writing }
 

@@ -1,8 +1,8 @@
-import ./dates { Candidates, Dates, Month }
+import ./dates { Month }
 import ./fixtures { booked, day, marked_dates, ministry, month, slot, span }
+import ./history { History }
 import ./office { Office }
 import ./propose { Search }
-import ./history { History }
 
 fn planned(times: [Str], months: [Month], history: History, office: Office = ministry()) -> Plan {
   propose.make_plan(

@@ -1,8 +1,7 @@
 // A plan, with the lists and counts that the screens show. They're worked out once for each plan.
 import time { Date }
-import ./notices { Notice }
 import ./history { History }
-import ./offers { Offers }
+import ./notices { Notice }
 import ./plan { Entry, Plan }
 import ./told { Told }
 

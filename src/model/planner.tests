@@ -233,7 +233,7 @@ fn Planner.is_contested(self, day: Int, before: [Answer], after: [Answer]) -> Bo
 
 pub fn Planner.write(edit self) { @record(@answers()) }
 
-pub fn Planner.record(edit self, answers: [Answer]) {
+fn Planner.record(edit self, answers: [Answer]) {
   @barred = @barred_now()
   unannounced = Planner { ..self, months: marked_months }.in_file_order()
   for i, answer in answers {
