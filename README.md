@@ -11,7 +11,7 @@ An office has to plan its shorter Ramadan hours before the month's first and las
 - A **writing** is when the wizard writes its plan to the files. Until then a replacement time is only **proposed**, and may change. From then on it counts as **given**, and you can tell it to the visitor.
 - A given time is **held** for its visitor in later plans, for as long as they need it and it still works. It's **called off** when a later writing keeps them at their booking.
 - A **round** is a writing together with a numbered batch of notices. A notice is **due** when the plan differs from what that visitor was last told, and a round has all that are due.
-- A booking is **given up** once a round has told its visitor that it must move. They're never put back at it.
+- A booking is **given up** once a round has told its visitor that it must move.
 - A day has **begun** if it's today or earlier.
 
 ## An example, from start to finish
