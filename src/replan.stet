@@ -58,7 +58,9 @@ pub fn summarize(
   }
 
   claim result.plan.office == history.writing.office_for(entered.office, today)
-  claim entered.dates.leaves(result.plan.months)
+  claim result.plan.months == entered.dates.months() and entered.dates.leaves(result.plan.months)
+  claim result.plan.entries.map(entry => entry.appointment) == booked
+  claim propose.has_no_early_standby(result.plan, today)
 
   search = Search { today, reach: entered.reach }
   in_force = history.writing.office_for(entered.office, today)

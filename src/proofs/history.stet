@@ -23,10 +23,4 @@ pub proof fn telling_calls_nothing_off(
 ) {
   require after.has_times_of(recorded), recorded.has_called_off(before, made, calendar)
   claim after.has_called_off(before, made, calendar)
-
-  prove every otherwise: Plan {
-    if recorded.remembers_the_kept(before, made, otherwise) {
-      after.remembers_the_kept(before, made, otherwise)
-    }
-  }
 }
